@@ -1,0 +1,57 @@
+// The time that the hands show, in milliseconds since twelve o'clock.
+
+pub const second = 1000
+pub const minute = 60 * second
+pub const hour = 60 * minute
+pub const twelve_hours = 12 * hour
+
+pub type Time = Int where 0 <= it < twelve_hours
+
+// The hands go round, so any count of milliseconds is a time on the dial.
+pub fn time_at(elapsed: Int) -> Time { elapsed.floor_mod(twelve_hours) }
+
+// Reads "3:07", "3:07:59" or "3:07:59.25". The hour may be a 24-hour one.
+pub fn read_time(text: Str) -> Time? {
+  (hours, some(rest)) = text.cut(':') else return none
+  (minutes, seconds) = rest.cut(':')
+  (whole_seconds, fraction) = (seconds else "00").cut('.')
+  digits = fraction else "0"
+  if hours.size > 2 or minutes.size != 2 or whole_seconds.size != 2 { return none }
+  if not 1 <= digits.size <= 3 { return none }
+
+  h = try read_below(hours, 24)
+  m = try read_below(minutes, 60)
+  s = try read_below(whole_seconds, 60)
+  ms = try read_below(digits.pad_end(3, '0'), second)
+  time_at(h * hour + m * minute + s * second + ms)
+}
+
+fn read_below(digits: Str, limit: Int) -> Int? {
+  claim if result is some(number) { 0 <= number < limit }
+
+  number = try Size.of(try digits.parse_digits(10))
+  if number < limit { number } else { none }
+}
+
+// Such as "3:07".
+pub fn minute_text(time: Time) -> Text {
+  hours = if time < hour { 12 } else { time / hour }
+  "{hours}:{(time / minute % 60).zero_pad(2)}"
+}
+
+// Such as "3:07:59.250".
+pub fn time_text(time: Time) -> Text {
+  "{minute_text(time)}:{(time / second % 60).zero_pad(2)}.{(time % second).zero_pad(3)}"
+}
+
+expect read_time("12:00") == 0
+expect read_time("15:07:59.25") == 11_279_250
+expect time_text(time_at(-1)) == "11:59:59.999"
+expect time_text(61_002) == "12:01:01.002"
+
+test "what isn't a time is refused" {
+  expect read_time(each("3", "3:7", "24:00", "3:60", "3:07:60", "-3:07", "3:07.5")) is none
+  expect read_time(each("3:07:", "3:07:00.", "3:07:00.0001", ":07", "3:07:00:00")) is none
+}
+
+test "a time reads back as it's printed" (time: Time) { expect read_time(time_text(time)) == time }
