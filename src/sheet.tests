@@ -1,0 +1,72 @@
+import ./samples { altered, altered_text, perfect, perfect_text }
+
+fn refusal(from: Str, to: Str) -> Text {
+  _ = read_movement(altered_text([(from, to)])) catch mistake {
+    return if mistake.line is some(line) { "{line}: {mistake.message}" } else { mistake.message }
+  }
+
+  "accepted"
+}
+
+test "each number goes to its own part" {
+  watch = altered([
+    ("depths 2 9 16.5 24", "depths 2 9 16.5 24\nedges 0 -0.5\n+0.0001 0\noffset -3"),
+    ("[minute-rack]", "[minute-rack]\nplay 0.25"),
+    ("fall 40", "fall 7"),
+  ])
+  expect watch.travel == 650_000 and watch.speed == 100_000
+  expect watch.cam(:quarter).steps.map(step => (step.depth, step.edge))
+    == [(20_000, 0), (90_000, -5000), (165_000, 1), (240_000, 0)]
+  expect watch.cams.map(cam => cam.offset) == [0, -30_000, 0]
+  expect watch.cam(:minute).steps[59].depth == 580_000
+  expect watch.racks.map(rack => (rack.teeth[1], rack.fall))
+    == [(100_000, 7), (65_000, 40), (80_000, 40)]
+  expect Part.all.all(part => watch.play(part) == if part == :minute_rack { 2500 } else { 0 })
+}
+
+test "a sheet that was saved on Windows reads the same" {
+  expect read_movement("\u{feff}" + perfect_text().replace("\n", "\r\n")) == perfect()
+}
+
+test "a mistake in the form is refused, with its line" {
+  expect refusal("[slide]", "[slid]") == "7: no part is called [slid]"
+  expect refusal("[slide]", "") == "8: expected a heading, such as [slide]"
+  expect refusal("travel 65", "65") == "8: expected a [heading], or a name and its numbers"
+  expect refusal("speed 10", "10") == "12: expected a [heading], or a name and its numbers"
+  expect refusal("travel 65", "travle 65") == "8: [slide] takes travel, play, and not travle"
+  expect refusal("play 0", "travel 1") == "9: [slide] travel is given twice"
+  expect refusal("travel 65", "") == "[slide] travel is missing"
+  expect refusal("travel 65", "travel") == "8: [slide] travel needs 1 number, and has 0"
+  expect refusal("16.5 24", "16.5") == "30: [quarter-cam] depths needs 4 numbers, and has 3"
+}
+
+test "a number that can't be simulated is refused, with its line" {
+  expect refusal("play 0", "play -1")
+    == "9: -1 isn't an angle from 0 to 360, with up to four places"
+  expect refusal("       2 6", "2 6.00001")
+    == "38: 6.00001 isn't an angle from 0 to 360, with up to four places"
+  expect refusal("offset 0", "offset 361")
+    == "20: 361 isn't an angle from -360 to 360, with up to four places"
+  expect refusal("speed 10", "speed 0") == "12: the speed has to be above 0"
+  expect refusal("fall 40", "fall 0.5")
+    == "26: 0.5 isn't a whole number of milliseconds, up to an hour"
+  expect refusal("edges  0", "edges -180")
+    == "19: an edge has to be less than half a step out, which is 180"
+  expect refusal("edges  0", "edges -179.9999") == "accepted"
+}
+
+test "teeth that could be met out of turn are refused" {
+  expect refusal("teeth 5 10", "teeth 5 5")
+    == "25: tooth 2 has to be beyond tooth 1, wherever the hammers sit"
+  expect refusal("[low-hammer]\nplay 0", "[low-hammer]\nplay 5")
+    == "25: tooth 1 has to be beyond the rack's rest, wherever the hammers sit"
+  expect refusal("[high-hammer]\nplay 0", "[high-hammer]\nplay 2.5")
+    == "33: tooth 2 has to be beyond tooth 1, wherever the hammers sit"
+  expect refusal("[high-hammer]\nplay 0", "[high-hammer]\nplay 2.4999") == "accepted"
+}
+
+test "a damaged sheet is read or refused, and never panics" (position: u16, noise: Text) {
+  text = perfect_text()
+  at = Int(position) % text.size
+  _ = read_movement("{text[..at]}{noise}{text[at + 1..]}") catch _ { return }
+}
