@@ -1,0 +1,92 @@
+// What one pull of the slide strikes.
+//
+// The pull drops each rack onto its cam. A rack is held from the moment that it lands, so the cams
+// can turn on without changing what it will strike. Once all three have landed, the striking train
+// gathers them back to rest in turn, and each tooth lets a hammer go as it passes the pallet.
+import ./angle { Shift }
+import ./dial { Time, second }
+import ./movement { Hammer, Movement, Part, Unit, part_count }
+
+// Where each part sits within its play. A positive shift makes a cam later, a rack deeper, the
+// slide's travel longer, and a hammer's pallet further for a tooth to reach.
+pub data Slack { shifts: [Shift; part_count] = [0; part_count] }
+
+pub fn Slack.of(self, part: Part) -> Shift { @shifts[Int(part)] }
+pub fn Slack.set(edit self, part: Part, shift: Shift) { @shifts[Int(part)] = shift }
+
+pub type Percent = Int where 0 <= it <= 100
+
+pub data Pull {
+  time: Time,
+  percent: Percent = 100,  // How much of the way to where the slide stops.
+  slack: Slack = Slack {},
+}
+
+// The time that the chime should tell, which is when the last rack lands.
+pub fn time_shown(watch: Movement, pull: Pull) -> Time {
+  dial.time_at(pull.time + watch.longest_fall())
+}
+
+pub data Landing {
+  step: Int,   // The index of the cam step that the rack falls onto.
+  drop: Int,   // How far it falls.
+  teeth: Int,  // How many of its teeth pass their pallets on the way.
+}
+
+pub fn land(watch: Movement, pull: Pull, unit: Unit) -> Landing {
+  claim 0 <= result.step < unit.steps and 0 <= result.teeth <= unit.teeth
+
+  cam = watch.cam(unit)
+  step = cam.step_at(pull.time + watch.rack(unit).fall - pull.slack.of(unit.cam_part()))
+
+  // However it sits, a rack can't go back past its rest.
+  drop = max(cam.steps[step].depth + pull.slack.of(unit.rack_part()), 0)
+  var teeth = 0
+  while teeth < unit.teeth and contact(watch, pull.slack, unit, teeth) <= drop { teeth += 1 }
+  Landing { step, drop, teeth }
+}
+
+// How far from rest the rack is when this tooth meets its pallet.
+pub fn contact(watch: Movement, slack: Slack, unit: Unit, tooth: Int) -> Int {
+  require 0 <= tooth < unit.teeth
+
+  watch.rack(unit).teeth[tooth] + slack.of(unit.hammer(tooth).part())
+}
+
+// How far the slide can drive the hour rack.
+pub fn reach(watch: Movement, slack: Slack) -> Int { watch.travel + slack.of(:slide) }
+
+// The all-or-nothing piece locks the hammers until the slide presses the hour rack against its cam.
+pub fn is_released(watch: Movement, pull: Pull) -> Bool {
+  pull.percent == 100 and land(watch, pull, :hour).drop <= reach(watch, pull.slack)
+}
+
+pub data Blow {
+  unit: Unit,
+  tooth: Int,
+  hammer: Hammer,
+  gathered: Int,  // How far the striking train has turned since the last rack landed.
+}
+
+pub fn blows(watch: Movement, pull: Pull) -> List<Blow> {
+  // An incomplete pull strikes nothing.
+  claim if pull.percent < 100 { result.is_empty() }
+
+  var struck = List<Blow>()
+  if not is_released(watch, pull) { return struck }
+
+  var at_rest = 0
+  for unit in Unit.all {
+    landing = land(watch, pull, unit)
+    at_rest += landing.drop
+    for tooth in reverse 0..landing.teeth {
+      gathered = at_rest - contact(watch, pull.slack, unit, tooth)
+      struck.push(Blow { unit, tooth, hammer: unit.hammer(tooth), gathered })
+    }
+  }
+
+  struck
+}
+
+// How many milliseconds the striking train takes to turn through an angle, rounded up.
+pub fn time_to_gather(watch: Movement, angle: Int) -> Int { (angle * second).ceil_div(watch.speed) }
