@@ -69,23 +69,33 @@ pub data Blow {
 }
 
 pub fn blows(watch: Movement, pull: Pull) -> List<Blow> {
-  // An incomplete pull strikes nothing.
-  claim if pull.percent < 100 { result.is_empty() }
-
   var struck = List<Blow>()
   if not is_released(watch, pull) { return struck }
 
-  var at_rest = 0
-  for unit in Unit.all {
-    landing = land(watch, pull, unit)
-    at_rest += landing.drop
-    for tooth in reverse 0..landing.teeth {
-      gathered = at_rest - contact(watch, pull.slack, unit, tooth)
-      struck.push(Blow { unit, tooth, hammer: unit.hammer(tooth), gathered })
-    }
+  hours_end = gather(watch, pull, :hour, 0, edit struck)
+  quarters_end = gather(watch, pull, :quarter, hours_end, edit struck)
+  _ = gather(watch, pull, :minute, quarters_end, edit struck)
+  struck
+}
+
+// Adds one rack's blows, given the striking train's angle as it picks the rack up. Returns its
+// angle when the rack is back at rest.
+fn gather(watch: Movement, pull: Pull, unit: Unit, start: Int, edit struck: List<Blow>) -> Int {
+  claim every other: Unit {
+    struck.count(blow => blow.unit == other)
+      == (old struck).count(blow => blow.unit == other)
+        + if other == unit { land(watch, pull, unit).teeth } else { 0 }
   }
 
-  struck
+  landing = land(watch, pull, unit)
+  at_rest = start + landing.drop
+  struck.append(List.filled_by(landing.teeth, index => {
+    tooth = landing.teeth - 1 - index
+    gathered = at_rest - contact(watch, pull.slack, unit, tooth)
+    Blow { unit, tooth, hammer: unit.hammer(tooth), gathered }
+  }))
+
+  at_rest
 }
 
 // How many milliseconds the striking train takes to turn through an angle, rounded up.

@@ -18,6 +18,12 @@ pub data Fault {
 
 // One fault for each rack that's responsible. Silence is the right answer to an incomplete pull.
 pub fn faults(watch: Movement, pull: Pull) -> List<Fault> {
+  claim every unit: Unit {
+    if fault_of(watch, pull, unit) is some(found) { result.has(found) }
+  }
+
+  claim every found in result { fault_of(watch, pull, found.unit) == found }
+
   Unit.all.filter_map(unit => fault_of(watch, pull, unit))
 }
 
