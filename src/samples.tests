@@ -1,6 +1,8 @@
 // Movements for the other tests to use.
+import random
+import ./chime { Slack }
 import ./dial { Time }
-import ./movement { Movement }
+import ./movement { Movement, Part, Unit }
 import ./sheet
 
 const perfect_bytes: [u8] = embed "../movements/perfect.txt"
@@ -25,3 +27,51 @@ pub fn altered(changes: [(Str, Str)]) -> Movement {
 }
 
 pub fn at(time: Str) -> Time { dial.read_time(time) else panic("that's a time") }
+
+// The perfect movement with a few errors of every kind, and play in some of its parts.
+pub fn worn_at_random(edit rng: random.Rng) -> Movement {
+  var watch = perfect()
+  for unit in Unit.all {
+    var steps = watch.cam(unit).steps, teeth = watch.rack(unit).teeth
+    for edit step in steps {
+      if rng.chance(0.1) {
+        step.depth = max(step.depth + rng.between(-30_000, 30_000), 0)
+      }
+
+      if rng.chance(0.2) { step.edge = rng.between(-29_999, 29_999) }
+    }
+
+    for edit tooth in teeth {
+      if rng.chance(0.2) { tooth += rng.between(-5000, 5000) }
+    }
+
+    offset = if rng.chance(0.2) { rng.between(-70_000, 70_000) } else { 0 }
+    fall = if rng.chance(0.3) { rng.below(2000) } else { 40 }
+    watch.cams[Int(unit)] = movement.Cam { unit, steps, offset }
+    watch.racks[Int(unit)] = movement.Rack { teeth, fall }
+  }
+
+  for part in Part.all {
+    most = match part {
+      :low_hammer | :high_hammer => 7000  // Any more could crowd the quarter rack's teeth.
+      :hour_cam | :quarter_cam | :minute_cam => if rng.chance(0.2) { 130_000 } else { 3000 }
+      :slide | :hour_rack | :quarter_rack | :minute_rack => 22_000
+    }
+
+    if rng.chance(0.5) { watch.plays[Int(part)] = rng.below(most) }
+  }
+
+  watch.speed = rng.between(70_000, 300_000)
+  watch
+}
+
+// Puts each part somewhere within its play, and often at one end.
+pub fn slack_at_random(watch: Movement, edit rng: random.Rng) -> Slack {
+  var slack = Slack {}
+  for part in Part.all {
+    play = watch.play(part)
+    slack.set(part, [-play, play, rng.between(-play, play)][rng.below(3)])
+  }
+
+  slack
+}
