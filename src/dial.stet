@@ -44,6 +44,14 @@ pub fn time_text(time: Time) -> Text {
   "{minute_text(time)}:{(time / second % 60).zero_pad(2)}.{(time % second).zero_pad(3)}"
 }
 
+// A length of time, such as "1,200.050 s".
+pub fn seconds_text(ms: Int) -> Text {
+  require ms >= 0
+
+  "{(ms / second).with_commas()}.{(ms % second).zero_pad(3)} s"
+}
+
+expect seconds_text(1_200_050) == "1,200.050 s"
 expect read_time("12:00") == 0
 expect read_time("15:07:59.25") == 11_279_250
 expect time_text(time_at(-1)) == "11:59:59.999"
