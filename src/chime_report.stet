@@ -4,6 +4,7 @@ import ./angle { degrees }
 import ./chime { Pull }
 import ./dial { minute_text, seconds_text, time_at, time_text }
 import ./fault { Fault }
+import ./lanes
 import ./movement { Movement, Unit }
 import ./timeline { Event }
 
@@ -24,7 +25,10 @@ pub fn report(watch: Movement, pull: Pull) -> Text {
   verdict = if faults.is_empty() { "right" } else { "WRONG" }
   out.add("It strikes {tally(watch, pull)}, which is {verdict} for {minute_text(shown)}.\n")
   for found in faults { out.add("\n{blame(found)}\n{reason(watch, pull, found)}\n") }
-  if chime.is_released(watch, pull) { out.add("\n{contact_table(watch, pull)}") }
+  if chime.is_released(watch, pull) {
+    out.add("\n{lanes.draw(watch, pull)}\n{contact_table(watch, pull)}")
+  }
+
   out
 }
 

@@ -14,10 +14,14 @@ fn refusal(message: Str) -> CommandResult {
   CommandResult { exit_code: 2, stderr: "repeater: {message}\n" }
 }
 
-test "a chime lists every contact, as the quarter turns" with scenarios {
+test "a chime lists every contact, as the minute turns" with scenarios {
   expected = """
     Pulled at 1:15:59.000. The racks have landed at 1:15:59.040.
     It strikes 1 hour, 1 quarter and 0 minutes, which is right for 1:15.
+
+    high  ....................|.....
+    low   .....|...................|
+          0 s                 1 s
 
       after        hands     gap  contact
     0.040 s  1:15:59.040          hour rack falls 7.5° onto step 1
