@@ -9,10 +9,17 @@ import ./dial
 import ./fault
 import ./movement { Movement, Part }
 import ./sheet
+import ./sweep
+import ./sweep_report
 
 // Simulates a minute repeater, to show where its tolerances make it chime wrongly.
 type Command =
+  | sweep(movement: cli.File, SweepOptions)              // try every moment of twelve hours
   | chime(movement: cli.File, time: Text, ChimeOptions)  // pull the slide once, at H:MM[:SS[.mmm]]
+
+data SweepOptions {
+  all: Bool,  // list every fault, and not just the worst few
+}
 
 data ChimeOptions {
   pull: Percent = 100,        // how much of the way to pull the slide
@@ -20,6 +27,7 @@ data ChimeOptions {
 }
 
 Command is cli.Cli
+SweepOptions is cli.Cli
 ChimeOptions is cli.Cli { pull as "--pull PERCENT", slack as "--slack PART=DEGREES" }
 
 type BadInput { message: Text }
@@ -70,8 +78,17 @@ fn run_chime(watch: Movement, time: Str, options: ChimeOptions) -> Outcome {
   }
 }
 
+fn run_sweep(watch: Movement, options: SweepOptions) -> Outcome {
+  swept = sweep.sweep(watch)
+  Outcome {
+    report: sweep_report.report(watch, swept, lists_all: options.all),
+    has_faults: not swept.findings.is_empty(),
+  }
+}
+
 fn run(command: Command) -> Outcome {
   match command {
+    :sweep(file, options) => run_sweep(load(file), options)
     :chime(file, time, options) => run_chime(load(file), time, options)
   }
 }

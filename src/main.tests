@@ -63,6 +63,57 @@ test "a wrong chime names its rack and step, and exits with 1" with scenarios {
   })
 }
 
+test "a perfect movement sweeps clean" with scenarios {
+  with_watch([], () => {
+    result = run_command("sweep watch")
+    expect result.exit_code == 0 and result.stdout.contains("WRONG STRIKES\nNone.\n")
+    expect result.stdout.contains("The chime for 12:59 is 12 hours, 3 quarters and 14 minutes.")
+  })
+}
+
+test "a sweep maps the wrong minutes, and blames each" with scenarios {
+  with_watch([("26 30", "26 27.9"), ("edges  0", "edges 0.05")], () => {
+    result = run_command("sweep watch")
+    expect result.exit_code == 1
+    expect result.stdout.contains("""
+      In 721 of those seconds, for 720.500 s in all.
+
+             :00            :15            :30            :45
+      12:00  .......#....................................................
+       1:00  +......#....................................................
+      """)
+    expect result.stdout.contains("""
+      The hour rack, on step 12 of the hour cam, strikes 12 hours for 1 hour.
+        It should be on step 1, which has yet to arrive.
+        From 1:00:00.000, for 0.500 s in all.
+        Replay: 12:59:59.960
+
+      The minute rack, on step 7 of the minute cam, strikes 6 minutes for 7 minutes.
+      """)
+  })
+}
+
+test "a long list of faults is cut short, and each can be replayed" with scenarios {
+  play = [
+    ("[minute-cam]", "[minute-cam]\nplay 0.01"),
+    ("play 0\n\n[quarter-cam]", "play 2.6\n[quarter-cam]"),
+  ]
+  with_watch(play, () => {
+    expect run_command("sweep watch").stdout.contains("The minute rack has 117 more faults")
+    lines = run_command("sweep watch --all").stdout.lines().map(line => copy line)
+    var replayed = 0
+    for index, line in lines {
+      if not line.contains(" rack, on step ") { continue }
+      again = run_command("chime watch {lines[index + 3].trim_prefix("  Replay: ")}")
+      expect again.exit_code == 1 and again.stdout.contains("{line}\n{lines[index + 1].trim()}\n")
+      replayed += 1
+    }
+
+    // Both edges of each minute step, and both ends of the hour rack's play on each of its steps.
+    expect replayed == 120 + 24
+  })
+}
+
 test "bad arguments and bad files exit with 2" with scenarios {
   with_watch([("play 0", "play 0.5")], () => {
     expect run_command("chime x 1:00") == refusal("x: no such file or folder")
