@@ -1,0 +1,70 @@
+import random
+import ./samples { altered, perfect, slack_at_random, worn_at_random }
+
+fn found(from: Str, to: Str, tolerance: Size) -> List<(Kind, Int, Int, Int)> {
+  uneven_gaps(altered([(from, to)]), tolerance)
+    .map(gap => (gap.place.kind, gap.place.index, gap.length, gap.usual))
+}
+
+test "a perfect movement is even to the millisecond, at any speed" {
+  expect uneven_gaps(perfect(), 0).is_empty()
+  expect found("speed 10", "speed 7.3", 0).is_empty()
+}
+
+test "a bent tooth lengthens one gap and shortens the next" {
+  expect found("40 45 50", "40 45.3 50", 29)
+    == [(:between_hours, 8, 470, 500), (:between_hours, 7, 530, 500)]
+  expect found("40 45 50", "40 45.3 50", 30).is_empty()
+}
+
+test "a deep step that still counts rightly makes a long pause" {
+  expect found("26 30", "26 31.5", 25) == [(:hours_to_minutes, 7, 1050, 900)]
+  expect found("2 9 16.5", "2 9 17", 25) == [(:hours_to_quarters, 2, 800, 750)]
+}
+
+test "a hammer's play upsets the quarters, and not the run of hours" {
+  kinds = found("[low-hammer]\nplay 0", "[low-hammer]\nplay 0.3", 25).map(gap => gap.0)
+  expect kinds.count(kind => kind == :within_quarter) == 3
+  expect kinds.count(kind => kind == :between_quarters) == 2
+  expect not kinds.has(:between_hours) and not kinds.has(:between_minutes)
+}
+
+test "a movement that never strikes has no gaps" {
+  expect found("travel 65", "travel 1", 0).is_empty()
+}
+
+test "each example has its gap" {
+  var rng = random.new(each(0..10))
+  watch = worn_at_random(edit rng)
+  for gap in uneven_gaps(watch, 25) {
+    blows = chime.blows(watch, gap.example)
+    expect blows[1..].any(blow => blows.any(before => {
+      chime.time_to_gather(watch, blow.gathered - before.gathered) == gap.length
+        and place_between(watch, gap.example, before, blow) == gap.place
+    }))
+  }
+}
+
+test "in a movement that strikes rightly, no slack takes a gap outside what was measured" {
+  var rng = random.new(each(0..10)), watch = perfect()
+  for part in [
+    Part.hour_rack,
+    Part.quarter_rack,
+    Part.minute_rack,
+    Part.low_hammer,
+    Part.high_hammer,
+  ] {
+    watch.plays[Int(part)] = rng.below(9000)
+  }
+
+  spreads = measure(watch)
+  for _ in 0..1000 {
+    pull = Pull { time: rng.below(twelve_hours), slack: slack_at_random(watch, edit rng) }
+    blows = chime.blows(watch, pull)
+    for at in 1..blows.size {
+      spread = spreads[place_between(watch, pull, blows[at - 1], blows[at])]
+      length = chime.time_to_gather(watch, blows[at].gathered - blows[at - 1].gathered)
+      expect spread.shortest.length <= length <= spread.longest.length
+    }
+  }
+}
