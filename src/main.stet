@@ -7,6 +7,7 @@ import ./chime { Percent, Pull, Slack }
 import ./chime_report
 import ./dial
 import ./fault
+import ./gaps
 import ./movement { Movement, Part }
 import ./sheet
 import ./sweep
@@ -18,7 +19,8 @@ type Command =
   | chime(movement: cli.File, time: Text, ChimeOptions)  // pull the slide once, at H:MM[:SS[.mmm]]
 
 data SweepOptions {
-  all: Bool,  // list every fault, and not just the worst few
+  tolerance: Size = 25,  // how far a gap may be from the usual one of its kind
+  all: Bool,             // list every fault, and not just the worst few
 }
 
 data ChimeOptions {
@@ -27,7 +29,7 @@ data ChimeOptions {
 }
 
 Command is cli.Cli
-SweepOptions is cli.Cli
+SweepOptions is cli.Cli { tolerance as "--tolerance MS" }
 ChimeOptions is cli.Cli { pull as "--pull PERCENT", slack as "--slack PART=DEGREES" }
 
 type BadInput { message: Text }
@@ -80,9 +82,10 @@ fn run_chime(watch: Movement, time: Str, options: ChimeOptions) -> Outcome {
 
 fn run_sweep(watch: Movement, options: SweepOptions) -> Outcome {
   swept = sweep.sweep(watch)
+  uneven = gaps.uneven_gaps(watch, options.tolerance)
   Outcome {
-    report: sweep_report.report(watch, swept, lists_all: options.all),
-    has_faults: not swept.findings.is_empty(),
+    report: sweep_report.report(watch, swept, uneven, lists_all: options.all),
+    has_faults: not swept.findings.is_empty() or not uneven.is_empty(),
   }
 }
 

@@ -67,6 +67,7 @@ test "a perfect movement sweeps clean" with scenarios {
   with_watch([], () => {
     result = run_command("sweep watch")
     expect result.exit_code == 0 and result.stdout.contains("WRONG STRIKES\nNone.\n")
+    expect result.stdout.contains("UNEVEN GAPS\nNone.\n")
     expect result.stdout.contains("The chime for 12:59 is 12 hours, 3 quarters and 14 minutes.")
   })
 }
@@ -111,6 +112,29 @@ test "a long list of faults is cut short, and each can be replayed" with scenari
 
     // Both edges of each minute step, and both ends of the hour rack's play on each of its steps.
     expect replayed == 120 + 24
+  })
+}
+
+test "an uneven gap is a fault, unless the tolerance allows it" with scenarios {
+  with_watch([("40 45 50", "40 45.6 50"), ("26 30", "26 30.4")], () => {
+    result = run_command("sweep watch")
+    expect result.exit_code == 1 and result.stdout.contains("""
+      WRONG STRIKES
+      None.
+
+      UNEVEN GAPS
+      The usual gap between hours is 500 ms.
+        It can be 440 ms from tooth 10 to tooth 9 of the hour rack.
+          Replay: 12:00:29.960
+        It can be 560 ms from tooth 9 to tooth 8 of the hour rack.
+          Replay: 12:00:29.960
+
+      The usual gap from the hours to the minutes is 900 ms.
+        It can be 940 ms with the minute rack on step 7 of its cam.
+          Replay: 12:07:29.960
+      """)
+    expect run_command("chime watch 12:07:29.960").stdout.contains("940 ms  high hammer")
+    expect run_command("sweep watch --tolerance 60").exit_code == 0
   })
 }
 

@@ -1,8 +1,9 @@
-// Puts a sweep into words: where the wrong strikes are, who's to blame, and how they sound.
+// Puts a sweep into words: the wrong strikes, the uneven gaps, and how the worst of them sound.
 import ./angle { degrees }
 import ./chime { Pull }
 import ./chime_report
 import ./dial { hour, minute, minute_text, second, seconds_text, time_text, twelve_hours }
+import ./gaps { Kind, Uneven }
 import ./lanes
 import ./movement { Movement, Part, Unit }
 import ./sweep { Finding, Span, Sweep }
@@ -10,11 +11,12 @@ import ./sweep { Finding, Span, Sweep }
 // Play in the minute cam alone is a fault at both edges of 60 steps, which would bury the rest.
 const brief_rows = 3
 
-pub fn report(watch: Movement, swept: Sweep, lists_all: Bool) -> Text {
+pub fn report(watch: Movement, swept: Sweep, uneven: [Uneven], lists_all: Bool) -> Text {
   [
     "Swept all 43,200 seconds, with each part anywhere within its play.\n",
     wrong_strikes(watch, swept, lists_all),
-    timelines(watch, swept),
+    uneven_gaps(uneven, lists_all),
+    timelines(watch, swept, uneven),
   ].join("\n")
 }
 
@@ -80,11 +82,49 @@ fn dial_map(swept: Sweep) -> Text {
   out + "       . always right   + can be wrong for part of the minute   # for all of it\n"
 }
 
-fn timelines(watch: Movement, swept: Sweep) -> Text {
+fn uneven_gaps(uneven: [Uneven], lists_all: Bool) -> Text {
+  if uneven.is_empty() { return "UNEVEN GAPS\nNone.\n" }
+
+  var paragraphs = List<Text>()
+  for kind in Kind.all {
+    of_kind = uneven.filter(gap => gap.place.kind == kind)
+    first = of_kind.first() else continue
+    var out = "The usual gap {kind.label} is {first.usual} ms.\n"
+    listed = if lists_all { of_kind[..] } else { of_kind.first_items(brief_rows) }
+    for gap in listed {
+      out.add("  It can be {gap.length} ms {place_text(gap.place)}.\n")
+      out.add("    Replay: {arguments(gap.example)}\n")
+    }
+
+    if listed.size < of_kind.size {
+      more = (of_kind.size - listed.size).with_noun("more place", "more places")
+      out.add("  It's uneven in {more}, which --all lists.\n")
+    }
+
+    paragraphs.push(out)
+  }
+
+  "UNEVEN GAPS\n{paragraphs.join("\n")}"
+}
+
+fn place_text(place: gaps.Place) -> Text {
+  unit = place.kind.unit
+  if place.kind.is_pause {
+    "with the {unit.name} rack on {chime_report.step_name(unit, place.index)} of its cam"
+  } else {
+    "from tooth {place.index + 2} to tooth {place.index + 1} of the {unit.name} rack"
+  }
+}
+
+fn timelines(watch: Movement, swept: Sweep, uneven: [Uneven]) -> Text {
   last_minute = Pull { time: dial.time_at(hour - minute / 2 - watch.longest_fall()) }
   var drawings: List<Text> = [drawing(watch, "The chime for 12:59", last_minute)]
   if worst_first(swept.findings).first() is some(worst) {
     drawings.push(drawing(watch, "The commonest wrong strike", worst.example))
+  }
+
+  if uneven.first() is some(worst) {
+    drawings.push(drawing(watch, "The chime with the most uneven gap", worst.example))
   }
 
   "HAMMER TIMELINES\n{drawings.join("\n")}"
