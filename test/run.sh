@@ -23,6 +23,13 @@ movements=$(dirname "$0")/../movements
 expect_exit 0 "$PROGRAM" chime "$movements/perfect.txt" 12:59:59
 expect_text out '12 hours, 3 quarters and 14 minutes, which is right'
 
+expect_exit 0 "$PROGRAM" sweep "$movements/perfect.txt"
+
+expect_exit 1 "$PROGRAM" sweep "$movements/worn.txt"
+expect_text out 'In 824 of those seconds, for 747.500 s in all.'
+expect_text out 'The minute rack, on step 37 of the minute cam, strikes 8 minutes for 7 minutes.'
+expect_text out 'It can be 560 ms from tooth 9 to tooth 8 of the hour rack.'
+
 expect_exit 2 "$PROGRAM" chime missing 1:00
 expect_text err 'no such file or folder'
 

@@ -1,0 +1,53 @@
+#!/bin/sh
+# Runs the movement that makes the most work through both commands: every cam can be on any step,
+# every edge is somewhere else, every part has play, and the governor is as slow as can be.
+set -eu
+
+repeated() { for _ in $(seq "$1"); do printf '%s ' "$2"; done; }
+
+cat > watch <<END
+[slide]
+travel 360
+play 360
+[governor]
+speed 0.0001
+[hour-cam]
+depths $(repeated 12 360)
+play 360
+offset -360
+[quarter-cam]
+depths $(repeated 4 360)
+play 359.5
+[minute-cam]
+depths $(repeated 60 360)
+edges $(seq -f '0.%04g' 1000 137 9083 | tr '\n' ' ')
+play 359.1234
+[hour-rack]
+teeth $(seq 30 30 360 | tr '\n' ' ')
+play 360
+fall 3600000
+[quarter-rack]
+teeth $(seq 60 60 360 | tr '\n' ' ')
+play 360
+[minute-rack]
+teeth $(seq 25 25 350 | tr '\n' ' ')
+play 360
+fall 1
+[low-hammer]
+play 20
+[high-hammer]
+play 20
+END
+
+code=0
+"$PROGRAM" sweep watch --all > out || code=$?
+[ "$code" = 1 ]
+grep -qF 'In 43,200 of those seconds, for 43,200.000 s in all.' out
+
+# This chime takes 247 days, and every turn of the minute is listed.
+code=0
+"$PROGRAM" chime watch 1:00 --slack slide=360 --slack hour-rack=360 --slack quarter-rack=360 \
+  --slack minute-rack=360 > out || code=$?
+[ "$code" = 1 ]
+[ "$(grep -c 'hammer strikes' out)" = 32 ]
+[ "$(grep -c 'the minute turns' out)" = 355893 ]
