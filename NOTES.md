@@ -21,3 +21,25 @@
 5. Whatever the sweep reports really happens: the pull that it gives shows the same fault.
 6. A movement is simulated as it was entered. A mistake in its file is refused, and never rounded
    or skipped.
+
+## Other rules
+- The going train turns steadily, and the governor holds one speed for the whole chime.
+- A rack is held from the moment that it lands, so a cam that turns on can't move it.
+- The racks are gathered one after another, each all the way to rest, once the last has landed. A
+  blow sounds as its tooth passes the pallet, at the next whole millisecond.
+- A tooth that exactly reaches its pallet strikes, and a rack that lands just as a step arrives lands
+  on that step.
+- A part keeps one position within its play for the whole of a chime.
+- Each rack is judged by its own count, so two faults that happen to sound right together are still
+  reported, and a rack that counts rightly from the wrong step isn't.
+- A full pull that strikes nothing is blamed on the hour rack alone. The other racks' faults at those
+  times show once that's mended.
+- The sweep gives the time shown when the racks land, and a replay gives the time of the pull, which
+  is earlier by the longest fall.
+- Without `--all`, the sweep lists each rack's three longest-lasting faults, and the three worst gaps
+  of each kind.
+- Gaps are measured in the middle of each minute, with the cams and the slide in their places, and the
+  racks and hammers at the ends and the middle of their play. Where that play also changes the count,
+  a pause can be somewhat further out than the one that's reported.
+- A file is refused if an angle is over a turn, a fall is over an hour, a step's edge is half a step
+  out or more, or the hammers' play could put a rack's teeth out of turn.
