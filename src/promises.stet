@@ -57,13 +57,13 @@ pub proof fn a_perfect_movement_strikes_the_time_shown(watch: Movement, pull: Pu
 
   claim tells(chime.blows(watch, pull), last_landing(watch, pull))
 
-  a_true_cam_counts_the_time(watch, pull, :hour)
-  a_true_cam_counts_the_time(watch, pull, :quarter)
-  a_true_cam_counts_the_time(watch, pull, :minute)
-  prove chime.is_released(watch, pull)
+  a_true_cam_counts_the_time(watch, pull, :hour)     // Each rack counts its share of the time:
+  a_true_cam_counts_the_time(watch, pull, :quarter)  // the quarters since the hour,
+  a_true_cam_counts_the_time(watch, pull, :minute)   // and the minutes since the quarter.
+
+  // So no rack is to blame, and a chime with nobody to blame is right.
   prove every unit: Unit { fault.fault_of(watch, pull, unit) is none } by {
     the_dial_counts_the_time(watch, pull, unit)
-    cases unit
   }
 
   no_wrong_chime_goes_unblamed(watch, pull)
@@ -104,7 +104,5 @@ pub proof fn a_blamed_rack_struck_wrongly(watch: Movement, pull: Pull, unit: Uni
 
 proof fn the_dial_counts_the_time(watch: Movement, pull: Pull, unit: Unit) {
   claim unit.blows_due(unit.step_due(chime.time_shown(watch, pull)))
-      == blows_owed(unit, last_landing(watch, pull)) by {
-    cases unit
-  }
+    == blows_owed(unit, last_landing(watch, pull))
 }
