@@ -36,13 +36,19 @@ pub data Landing {
 pub fn land(watch: Movement, pull: Pull, unit: Unit) -> Landing {
   claim 0 <= result.step < unit.steps and 0 <= result.teeth <= unit.teeth
 
-  cam = watch.cam(unit)
-  step = cam.step_at(pull.time + watch.rack(unit).fall - pull.slack.of(unit.cam_part()))
+  step = watch.cam(unit).step_at(pull.time + watch.rack(unit).fall - pull.slack.of(unit.cam_part()))
+  land_on(watch, pull.slack, unit, step)
+}
+
+pub fn land_on(watch: Movement, slack: Slack, unit: Unit, step: Int) -> Landing {
+  require 0 <= step < unit.steps
+
+  claim result.step == step and 0 <= result.teeth <= unit.teeth
 
   // However it sits, a rack can't go back past its rest.
-  drop = max(cam.steps[step].depth + pull.slack.of(unit.rack_part()), 0)
+  drop = max(watch.cam(unit).steps[step].depth + slack.of(unit.rack_part()), 0)
   var teeth = 0
-  while teeth < unit.teeth and contact(watch, pull.slack, unit, teeth) <= drop { teeth += 1 }
+  while teeth < unit.teeth and contact(watch, slack, unit, teeth) <= drop { teeth += 1 }
   Landing { step, drop, teeth }
 }
 

@@ -40,13 +40,11 @@ pub fn fault_of(watch: Movement, pull: Pull, unit: Unit) -> Fault? {
   }
 
   if landing.teeth == due { return none }
-  cause: Cause = if landing.step != step_due {
-    :wrong_step
-  } else if landing.teeth < due {
-    :too_shallow
-  } else {
-    :too_deep
-  }
-
+  cause = miscount_cause(is_on_its_step: landing.step == step_due, struck: landing.teeth, due: due)
   Fault { unit, step: landing.step, due, struck: landing.teeth, cause }
+}
+
+// Why a rack that got its turn struck the wrong number of blows.
+pub fn miscount_cause(is_on_its_step: Bool, struck: Int, due: Int) -> Cause {
+  if not is_on_its_step { :wrong_step } else if struck < due { :too_shallow } else { :too_deep }
 }

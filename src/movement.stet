@@ -70,21 +70,13 @@ pub fn Cam.next_edge(self, pinion: Int) -> Int {
   @edge_at(@edges_passed(pinion) + 1)
 }
 
-// Calls visit with each step that's under the feeler at some angle from `first` to `last`, and the
-// earliest such angle. A step is visited again if the cam comes round to it again.
-pub fn Cam.each_step(self, first: Int, last: Int, visit: fn(Int, Int)) {
-  for count in @edges_passed(first)..=@edges_passed(last) {
-    visit(count.floor_mod(@unit.steps), max(first, @edge_at(count)))
-  }
-}
-
 // Edges are counted on through every turn of the cam, and edge 0 starts the first step.
-fn Cam.edge_at(self, count: Int) -> Int {
+pub fn Cam.edge_at(self, count: Int) -> Int {
   @unit.origin + @offset + count * @unit.width + @steps[count.floor_mod(@unit.steps)].edge
 }
 
 // No edge is half a step out, so only the nearest one has to be looked at.
-fn Cam.edges_passed(self, pinion: Int) -> Int {
+pub fn Cam.edges_passed(self, pinion: Int) -> Int {
   claim @edge_at(result) <= pinion < @edge_at(result + 1)
 
   nearest = (pinion - @unit.origin - @offset + @unit.width / 2).floor_div(@unit.width)
@@ -151,4 +143,9 @@ pub fn Movement.play(self, part: Part) -> Angle { @plays[Int(part)] }
 // How long after the pull the last rack lands.
 pub fn Movement.longest_fall(self) -> Fall {
   max(@rack(:hour).fall, max(@rack(:quarter).fall, @rack(:minute).fall))
+}
+
+// The time shown when the racks land, if this unit's rack lands just as this edge arrives.
+pub fn Movement.arrival(self, unit: Unit, count: Int) -> Int {
+  @cam(unit).edge_at(count) + @longest_fall() - @rack(unit).fall
 }

@@ -1,3 +1,5 @@
+import ./plain_sweep
+
 // A quarter cam whose second step arrives late, and whose first arrives early.
 fn uneven_cam(offset: Shift) -> Cam {
   edges: List<Shift> = [-300, 500, 0, 0]
@@ -25,6 +27,11 @@ test "the step changes at the next edge, and not before" (offset: Shift, time: T
 
 test "every step in a span is visited, even across twelve o'clock" {
   var visited = List<(Int, Int)>()
-  uneven_cam(offset: 0).each_step(-1000, 900_500, (step, angle) => visited.push((step, angle)))
+  plain_sweep.each_step(
+    uneven_cam(offset: 0),
+    -1000,
+    900_500,
+    (step, angle) => visited.push((step, angle)),
+  )
   expect visited == [(3, -1000), (0, -300), (1, 900_500)]
 }

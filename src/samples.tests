@@ -1,5 +1,6 @@
 // Movements for the other tests to use.
 import random
+import ./angle
 import ./chime { Slack }
 import ./dial { Time }
 import ./movement { Movement, Part, Unit }
@@ -63,6 +64,48 @@ pub fn worn_at_random(edit rng: random.Rng) -> Movement {
 
   watch.speed = rng.between(70_000, 300_000)
   watch
+}
+
+// A movement that may be as far out as a sheet allows: cams that can be on any step, racks that
+// miscount within their play, and a slide that falls short. Its angles are often round, for ties.
+pub fn wild_at_random(edit rng: random.Rng) -> Movement {
+  grain = [1, 100, 5000][rng.below(3)]
+  var watch = perfect()
+  for unit in Unit.all {
+    var steps = watch.cam(unit).steps, teeth = watch.rack(unit).teeth
+    (depth_error, tooth_error) = (one_of(edit rng, [0, 3000, 30_000, 200_000]), rng.below(3000))
+    edge_error = one_of(edit rng, [0, 500, unit.width / 2 - 1])
+    for edit step in steps {
+      step.depth = max(step.depth + error_of(edit rng, depth_error, grain), 0)
+      step.edge = error_of(edit rng, edge_error, grain)
+    }
+
+    for edit tooth in teeth { tooth += error_of(edit rng, tooth_error, grain) }
+    offset = error_of(edit rng, one_of(edit rng, [0, 500, 70_000, angle.turn]), grain)
+    fall = one_of(edit rng, [0, 40, 30_000, rng.below(100), rng.below(dial.hour)])
+    watch.cams[Int(unit)] = movement.Cam { unit, steps, offset }
+    watch.racks[Int(unit)] = movement.Rack { teeth, fall }
+  }
+
+  for part in Part.all {
+    most = match part {
+      :low_hammer | :high_hammer => one_of(edit rng, [0, 1000, 9000])
+      :hour_cam | :quarter_cam | :minute_cam => one_of(edit rng, [0, 1000, 130_000, angle.turn])
+      else => one_of(edit rng, [0, 1000, 30_000, 700_000])
+    }
+
+    watch.plays[Int(part)] = error_of(edit rng, most, grain).abs()
+  }
+
+  watch.travel = one_of(edit rng, [650_000, 650_000, 625_000, 400_000, 80_000, 10_000])
+  watch.speed = one_of(edit rng, [5000, 73_000, 100_000, angle.turn])
+  watch
+}
+
+fn one_of(edit rng: random.Rng, choices: [Int]) -> Int { choices[rng.below(choices.size)] }
+
+fn error_of(edit rng: random.Rng, most: Int, grain: Int) -> Int {
+  rng.between(-most, most) / grain * grain
 }
 
 // Puts each part somewhere within its play, and often at one end.

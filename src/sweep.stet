@@ -1,133 +1,289 @@
 // Finds every moment in twelve hours at which a full pull can chime wrongly.
 //
-// Trying each second would miss a fault that lasts for less, as most faults of play do. But what a
-// pull strikes only changes when the minute turns, or an edge passes an end of a feeler's play. So
-// the sweep jumps from each of those contacts to the next, and tries a few pulls for all the time
-// in between. That covers every millisecond in a few thousand jumps.
-import ./chime { Pull }
-import ./dial { minute, twelve_hours }
-import ./fault { Fault }
+// Trying each second would miss a fault that lasts for less, as most faults of play do. But a rack
+// can only land on a step between two contacts: when the step's edge reaches one end of the
+// feeler's play, and when the next edge leaves the other. So the sweep tries each step once, and
+// jumps through that window from one count that's due to the next. The quarter and minute cams come
+// round every hour, so one turn of each stands for all twelve.
+//
+// All times here are those shown when the racks land.
+import ./chime { Pull, Slack }
+import ./dial { Time, hour, minute, second, twelve_hours }
+import ./fault { Cause, Fault }
 import ./movement { Movement, Unit }
+import ./spans { Span, Spans }
 
-// Times shown when the racks land, from `start` up to but not including `end`.
-pub data Span { start: Int, end: Int }
-
+// There can be thousands, so a finding holds only what's needed to make its fault and its example.
 pub data Finding {
-  fault: Fault,
-  example: Pull,  // The first pull that has the fault.
-  duration: Int,  // For how many milliseconds of the twelve hours it can happen.
+  unit: Unit,
+  step: u8,
+  due: u8,
+  struck: u8,
+  cause: Cause,
+  trial: u8,      // The first of the rack's trials that has the fault.
+  first: i32,     // When it can first happen.
+  duration: i32,  // For how many milliseconds of the twelve hours it can happen.
 }
 
 pub data Sweep {
-  wrong: List<Span>,  // In order, with a gap between each and the next.
-  findings: List<Finding>,
+  hour_rack_wrong: Spans,   // Within the twelve hours.
+  others_wrong: Spans,      // Within every hour.
+  findings: List<Finding>,  // The hour rack's, then the quarter rack's, then the minute rack's.
 }
 
 pub fn sweep(watch: Movement) -> Sweep {
-  var wrong = List<Span>(), findings = Map<Fault, Finding>(), found = Map<Fault, Pull>()
-  var start = 0
-  while start < twelve_hours {
-    end = next_change(watch, start)
-    found.clear()
-    time = dial.time_at(start - watch.longest_fall())
-    for unit in Unit.all {
-      each_worst_pull(watch, time, unit, pull => {
-        if fault.fault_of(watch, pull, unit) is some(new) { _ = found.get_or_insert(new, pull) }
+  // There's room for what play in the cams gives, which is a fault on both sides of each edge.
+  var swept = Sweep {
+    hour_rack_wrong: Spans(twelve_hours, room: 16),
+    others_wrong: Spans(hour, room: 64),
+    findings: [],
+  }
+
+  swept.findings.reserve_exact(160)
+
+  // The hour rack can be wrong at any time, and the others only if it lets the hammers go.
+  var released = Spans(twelve_hours, room: 16)
+  for step in 0..Unit.hour.steps {
+    if watch.cam(:hour).steps[step].depth > watch.travel { continue }
+    start = watch.arrival(:hour, step)
+    released.add_round(start, watch.arrival(:hour, step + 1) - start)
+  }
+
+  swept.try_rack(watch, :hour, [Span { start: 0, end: twelve_hours }])
+  swept.try_rack(watch, :quarter, released.all)
+  swept.try_rack(watch, :minute, released.all)
+  swept
+}
+
+// Each rack is tried with its parts in their places, and at both ends of their play. A deeper rack,
+// or a nearer pallet, never passes fewer teeth, so a count that's right at both ends is right all
+// the way between. A long slide lets the hour rack show its count, and a short one may not reach
+// it. Those with less slack come first, so that an example needs as little as it can.
+data Trial { deeper: Int, longer: Int = 0 }
+
+const hour_trials: List<Trial> = [
+  Trial { deeper: 0 },
+  Trial { deeper: -1 },
+  Trial { deeper: -1, longer: 1 },
+  Trial { deeper: -1, longer: -1 },
+  Trial { deeper: 1 },
+  Trial { deeper: 1, longer: 1 },
+  Trial { deeper: 1, longer: -1 },
+]
+
+const other_trials: List<Trial> = [Trial { deeper: 0 }, Trial { deeper: -1 }, Trial { deeper: 1 }]
+const most_trials = 7
+
+fn trials(unit: Unit) -> [Trial] {
+  if unit == :hour { hour_trials } else { other_trials }
+}
+
+fn Trial.slack(self, watch: Movement, unit: Unit) -> Slack {
+  var slack = Slack {}
+  slack.set(:slide, @longer * watch.play(:slide))
+  slack.set(unit.rack_part(), @deeper * watch.play(unit.rack_part()))
+  for hammer in [unit.hammer(0), unit.hammer(1)] {
+    slack.set(hammer.part(), -@deeper * watch.play(hammer.part()))
+  }
+
+  slack
+}
+
+// What a trial strikes if the slide can't reach the step. It's never the count that's due.
+const locked = -1
+
+// `heard` is when this rack gets its turn.
+fn Sweep.try_rack(edit self, watch: Movement, unit: Unit, heard: [Span]) {
+  count = trials(unit).size
+  var slacks = [Slack {}; most_trials], strikes = [0; most_trials]
+  for index, trial in trials(unit) { slacks[index] = trial.slack(watch, unit) }
+
+  for step in 0..unit.steps {
+    for index, slack in slacks[..count] {
+      landing = chime.land_on(watch, slack, unit, step)
+      is_locked = unit == :hour and landing.drop > chime.reach(watch, slack)
+      strikes[index] = if is_locked { locked } else { landing.teeth }
+    }
+
+    @try_step(watch, unit, step, strikes[..count], heard)
+  }
+}
+
+// Compares what each trial strikes on this step with what's due, whenever the rack can land on it.
+fn Sweep.try_step(
+  edit self,
+  watch: Movement,
+  unit: Unit,
+  step: Int,
+  strikes: [Int],
+  heard: [Span],
+) {
+  period = unit.steps * unit.width
+  play = watch.play(unit.cam_part())
+  var time = watch.arrival(unit, step) - play
+  window_end = min(watch.arrival(unit, step + 1) + play, time + period)
+  own_findings = @findings.size
+
+  while time < window_end {
+    start = time.floor_mod(period)
+    length = min(unit.width - start % unit.width, window_end - time)
+    time += length
+
+    step_due = unit.step_due(start)
+    due = unit.blows_due(step_due)
+    if strikes.all(struck => struck == due) { continue }
+
+    // This counts times when the hammers are locked too, as the hour rack is wrong then anyway.
+    edit wrong = if unit == :hour { @hour_rack_wrong } else { @others_wrong }
+    wrong.add(start, start + length)
+
+    (first, duration) = repeats_within(heard, start, length, period) else continue
+    for trial, struck in strikes {
+      if struck == due or strikes[..trial].any(earlier => earlier == struck) { continue }
+      @note(own_findings, Finding {
+        unit,
+        step: u8(step),
+        due: u8(due),
+        struck: if struck == locked { 0 } else { u8(struck) },
+        cause: if struck == locked {
+          :out_of_reach
+        } else {
+          fault.miscount_cause(step == step_due, struck, due)
+        },
+        trial: u8(trial),
+        first: i32(first),
+        duration: i32(duration),
       })
     }
+  }
+}
 
-    for each, example in found {
-      findings.get_or_insert(each, Finding { fault: each, example, duration: 0 }).duration += end
-        - start
+// Of a stretch of time that comes round in every period, the first moment that's within these
+// spans, and how many are.
+fn repeats_within(spans: [Span], start: Int, length: Int, period: Int) -> (Int, Int)? {
+  var first: Int? = none, total = 0
+  for span in spans {
+    before = span.start / period * length + (span.start % period - start).clamp(0, length)
+    through = span.end / period * length + (span.end % period - start).clamp(0, length)
+    if first is none and through > before {
+      first = before / length * period + start + before % length
     }
 
-    if not found.is_empty() { add_span(edit wrong, Span { start, end }) }
-    start = end
+    total += through - before
   }
 
-  Sweep { wrong, findings: findings.values() }
+  (try first, total)
 }
 
-fn add_span(edit spans: List<Span>, span: Span) {
-  if edit spans.last() is some(last) and last.end == span.start {
-    last.end = span.end
-  } else {
-    spans.push(span)
-  }
-}
-
-// The next time shown at which the minute is new, or a rack could land on a new step.
-fn next_change(watch: Movement, shown: Int) -> Int {
-  var next = (shown / minute + 1) * minute
-  for cam in watch.cams {
-    lead = watch.longest_fall() - watch.rack(cam.unit).fall
-    play = watch.play(cam.unit.cam_part())
-
-    // The middle counts too, as that's where a cam sits while another rack is being tried.
-    for late in [lead - play, lead, lead + play] {
-      next = min(next, cam.next_edge(shown - late) + late)
+// Adds a finding, or adds its time to the same fault's among those from index `from` on.
+fn Sweep.note(edit self, from: Int, new: Finding) {
+  for edit found in @findings[from..] {
+    if found.due == new.due and found.struck == new.struck and found.cause == new.cause {
+      found.first = min(found.first, new.first)
+      found.duration += new.duration
+      return
     }
   }
 
-  next
+  @findings.push(new)
 }
 
-// Calls try_pull with enough pulls that if any slack makes this rack strike wrongly, one of these
-// chimes wrongly too. Those with less slack come first, so that an example needs as little as it
-// can.
-fn each_worst_pull(watch: Movement, time: dial.Time, unit: Unit, try_pull: fn(Pull)) {
-  cam = watch.cam(unit)
-  landing = time + watch.rack(unit).fall
-  play = watch.play(unit.cam_part())
-  middle_step = cam.step_at(landing)
-  each_worst_depth(watch, Pull { time }, unit, try_pull)
-  cam.each_step(landing - play, landing + play, (step, angle) => {
-    if step == middle_step { return }
-    var pull = Pull { time }
-    pull.slack.set(unit.cam_part(), landing - angle)
-    each_worst_depth(watch, pull, unit, try_pull)
+pub fn Finding.fault(self) -> Fault {
+  Fault { unit: @unit, step: @step, due: @due, struck: @struck, cause: @cause }
+}
+
+// The first pull that has the fault.
+pub fn Finding.example(self, watch: Movement) -> Pull {
+  var slack = trials(@unit)[@trial].slack(watch, @unit)
+  slack.set(@unit.cam_part(), @cam_shift(watch))
+  Pull { time: @pull_time(watch), slack }
+}
+
+fn Finding.pull_time(self, watch: Movement) -> Time { dial.time_at(@first - watch.longest_fall()) }
+
+// No shift if the cam has the step under the feeler anyway, and otherwise the latest that does.
+fn Finding.cam_shift(self, watch: Movement) -> Int {
+  cam = watch.cam(@unit)
+  landing = @pull_time(watch) + watch.rack(@unit).fall
+  if cam.step_at(landing) == @step { return 0 }
+
+  earliest = landing - watch.play(@unit.cam_part())
+  passed = cam.edges_passed(earliest)
+  landing - max(earliest, cam.edge_at(passed + (@step - passed).floor_mod(@unit.steps)))
+}
+
+// The worse is the likelier to be heard, and then the further out.
+pub inline fn Finding.is_worse_than(self, other: Finding, watch: Movement) -> Bool {
+  if @duration != other.duration { return @duration > other.duration }
+  @tie_breaker(watch) < other.tie_breaker(watch)
+}
+
+// After that, it's the order in which a walk through the twelve hours would meet them.
+fn Finding.tie_breaker(self, watch: Movement) -> (Int, i32, Int, Bool, Int, u8) {
+  shift = @cam_shift(watch)
+  (-(Int(@struck) - @due).abs(), @first, Int(@unit), shift != 0, -shift, @trial)
+}
+
+pub fn Sweep.worst(self, watch: Movement) -> Finding? {
+  var worst = try @findings.first()
+  for found in @findings[1..] {
+    if found.is_worse_than(worst, watch) { worst = found }
+  }
+
+  worst
+}
+
+// Visits the start and end of each span in which a chime can be wrong, in order.
+fn Sweep.each_wrong_span(self, visit: fn(Int, Int)) {
+  (once, hourly) = (@hour_rack_wrong.all[..], @others_wrong.all[..])
+  var start = 0, end = 0, next_once = 0, next_hourly = 0
+  var hour_start = if hourly.is_empty() { twelve_hours } else { 0 }
+  while hour_start < twelve_hours or next_once < once.size {
+    var from = twelve_hours, to = twelve_hours
+    if hour_start < twelve_hours {
+      (from, to) = (hour_start + hourly[next_hourly].start, hour_start + hourly[next_hourly].end)
+    }
+
+    if next_once < once.size and once[next_once].start < from {
+      (from, to) = (once[next_once].start, once[next_once].end)
+      next_once += 1
+    } else {
+      next_hourly += 1
+      if next_hourly == hourly.size { (next_hourly, hour_start) = (0, hour_start + hour) }
+    }
+
+    if from > end {
+      if end > start { visit(start, end) }
+      start = from
+    }
+
+    end = max(end, to)
+  }
+
+  if end > start { visit(start, end) }
+}
+
+// How much of the twelve hours can chime wrongly.
+pub data Extent {
+  seconds: Int = 0,  // How many of the dial's seconds have a wrong moment in them.
+  time: Int = 0,     // In milliseconds.
+  by_minute: [u16; twelve_hours / minute] = [0; twelve_hours / minute],
+}
+
+pub fn Sweep.extent(self) -> Extent {
+  var extent = Extent {}, counted_to = 0
+  @each_wrong_span((start, end) => {
+    extent.time += end - start
+    extent.seconds += end.ceil_div(second) - max(start / second, counted_to)
+    counted_to = end.ceil_div(second)
+
+    var time = start
+    while time < end {
+      next = min((time / minute + 1) * minute, end)
+      extent.by_minute[time / minute] += u16(next - time)
+      time = next
+    }
   })
-}
 
-// A deeper rack, or a nearer pallet, never passes fewer teeth. So if the count is right at both
-// ends of their play, it's right all the way between.
-fn each_worst_depth(watch: Movement, centered: Pull, unit: Unit, try_pull: fn(Pull)) {
-  try_pull(centered)
-  for deeper in [-1, 1] {
-    var pull = centered
-    pull.slack.set(unit.rack_part(), deeper * watch.play(unit.rack_part()))
-    for hammer in [unit.hammer(0), unit.hammer(1)] {
-      pull.slack.set(hammer.part(), -deeper * watch.play(hammer.part()))
-    }
-
-    // A long slide lets the hour rack show its count, and a short one may not reach it at all.
-    if unit != :hour {
-      try_pull(pull)
-      continue
-    }
-
-    for longer in [0, 1, -1] {
-      pull.slack.set(:slide, longer * watch.play(:slide))
-      try_pull(pull)
-    }
-  }
-}
-
-// How many of the dial's periods of this length have a wrong moment in them.
-pub fn Sweep.periods_touched(self, length: Int) -> Int {
-  require length > 0
-
-  var count = 0, counted_to = 0
-  for span in @wrong {
-    end = span.end.ceil_div(length)
-    count += end - max(span.start / length, counted_to)
-    counted_to = end
-  }
-
-  count
-}
-
-// For how many milliseconds of this span a chime can be wrong.
-pub fn Sweep.wrong_time(self, within: Span) -> Int {
-  @wrong.sum(span => max(min(span.end, within.end) - max(span.start, within.start), 0))
+  extent
 }

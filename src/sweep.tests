@@ -1,58 +1,80 @@
 import random
 import ./movement { Part }
 import ./plain
-import ./samples { altered, at, perfect, slack_at_random, worn_at_random }
+import ./plain_sweep
+import ./ranking
+import ./samples { altered, at, perfect, slack_at_random, wild_at_random, worn_at_random }
 
-fn Sweep.is_wrong_at(self, shown: Int) -> Bool {
-  @wrong.any(span => span.start <= shown < span.end)
+// The sweep with every span and example in full, and the worst finding first.
+fn written_out(watch: Movement) -> plain_sweep.Sweep {
+  var swept = sweep(watch), wrong = List<plain_sweep.Span>()
+  swept.each_wrong_span((start, end) => wrong.push(plain_sweep.Span { start, end }))
+  ranking.sort_first(edit swept.findings, swept.findings.size, (a, b) => a.is_worse_than(b, watch))
+  findings = swept.findings.map(found => plain_sweep.Finding {
+    fault: found.fault(),
+    example: found.example(watch),
+    duration: found.duration,
+  })
+
+  plain_sweep.Sweep { wrong, findings }
+}
+
+fn is_wrong_at(swept: plain_sweep.Sweep, shown: Int) -> Bool {
+  swept.wrong.any(span => span.start <= shown < span.end)
 }
 
 test "a perfect movement is never wrong" {
-  expect sweep(perfect()) == Sweep { wrong: [], findings: [] }
+  expect written_out(perfect()) == plain_sweep.Sweep { wrong: [], findings: [] }
 }
 
 test "a badly cut step is wrong for its minute of every hour" {
-  swept = sweep(altered([("26 30", "26 27.9")]))
-  expect swept.wrong
-    == List.filled_by(12, h => Span { start: (60 * h + 7) * minute, end: (60 * h + 8) * minute })
+  swept = written_out(altered([("26 30", "26 27.9")]))
+  expect swept.wrong == List.filled_by(12, h => plain_sweep.Span {
+    start: (60 * h + 7) * minute,
+    end: (60 * h + 8) * minute,
+  })
+
   expect swept.findings == [
-    Finding {
+    plain_sweep.Finding {
       fault: Fault { unit: :minute, step: 7, due: 7, struck: 6, cause: :too_shallow },
       example: Pull { time: at("12:06:59.96") },
       duration: 12 * minute,
     },
   ]
   expect swept.periods_touched(dial.second) == 720
-  expect swept.wrong_time(Span { start: 7 * minute + 5, end: 67 * minute + 1 }) == minute - 4
+  expect swept.wrong_time(plain_sweep.Span { start: 7 * minute + 5, end: 67 * minute + 1 })
+    == minute - 4
 }
 
 test "a fault of one millisecond is found" {
-  swept = sweep(altered([("edges  0", "edges -0.0001")]))
-  expect swept.wrong == [Span { start: dial.hour - 1, end: dial.hour }]
+  swept = written_out(altered([("edges  0", "edges -0.0001")]))
+  expect swept.wrong == [plain_sweep.Span { start: dial.hour - 1, end: dial.hour }]
 }
 
 test "a cam's play is wrong on both sides of an edge, and across twelve o'clock" {
-  swept = sweep(altered([("[quarter-cam]", "[quarter-cam]\nplay 0.02")]))
-  expect swept.wrong[..2] == [Span { start: 0, end: 200 }, Span { start: 899_800, end: 900_200 }]
-  expect swept.wrong.last() == Span { start: twelve_hours - 200, end: twelve_hours }
+  swept = written_out(altered([("[quarter-cam]", "[quarter-cam]\nplay 0.02")]))
+  expect swept.wrong[..2]
+    == [plain_sweep.Span { start: 0, end: 200 }, plain_sweep.Span { start: 899_800, end: 900_200 }]
+  expect swept.wrong.last() == plain_sweep.Span { start: twelve_hours - 200, end: twelve_hours }
   expect swept.periods_touched(dial.second) == 96 and swept.periods_touched(dial.hour) == 12
 }
 
 test "plays that are harmless apart can add up to a fault" {
   rack = ("[minute-rack]", "[minute-rack]\nplay 1.2")
   hammer = ("[high-hammer]\nplay 0", "[high-hammer]\nplay 0.8")
-  expect sweep(altered([rack])).wrong.is_empty() and sweep(altered([hammer])).wrong.is_empty()
-  expect sweep(altered([rack, hammer])).findings.all(found => found.fault.cause == :too_deep)
-  expect sweep(altered([rack, hammer])).periods_touched(minute) == 720 - 48
+  expect written_out(altered([rack])).wrong.is_empty()
+    and written_out(altered([hammer])).wrong.is_empty()
+  expect written_out(altered([rack, hammer])).findings.all(found => found.fault.cause == :too_deep)
+  expect written_out(altered([rack, hammer])).periods_touched(minute) == 720 - 48
 }
 
 test "it agrees with trying every second, and both sides of each boundary that it finds" {
   set_time_limit(120s)
   var rng = random.new(each(0..12))
   watch = worn_at_random(edit rng)
-  swept = sweep(watch)
+  swept = written_out(watch)
   for seconds in 0..43_200 {
-    expect swept.is_wrong_at(seconds * 1000) == plain.can_be_wrong(watch, seconds * 1000)
+    expect is_wrong_at(swept, seconds * 1000) == plain.can_be_wrong(watch, seconds * 1000)
   }
 
   for span in swept.wrong {
@@ -65,19 +87,49 @@ test "it agrees with trying every second, and both sides of each boundary that i
 test "no slack gives a wrong chime that the sweep missed" {
   var rng = random.new(each(100..130))
   watch = worn_at_random(edit rng)
-  swept = sweep(watch)
+  swept = written_out(watch)
   for _ in 0..2000 {
     time = dial.time_at(rng.below(720) * minute + rng.between(-5000, 5000) * rng.between(1, 6))
     pull = Pull { time, slack: slack_at_random(watch, edit rng) }
-    expect fault.faults(watch, pull).is_empty() or swept.is_wrong_at(chime.time_shown(watch, pull))
+    expect fault.faults(watch, pull).is_empty() or is_wrong_at(swept, chime.time_shown(watch, pull))
   }
 }
 
 test "each finding's example is within the parts' play, and has its fault" {
   var rng = random.new(each(200..230))
   watch = worn_at_random(edit rng)
-  for found in sweep(watch).findings {
+  for found in written_out(watch).findings {
     expect Part.all.all(part => found.example.slack.of(part).abs() <= watch.play(part))
     expect fault.faults(watch, found.example).has(found.fault)
   }
+}
+
+fn expect_the_plain_sweep(watch: Movement) {
+  expected = plain_sweep.sweep(watch)
+  findings = plain_sweep.worst_first(expected.findings)
+  expect written_out(watch) == plain_sweep.Sweep { wrong: expected.wrong, findings }
+
+  swept = sweep(watch)
+  expect swept.worst(watch).map(found => found.fault()) == findings.first()?.fault
+
+  extent = swept.extent()
+  expect extent.seconds == expected.periods_touched(dial.second)
+  expect extent.time == expected.wrong_time(plain_sweep.Span { start: 0, end: twelve_hours })
+  for index, time in extent.by_minute {
+    expect time
+      == expected.wrong_time(plain_sweep.Span { start: index * minute, end: (index + 1) * minute })
+  }
+}
+
+test "it finds just what the plain sweep does, in the same order" {
+  set_time_limit(120s)
+  var rng = random.new(each(0..20))
+  expect_the_plain_sweep(worn_at_random(edit rng))
+  expect_the_plain_sweep(wild_at_random(edit rng))
+}
+
+test "it agrees with the plain sweep on generated movements" (seed: u32) {
+  set_time_limit(120s)
+  var rng = random.new(seed)
+  expect_the_plain_sweep(wild_at_random(edit rng))
 }

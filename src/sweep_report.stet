@@ -2,11 +2,12 @@
 import ./angle { degrees }
 import ./chime { Pull }
 import ./chime_report
-import ./dial { hour, minute, minute_text, second, seconds_text, time_text, twelve_hours }
+import ./dial { hour, minute, minute_text, seconds_text, time_text, twelve_hours }
 import ./gaps { Kind, Uneven }
 import ./lanes
 import ./movement { Movement, Part, Unit }
-import ./sweep { Finding, Span, Sweep }
+import ./ranking
+import ./sweep { Extent, Finding, Sweep }
 
 // Play in the minute cam alone is a fault at both edges of 60 steps, which would bury the rest.
 const brief_rows = 3
@@ -23,11 +24,14 @@ pub fn report(watch: Movement, swept: Sweep, uneven: [Uneven], lists_all: Bool) 
 fn wrong_strikes(watch: Movement, swept: Sweep, lists_all: Bool) -> Text {
   if swept.findings.is_empty() { return "WRONG STRIKES\nNone.\n" }
 
-  seconds = swept.periods_touched(second).with_commas()
-  total = seconds_text(swept.wrong_time(Span { start: 0, end: twelve_hours }))
-  var out = "WRONG STRIKES\nIn {seconds} of those seconds, for {total} in all.\n\n{dial_map(swept)}"
+  extent = swept.extent()
+  (seconds, total) = (extent.seconds.with_commas(), seconds_text(extent.time))
+  var out =
+    "WRONG STRIKES\nIn {seconds} of those seconds, for {total} in all.\n\n{dial_map(extent)}"
   for unit in Unit.all {
-    findings = worst_first(swept.findings.filter(found => found.fault.unit == unit))
+    var findings = swept.findings.filter(found => found.unit == unit)
+    count = if lists_all { findings.size } else { brief_rows }
+    ranking.sort_first(edit findings, count, (a, b) => a.is_worse_than(b, watch))
     listed = if lists_all { findings[..] } else { findings.first_items(brief_rows) }
     for found in listed { out.add("\n{finding_text(watch, found)}") }
     if listed.size < findings.size {
@@ -39,18 +43,13 @@ fn wrong_strikes(watch: Movement, swept: Sweep, lists_all: Bool) -> Text {
   out
 }
 
-// The likeliest to be heard, and among those the furthest out.
-fn worst_first(findings: [Finding]) -> List<Finding> {
-  findings.sorted_by(found => (-found.duration, -(found.fault.struck - found.fault.due).abs()))
-}
-
 fn finding_text(watch: Movement, found: Finding) -> Text {
-  first = time_text(chime.time_shown(watch, found.example))
+  (first, example) = (time_text(found.first), found.example(watch))
   """
-    {chime_report.blame(found.fault)}
-      {chime_report.reason(watch, found.example, found.fault)}
+    {chime_report.blame(found.fault())}
+      {chime_report.reason(watch, example, found.fault())}
       From {first}, for {seconds_text(found.duration)} in all.
-      Replay: {arguments(found.example)}
+      Replay: {arguments(example)}
 
     """
 }
@@ -67,12 +66,12 @@ fn arguments(pull: Pull) -> Text {
 }
 
 // A row for each hour, and a mark for each minute.
-fn dial_map(swept: Sweep) -> Text {
+fn dial_map(extent: Extent) -> Text {
   var out = "       :00            :15            :30            :45\n"
   for row in 0..twelve_hours by hour {
     out.add("{minute_text(row).pad_start(5)}  ")
     for start in row..row + hour by minute {
-      wrong = swept.wrong_time(Span { start, end: start + minute })
+      wrong = extent.by_minute[start / minute]
       out.add(if wrong == 0 { "." } else if wrong < minute { "+" } else { "#" })
     }
 
@@ -119,8 +118,8 @@ fn place_text(place: gaps.Place) -> Text {
 fn timelines(watch: Movement, swept: Sweep, uneven: [Uneven]) -> Text {
   last_minute = Pull { time: dial.time_at(hour - minute / 2 - watch.longest_fall()) }
   var drawings: List<Text> = [drawing(watch, "The chime for 12:59", last_minute)]
-  if worst_first(swept.findings).first() is some(worst) {
-    drawings.push(drawing(watch, "The commonest wrong strike", worst.example))
+  if swept.worst(watch) is some(worst) {
+    drawings.push(drawing(watch, "The commonest wrong strike", worst.example(watch)))
   }
 
   if uneven.first() is some(worst) {

@@ -1,0 +1,142 @@
+// The plain sweep, for the tests to compare with. It goes through the twelve hours in order, from
+// each contact of the going train to the next, and simulates whole pulls for the time in between.
+import ./chime { Pull }
+import ./dial { minute, twelve_hours }
+import ./fault { Fault }
+import ./movement { Cam, Movement, Unit }
+
+// Times shown when the racks land, from `start` up to but not including `end`.
+pub data Span { start: Int, end: Int }
+
+pub data Finding {
+  fault: Fault,
+  example: Pull,  // The first pull that has the fault.
+  duration: Int,  // For how many milliseconds of the twelve hours it can happen.
+}
+
+pub data Sweep {
+  wrong: List<Span>,  // In order, with a gap between each and the next.
+  findings: List<Finding>,
+}
+
+pub fn sweep(watch: Movement) -> Sweep {
+  var wrong = List<Span>(), findings = Map<Fault, Finding>(), found = Map<Fault, Pull>()
+  var start = 0
+  while start < twelve_hours {
+    end = next_change(watch, start)
+    found.clear()
+    time = dial.time_at(start - watch.longest_fall())
+    for unit in Unit.all {
+      each_worst_pull(watch, time, unit, pull => {
+        if fault.fault_of(watch, pull, unit) is some(new) { _ = found.get_or_insert(new, pull) }
+      })
+    }
+
+    for each, example in found {
+      findings.get_or_insert(each, Finding { fault: each, example, duration: 0 }).duration += end
+        - start
+    }
+
+    if not found.is_empty() { add_span(edit wrong, Span { start, end }) }
+    start = end
+  }
+
+  Sweep { wrong, findings: findings.values() }
+}
+
+fn add_span(edit spans: List<Span>, span: Span) {
+  if edit spans.last() is some(last) and last.end == span.start {
+    last.end = span.end
+  } else {
+    spans.push(span)
+  }
+}
+
+// The next time shown at which the minute is new, or a rack could land on a new step.
+fn next_change(watch: Movement, shown: Int) -> Int {
+  var next = (shown / minute + 1) * minute
+  for cam in watch.cams {
+    lead = watch.longest_fall() - watch.rack(cam.unit).fall
+    play = watch.play(cam.unit.cam_part())
+
+    // The middle counts too, as that's where a cam sits while another rack is being tried.
+    for late in [lead - play, lead, lead + play] {
+      next = min(next, cam.next_edge(shown - late) + late)
+    }
+  }
+
+  next
+}
+
+// Calls try_pull with enough pulls that if any slack makes this rack strike wrongly, one of these
+// chimes wrongly too. Those with less slack come first, so that an example needs as little as it
+// can.
+fn each_worst_pull(watch: Movement, time: dial.Time, unit: Unit, try_pull: fn(Pull)) {
+  cam = watch.cam(unit)
+  landing = time + watch.rack(unit).fall
+  play = watch.play(unit.cam_part())
+  middle_step = cam.step_at(landing)
+  each_worst_depth(watch, Pull { time }, unit, try_pull)
+  each_step(cam, landing - play, landing + play, (step, angle) => {
+    if step == middle_step { return }
+    var pull = Pull { time }
+    pull.slack.set(unit.cam_part(), landing - angle)
+    each_worst_depth(watch, pull, unit, try_pull)
+  })
+}
+
+// Calls visit with each step that's under the feeler at some angle from `first` to `last`, and the
+// earliest such angle. A step is visited again if the cam comes round to it again.
+pub fn each_step(cam: Cam, first: Int, last: Int, visit: fn(Int, Int)) {
+  for count in cam.edges_passed(first)..=cam.edges_passed(last) {
+    visit(count.floor_mod(cam.unit.steps), max(first, cam.edge_at(count)))
+  }
+}
+
+// A deeper rack, or a nearer pallet, never passes fewer teeth. So if the count is right at both
+// ends of their play, it's right all the way between.
+fn each_worst_depth(watch: Movement, centered: Pull, unit: Unit, try_pull: fn(Pull)) {
+  try_pull(centered)
+  for deeper in [-1, 1] {
+    var pull = centered
+    pull.slack.set(unit.rack_part(), deeper * watch.play(unit.rack_part()))
+    for hammer in [unit.hammer(0), unit.hammer(1)] {
+      pull.slack.set(hammer.part(), -deeper * watch.play(hammer.part()))
+    }
+
+    // A long slide lets the hour rack show its count, and a short one may not reach it at all.
+    if unit != :hour {
+      try_pull(pull)
+      continue
+    }
+
+    for longer in [0, 1, -1] {
+      pull.slack.set(:slide, longer * watch.play(:slide))
+      try_pull(pull)
+    }
+  }
+}
+
+// How many of the dial's periods of this length have a wrong moment in them.
+pub fn Sweep.periods_touched(self, length: Int) -> Int {
+  require length > 0
+
+  var count = 0, counted_to = 0
+  for span in @wrong {
+    end = span.end.ceil_div(length)
+    count += end - max(span.start / length, counted_to)
+    counted_to = end
+  }
+
+  count
+}
+
+// For how many milliseconds of this span a chime can be wrong.
+pub fn Sweep.wrong_time(self, within: Span) -> Int {
+  @wrong.sum(span => max(min(span.end, within.end) - max(span.start, within.start), 0))
+}
+
+// The likeliest to be heard, and among those the furthest out.
+pub fn worst_first(findings: [Finding]) -> List<Finding> {
+  findings.sorted_by(found => (-found.duration, -(found.fault.struck - found.fault.due).abs()))
+}
