@@ -1,114 +1,56 @@
 // Finds the gaps between blows that are out of rhythm with others of their kind.
-import ./chime { Blow, Pull, Slack }
-import ./dial { minute, twelve_hours }
-import ./movement { Movement, Part, Unit }
-
-// `unit` is the rack of the blow that ends the gap. A pause is a gap between two racks' blows.
-pub table Kind        | unit: Unit | is_pause: Bool | label: Str {
-  between_hours       | :hour      | false          | "between hours"
-  hours_to_quarters   | :quarter   | true           | "from the hours to the quarters"
-  within_quarter      | :quarter   | false          | "within a quarter"
-  between_quarters    | :quarter   | false          | "between quarters"
-  quarters_to_minutes | :minute    | true           | "from the quarters to the minutes"
-  hours_to_minutes    | :minute    | true           | "from the hours to the minutes"
-  between_minutes     | :minute    | false          | "between minutes"
-}
-
-// Where a gap's length is set. For a pause, `index` is the cam step that the next rack starts from,
-// and for any other gap it's the tooth that ends it.
-pub data Place { kind: Kind, index: Int }
+import ./ranking
+import ./rhythm { Kind, Place, Rhythm, Spread }
 
 pub data Uneven {
   place: Place,
-  length: Int,  // In milliseconds, at its furthest from the usual.
-  usual: Int,   // The median length of its kind, with each place counted once.
-  example: Pull,
+  length: Int,       // In milliseconds, at its furthest from the usual.
+  usual: Int,        // The median length of its kind, with each place counted once.
+  first_chime: Int,  // The number of the first chime with any gap there.
 }
 
-type Sample { length: Int, pull: Pull }
+const most_places = 60
 
-// The first sample is one with no slack, if any such pull has the gap.
-type Spread { first: Sample, shortest: Sample, longest: Sample }
-
-// The places whose gap can be more than `tolerance` milliseconds from the usual, worst first.
-pub fn uneven_gaps(watch: Movement, tolerance: Size) -> List<Uneven> {
-  spreads = measure(watch)
+// The places whose gap can be more than `tolerance` milliseconds from the usual, kind by kind.
+pub fn uneven_gaps(measured: Rhythm, tolerance: Size) -> List<Uneven> {
   var uneven = List<Uneven>()
+  uneven.reserve_exact(most_places)
+
+  var spreads = [(0, Spread { first_chime: 0, first: 0, shortest: 0, longest: 0 }); most_places]
+  var lengths = [0; most_places]
   for kind in Kind.all {
-    lengths = spreads
-      .filter_map((place, spread) => if place.kind == kind { spread.first.length } else { none })
-      .sorted()
-    if lengths.is_empty() { continue }
+    var count = 0
+    kind.each_place(place => if measured.spread(place) is some(spread) {
+      (spreads[count], lengths[count]) = ((place.index, spread), spread.first)
+      count += 1
+    })
 
-    usual = lengths[(lengths.size - 1) / 2]
-    for place, spread in spreads {
-      if place.kind != kind { continue }
-      is_longer = spread.longest.length - usual >= usual - spread.shortest.length
-      worst = if is_longer { spread.longest } else { spread.shortest }
-      if (worst.length - usual).abs() > tolerance {
-        uneven.push(Uneven { place, length: worst.length, usual, example: worst.pull })
-      }
+    if count == 0 { continue }
+    middle = (count - 1) / 2
+    ranking.sort_first(edit lengths[..count], middle + 1, (a, b) => a < b)
+    usual = lengths[middle]
+
+    for (index, spread) in spreads[..count] {
+      is_longer = spread.longest - usual >= usual - spread.shortest
+      length = if is_longer { spread.longest } else { spread.shortest }
+      if (length - usual).abs() <= tolerance { continue }
+      uneven.push(Uneven {
+        place: Place { kind, index },
+        length,
+        usual,
+        first_chime: spread.first_chime,
+      })
     }
   }
 
-  uneven.sorted_by(gap => -(gap.length - gap.usual).abs())
+  uneven
 }
 
-// A chime's rhythm is set by the steps that its racks land on, so one pull stands for each minute.
-fn measure(watch: Movement) -> Map<Place, Spread> {
-  var spreads = Map<Place, Spread>()
-  for slack in extremes(watch) {
-    for shown in minute / 2..twelve_hours by minute {
-      pull = Pull { time: dial.time_at(shown - watch.longest_fall()), slack }
-      blows = chime.blows(watch, pull)
-      for at in 1..blows.size {
-        length = chime.time_to_gather(watch, blows[at].gathered - blows[at - 1].gathered)
-        place = place_between(watch, pull, blows[at - 1], blows[at])
-        if edit spreads.get(place) is some(spread) {
-          if length < spread.shortest.length { spread.shortest = Sample { length, pull } }
-          if length > spread.longest.length { spread.longest = Sample { length, pull } }
-        } else {
-          first = Sample { length, pull }
-          spreads[place] = Spread { first, shortest: first, longest: first }
-        }
-      }
-    }
-  }
-
-  spreads
+// The worse is the further from the usual, and then the one that's heard first.
+pub fn Uneven.is_worse_than(self, other: Uneven) -> Bool {
+  if @error() != other.error() { return @error() > other.error() }
+  (Int(@place.kind), @first_chime, -@place.index)
+    < (Int(other.place.kind), other.first_chime, -other.place.index)
 }
 
-// No slack, and then each mix of the racks and hammers at an end of their play or in the middle. A
-// gap changes steadily with each of them, so it's longest and shortest at one of these. A part is
-// only moved after every mix without it, so an example moves no part that it needn't. The hour rack
-// strikes first, so its slack shifts the whole chime and changes no gap.
-fn extremes(watch: Movement) -> List<Slack> {
-  var mixes: List<Slack> = [Slack {}]
-  for part in [Part.quarter_rack, Part.minute_rack, Part.low_hammer, Part.high_hammer] {
-    play = watch.play(part)
-    if play == 0 { continue }
-    for at in 0..mixes.size {
-      for shift in [-play, play] {
-        var moved = mixes[at]
-        moved.set(part, shift)
-        mixes.push(moved)
-      }
-    }
-  }
-
-  mixes
-}
-
-fn place_between(watch: Movement, pull: Pull, before: Blow, after: Blow) -> Place {
-  kind: Kind = match (before.unit, after.unit) {
-    (_, :hour) => :between_hours
-    (:hour, :quarter) => :hours_to_quarters
-    (_, :quarter) => if after.hammer == :low { :within_quarter } else { :between_quarters }
-    (:hour, :minute) => :hours_to_minutes
-    (:quarter, :minute) => :quarters_to_minutes
-    (:minute, :minute) => :between_minutes
-  }
-
-  index = if kind.is_pause { chime.land(watch, pull, after.unit).step } else { after.tooth }
-  Place { kind, index }
-}
+fn Uneven.error(self) -> Int { (@length - @usual).abs() }

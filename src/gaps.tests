@@ -1,13 +1,30 @@
 import random
-import ./samples { altered, perfect, slack_at_random, worn_at_random }
+import ./chime { Pull }
+import ./dial { twelve_hours }
+import ./movement { Movement, Part }
+import ./plain_gaps { place_between }
+import ./samples { altered, perfect, slack_at_random, wild_at_random, worn_at_random }
+
+// The uneven gaps with their examples, worst first.
+fn written_out(watch: Movement, tolerance: Size) -> List<plain_gaps.Uneven> {
+  measured = Rhythm(watch)
+  var uneven = uneven_gaps(measured, tolerance)
+  ranking.sort_first(edit uneven, uneven.size, (a, b) => a.is_worse_than(b))
+  uneven.map(gap => plain_gaps.Uneven {
+    place: gap.place,
+    length: gap.length,
+    usual: gap.usual,
+    example: measured.example(gap.place, gap.length),
+  })
+}
 
 fn found(from: Str, to: Str, tolerance: Size) -> List<(Kind, Int, Int, Int)> {
-  uneven_gaps(altered([(from, to)]), tolerance)
+  written_out(altered([(from, to)]), tolerance)
     .map(gap => (gap.place.kind, gap.place.index, gap.length, gap.usual))
 }
 
 test "a perfect movement is even to the millisecond, at any speed" {
-  expect uneven_gaps(perfect(), 0).is_empty()
+  expect written_out(perfect(), 0).is_empty()
   expect found("speed 10", "speed 7.3", 0).is_empty()
 }
 
@@ -36,7 +53,7 @@ test "a movement that never strikes has no gaps" {
 test "each example has its gap" {
   var rng = random.new(each(0..10))
   watch = worn_at_random(edit rng)
-  for gap in uneven_gaps(watch, 25) {
+  for gap in written_out(watch, 25) {
     blows = chime.blows(watch, gap.example)
     expect blows[1..].any(blow => blows.any(before => {
       chime.time_to_gather(watch, blow.gathered - before.gathered) == gap.length
@@ -57,14 +74,30 @@ test "in a movement that strikes rightly, no slack takes a gap outside what was 
     watch.plays[Int(part)] = rng.below(9000)
   }
 
-  spreads = measure(watch)
+  measured = Rhythm(watch)
   for _ in 0..1000 {
     pull = Pull { time: rng.below(twelve_hours), slack: slack_at_random(watch, edit rng) }
     blows = chime.blows(watch, pull)
     for at in 1..blows.size {
-      spread = spreads[place_between(watch, pull, blows[at - 1], blows[at])]
+      spread = measured.spread(place_between(watch, pull, blows[at - 1], blows[at]))
+        else panic("that place was measured")
       length = chime.time_to_gather(watch, blows[at].gathered - blows[at - 1].gathered)
-      expect spread.shortest.length <= length <= spread.longest.length
+      expect spread.shortest <= length <= spread.longest
     }
   }
+}
+
+test "it finds just what the plain search does, in the same order" {
+  set_time_limit(120s)
+  var rng = random.new(each(0..20))
+  for watch in [worn_at_random(edit rng), wild_at_random(edit rng)] {
+    expect written_out(watch, 0) == plain_gaps.uneven_gaps(watch, 0)
+  }
+}
+
+test "it agrees with the plain search on generated movements" (seed: u32, tolerance: u8) {
+  set_time_limit(120s)
+  var rng = random.new(seed)
+  watch = wild_at_random(edit rng)
+  expect written_out(watch, tolerance) == plain_gaps.uneven_gaps(watch, tolerance)
 }

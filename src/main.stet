@@ -9,6 +9,7 @@ import ./dial
 import ./fault
 import ./gaps
 import ./movement { Movement, Part }
+import ./rhythm { Rhythm }
 import ./sheet
 import ./sweep
 import ./sweep_report
@@ -82,9 +83,10 @@ fn run_chime(watch: Movement, time: Str, options: ChimeOptions) -> Outcome {
 
 fn run_sweep(watch: Movement, options: SweepOptions) -> Outcome {
   swept = sweep.sweep(watch)
-  uneven = gaps.uneven_gaps(watch, options.tolerance)
+  measured = Rhythm(watch)
+  uneven = gaps.uneven_gaps(measured, options.tolerance)
   Outcome {
-    report: sweep_report.report(watch, swept, uneven, lists_all: options.all),
+    report: sweep_report.report(watch, swept, measured, uneven, lists_all: options.all),
     has_faults: not swept.findings.is_empty() or not uneven.is_empty(),
   }
 }

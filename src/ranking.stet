@@ -15,9 +15,20 @@ pub fn sort_first<T: Plain>(edit items: [T], count: Size, is_before: fn(T, T) ->
   }
 }
 
+// The item that a sort would put first.
+pub fn first<T: Plain>(items: [T], is_before: fn(T, T) -> Bool) -> T? {
+  var best = try items.first()
+  for item in items[1..] {
+    if is_before(item, best) { best = item }
+  }
+
+  best
+}
+
 test "the first few are those of a full sort, and none is lost" (numbers: List<u8>, count: u8) {
   var ranked = copy numbers
   sort_first(edit ranked, count % 8, (a, b) => a < b)
   expect ranked.first_items(count % 8) == numbers.sorted().first_items(count % 8)
+  expect first(numbers, (a, b) => a < b) == numbers.min()
   expect ranked.sorted() == numbers.sorted()
 }

@@ -224,15 +224,6 @@ fn Finding.tie_breaker(self, watch: Movement) -> (Int, i32, Int, Bool, Int, u8) 
   (-(Int(@struck) - @due).abs(), @first, Int(@unit), shift != 0, -shift, @trial)
 }
 
-pub fn Sweep.worst(self, watch: Movement) -> Finding? {
-  var worst = try @findings.first()
-  for found in @findings[1..] {
-    if found.is_worse_than(worst, watch) { worst = found }
-  }
-
-  worst
-}
-
 // Visits the start and end of each span in which a chime can be wrong, in order.
 fn Sweep.each_wrong_span(self, visit: fn(Int, Int)) {
   (once, hourly) = (@hour_rack_wrong.all[..], @others_wrong.all[..])

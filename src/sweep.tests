@@ -109,10 +109,7 @@ fn expect_the_plain_sweep(watch: Movement) {
   findings = plain_sweep.worst_first(expected.findings)
   expect written_out(watch) == plain_sweep.Sweep { wrong: expected.wrong, findings }
 
-  swept = sweep(watch)
-  expect swept.worst(watch).map(found => found.fault()) == findings.first()?.fault
-
-  extent = swept.extent()
+  extent = sweep(watch).extent()
   expect extent.seconds == expected.periods_touched(dial.second)
   expect extent.time == expected.wrong_time(plain_sweep.Span { start: 0, end: twelve_hours })
   for index, time in extent.by_minute {

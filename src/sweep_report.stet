@@ -3,21 +3,28 @@ import ./angle { degrees }
 import ./chime { Pull }
 import ./chime_report
 import ./dial { hour, minute, minute_text, seconds_text, time_text, twelve_hours }
-import ./gaps { Kind, Uneven }
+import ./gaps { Uneven }
 import ./lanes
 import ./movement { Movement, Part, Unit }
 import ./ranking
+import ./rhythm { Kind, Place, Rhythm }
 import ./sweep { Extent, Finding, Sweep }
 
 // Play in the minute cam alone is a fault at both edges of 60 steps, which would bury the rest.
 const brief_rows = 3
 
-pub fn report(watch: Movement, swept: Sweep, uneven: [Uneven], lists_all: Bool) -> Text {
+pub fn report(
+  watch: Movement,
+  swept: Sweep,
+  measured: Rhythm,
+  uneven: [Uneven],
+  lists_all: Bool,
+) -> Text {
   [
     "Swept all 43,200 seconds, with each part anywhere within its play.\n",
     wrong_strikes(watch, swept, lists_all),
-    uneven_gaps(uneven, lists_all),
-    timelines(watch, swept, uneven),
+    uneven_gaps(measured, uneven, lists_all),
+    timelines(watch, swept, measured, uneven),
   ].join("\n")
 }
 
@@ -81,18 +88,20 @@ fn dial_map(extent: Extent) -> Text {
   out + "       . always right   + can be wrong for part of the minute   # for all of it\n"
 }
 
-fn uneven_gaps(uneven: [Uneven], lists_all: Bool) -> Text {
+fn uneven_gaps(measured: Rhythm, uneven: [Uneven], lists_all: Bool) -> Text {
   if uneven.is_empty() { return "UNEVEN GAPS\nNone.\n" }
 
   var paragraphs = List<Text>()
   for kind in Kind.all {
-    of_kind = uneven.filter(gap => gap.place.kind == kind)
+    var of_kind = uneven.filter(gap => gap.place.kind == kind)
+    count = if lists_all { of_kind.size } else { brief_rows }
+    ranking.sort_first(edit of_kind, count, (a, b) => a.is_worse_than(b))
     first = of_kind.first() else continue
     var out = "The usual gap {kind.label} is {first.usual} ms.\n"
     listed = if lists_all { of_kind[..] } else { of_kind.first_items(brief_rows) }
     for gap in listed {
       out.add("  It can be {gap.length} ms {place_text(gap.place)}.\n")
-      out.add("    Replay: {arguments(gap.example)}\n")
+      out.add("    Replay: {arguments(measured.example(gap.place, gap.length))}\n")
     }
 
     if listed.size < of_kind.size {
@@ -106,7 +115,7 @@ fn uneven_gaps(uneven: [Uneven], lists_all: Bool) -> Text {
   "UNEVEN GAPS\n{paragraphs.join("\n")}"
 }
 
-fn place_text(place: gaps.Place) -> Text {
+fn place_text(place: Place) -> Text {
   unit = place.kind.unit
   if place.kind.is_pause {
     "with the {unit.name} rack on {chime_report.step_name(unit, place.index)} of its cam"
@@ -115,15 +124,16 @@ fn place_text(place: gaps.Place) -> Text {
   }
 }
 
-fn timelines(watch: Movement, swept: Sweep, uneven: [Uneven]) -> Text {
+fn timelines(watch: Movement, swept: Sweep, measured: Rhythm, uneven: [Uneven]) -> Text {
   last_minute = Pull { time: dial.time_at(hour - minute / 2 - watch.longest_fall()) }
   var drawings: List<Text> = [drawing(watch, "The chime for 12:59", last_minute)]
-  if swept.worst(watch) is some(worst) {
+  if ranking.first(swept.findings, (a, b) => a.is_worse_than(b, watch)) is some(worst) {
     drawings.push(drawing(watch, "The commonest wrong strike", worst.example(watch)))
   }
 
-  if uneven.first() is some(worst) {
-    drawings.push(drawing(watch, "The chime with the most uneven gap", worst.example))
+  if ranking.first(uneven, (a, b) => a.is_worse_than(b)) is some(worst) {
+    example = measured.example(worst.place, worst.length)
+    drawings.push(drawing(watch, "The chime with the most uneven gap", example))
   }
 
   "HAMMER TIMELINES\n{drawings.join("\n")}"

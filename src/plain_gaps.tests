@@ -1,0 +1,101 @@
+// The plain search for uneven gaps, for the tests to compare with. It simulates a whole chime for
+// each minute of the dial and each mix of slack.
+import ./chime { Blow, Pull, Slack }
+import ./dial { minute, twelve_hours }
+import ./movement { Movement, Part }
+import ./rhythm { Kind, Place }
+
+pub data Uneven {
+  place: Place,
+  length: Int,  // In milliseconds, at its furthest from the usual.
+  usual: Int,   // The median length of its kind, with each place counted once.
+  example: Pull,
+}
+
+type Sample { length: Int, pull: Pull }
+
+// The first sample is one with no slack, if any such pull has the gap.
+type Spread { first: Sample, shortest: Sample, longest: Sample }
+
+// The places whose gap can be more than `tolerance` milliseconds from the usual, worst first.
+pub fn uneven_gaps(watch: Movement, tolerance: Size) -> List<Uneven> {
+  spreads = measure(watch)
+  var uneven = List<Uneven>()
+  for kind in Kind.all {
+    lengths = spreads
+      .filter_map((place, spread) => if place.kind == kind { spread.first.length } else { none })
+      .sorted()
+    if lengths.is_empty() { continue }
+
+    usual = lengths[(lengths.size - 1) / 2]
+    for place, spread in spreads {
+      if place.kind != kind { continue }
+      is_longer = spread.longest.length - usual >= usual - spread.shortest.length
+      worst = if is_longer { spread.longest } else { spread.shortest }
+      if (worst.length - usual).abs() > tolerance {
+        uneven.push(Uneven { place, length: worst.length, usual, example: worst.pull })
+      }
+    }
+  }
+
+  uneven.sorted_by(gap => -(gap.length - gap.usual).abs())
+}
+
+// A chime's rhythm is set by the steps that its racks land on, so one pull stands for each minute.
+fn measure(watch: Movement) -> Map<Place, Spread> {
+  var spreads = Map<Place, Spread>()
+  for slack in extremes(watch) {
+    for shown in minute / 2..twelve_hours by minute {
+      pull = Pull { time: dial.time_at(shown - watch.longest_fall()), slack }
+      blows = chime.blows(watch, pull)
+      for at in 1..blows.size {
+        length = chime.time_to_gather(watch, blows[at].gathered - blows[at - 1].gathered)
+        place = place_between(watch, pull, blows[at - 1], blows[at])
+        if edit spreads.get(place) is some(spread) {
+          if length < spread.shortest.length { spread.shortest = Sample { length, pull } }
+          if length > spread.longest.length { spread.longest = Sample { length, pull } }
+        } else {
+          first = Sample { length, pull }
+          spreads[place] = Spread { first, shortest: first, longest: first }
+        }
+      }
+    }
+  }
+
+  spreads
+}
+
+// No slack, and then each mix of the racks and hammers at an end of their play or in the middle. A
+// gap changes steadily with each of them, so it's longest and shortest at one of these. A part is
+// only moved after every mix without it, so an example moves no part that it needn't. The hour rack
+// strikes first, so its slack shifts the whole chime and changes no gap.
+fn extremes(watch: Movement) -> List<Slack> {
+  var mixes: List<Slack> = [Slack {}]
+  for part in [Part.quarter_rack, Part.minute_rack, Part.low_hammer, Part.high_hammer] {
+    play = watch.play(part)
+    if play == 0 { continue }
+    for at in 0..mixes.size {
+      for shift in [-play, play] {
+        var moved = mixes[at]
+        moved.set(part, shift)
+        mixes.push(moved)
+      }
+    }
+  }
+
+  mixes
+}
+
+pub fn place_between(watch: Movement, pull: Pull, before: Blow, after: Blow) -> Place {
+  kind: Kind = match (before.unit, after.unit) {
+    (_, :hour) => :between_hours
+    (:hour, :quarter) => :hours_to_quarters
+    (_, :quarter) => if after.hammer == :low { :within_quarter } else { :between_quarters }
+    (:hour, :minute) => :hours_to_minutes
+    (:quarter, :minute) => :quarters_to_minutes
+    (:minute, :minute) => :between_minutes
+  }
+
+  index = if kind.is_pause { chime.land(watch, pull, after.unit).step } else { after.tooth }
+  Place { kind, index }
+}
