@@ -106,3 +106,8 @@ fn gather(watch: Movement, pull: Pull, unit: Unit, start: Int, edit struck: List
 
 // How many milliseconds the striking train takes to turn through an angle, rounded up.
 pub fn time_to_gather(watch: Movement, angle: Int) -> Int { (angle * second).ceil_div(watch.speed) }
+
+// How many milliseconds after the pull a blow sounds.
+pub fn time_of(watch: Movement, blow: Blow) -> Int {
+  watch.longest_fall() + time_to_gather(watch, blow.gathered)
+}

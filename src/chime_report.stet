@@ -1,119 +1,179 @@
 // Puts one pull into words: what struck, who's to blame, and every contact on the way.
-import unicode
-import ./angle { degrees }
-import ./chime { Pull }
-import ./dial { minute_text, seconds_text, time_at, time_text }
+import ./chime { Blow, Pull }
+import ./dial { time_at }
 import ./fault { Fault }
+import ./figures { add_counted, add_degrees, add_minute, add_seconds, add_spaces, add_time }
 import ./lanes
 import ./movement { Movement, Unit }
-import ./timeline { Event }
+import ./timeline { Contact, Event }
 
-pub fn report(watch: Movement, pull: Pull) -> Text {
-  var out = "Pulled at {time_text(pull.time)}"
+// A slow chime has any number of contacts, so `drain` may take away what's been written so far.
+pub fn add_report<E>(edit out: Text, watch: Movement, pull: Pull, drain: fn(edit Text) fails E) {
+  out.add("Pulled at ")
+  add_time(edit out, pull.time)
   if pull.percent < 100 {
-    return "{out}, {pull.percent}% of the way. The hammers stay locked, and nothing strikes.\n"
+    return out.add(", {pull.percent}% of the way. The hammers stay locked, and nothing strikes.\n")
   }
 
-  faults = fault.faults(watch, pull)
-  shown = chime.time_shown(watch, pull)
-  if chime.is_released(watch, pull) {
-    out.add(". The racks have landed at {time_text(shown)}.\n")
-  } else {
-    out.add(".\n")
+  (faults, blows) = (fault.faults(watch, pull), chime.blows(watch, pull))
+  (shown, is_released) = (chime.time_shown(watch, pull), chime.is_released(watch, pull))
+  if is_released {
+    out.add(". The racks have landed at ")
+    add_time(edit out, shown)
   }
 
-  verdict = if faults.is_empty() { "right" } else { "WRONG" }
-  out.add("It strikes {tally(watch, pull)}, which is {verdict} for {minute_text(shown)}.\n")
-  for found in faults { out.add("\n{blame(found)}\n{reason(watch, pull, found)}\n") }
-  if chime.is_released(watch, pull) {
-    out.add("\n{lanes.draw(watch, pull)}\n{contact_table(watch, pull)}")
+  out.add(".\nIt strikes ")
+  add_tally(edit out, watch, pull, blows)
+  out.add(if faults.is_empty() { ", which is right for " } else { ", which is WRONG for " })
+  add_minute(edit out, shown)
+  out.add(".\n")
+  for found in faults {
+    out.push('\n')
+    add_blame(edit out, found)
+    out.push('\n')
+    add_reason(edit out, watch, pull, found)
+    out.push('\n')
   }
 
-  out
+  if not is_released { return }
+  out.push('\n')
+  lanes.draw(edit out, watch, blows)
+  out.push('\n')
+  add_contact_table(edit out, watch, pull, blows, drain)
 }
 
 // Such as "3 hours, 1 quarter and 7 minutes".
-pub fn tally(watch: Movement, pull: Pull) -> Text {
-  if not chime.is_released(watch, pull) { return "nothing" }
+pub fn add_tally(edit out: Text, watch: Movement, pull: Pull, blows: [Blow]) {
+  if not chime.is_released(watch, pull) { return out.add("nothing") }
 
-  blows = chime.blows(watch, pull)
-  counts = Unit.all.map(unit => amount(unit, blows.count(blow => blow.unit == unit)))
-  "{counts[0]}, {counts[1]} and {counts[2]}"
-}
-
-fn amount(unit: Unit, blows: Int) -> Text {
-  if unit != :quarter { return blows.with_noun(unit.name, "{unit.name}s") }
-  if blows % 2 == 1 { return "{blows / 2}.5 quarters" }
-  (blows / 2).with_noun("quarter", "quarters")
-}
-
-// Steps go by the numbers that the watchmaker knows them by.
-pub fn step_name(unit: Unit, step: Int) -> Text { "step {step + unit.first_number}" }
-
-pub fn blame(found: Fault) -> Text {
-  unit = found.unit
-  "The {unit.name} rack, on {step_name(unit, found.step)} of the {unit.name} cam, strikes "
-    + "{amount(unit, found.struck)} for {amount(unit, found.due)}."
-}
-
-// Says by how much the parts missed, for a fault of this pull.
-pub fn reason(watch: Movement, pull: Pull, found: Fault) -> Text {
-  unit = found.unit
-  drop = chime.land(watch, pull, unit).drop
-  match found.cause {
-    :out_of_reach => {
-      short = drop - chime.reach(watch, pull.slack)
-      "The slide stops {degrees(short)}° short of the step, so the hammers stay locked."
-    }
-    :too_shallow => {
-      short = chime.contact(watch, pull.slack, unit, found.due - 1) - drop
-      "The rack stops {degrees(short)}° too soon for tooth {found.due} to pass its pallet."
-    }
-    :too_deep => {
-      excess = drop - chime.contact(watch, pull.slack, unit, found.due)
-      "The rack falls so far that tooth {found.due + 1} passes its pallet, by {degrees(excess)}°."
-    }
-    :wrong_step => wrong_step_reason(watch, pull, found)
+  for unit in Unit.all {
+    out.add(["", ", ", " and "][Int(unit)])
+    add_amount(edit out, unit, blows.count(blow => blow.unit == unit))
   }
 }
 
-fn wrong_step_reason(watch: Movement, pull: Pull, found: Fault) -> Text {
+fn add_amount(edit out: Text, unit: Unit, blows: Int) {
+  if unit == :quarter and blows % 2 == 1 { return out.add("{blows / 2}.5 quarters") }
+  add_counted(edit out, if unit == :quarter { blows / 2 } else { blows }, unit.name)
+}
+
+pub fn add_blame(edit out: Text, found: Fault) {
+  unit = found.unit
+  out.add(
+    "The {unit.name} rack, on step {unit.number(found.step)} of the {unit.name} cam, strikes "
+  )
+  add_amount(edit out, unit, found.struck)
+  out.add(" for ")
+  add_amount(edit out, unit, found.due)
+  out.push('.')
+}
+
+// Says by how much the parts missed, for a fault of this pull.
+pub fn add_reason(edit out: Text, watch: Movement, pull: Pull, found: Fault) {
+  unit = found.unit
+  match found.cause {
+    :out_of_reach => {
+      out.add("The slide stops ")
+      add_degrees(edit out, chime.land(watch, pull, unit).drop - chime.reach(watch, pull.slack))
+      out.add("° short of the step, so the hammers stay locked.")
+    }
+    :too_shallow => {
+      out.add("The rack stops ")
+      add_degrees(edit out, -overshoot(watch, pull, unit, found.due - 1))
+      out.add("° too soon for tooth {found.due} to pass its pallet.")
+    }
+    :too_deep => {
+      out.add("The rack falls so far that tooth {found.due + 1} passes its pallet, by ")
+      add_degrees(edit out, overshoot(watch, pull, unit, found.due))
+      out.add("°.")
+    }
+    :wrong_step => add_wrong_step_reason(edit out, watch, pull, found)
+  }
+}
+
+// How far a tooth goes past its pallet.
+fn overshoot(watch: Movement, pull: Pull, unit: Unit, tooth: Int) -> Int {
+  chime.land(watch, pull, unit).drop - chime.contact(watch, pull.slack, unit, tooth)
+}
+
+fn add_wrong_step_reason(edit out: Text, watch: Movement, pull: Pull, found: Fault) {
   unit = found.unit
   step_due = unit.step_due(chime.time_shown(watch, pull))
   is_behind = 2 * (step_due - found.step).floor_mod(unit.steps) <= unit.steps
   whereabouts = if is_behind { "has yet to arrive" } else { "has gone by" }
+  out.add("It should be on step {unit.number(step_due)}, which {whereabouts}.")
+
   lead = watch.longest_fall() - watch.rack(unit).fall
-  hurry = if lead > 0 { " It lands {lead} ms before the last rack." } else { "" }
-  "It should be on {step_name(unit, step_due)}, which {whereabouts}.{hurry}"
+  if lead > 0 { out.add(" It lands {lead} ms before the last rack.") }
 }
 
-fn contact_table(watch: Movement, pull: Pull) -> Text {
-  var rows: List<List<Text>> = [["after", "hands", "gap", "contact"]]
-  var last_blow: Int? = none
-  for contact in timeline.contacts(watch, pull) {
-    var gap = ""
-    if contact.event is :hammer_strikes(blow) {
-      if last_blow is some(before) {
-        gap = "{chime.time_to_gather(watch, blow.gathered - before)} ms"
-      }
+// Of the table's columns that line up on the right.
+data Widths { after: Int, hands: Int, gap: Int }
 
+// The contacts are run through once to size the columns, so that no row has to be kept.
+fn add_contact_table<E>(
+  edit out: Text,
+  watch: Movement,
+  pull: Pull,
+  blows: [Blow],
+  drain: fn(edit Text) fails E,
+) {
+  var widths = Widths { after: 0, hands: 0, gap: "gap".size }
+  each_row(watch, pull, blows, (contact, gap) => {
+    widths.after = max(widths.after, figures.seconds_size(contact.elapsed))
+    widths.hands = max(widths.hands, figures.time_size(time_at(pull.time + contact.elapsed)))
+    widths.gap = max(widths.gap, gap_size(gap))
+  })
+
+  for (title, width) in [("after", widths.after), ("hands", widths.hands), ("gap", widths.gap)] {
+    add_spaces(edit out, width - title.size)
+    out.add("{title}  ")
+  }
+
+  out.add("contact\n")
+  each_row(watch, pull, blows, (contact, gap) => {
+    add_spaces(edit out, widths.after - figures.seconds_size(contact.elapsed))
+    add_seconds(edit out, contact.elapsed)
+
+    hands = time_at(pull.time + contact.elapsed)
+    add_spaces(edit out, 2 + widths.hands - figures.time_size(hands))
+    add_time(edit out, hands)
+
+    add_spaces(edit out, 2 + widths.gap - gap_size(gap))
+    if gap is some(ms) { out.add("{ms} ms") }
+    add_event(edit out, contact.event)
+    drain(edit out)
+  })
+}
+
+// Visits each contact, with the time since the last blow if it's a blow that follows another.
+fn each_row<E>(watch: Movement, pull: Pull, blows: [Blow], visit: fn(Contact, Int?) fails E) {
+  var last_blow: Int? = none
+  timeline.each_contact(watch, pull, blows, contact => {
+    var gap: Int? = none
+    if contact.event is :hammer_strikes(blow) {
+      if last_blow is some(before) { gap = chime.time_to_gather(watch, blow.gathered - before) }
       last_blow = blow.gathered
     }
 
-    hands = time_text(time_at(pull.time + contact.elapsed))
-    rows.push([seconds_text(contact.elapsed), hands, gap, event_text(contact.event)])
-  }
-
-  unicode.format_table(rows, [:right, :right, :right])
+    visit(contact, gap)
+  })
 }
 
-fn event_text(event: Event) -> Text {
+fn gap_size(gap: Int?) -> Int {
+  if gap is some(ms) { figures.digit_count(ms) + " ms".size } else { 0 }
+}
+
+fn add_event(edit out: Text, event: Event) {
   match event {
-    :minute_turns => "the minute turns"
-    :step_arrives(unit, step) => "{unit.name} cam brings up {step_name(unit, step)}"
-    :rack_lands(unit, landing) =>
-      "{unit.name} rack falls {degrees(landing.drop)}° onto {step_name(unit, landing.step)}"
+    :minute_turns => out.add("  the minute turns\n")
+    :step_arrives(unit, step) => out.add("  {unit.name} cam brings up step {unit.number(step)}\n")
+    :rack_lands(unit, landing) => {
+      out.add("  {unit.name} rack falls ")
+      add_degrees(edit out, landing.drop)
+      out.add("° onto step {unit.number(landing.step)}\n")
+    }
     :hammer_strikes(blow) =>
-      "{blow.hammer.name} hammer strikes, off {blow.unit.name} tooth {blow.tooth + 1}"
+      out.add("  {blow.hammer.name} hammer strikes, off {blow.unit.name} tooth {blow.tooth + 1}\n")
   }
 }

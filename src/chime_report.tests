@@ -1,11 +1,16 @@
-import ./samples { altered, at }
+import random
+import ./plain_chime_report
+import ./samples { altered, at, slack_at_random, wild_at_random, worn_at_random }
 
 // What's said of the first fault, when the perfect movement is changed.
 fn explained(time: Str, from: Str, to: Str) -> (Text, Text) {
   watch = altered([(from, to)])
   pull = Pull { time: at(time) }
   found = fault.faults(watch, pull)[0]
-  (blame(found), reason(watch, pull, found))
+  var blame = "", reason = ""
+  add_blame(edit blame, found)
+  add_reason(edit reason, watch, pull, found)
+  (blame, reason)
 }
 
 test "a step of the wrong depth is measured against its tooth" {
@@ -31,4 +36,27 @@ test "a wrong step is early or late" {
     == "It should be on step 12, which has gone by."
   expect explained("2:59:59.9", "fall 40", "fall 100").1
     == "It should be on step 0, which has yet to arrive. It lands 60 ms before the last rack."
+}
+
+fn expect_the_plain_report(edit rng: random.Rng) {
+  for watch in [worn_at_random(edit rng), wild_at_random(edit rng)] {
+    // The hands' column is wider from ten o'clock to one, so half the pulls are just before an
+    // hour.
+    time = dial.time_at(rng.below(12) * dial.hour - rng.below([9000, dial.hour][rng.below(2)]))
+    percent = if rng.chance(0.9) { 100 } else { rng.below(100) }
+    pull = Pull { time, percent, slack: slack_at_random(watch, edit rng) }
+    var out = ""
+    add_report(edit out, watch, pull, (edit _) => {})
+    expect out == plain_chime_report.report(watch, pull)
+  }
+}
+
+test "it says just what the plain report does" {
+  var rng = random.new(each(0..100))
+  expect_the_plain_report(edit rng)
+}
+
+test "it agrees with the plain report on generated pulls" (seed: u32) {
+  var rng = random.new(seed)
+  expect_the_plain_report(edit rng)
 }

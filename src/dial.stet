@@ -33,33 +33,10 @@ fn read_below(digits: Str, limit: Int) -> Int? {
   if number < limit { number } else { none }
 }
 
-// Such as "3:07".
-pub fn minute_text(time: Time) -> Text {
-  hours = if time < hour { 12 } else { time / hour }
-  "{hours}:{(time / minute % 60).zero_pad(2)}"
-}
-
-// Such as "3:07:59.250".
-pub fn time_text(time: Time) -> Text {
-  "{minute_text(time)}:{(time / second % 60).zero_pad(2)}.{(time % second).zero_pad(3)}"
-}
-
-// A length of time, such as "1,200.050 s".
-pub fn seconds_text(ms: Int) -> Text {
-  require ms >= 0
-
-  "{(ms / second).with_commas()}.{(ms % second).zero_pad(3)} s"
-}
-
-expect seconds_text(1_200_050) == "1,200.050 s"
 expect read_time("12:00") == 0
 expect read_time("15:07:59.25") == 11_279_250
-expect time_text(time_at(-1)) == "11:59:59.999"
-expect time_text(61_002) == "12:01:01.002"
 
 test "what isn't a time is refused" {
   expect read_time(each("3", "3:7", "24:00", "3:60", "3:07:60", "-3:07", "3:07.5")) is none
   expect read_time(each("3:07:", "3:07:00.", "3:07:00.0001", ":07", "3:07:00:00")) is none
 }
-
-test "a time reads back as it's printed" (time: Time) { expect read_time(time_text(time)) == time }

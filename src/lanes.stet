@@ -1,52 +1,48 @@
 // Draws a chime's timeline, with a lane for each hammer.
-import ./chime { Pull }
-import ./dial { seconds_text }
+import ./chime { Blow }
+import ./dial { second }
+import ./figures { add_count, add_seconds, add_spaces }
 import ./movement { Hammer, Movement, Unit }
 
 const columns_per_row = 80
 const columns_per_label = 20
-const most_rows = 4
+const most_columns = 4 * columns_per_row
+const margin = "      "
 
-// A blow is a bar, and several in one column are a #. It's empty if nothing strikes.
-pub fn draw(watch: Movement, pull: Pull) -> Text {
-  blows = chime.blows(watch, pull).map(blow => {
-    (blow.hammer, watch.longest_fall() + chime.time_to_gather(watch, blow.gathered))
-  })
-
-  (_, end) = blows.last() else return ""
+// A blow is a bar, and several in one column are a #. Nothing is drawn if nothing strikes.
+pub fn draw(edit out: Text, watch: Movement, blows: [Blow]) {
+  end = chime.time_of(watch, blows.last() else return)
 
   // A short chime is drawn to the same scale as a long one, so that they can be compared.
   all_teeth = Unit.all.sum(unit => watch.rack(unit).teeth[unit.teeth - 1])
   scale = scale_for(max(end, chime.time_to_gather(watch, all_teeth)))
   columns = end / scale + 1
 
-  var out = ""
-  for first in 0..columns by columns_per_row {
-    last = min(first + columns_per_row, columns)
-    for hammer in [Hammer.high, Hammer.low] {
-      out.add(hammer.name.pad_end(6))
-      for column in first..last {
-        out.add(mark(blows.count(((by, time)) => by == hammer and time / scale == column)))
-      }
-
-      out.add("\n")
-    }
-
-    var ruler = " ".repeat(6)
-    for column in first..last by columns_per_label {
-      ruler.add(seconds_text(column * scale).replace(".000", "").pad_end(columns_per_label))
-    }
-
-    out.add("{ruler.trim_end()}\n")
+  var lanes: [[Ascii; most_columns]; 2] = [['.'; most_columns]; 2]
+  for blow in blows {
+    edit mark = lanes[Int(blow.hammer)][chime.time_of(watch, blow) / scale]
+    mark = if mark == '.' { '|' } else { '#' }
   }
 
-  out
+  for first in 0..columns by columns_per_row {
+    last = min(first + columns_per_row, columns)
+    (high, low) = (lanes[Int(Hammer.high)][first..last], lanes[Int(Hammer.low)][first..last])
+    out.add("high  {high.as_str()}\nlow   {low.as_str()}\n")
+
+    ruler = out.size + margin.size
+    for column in first..last by columns_per_label {
+      add_spaces(edit out, ruler + column - first - out.size)
+      add_label(edit out, column * scale)
+    }
+
+    out.push('\n')
+  }
 }
 
-table mark(blows: Int) -> Str {
-  0    => "."
-  1    => "|"
-  else => "#"
+fn add_label(edit out: Text, ms: Int) {
+  if ms % second != 0 { return add_seconds(edit out, ms) }
+  add_count(edit out, ms / second)
+  out.add(" s")
 }
 
 // The fewest milliseconds to a column, of 1, 2, 5, 10 and so on, at which this much time fits.
@@ -54,7 +50,7 @@ fn scale_for(duration: Int) -> Int {
   var decade = 1
   loop {
     for factor in [1, 2, 5] {
-      if duration / (factor * decade) < most_rows * columns_per_row { return factor * decade }
+      if duration / (factor * decade) < most_columns { return factor * decade }
     }
 
     decade *= 10

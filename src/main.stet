@@ -7,11 +7,8 @@ import ./chime { Percent, Pull, Slack }
 import ./chime_report
 import ./dial
 import ./fault
-import ./gaps
 import ./movement { Movement, Part }
-import ./rhythm { Rhythm }
 import ./sheet
-import ./sweep
 import ./sweep_report
 
 // Simulates a minute repeater, to show where its tolerances make it chime wrongly.
@@ -35,7 +32,9 @@ ChimeOptions is cli.Cli { pull as "--pull PERCENT", slack as "--slack PART=DEGRE
 
 type BadInput { message: Text }
 
-type Outcome { report: Text, has_faults: Bool }
+// A report is written in pieces of about this many bytes, so that a long one needs no more memory.
+const piece_size = 3500
+const longest_paragraph = 500
 
 fn load(file: cli.File) -> Movement {
   text = io.read_text(file.path()) catch e { fail BadInput { message: e.unquoted() } }
@@ -67,7 +66,22 @@ fn read_slack(watch: Movement, pairs: [(Text, Text)]) -> Slack {
   slack
 }
 
-fn run_chime(watch: Movement, time: Str, options: ChimeOptions) -> Outcome {
+// Prints what `write` adds to a text. It's given a function to call between paragraphs.
+fn print_report(write: fn(edit Text, fn(edit Text) fails io.Error) fails io.Error) {
+  io.with_stdout(add => {
+    var out = ""
+    out.reserve(piece_size + longest_paragraph)
+    write(edit out, (edit written) => if written.size >= piece_size {
+      add(written)
+      written.clear()
+    })
+
+    add(out)
+  })
+}
+
+// Each command returns whether it found a fault.
+fn run_chime(watch: Movement, time: Str, options: ChimeOptions) -> Bool {
   pull = Pull {
     time: dial.read_time(time)
       else fail BadInput { message: "{time} isn't a time, such as 3:07 or 3:07:59.25" },
@@ -75,23 +89,17 @@ fn run_chime(watch: Movement, time: Str, options: ChimeOptions) -> Outcome {
     slack: read_slack(watch, options.slack),
   }
 
-  Outcome {
-    report: chime_report.report(watch, pull),
-    has_faults: not fault.faults(watch, pull).is_empty(),
-  }
+  print_report((edit out, drain) => chime_report.add_report(edit out, watch, pull, drain))
+  not fault.faults(watch, pull).is_empty()
 }
 
-fn run_sweep(watch: Movement, options: SweepOptions) -> Outcome {
-  swept = sweep.sweep(watch)
-  measured = Rhythm(watch)
-  uneven = gaps.uneven_gaps(measured, options.tolerance)
-  Outcome {
-    report: sweep_report.report(watch, swept, measured, uneven, lists_all: options.all),
-    has_faults: not swept.findings.is_empty() or not uneven.is_empty(),
-  }
+fn run_sweep(watch: Movement, options: SweepOptions) -> Bool {
+  var study = sweep_report.Study(watch, options.tolerance, lists_all: options.all)
+  print_report((edit out, drain) => study.add_report(edit out, drain))
+  study.has_faults()
 }
 
-fn run(command: Command) -> Outcome {
+fn run(command: Command) -> Bool {
   match command {
     :sweep(file, options) => run_sweep(load(file), options)
     :chime(file, time, options) => run_chime(load(file), time, options)
@@ -100,13 +108,12 @@ fn run(command: Command) -> Outcome {
 
 fn main() -> u8 {
   command = cli.read<Command>("repeater") catch e { return cli.report(e) }
-  outcome = run(command) catch bad {
-    return io.report(2, "repeater: {system.unquoted_line(bad.message)}")
+  has_faults = run(command) catch e {
+    return match e {
+      BadInput(bad) => io.report(2, "repeater: {system.unquoted_line(bad.message)}")
+      io.Error(lost) => io.report(3, "repeater: the output is incomplete: {lost}")
+    }
   }
 
-  io.with_stdout(add => add(outcome.report)) catch e {
-    return io.report(3, "repeater: the output is incomplete: {e}")
-  }
-
-  if outcome.has_faults { 1 } else { 0 }
+  if has_faults { 1 } else { 0 }
 }

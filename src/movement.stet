@@ -24,6 +24,9 @@ pub fn Unit.step_due(self, time: Time) -> Int {
   (time - @origin).floor_div(@width).floor_mod(@steps)
 }
 
+// Steps go by the numbers that the watchmaker knows them by.
+pub fn Unit.number(self, step: Int) -> Int { step + @first_number }
+
 // How many blows this step should give.
 pub fn Unit.blows_due(self, step: Int) -> Int {
   require 0 <= step < @steps

@@ -1,145 +1,191 @@
 // Puts a sweep into words: the wrong strikes, the uneven gaps, and how the worst of them sound.
-import ./angle { degrees }
 import ./chime { Pull }
 import ./chime_report
-import ./dial { hour, minute, minute_text, seconds_text, time_text, twelve_hours }
+import ./dial { hour, minute }
+import ./figures { add_count, add_counted, add_degrees, add_minute, add_seconds, add_time }
 import ./gaps { Uneven }
 import ./lanes
 import ./movement { Movement, Part, Unit }
 import ./ranking
 import ./rhythm { Kind, Place, Rhythm }
-import ./sweep { Extent, Finding, Sweep }
+import ./sweep { Finding, Sweep }
 
 // Play in the minute cam alone is a fault at both edges of 60 steps, which would bury the rest.
 const brief_rows = 3
 
-pub fn report(
-  watch: Movement,
+// All that's found of a movement. Writing the report moves the faults that it lists to the front.
+pub type Study {
+  watch: read Movement,
   swept: Sweep,
   measured: Rhythm,
-  uneven: [Uneven],
+  uneven: List<Uneven>,
   lists_all: Bool,
-) -> Text {
-  [
-    "Swept all 43,200 seconds, with each part anywhere within its play.\n",
-    wrong_strikes(watch, swept, lists_all),
-    uneven_gaps(measured, uneven, lists_all),
-    timelines(watch, swept, measured, uneven),
-  ].join("\n")
 }
 
-fn wrong_strikes(watch: Movement, swept: Sweep, lists_all: Bool) -> Text {
-  if swept.findings.is_empty() { return "WRONG STRIKES\nNone.\n" }
-
-  extent = swept.extent()
-  (seconds, total) = (extent.seconds.with_commas(), seconds_text(extent.time))
-  var out =
-    "WRONG STRIKES\nIn {seconds} of those seconds, for {total} in all.\n\n{dial_map(extent)}"
-  for unit in Unit.all {
-    var findings = swept.findings.filter(found => found.unit == unit)
-    count = if lists_all { findings.size } else { brief_rows }
-    ranking.sort_first(edit findings, count, (a, b) => a.is_worse_than(b, watch))
-    listed = if lists_all { findings[..] } else { findings.first_items(brief_rows) }
-    for found in listed { out.add("\n{finding_text(watch, found)}") }
-    if listed.size < findings.size {
-      more = (findings.size - listed.size).with_noun("more fault", "more faults")
-      out.add("\nThe {unit.name} rack has {more}, which --all lists.\n")
-    }
+pub fn Study.new(watch: Movement, tolerance: Size, lists_all: Bool) -> Study {
+  var study = Study {
+    watch,
+    swept: sweep.sweep(watch),
+    measured: Rhythm(watch),
+    uneven: [],
+    lists_all,
   }
 
-  out
+  study.uneven = gaps.uneven_gaps(study.measured, tolerance)
+  study
 }
 
-fn finding_text(watch: Movement, found: Finding) -> Text {
-  (first, example) = (time_text(found.first), found.example(watch))
-  """
-    {chime_report.blame(found.fault())}
-      {chime_report.reason(watch, example, found.fault())}
-      From {first}, for {seconds_text(found.duration)} in all.
-      Replay: {arguments(example)}
+pub fn Study.has_faults(self) -> Bool { not @swept.findings.is_empty() or not @uneven.is_empty() }
 
-    """
+// There can be thousands of faults, so `drain` may take away what's been written so far.
+pub fn Study.add_report<E>(edit self, edit out: Text, drain: fn(edit Text) fails E) {
+  out.add("Swept all 43,200 seconds, with each part anywhere within its play.\n\nWRONG STRIKES\n")
+  @add_wrong_strikes(edit out, drain)
+  out.add("\nUNEVEN GAPS\n")
+  @add_uneven_gaps(edit out, drain)
+  out.add("\nHAMMER TIMELINES\n")
+  @add_timelines(edit out, drain)
+}
+
+fn Study.rows(self, faults: Int) -> Int {
+  if @lists_all { faults } else { min(faults, brief_rows) }
+}
+
+fn Study.add_wrong_strikes<E>(edit self, edit out: Text, drain: fn(edit Text) fails E) {
+  if @swept.findings.is_empty() { return out.add("None.\n") }
+
+  add_extent(edit out, @swept)
+  var start = 0
+  for unit in Unit.all {
+    count = @swept.findings[start..].partition_point(found => found.unit == unit)
+    (watch, listed) = (@watch, @rows(count))
+    edit findings = @swept.findings[start..start + count]
+    start += count
+
+    ranking.sort_first(edit findings, listed, (a, b) => a.is_worse_than(b, watch))
+    for found in findings[..listed] {
+      add_finding(edit out, watch, found)
+      drain(edit out)
+    }
+
+    if listed < count {
+      out.add("\nThe {unit.name} rack has ")
+      add_counted(edit out, count - listed, "more fault")
+      out.add(", which --all lists.\n")
+    }
+  }
+}
+
+// The totals, and a map with a row for each hour and a mark for each minute.
+fn add_extent(edit out: Text, swept: Sweep) {
+  extent = swept.extent()
+  out.add("In ")
+  add_count(edit out, extent.seconds)
+  out.add(" of those seconds, for ")
+  add_seconds(edit out, extent.time)
+  out.add(" in all.\n\n       :00            :15            :30            :45\n")
+
+  for hours in 0..12 {
+    var marks: [Ascii; 60] = ['.'; 60]
+    for minutes, wrong in extent.by_minute.chunk(hours, 60) {
+      marks[minutes] = if wrong == 0 { '.' } else if wrong < minute { '+' } else { '#' }
+    }
+
+    if 1 <= hours <= 9 { out.push(' ') }
+    add_minute(edit out, hours * hour)
+    out.add("  {marks.as_str()}\n")
+  }
+
+  out.add("       . always right   + can be wrong for part of the minute   # for all of it\n")
+}
+
+fn add_finding(edit out: Text, watch: Movement, found: Finding) {
+  example = found.example(watch)
+  out.push('\n')
+  chime_report.add_blame(edit out, found.fault())
+  out.add("\n  ")
+  chime_report.add_reason(edit out, watch, example, found.fault())
+  out.add("\n  From ")
+  add_time(edit out, found.first)
+  out.add(", for ")
+  add_seconds(edit out, found.duration)
+  out.add(" in all.\n")
+  add_replay(edit out, example)
 }
 
 // What to give the chime command, after the movement, to make this pull.
-fn arguments(pull: Pull) -> Text {
-  var out = time_text(pull.time)
+fn add_replay(edit out: Text, pull: Pull) {
+  out.add("  Replay: ")
+  add_time(edit out, pull.time)
   for part in Part.all {
     shift = pull.slack.of(part)
-    if shift != 0 { out.add(" --slack {part.label}={degrees(shift)}") }
+    if shift == 0 { continue }
+    out.add(" --slack {part.label}=")
+    add_degrees(edit out, shift)
   }
 
-  out
+  out.push('\n')
 }
 
-// A row for each hour, and a mark for each minute.
-fn dial_map(extent: Extent) -> Text {
-  var out = "       :00            :15            :30            :45\n"
-  for row in 0..twelve_hours by hour {
-    out.add("{minute_text(row).pad_start(5)}  ")
-    for start in row..row + hour by minute {
-      wrong = extent.by_minute[start / minute]
-      out.add(if wrong == 0 { "." } else if wrong < minute { "+" } else { "#" })
-    }
+fn Study.add_uneven_gaps<E>(edit self, edit out: Text, drain: fn(edit Text) fails E) {
+  if @uneven.is_empty() { return out.add("None.\n") }
 
-    out.add("\n")
-  }
-
-  out + "       . always right   + can be wrong for part of the minute   # for all of it\n"
-}
-
-fn uneven_gaps(measured: Rhythm, uneven: [Uneven], lists_all: Bool) -> Text {
-  if uneven.is_empty() { return "UNEVEN GAPS\nNone.\n" }
-
-  var paragraphs = List<Text>()
+  var start = 0
   for kind in Kind.all {
-    var of_kind = uneven.filter(gap => gap.place.kind == kind)
-    count = if lists_all { of_kind.size } else { brief_rows }
-    ranking.sort_first(edit of_kind, count, (a, b) => a.is_worse_than(b))
-    first = of_kind.first() else continue
-    var out = "The usual gap {kind.label} is {first.usual} ms.\n"
-    listed = if lists_all { of_kind[..] } else { of_kind.first_items(brief_rows) }
-    for gap in listed {
-      out.add("  It can be {gap.length} ms {place_text(gap.place)}.\n")
-      out.add("    Replay: {arguments(measured.example(gap.place, gap.length))}\n")
+    count = @uneven[start..].partition_point(gap => gap.place.kind == kind)
+    if count == 0 { continue }
+    if start > 0 { out.push('\n') }
+    listed = @rows(count)
+    edit of_kind = @uneven[start..start + count]
+    start += count
+
+    ranking.sort_first(edit of_kind, listed, (a, b) => a.is_worse_than(b))
+    out.add("The usual gap {kind.label} is {of_kind[0].usual} ms.\n")
+    for gap in of_kind[..listed] {
+      add_gap(edit out, gap.place, gap.length)
+      add_replay(edit out, @measured.example(gap.place, gap.length))
+      drain(edit out)
     }
 
-    if listed.size < of_kind.size {
-      more = (of_kind.size - listed.size).with_noun("more place", "more places")
-      out.add("  It's uneven in {more}, which --all lists.\n")
+    if listed < count {
+      out.add("  It's uneven in ")
+      add_counted(edit out, count - listed, "more place")
+      out.add(", which --all lists.\n")
     }
-
-    paragraphs.push(out)
   }
-
-  "UNEVEN GAPS\n{paragraphs.join("\n")}"
 }
 
-fn place_text(place: Place) -> Text {
-  unit = place.kind.unit
+fn add_gap(edit out: Text, place: Place, length: Int) {
+  (unit, index) = (place.kind.unit, place.index)
+  out.add("  It can be {length} ms ")
   if place.kind.is_pause {
-    "with the {unit.name} rack on {chime_report.step_name(unit, place.index)} of its cam"
+    out.add("with the {unit.name} rack on step {unit.number(index)} of its cam.\n  ")
   } else {
-    "from tooth {place.index + 2} to tooth {place.index + 1} of the {unit.name} rack"
+    out.add("from tooth {index + 2} to tooth {index + 1} of the {unit.name} rack.\n  ")
   }
 }
 
-fn timelines(watch: Movement, swept: Sweep, measured: Rhythm, uneven: [Uneven]) -> Text {
-  last_minute = Pull { time: dial.time_at(hour - minute / 2 - watch.longest_fall()) }
-  var drawings: List<Text> = [drawing(watch, "The chime for 12:59", last_minute)]
-  if ranking.first(swept.findings, (a, b) => a.is_worse_than(b, watch)) is some(worst) {
-    drawings.push(drawing(watch, "The commonest wrong strike", worst.example(watch)))
+fn Study.add_timelines<E>(self, edit out: Text, drain: fn(edit Text) fails E) {
+  drain(edit out)
+  last_minute = Pull { time: dial.time_at(hour - minute / 2 - @watch.longest_fall()) }
+  add_drawing(edit out, @watch, "The chime for 12:59", last_minute)
+  if ranking.first(@swept.findings, (a, b) => a.is_worse_than(b, @watch)) is some(worst) {
+    drain(edit out)
+    add_drawing(edit out, @watch, "\nThe commonest wrong strike", worst.example(@watch))
   }
 
-  if ranking.first(uneven, (a, b) => a.is_worse_than(b)) is some(worst) {
-    example = measured.example(worst.place, worst.length)
-    drawings.push(drawing(watch, "The chime with the most uneven gap", example))
+  if ranking.first(@uneven, (a, b) => a.is_worse_than(b)) is some(worst) {
+    drain(edit out)
+    example = @measured.example(worst.place, worst.length)
+    add_drawing(edit out, @watch, "\nThe chime with the most uneven gap", example)
   }
-
-  "HAMMER TIMELINES\n{drawings.join("\n")}"
 }
 
-fn drawing(watch: Movement, title: Str, pull: Pull) -> Text {
-  "{title} is {chime_report.tally(watch, pull)}.\n  Replay: {arguments(pull)}\n"
-    + lanes.draw(watch, pull)
+fn add_drawing(edit out: Text, watch: Movement, title: Str, pull: Pull) {
+  blows = chime.blows(watch, pull)
+  out.add("{title} is ")
+  chime_report.add_tally(edit out, watch, pull, blows)
+  out.add(".\n")
+  add_replay(edit out, pull)
+  lanes.draw(edit out, watch, blows)
 }

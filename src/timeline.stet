@@ -3,6 +3,7 @@
 import ./chime { Blow, Landing, Pull, Slack }
 import ./dial { minute }
 import ./movement { Movement, Unit }
+import ./ranking
 
 pub type Event =
   | minute_turns
@@ -14,39 +15,35 @@ pub type Event =
 // turned.
 pub data Contact { elapsed: Int, event: Event }
 
-// Every contact from the pull to the last blow. It's empty if the hammers stay locked.
-pub fn contacts(watch: Movement, pull: Pull) -> List<Contact> {
-  var all = List<Contact>(), pinion: Int = pull.time
-  for striking in striking_contacts(watch, pull) {
-    // In a tie the going train is first, as a rack lands on a step that's just arrived.
-    loop {
-      next = next_going_contact(watch, pull.slack, pinion)
-      if next > pull.time + striking.elapsed { break }
-      pinion = next
-      add_going_contacts(watch, pull, pinion, edit all)
+// Visits every contact from the pull to the last of its blows, and none if the hammers stay locked.
+pub fn each_contact<E>(watch: Movement, pull: Pull, blows: [Blow], visit: fn(Contact) fails E) {
+  if not chime.is_released(watch, pull) { return }
+
+  var landings = [Unit.hour, :quarter, :minute]
+  ranking.sort_first(
+    edit landings,
+    landings.size,
+    (a, b) => watch.rack(a).fall < watch.rack(b).fall,
+  )
+
+  var pinion = next_going_contact(watch, pull.slack, pull.time)
+  for index in 0..landings.size + blows.size {
+    striking = if landings.get(index) is some(unit) {
+      event: Event = :rack_lands(unit, chime.land(watch, pull, unit))
+      Contact { elapsed: watch.rack(unit).fall, event }
+    } else {
+      blow = blows[index - landings.size]
+      Contact { elapsed: chime.time_of(watch, blow), event: :hammer_strikes(blow) }
     }
 
-    all.push(striking)
+    // In a tie the going train is first, as a rack lands on a step that's just arrived.
+    while pinion <= pull.time + striking.elapsed {
+      each_going_contact(watch, pull, pinion, visit)
+      pinion = next_going_contact(watch, pull.slack, pinion)
+    }
+
+    visit(striking)
   }
-
-  all
-}
-
-fn striking_contacts(watch: Movement, pull: Pull) -> List<Contact> {
-  if not chime.is_released(watch, pull) { return [] }
-
-  var striking = Unit.all.map(unit => {
-    event: Event = :rack_lands(unit, chime.land(watch, pull, unit))
-    Contact { elapsed: watch.rack(unit).fall, event }
-  })
-
-  striking.sort_by(contact => contact.elapsed)
-  for blow in chime.blows(watch, pull) {
-    elapsed = watch.longest_fall() + chime.time_to_gather(watch, blow.gathered)
-    striking.push(Contact { elapsed, event: :hammer_strikes(blow) })
-  }
-
-  striking
 }
 
 // The pinion's angle when the minute next turns, or a step next arrives under a feeler.
@@ -60,14 +57,14 @@ fn next_going_contact(watch: Movement, slack: Slack, pinion: Int) -> Int {
   next
 }
 
-fn add_going_contacts(watch: Movement, pull: Pull, pinion: Int, edit all: List<Contact>) {
+fn each_going_contact<E>(watch: Movement, pull: Pull, pinion: Int, visit: fn(Contact) fails E) {
   elapsed = pinion - pull.time
-  if pinion % minute == 0 { all.push(Contact { elapsed, event: :minute_turns }) }
+  if pinion % minute == 0 { visit(Contact { elapsed, event: :minute_turns }) }
   for cam in watch.cams {
     angle = pinion - pull.slack.of(cam.unit.cam_part())
     step = cam.step_at(angle)
     if step != cam.step_at(angle - 1) {
-      all.push(Contact { elapsed, event: :step_arrives(cam.unit, step) })
+      visit(Contact { elapsed, event: :step_arrives(cam.unit, step) })
     }
   }
 }

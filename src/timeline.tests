@@ -2,6 +2,12 @@ import random
 import ./plain
 import ./samples { at, perfect, slack_at_random, worn_at_random }
 
+fn contacts(watch: Movement, pull: Pull) -> List<Contact> {
+  var all = List<Contact>()
+  each_contact(watch, pull, chime.blows(watch, pull), contact => all.push(contact))
+  all
+}
+
 fn summary(contact: Contact) -> Text {
   what = match contact.event {
     :minute_turns => "minute"
