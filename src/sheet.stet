@@ -1,4 +1,8 @@
 // Reads the sheet of measurements that describes a movement. movements/perfect.txt shows the form.
+//
+// One pass checks the form and reads the numbers. A word is only found again to say what's wrong
+// with it.
+import hint
 import ./angle { Angle, Shift, degrees }
 import ./movement {
   Cam, Fall, Movement, Part, Rack, Speed, Step, Unit, is_within_half_a_step, part_count,
@@ -7,35 +11,91 @@ import ./movement {
 // Something that's missing has no line.
 pub data Mistake { line: Int?, message: Text }
 
-// A number as it was written.
-type Word { line: Int, text: Text }
+// A part's heading has the part's own number, and the governor's comes after those.
+type Heading = Int where 0 <= it <= governor
 
-type Entry { name: Text, line: Int, words: List<Word> }
+const governor = part_count
 
-// The entries go by names such as "[slide] travel".
-type Sheet { entries: Map<Text, Entry> }
+fn heading_of(part: Part) -> Heading { Int(part) }
+
+fn label(heading: Heading) -> Str {
+  if heading == governor { "governor" } else { Part.all[heading].label }
+}
+
+// `slot` is where a key's entry is kept, among those under one heading.
+table Key | slot: Int {
+  speed   | 0
+  travel  | 0
+  depths  | 0
+  edges   | 1
+  offset  | 2
+  teeth   | 0
+  fall    | 1
+  play    | 3
+}
+
+const slots = 4
+
+fn Key.is_under(self, heading: Heading) -> Bool {
+  if heading == governor { return self == :speed }
+  match Part.all[heading] {
+    :slide => self is :travel | :play
+    :hour_cam | :quarter_cam | :minute_cam => self is :depths | :edges | :offset | :play
+    :hour_rack | :quarter_rack | :minute_rack => self is :teeth | :fall | :play
+    :low_hammer | :high_hammer => self == :play
+  }
+}
+
+// How many numbers a key takes.
+fn Key.count(self, heading: Heading) -> Int {
+  if not (self is :depths | :edges | :teeth) { return 1 }
+  unit = Unit.all[(heading - heading_of(:hour_cam)) / 2]
+  if self == :teeth { unit.teeth } else { unit.steps }
+}
+
+data Entry {
+  start: Int = 0,  // Where its key ends in the text, or 0 if it isn't given.
+  count: Int = 0,  // How many words follow the key.
+  first: Int = 0,  // Where its numbers are kept.
+}
+
+// The depths, edges and teeth, then a play for each part, and the offsets, falls, travel and speed.
+const most_numbers = 2 * 76 + 32 + part_count + 3 + 3 + 2
+
+// Stands for a word that isn't the kind of number that its key takes. It's outside every range.
+const unreadable = i32.min_value()
+
+type Sheet {
+  text: Str,
+  entries: [[Entry; slots]; governor + 1] = [[Entry {}; slots]; governor + 1],
+  numbers: [i32; most_numbers] = [0; most_numbers],
+}
 
 pub fn read_movement(text: Str) -> Movement {
-  sheet = Sheet.parse(text)
+  // A second byte order mark is skipped too, as it is when a text is split into lines.
+  var sheet = Sheet { text: text.trim_prefix("\u{feff}").trim_prefix("\u{feff}") }
+  sheet.parse()
+
   var plays: [Angle; part_count] = [0; part_count]
   for part in Part.all {
-    if sheet.find(part.label, "play") is some(entry) { plays[Int(part)] = entry.only().angle() }
+    if sheet.find(heading_of(part), :play) is some(at) { plays[Int(part)] = sheet.angle(at) }
   }
 
-  speed = sheet.needed("governor", "speed").only()
+  speed = sheet.needed(governor, :speed)
   watch = Movement {
     cams: [sheet.cam(:hour), sheet.cam(:quarter), sheet.cam(:minute)],
     racks: [sheet.rack(:hour), sheet.rack(:quarter), sheet.rack(:minute)],
     plays,
-    travel: sheet.needed("slide", "travel").only().angle(),
-    speed: Speed.of(speed.angle()) else fail speed.mistake("the speed has to be above 0"),
+    travel: sheet.angle(sheet.needed(heading_of(:slide), :travel)),
+    speed: Speed.of(sheet.angle(speed))
+      else fail sheet.mistake(speed, "the speed has to be above 0"),
   }
 
   for unit in Unit.all {
     tooth = crowded_tooth(watch, unit) else continue
-    word = sheet.needed(unit.rack_part().label, "teeth").words[tooth]
+    at = sheet.needed(heading_of(unit.rack_part()), :teeth) + tooth
     before = if tooth == 0 { "the rack's rest" } else { "tooth {tooth}" }
-    fail word.mistake("tooth {tooth + 1} has to be beyond {before}, wherever the hammers sit")
+    fail sheet.mistake(at, "tooth {tooth + 1} has to be beyond {before}, wherever the hammers sit")
   }
 
   watch
@@ -54,112 +114,195 @@ fn crowded_tooth(watch: Movement, unit: Unit) -> Int? {
   none
 }
 
-// What may be written under a heading, or none if there's no such heading.
-fn keys_under(heading: Str) -> List<Text>? {
-  if heading == "governor" { return ["speed"] }
-  part = try Part.all.first_where(each => each.label == heading)
-  match part {
-    :slide => ["travel", "play"]
-    :hour_cam | :quarter_cam | :minute_cam => ["depths", "edges", "offset", "play"]
-    :hour_rack | :quarter_rack | :minute_rack => ["teeth", "fall", "play"]
-    :low_hammer | :high_hammer => ["play"]
-  }
-}
+fn Sheet.parse(edit self) {
+  text = @text
+  var heading: Heading? = none, open: (Heading, Key)? = none, at = 0, kept = 0
+  loop {
+    at = next_word(text, at)
+    if at == text.size { return }
 
-fn Sheet.parse(text: Str) -> Sheet {
-  var entries = Map<Text, Entry>(), heading = "", name = ""
-  for index, whole_line in text.trim_prefix("\u{feff}").lines() {
-    line = index + 1
-    content = whole_line.cut('#').0.trim()
-    if content.is_empty() { continue }
-
-    if content.strip_prefix("[")?.strip_suffix("]") is some(title) {
-      if keys_under(title) is none {
-        fail Mistake { line, message: "no part is called {content}" }
-      }
-
-      (heading, name) = (title, "")
+    if text[at] == '['
+        and text[at..end_of_content(text, at)].trim()[1..].strip_suffix("]") is some(title) {
+      heading = heading_called(title) else fail @mistake_at(at, "no part is called [{title}]")
+      open = none
+      at += title.size + 2
       continue
     }
 
-    var words = content.words().map(word => Word { line, text: word })
-    if content[0].is_letter() {
-      key = words.remove(0).text
-      keys = keys_under(heading)
-        else fail Mistake { line, message: "expected a heading, such as [slide]" }
-      if not keys.has(key) {
-        fail Mistake { line, message: "[{heading}] takes {keys.join(", ")}, and not {key}" }
-      }
-
-      name = "[{heading}] {key}"
-      if entries.has(name) { fail Mistake { line, message: "{name} is given twice" } }
-      entries[name] = Entry { name, line, words: [] }
+    if text[at].is_letter() {
+      under = heading else fail @mistake_at(at, "expected a heading, such as [slide]")
+      word = word_at(text, at)
+      key = @new_key(under, word, at)
+      at += word.size
+      @entries[under][key.slot] = Entry { start: at, first: kept }
+      kept += key.count(under)
+      open = (under, key)
     }
 
-    edit entry = entries.get(name)
-      else fail Mistake { line, message: "expected a [heading], or a name and its numbers" }
-    entry.words.append(words)
+    (under, key) = open else fail @mistake_at(at, "expected a [heading], or a name and its numbers")
+    edit entry = @entries[under][key.slot]
+    at = read_line(text, at, key, edit entry.count, edit @numbers[entry.first..kept])
   }
-
-  Sheet { entries }
 }
 
-fn Sheet.find(self, heading: Str, key: Str) -> read Entry? { @entries.get("[{heading}] {key}") }
+fn heading_called(title: Str) -> Heading? {
+  for heading in 0..=governor {
+    if label(heading) == title { return heading }
+  }
 
-fn Sheet.needed(self, heading: Str, key: Str) -> read Entry {
-  @find(heading, key) else fail Mistake { line: none, message: "[{heading}] {key} is missing" }
+  none
+}
+
+fn Sheet.new_key(self, heading: Heading, word: Str, at: Int) -> Key {
+  if Key.from_name(word) is some(key) and key.is_under(heading) {
+    if @entries[heading][key.slot].start == 0 { return key }
+    fail @mistake_at(at, "[{label(heading)}] {word} is given twice")
+  }
+
+  keys = Key.all.filter(key => key.is_under(heading)).map(key => key.name).join(", ")
+  fail @mistake_at(at, "[{label(heading)}] takes {keys}, and not {word}")
+}
+
+// Counts the words in the rest of a line, and keeps those that there's room for. Returns its end.
+fn read_line(text: Str, start: Int, key: Key, edit count: Int, edit numbers: [i32]) -> Int {
+  var at = start
+  while at < text.size and text[at] != '\n' and text[at] != '#' {
+    if text[at].is_space() {
+      at += 1
+      continue
+    }
+
+    var (number, end) = angle.scan_degrees(text, at)
+    if key == :fall or (end < text.size and not ends_a_word(text[end])) {
+      word = word_at(text, at)
+      number = if key == :fall { read_fall(word) } else { angle.read_degrees(word) }
+      end = at + word.size
+    }
+
+    if count < numbers.size {
+      numbers[count] = if number is some(it) { i32(it) } else { unreadable }
+    }
+
+    count += 1
+    at = end
+  }
+
+  at
+}
+
+fn read_fall(word: Str) -> Fall? { Fall.of(try word.to_int()) }
+
+fn ends_a_word(byte: u8) -> Bool { byte.is_space() or byte == '#' }
+
+fn word_at(text: Str, start: Int) -> Str {
+  var end = start
+  while end < text.size and not ends_a_word(text[end]) { end += 1 }
+  text[start..end]
+}
+
+// Skips spaces, the ends of lines and comments.
+fn next_word(text: Str, start: Int) -> Int {
+  var at = start
+  while at < text.size and ends_a_word(text[at]) {
+    at += if text[at] == '#' { text.bytes[at..].find_or_end('\n') } else { 1 }
+  }
+
+  at
+}
+
+// Where a line ends, or its comment starts.
+fn end_of_content(text: Str, start: Int) -> Int {
+  var at = start
+  while at < text.size and text[at] != '\n' and text[at] != '#' { at += 1 }
+  at
+}
+
+// Where an entry's first number is kept, if it's given. It has to have the right count of them.
+fn Sheet.find(self, heading: Heading, key: Key) -> Int? {
+  entry = @entries[heading][key.slot]
+  if entry.start == 0 { return none }
+  if entry.count == key.count(heading) { return entry.first }
+
+  needs = key.count(heading).with_noun("number", "numbers")
+  fail @mistake_at(
+    entry.start,
+    "[{label(heading)}] {key.name} needs {needs}, and has {entry.count}",
+  )
+}
+
+fn Sheet.needed(self, heading: Heading, key: Key) -> Int {
+  @find(heading, key)
+    else fail Mistake { line: none, message: "[{label(heading)}] {key.name} is missing" }
 }
 
 fn Sheet.cam(self, unit: Unit) -> Cam {
-  heading = unit.cam_part().label
-  depths = @needed(heading, "depths").exactly(unit.steps)
-  var steps = depths.map(word => Step { depth: word.angle(), edge: 0 })
-  if @find(heading, "edges") is some(edges) {
-    for index, word in edges.exactly(unit.steps) { steps[index].edge = word.edge(unit) }
+  heading = heading_of(unit.cam_part())
+  depths = @needed(heading, :depths)
+  var steps = List.filled_by(unit.steps, index => Step { depth: @angle(depths + index), edge: 0 })
+  if @find(heading, :edges) is some(edges) {
+    for index, edit step in steps { step.edge = @edge(edges + index, unit) }
   }
 
-  offset = if @find(heading, "offset") is some(entry) { entry.only().shift() } else { 0 }
+  offset = if @find(heading, :offset) is some(at) { @shift(at) } else { 0 }
   Cam { unit, steps, offset }
 }
 
 fn Sheet.rack(self, unit: Unit) -> Rack {
-  heading = unit.rack_part().label
+  heading = heading_of(unit.rack_part())
+  teeth = @needed(heading, :teeth)
   Rack {
-    teeth: @needed(heading, "teeth").exactly(unit.teeth).map(word => word.angle()),
-    fall: if @find(heading, "fall") is some(entry) { entry.only().fall() } else { 0 },
+    teeth: List.filled_by(unit.teeth, index => @angle(teeth + index)),
+    fall: if @find(heading, :fall) is some(at) { @fall(at) } else { 0 },
   }
 }
 
-fn Entry.exactly(self, count: Int) -> [Word] {
-  if @words.size != count {
-    message = "{@name} needs {count.with_noun("number", "numbers")}, and has {@words.size}"
-    fail Mistake { line: @line, message }
-  }
-
-  @words
+fn Sheet.angle(self, at: Int) -> Angle {
+  Angle.of(@numbers[at]) else fail @bad_word(at, "an angle from 0 to 360, with up to four places")
 }
 
-fn Entry.only(self) -> read Word { @exactly(1)[0] }
-
-fn Word.mistake(self, message: Str) -> Mistake { Mistake { line: @line, message } }
-
-fn Word.angle(self) -> Angle {
-  if angle.read_degrees(@text) is some(ticks) and ticks >= 0 { return ticks }
-  fail @mistake("{@text} isn't an angle from 0 to 360, with up to four places")
+fn Sheet.shift(self, at: Int) -> Shift {
+  Shift.of(@numbers[at])
+    else fail @bad_word(at, "an angle from -360 to 360, with up to four places")
 }
 
-fn Word.shift(self) -> Shift {
-  angle.read_degrees(@text)
-    else fail @mistake("{@text} isn't an angle from -360 to 360, with up to four places")
-}
-
-fn Word.edge(self, unit: Unit) -> Shift {
-  edge = @shift()
+fn Sheet.edge(self, at: Int, unit: Unit) -> Shift {
+  edge = @shift(at)
   if is_within_half_a_step(unit, edge) { return edge }
-  fail @mistake("an edge has to be less than half a step out, which is {degrees(unit.width / 2)}")
+  fail @mistake(
+    at,
+    "an edge has to be less than half a step out, which is {degrees(unit.width / 2)}",
+  )
 }
 
-fn Word.fall(self) -> Fall {
-  if @text.to_int() is some(number) and Fall.of(number) is some(fall) { return fall }
-  fail @mistake("{@text} isn't a whole number of milliseconds, up to an hour")
+fn Sheet.fall(self, at: Int) -> Fall {
+  Fall.of(@numbers[at]) else fail @bad_word(at, "a whole number of milliseconds, up to an hour")
+}
+
+fn Sheet.bad_word(self, at: Int, expected: Str) -> Mistake {
+  hint.no_inline()
+  @mistake(at, "{word_at(@text, @position_of(at))} isn't {expected}")
+}
+
+fn Sheet.mistake(self, at: Int, message: Str) -> Mistake { @mistake_at(@position_of(at), message) }
+
+// Where in the text a kept number was written. Its entry is the last to be kept at or before it.
+fn Sheet.position_of(self, at: Int) -> Int {
+  var owner = Entry {}
+  for under_heading in @entries {
+    for entry in under_heading {
+      if entry.start > owner.start and entry.first <= at { owner = entry }
+    }
+  }
+
+  var position = next_word(@text, owner.start)
+  for _ in owner.first..at {
+    position = next_word(@text, position + word_at(@text, position).size)
+  }
+
+  position
+}
+
+fn Sheet.mistake_at(self, position: Int, message: Str) -> Mistake {
+  hint.no_inline()
+  Mistake { line: 1 + @text.bytes[..position].count(byte => byte == '\n'), message }
 }

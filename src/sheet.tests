@@ -1,3 +1,5 @@
+import random
+import ./plain_sheet
 import ./samples { altered, altered_text, perfect, perfect_text }
 
 fn refusal(from: Str, to: Str) -> Text {
@@ -69,4 +71,76 @@ test "a damaged sheet is read or refused, and never panics" (position: u16, nois
   text = perfect_text()
   at = Int(position) % text.size
   _ = read_movement("{text[..at]}{noise}{text[at + 1..]}") catch _ { return }
+}
+
+fn expect_the_plain_reading(text: Str) {
+  expected = plain_sheet.read_movement(text) catch plain {
+    _ = read_movement(text) catch mistake {
+      expect mistake == plain
+      return
+    }
+
+    panic("a sheet with a mistake was accepted")
+  }
+
+  expect read_movement(text) == expected
+}
+
+const scraps: List<Text> = [
+  "",
+  "",
+  "",
+  "\n",
+  " ",
+  "#",
+  "\r",
+  "\r\n",
+  "\t",
+  "\u{b}",
+  "\u{c}",
+  "[",
+  "]",
+  "-",
+  "+",
+  ".",
+  "e1",
+  "0",
+  "00",
+  "9",
+  "é",
+  "\u{feff}",
+  "\nplay ",
+  "\nfall 3",
+  "\n[slide]\n",
+  "\n[minute-cam]",
+  "\n[governor] ",
+  "\nedges ",
+  "x",
+  "1e-2",
+  "360",
+  "0000000000000000000000",
+]
+
+fn damaged(edit rng: random.Rng) -> Text {
+  var text = perfect_text()
+  for _ in 0..=rng.below(3) {
+    at = [0, text.size, rng.below(text.size)][min(rng.below(20), 2)]
+    end = min(at + [0, 0, 1, 3, 20][rng.below(5)], text.size)
+    if text.is_boundary(at) and text.is_boundary(end) {
+      text.replace_range(at, end, scraps[rng.below(scraps.size)])
+    }
+  }
+
+  text
+}
+
+test "a damaged sheet is read or refused just as the plain reader does it" {
+  var rng = random.new(1)
+  for _ in 0..3000 { expect_the_plain_reading(damaged(edit rng)) }
+}
+
+test "it agrees with the plain reader on generated sheets" (seed: u32, before: Text, after: Text) {
+  var rng = random.new(seed)
+  expect_the_plain_reading(damaged(edit rng))
+  expect_the_plain_reading("{before}{perfect_text()}{after}")
 }
