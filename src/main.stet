@@ -1,13 +1,13 @@
 // The command line, the movement's file and the exit codes. No other module uses a port.
 import cli
 import io
-import system
+import system { Setting }
 import ./angle { degrees }
 import ./chime { Percent, Pull, Slack }
 import ./chime_report
 import ./dial
 import ./fault
-import ./movement { Movement, Part }
+import ./movement { Movement, Part, part_count }
 import ./sheet
 import ./sweep_report
 
@@ -36,23 +36,24 @@ type BadInput { message: Text }
 const piece_size = 3500
 const longest_paragraph = 500
 
-fn load(file: cli.File) -> Movement {
-  text = io.read_text(file.path()) catch e { fail BadInput { message: e.unquoted() } }
+fn load(file: Setting) -> Movement {
+  text = io.read_text("{file}") catch e { fail BadInput { message: e.unquoted() } }
   sheet.read_movement(text) catch mistake {
     place = if mistake.line is some(line) { ":{line}" } else { "" }
-    fail BadInput { message: "{file.text()}{place}: {mistake.message}" }
+    fail BadInput { message: "{file}{place}: {mistake.message}" }
   }
 }
 
 fn read_slack(watch: Movement, pairs: [(Text, Text)]) -> Slack {
-  var slack = Slack {}, named = Set<Part>()
+  var slack = Slack {}, is_named = [false; part_count]
   for (label, amount) in pairs {
     part = Part.all.first_where(each => each.label == label) else {
       labels = Part.all.map(each => each.label).join(", ")
       fail BadInput { message: "--slack takes {labels}, and not {label}" }
     }
 
-    if not named.add(part) { fail BadInput { message: "--slack {label} is given twice" } }
+    if is_named[Int(part)] { fail BadInput { message: "--slack {label} is given twice" } }
+    is_named[Int(part)] = true
     play = watch.play(part)
     if angle.read_degrees(amount) is some(shift) and shift.abs() <= play {
       slack.set(part, shift)
@@ -99,17 +100,40 @@ fn run_sweep(watch: Movement, options: SweepOptions) -> Bool {
   study.has_faults()
 }
 
-fn run(command: Command) -> Bool {
-  match command {
-    :sweep(file, options) => run_sweep(load(file), options)
-    :chime(file, time, options) => run_chime(load(file), time, options)
+// A study runs the program hundreds of times, and cli.read would take a tenth of each run. So the
+// plainest command lines are read here: a sweep, perhaps with --all, and a sweep's replay. This
+// returns none for any other, and leaves it and all the messages to cli.read.
+fn run_if_plain(args: [Setting]) -> Bool? {
+  [command, file, ..] = args else return none
+  if file.is_empty() or file[0] == '-' { return none }
+
+  if command == "sweep" and (args.size == 2 or (args.size == 3 and args[2] == "--all")) {
+    return run_sweep(load(file), SweepOptions { all: args.size == 3 })
+  }
+
+  if command != "chime" or args.size % 2 == 0 or not (try args[2].get(0)).is_digit() { return none }
+  var options = ChimeOptions { slack: [] }
+  for at in 3..args.size by 2 {
+    (label, some(amount)) = args[at + 1].cut('=') else return none
+    if args[at] != "--slack" or not (try label.get(0)).is_letter() { return none }
+    options.slack.push((label, amount))
+  }
+
+  run_chime(load(file), args[2], options)
+}
+
+fn run() -> Bool {
+  if run_if_plain(Env.args()) is some(has_faults) { return has_faults }
+  match cli.read<Command>("repeater") {
+    :sweep(file, options) => run_sweep(load(file.setting()), options)
+    :chime(file, time, options) => run_chime(load(file.setting()), time, options)
   }
 }
 
 fn main() -> u8 {
-  command = cli.read<Command>("repeater") catch e { return cli.report(e) }
-  has_faults = run(command) catch e {
+  has_faults = run() catch e {
     return match e {
+      cli.Error(misuse) => cli.report(misuse)
       BadInput(bad) => io.report(2, "repeater: {system.unquoted_line(bad.message)}")
       io.Error(lost) => io.report(3, "repeater: the output is incomplete: {lost}")
     }

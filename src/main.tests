@@ -156,6 +156,29 @@ test "bad arguments and bad files exit with 2" with scenarios {
   })
 }
 
+test "a plain command line does just what cli.read would make of it" with scenarios {
+  with_watch([("play 0", "play 3"), ("[minute-cam]", "[minute-cam]\nplay 0.01")], () => {
+    for line in ["sweep watch", "sweep watch --all", "sweep x", "sweep watch --al", "sweep -x"] {
+      expect run_command(line) == run_command("{line} --tolerance 25")
+    }
+
+    for rest in [
+      "12:10",
+      "1:60",
+      "-1:00",
+      "12:10 --slack slide=-3 --slack minute-cam=0.01",
+      "12:10 --slack slide=1=2",
+      "12:10 --slack slide=",
+      "12:10 --slack slide",
+      "12:10 --slack =1",
+      "12:10 --slack -slide=1",
+      "12:10 --slak slide=1",
+    ] {
+      expect run_command("chime watch {rest}") == run_command("chime watch {rest} --pull 100")
+    }
+  })
+}
+
 test "a reader that goes away ends the tool with 141" with scenarios {
   with_watch([], () => {
     process = start_command("chime watch 1:00")
