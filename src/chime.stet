@@ -78,6 +78,7 @@ pub fn blows(watch: Movement, pull: Pull) -> List<Blow> {
   var struck = List<Blow>()
   if not is_released(watch, pull) { return struck }
 
+  struck.reserve_exact(Unit.hour.teeth + Unit.quarter.teeth + Unit.minute.teeth)
   hours_end = gather(watch, pull, :hour, 0, edit struck)
   quarters_end = gather(watch, pull, :quarter, hours_end, edit struck)
   _ = gather(watch, pull, :minute, quarters_end, edit struck)
@@ -95,11 +96,10 @@ fn gather(watch: Movement, pull: Pull, unit: Unit, start: Int, edit struck: List
 
   landing = land(watch, pull, unit)
   at_rest = start + landing.drop
-  struck.append(List.filled_by(landing.teeth, index => {
-    tooth = landing.teeth - 1 - index
+  for tooth in reverse 0..landing.teeth {
     gathered = at_rest - contact(watch, pull.slack, unit, tooth)
-    Blow { unit, tooth, hammer: unit.hammer(tooth), gathered }
-  }))
+    struck.push(Blow { unit, tooth, hammer: unit.hammer(tooth), gathered })
+  }
 
   at_rest
 }

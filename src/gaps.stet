@@ -4,9 +4,9 @@ import ./rhythm { Kind, Place, Rhythm, Spread }
 
 pub data Uneven {
   place: Place,
+  first_chime: u16,  // The number of the first chime with any gap there.
   length: Int,       // In milliseconds, at its furthest from the usual.
   usual: Int,        // The median length of its kind, with each place counted once.
-  first_chime: Int,  // The number of the first chime with any gap there.
 }
 
 const most_places = 60
@@ -14,9 +14,9 @@ const most_places = 60
 // The places whose gap can be more than `tolerance` milliseconds from the usual, kind by kind.
 pub fn uneven_gaps(measured: Rhythm, tolerance: Size) -> List<Uneven> {
   var uneven = List<Uneven>()
-  uneven.reserve_exact(most_places)
+  uneven.reserve_exact(80)
 
-  var spreads = [(0, Spread { first_chime: 0, first: 0, shortest: 0, longest: 0 }); most_places]
+  var spreads = [(u8(0), Spread { first_chime: 0, first: 0, shortest: 0, longest: 0 }); most_places]
   var lengths = [0; most_places]
   for kind in Kind.all {
     var count = 0
@@ -38,7 +38,7 @@ pub fn uneven_gaps(measured: Rhythm, tolerance: Size) -> List<Uneven> {
         place: Place { kind, index },
         length,
         usual,
-        first_chime: spread.first_chime,
+        first_chime: u16(spread.first_chime),
       })
     }
   }
@@ -49,8 +49,8 @@ pub fn uneven_gaps(measured: Rhythm, tolerance: Size) -> List<Uneven> {
 // The worse is the further from the usual, and then the one that's heard first.
 pub fn Uneven.is_worse_than(self, other: Uneven) -> Bool {
   if @error() != other.error() { return @error() > other.error() }
-  (Int(@place.kind), @first_chime, -@place.index)
-    < (Int(other.place.kind), other.first_chime, -other.place.index)
+  (Int(@place.kind), @first_chime, -Int(@place.index))
+    < (Int(other.place.kind), other.first_chime, -Int(other.place.index))
 }
 
 fn Uneven.error(self) -> Int { (@length - @usual).abs() }

@@ -20,7 +20,7 @@ fn written_out(watch: Movement, tolerance: Size) -> List<plain_gaps.Uneven> {
 
 fn found(from: Str, to: Str, tolerance: Size) -> List<(Kind, Int, Int, Int)> {
   written_out(altered([(from, to)]), tolerance)
-    .map(gap => (gap.place.kind, gap.place.index, gap.length, gap.usual))
+    .map(gap => (gap.place.kind, Int(gap.place.index), gap.length, gap.usual))
 }
 
 test "a perfect movement is even to the millisecond, at any speed" {

@@ -32,9 +32,10 @@ ChimeOptions is cli.Cli { pull as "--pull PERCENT", slack as "--slack PART=DEGRE
 
 type BadInput { message: Text }
 
-// A report is written in pieces of about this many bytes, so that a long one needs no more memory.
-const piece_size = 3500
-const longest_paragraph = 500
+// A report is passed on in pieces of about this many bytes, so that a long one needs no more
+// memory. With room for one more paragraph, that's still a small block (README.md, Speed).
+const piece_size = 300
+const piece_room = 1300
 
 fn load(file: Setting) -> Movement {
   text = io.read_text("{file}") catch e { fail BadInput { message: e.unquoted() } }
@@ -71,7 +72,7 @@ fn read_slack(watch: Movement, pairs: [(Text, Text)]) -> Slack {
 fn print_report(write: fn(edit Text, fn(edit Text) fails io.Error) fails io.Error) {
   io.with_stdout(add => {
     var out = ""
-    out.reserve(piece_size + longest_paragraph)
+    out.reserve(piece_room)
     write(edit out, (edit written) => if written.size >= piece_size {
       add(written)
       written.clear()

@@ -97,5 +97,5 @@ pub fn place_between(watch: Movement, pull: Pull, before: Blow, after: Blow) -> 
   }
 
   index = if kind.is_pause { chime.land(watch, pull, after.unit).step } else { after.tooth }
-  Place { kind, index }
+  Place { kind, index: u8(index) }
 }

@@ -22,7 +22,7 @@ pub table Kind        | unit: Unit | is_pause: Bool | label: Str {
 
 // Where a gap's length is set. For a pause, `index` is the cam step that the next rack starts from,
 // and for any other gap it's the tooth that ends it.
-pub data Place { kind: Kind, index: Int }
+pub data Place { kind: Kind, index: u8 }
 
 pub fn Kind.each_place(self, visit: fn(Place)) {
   (first, end, stride) = match self {
@@ -32,7 +32,7 @@ pub fn Kind.each_place(self, visit: fn(Place)) {
     :hours_to_quarters | :quarters_to_minutes | :hours_to_minutes => (0, @unit.steps, 1)
   }
 
-  for index in first..end by stride { visit(Place { kind: self, index }) }
+  for index in first..end by stride { visit(Place { kind: self, index: u8(index) }) }
 }
 
 // A gap changes steadily with each part's slack, so it's longest and shortest with each at an end

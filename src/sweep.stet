@@ -11,6 +11,7 @@ import ./chime { Pull, Slack }
 import ./dial { Time, hour, minute, second, twelve_hours }
 import ./fault { Cause, Fault }
 import ./movement { Movement, Unit }
+import ./ranking
 import ./spans { Span, Spans }
 
 // There can be thousands, so a finding holds only what's needed to make its fault and its example.
@@ -26,20 +27,17 @@ pub data Finding {
 }
 
 pub data Sweep {
-  hour_rack_wrong: Spans,   // Within the twelve hours.
-  others_wrong: Spans,      // Within every hour.
-  findings: List<Finding>,  // The hour rack's, then the quarter rack's, then the minute rack's.
+  hour_rack_wrong: Spans,        // Within the twelve hours.
+  others_wrong: Spans,           // Within every hour.
+  findings: [List<Finding>; 3],  // For each rack.
 }
 
 pub fn sweep(watch: Movement) -> Sweep {
-  // There's room for what play in the cams gives, which is a fault on both sides of each edge.
   var swept = Sweep {
     hour_rack_wrong: Spans(twelve_hours, room: 16),
     others_wrong: Spans(hour, room: 64),
-    findings: [],
+    findings: [[], [], []],
   }
-
-  swept.findings.reserve_exact(160)
 
   // The hour rack can be wrong at any time, and the others only if it lets the hammers go.
   var released = Spans(twelve_hours, room: 16)
@@ -94,6 +92,9 @@ const locked = -1
 
 // `heard` is when this rack gets its turn.
 fn Sweep.try_rack(edit self, watch: Movement, unit: Unit, heard: [Span]) {
+  // Play in the cam gives a fault on both sides of each edge, and wear may give a few more.
+  @findings[Int(unit)].reserve_exact(2 * unit.steps + 8)
+
   count = trials(unit).size
   var slacks = [Slack {}; most_trials], strikes = [0; most_trials]
   for index, trial in trials(unit) { slacks[index] = trial.slack(watch, unit) }
@@ -122,7 +123,7 @@ fn Sweep.try_step(
   play = watch.play(unit.cam_part())
   var time = watch.arrival(unit, step) - play
   window_end = min(watch.arrival(unit, step + 1) + play, time + period)
-  own_findings = @findings.size
+  own_findings = @findings[Int(unit)].size
 
   while time < window_end {
     start = time.floor_mod(period)
@@ -140,7 +141,7 @@ fn Sweep.try_step(
     (first, duration) = repeats_within(heard, start, length, period) else continue
     for trial, struck in strikes {
       if struck == due or strikes[..trial].any(earlier => earlier == struck) { continue }
-      @note(own_findings, Finding {
+      note(edit @findings[Int(unit)], own_findings, Finding {
         unit,
         step: u8(step),
         due: u8(due),
@@ -176,8 +177,8 @@ fn repeats_within(spans: [Span], start: Int, length: Int, period: Int) -> (Int, 
 }
 
 // Adds a finding, or adds its time to the same fault's among those from index `from` on.
-fn Sweep.note(edit self, from: Int, new: Finding) {
-  for edit found in @findings[from..] {
+fn note(edit findings: List<Finding>, from: Int, new: Finding) {
+  for edit found in findings[from..] {
     if found.due == new.due and found.struck == new.struck and found.cause == new.cause {
       found.first = min(found.first, new.first)
       found.duration += new.duration
@@ -185,7 +186,7 @@ fn Sweep.note(edit self, from: Int, new: Finding) {
     }
   }
 
-  @findings.push(new)
+  findings.push(new)
 }
 
 pub fn Finding.fault(self) -> Fault {
@@ -222,6 +223,19 @@ pub inline fn Finding.is_worse_than(self, other: Finding, watch: Movement) -> Bo
 fn Finding.tie_breaker(self, watch: Movement) -> (Int, i32, Int, Bool, Int, u8) {
   shift = @cam_shift(watch)
   (-(Int(@struck) - @due).abs(), @first, Int(@unit), shift != 0, -shift, @trial)
+}
+
+pub fn Sweep.has_findings(self) -> Bool { @findings.any(of_rack => not of_rack.is_empty()) }
+
+pub fn Sweep.worst(self, watch: Movement) -> Finding? {
+  var worst: Finding? = none
+  for of_rack in @findings {
+    found = ranking.first(of_rack, (a, b) => a.is_worse_than(b, watch)) else continue
+    if worst is some(other) and other.is_worse_than(found, watch) { continue }
+    worst = found
+  }
+
+  worst
 }
 
 // Visits the start and end of each span in which a chime can be wrong, in order.

@@ -7,10 +7,11 @@ import ./samples { altered, at, perfect, slack_at_random, wild_at_random, worn_a
 
 // The sweep with every span and example in full, and the worst finding first.
 fn written_out(watch: Movement) -> plain_sweep.Sweep {
-  var swept = sweep(watch), wrong = List<plain_sweep.Span>()
+  swept = sweep(watch)
+  var all = swept.findings.flatten(), wrong = List<plain_sweep.Span>()
   swept.each_wrong_span((start, end) => wrong.push(plain_sweep.Span { start, end }))
-  ranking.sort_first(edit swept.findings, swept.findings.size, (a, b) => a.is_worse_than(b, watch))
-  findings = swept.findings.map(found => plain_sweep.Finding {
+  ranking.sort_first(edit all, all.size, (a, b) => a.is_worse_than(b, watch))
+  findings = all.map(found => plain_sweep.Finding {
     fault: found.fault(),
     example: found.example(watch),
     duration: found.duration,

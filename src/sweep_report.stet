@@ -35,7 +35,7 @@ pub fn Study.new(watch: Movement, tolerance: Size, lists_all: Bool) -> Study {
   study
 }
 
-pub fn Study.has_faults(self) -> Bool { not @swept.findings.is_empty() or not @uneven.is_empty() }
+pub fn Study.has_faults(self) -> Bool { @swept.has_findings() or not @uneven.is_empty() }
 
 // There can be thousands of faults, so `drain` may take away what's been written so far.
 pub fn Study.add_report<E>(edit self, edit out: Text, drain: fn(edit Text) fails E) {
@@ -52,16 +52,14 @@ fn Study.rows(self, faults: Int) -> Int {
 }
 
 fn Study.add_wrong_strikes<E>(edit self, edit out: Text, drain: fn(edit Text) fails E) {
-  if @swept.findings.is_empty() { return out.add("None.\n") }
+  if not @swept.has_findings() { return out.add("None.\n") }
 
   add_extent(edit out, @swept)
-  var start = 0
+  drain(edit out)
   for unit in Unit.all {
-    count = @swept.findings[start..].partition_point(found => found.unit == unit)
+    count = @swept.findings[Int(unit)].size
     (watch, listed) = (@watch, @rows(count))
-    edit findings = @swept.findings[start..start + count]
-    start += count
-
+    edit findings = @swept.findings[Int(unit)]
     ranking.sort_first(edit findings, listed, (a, b) => a.is_worse_than(b, watch))
     for found in findings[..listed] {
       add_finding(edit out, watch, found)
@@ -169,7 +167,7 @@ fn Study.add_timelines<E>(self, edit out: Text, drain: fn(edit Text) fails E) {
   drain(edit out)
   last_minute = Pull { time: dial.time_at(hour - minute / 2 - @watch.longest_fall()) }
   add_drawing(edit out, @watch, "The chime for 12:59", last_minute)
-  if ranking.first(@swept.findings, (a, b) => a.is_worse_than(b, @watch)) is some(worst) {
+  if @swept.worst(@watch) is some(worst) {
     drain(edit out)
     add_drawing(edit out, @watch, "\nThe commonest wrong strike", worst.example(@watch))
   }
