@@ -1,34 +1,16 @@
-// The command line, the movement's file and the exit codes. No other module uses a port.
+// The arguments, the movement's file, the output and the exit codes. No other module uses a port.
 import cli
 import io
 import system { Setting }
 import ./angle { degrees }
-import ./chime { Percent, Pull, Slack }
+import ./chime { Pull, Slack }
 import ./chime_report
+import ./command_line { ChimeOptions, SweepOptions }
 import ./dial
 import ./fault
 import ./movement { Movement, Part, part_count }
 import ./sheet
 import ./sweep_report
-
-// Simulates a minute repeater, to show where its tolerances make it chime wrongly.
-type Command =
-  | sweep(movement: cli.File, SweepOptions)              // try every moment of twelve hours
-  | chime(movement: cli.File, time: Text, ChimeOptions)  // pull the slide once, at H:MM[:SS[.mmm]]
-
-data SweepOptions {
-  tolerance: Size = 25,  // how far a gap may be from the usual one of its kind
-  all: Bool,             // list every fault, and not just the worst few
-}
-
-data ChimeOptions {
-  pull: Percent = 100,        // how much of the way to pull the slide
-  slack: List<(Text, Text)>,  // move a part within its play, as in minute-rack=-0.1
-}
-
-Command is cli.Cli
-SweepOptions is cli.Cli { tolerance as "--tolerance MS" }
-ChimeOptions is cli.Cli { pull as "--pull PERCENT", slack as "--slack PART=DEGREES" }
 
 type BadInput { message: Text }
 
@@ -37,7 +19,9 @@ type BadInput { message: Text }
 const piece_size = 300
 const piece_room = 1300
 
-fn load(file: Setting) -> Movement {
+// Only an argument itself can become a path, and not a copy of its text.
+fn load(args: [Setting], name: Str) -> Movement {
+  file = args.first_where(arg => arg == name) else panic("the movement is an argument")
   text = io.read_text("{file}") catch e { fail BadInput { message: e.unquoted() } }
   sheet.read_movement(text) catch mistake {
     place = if mistake.line is some(line) { ":{line}" } else { "" }
@@ -101,33 +85,11 @@ fn run_sweep(watch: Movement, options: SweepOptions) -> Bool {
   study.has_faults()
 }
 
-// A study runs the program hundreds of times, and cli.read would take a tenth of each run. So the
-// plainest command lines are read here: a sweep, perhaps with --all, and a sweep's replay. This
-// returns none for any other, and leaves it and all the messages to cli.read.
-fn run_if_plain(args: [Setting]) -> Bool? {
-  [command, file, ..] = args else return none
-  if file.is_empty() or file[0] == '-' { return none }
-
-  if command == "sweep" and (args.size == 2 or (args.size == 3 and args[2] == "--all")) {
-    return run_sweep(load(file), SweepOptions { all: args.size == 3 })
-  }
-
-  if command != "chime" or args.size % 2 == 0 or not (try args[2].get(0)).is_digit() { return none }
-  var options = ChimeOptions { slack: [] }
-  for at in 3..args.size by 2 {
-    (label, some(amount)) = args[at + 1].cut('=') else return none
-    if args[at] != "--slack" or not (try label.get(0)).is_letter() { return none }
-    options.slack.push((label, amount))
-  }
-
-  run_chime(load(file), args[2], options)
-}
-
 fn run() -> Bool {
-  if run_if_plain(Env.args()) is some(has_faults) { return has_faults }
-  match cli.read<Command>("repeater") {
-    :sweep(file, options) => run_sweep(load(file.setting()), options)
-    :chime(file, time, options) => run_chime(load(file.setting()), time, options)
+  args = Env.args()
+  match command_line.read_command(args.map(arg => arg[..])) {
+    :sweep(name, options) => run_sweep(load(args, name), options)
+    :chime(name, time, options) => run_chime(load(args, name), time, options)
   }
 }
 

@@ -156,7 +156,7 @@ test "bad arguments and bad files exit with 2" with scenarios {
   })
 }
 
-test "a plain command line does just what cli.read would make of it" with scenarios {
+test "a plain command line does just what cli would make of it" with scenarios {
   with_watch([("play 0", "play 3"), ("[minute-cam]", "[minute-cam]\nplay 0.01")], () => {
     for line in ["sweep watch", "sweep watch --all", "sweep x", "sweep watch --al", "sweep -x"] {
       expect run_command(line) == run_command("{line} --tolerance 25")

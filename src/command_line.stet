@@ -1,0 +1,81 @@
+// Reads the command line. A study runs the program hundreds of times, so this is kept cheap.
+//
+// It uses cli.parse and not cli.read, whose table of options the runtime goes through at every
+// start, for a tenth of a run's time. cli.parse can't read a cli.File, so that type's checks are
+// repeated here, and the tests compare the two.
+import cli
+import ./chime { Percent }
+
+// Simulates a minute repeater, to show where its tolerances make it chime wrongly.
+pub type Command =
+  | sweep(movement: FileName, SweepOptions)              // try every moment of twelve hours
+  | chime(movement: FileName, time: Text, ChimeOptions)  // pull the slide once, at H:MM[:SS[.mmm]]
+
+pub data SweepOptions {
+  tolerance: Size = 25,  // how far a gap may be from the usual one of its kind
+  all: Bool,             // list every fault, and not just the worst few
+}
+
+pub data ChimeOptions {
+  pull: Percent = 100,        // how much of the way to pull the slide
+  slack: List<(Text, Text)>,  // move a part within its play, as in minute-rack=-0.1
+}
+
+type FileName = Text
+  where not it.is_empty(), "the path is empty",
+    it != "-", "- isn't accepted in place of a file. For a file with that name, write ./-"
+
+Command is cli.Cli
+SweepOptions is cli.Cli { tolerance as "--tolerance MS" }
+ChimeOptions is cli.Cli { pull as "--pull PERCENT", slack as "--slack PART=DEGREES" }
+
+pub fn read_command(words: [Str]) -> Command { plain_command(words) else any_command(words) }
+
+// Reads a sweep, perhaps with --all, or a sweep's replay. It returns none for any other line.
+fn plain_command(words: [Str]) -> Command? {
+  [command, file, ..] = words else return none
+  if file.is_empty() or file[0] == '-' { return none }
+
+  if command == "sweep" and (words.size == 2 or (words.size == 3 and words[2] == "--all")) {
+    return :sweep(file, SweepOptions { all: words.size == 3 })
+  }
+
+  if command != "chime" or words.size % 2 == 0 or not (try words[2].get(0)).is_digit() {
+    return none
+  }
+
+  var options = ChimeOptions { slack: [] }
+  for at in 3..words.size by 2 {
+    (label, some(amount)) = words[at + 1].cut('=') else return none
+    if words[at] != "--slack" or not (try label.get(0)).is_letter() { return none }
+    options.slack.push((label, amount))
+  }
+
+  :chime(file, words[2], options)
+}
+
+fn any_command(words: [Str]) -> Command {
+  command = cli.parse<Command>("repeater", words) catch e {
+    // A mistake in the line's form is reported first, and one in an option's value last.
+    if e.reason is :invalid | :bad_number | :no_pair { refuse_dashed_file(words) }
+    fail e
+  }
+
+  refuse_dashed_file(words)
+  command
+}
+
+// cli takes a word such as -1 for an operand, but as a file it's likelier to be a mistyped option.
+// The line has to be of the right form.
+fn refuse_dashed_file(words: [Str]) {
+  var at = 1
+  while words[at].starts_with("--") {
+    if words[at] == "--" { return }
+    at += if words[at] == "--all" or words[at].has('=') { 1 } else { 2 }
+  }
+
+  file = words[at]
+  if file == "-" or not file.starts_with("-") { return }
+  if file[1] == '.' { fail cli.invalid("repeater", "unknown option {file}") }
+  fail cli.invalid("repeater", "unknown option {file}. To pass it as an argument, put -- before it")
+}
