@@ -32,6 +32,8 @@ pub data Sweep {
   findings: [List<Finding>; 3],  // For each rack.
 }
 
+const whole_dial = Span { start: 0, end: twelve_hours }
+
 pub fn sweep(watch: Movement) -> Sweep {
   var swept = Sweep {
     hour_rack_wrong: Spans(twelve_hours, room: 16),
@@ -47,7 +49,7 @@ pub fn sweep(watch: Movement) -> Sweep {
     released.add_round(start, watch.arrival(:hour, step + 1) - start)
   }
 
-  swept.try_rack(watch, :hour, [Span { start: 0, end: twelve_hours }])
+  swept.try_rack(watch, :hour, [whole_dial])
   swept.try_rack(watch, :quarter, released.all)
   swept.try_rack(watch, :minute, released.all)
   swept
@@ -121,16 +123,18 @@ fn Sweep.try_step(
 ) {
   period = unit.steps * unit.width
   play = watch.play(unit.cam_part())
-  var time = watch.arrival(unit, step) - play
-  window_end = min(watch.arrival(unit, step + 1) + play, time + period)
+  opens = watch.arrival(unit, step) - play
   own_findings = @findings[Int(unit)].size
 
-  while time < window_end {
-    start = time.floor_mod(period)
-    length = min(unit.width - start % unit.width, window_end - time)
-    time += length
+  var left = min(watch.arrival(unit, step + 1) + play - opens, period)
+  var time = opens.floor_mod(period)
+  var next_due = unit.step_due(time), still_due = unit.width - time % unit.width
+  while left > 0 {
+    (start, length, step_due) = (time, min(still_due, left), next_due)
+    (left, still_due) = (left - length, unit.width)
+    time = if start + length == period { 0 } else { start + length }
+    next_due = if step_due + 1 == unit.steps { 0 } else { step_due + 1 }
 
-    step_due = unit.step_due(start)
     due = unit.blows_due(step_due)
     if strikes.all(struck => struck == due) { continue }
 
@@ -162,6 +166,8 @@ fn Sweep.try_step(
 // Of a stretch of time that comes round in every period, the first moment that's within these
 // spans, and how many are.
 fn repeats_within(spans: [Span], start: Int, length: Int, period: Int) -> (Int, Int)? {
+  if spans == [whole_dial] { return (start, twelve_hours / period * length) }
+
   var first: Int? = none, total = 0
   for span in spans {
     before = span.start / period * length + (span.start % period - start).clamp(0, length)
@@ -276,18 +282,20 @@ pub data Extent {
 }
 
 pub fn Sweep.extent(self) -> Extent {
-  var extent = Extent {}, counted_to = 0
+  var extent = Extent {}, counted_to: u32 = 0
   @each_wrong_span((start, end) => {
+    (first, last) = (u32(start), u32(end - 1))
     extent.time += end - start
-    extent.seconds += end.ceil_div(second) - max(start / second, counted_to)
-    counted_to = end.ceil_div(second)
+    extent.seconds += last / second + 1 - max(first / second, counted_to)
+    counted_to = last / second + 1
 
-    var time = start
-    while time < end {
-      next = min((time / minute + 1) * minute, end)
-      extent.by_minute[time / minute] += u16(next - time)
-      time = next
+    var index = first / minute, from = first
+    while index < last / minute {
+      extent.by_minute[index] += u16((index + 1) * minute - from)
+      (index, from) = (index + 1, (index + 1) * minute)
     }
+
+    extent.by_minute[index] += u16(last + 1 - from)
   })
 
   extent
