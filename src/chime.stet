@@ -44,6 +44,9 @@ pub fn land_on(watch: Movement, slack: Slack, unit: Unit, step: Int) -> Landing 
   require 0 <= step < unit.steps
 
   claim result.step == step and 0 <= result.teeth <= unit.teeth
+  claim result.drop == max(watch.cam(unit).steps[step].depth + slack.of(unit.rack_part()), 0)
+  claim every tooth in 0..result.teeth { contact(watch, slack, unit, tooth) <= result.drop }
+  claim result.teeth == unit.teeth or contact(watch, slack, unit, result.teeth) > result.drop
 
   // However it sits, a rack can't go back past its rest.
   drop = max(watch.cam(unit).steps[step].depth + slack.of(unit.rack_part()), 0)
@@ -94,9 +97,22 @@ fn gather(watch: Movement, pull: Pull, unit: Unit, start: Int, edit struck: List
         + if other == unit { land(watch, pull, unit).teeth } else { 0 }
   }
 
+  claim struck.size == old struck.size + land(watch, pull, unit).teeth
+  claim every i in 0..old struck.size { struck[i] == (old struck)[i] }
+  claim every i in old struck.size..struck.size {
+    struck[i].hammer == unit.hammer(struck.size - 1 - i)
+  }
+
   landing = land(watch, pull, unit)
   at_rest = start + landing.drop
-  for tooth in reverse 0..landing.teeth {
+  for index in 0..landing.teeth {
+    invariant struck.size == old struck.size + index
+    invariant every i in 0..old struck.size { struck[i] == (old struck)[i] }
+    invariant every i in old struck.size..struck.size {
+      struck[i].hammer == unit.hammer(old struck.size + landing.teeth - 1 - i)
+    }
+
+    tooth = landing.teeth - 1 - index
     gathered = at_rest - contact(watch, pull.slack, unit, tooth)
     struck.push(Blow { unit, tooth, hammer: unit.hammer(tooth), gathered })
   }
