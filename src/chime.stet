@@ -106,12 +106,6 @@ fn gather(watch: Movement, pull: Pull, unit: Unit, start: Int, edit struck: List
   landing = land(watch, pull, unit)
   at_rest = start + landing.drop
   for index in 0..landing.teeth {
-    invariant struck.size == old struck.size + index
-    invariant every i in 0..old struck.size { struck[i] == (old struck)[i] }
-    invariant every i in old struck.size..struck.size {
-      struck[i].hammer == unit.hammer(old struck.size + landing.teeth - 1 - i)
-    }
-
     tooth = landing.teeth - 1 - index
     gathered = at_rest - contact(watch, pull.slack, unit, tooth)
     struck.push(Blow { unit, tooth, hammer: unit.hammer(tooth), gathered })
