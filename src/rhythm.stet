@@ -5,7 +5,6 @@
 // the high hammer set. Each pair of parts has nine positions, so a gap's extremes are those of two
 // short lists. The minutes only matter for which steps the racks land on together, and sets of them
 // are kept as bits.
-import hint
 import ./chime { Pull, Slack }
 import ./dial { minute, second }
 import ./movement { Movement, Part, Unit }
@@ -208,8 +207,7 @@ type Shares = [Share; positions]
 
 const no_share: Shares = [Share {}; positions]
 
-// Visits the shares of each way in which this place can have a gap. A run is too short to warm the
-// processor's caches, so the functions that fill them are kept to one copy each.
+// Visits the shares of each way in which this place can have a gap.
 fn Rhythm.each_way(self, place: Place, visit: fn(Shares, Shares)) {
   var early = no_share, late = no_share
   match place.kind {
@@ -249,14 +247,12 @@ fn Rhythm.each_way(self, place: Place, visit: fn(Shares, Shares)) {
 
 // One hammer strikes both blows, so its slack only decides whether the rack gets that far.
 fn Rhythm.fill_run(self, unit: Unit, tooth: Int, firsts: [[i16; positions]], edit shares: Shares) {
-  hint.no_inline()
   teeth = @watch.rack(unit).teeth
   angle = i32(teeth[tooth + 1] - teeth[tooth])
   for at in 0..positions { shares[at] = Share { angle, heard: firsts[tooth + 2][at] } }
 }
 
 fn Rhythm.fill_quarter_run(self, tooth: Int, high: Int, edit shares: Shares) {
-  hint.no_inline()
   for early in 0..positions {
     var minutes: Minutes = 0
     for step, teeth in @quarter_teeth {
@@ -269,7 +265,6 @@ fn Rhythm.fill_quarter_run(self, tooth: Int, high: Int, edit shares: Shares) {
 }
 
 fn Rhythm.fill_pause_before_quarters(self, step: Int, high: Int, edit shares: Shares) {
-  hint.no_inline()
   for early, teeth in @quarter_teeth[step][high] {
     shares[early] = if teeth == 0 {
       Share { heard: never_heard }
@@ -292,7 +287,6 @@ fn Rhythm.fill_end_of_rack(
   minutes: Minutes,
   edit shares: Shares,
 ) -> Bool {
-  hint.no_inline()
   teeth = @quarter_teeth[quarter][0]
   if kind == :quarters_to_minutes {
     if teeth[most_teeth] == 0 { return false }
@@ -318,7 +312,6 @@ fn Rhythm.fill_end_of_rack(
 
 // From when the minute rack is picked up until its first blow.
 fn Rhythm.fill_start_of_minutes(self, step: Int, edit shares: Shares) {
-  hint.no_inline()
   depth = @watch.cam(:minute).steps[step].depth
   for late, teeth in @minute_teeth[step] {
     shares[late] = if teeth == 0 {

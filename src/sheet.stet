@@ -2,7 +2,6 @@
 //
 // One pass checks the form and reads the numbers. A word is only found again to say what's wrong
 // with it.
-import hint
 import ./angle { Angle, Shift, degrees }
 import ./movement {
   Cam, Fall, Movement, Part, Rack, Speed, Step, Unit, is_within_half_a_step, part_count,
@@ -279,7 +278,6 @@ fn Sheet.fall(self, at: Int) -> Fall {
 }
 
 fn Sheet.bad_word(self, at: Int, expected: Str) -> Mistake {
-  hint.no_inline()
   @mistake(at, "{word_at(@text, @position_of(at))} isn't {expected}")
 }
 
@@ -303,6 +301,5 @@ fn Sheet.position_of(self, at: Int) -> Int {
 }
 
 fn Sheet.mistake_at(self, position: Int, message: Str) -> Mistake {
-  hint.no_inline()
   Mistake { line: 1 + @text.bytes[..position].count(byte => byte == '\n'), message }
 }
