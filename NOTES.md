@@ -43,3 +43,4 @@
   a pause can be somewhat further out than the one that's reported.
 - A file is refused if an angle is over a turn, a fall is over an hour, a step's edge is half a step
   out or more, or the hammers' play could put a rack's teeth out of turn.
+- If the output's reader goes away while a report is being printed, the tool ends quietly with 141.

@@ -11,7 +11,7 @@ tolerances make it chime wrongly. Describe your movement in a copy of
     tmp/repeater chime movements/worn.txt 2:14:59.8 --slack quarter-cam=-0.02
 
 **`sweep`** covers every millisecond of twelve hours, with each part anywhere within its play. It
-takes a few hundredths of a second. It prints a map of the wrong minutes, the wrong strikes, the
+usually takes under a millisecond. It prints a map of the wrong minutes, the wrong strikes, the
 uneven gaps, and the hammer timelines of the worst. Here is some of what it says of the worn watch:
 
            :00            :15            :30            :45
@@ -41,8 +41,16 @@ Both exit with 0 if all is well, 1 for a wrong strike (or in a sweep, an uneven 
 in the arguments or the file, and 3 if the output couldn't be written. [NOTES.md](NOTES.md) has the
 model's finer rules.
 
+## Speed
+[bench/study.py](bench/study.py) writes a tolerance study of 200 sweeps and 600 chimes, each a run of
+its own. It takes about a quarter of a second, and no run needs a megabyte. Nine tenths of that time
+goes on starting a process, reading a file and printing, so a page of memory that's touched for the
+first time costs more than most of the arithmetic. That's why a usual run keeps every list within
+2 KB, above which the runtime maps a second heap.
+
 ## What's proved
-These hold of every simulated pull that finishes (src/promises.stet).
+These hold of every simulated pull that finishes, such as the one that `chime` makes
+(src/promises.stet).
 - A perfect movement sounds the right gongs, in the right order, for the time shown when its racks
   landed. Perfect means that every step arrives on time and passes just its own teeth, the racks land
   together, the slide reaches every hour, and no part is out of its place.
@@ -54,7 +62,11 @@ These hold of every simulated pull that finishes (src/promises.stet).
 ## What's only tested
 - That the sweep misses no wrong moment. It's compared with a plain version at each of the 43,200
   seconds, and to the millisecond at both ends of each wrong span, on randomly worn movements.
+- That the sweep blames the right rack and step. It works from each cam step and not from whole
+  pulls, so its findings are compared with those of a plain sweep that makes the proved pulls.
 - When each contact happens, and which step a mistimed cam presents. They're compared with a plain
   version that turns both trains a millisecond at a time.
-- That each "Replay" shows its fault, the cause that's given for a fault, and the uneven gaps.
-- Reading the file and the arguments, and the wording and drawing of the reports.
+- That each "Replay" shows its fault, the cause that's given for a fault, and the uneven gaps. The
+  gaps are compared with a plain version that simulates every chime.
+- Reading the file and the arguments, and the wording and drawing of the reports. Each is compared
+  with a plain version too.
