@@ -1,30 +1,11 @@
 // The spec's three rules, stated from its words and proved of the code that simulates a pull.
-import ./chime { Blow, Pull }
+import ./chime { Pull }
 import ./fault
 import ./movement { Movement, Part, Unit }
-
-// What each rack should strike at a time, given in milliseconds since twelve o'clock.
-spec fn blows_owed(unit: Unit, time: Int) -> Int {
-  hours = time / 3_600_000 % 12
-  minutes = time / 60_000 % 60
-  match unit {
-    :hour => if hours == 0 { 12 } else { hours }
-    :quarter => 2 * (minutes / 15)
-    :minute => minutes % 15
-  }
-}
-
-// A low blow for each hour, a high and a low for each quarter, and a high for each minute since.
-spec fn tells(blows: [Blow], time: Int) -> Bool {
-  hours = blows_owed(:hour, time)
-  quarters_end = hours + blows_owed(:quarter, time)
-  blows.size == quarters_end + blows_owed(:minute, time) and every i in 0..blows.size {
-    (blows[i].hammer == :low) == (i < hours or (i < quarters_end and (i - hours) % 2 == 1))
-  }
-}
-
-spec fn last_landing(watch: Movement, pull: Pull) -> Int {
-  pull.time + max(watch.racks[0].fall, max(watch.racks[1].fall, watch.racks[2].fall))
+import ./proofs/cams
+import ./terms {
+  angle_at_landing, blows_owed, drop_onto, is_under_feeler, last_landing, pallet_at, slide_reaches,
+  step_owed, tells,
 }
 
 // Each step arrives on time, and lets just the teeth that it stands for pass their pallets.
@@ -99,6 +80,41 @@ pub proof fn a_blamed_rack_struck_wrongly(watch: Movement, pull: Pull, unit: Uni
       and blamed.struck == chime.blows(watch, pull).count(blow => blow.unit == unit)
       and blamed.due == blows_owed(unit, last_landing(watch, pull))
       and blamed.struck != blamed.due
+  }
+}
+
+// The harm is to send the watchmaker to file a step that the rack never touched.
+pub proof fn the_blamed_step_was_under_the_feeler(
+  watch: Movement,
+  pull: Pull,
+  unit: Unit,
+  step: Int,
+) {
+  claim if fault.fault_of(watch, pull, unit) is some(blamed) {
+    is_under_feeler(watch, unit, step, angle_at_landing(watch, pull, unit)) == (step == blamed.step)
+  }
+
+  cams.one_step_is_under_the_feeler(watch, unit, step, angle_at_landing(watch, pull, unit))
+}
+
+// Each cause says what to mend: the slide's travel, the cam's timing, or the step's depth.
+pub proof fn the_cause_is_true(watch: Movement, pull: Pull, unit: Unit) {
+  claim if fault.fault_of(watch, pull, unit) is some(blamed) {
+    drop = drop_onto(watch, pull.slack, unit, blamed.step)
+    is_reached = unit != :hour or slide_reaches(watch, pull.slack, blamed.step)
+    is_on_its_step = blamed.step == step_owed(unit, last_landing(watch, pull))
+    match blamed.cause {
+      :out_of_reach => not is_reached and chime.blows(watch, pull).is_empty()
+      :wrong_step => is_reached and not is_on_its_step
+      :too_shallow => is_reached
+        and is_on_its_step
+        and blamed.struck < blamed.due
+        and drop < pallet_at(watch, pull.slack, unit, blamed.struck)
+      :too_deep => is_reached
+        and is_on_its_step
+        and blamed.struck > blamed.due
+        and drop >= pallet_at(watch, pull.slack, unit, blamed.due)
+    }
   }
 }
 
