@@ -6,6 +6,7 @@
 import ./angle { Shift }
 import ./dial { Time, second }
 import ./movement { Hammer, Movement, Part, Unit, part_count }
+import ./terms
 
 // Where each part sits within its play. A positive shift makes a cam later, a rack deeper, the
 // slide's travel longer, and a hammer's pallet further for a tooth to reach.
@@ -101,6 +102,11 @@ fn gather(watch: Movement, pull: Pull, unit: Unit, start: Int, edit struck: List
   claim every i in 0..old struck.size { struck[i] == (old struck)[i] }
   claim every i in old struck.size..struck.size {
     struck[i].hammer == unit.hammer(struck.size - 1 - i)
+  }
+
+  claim result == start + land(watch, pull, unit).drop
+  claim every i in old struck.size..struck.size {
+    struck[i].gathered == result - terms.pallet_at(watch, pull.slack, unit, struck.size - 1 - i)
   }
 
   landing = land(watch, pull, unit)

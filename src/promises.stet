@@ -4,8 +4,8 @@ import ./fault
 import ./movement { Movement, Part, Unit }
 import ./proofs/cams
 import ./terms {
-  angle_at_landing, blows_owed, drop_onto, is_under_feeler, last_landing, pallet_at, slide_reaches,
-  step_owed, tells,
+  angle_at_landing, blows_owed, drop_onto, is_uncrowded, is_within_play, is_under_feeler,
+  last_landing, pallet_at, slide_reaches, step_owed, tells,
 }
 
 // Each step arrives on time, and lets just the teeth that it stands for pass their pallets.
@@ -64,6 +64,22 @@ pub proof fn an_incomplete_pull_strikes_nothing(watch: Movement, pull: Pull) {
   claim if pull.percent < 100 { chime.blows(watch, pull).is_empty() }
   claim if watch.travel + pull.slack.of(:slide) < chime.land(watch, pull, :hour).drop {
     chime.blows(watch, pull).is_empty()
+  }
+}
+
+// The list of blows is the order in which they're heard, and none sounds while a rack is falling.
+// A fast governor can put two in one millisecond, but never at one angle of the striking train.
+pub proof fn blows_sound_in_order(watch: Movement, pull: Pull, first: Size, later: Size) {
+  require is_uncrowded(watch), is_within_play(watch, pull.slack)
+
+  spec blows = chime.blows(watch, pull)
+  claim if first < later < blows.size {
+    blows[first].gathered < blows[later].gathered
+      and chime.time_of(watch, blows[first]) <= chime.time_of(watch, blows[later])
+  }
+
+  claim if first < blows.size {
+    pull.time + chime.time_of(watch, blows[first]) >= last_landing(watch, pull)
   }
 }
 

@@ -3,9 +3,11 @@
 // One pass checks the form and reads the numbers. A word is only found again to say what's wrong
 // with it.
 import ./angle { Angle, Shift, degrees }
+import ./chime { Slack }
 import ./movement {
   Cam, Fall, Movement, Part, Rack, Speed, Step, Unit, is_within_half_a_step, part_count,
 }
+import ./terms { are_in_turn, is_uncrowded, is_within_play }
 
 // Something that's missing has no line.
 pub data Mistake { line: Int?, message: Text }
@@ -71,6 +73,8 @@ type Sheet {
 }
 
 pub fn read_movement(text: Str) -> Movement {
+  claim if succeeds { is_uncrowded(result) }
+
   // A second byte order mark is skipped too, as it is when a text is split into lines.
   var sheet = Sheet { text: text.trim_prefix("\u{feff}").trim_prefix("\u{feff}") }
   sheet.parse()
@@ -102,6 +106,10 @@ pub fn read_movement(text: Str) -> Movement {
 
 // The first tooth that could reach its pallet out of turn, or be past it while the rack is at rest.
 fn crowded_tooth(watch: Movement, unit: Unit) -> Int? {
+  claim every slack: Slack {
+    if result is none and is_within_play(watch, slack) { are_in_turn(watch, slack, unit) }
+  }
+
   teeth = watch.rack(unit).teeth
   if teeth[0] <= watch.play(unit.hammer(0).part()) { return 0 }
   for tooth in 1..teeth.size {

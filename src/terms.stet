@@ -90,3 +90,25 @@ pub spec fn pallet_at(watch: Movement, slack: Slack, unit: Unit, tooth: Int) -> 
 pub spec fn slide_reaches(watch: Movement, slack: Slack, step: Int) -> Bool {
   drop_onto(watch, slack, :hour, step) <= watch.travel + slack.of(:slide)
 }
+
+pub spec fn is_within_play(watch: Movement, slack: Slack) -> Bool {
+  every part in 0..9 {
+    -watch.plays[part] <= slack.shifts[part] <= watch.plays[part]
+  }
+}
+
+// A falling rack's teeth pass their pallets first to last, and none is past it at rest.
+pub spec fn are_in_turn(watch: Movement, slack: Slack, unit: Unit) -> Bool {
+  pallet_at(watch, slack, unit, 0) > 0 and every tooth in 1..watch.racks[Int(unit)].teeth.size {
+    pallet_at(watch, slack, unit, tooth - 1) < pallet_at(watch, slack, unit, tooth)
+  }
+}
+
+// However its parts sit within their play, every rack's teeth are in turn.
+pub spec fn is_uncrowded(watch: Movement) -> Bool {
+  every slack: Slack {
+    every unit: Unit {
+      if is_within_play(watch, slack) { are_in_turn(watch, slack, unit) }
+    }
+  }
+}
