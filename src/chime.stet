@@ -48,6 +48,8 @@ pub fn land_on(watch: Movement, slack: Slack, unit: Unit, step: Int) -> Landing 
   claim result.drop == max(watch.cam(unit).steps[step].depth + slack.of(unit.rack_part()), 0)
   claim every tooth in 0..result.teeth { contact(watch, slack, unit, tooth) <= result.drop }
   claim result.teeth == unit.teeth or contact(watch, slack, unit, result.teeth) > result.drop
+  claim result.drop == terms.drop_onto(watch, slack, unit, step)
+  claim terms.passes(watch, slack, unit, step, result.teeth)
 
   // However it sits, a rack can't go back past its rest.
   drop = max(watch.cam(unit).steps[step].depth + slack.of(unit.rack_part()), 0)

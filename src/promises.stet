@@ -3,6 +3,7 @@ import ./chime { Pull }
 import ./fault
 import ./movement { Movement, Part, Unit }
 import ./proofs/cams
+import ./sweep
 import ./terms {
   angle_at_landing, blows_owed, drop_onto, is_uncrowded, is_within_play, is_under_feeler,
   last_landing, pallet_at, slide_reaches, step_owed, tells,
@@ -131,6 +132,23 @@ pub proof fn the_cause_is_true(watch: Movement, pull: Pull, unit: Unit) {
         and blamed.struck > blamed.due
         and drop >= pallet_at(watch, pull.slack, unit, blamed.due)
     }
+  }
+}
+
+// The harm is a time that the sweep calls safe, at which the watch then tells the wrong one.
+pub proof fn the_sweep_misses_no_wrong_chime(watch: Movement, pull: Pull) {
+  require pull.percent == 100, is_within_play(watch, pull.slack)
+
+  claim if sweep.sweep(watch) returns swept {
+    swept.is_wrong_at(last_landing(watch, pull) % 43_200_000)
+      or tells(chime.blows(watch, pull), last_landing(watch, pull))
+  }
+
+  sweep.a_fault_is_swept(watch, pull, :hour)
+  sweep.a_fault_is_swept(watch, pull, :quarter)
+  sweep.a_fault_is_swept(watch, pull, :minute)
+  if every unit: Unit { fault.fault_of(watch, pull, unit) is none } {
+    no_wrong_chime_goes_unblamed(watch, pull)
   }
 }
 

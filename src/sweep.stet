@@ -7,12 +7,19 @@
 // round every hour, so one turn of each stands for all twelve.
 //
 // All times here are those shown when the racks land.
+part proofs/sweep
+
 import ./chime { Pull, Slack }
 import ./dial { Time, hour, minute, second, twelve_hours }
 import ./fault { Cause, Fault }
 import ./movement { Movement, Unit }
+import ./proofs/cams
 import ./ranking
-import ./spans { Span, Spans }
+import ./spans { Span, Spans, covers }
+import ./terms {
+  blows_owed, cam_turn, is_under_feeler, is_within_play, passes, slide_reaches, step_owed,
+  step_start,
+}
 
 // There can be thousands, so a finding holds only what's needed to make its fault and its example.
 pub data Finding {
@@ -32,9 +39,18 @@ pub data Sweep {
   findings: [List<Finding>; 3],  // For each rack.
 }
 
+// Whether the sweep says that a chime can be wrong when the racks land at this time.
+pub spec fn Sweep.is_wrong_at(self, time: Int) -> Bool {
+  covers(@hour_rack_wrong.all, time) or covers(@others_wrong.all, time % hour)
+}
+
 const whole_dial = Span { start: 0, end: twelve_hours }
 
 pub fn sweep(watch: Movement) -> Sweep {
+  claim every time in 0..twelve_hours {
+    result.is_wrong_at(time) == any unit: Unit { has_suspect(watch, unit, unit.steps, time) }
+  }
+
   var swept = Sweep {
     hour_rack_wrong: Spans(twelve_hours, room: 16),
     others_wrong: Spans(hour, room: 64),
@@ -59,7 +75,9 @@ pub fn sweep(watch: Movement) -> Sweep {
 // or a nearer pallet, never passes fewer teeth, so a count that's right at both ends is right all
 // the way between. A long slide lets the hour rack show its count, and a short one may not reach
 // it. Those with less slack come first, so that an example needs as little as it can.
-data Trial { deeper: Int, longer: Int = 0 }
+data Trial { deeper: Side, longer: Side = 0 }
+
+type Side = Int where -1 <= it <= 1
 
 const hour_trials: List<Trial> = [
   Trial { deeper: 0 },
@@ -79,6 +97,12 @@ fn trials(unit: Unit) -> [Trial] {
 }
 
 fn Trial.slack(self, watch: Movement, unit: Unit) -> Slack {
+  claim is_within_play(watch, result)
+  claim result.of(:slide) == @longer * watch.play(:slide)
+  claim result.of(unit.rack_part()) == @deeper * watch.play(unit.rack_part())
+  claim unit == :minute or result.of(:low_hammer) == -@deeper * watch.play(:low_hammer)
+  claim unit == :hour or result.of(:high_hammer) == -@deeper * watch.play(:high_hammer)
+
   var slack = Slack {}
   slack.set(:slide, @longer * watch.play(:slide))
   slack.set(unit.rack_part(), @deeper * watch.play(unit.rack_part()))
@@ -94,15 +118,32 @@ const locked = -1
 
 // `heard` is when this rack gets its turn.
 fn Sweep.try_rack(edit self, watch: Movement, unit: Unit, heard: [Span]) {
+  claim every time in 0..twelve_hours {
+    @is_wrong_at(time)
+      == ((old self).is_wrong_at(time) or has_suspect(watch, unit, unit.steps, time))
+  }
+
   // Play in the cam gives a fault on both sides of each edge, and wear may give a few more.
   @findings[Int(unit)].reserve_exact(2 * unit.steps + 8)
 
   count = trials(unit).size
   var slacks = [Slack {}; most_trials], strikes = [0; most_trials]
-  for index, trial in trials(unit) { slacks[index] = trial.slack(watch, unit) }
+  for index, trial in trials(unit) {
+    invariant every at in 0..index { slacks[at] == trial_slack(watch, unit, at) }
+
+    slacks[index] = trial.slack(watch, unit)
+  }
 
   for step in 0..unit.steps {
+    invariant every time in 0..twelve_hours {
+      @is_wrong_at(time) == ((old self).is_wrong_at(time) or has_suspect(watch, unit, step, time))
+    }
+
     for index, slack in slacks[..count] {
+      invariant every at in 0..index {
+        gives(watch, trial_slack(watch, unit, at), unit, step, strikes[at])
+      }
+
       landing = chime.land_on(watch, slack, unit, step)
       is_locked = unit == :hour and landing.drop > chime.reach(watch, slack)
       strikes[index] = if is_locked { locked } else { landing.teeth }
@@ -121,6 +162,11 @@ fn Sweep.try_step(
   strikes: [Int],
   heard: [Span],
 ) {
+  proved require 0 <= step < unit.steps and are_tried(watch, unit, step, strikes)
+  claim every at in 0..twelve_hours {
+    @is_wrong_at(at) == ((old self).is_wrong_at(at) or is_suspect(watch, unit, step, at))
+  }
+
   period = unit.steps * unit.width
   play = watch.play(unit.cam_part())
   opens = watch.arrival(unit, step) - play
@@ -129,18 +175,34 @@ fn Sweep.try_step(
   var left = min(watch.arrival(unit, step + 1) + play - opens, period)
   var time = opens.floor_mod(period)
   var next_due = unit.step_due(time), still_due = unit.width - time % unit.width
+  proof a_window_opens(watch, unit, step)
+  prove period == cam_turn(unit) and opens == window_start(watch, unit, step)
+  spec whole = min(window_length(watch, unit, step), cam_turn(unit))
+  prove left == whole
+  proof a_walk_starts(unit, opens)
   while left > 0 {
+    invariant 0 <= left <= whole
+    invariant left == 0 or is_walking(unit, opens, whole - left, time, next_due, still_due)
+    invariant every at in 0..twelve_hours {
+      @is_wrong_at(at)
+        == ((old self).is_wrong_at(at)
+          or (past(unit, opens, at) < whole - left
+            and miscounts(watch, unit, step, blows_owed(unit, at))))
+    }
+
+    spec done = whole - left
+    proof a_walk_goes_on(unit, opens, done, time, next_due, still_due, min(still_due, left))
     (start, length, step_due) = (time, min(still_due, left), next_due)
     (left, still_due) = (left - length, unit.width)
     time = if start + length == period { 0 } else { start + length }
     next_due = if step_due + 1 == unit.steps { 0 } else { step_due + 1 }
 
     due = unit.blows_due(step_due)
+    proof the_trials_tell(watch, unit, step, strikes, due)
     if strikes.all(struck => struck == due) { continue }
 
     // This counts times when the hammers are locked too, as the hour rack is wrong then anyway.
-    edit wrong = if unit == :hour { @hour_rack_wrong } else { @others_wrong }
-    wrong.add(start, start + length)
+    @mark_wrong(unit, start, length)
 
     (first, duration) = repeats_within(heard, start, length, period) else continue
     for trial, struck in strikes {
@@ -161,6 +223,17 @@ fn Sweep.try_step(
       })
     }
   }
+}
+
+inline fn Sweep.mark_wrong(edit self, unit: Unit, start: Int, length: Int) {
+  claim every time in 0..twelve_hours {
+    @is_wrong_at(time) == ((old self).is_wrong_at(time) or is_in_stretch(unit, start, length, time))
+  }
+
+  claim @findings == old @findings
+
+  edit wrong = if unit == :hour { @hour_rack_wrong } else { @others_wrong }
+  wrong.add(start, start + length)
 }
 
 // Of a stretch of time that comes round in every period, the first moment that's within these

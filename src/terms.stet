@@ -87,6 +87,15 @@ pub spec fn pallet_at(watch: Movement, slack: Slack, unit: Unit, tooth: Int) -> 
   place + if is_low { slack.of(:low_hammer) } else { slack.of(:high_hammer) }
 }
 
+// Just this many of a rack's teeth pass their pallets as it falls onto a step.
+pub spec fn passes(watch: Movement, slack: Slack, unit: Unit, step: Int, teeth: Int) -> Bool {
+  drop = drop_onto(watch, slack, unit, step)
+  all_teeth = watch.racks[Int(unit)].teeth.size
+  0 <= teeth <= all_teeth
+    and (every tooth in 0..teeth { pallet_at(watch, slack, unit, tooth) <= drop })
+    and (teeth == all_teeth or pallet_at(watch, slack, unit, teeth) > drop)
+}
+
 pub spec fn slide_reaches(watch: Movement, slack: Slack, step: Int) -> Bool {
   drop_onto(watch, slack, :hour, step) <= watch.travel + slack.of(:slide)
 }

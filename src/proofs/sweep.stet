@@ -1,0 +1,259 @@
+// Why the sweep is right. Its loops are tied to the terms here, which are about one step and one
+// time, and the lemmas tie those to whole pulls.
+part of sweep
+
+// How long before the last rack this one lands.
+spec fn lead(watch: Movement, unit: Unit) -> Int { watch.longest_fall() - watch.rack(unit).fall }
+
+// A step's window is the times shown at which the cam's play lets its rack land on it.
+spec fn window_start(watch: Movement, unit: Unit, step: Int) -> Int {
+  step_start(watch, unit, step) + lead(watch, unit) - watch.play(unit.cam_part())
+}
+
+spec fn window_length(watch: Movement, unit: Unit, step: Int) -> Int {
+  step_start(watch, unit, step + 1)
+    - step_start(watch, unit, step)
+    + 2 * watch.play(unit.cam_part())
+}
+
+// How long it is since a moment that comes round with the cam.
+spec fn past(unit: Unit, moment: Int, time: Int) -> Int {
+  claim 0 <= result < cam_turn(unit)
+
+  if unit == :hour {
+    (time - moment).floor_mod(twelve_hours)
+  } else {
+    (time - moment).floor_mod(hour)
+  }
+}
+
+spec fn can_land(watch: Movement, unit: Unit, step: Int, time: Int) -> Bool {
+  past(unit, window_start(watch, unit, step), time) < window_length(watch, unit, step)
+}
+
+spec fn trial_slack(watch: Movement, unit: Unit, index: Int) -> Slack {
+  (trials(unit).get(index) else Trial { deeper: 0 }).slack(watch, unit)
+}
+
+// With this slack, a rack on this step strikes so many blows, or is `locked`.
+spec fn gives(watch: Movement, slack: Slack, unit: Unit, step: Int, struck: Int) -> Bool {
+  if unit == :hour and not slide_reaches(watch, slack, step) { return struck == locked }
+  passes(watch, slack, unit, step, struck)
+}
+
+spec fn are_tried(watch: Movement, unit: Unit, step: Int, strikes: [Int]) -> Bool {
+  strikes.size == trials(unit).size and every index in 0..strikes.size {
+    gives(watch, trial_slack(watch, unit, index), unit, step, strikes[index])
+  }
+}
+
+// Some trial doesn't strike what's due on this step.
+spec fn miscounts(watch: Movement, unit: Unit, step: Int, due: Int) -> Bool {
+  any index in 0..trials(unit).size {
+    not gives(watch, trial_slack(watch, unit, index), unit, step, due)
+  }
+}
+
+spec fn is_suspect(watch: Movement, unit: Unit, step: Int, time: Int) -> Bool {
+  can_land(watch, unit, step, time) and miscounts(watch, unit, step, blows_owed(unit, time))
+}
+
+// One of a cam's first so many steps is suspect.
+spec fn has_suspect(watch: Movement, unit: Unit, steps: Int, time: Int) -> Bool {
+  any step in 0..steps { is_suspect(watch, unit, step, time) }
+}
+
+// A stretch lies within one turn of the cam, and comes round with it.
+spec fn is_in_stretch(unit: Unit, start: Int, length: Int, time: Int) -> Bool {
+  start <= (if unit == :hour { time } else { time % hour }) < start + length
+}
+
+// The walk through a window has come `done` milliseconds, to `time`.
+spec fn is_walking(
+  unit: Unit,
+  opens: Int,
+  done: Int,
+  time: Int,
+  step_due: Int,
+  still_due: Int,
+) -> Bool {
+  0 <= time < cam_turn(unit)
+    and past(unit, opens, time) == done
+    and step_due == step_owed(unit, time)
+    and still_due == match unit {
+      :hour => hour - time % hour
+      :quarter => 15 * minute - time % (15 * minute)
+      :minute => minute - time % minute
+    }
+}
+
+proof fn a_window_opens(watch: Movement, unit: Unit, step: Int) {
+  require 0 <= step < unit.steps
+
+  claim unit.steps * unit.width == cam_turn(unit)
+  claim watch.arrival(unit, step) == step_start(watch, unit, step) + lead(watch, unit)
+  claim watch.arrival(unit, step + 1) == step_start(watch, unit, step + 1) + lead(watch, unit)
+  claim 0 < step_start(watch, unit, step + 1) - step_start(watch, unit, step) < cam_turn(unit) by {
+    cases unit
+  }
+
+  cams.edges_start_steps(watch, unit, step)
+  cams.edges_start_steps(watch, unit, step + 1)
+}
+
+proof fn a_walk_starts(unit: Unit, opens: Int) {
+  spec time = opens.floor_mod(unit.steps * unit.width)
+  claim is_walking(unit, opens, 0, time, unit.step_due(time), unit.width - time % unit.width) by {
+    cases unit
+  }
+}
+
+proof fn a_walk_goes_on(
+  unit: Unit,
+  opens: Int,
+  done: Int,
+  start: Int,
+  step_due: Int,
+  still_due: Int,
+  length: Int,
+) {
+  require is_walking(unit, opens, done, start, step_due, still_due),
+    0 < length <= still_due,
+    done + length <= cam_turn(unit)
+
+  claim 0 <= step_due < unit.steps and start + length <= cam_turn(unit) by { cases unit }
+  claim every time in 0..twelve_hours {
+    is_in_stretch(unit, start, length, time) == (done <= past(unit, opens, time) < done + length)
+  } by {
+    cases unit
+  }
+
+  claim every time in 0..twelve_hours {
+    if is_in_stretch(unit, start, length, time) {
+      step_owed(unit, time) == step_due and blows_owed(unit, time) == unit.blows_due(step_due)
+    }
+  } by {
+    cases unit
+  }
+
+  claim if length == still_due and done + length < cam_turn(unit) {
+    is_walking(
+      unit,
+      opens,
+      done + length,
+      if start + length == cam_turn(unit) { 0 } else { start + length },
+      if step_due + 1 == unit.steps { 0 } else { step_due + 1 },
+      unit.width,
+    )
+  } by {
+    cases unit
+  }
+}
+
+proof fn there_is_one_count(
+  watch: Movement,
+  slack: Slack,
+  unit: Unit,
+  step: Int,
+  one: Int,
+  other: Int,
+) {
+  require gives(watch, slack, unit, step, one)
+
+  claim gives(watch, slack, unit, step, other) == (other == one)
+}
+
+proof fn the_trials_tell(watch: Movement, unit: Unit, step: Int, strikes: [Int], due: Int) {
+  require are_tried(watch, unit, step, strikes)
+
+  claim miscounts(watch, unit, step, due) == any struck in strikes { struck != due }
+
+  prove every index in 0..strikes.size {
+    gives(watch, trial_slack(watch, unit, index), unit, step, due) == (strikes[index] == due)
+  } by {
+    there_is_one_count(watch, trial_slack(watch, unit, index), unit, step, strikes[index], due)
+  }
+}
+
+// A deeper rack, or a nearer pallet, never passes fewer teeth. So a count that's right at both
+// ends of the play is right all the way between.
+proof fn the_ends_of_the_play_are_enough(
+  watch: Movement,
+  slack: Slack,
+  unit: Unit,
+  step: Int,
+  due: Int,
+) {
+  require is_within_play(watch, slack),
+    0 <= step < unit.steps,
+    due >= 0,
+    not miscounts(watch, unit, step, due)
+
+  claim gives(watch, slack, unit, step, due) by { cases unit }
+
+  shallowest = trial_slack(watch, unit, 1)
+  deepest = trial_slack(watch, unit, if unit == :hour { 6 } else { 2 })
+  prove terms.drop_onto(watch, shallowest, unit, step)
+      <= terms.drop_onto(watch, slack, unit, step)
+      <= terms.drop_onto(watch, deepest, unit, step) by {
+    cases unit
+  }
+
+  prove every tooth in 0..unit.teeth {
+    terms.pallet_at(watch, deepest, unit, tooth)
+      <= terms.pallet_at(watch, slack, unit, tooth)
+      <= terms.pallet_at(watch, shallowest, unit, tooth)
+  } by {
+    cases unit
+  }
+
+  prove if unit == :hour { deepest.of(:slide) <= slack.of(:slide) }
+  prove gives(watch, shallowest, unit, step, due) and gives(watch, deepest, unit, step, due)
+}
+
+proof fn a_rack_lands_in_its_window(watch: Movement, pull: Pull, unit: Unit) {
+  require is_within_play(watch, pull.slack)
+
+  claim can_land(
+    watch,
+    unit,
+    chime.land(watch, pull, unit).step,
+    chime.time_shown(watch, pull),
+  ) by {
+    cases unit
+  }
+
+  step = chime.land(watch, pull, unit).step
+  cams.one_step_is_under_the_feeler(watch, unit, step, terms.angle_at_landing(watch, pull, unit))
+  prove is_under_feeler(watch, unit, step, terms.angle_at_landing(watch, pull, unit))
+}
+
+proof fn a_blamed_step_is_suspect(watch: Movement, pull: Pull, unit: Unit, blamed: Fault) {
+  require is_within_play(watch, pull.slack), fault.fault_of(watch, pull, unit) == blamed
+
+  claim 0 <= blamed.step < unit.steps
+    and blamed.due == blows_owed(unit, chime.time_shown(watch, pull))
+  claim is_suspect(watch, unit, blamed.step, chime.time_shown(watch, pull))
+
+  a_rack_lands_in_its_window(watch, pull, unit)
+  landing = chime.land(watch, pull, unit)
+  prove blamed.step == landing.step
+    and blamed.due == blows_owed(unit, chime.time_shown(watch, pull))
+  prove not gives(watch, pull.slack, unit, blamed.step, blamed.due)
+  if not miscounts(watch, unit, blamed.step, blamed.due) {
+    the_ends_of_the_play_are_enough(watch, pull.slack, unit, blamed.step, blamed.due)
+  }
+}
+
+pub proof fn a_fault_is_swept(watch: Movement, pull: Pull, unit: Unit) {
+  require is_within_play(watch, pull.slack)
+
+  claim if sweep(watch) returns swept and fault.fault_of(watch, pull, unit) is not none {
+    swept.is_wrong_at(chime.time_shown(watch, pull))
+  }
+
+  if fault.fault_of(watch, pull, unit) is some(blamed) {
+    a_blamed_step_is_suspect(watch, pull, unit, blamed)
+    prove has_suspect(watch, unit, unit.steps, chime.time_shown(watch, pull))
+  }
+}
