@@ -7,7 +7,7 @@
 // round every hour, so one turn of each stands for all twelve.
 //
 // All times here are those shown when the racks land.
-part proofs/sweep
+part proofs/sweep, proofs/findings
 
 import ./chime { Pull, Slack }
 import ./dial { Time, hour, minute, second, twelve_hours }
@@ -44,9 +44,19 @@ pub spec fn Sweep.is_wrong_at(self, time: Int) -> Bool {
   covers(@hour_rack_wrong.all, time) or covers(@others_wrong.all, time % hour)
 }
 
+// Each rack's findings are its own, and each is a fault that really can happen.
+pub spec fn Sweep.has_real_findings(self, watch: Movement) -> Bool {
+  every unit: Unit { are_real(watch, unit, @findings[Int(unit)]) }
+}
+
 const whole_dial = Span { start: 0, end: twelve_hours }
 
 pub fn sweep(watch: Movement) -> Sweep {
+  claim result.has_real_findings(watch)
+  claim every unit: Unit {
+    lists_suspects(watch, unit, unit.steps, result.findings[Int(unit)])
+  }
+
   claim every time in 0..twelve_hours {
     result.is_wrong_at(time) == any unit: Unit { has_suspect(watch, unit, unit.steps, time) }
   }
@@ -58,17 +68,32 @@ pub fn sweep(watch: Movement) -> Sweep {
   }
 
   // The hour rack can be wrong at any time, and the others only if it lets the hammers go.
+  released = times_released(watch)
+  swept.try_rack(watch, :hour, [whole_dial])
+  swept.try_rack(watch, :quarter, released.all)
+  swept.try_rack(watch, :minute, released.all)
+  swept
+}
+
+// When the slide reaches the hour cam, with every part in its place.
+fn times_released(watch: Movement) -> Spans {
+  claim result.period == twelve_hours
+  claim every time in 0..twelve_hours { covers(result.all, time) == lets_go(watch, 12, time) }
+
   var released = Spans(twelve_hours, room: 16)
   for step in 0..Unit.hour.steps {
+    invariant released.period == twelve_hours
+    invariant every time in 0..twelve_hours {
+      covers(released.all, time) == lets_go(watch, step, time)
+    }
+
+    proof a_window_opens(watch, :hour, step)
     if watch.cam(:hour).steps[step].depth > watch.travel { continue }
     start = watch.arrival(:hour, step)
     released.add_round(start, watch.arrival(:hour, step + 1) - start)
   }
 
-  swept.try_rack(watch, :hour, [whole_dial])
-  swept.try_rack(watch, :quarter, released.all)
-  swept.try_rack(watch, :minute, released.all)
-  swept
+  released
 }
 
 // Each rack is tried with its parts in their places, and at both ends of their play. A deeper rack,
@@ -118,6 +143,13 @@ const locked = -1
 
 // `heard` is when this rack gets its turn.
 fn Sweep.try_rack(edit self, watch: Movement, unit: Unit, heard: [Span]) {
+  proved require is_when_heard(watch, unit, heard), @findings[Int(unit)].is_empty()
+  claim are_real(watch, unit, @findings[Int(unit)])
+  claim lists_suspects(watch, unit, unit.steps, @findings[Int(unit)])
+  claim every other in 0..3 {
+    other == Int(unit) or @findings[other] == (old @findings)[other]
+  }
+
   claim every time in 0..twelve_hours {
     @is_wrong_at(time)
       == ((old self).is_wrong_at(time) or has_suspect(watch, unit, unit.steps, time))
@@ -135,6 +167,12 @@ fn Sweep.try_rack(edit self, watch: Movement, unit: Unit, heard: [Span]) {
   }
 
   for step in 0..unit.steps {
+    invariant are_real(watch, unit, @findings[Int(unit)])
+    invariant lists_suspects(watch, unit, step, @findings[Int(unit)])
+    invariant every other in 0..3 {
+      other == Int(unit) or @findings[other] == (old @findings)[other]
+    }
+
     invariant every time in 0..twelve_hours {
       @is_wrong_at(time) == ((old self).is_wrong_at(time) or has_suspect(watch, unit, step, time))
     }
@@ -163,6 +201,19 @@ fn Sweep.try_step(
   heard: [Span],
 ) {
   proved require 0 <= step < unit.steps and are_tried(watch, unit, step, strikes)
+  proved require is_when_heard(watch, unit, heard), are_real(watch, unit, @findings[Int(unit)])
+  claim are_real(watch, unit, @findings[Int(unit)])
+  claim keeps((old @findings)[Int(unit)], @findings[Int(unit)])
+  claim every other in 0..3 {
+    other == Int(unit) or @findings[other] == (old @findings)[other]
+  }
+
+  claim every at in 0..twelve_hours {
+    if is_suspect(watch, unit, step, at) and is_heard(watch, unit, at) {
+      lists(@findings[Int(unit)], step, blows_owed(unit, at))
+    }
+  }
+
   claim every at in 0..twelve_hours {
     @is_wrong_at(at) == ((old self).is_wrong_at(at) or is_suspect(watch, unit, step, at))
   }
@@ -182,6 +233,21 @@ fn Sweep.try_step(
   proof a_walk_starts(unit, opens)
   while left > 0 {
     invariant 0 <= left <= whole
+    invariant are_real(watch, unit, @findings[Int(unit)])
+      and are_of_step(@findings[Int(unit)], own_findings, step)
+    invariant keeps((old @findings)[Int(unit)], @findings[Int(unit)])
+    invariant every other in 0..3 {
+      other == Int(unit) or @findings[other] == (old @findings)[other]
+    }
+
+    invariant every at in 0..twelve_hours {
+      if past(unit, opens, at) < whole - left
+          and miscounts(watch, unit, step, blows_owed(unit, at))
+          and is_heard(watch, unit, at) {
+        lists(@findings[Int(unit)], step, blows_owed(unit, at))
+      }
+    }
+
     invariant left == 0 or is_walking(unit, opens, whole - left, time, next_due, still_due)
     invariant every at in 0..twelve_hours {
       @is_wrong_at(at)
@@ -205,23 +271,62 @@ fn Sweep.try_step(
     @mark_wrong(unit, start, length)
 
     (first, duration) = repeats_within(heard, start, length, period) else continue
-    for trial, struck in strikes {
-      if struck == due or strikes[..trial].any(earlier => earlier == struck) { continue }
-      note(edit @findings[Int(unit)], own_findings, Finding {
-        unit,
-        step: u8(step),
-        due: u8(due),
-        struck: if struck == locked { 0 } else { u8(struck) },
-        cause: if struck == locked {
-          :out_of_reach
-        } else {
-          fault.miscount_cause(step == step_due, struck, due)
-        },
-        trial: u8(trial),
-        first: i32(first),
-        duration: i32(duration),
-      })
+    occasion = Occasion { unit, step, step_due, first, duration }
+    prove is_in_stretch(unit, start, length, first)
+    prove can_happen(watch, occasion)
+    note_miscounts(edit @findings[Int(unit)], own_findings, watch, occasion, strikes)
+  }
+}
+
+// A rack can be on `step` when `step_due` is due, from `first` and for `duration` in all.
+data Occasion { unit: Unit, step: Int, step_due: Int, first: Int, duration: Int }
+
+// Notes each wrong count that the trials give. The findings from index `from` on are this step's.
+inline fn note_miscounts(
+  edit findings: List<Finding>,
+  from: Int,
+  watch: Movement,
+  occasion: Occasion,
+  strikes: [Int],
+) {
+  proved require can_happen(watch, occasion),
+    are_tried(watch, occasion.unit, occasion.step, strikes),
+    are_real(watch, occasion.unit, findings),
+    are_of_step(findings, from, occasion.step)
+  claim are_real(watch, occasion.unit, findings) and are_of_step(findings, from, occasion.step)
+  claim keeps(old findings, findings)
+  claim if any struck in strikes { struck != blows_owed(occasion.unit, occasion.first) } {
+    lists(findings, occasion.step, blows_owed(occasion.unit, occasion.first))
+  }
+
+  Occasion { unit, step, step_due, first, duration } = occasion
+  due = unit.blows_due(step_due)
+  prove due == blows_owed(unit, first) by { cases unit }
+  for trial, struck in strikes {
+    invariant are_real(watch, unit, findings) and are_of_step(findings, from, step)
+    invariant keeps(old findings, findings)
+    invariant lists(findings, step, due) or every earlier in 0..trial { strikes[earlier] == due }
+
+    if struck == due or strikes[..trial].any(earlier => earlier == struck) { continue }
+    new = Finding {
+      unit,
+      step: u8(step),
+      due: u8(due),
+      struck: if struck == locked { 0 } else { u8(struck) },
+      cause: if struck == locked {
+        :out_of_reach
+      } else {
+        fault.miscount_cause(step == step_due, struck, due)
+      },
+      trial: u8(trial),
+      first: i32(first),
+      duration: i32(duration),
     }
+
+    spec before = findings
+    prove is_real(watch, new)
+    note(edit findings, from, new)
+    proof noting_keeps_them_real(watch, before, findings, from, new)
   }
 }
 
@@ -239,10 +344,45 @@ inline fn Sweep.mark_wrong(edit self, unit: Unit, start: Int, length: Int) {
 // Of a stretch of time that comes round in every period, the first moment that's within these
 // spans, and how many are.
 fn repeats_within(spans: [Span], start: Int, length: Int, period: Int) -> (Int, Int)? {
+  proved require period == hour or period == twelve_hours,
+    0 <= start < start + length <= period,
+    are_on_the_dial(spans)
+  claim if result is some((moment, _)) {
+    0 <= moment < twelve_hours
+      and covers(spans, moment)
+      and start <= moment % period < start + length
+  }
+
+  claim every time in 0..twelve_hours {
+    if covers(spans, time) and start <= time % period < start + length { result is not none }
+  }
+
   if spans == [whole_dial] { return (start, twelve_hours / period * length) }
 
   var first: Int? = none, total = 0
-  for span in spans {
+  for index, span in spans {
+    invariant if first is some(moment) {
+      0 <= moment < twelve_hours
+        and covers(spans, moment)
+        and start <= moment % period < start + length
+    }
+
+    invariant every time in 0..twelve_hours {
+      if covers(spans[..index], time) and start <= time % period < start + length {
+        first is not none
+      }
+    }
+
+    proof the_first_repeat_is_within(span.start, span.end, start, length, period)
+    prove every time in 0..twelve_hours {
+      if span.start <= time < span.end and start <= time % period < start + length {
+        repeats_before(span.start, start, length, period)
+          < repeats_before(span.end, start, length, period)
+      }
+    } by {
+      a_repeat_is_counted(span.start, time, span.end, start, length, period)
+    }
+
     before = span.start / period * length + (span.start % period - start).clamp(0, length)
     through = span.end / period * length + (span.end % period - start).clamp(0, length)
     if first is none and through > before {
@@ -257,7 +397,14 @@ fn repeats_within(spans: [Span], start: Int, length: Int, period: Int) -> (Int, 
 
 // Adds a finding, or adds its time to the same fault's among those from index `from` on.
 fn note(edit findings: List<Finding>, from: Int, new: Finding) {
-  for edit found in findings[from..] {
+  require 0 <= from <= findings.size
+
+  claim is_noted(old findings, findings, from, new)
+
+  for index in from..findings.size {
+    invariant findings == old findings
+
+    edit found = findings[index]
     if found.due == new.due and found.struck == new.struck and found.cause == new.cause {
       found.first = min(found.first, new.first)
       found.duration += new.duration

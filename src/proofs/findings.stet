@@ -1,0 +1,194 @@
+// Why each of the sweep's findings is a real fault, and why no step at fault is without one.
+part of sweep
+
+// With every part in its place, the hour rack is on one of the first so many steps, and the slide
+// reaches that step.
+spec fn lets_go(watch: Movement, steps: Int, time: Int) -> Bool {
+  any step in 0..steps {
+    is_under_feeler(watch, :hour, step, time - lead(watch, :hour))
+      and watch.cams[0].steps.get(step) is some(cut)
+      and cut.depth <= watch.travel
+  }
+}
+
+spec fn is_heard(watch: Movement, unit: Unit, time: Int) -> Bool {
+  unit == :hour or lets_go(watch, 12, time)
+}
+
+spec fn are_on_the_dial(spans: [Span]) -> Bool {
+  every span in spans { 0 <= span.start < span.end <= twelve_hours }
+}
+
+spec fn is_when_heard(watch: Movement, unit: Unit, spans: [Span]) -> Bool {
+  are_on_the_dial(spans)
+    and every time in 0..twelve_hours { covers(spans, time) == is_heard(watch, unit, time) }
+}
+
+// The rack can land on this step at this time, and get its turn.
+spec fn can_be_heard_on(watch: Movement, unit: Unit, step: Int, time: Int) -> Bool {
+  0 <= step < unit.steps
+    and 0 <= time < twelve_hours
+    and can_land(watch, unit, step, time)
+    and is_heard(watch, unit, time)
+}
+
+spec fn can_happen(watch: Movement, occasion: Occasion) -> Bool {
+  can_be_heard_on(watch, occasion.unit, occasion.step, occasion.first)
+    and occasion.step_due == step_owed(occasion.unit, occasion.first)
+}
+
+// The finding's trial strikes what it says on its step, whatever the time.
+spec fn has_its_count(watch: Movement, found: Finding) -> Bool {
+  slack = trial_slack(watch, found.unit, found.trial)
+  found.trial < trials(found.unit).size
+    and if found.cause == :out_of_reach {
+      found.struck == 0 and gives(watch, slack, found.unit, found.step, locked)
+    } else {
+      found.struck != found.due and gives(watch, slack, found.unit, found.step, found.struck)
+    }
+}
+
+// At the finding's first moment, the rack can be on its step, with its count due and its cause.
+spec fn has_its_moment(watch: Movement, found: Finding) -> Bool {
+  is_on_its_step = found.step == step_owed(found.unit, found.first)
+  can_be_heard_on(watch, found.unit, found.step, found.first)
+    and found.due == blows_owed(found.unit, found.first)
+    and (found.cause == :out_of_reach
+      or found.cause == fault.miscount_cause(is_on_its_step, found.struck, found.due))
+}
+
+pub spec fn is_real(watch: Movement, found: Finding) -> Bool {
+  has_its_count(watch, found) and has_its_moment(watch, found)
+}
+
+pub spec fn are_real(watch: Movement, unit: Unit, findings: [Finding]) -> Bool {
+  every found in findings { found.unit == unit and is_real(watch, found) }
+}
+
+spec fn are_of_step(findings: [Finding], from: Int, step: Int) -> Bool {
+  0 <= from <= findings.size and every index in from..findings.size { findings[index].step == step }
+}
+
+spec fn lists(findings: [Finding], step: Int, due: Int) -> Bool {
+  any found in findings { found.step == step and found.due == due }
+}
+
+spec fn keeps(before: [Finding], after: [Finding]) -> Bool {
+  before.size <= after.size and every index in 0..before.size {
+    after[index].step == before[index].step and after[index].due == before[index].due
+  }
+}
+
+// Each of a cam's first so many steps has a finding for each count that it can be heard to miss.
+spec fn lists_suspects(watch: Movement, unit: Unit, steps: Int, findings: [Finding]) -> Bool {
+  every step in 0..steps {
+    every time in 0..twelve_hours {
+      if is_suspect(watch, unit, step, time) and is_heard(watch, unit, time) {
+        lists(findings, step, blows_owed(unit, time))
+      }
+    }
+  }
+}
+
+// `after` is `before`, with the time of a finding of the same fault added to it.
+spec fn is_merged(before: Finding, new: Finding, after: Finding) -> Bool {
+  before.due == new.due
+    and before.struck == new.struck
+    and before.cause == new.cause
+    and after == Finding { ..before, first: min(before.first, new.first), duration: after.duration }
+}
+
+spec fn is_noted(before: [Finding], after: [Finding], from: Int, new: Finding) -> Bool {
+  after == before + [new]
+    or (0 <= from and after.size == before.size and any index in from..before.size {
+      is_merged(before[index], new, after[index])
+        and every other in 0..before.size { other == index or after[other] == before[other] }
+    })
+}
+
+proof fn merging_keeps_it_real(watch: Movement, before: Finding, new: Finding, after: Finding) {
+  require is_real(watch, before),
+    is_real(watch, new),
+    before.unit == new.unit,
+    before.step == new.step,
+    is_merged(before, new, after)
+
+  claim is_real(watch, after)
+}
+
+proof fn noting_keeps_them_real(
+  watch: Movement,
+  before: [Finding],
+  after: [Finding],
+  from: Int,
+  new: Finding,
+) {
+  require are_real(watch, new.unit, before),
+    are_of_step(before, from, new.step),
+    is_real(watch, new),
+    is_noted(before, after, from, new)
+
+  claim are_real(watch, new.unit, after) and are_of_step(after, from, new.step)
+  claim keeps(before, after) and lists(after, new.step, new.due)
+
+  prove every index in from..min(before.size, after.size) {
+    if is_merged(before[index], new, after[index]) { is_real(watch, after[index]) }
+  } by {
+    merging_keeps_it_real(watch, before[index], new, after[index])
+  }
+}
+
+// How many milliseconds of a stretch that comes round in every period are before this time.
+spec fn repeats_before(time: Int, start: Int, length: Int, period: Int) -> Int {
+  if period <= 0 { return 0 }
+  time / period * length + min(max(time % period - start, 0), length)
+}
+
+proof fn a_repeat_is_counted(from: Int, time: Int, to: Int, start: Int, length: Int, period: Int) {
+  require period == hour or period == twelve_hours,
+    0 <= start < start + length <= period,
+    0 <= from <= time < to <= twelve_hours,
+    start <= time % period < start + length
+
+  claim repeats_before(from, start, length, period) < repeats_before(to, start, length, period) by {
+    cases period == hour
+  }
+
+  prove from / period <= time / period <= to / period by { cases period == hour }
+
+  a_longer_run_has_more(from / period, time / period, length)
+  a_longer_run_has_more(time / period, to / period, length)
+}
+
+proof fn a_longer_run_has_more(fewer: Int, more: Int, length: Int) {
+  require length > 0
+
+  claim if fewer < more { fewer * length + length <= more * length }
+  claim if fewer == more { fewer * length == more * length }
+}
+
+proof fn a_count_splits(turns: Int, rest: Int, length: Int) {
+  require turns >= 0, 0 <= rest <= length, length > 0
+
+  claim (turns * length + rest) / length == if rest == length { turns + 1 } else { turns }
+  claim (turns * length + rest) % length == if rest == length { 0 } else { rest }
+}
+
+proof fn the_first_repeat_is_within(from: Int, to: Int, start: Int, length: Int, period: Int) {
+  require period == hour or period == twelve_hours,
+    0 <= start < start + length <= period,
+    0 <= from < to <= twelve_hours
+
+  spec before = repeats_before(from, start, length, period)
+  spec moment = before / length * period + start + before % length
+  claim if before < repeats_before(to, start, length, period) {
+    from <= moment < to and start <= moment % period < start + length
+  } by {
+    cases period == hour
+  }
+
+  prove from / period <= to / period by { cases period == hour }
+  a_count_splits(from / period, min(max(from % period - start, 0), length), length)
+  a_longer_run_has_more(from / period, to / period, length)
+  a_longer_run_has_more(from / period + 1, to / period, length)
+}
