@@ -1,5 +1,6 @@
 // The spec's three rules, stated from its words and proved of the code that simulates a pull.
 import ./chime { Pull }
+import ./dial { Time }
 import ./fault
 import ./movement { Movement, Part, Unit }
 import ./proofs/cams
@@ -147,6 +148,59 @@ pub proof fn the_sweep_misses_no_wrong_chime(watch: Movement, pull: Pull) {
   sweep.a_fault_is_swept(watch, pull, :hour)
   sweep.a_fault_is_swept(watch, pull, :quarter)
   sweep.a_fault_is_swept(watch, pull, :minute)
+  if every unit: Unit { fault.fault_of(watch, pull, unit) is none } {
+    no_wrong_chime_goes_unblamed(watch, pull)
+  }
+}
+
+// Nor does it send the watchmaker after a fault that isn't there.
+pub proof fn a_time_called_wrong_can_be_wrong(watch: Movement, time: Time) {
+  claim if sweep.sweep(watch) returns swept and swept.is_wrong_at(time) {
+    sweep.can_be_faulty(watch, time)
+  }
+
+  sweep.a_swept_time_has_a_fault(watch, time)
+}
+
+// Each finding's replay is a full pull within the parts' play, at the time that's reported, and
+// `fault_of` gives it that very fault. So the promises above hold of the sweep's blame too.
+pub proof fn each_replay_shows_its_fault(watch: Movement, unit: Unit, index: Size) {
+  claim if sweep.sweep(watch) returns swept
+      and swept.findings[Int(unit)].get(index) is some(found) {
+    replay = found.example(watch)
+    replay.percent == 100
+      and is_within_play(watch, replay.slack)
+      and last_landing(watch, replay) % 43_200_000 == found.first
+      and fault.fault_of(watch, replay, unit) == found.fault()
+  }
+}
+
+// Whatever step a pull can be blamed on, the sweep blames too, for the same count due. The hour
+// rack alone is blamed at times when the hammers stay locked with every part in its place.
+pub proof fn the_sweep_names_each_step_at_fault(watch: Movement, pull: Pull, unit: Unit) {
+  require is_within_play(watch, pull.slack)
+
+  claim if sweep.sweep(watch) returns swept
+      and fault.fault_of(watch, pull, unit) is some(blamed)
+      and (unit == :hour or chime.is_released(watch, Pull { time: pull.time })) {
+    any found in swept.findings[Int(unit)] { found.step == blamed.step and found.due == blamed.due }
+  }
+
+  sweep.a_fault_is_listed(watch, pull, unit)
+}
+
+// The worst harm of all is a clean report on a watch that can tell the wrong time.
+pub proof fn a_clean_sweep_means_no_wrong_chime(watch: Movement, pull: Pull) {
+  require pull.percent == 100, is_within_play(watch, pull.slack)
+
+  claim if sweep.sweep(watch) returns swept and not swept.has_findings() {
+    tells(chime.blows(watch, pull), last_landing(watch, pull))
+  }
+
+  the_sweep_names_each_step_at_fault(watch, Pull { time: pull.time }, :hour)
+  the_sweep_names_each_step_at_fault(watch, pull, :hour)
+  the_sweep_names_each_step_at_fault(watch, pull, :quarter)
+  the_sweep_names_each_step_at_fault(watch, pull, :minute)
   if every unit: Unit { fault.fault_of(watch, pull, unit) is none } {
     no_wrong_chime_goes_unblamed(watch, pull)
   }

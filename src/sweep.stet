@@ -7,8 +7,9 @@
 // round every hour, so one turn of each stands for all twelve.
 //
 // All times here are those shown when the racks land.
-part proofs/sweep, proofs/findings
+part proofs/sweep, proofs/findings, proofs/replays
 
+import ./angle { Shift }
 import ./chime { Pull, Slack }
 import ./dial { Time, hour, minute, second, twelve_hours }
 import ./fault { Cause, Fault }
@@ -123,6 +124,7 @@ fn trials(unit: Unit) -> [Trial] {
 
 fn Trial.slack(self, watch: Movement, unit: Unit) -> Slack {
   claim is_within_play(watch, result)
+  claim result.of(:hour_cam) == 0 and (unit == :hour or result.of(:hour_rack) == 0)
   claim result.of(:slide) == @longer * watch.play(:slide)
   claim result.of(unit.rack_part()) == @deeper * watch.play(unit.rack_part())
   claim unit == :minute or result.of(:low_hammer) == -@deeper * watch.play(:low_hammer)
@@ -421,22 +423,51 @@ pub fn Finding.fault(self) -> Fault {
 
 // The first pull that has the fault.
 pub fn Finding.example(self, watch: Movement) -> Pull {
-  var slack = trials(@unit)[@trial].slack(watch, @unit)
-  slack.set(@unit.cam_part(), @cam_shift(watch))
-  Pull { time: @pull_time(watch), slack }
+  claim if is_real(watch, self) { shows(watch, result, @fault(), @first) }
+
+  shift = @cam_shift(watch)
+  pull = trial_pull(watch, @unit, trials(@unit)[@trial], @first, shift)
+  prove if is_real(watch, self) { shows(watch, pull, @fault(), @first) } by {
+    a_real_finding_shows(watch, self, shift)
+  }
+
+  pull
 }
 
-fn Finding.pull_time(self, watch: Movement) -> Time { dial.time_at(@first - watch.longest_fall()) }
+// A full pull with a trial's slack, whose racks land at the time shown.
+fn trial_pull(watch: Movement, unit: Unit, trial: Trial, shown: Int, cam_shift: Shift) -> Pull {
+  var slack = trial.slack(watch, unit)
+  slack.set(unit.cam_part(), cam_shift)
+  Pull { time: dial.time_at(shown - watch.longest_fall()), slack }
+}
 
 // No shift if the cam has the step under the feeler anyway, and otherwise the latest that does.
 fn Finding.cam_shift(self, watch: Movement) -> Int {
+  claim if can_be_heard_on(watch, @unit, @step, @first) {
+    is_aimed(watch, @unit, @step, @first, result)
+  }
+
   cam = watch.cam(@unit)
-  landing = @pull_time(watch) + watch.rack(@unit).fall
+  landing = dial.time_at(@first - watch.longest_fall()) + watch.rack(@unit).fall
+  proof cams.one_step_is_under_the_feeler(watch, @unit, @step, landing)
+  proof the_dial_comes_round(watch, @unit, @step, @first, 0)
   if cam.step_at(landing) == @step { return 0 }
 
   earliest = landing - watch.play(@unit.cam_part())
   passed = cam.edges_passed(earliest)
-  landing - max(earliest, cam.edge_at(passed + (@step - passed).floor_mod(@unit.steps)))
+  next = passed + (@step - passed).floor_mod(@unit.steps)
+  proof cams.edges_start_steps(watch, @unit, passed + 1)
+  proof cams.edges_start_steps(watch, @unit, passed)
+  proof cams.edges_start_steps(watch, @unit, next)
+  shift = landing - max(earliest, cam.edge_at(next))
+  prove if can_be_heard_on(watch, @unit, @step, @first) {
+    is_aimed(watch, @unit, @step, @first, shift)
+  } by {
+    the_next_edge_is_within_play(watch, @unit, @step, @first, passed)
+    the_dial_comes_round(watch, @unit, @step, @first, shift)
+  }
+
+  shift
 }
 
 // The worse is the likelier to be heard, and then the further out.

@@ -1,0 +1,229 @@
+// Why a finding's example has its fault.
+part of sweep
+
+// This pull is within the parts' play, lands its racks at this time, and has this fault.
+pub spec fn shows(watch: Movement, pull: Pull, found: Fault, time: Int) -> Bool {
+  is_within_play(watch, pull.slack)
+    and chime.time_shown(watch, pull) == time
+    and fault.fault_of(watch, pull, found.unit) == found
+}
+
+pub spec fn can_be_faulty(watch: Movement, time: Int) -> Bool {
+  any pull: Pull {
+    any found: Fault { shows(watch, pull, found, time) }
+  }
+}
+
+// This shift is within the cam's play, and puts the step under the feeler for the time shown.
+spec fn is_aimed(watch: Movement, unit: Unit, step: Int, shown: Int, shift: Int) -> Bool {
+  -watch.play(unit.cam_part()) <= shift <= watch.play(unit.cam_part())
+    and is_under_feeler(watch, unit, step, shown - lead(watch, unit) - shift)
+}
+
+// Where the pinion is as this rack lands, if the last lands at the time shown.
+spec fn landing_for(watch: Movement, unit: Unit, shown: Int) -> Int {
+  (shown - watch.longest_fall()).floor_mod(twelve_hours) + watch.rack(unit).fall
+}
+
+// A pull before twelve o'clock can land after it, and the cams are then as they were.
+proof fn the_dial_comes_round(watch: Movement, unit: Unit, step: Int, shown: Int, shift: Int) {
+  claim is_under_feeler(watch, unit, step, landing_for(watch, unit, shown) - shift)
+      == is_under_feeler(watch, unit, step, shown - lead(watch, unit) - shift) by {
+    cases unit
+  }
+}
+
+proof fn the_next_edge_is_within_play(
+  watch: Movement,
+  unit: Unit,
+  step: Int,
+  shown: Int,
+  passed: Int,
+) {
+  spec play = watch.play(unit.cam_part())
+  spec landing = landing_for(watch, unit, shown)
+  spec next = passed + (step - passed).floor_mod(unit.steps)
+
+  require can_be_heard_on(watch, unit, step, shown),
+    step_start(watch, unit, passed) <= landing - play < step_start(watch, unit, passed + 1)
+
+  claim step_start(watch, unit, next) <= landing + play
+  claim is_under_feeler(watch, unit, step, max(landing - play, step_start(watch, unit, next)))
+
+  // The step is under the feeler somewhere within the play, and `next` is its first chance.
+  shift = some_aim(watch, unit, step, shown)
+  some_shift_is_aimed(watch, unit, step, shown)
+  the_dial_comes_round(watch, unit, step, shown, shift)
+  cams.a_step_has_arrived(watch, unit, step, landing - shift)
+  count = cams.last_arrival(watch, unit, step, landing - shift)
+  cams.edges_are_in_order(watch, unit, count + 1, passed)
+  prove passed <= count
+  prove passed <= next <= count and next.floor_mod(unit.steps) == step by { cases unit }
+  cams.edges_are_in_order(watch, unit, next, count)
+  cams.edges_are_in_order(watch, unit, next, next + 1)
+  cams.edges_are_in_order(watch, unit, passed + 1, next + 1)
+  cams.a_step_follows_its_edge(
+    watch,
+    unit,
+    next,
+    max(landing - play, step_start(watch, unit, next)),
+  )
+}
+
+spec fn some_aim(watch: Movement, unit: Unit, step: Int, shown: Int) -> Int {
+  play = watch.play(unit.cam_part())
+  min(past(unit, window_start(watch, unit, step), shown) - play, play)
+}
+
+proof fn some_shift_is_aimed(watch: Movement, unit: Unit, step: Int, shown: Int) {
+  require 0 <= step < unit.steps, can_land(watch, unit, step, shown)
+
+  claim is_aimed(watch, unit, step, shown, some_aim(watch, unit, step, shown)) by { cases unit }
+
+  a_window_opens(watch, unit, step)
+}
+
+// The other parts of a trial's pull are in their places, so it's released when `lets_go` says.
+proof fn a_trial_pull_is_released(watch: Movement, pull: Pull) {
+  require pull.percent == 100,
+    pull.slack.of(:slide) == 0,
+    pull.slack.of(:hour_cam) == 0,
+    pull.slack.of(:hour_rack) == 0
+
+  claim chime.is_released(watch, pull) == lets_go(watch, 12, chime.time_shown(watch, pull))
+
+  shown = chime.time_shown(watch, pull)
+  prove landing_for(watch, :hour, shown) == pull.time + watch.rack(:hour).fall
+  prove every step in 0..12 {
+    is_under_feeler(watch, :hour, step, shown - lead(watch, :hour))
+      == (step == chime.land(watch, pull, :hour).step)
+  } by {
+    the_dial_comes_round(watch, :hour, step, shown, 0)
+    cams.one_step_is_under_the_feeler(watch, :hour, step, pull.time + watch.rack(:hour).fall)
+  }
+}
+
+proof fn a_trial_pull_lands(
+  watch: Movement,
+  unit: Unit,
+  step: Int,
+  index: Int,
+  shown: Time,
+  shift: Shift,
+) {
+  require 0 <= index < trials(unit).size, is_aimed(watch, unit, step, shown, shift)
+
+  spec pull = trial_pull(watch, unit, trials(unit)[index], shown, shift)
+  spec slack = trial_slack(watch, unit, index)
+  claim pull.percent == 100
+    and is_within_play(watch, pull.slack)
+    and chime.time_shown(watch, pull) == shown
+  claim chime.land(watch, pull, unit).step == step
+  claim passes(watch, slack, unit, step, chime.land(watch, pull, unit).teeth)
+  claim chime.is_released(watch, pull)
+    == if unit == :hour { slide_reaches(watch, slack, step) } else { lets_go(watch, 12, shown) }
+
+  prove pull.slack.of(unit.cam_part()) == shift
+    and pull.time + watch.rack(unit).fall == landing_for(watch, unit, shown)
+  prove chime.time_shown(watch, pull) == shown
+  the_dial_comes_round(watch, unit, step, shown, shift)
+  cams.one_step_is_under_the_feeler(watch, unit, step, landing_for(watch, unit, shown) - shift)
+  prove chime.land(watch, pull, unit).step == step
+  prove terms.drop_onto(watch, pull.slack, unit, step)
+      == terms.drop_onto(watch, slack, unit, step) by {
+    cases unit
+  }
+
+  prove every tooth in 0..unit.teeth {
+    terms.pallet_at(watch, pull.slack, unit, tooth) == terms.pallet_at(watch, slack, unit, tooth)
+  } by {
+    cases unit
+  }
+
+  if unit != :hour {
+    prove trials(unit)[index].longer == 0
+    a_trial_pull_is_released(watch, pull)
+  }
+}
+
+proof fn the_dial_owes(unit: Unit, time: Time) {
+  claim unit.step_due(time) == step_owed(unit, time) by { cases unit }
+  claim unit.blows_due(unit.step_due(time)) == blows_owed(unit, time) by { cases unit }
+}
+
+proof fn a_real_finding_shows(watch: Movement, found: Finding, shift: Shift) {
+  require is_real(watch, found), is_aimed(watch, found.unit, found.step, found.first, shift)
+
+  spec pull = trial_pull(watch, found.unit, trials(found.unit)[found.trial], found.first, shift)
+  claim shows(watch, pull, found.fault(), found.first)
+
+  a_trial_pull_lands(watch, found.unit, found.step, found.trial, found.first, shift)
+  the_dial_owes(found.unit, found.first)
+  prove chime.is_released(watch, pull) == (found.cause != :out_of_reach)
+  prove if found.cause != :out_of_reach {
+    chime.land(watch, pull, found.unit).teeth == found.struck
+  }
+}
+
+// Either the trial shows the fault, or the hammers stay locked, which is the hour rack's.
+proof fn a_miscount_has_a_pull(watch: Movement, unit: Unit, step: Int, index: Int, time: Time) {
+  require 0 <= step < unit.steps,
+    0 <= index < trials(unit).size,
+    can_land(watch, unit, step, time),
+    not gives(watch, trial_slack(watch, unit, index), unit, step, blows_owed(unit, time))
+
+  claim can_be_faulty(watch, time)
+
+  some_shift_is_aimed(watch, unit, step, time)
+  shift = some_aim(watch, unit, step, time)
+  a_trial_pull_lands(watch, unit, step, index, time, shift)
+  the_dial_owes(unit, time)
+  pull = trial_pull(watch, unit, trials(unit)[index], time, shift)
+  blamed = fault.fault_of(watch, pull, if chime.is_released(watch, pull) { unit } else { :hour })
+  prove blamed is not none
+  if blamed is some(found) { prove shows(watch, pull, found, time) }
+}
+
+proof fn a_suspect_has_a_pull(watch: Movement, unit: Unit, time: Time) {
+  claim if has_suspect(watch, unit, unit.steps, time) { can_be_faulty(watch, time) }
+
+  prove every step in 0..unit.steps {
+    every index in 0..trials(unit).size {
+      if can_land(watch, unit, step, time)
+          and not gives(
+            watch,
+            trial_slack(watch, unit, index),
+            unit,
+            step,
+            blows_owed(unit, time),
+          ) {
+        can_be_faulty(watch, time)
+      }
+    }
+  } by {
+    a_miscount_has_a_pull(watch, unit, step, index, time)
+  }
+}
+
+pub proof fn a_swept_time_has_a_fault(watch: Movement, time: Time) {
+  claim if sweep(watch) returns swept and swept.is_wrong_at(time) { can_be_faulty(watch, time) }
+
+  a_suspect_has_a_pull(watch, :hour, time)
+  a_suspect_has_a_pull(watch, :quarter, time)
+  a_suspect_has_a_pull(watch, :minute, time)
+}
+
+pub proof fn a_fault_is_listed(watch: Movement, pull: Pull, unit: Unit) {
+  require is_within_play(watch, pull.slack)
+
+  claim if sweep(watch) returns swept
+      and fault.fault_of(watch, pull, unit) is some(blamed)
+      and (unit == :hour or chime.is_released(watch, Pull { time: pull.time })) {
+    lists(swept.findings[Int(unit)], blamed.step, blamed.due)
+  }
+
+  a_trial_pull_is_released(watch, Pull { time: pull.time })
+  if fault.fault_of(watch, pull, unit) is some(blamed) {
+    a_blamed_step_is_suspect(watch, pull, unit, blamed)
+  }
+}
