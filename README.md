@@ -49,24 +49,38 @@ first time costs more than most of the arithmetic. That's why a usual run keeps 
 2 KB, above which the runtime maps a second heap.
 
 ## What's proved
-These hold of every simulated pull that finishes, such as the one that `chime` makes
-(src/promises.stet).
+The promises are in src/promises.stet, in words that src/terms.stet defines from the measurements
+alone. They cover every movement, and every run that finishes.
+
+**Of a pull,** such as the one that `chime` makes:
 - A perfect movement sounds the right gongs, in the right order, for the time shown when its racks
   landed. Perfect means that every step arrives on time and passes just its own teeth, the racks land
   together, the slide reaches every hour, and no part is out of its place.
 - A pull that stops short strikes nothing, and nor does a slide that can't reach the hour cam.
 - If a full pull has no rack to blame, it sounded the right time.
-- A rack that's blamed really struck the wrong number of blows, and the step that's named is the one
-  that the simulation dropped it towards.
+- A rack that's blamed really struck the wrong number of blows. The step that's named is the one,
+  and the only one, that was under its feeler as it landed.
+- The cause is true: the slide fell short of that step, or the step isn't the one for the time shown,
+  or it is and the rack stopped before a tooth that was due, or passed one that wasn't.
+- The blows sound in their order, and none before the last rack has landed, for any file that's
+  accepted and any slack within the play. A fast governor can put two in the same millisecond.
+
+**Of a sweep,** for every millisecond, and every slack within the play:
+- It misses no wrong moment. At any time that it doesn't call wrong, a full pull sounds the right
+  time. If it has no wrong strike to report, that's so at all times.
+- At each time that it calls wrong, some pull has a rack to blame.
+- Each wrong strike that it finds has a replay within the play, which lands at the time given and has
+  that very fault: the same rack, step, counts and cause. So all of the above holds of its blame.
+- Every step that a pull can be blamed on has a finding, for each count that was due. The exception
+  is a quarter or minute step, at a time when the hammers stay locked with every part in its place.
 
 ## What's only tested
-- That the sweep misses no wrong moment. It's compared with a plain version at each of the 43,200
-  seconds, and to the millisecond at both ends of each wrong span, on randomly worn movements.
-- That the sweep blames the right rack and step. It works from each cam step and not from whole
-  pulls, so its findings are compared with those of a plain sweep that makes the proved pulls.
-- When each contact happens, and which step a mistimed cam presents. They're compared with a plain
-  version that turns both trains a millisecond at a time.
-- That each "Replay" shows its fault, the cause that's given for a fault, and the uneven gaps. The
-  gaps are compared with a plain version that simulates every chime.
-- Reading the file and the arguments, and the wording and drawing of the reports. Each is compared
-  with a plain version too.
+- That no run panics or goes on for ever.
+- The sweep's map and totals, which are added up from its wrong times. Also how long each fault
+  lasts, that its "From" is the earliest time, and which faults are listed as the worst. They're
+  compared with a plain sweep that makes whole pulls.
+- At which millisecond each contact happens. That's compared with a plain version that turns both
+  trains a millisecond at a time.
+- The uneven gaps and their replays. They're compared with a plain version that simulates every chime.
+- That the file's numbers and the arguments are read as they were written, and the wording, figures
+  and drawing of the reports. Each is compared with a plain version too.
