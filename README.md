@@ -71,6 +71,7 @@ alone. They cover every movement, and every run that finishes.
 - At each time that it calls wrong, some pull has a rack to blame.
 - Each wrong strike that it finds has a replay within the play, which lands at the time given and has
   that very fault: the same rack, step, counts and cause. So all of the above holds of its blame.
+  The report prints no other finding, however it ranks them.
 - Every step that a pull can be blamed on has a finding, for each count that was due. The exception
   is a quarter or minute step, at a time when the hammers stay locked with every part in its place.
 

@@ -5,10 +5,14 @@ import ./fault { Fault }
 import ./figures { add_counted, add_degrees, add_minute, add_seconds, add_spaces, add_time }
 import ./lanes
 import ./movement { Movement, Unit }
+import ./terms
 import ./timeline { Contact, Event }
 
 // A slow chime has any number of contacts, so `drain` may take away what's been written so far.
 pub fn add_report<E>(edit out: Text, watch: Movement, pull: Pull, drain: fn(edit Text) fails E) {
+  // The order of the blows rests on these.
+  proved require terms.is_uncrowded(watch), terms.is_within_play(watch, pull.slack)
+
   out.add("Pulled at ")
   add_time(edit out, pull.time)
   if pull.percent < 100 {
@@ -70,6 +74,8 @@ pub fn add_blame(edit out: Text, found: Fault) {
 
 // Says by how much the parts missed, for a fault of this pull.
 pub fn add_reason(edit out: Text, watch: Movement, pull: Pull, found: Fault) {
+  proved require fault.fault_of(watch, pull, found.unit) == found
+
   unit = found.unit
   match found.cause {
     :out_of_reach => {

@@ -11,6 +11,7 @@ import ./fault
 import ./movement { Movement, Part, part_count }
 import ./sheet
 import ./sweep_report
+import ./terms { is_uncrowded, is_within_play }
 
 type BadInput { message: Text }
 
@@ -21,6 +22,8 @@ const piece_room = 1300
 
 // Only an argument itself can become a path, and not a copy of its text.
 fn load(args: [Setting], name: Str) -> Movement {
+  claim if succeeds { is_uncrowded(result) }
+
   file = args.first_where(arg => arg == name) else panic("the movement is an argument")
   text = io.read_text("{file}") catch e { fail BadInput { message: e.unquoted() } }
   sheet.read_movement(text) catch mistake {
@@ -30,6 +33,8 @@ fn load(args: [Setting], name: Str) -> Movement {
 }
 
 fn read_slack(watch: Movement, pairs: [(Text, Text)]) -> Slack {
+  claim if succeeds { is_within_play(watch, result) }
+
   var slack = Slack {}, is_named = [false; part_count]
   for (label, amount) in pairs {
     part = Part.all.first_where(each => each.label == label) else {
@@ -68,6 +73,8 @@ fn print_report(write: fn(edit Text, fn(edit Text) fails io.Error) fails io.Erro
 
 // Each command returns whether it found a fault.
 fn run_chime(watch: Movement, time: Str, options: ChimeOptions) -> Bool {
+  proved require is_uncrowded(watch)
+
   pull = Pull {
     time: dial.read_time(time)
       else fail BadInput { message: "{time} isn't a time, such as 3:07 or 3:07:59.25" },

@@ -21,6 +21,7 @@ pub type Study {
   uneven: List<Uneven>,
   lists_all: Bool,
 }
+  claim @swept.has_real_findings(@watch)
 
 pub fn Study.new(watch: Movement, tolerance: Size, lists_all: Bool) -> Study {
   var study = Study {
@@ -98,6 +99,9 @@ fn add_extent(edit out: Text, swept: Sweep) {
 }
 
 fn add_finding(edit out: Text, watch: Movement, found: Finding) {
+  // So a blame that's printed is the one that its replay gives.
+  proved require sweep.is_real(watch, found)
+
   example = found.example(watch)
   out.push('\n')
   chime_report.add_blame(edit out, found.fault())
