@@ -64,6 +64,9 @@ alone. They cover every movement, and every run that finishes.
   or it is and the rack stopped before a tooth that was due, or passed one that wasn't.
 - The blows sound in their order, and none before the last rack has landed, for any file that's
   accepted and any slack within the play. A fast governor can put two in the same millisecond.
+- The table that `chime` prints has a row for each of those blows and for no other, in that order and
+  each with its own time. Its lanes are marked in just the columns where those blows fall. This proof
+  stops at the rows and the marks, and doesn't cover their text.
 
 **Of a sweep,** for every millisecond, and every slack within the play:
 - It misses no wrong moment. At any time that it doesn't call wrong, a full pull sounds the right
@@ -80,7 +83,7 @@ alone. They cover every movement, and every run that finishes.
 - The sweep's map and totals, which are added up from its wrong times. Also how long each fault
   lasts, that its "From" is the earliest time, and which faults are listed as the worst. They're
   compared with a plain sweep that makes whole pulls.
-- At which millisecond each contact happens. That's compared with a plain version that turns both
+- At which millisecond each contact happens, and the table's other rows. They're compared with a plain version that turns both
   trains a millisecond at a time.
 - The uneven gaps and their replays. They're compared with a plain version that simulates every chime.
 - That the file's numbers and the arguments are read as they were written, and the wording, figures

@@ -13,6 +13,14 @@ pub fn add_report<E>(edit out: Text, watch: Movement, pull: Pull, drain: fn(edit
   // The order of the blows rests on these.
   proved require terms.is_uncrowded(watch), terms.is_within_play(watch, pull.slack)
 
+  claim before add_contact_table(_, _, _, listed, _) { listed == chime.blows(watch, pull) }
+  claim before lanes.draw(_, _, drawn) { drawn == chime.blows(watch, pull) }
+  claim if succeeds {
+    add_contact_table.calls.size == Int(chime.is_released(watch, pull))
+  }
+
+  claim if succeeds { lanes.draw.calls.size == Int(chime.is_released(watch, pull)) }
+
   out.add("Pulled at ")
   add_time(edit out, pull.time)
   if pull.percent < 100 {
@@ -124,6 +132,13 @@ fn add_contact_table<E>(
   blows: [Blow],
   drain: fn(edit Text) fails E,
 ) {
+  // The table's blows are just these, each once, in order and at its own time.
+  claim before add_blow(_, blow) { blows.get(add_blow.calls.size) == blow }
+  claim if succeeds and chime.is_released(watch, pull) { add_blow.calls.size == blows.size }
+  claim before add_row(_, _, _, contact, _) {
+    if contact.event is :hammer_strikes(blow) { contact.elapsed == chime.time_of(watch, blow) }
+  }
+
   var widths = Widths { after: 0, hands: 0, gap: "gap".size }
   each_row(watch, pull, blows, (contact, gap) => {
     widths.after = max(widths.after, figures.seconds_size(contact.elapsed))
@@ -138,18 +153,22 @@ fn add_contact_table<E>(
 
   out.add("contact\n")
   each_row(watch, pull, blows, (contact, gap) => {
-    add_spaces(edit out, widths.after - figures.seconds_size(contact.elapsed))
-    add_seconds(edit out, contact.elapsed)
-
-    hands = time_at(pull.time + contact.elapsed)
-    add_spaces(edit out, 2 + widths.hands - figures.time_size(hands))
-    add_time(edit out, hands)
-
-    add_spaces(edit out, 2 + widths.gap - gap_size(gap))
-    if gap is some(ms) { out.add("{ms} ms") }
-    add_event(edit out, contact.event)
+    add_row(edit out, widths, pull, contact, gap)
     drain(edit out)
   })
+}
+
+fn add_row(edit out: Text, widths: Widths, pull: Pull, contact: Contact, gap: Int?) {
+  add_spaces(edit out, widths.after - figures.seconds_size(contact.elapsed))
+  add_seconds(edit out, contact.elapsed)
+
+  hands = time_at(pull.time + contact.elapsed)
+  add_spaces(edit out, 2 + widths.hands - figures.time_size(hands))
+  add_time(edit out, hands)
+
+  add_spaces(edit out, 2 + widths.gap - gap_size(gap))
+  if gap is some(ms) { out.add("{ms} ms") }
+  add_event(edit out, contact.event)
 }
 
 // Visits each contact, with the time since the last blow if it's a blow that follows another.
@@ -179,7 +198,10 @@ fn add_event(edit out: Text, event: Event) {
       add_degrees(edit out, landing.drop)
       out.add("° onto step {unit.number(landing.step)}\n")
     }
-    :hammer_strikes(blow) =>
-      out.add("  {blow.hammer.name} hammer strikes, off {blow.unit.name} tooth {blow.tooth + 1}\n")
+    :hammer_strikes(blow) => add_blow(edit out, blow)
   }
+}
+
+fn add_blow(edit out: Text, blow: Blow) {
+  out.add("  {blow.hammer.name} hammer strikes, off {blow.unit.name} tooth {blow.tooth + 1}\n")
 }

@@ -18,12 +18,7 @@ pub fn draw(edit out: Text, watch: Movement, blows: [Blow]) {
   scale = scale_for(max(end, chime.time_to_gather(watch, all_teeth)))
   columns = end / scale + 1
 
-  var lanes: [[Ascii; most_columns]; 2] = [['.'; most_columns]; 2]
-  for blow in blows {
-    edit mark = lanes[Int(blow.hammer)][chime.time_of(watch, blow) / scale]
-    mark = if mark == '.' { '|' } else { '#' }
-  }
-
+  lanes = marks(watch, blows, scale)
   for first in 0..columns by columns_per_row {
     last = min(first + columns_per_row, columns)
     (high, low) = (lanes[Int(Hammer.high)][first..last], lanes[Int(Hammer.low)][first..last])
@@ -37,6 +32,43 @@ pub fn draw(edit out: Text, watch: Movement, blows: [Blow]) {
 
     out.push('\n')
   }
+}
+
+// A lane for each hammer, with `scale` milliseconds to a column.
+inline fn marks(watch: Movement, blows: [Blow], scale: Int) -> [[Ascii; most_columns]; 2] {
+  require scale > 0
+
+  claim are_marked(watch, blows, scale, result)
+
+  var lanes: [[Ascii; most_columns]; 2] = [['.'; most_columns]; 2]
+  for index, blow in blows {
+    invariant are_marked(watch, blows[..index], scale, lanes)
+
+    edit mark = lanes[Int(blow.hammer)][chime.time_of(watch, blow) / scale]
+    mark = if mark == '.' { '|' } else { '#' }
+  }
+
+  lanes
+}
+
+// Each column shows whether that hammer strikes in its time never, once or more often.
+spec fn are_marked(
+  watch: Movement,
+  blows: [Blow],
+  scale: Int,
+  lanes: [[Ascii; most_columns]; 2],
+) -> Bool {
+  scale > 0 and every lane in 0..2 {
+    every column in 0..most_columns {
+      count =
+        blows.count(blow => Int(blow.hammer) == lane and sounds_at(watch, blow) / scale == column)
+      lanes[lane][column] == if count == 0 { '.' } else if count == 1 { '|' } else { '#' }
+    }
+  }
+}
+
+spec fn sounds_at(watch: Movement, blow: Blow) -> Int {
+  watch.longest_fall() + (blow.gathered * 1000).ceil_div(watch.speed)
 }
 
 fn add_label(edit out: Text, ms: Int) {

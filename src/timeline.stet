@@ -27,22 +27,31 @@ pub fn each_contact<E>(watch: Movement, pull: Pull, blows: [Blow], visit: fn(Con
   )
 
   var pinion = next_going_contact(watch, pull.slack, pull.time)
-  for index in 0..landings.size + blows.size {
-    striking = if landings.get(index) is some(unit) {
-      event: Event = :rack_lands(unit, chime.land(watch, pull, unit))
-      Contact { elapsed: watch.rack(unit).fall, event }
-    } else {
-      blow = blows[index - landings.size]
-      Contact { elapsed: chime.time_of(watch, blow), event: :hammer_strikes(blow) }
-    }
+  for unit in landings {
+    elapsed = watch.rack(unit).fall
+    catch_up(watch, pull, edit pinion, elapsed, visit)
+    visit(Contact { elapsed, event: :rack_lands(unit, chime.land(watch, pull, unit)) })
+  }
 
-    // In a tie the going train is first, as a rack lands on a step that's just arrived.
-    while pinion <= pull.time + striking.elapsed {
-      each_going_contact(watch, pull, pinion, visit)
-      pinion = next_going_contact(watch, pull.slack, pinion)
-    }
+  for blow in blows {
+    elapsed = chime.time_of(watch, blow)
+    catch_up(watch, pull, edit pinion, elapsed, visit)
+    visit(Contact { elapsed, event: :hammer_strikes(blow) })
+  }
+}
 
-    visit(striking)
+// Visits the going train's contacts, from the one at `pinion` up to this long after the pull. In a
+// tie with the striking train they're first, as a rack lands on a step that's just arrived.
+fn catch_up<E>(
+  watch: Movement,
+  pull: Pull,
+  edit pinion: Int,
+  elapsed: Int,
+  visit: fn(Contact) fails E,
+) {
+  while pinion <= pull.time + elapsed {
+    each_going_contact(watch, pull, pinion, visit)
+    pinion = next_going_contact(watch, pull.slack, pinion)
   }
 }
 
