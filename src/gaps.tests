@@ -3,7 +3,9 @@ import ./chime { Pull }
 import ./dial { twelve_hours }
 import ./movement { Movement, Part }
 import ./plain_gaps { place_between }
-import ./samples { altered, perfect, slack_at_random, wild_at_random, worn_at_random }
+import ./samples {
+  altered, movements_at_random, perfect, slack_at_random, wild_at_random, worn_at_random,
+}
 
 // The uneven gaps with their examples, worst first.
 fn written_out(watch: Movement, tolerance: Size) -> List<plain_gaps.Uneven> {
@@ -51,14 +53,16 @@ test "a movement that never strikes has no gaps" {
 }
 
 test "each example has its gap" {
-  var rng = random.new(each(0..10))
-  watch = worn_at_random(edit rng)
-  for gap in written_out(watch, 25) {
-    blows = chime.blows(watch, gap.example)
-    expect blows[1..].any(blow => blows.any(before => {
-      chime.time_to_gather(watch, blow.gathered - before.gathered) == gap.length
-        and place_between(watch, gap.example, before, blow) == gap.place
-    }))
+  var rng = random.new(each(0..40))
+  for watch in movements_at_random(edit rng) {
+    for gap in written_out(watch, 25) {
+      expect Part.all.all(part => gap.example.slack.of(part).abs() <= watch.play(part))
+      blows = chime.blows(watch, gap.example)
+      expect (any at in 1..blows.size {
+        chime.time_to_gather(watch, blows[at].gathered - blows[at - 1].gathered) == gap.length
+          and place_between(watch, gap.example, blows[at - 1], blows[at]) == gap.place
+      })
+    }
   }
 }
 

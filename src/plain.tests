@@ -4,18 +4,23 @@ import ./movement { Movement }
 
 // Tries every step of cam 0 (hours), 1 or 2, to find the one whose edge went by most recently.
 pub fn step_under(watch: Movement, cam: Int, pinion: Int) -> Int {
-  width = [3_600_000, 900_000, 60_000][cam]
-  steps = watch.cams[cam].steps
   var found = 0, least_age = Int.max_value()
-  for index, step in steps {
-    number = if cam == 0 { index + 1 } else { index }
-    age = (pinion - number * width - step.edge - watch.cams[cam].offset).floor_mod(
-      steps.size * width
-    )
-    if age < least_age { (found, least_age) = (index, age) }
+  for step in 0..watch.cams[cam].steps.size {
+    age = edge_age(watch, cam, step, pinion)
+    if age < least_age { (found, least_age) = (step, age) }
   }
 
   found
+}
+
+// How long ago a step's edge last went by.
+fn edge_age(watch: Movement, cam: Int, step: Int, pinion: Int) -> Int {
+  width = [3_600_000, 900_000, 60_000][cam]
+  steps = watch.cams[cam].steps
+  number = if cam == 0 { step + 1 } else { step }
+  (pinion - number * width - steps[step].edge - watch.cams[cam].offset).floor_mod(
+    steps.size * width
+  )
 }
 
 // Whether a tooth of rack 0 (hours), 1 or 2 lifts the low hammer.
@@ -31,13 +36,12 @@ pub fn can_be_wrong(watch: Movement, shown: Int) -> Bool {
     landing = pulled + watch.racks[rack].fall
     play = watch.plays[1 + 2 * rack]
 
-    // No play in the tests is half a turn of a cam, so this walk passes every step within it.
-    var step = step_under(watch, rack, landing - play)
-    last = step_under(watch, rack, landing + play)
-    loop {
-      if can_miscount(watch, rack, step, owed[rack]) { return true }
-      if step == last { break }
-      step = (step + 1) % watch.cams[rack].steps.size
+    // Those are the step at one end of the play, and each whose edge goes by on the way to the
+    // other.
+    first = step_under(watch, rack, landing - play)
+    for step in 0..watch.cams[rack].steps.size {
+      can_land = step == first or edge_age(watch, rack, step, landing + play) < 2 * play
+      if can_land and can_miscount(watch, rack, step, owed[rack]) { return true }
     }
   }
 

@@ -102,6 +102,29 @@ pub fn wild_at_random(edit rng: random.Rng) -> Movement {
   watch
 }
 
+// A worn movement with one part as far out as a wild one's, and a slide of any travel. A wild
+// movement is often wrong at every moment, and then a sweep has nothing to miss.
+pub fn damaged_at_random(edit rng: random.Rng) -> Movement {
+  var watch = worn_at_random(edit rng)
+  wild = wild_at_random(edit rng)
+  (rack, part) = (rng.below(3), rng.below(Int(Part.low_hammer)))
+  match rng.below(3) {
+    0 => watch.cams[rack] = wild.cams[rack]
+    1 => watch.racks[rack].fall = wild.racks[rack].fall
+    else => watch.plays[part] = wild.plays[part]
+  }
+
+  // Half of the slides stop just at a step of the hour cam, or a tick to either side.
+  depth = watch.cam(:hour).steps[rng.below(12)].depth
+  watch.travel = one_of(edit rng, [depth + rng.between(-1, 1), rng.between(300_000, 700_000)])
+  watch
+}
+
+// One movement of each kind.
+pub fn movements_at_random(edit rng: random.Rng) -> List<Movement> {
+  [worn_at_random(edit rng), damaged_at_random(edit rng), wild_at_random(edit rng)]
+}
+
 fn one_of(edit rng: random.Rng, choices: [Int]) -> Int { choices[rng.below(choices.size)] }
 
 fn error_of(edit rng: random.Rng, most: Int, grain: Int) -> Int {

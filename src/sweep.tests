@@ -3,7 +3,10 @@ import ./movement { Part }
 import ./plain
 import ./plain_sweep
 import ./ranking
-import ./samples { altered, at, perfect, slack_at_random, wild_at_random, worn_at_random }
+import ./samples {
+  altered, at, damaged_at_random, movements_at_random, perfect, slack_at_random, wild_at_random,
+  worn_at_random,
+}
 
 // The sweep with every span and example in full, and the worst finding first.
 fn written_out(watch: Movement) -> plain_sweep.Sweep {
@@ -69,13 +72,13 @@ test "plays that are harmless apart can add up to a fault" {
   expect written_out(altered([rack, hammer])).periods_touched(minute) == 720 - 48
 }
 
-test "it agrees with trying every second, and both sides of each boundary that it finds" {
-  set_time_limit(120s)
-  var rng = random.new(each(0..12))
-  watch = worn_at_random(edit rng)
+// Compares it at every so many milliseconds, and on both sides of each boundary that it finds.
+fn expect_the_plain_times(watch: Movement, interval: Int) {
+  require interval > 0
+
   swept = written_out(watch)
-  for seconds in 0..43_200 {
-    expect is_wrong_at(swept, seconds * 1000) == plain.can_be_wrong(watch, seconds * 1000)
+  for time in 0..twelve_hours by interval {
+    expect is_wrong_at(swept, time) == plain.can_be_wrong(watch, time)
   }
 
   for span in swept.wrong {
@@ -85,23 +88,40 @@ test "it agrees with trying every second, and both sides of each boundary that i
   }
 }
 
+test "it agrees with trying every second, and both sides of each boundary that it finds" {
+  set_time_limit(120s)
+  var rng = random.new(each(0..12))
+  expect_the_plain_times(worn_at_random(edit rng), second)
+}
+
+test "it agrees with trying times all round the dial, however far out the movement is" (seed: u32) {
+  set_time_limit(120s)
+  var rng = random.new(seed)
+  for watch in movements_at_random(edit rng) { expect_the_plain_times(watch, 59_003) }
+}
+
 test "no slack gives a wrong chime that the sweep missed" {
+  set_time_limit(120s)
   var rng = random.new(each(100..130))
-  watch = worn_at_random(edit rng)
-  swept = written_out(watch)
-  for _ in 0..2000 {
-    time = dial.time_at(rng.below(720) * minute + rng.between(-5000, 5000) * rng.between(1, 6))
-    pull = Pull { time, slack: slack_at_random(watch, edit rng) }
-    expect fault.faults(watch, pull).is_empty() or is_wrong_at(swept, chime.time_shown(watch, pull))
+  for watch in movements_at_random(edit rng) {
+    swept = written_out(watch)
+    for _ in 0..2000 {
+      time = dial.time_at(rng.below(720) * minute + rng.between(-5000, 5000) * rng.between(1, 6))
+      pull = Pull { time, slack: slack_at_random(watch, edit rng) }
+      expect fault.faults(watch, pull).is_empty()
+        or is_wrong_at(swept, chime.time_shown(watch, pull))
+    }
   }
 }
 
 test "each finding's example is within the parts' play, and has its fault" {
+  set_time_limit(120s)
   var rng = random.new(each(200..230))
-  watch = worn_at_random(edit rng)
-  for found in written_out(watch).findings {
-    expect Part.all.all(part => found.example.slack.of(part).abs() <= watch.play(part))
-    expect fault.faults(watch, found.example).has(found.fault)
+  for watch in movements_at_random(edit rng) {
+    for found in written_out(watch).findings {
+      expect Part.all.all(part => found.example.slack.of(part).abs() <= watch.play(part))
+      expect fault.faults(watch, found.example).has(found.fault)
+    }
   }
 }
 
@@ -124,6 +144,7 @@ test "it finds just what the plain sweep does, in the same order" {
   var rng = random.new(each(0..20))
   expect_the_plain_sweep(worn_at_random(edit rng))
   expect_the_plain_sweep(wild_at_random(edit rng))
+  expect_the_plain_sweep(damaged_at_random(edit rng))
 }
 
 test "it agrees with the plain sweep on generated movements" (seed: u32) {

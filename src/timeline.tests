@@ -1,6 +1,6 @@
 import random
 import ./plain
-import ./samples { at, perfect, slack_at_random, worn_at_random }
+import ./samples { at, perfect, slack_at_random, wild_at_random, worn_at_random }
 
 fn contacts(watch: Movement, pull: Pull) -> List<Contact> {
   var all = List<Contact>()
@@ -97,5 +97,20 @@ test "jumping between contacts gives what a run by milliseconds does" {
   time =
     dial.time_at(rng.below(48) * 900_000 - rng.below(if rng.chance(0.7) { 4000 } else { 900_000 }))
   pull = Pull { time, slack: slack_at_random(watch, edit rng) }
+  expect contacts(watch, pull).map(contact => summary(contact)) == plain_run(watch, pull)
+}
+
+test "it gives the same run for a movement that's far out" (seed: u32) {
+  set_time_limit(120s)
+  var rng = random.new(seed), watch = wild_at_random(edit rng)
+
+  // The plain run takes a pass for each millisecond, so this keeps the chime to a few seconds.
+  for rack in 0..3 { watch.racks[rack].fall %= 1000 }
+  watch.speed = rng.between(700_000, 3_600_000)
+
+  // The pull is shortly before the minute cam brings up a step.
+  slack = slack_at_random(watch, edit rng)
+  arrival = watch.cam(:minute).edge_at(rng.below(720)) + slack.of(:minute_cam)
+  pull = Pull { time: dial.time_at(arrival - rng.below(1500)), slack }
   expect contacts(watch, pull).map(contact => summary(contact)) == plain_run(watch, pull)
 }
