@@ -1,6 +1,7 @@
 // These tests run the real main on a simulated machine.
+import random
 import server/scenarios { CommandResult, run_command, start_command, write_file }
-import ./samples { altered_text }
+import ./samples { altered_text, movements_at_random, sheet_text }
 
 // Runs a test's commands beside a file called watch, which is the perfect one with these changes.
 fn with_watch(changes: [(Str, Str)], scene: fn()) {
@@ -113,6 +114,35 @@ test "a long list of faults is cut short, and each can be replayed" with scenari
     // Both edges of each minute step, and both ends of the hour rack's play on each of its steps.
     expect replayed == 120 + 24
   })
+}
+
+// The proofs end at a finding's pull, and this follows it through the printed words and back in.
+test "each printed replay shows its fault or its gap, however far out the movement is"
+    with scenarios {
+  set_time_limit(120s)
+  var rng = random.new(each(0..15))
+  for watch in movements_at_random(edit rng) {
+    with_watch([], () => {
+      write_file("watch", sheet_text(watch))
+      swept = run_command("sweep watch")
+      lines = swept.stdout.lines()
+      var replayed = 0
+      for index, line in lines {
+        if line.contains(" rack, on step ") {
+          again = run_command("chime watch {lines[index + 3].trim_prefix("  Replay: ")}")
+          expect again.exit_code == 1
+            and again.stdout.contains("{line}\n{lines[index + 1].trim()}\n")
+          replayed += 1
+        } else if line.strip_prefix("  It can be ") is some(rest) {
+          again = run_command("chime watch {lines[index + 1].trim_prefix("    Replay: ")}")
+          expect again.stdout.contains(" {rest.cut(' ').0} ms  ")
+          replayed += 1
+        }
+      }
+
+      expect swept.exit_code == if replayed == 0 { 0 } else { 1 }
+    })
+  }
 }
 
 test "an uneven gap is a fault, unless the tolerance allows it" with scenarios {

@@ -27,6 +27,30 @@ pub fn altered(changes: [(Str, Str)]) -> Movement {
   sheet.read_movement(altered_text(changes)) catch _ { panic("the sheet has no mistake") }
 }
 
+// A movement's sheet, with every measurement written out.
+pub fn sheet_text(watch: Movement) -> Text {
+  var text = "[slide]\ntravel {angle.degrees(watch.travel)}\nplay {angle.degrees(watch.plays[0])}\n"
+  text.add("[governor]\nspeed {angle.degrees(watch.speed)}\n")
+  for index, name in ["hour", "quarter", "minute"] {
+    (cam, rack) = (watch.cams[index], watch.racks[index])
+    text.add("""
+      [{name}-cam]
+      depths {cam.steps.map(step => angle.degrees(step.depth)).join(" ")}
+      edges {cam.steps.map(step => angle.degrees(step.edge)).join(" ")}
+      offset {angle.degrees(cam.offset)}
+      play {angle.degrees(watch.plays[1 + 2 * index])}
+      [{name}-rack]
+      teeth {rack.teeth.map(tooth => angle.degrees(tooth)).join(" ")}
+      fall {rack.fall}
+      play {angle.degrees(watch.plays[2 + 2 * index])}
+
+      """)
+  }
+
+  text.add("[low-hammer]\nplay {angle.degrees(watch.plays[7])}\n")
+  text + "[high-hammer]\nplay {angle.degrees(watch.plays[8])}\n"
+}
+
 pub fn at(time: Str) -> Time { dial.read_time(time) else panic("that's a time") }
 
 // The perfect movement with a few errors of every kind, and play in some of its parts.

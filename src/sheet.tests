@@ -1,6 +1,6 @@
 import random
 import ./plain_sheet
-import ./samples { altered, altered_text, perfect, perfect_text }
+import ./samples { altered, altered_text, movements_at_random, perfect, perfect_text, sheet_text }
 
 fn refusal(from: Str, to: Str) -> Text {
   _ = read_movement(altered_text([(from, to)])) catch mistake {
@@ -24,6 +24,11 @@ test "each number goes to its own part" {
   expect watch.racks.map(rack => (rack.teeth[1], rack.fall))
     == [(100_000, 7), (65_000, 40), (80_000, 40)]
   expect Part.all.all(part => watch.play(part) == if part == :minute_rack { 2500 } else { 0 })
+}
+
+test "any movement reads back just as it was entered" (seed: u32) {
+  var rng = random.new(seed)
+  for watch in movements_at_random(edit rng) { expect read_movement(sheet_text(watch)) == watch }
 }
 
 test "a sheet that was saved on Windows reads the same" {
