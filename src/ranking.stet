@@ -8,10 +8,6 @@ pub fn sort_first<T: Plain>(edit items: [T], count: Size, is_before: fn(T, T) ->
 
   if count == 0 { return }
   for index in 1..items.size {
-    invariant items.size == old items.size and every kept in items {
-      any was in old items { identical(kept, was) }
-    }
-
     item = items[index]
     last = min(index, count - 1)
     if index > last and not is_before(item, items[last]) { continue }

@@ -54,18 +54,12 @@ pub fn Spans.add(edit self, start: Int, end: Int) {
 
   var first = after
   while first > 0 and @all[first - 1].end >= start {
-    invariant 0 <= first <= after
     invariant joined.start == if first == after { start } else { min(start, @all[first].start) }
     invariant joined.end == if first == after { end } else { max(end, @all[after - 1].end) }
-    invariant every at in first..after { @all[at].end >= start }
 
     first -= 1
     joined.start = min(joined.start, @all[first].start)
     joined.end = max(joined.end, @all[first].end)
-  }
-
-  prove every time: Int {
-    if joined.start <= time < joined.end { covers(@all, time) or start <= time < end }
   }
 
   if first == after {

@@ -83,12 +83,10 @@ fn times_released(watch: Movement) -> Spans {
 
   var released = Spans(twelve_hours, room: 16)
   for step in 0..Unit.hour.steps {
-    invariant released.period == twelve_hours
     invariant every time in 0..twelve_hours {
       covers(released.all, time) == lets_go(watch, step, time)
     }
 
-    proof a_window_opens(watch, :hour, step)
     if watch.cam(:hour).steps[step].depth > watch.travel { continue }
     start = watch.arrival(:hour, step)
     released.add_round(start, watch.arrival(:hour, step + 1) - start)
@@ -162,18 +160,10 @@ fn Sweep.try_rack(edit self, watch: Movement, unit: Unit, heard: [Span]) {
 
   count = trials(unit).size
   var slacks = [Slack {}; most_trials], strikes = [0; most_trials]
-  for index, trial in trials(unit) {
-    invariant every at in 0..index { slacks[at] == trial_slack(watch, unit, at) }
-
-    slacks[index] = trial.slack(watch, unit)
-  }
+  for index, trial in trials(unit) { slacks[index] = trial.slack(watch, unit) }
 
   for step in 0..unit.steps {
-    invariant are_real(watch, unit, @findings[Int(unit)])
     invariant lists_suspects(watch, unit, step, @findings[Int(unit)])
-    invariant every other in 0..3 {
-      other == Int(unit) or @findings[other] == (old @findings)[other]
-    }
 
     invariant every time in 0..twelve_hours {
       @is_wrong_at(time) == ((old self).is_wrong_at(time) or has_suspect(watch, unit, step, time))
@@ -228,20 +218,10 @@ fn Sweep.try_step(
   var left = min(watch.arrival(unit, step + 1) + play - opens, period)
   var time = opens.floor_mod(period)
   var next_due = unit.step_due(time), still_due = unit.width - time % unit.width
-  proof a_window_opens(watch, unit, step)
   prove period == cam_turn(unit) and opens == window_start(watch, unit, step)
   spec whole = min(window_length(watch, unit, step), cam_turn(unit))
   prove left == whole
-  proof a_walk_starts(unit, opens)
   while left > 0 {
-    invariant 0 <= left <= whole
-    invariant are_real(watch, unit, @findings[Int(unit)])
-      and are_of_step(@findings[Int(unit)], own_findings, step)
-    invariant keeps((old @findings)[Int(unit)], @findings[Int(unit)])
-    invariant every other in 0..3 {
-      other == Int(unit) or @findings[other] == (old @findings)[other]
-    }
-
     invariant every at in 0..twelve_hours {
       if past(unit, opens, at) < whole - left
           and miscounts(watch, unit, step, blows_owed(unit, at))
@@ -303,11 +283,9 @@ inline fn note_miscounts(
 
   Occasion { unit, step, step_due, first, duration } = occasion
   due = unit.blows_due(step_due)
-  prove due == blows_owed(unit, first) by { cases unit }
+  prove due == blows_owed(unit, first)
   for trial, struck in strikes {
     invariant are_real(watch, unit, findings) and are_of_step(findings, from, step)
-    invariant keeps(old findings, findings)
-    invariant lists(findings, step, due) or every earlier in 0..trial { strikes[earlier] == due }
 
     if struck == due or strikes[..trial].any(earlier => earlier == struck) { continue }
     new = Finding {
@@ -325,10 +303,7 @@ inline fn note_miscounts(
       duration: i32(duration),
     }
 
-    spec before = findings
-    prove is_real(watch, new)
     note(edit findings, from, new)
-    proof noting_keeps_them_real(watch, before, findings, from, new)
   }
 }
 
@@ -375,16 +350,6 @@ fn repeats_within(spans: [Span], start: Int, length: Int, period: Int) -> (Int, 
       }
     }
 
-    proof the_first_repeat_is_within(span.start, span.end, start, length, period)
-    prove every time in 0..twelve_hours {
-      if span.start <= time < span.end and start <= time % period < start + length {
-        repeats_before(span.start, start, length, period)
-          < repeats_before(span.end, start, length, period)
-      }
-    } by {
-      a_repeat_is_counted(span.start, time, span.end, start, length, period)
-    }
-
     before = span.start / period * length + (span.start % period - start).clamp(0, length)
     through = span.end / period * length + (span.end % period - start).clamp(0, length)
     if first is none and through > before {
@@ -404,8 +369,6 @@ fn note(edit findings: List<Finding>, from: Int, new: Finding) {
   claim is_noted(old findings, findings, from, new)
 
   for index in from..findings.size {
-    invariant findings == old findings
-
     edit found = findings[index]
     if found.due == new.due and found.struck == new.struck and found.cause == new.cause {
       found.first = min(found.first, new.first)
@@ -450,14 +413,11 @@ fn Finding.cam_shift(self, watch: Movement) -> Int {
   cam = watch.cam(@unit)
   landing = dial.time_at(@first - watch.longest_fall()) + watch.rack(@unit).fall
   proof cams.one_step_is_under_the_feeler(watch, @unit, @step, landing)
-  proof the_dial_comes_round(watch, @unit, @step, @first, 0)
   if cam.step_at(landing) == @step { return 0 }
 
   earliest = landing - watch.play(@unit.cam_part())
   passed = cam.edges_passed(earliest)
   next = passed + (@step - passed).floor_mod(@unit.steps)
-  proof cams.edges_start_steps(watch, @unit, passed + 1)
-  proof cams.edges_start_steps(watch, @unit, passed)
   proof cams.edges_start_steps(watch, @unit, next)
   shift = landing - max(earliest, cam.edge_at(next))
   prove if can_be_heard_on(watch, @unit, @step, @first) {

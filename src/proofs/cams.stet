@@ -9,8 +9,6 @@ pub proof fn one_step_is_under_the_feeler(watch: Movement, unit: Unit, step: Int
   claim is_under_feeler(watch, unit, step, pinion) == (step == watch.cam(unit).step_at(pinion))
 
   passed = watch.cam(unit).edges_passed(pinion)
-  edges_start_steps(watch, unit, passed)
-  edges_start_steps(watch, unit, passed + 1)
   a_step_follows_its_edge(watch, unit, passed, pinion)
   if is_under_feeler(watch, unit, step, pinion) {
     count = last_arrival(watch, unit, step, pinion)
@@ -24,36 +22,29 @@ pub proof fn one_step_is_under_the_feeler(watch: Movement, unit: Unit, step: Int
 pub proof fn edges_start_steps(watch: Movement, unit: Unit, count: Int) {
   require -1_000_000 <= count <= 1_000_000
 
-  claim watch.cam(unit).edge_at(count) == step_start(watch, unit, count) by { cases unit }
+  claim watch.cam(unit).edge_at(count) == step_start(watch, unit, count)
 }
 
 pub proof fn edges_are_in_order(watch: Movement, unit: Unit, first: Int, second: Int) {
   claim if first <= second {
     step_start(watch, unit, first) <= step_start(watch, unit, second)
-  } by {
-    cases unit
   }
 
   claim if first < second {
     step_start(watch, unit, first) < step_start(watch, unit, second)
-  } by {
-    cases unit
   }
 }
 
 pub proof fn a_cam_comes_round(watch: Movement, unit: Unit, count: Int, turns: Int) {
   claim step_start(watch, unit, count + turns * unit.steps)
-      == step_start(watch, unit, count) + turns * cam_turn(unit) by {
-    cases unit
-  }
+    == step_start(watch, unit, count) + turns * cam_turn(unit)
 }
 
 pub proof fn a_step_follows_its_edge(watch: Movement, unit: Unit, count: Int, pinion: Int) {
   require step_start(watch, unit, count) <= pinion < step_start(watch, unit, count + 1)
 
-  claim is_under_feeler(watch, unit, count.floor_mod(unit.steps), pinion) by { cases unit }
+  claim is_under_feeler(watch, unit, count.floor_mod(unit.steps), pinion)
 
-  a_cam_comes_round(watch, unit, count.floor_mod(unit.steps), count.floor_div(unit.steps))
   a_cam_comes_round(watch, unit, count.floor_mod(unit.steps) + 1, count.floor_div(unit.steps))
 }
 
@@ -65,14 +56,8 @@ pub spec fn last_arrival(watch: Movement, unit: Unit, step: Int, pinion: Int) ->
 pub proof fn a_step_has_arrived(watch: Movement, unit: Unit, step: Int, pinion: Int) {
   require is_under_feeler(watch, unit, step, pinion)
 
-  claim last_arrival(watch, unit, step, pinion).floor_mod(unit.steps) == step by { cases unit }
+  claim last_arrival(watch, unit, step, pinion).floor_mod(unit.steps) == step
   claim step_start(watch, unit, last_arrival(watch, unit, step, pinion))
-      <= pinion
-      < step_start(watch, unit, last_arrival(watch, unit, step, pinion) + 1) by {
-    cases unit
-  }
-
-  turns = (pinion - step_start(watch, unit, step)).floor_div(cam_turn(unit))
-  a_cam_comes_round(watch, unit, step, turns)
-  a_cam_comes_round(watch, unit, step + 1, turns)
+    <= pinion
+    < step_start(watch, unit, last_arrival(watch, unit, step, pinion) + 1)
 }

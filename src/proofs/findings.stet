@@ -105,90 +105,3 @@ spec fn is_noted(before: [Finding], after: [Finding], from: Int, new: Finding) -
         and every other in 0..before.size { other == index or after[other] == before[other] }
     })
 }
-
-proof fn merging_keeps_it_real(watch: Movement, before: Finding, new: Finding, after: Finding) {
-  require is_real(watch, before),
-    is_real(watch, new),
-    before.unit == new.unit,
-    before.step == new.step,
-    is_merged(before, new, after)
-
-  claim is_real(watch, after)
-}
-
-proof fn noting_keeps_them_real(
-  watch: Movement,
-  before: [Finding],
-  after: [Finding],
-  from: Int,
-  new: Finding,
-) {
-  require are_real(watch, new.unit, before),
-    are_of_step(before, from, new.step),
-    is_real(watch, new),
-    is_noted(before, after, from, new)
-
-  claim are_real(watch, new.unit, after) and are_of_step(after, from, new.step)
-  claim keeps(before, after) and lists(after, new.step, new.due)
-
-  prove every index in from..min(before.size, after.size) {
-    if is_merged(before[index], new, after[index]) { is_real(watch, after[index]) }
-  } by {
-    merging_keeps_it_real(watch, before[index], new, after[index])
-  }
-}
-
-// How many milliseconds of a stretch that comes round in every period are before this time.
-spec fn repeats_before(time: Int, start: Int, length: Int, period: Int) -> Int {
-  if period <= 0 { return 0 }
-  time / period * length + min(max(time % period - start, 0), length)
-}
-
-proof fn a_repeat_is_counted(from: Int, time: Int, to: Int, start: Int, length: Int, period: Int) {
-  require period == hour or period == twelve_hours,
-    0 <= start < start + length <= period,
-    0 <= from <= time < to <= twelve_hours,
-    start <= time % period < start + length
-
-  claim repeats_before(from, start, length, period) < repeats_before(to, start, length, period) by {
-    cases period == hour
-  }
-
-  prove from / period <= time / period <= to / period by { cases period == hour }
-
-  a_longer_run_has_more(from / period, time / period, length)
-  a_longer_run_has_more(time / period, to / period, length)
-}
-
-proof fn a_longer_run_has_more(fewer: Int, more: Int, length: Int) {
-  require length > 0
-
-  claim if fewer < more { fewer * length + length <= more * length }
-  claim if fewer == more { fewer * length == more * length }
-}
-
-proof fn a_count_splits(turns: Int, rest: Int, length: Int) {
-  require turns >= 0, 0 <= rest <= length, length > 0
-
-  claim (turns * length + rest) / length == if rest == length { turns + 1 } else { turns }
-  claim (turns * length + rest) % length == if rest == length { 0 } else { rest }
-}
-
-proof fn the_first_repeat_is_within(from: Int, to: Int, start: Int, length: Int, period: Int) {
-  require period == hour or period == twelve_hours,
-    0 <= start < start + length <= period,
-    0 <= from < to <= twelve_hours
-
-  spec before = repeats_before(from, start, length, period)
-  spec moment = before / length * period + start + before % length
-  claim if before < repeats_before(to, start, length, period) {
-    from <= moment < to and start <= moment % period < start + length
-  } by {
-    cases period == hour
-  }
-
-  prove from / period <= to / period by { cases period == hour }
-  a_count_splits(from / period, min(max(from % period - start, 0), length), length)
-  a_longer_run_has_more(from / period, to / period, length)
-  a_longer_run_has_more(from / period + 1, to / period, length)
-}

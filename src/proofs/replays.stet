@@ -28,9 +28,7 @@ spec fn landing_for(watch: Movement, unit: Unit, shown: Int) -> Int {
 // A pull before twelve o'clock can land after it, and the cams are then as they were.
 proof fn the_dial_comes_round(watch: Movement, unit: Unit, step: Int, shown: Int, shift: Int) {
   claim is_under_feeler(watch, unit, step, landing_for(watch, unit, shown) - shift)
-      == is_under_feeler(watch, unit, step, shown - lead(watch, unit) - shift) by {
-    cases unit
-  }
+    == is_under_feeler(watch, unit, step, shown - lead(watch, unit) - shift)
 }
 
 proof fn the_next_edge_is_within_play(
@@ -53,13 +51,10 @@ proof fn the_next_edge_is_within_play(
   // The step is under the feeler somewhere within the play, and `next` is its first chance.
   shift = some_aim(watch, unit, step, shown)
   some_shift_is_aimed(watch, unit, step, shown)
-  the_dial_comes_round(watch, unit, step, shown, shift)
   cams.a_step_has_arrived(watch, unit, step, landing - shift)
   count = cams.last_arrival(watch, unit, step, landing - shift)
   cams.edges_are_in_order(watch, unit, count + 1, passed)
-  prove passed <= count
-  prove passed <= next <= count and next.floor_mod(unit.steps) == step by { cases unit }
-  cams.edges_are_in_order(watch, unit, next, count)
+  prove passed <= next <= count and next.floor_mod(unit.steps) == step
   cams.edges_are_in_order(watch, unit, next, next + 1)
   cams.edges_are_in_order(watch, unit, passed + 1, next + 1)
   cams.a_step_follows_its_edge(
@@ -78,9 +73,7 @@ spec fn some_aim(watch: Movement, unit: Unit, step: Int, shown: Int) -> Int {
 proof fn some_shift_is_aimed(watch: Movement, unit: Unit, step: Int, shown: Int) {
   require 0 <= step < unit.steps, can_land(watch, unit, step, shown)
 
-  claim is_aimed(watch, unit, step, shown, some_aim(watch, unit, step, shown)) by { cases unit }
-
-  a_window_opens(watch, unit, step)
+  claim is_aimed(watch, unit, step, shown, some_aim(watch, unit, step, shown))
 }
 
 // The other parts of a trial's pull are in their places, so it's released when `lets_go` says.
@@ -93,7 +86,6 @@ proof fn a_trial_pull_is_released(watch: Movement, pull: Pull) {
   claim chime.is_released(watch, pull) == lets_go(watch, 12, chime.time_shown(watch, pull))
 
   shown = chime.time_shown(watch, pull)
-  prove landing_for(watch, :hour, shown) == pull.time + watch.rack(:hour).fall
   prove every step in 0..12 {
     is_under_feeler(watch, :hour, step, shown - lead(watch, :hour))
       == (step == chime.land(watch, pull, :hour).step)
@@ -125,30 +117,14 @@ proof fn a_trial_pull_lands(
 
   prove pull.slack.of(unit.cam_part()) == shift
     and pull.time + watch.rack(unit).fall == landing_for(watch, unit, shown)
-  prove chime.time_shown(watch, pull) == shown
-  the_dial_comes_round(watch, unit, step, shown, shift)
   cams.one_step_is_under_the_feeler(watch, unit, step, landing_for(watch, unit, shown) - shift)
-  prove chime.land(watch, pull, unit).step == step
-  prove terms.drop_onto(watch, pull.slack, unit, step)
-      == terms.drop_onto(watch, slack, unit, step) by {
-    cases unit
-  }
 
-  prove every tooth in 0..unit.teeth {
-    terms.pallet_at(watch, pull.slack, unit, tooth) == terms.pallet_at(watch, slack, unit, tooth)
-  } by {
-    cases unit
-  }
-
-  if unit != :hour {
-    prove trials(unit)[index].longer == 0
-    a_trial_pull_is_released(watch, pull)
-  }
+  if unit != :hour { a_trial_pull_is_released(watch, pull) }
 }
 
 proof fn the_dial_owes(unit: Unit, time: Time) {
-  claim unit.step_due(time) == step_owed(unit, time) by { cases unit }
-  claim unit.blows_due(unit.step_due(time)) == blows_owed(unit, time) by { cases unit }
+  claim unit.step_due(time) == step_owed(unit, time)
+  claim unit.blows_due(unit.step_due(time)) == blows_owed(unit, time)
 }
 
 proof fn a_real_finding_shows(watch: Movement, found: Finding, shift: Shift) {
@@ -159,10 +135,6 @@ proof fn a_real_finding_shows(watch: Movement, found: Finding, shift: Shift) {
 
   a_trial_pull_lands(watch, found.unit, found.step, found.trial, found.first, shift)
   the_dial_owes(found.unit, found.first)
-  prove chime.is_released(watch, pull) == (found.cause != :out_of_reach)
-  prove if found.cause != :out_of_reach {
-    chime.land(watch, pull, found.unit).teeth == found.struck
-  }
 }
 
 // Either the trial shows the fault, or the hammers stay locked, which is the hour rack's.
@@ -208,9 +180,12 @@ proof fn a_suspect_has_a_pull(watch: Movement, unit: Unit, time: Time) {
 pub proof fn a_swept_time_has_a_fault(watch: Movement, time: Time) {
   claim if sweep(watch) returns swept and swept.is_wrong_at(time) { can_be_faulty(watch, time) }
 
-  a_suspect_has_a_pull(watch, :hour, time)
-  a_suspect_has_a_pull(watch, :quarter, time)
-  a_suspect_has_a_pull(watch, :minute, time)
+  // A time is only called wrong if one of the racks has a suspect step then.
+  prove every unit: Unit {
+    if has_suspect(watch, unit, unit.steps, time) { can_be_faulty(watch, time) }
+  } by {
+    a_suspect_has_a_pull(watch, unit, time)
+  }
 }
 
 pub proof fn a_fault_is_listed(watch: Movement, pull: Pull, unit: Unit) {

@@ -87,27 +87,6 @@ spec fn is_walking(
     }
 }
 
-proof fn a_window_opens(watch: Movement, unit: Unit, step: Int) {
-  require 0 <= step < unit.steps
-
-  claim unit.steps * unit.width == cam_turn(unit)
-  claim watch.arrival(unit, step) == step_start(watch, unit, step) + lead(watch, unit)
-  claim watch.arrival(unit, step + 1) == step_start(watch, unit, step + 1) + lead(watch, unit)
-  claim 0 < step_start(watch, unit, step + 1) - step_start(watch, unit, step) < cam_turn(unit) by {
-    cases unit
-  }
-
-  cams.edges_start_steps(watch, unit, step)
-  cams.edges_start_steps(watch, unit, step + 1)
-}
-
-proof fn a_walk_starts(unit: Unit, opens: Int) {
-  spec time = opens.floor_mod(unit.steps * unit.width)
-  claim is_walking(unit, opens, 0, time, unit.step_due(time), unit.width - time % unit.width) by {
-    cases unit
-  }
-}
-
 proof fn a_walk_goes_on(
   unit: Unit,
   opens: Int,
@@ -121,19 +100,15 @@ proof fn a_walk_goes_on(
     0 < length <= still_due,
     done + length <= cam_turn(unit)
 
-  claim 0 <= step_due < unit.steps and start + length <= cam_turn(unit) by { cases unit }
+  claim 0 <= step_due < unit.steps and start + length <= cam_turn(unit)
   claim every time in 0..twelve_hours {
     is_in_stretch(unit, start, length, time) == (done <= past(unit, opens, time) < done + length)
-  } by {
-    cases unit
   }
 
   claim every time in 0..twelve_hours {
     if is_in_stretch(unit, start, length, time) {
       step_owed(unit, time) == step_due and blows_owed(unit, time) == unit.blows_due(step_due)
     }
-  } by {
-    cases unit
   }
 
   claim if length == still_due and done + length < cam_turn(unit) {
@@ -145,34 +120,13 @@ proof fn a_walk_goes_on(
       if step_due + 1 == unit.steps { 0 } else { step_due + 1 },
       unit.width,
     )
-  } by {
-    cases unit
   }
-}
-
-proof fn there_is_one_count(
-  watch: Movement,
-  slack: Slack,
-  unit: Unit,
-  step: Int,
-  one: Int,
-  other: Int,
-) {
-  require gives(watch, slack, unit, step, one)
-
-  claim gives(watch, slack, unit, step, other) == (other == one)
 }
 
 proof fn the_trials_tell(watch: Movement, unit: Unit, step: Int, strikes: [Int], due: Int) {
   require are_tried(watch, unit, step, strikes)
 
   claim miscounts(watch, unit, step, due) == any struck in strikes { struck != due }
-
-  prove every index in 0..strikes.size {
-    gives(watch, trial_slack(watch, unit, index), unit, step, due) == (strikes[index] == due)
-  } by {
-    there_is_one_count(watch, trial_slack(watch, unit, index), unit, step, strikes[index], due)
-  }
 }
 
 // A deeper rack, or a nearer pallet, never passes fewer teeth. So a count that's right at both
@@ -189,39 +143,18 @@ proof fn the_ends_of_the_play_are_enough(
     due >= 0,
     not miscounts(watch, unit, step, due)
 
-  claim gives(watch, slack, unit, step, due) by { cases unit }
+  claim gives(watch, slack, unit, step, due)
 
+  // These two trials are the ends. The hour rack's deepest has the shortest slide too.
   shallowest = trial_slack(watch, unit, 1)
   deepest = trial_slack(watch, unit, if unit == :hour { 6 } else { 2 })
-  prove terms.drop_onto(watch, shallowest, unit, step)
-      <= terms.drop_onto(watch, slack, unit, step)
-      <= terms.drop_onto(watch, deepest, unit, step) by {
-    cases unit
-  }
-
-  prove every tooth in 0..unit.teeth {
-    terms.pallet_at(watch, deepest, unit, tooth)
-      <= terms.pallet_at(watch, slack, unit, tooth)
-      <= terms.pallet_at(watch, shallowest, unit, tooth)
-  } by {
-    cases unit
-  }
-
-  prove if unit == :hour { deepest.of(:slide) <= slack.of(:slide) }
   prove gives(watch, shallowest, unit, step, due) and gives(watch, deepest, unit, step, due)
 }
 
 proof fn a_rack_lands_in_its_window(watch: Movement, pull: Pull, unit: Unit) {
   require is_within_play(watch, pull.slack)
 
-  claim can_land(
-    watch,
-    unit,
-    chime.land(watch, pull, unit).step,
-    chime.time_shown(watch, pull),
-  ) by {
-    cases unit
-  }
+  claim can_land(watch, unit, chime.land(watch, pull, unit).step, chime.time_shown(watch, pull))
 
   step = chime.land(watch, pull, unit).step
   cams.one_step_is_under_the_feeler(watch, unit, step, terms.angle_at_landing(watch, pull, unit))
@@ -254,6 +187,5 @@ pub proof fn a_fault_is_swept(watch: Movement, pull: Pull, unit: Unit) {
 
   if fault.fault_of(watch, pull, unit) is some(blamed) {
     a_blamed_step_is_suspect(watch, pull, unit, blamed)
-    prove has_suspect(watch, unit, unit.steps, chime.time_shown(watch, pull))
   }
 }
