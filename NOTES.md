@@ -34,6 +34,8 @@
   reported, and a rack that counts rightly from the wrong step isn't.
 - A full pull that strikes nothing is blamed on the hour rack alone. The other racks' faults at those
   times show once that's mended.
+- Where play lets a step strike several wrong counts, the sweep lists those at the ends and the middle
+  of the play, and not each one between.
 - The sweep gives the time shown when the racks land, and a replay gives the time of the pull, which
   is earlier by the longest fall.
 - Without `--all`, the sweep lists each rack's three longest-lasting faults, and the three worst gaps

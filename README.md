@@ -50,7 +50,8 @@ first time costs more than most of the arithmetic. That's why a usual run keeps 
 
 ## What's proved
 The promises are in src/promises.stet, in words that src/terms.stet defines from the measurements
-alone. They cover every movement, and every run that finishes.
+alone. Those about what's printed are on the functions that print it, and the lemmas are in
+src/proofs. They cover every movement, and every run that finishes.
 
 **Of a pull,** such as the one that `chime` makes:
 - A perfect movement sounds the right gongs, in the right order, for the time shown when its racks
@@ -74,7 +75,7 @@ alone. They cover every movement, and every run that finishes.
 - At each time that it calls wrong, some pull has a rack to blame.
 - Each wrong strike that it finds has a replay within the play, which lands at the time given and has
   that very fault: the same rack, step, counts and cause. So all of the above holds of its blame.
-  The report prints no other finding, however it ranks them.
+  That's still true of each one that the report prints, after it has ranked them.
 - Every step that a pull can be blamed on has a finding, for each count that was due. The exception
   is a quarter or minute step, at a time when the hammers stay locked with every part in its place.
 
@@ -87,4 +88,6 @@ alone. They cover every movement, and every run that finishes.
   trains a millisecond at a time.
 - The uneven gaps and their replays. They're compared with a plain version that simulates every chime.
 - That the file's numbers and the arguments are read as they were written, and the wording, figures
-  and drawing of the reports. Each is compared with a plain version too.
+  and drawing of the reports. Each is compared with a plain version too. Random movements are also
+  written to a file and swept, and each printed replay is given to `chime`.
+- The exit codes.
