@@ -140,7 +140,8 @@ pub fn damaged_at_random(edit rng: random.Rng) -> Movement {
 
   // Half of the slides stop just at a step of the hour cam, or a tick to either side.
   depth = watch.cam(:hour).steps[rng.below(12)].depth
-  watch.travel = one_of(edit rng, [depth + rng.between(-1, 1), rng.between(300_000, 700_000)])
+  at_step = max(depth + rng.between(-1, 1), 0)
+  watch.travel = one_of(edit rng, [at_step, rng.between(300_000, 700_000)])
   watch
 }
 

@@ -50,6 +50,8 @@ test "a mistake in the form is refused, with its line" {
 test "a number that can't be simulated is refused, with its line" {
   expect refusal("play 0", "play -1")
     == "9: -1 isn't an angle from 0 to 360, with up to four places"
+  expect refusal("travel 65", "travel -0.0001")
+    == "8: -0.0001 isn't an angle from 0 to 360, with up to four places"
   expect refusal("       2 6", "2 6.00001")
     == "38: 6.00001 isn't an angle from 0 to 360, with up to four places"
   expect refusal("offset 0", "offset 361")
