@@ -72,6 +72,14 @@ test "plays that are harmless apart can add up to a fault" {
   expect written_out(altered([rack, hammer])).periods_touched(minute) == 720 - 48
 }
 
+test "a minute's fault counts in the hours that the slide only reaches by its play" {
+  (travel, first, hours) = each(("travel 62.4", "12:07", 12), ("travel 7.4", "1:07", 1))
+  watch = altered([("travel 65", travel), ("play 0", "play 0.5"), ("26 30", "26 27.9")])
+  expect sweep(watch).findings[Int(Unit.minute)]
+      .map(found => (Int(found.first), Int(found.duration)))
+    == [(at(first), hours * minute)]
+}
+
 // Compares it at every so many milliseconds, and on both sides of each boundary that it finds.
 fn expect_the_plain_times(watch: Movement, interval: Int) {
   require interval > 0
