@@ -175,15 +175,17 @@ pub proof fn each_replay_shows_its_fault(watch: Movement, unit: Unit, index: Siz
   }
 }
 
-// Whatever step a pull can be blamed on, the sweep blames too, for the same count due. The hour
-// rack alone is blamed at times when the hammers stay locked with every part in its place.
+// Whatever step a pull can be blamed on, the sweep blames too, for the same count due, and from
+// that time or an earlier one.
 pub proof fn the_sweep_names_each_step_at_fault(watch: Movement, pull: Pull, unit: Unit) {
   require is_within_play(watch, pull.slack)
 
-  claim if sweep.sweep(watch) returns swept
-      and fault.fault_of(watch, pull, unit) is some(blamed)
-      and (unit == :hour or chime.is_released(watch, Pull { time: pull.time })) {
-    any found in swept.findings[Int(unit)] { found.step == blamed.step and found.due == blamed.due }
+  claim if sweep.sweep(watch) returns swept and fault.fault_of(watch, pull, unit) is some(blamed) {
+    any found in swept.findings[Int(unit)] {
+      found.step == blamed.step
+        and found.due == blamed.due
+        and found.first <= last_landing(watch, pull) % 43_200_000
+    }
   }
 
   sweep.a_fault_is_listed(watch, pull, unit)

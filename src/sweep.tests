@@ -122,6 +122,24 @@ test "no slack gives a wrong chime that the sweep missed" {
   }
 }
 
+test "whatever a pull is blamed on is listed, from that time or before" {
+  set_time_limit(120s)
+  var rng = random.new(each(300..330))
+  for watch in movements_at_random(edit rng) {
+    swept = sweep(watch)
+    for _ in 0..500 {
+      pull = Pull { time: rng.below(twelve_hours), slack: slack_at_random(watch, edit rng) }
+      for blamed in fault.faults(watch, pull) {
+        expect swept.findings[Int(blamed.unit)].any(
+          found => found.step == blamed.step
+            and found.due == blamed.due
+            and found.first <= chime.time_shown(watch, pull)
+        )
+      }
+    }
+  }
+}
+
 test "each finding's example is within the parts' play, and has its fault" {
   set_time_limit(120s)
   var rng = random.new(each(200..230))
