@@ -32,8 +32,8 @@
 - A part keeps one position within its play for the whole of a chime.
 - Each rack is judged by its own count, so two faults that happen to sound right together are still
   reported, and a rack that counts rightly from the wrong step isn't.
-- A full pull that strikes nothing is blamed on the hour rack alone. The other racks' faults at those
-  times show once that's mended.
+- A full pull that strikes nothing is blamed on the hour rack alone. So the sweep lists the other
+  racks' faults at just those times when some slack lets the hammers go.
 - Where play lets a step strike several wrong counts, the sweep lists those at the ends and the middle
   of the play, and not each one between.
 - The sweep gives the time shown when the racks land, and a replay gives the time of the pull, which

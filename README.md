@@ -76,13 +76,13 @@ src/proofs. They cover every movement, and every run that finishes.
 - Each wrong strike that it finds has a replay within the play, which lands at the time given and has
   that very fault: the same rack, step, counts and cause. So all of the above holds of its blame.
   That's still true of each one that the report prints, after it has ranked them.
-- Every step that a pull can be blamed on has a finding, for each count that was due. The exception
-  is a quarter or minute step, at a time when the hammers stay locked with every part in its place.
+- Every step that a pull can be blamed on has a finding, for each count that was due, from that time
+  or an earlier one.
 
 ## What's only tested
 - That no run panics or goes on for ever.
 - The sweep's map and totals, which are added up from its wrong times. Also how long each fault
-  lasts, that its "From" is the earliest time, and which faults are listed as the worst. They're
+  lasts, and which faults are listed as the worst. They're
   compared with a plain sweep that makes whole pulls.
 - At which millisecond each contact happens, and the table's other rows. They're compared with a plain version that turns both
   trains a millisecond at a time.

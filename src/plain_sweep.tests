@@ -76,13 +76,35 @@ fn each_worst_pull(watch: Movement, time: dial.Time, unit: Unit, try_pull: fn(Pu
   landing = time + watch.rack(unit).fall
   play = watch.play(unit.cam_part())
   middle_step = cam.step_at(landing)
-  each_worst_depth(watch, Pull { time }, unit, try_pull)
+  start = if unit == :hour { Pull { time } } else { released_pull(watch, time) else Pull { time } }
+  each_worst_depth(watch, start, unit, try_pull)
   each_step(cam, landing - play, landing + play, (step, angle) => {
     if step == middle_step { return }
-    var pull = Pull { time }
+    var pull = copy start
     pull.slack.set(unit.cam_part(), landing - angle)
     each_worst_depth(watch, pull, unit, try_pull)
   })
+}
+
+// A pull at this time that lets the hammers go, if any slack does. It tries the hour cam in its
+// place, and then on each step that its play can bring up, moving the slide before the rack.
+fn released_pull(watch: Movement, time: dial.Time) -> Pull? {
+  (landing, play) = (time + watch.rack(:hour).fall, watch.play(:hour_cam))
+  var moved = List<(Int, Int)>()
+  each_step(watch.cam(:hour), landing - play, landing + play, (step, angle) => {
+    moved.push((step, angle))
+  })
+
+  for angle in [landing] + moved.sorted().map(each => each.1) {
+    var pull = Pull { time }
+    pull.slack.set(:hour_cam, landing - angle)
+    short = chime.land(watch, pull, :hour).drop - watch.travel
+    pull.slack.set(:slide, short.clamp(0, watch.play(:slide)))
+    pull.slack.set(:hour_rack, -(short - watch.play(:slide)).clamp(0, watch.play(:hour_rack)))
+    if chime.is_released(watch, pull) { return pull }
+  }
+
+  none
 }
 
 // Calls visit with each step that's under the feeler at some angle from `first` to `last`, and the

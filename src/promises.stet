@@ -166,8 +166,8 @@ pub proof fn a_time_called_wrong_can_be_wrong(watch: Movement, time: Time) {
 // `fault_of` gives it that very fault. So the promises above hold of the sweep's blame too.
 pub proof fn each_replay_shows_its_fault(watch: Movement, unit: Unit, index: Size) {
   claim if sweep.sweep(watch) returns swept
-      and swept.findings[Int(unit)].get(index) is some(found) {
-    replay = found.example(watch)
+      and swept.findings[Int(unit)].get(index) is some(found)
+      and found.example(watch) returns replay {
     replay.percent == 100
       and is_within_play(watch, replay.slack)
       and last_landing(watch, replay) % 43_200_000 == found.first
@@ -199,7 +199,6 @@ pub proof fn a_clean_sweep_means_no_wrong_chime(watch: Movement, pull: Pull) {
     tells(chime.blows(watch, pull), last_landing(watch, pull))
   }
 
-  the_sweep_names_each_step_at_fault(watch, Pull { time: pull.time }, :hour)
   the_sweep_names_each_step_at_fault(watch, pull, :hour)
   the_sweep_names_each_step_at_fault(watch, pull, :quarter)
   the_sweep_names_each_step_at_fault(watch, pull, :minute)

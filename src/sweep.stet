@@ -13,7 +13,7 @@ import ./angle { Shift }
 import ./chime { Pull, Slack }
 import ./dial { Time, hour, minute, second, twelve_hours }
 import ./fault { Cause, Fault }
-import ./movement { Movement, Unit }
+import ./movement { Movement, Part, Unit }
 import ./proofs/cams
 import ./ranking
 import ./spans { Span, Spans, covers }
@@ -68,7 +68,7 @@ pub fn sweep(watch: Movement) -> Sweep {
     findings: [[], [], []],
   }
 
-  // The hour rack can be wrong at any time, and the others only if it lets the hammers go.
+  // The hour rack can be wrong at any time, and the others only if it can let the hammers go.
   released = times_released(watch)
   swept.try_rack(watch, :hour, [whole_dial])
   swept.try_rack(watch, :quarter, released.all)
@@ -76,7 +76,7 @@ pub fn sweep(watch: Movement) -> Sweep {
   swept
 }
 
-// When the slide reaches the hour cam, with every part in its place.
+// When the slide can reach the hour cam, with the parts somewhere within their play.
 fn times_released(watch: Movement) -> Spans {
   claim result.period == twelve_hours
   claim every time in 0..twelve_hours { covers(result.all, time) == lets_go(watch, 12, time) }
@@ -87,12 +87,28 @@ fn times_released(watch: Movement) -> Spans {
       covers(released.all, time) == lets_go(watch, step, time)
     }
 
-    if watch.cam(:hour).steps[step].depth > watch.travel { continue }
-    start = watch.arrival(:hour, step)
-    released.add_round(start, watch.arrival(:hour, step + 1) - start)
+    if not can_reach(watch, step) { continue }
+    (opens, length) = window(watch, :hour, step)
+    released.add_round(opens, length)
   }
 
   released
+}
+
+// Whether the longest slide presses the shallowest hour rack onto this step.
+fn can_reach(watch: Movement, step: Int) -> Bool {
+  watch.cam(:hour).steps[step].depth - watch.play(:hour_rack) <= watch.travel + watch.play(:slide)
+}
+
+// From when, and for how long, the cam's play lets its rack land on this step.
+inline fn window(watch: Movement, unit: Unit, step: Int) -> (Int, Int) {
+  require 0 <= step < unit.steps
+
+  claim result.0 == window_start(watch, unit, step) and result.1 == window_length(watch, unit, step)
+
+  play = watch.play(unit.cam_part())
+  opens = watch.arrival(unit, step) - play
+  (opens, watch.arrival(unit, step + 1) + play - opens)
 }
 
 // Each rack is tried with its parts in their places, and at both ends of their play. A deeper rack,
@@ -202,7 +218,7 @@ fn Sweep.try_step(
 
   claim every at in 0..twelve_hours {
     if is_suspect(watch, unit, step, at) and is_heard(watch, unit, at) {
-      lists(@findings[Int(unit)], step, blows_owed(unit, at))
+      lists(@findings[Int(unit)], step, blows_owed(unit, at), at)
     }
   }
 
@@ -211,11 +227,10 @@ fn Sweep.try_step(
   }
 
   period = unit.steps * unit.width
-  play = watch.play(unit.cam_part())
-  opens = watch.arrival(unit, step) - play
+  (opens, open_for) = window(watch, unit, step)
   own_findings = @findings[Int(unit)].size
 
-  var left = min(watch.arrival(unit, step + 1) + play - opens, period)
+  var left = min(open_for, period)
   var time = opens.floor_mod(period)
   var next_due = unit.step_due(time), still_due = unit.width - time % unit.width
   prove period == cam_turn(unit) and opens == window_start(watch, unit, step)
@@ -226,7 +241,7 @@ fn Sweep.try_step(
       if past(unit, opens, at) < whole - left
           and miscounts(watch, unit, step, blows_owed(unit, at))
           and is_heard(watch, unit, at) {
-        lists(@findings[Int(unit)], step, blows_owed(unit, at))
+        lists(@findings[Int(unit)], step, blows_owed(unit, at), at)
       }
     }
 
@@ -278,7 +293,7 @@ inline fn note_miscounts(
   claim are_real(watch, occasion.unit, findings) and are_of_step(findings, from, occasion.step)
   claim keeps(old findings, findings)
   claim if any struck in strikes { struck != blows_owed(occasion.unit, occasion.first) } {
-    lists(findings, occasion.step, blows_owed(occasion.unit, occasion.first))
+    lists(findings, occasion.step, blows_owed(occasion.unit, occasion.first), occasion.first)
   }
 
   Occasion { unit, step, step_due, first, duration } = occasion
@@ -331,7 +346,9 @@ fn repeats_within(spans: [Span], start: Int, length: Int, period: Int) -> (Int, 
   }
 
   claim every time in 0..twelve_hours {
-    if covers(spans, time) and start <= time % period < start + length { result is not none }
+    if covers(spans, time) and start <= time % period < start + length {
+      result is some((moment, _)) and moment <= time
+    }
   }
 
   if spans == [whole_dial] { return (start, twelve_hours / period * length) }
@@ -346,16 +363,16 @@ fn repeats_within(spans: [Span], start: Int, length: Int, period: Int) -> (Int, 
 
     invariant every time in 0..twelve_hours {
       if covers(spans[..index], time) and start <= time % period < start + length {
-        first is not none
+        first is some(moment) and moment <= time
       }
     }
 
     before = span.start / period * length + (span.start % period - start).clamp(0, length)
     through = span.end / period * length + (span.end % period - start).clamp(0, length)
-    if first is none and through > before {
-      first = before / length * period + start + before % length
-    }
+    if through == before { continue }
 
+    earliest = before / length * period + start + before % length
+    first = min(first else earliest, earliest)
     total += through - before
   }
 
@@ -388,43 +405,84 @@ pub fn Finding.fault(self) -> Fault {
 pub fn Finding.example(self, watch: Movement) -> Pull {
   claim if is_real(watch, self) { shows(watch, result, @fault(), @first) }
 
-  shift = @cam_shift(watch)
-  pull = trial_pull(watch, @unit, trials(@unit)[@trial], @first, shift)
+  shift = cam_shift(watch, @unit, @step, @first)
+  var pull = trial_pull(watch, @unit, trials(@unit)[@trial], @first, shift)
+  if @unit != :hour { let_go(watch, edit pull) }
   prove if is_real(watch, self) { shows(watch, pull, @fault(), @first) } by {
-    a_real_finding_shows(watch, self, shift)
+    a_real_finding_shows(watch, self, pull)
   }
 
   pull
 }
 
+// Moves the slide, the hour rack and its cam, if they have to move for the hammers to be let go.
+fn let_go(watch: Movement, edit pull: Pull) {
+  claim pull.time == old pull.time and pull.percent == old pull.percent
+  claim every part: Part {
+    part is :slide | :hour_cam | :hour_rack or pull.slack.of(part) == (old pull).slack.of(part)
+  }
+
+  claim if is_within_play(watch, old pull.slack) { is_within_play(watch, pull.slack) }
+  claim pull.percent < 100 or chime.is_released(watch, pull)
+
+  shown = chime.time_shown(watch, pull)
+  step = step_in_reach(watch, shown) else panic("the hammers can be let go at this time")
+  shortfall = max(watch.cam(:hour).steps[step].depth - watch.travel, 0)
+  longer = min(shortfall, watch.play(:slide))
+  pull.slack.set(:slide, longer)
+  pull.slack.set(:hour_rack, longer - shortfall)
+  pull.slack.set(:hour_cam, cam_shift(watch, :hour, step, shown))
+  proof an_aimed_rack_lands(watch, pull, :hour, step)
+}
+
+// A step that the hour rack can be pressed onto at this time, and if it can, the one that it lands
+// on with its cam in its place.
+fn step_in_reach(watch: Movement, shown: Time) -> Int? {
+  claim if result is some(step) {
+    0 <= step < 12 and can_land(watch, :hour, step, shown) and is_in_reach(watch, step)
+  }
+
+  claim result is not none or not lets_go(watch, 12, shown)
+
+  pull = Pull { time: dial.time_at(shown - watch.longest_fall()) }
+  in_place = chime.land(watch, pull, :hour).step
+  proof a_rack_lands_in_its_window(watch, pull, :hour)
+  if can_reach(watch, in_place) { return in_place }
+
+  for step in 0..Unit.hour.steps {
+    invariant not lets_go(watch, step, shown)
+
+    (opens, length) = window(watch, :hour, step)
+    if can_reach(watch, step) and (shown - opens).floor_mod(twelve_hours) < length { return step }
+  }
+
+  none
+}
+
 // A full pull with a trial's slack, whose racks land at the time shown.
-fn trial_pull(watch: Movement, unit: Unit, trial: Trial, shown: Int, cam_shift: Shift) -> Pull {
+fn trial_pull(watch: Movement, unit: Unit, trial: Trial, shown: Int, late: Shift) -> Pull {
   var slack = trial.slack(watch, unit)
-  slack.set(unit.cam_part(), cam_shift)
+  slack.set(unit.cam_part(), late)
   Pull { time: dial.time_at(shown - watch.longest_fall()), slack }
 }
 
 // No shift if the cam has the step under the feeler anyway, and otherwise the latest that does.
-fn Finding.cam_shift(self, watch: Movement) -> Int {
-  claim if can_be_heard_on(watch, @unit, @step, @first) {
-    is_aimed(watch, @unit, @step, @first, result)
-  }
+fn cam_shift(watch: Movement, unit: Unit, step: Int, shown: Int) -> Int {
+  claim if can_be_on(watch, unit, step, shown) { is_aimed(watch, unit, step, shown, result) }
 
-  cam = watch.cam(@unit)
-  landing = dial.time_at(@first - watch.longest_fall()) + watch.rack(@unit).fall
-  proof cams.one_step_is_under_the_feeler(watch, @unit, @step, landing)
-  if cam.step_at(landing) == @step { return 0 }
+  cam = watch.cam(unit)
+  landing = dial.time_at(shown - watch.longest_fall()) + watch.rack(unit).fall
+  proof cams.one_step_is_under_the_feeler(watch, unit, step, landing)
+  if cam.step_at(landing) == step { return 0 }
 
-  earliest = landing - watch.play(@unit.cam_part())
+  earliest = landing - watch.play(unit.cam_part())
   passed = cam.edges_passed(earliest)
-  next = passed + (@step - passed).floor_mod(@unit.steps)
-  proof cams.edges_start_steps(watch, @unit, next)
+  next = passed + (step - passed).floor_mod(unit.steps)
+  proof cams.edges_start_steps(watch, unit, next)
   shift = landing - max(earliest, cam.edge_at(next))
-  prove if can_be_heard_on(watch, @unit, @step, @first) {
-    is_aimed(watch, @unit, @step, @first, shift)
-  } by {
-    the_next_edge_is_within_play(watch, @unit, @step, @first, passed)
-    the_dial_comes_round(watch, @unit, @step, @first, shift)
+  prove if can_be_on(watch, unit, step, shown) { is_aimed(watch, unit, step, shown, shift) } by {
+    the_next_edge_is_within_play(watch, unit, step, shown, passed)
+    the_dial_comes_round(watch, unit, step, shown, shift)
   }
 
   shift
@@ -438,7 +496,7 @@ pub inline fn Finding.is_worse_than(self, other: Finding, watch: Movement) -> Bo
 
 // After that, it's the order in which a walk through the twelve hours would meet them.
 fn Finding.tie_breaker(self, watch: Movement) -> (Int, i32, Int, Bool, Int, u8) {
-  shift = @cam_shift(watch)
+  shift = cam_shift(watch, @unit, @step, @first)
   (-(Int(@struck) - @due).abs(), @first, Int(@unit), shift != 0, -shift, @trial)
 }
 

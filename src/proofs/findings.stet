@@ -1,13 +1,16 @@
 // Why each of the sweep's findings is a real fault, and why no step at fault is without one.
 part of sweep
 
-// With every part in its place, the hour rack is on one of the first so many steps, and the slide
-// reaches that step.
+// Some slack lets the slide press the hour rack onto this step.
+spec fn is_in_reach(watch: Movement, step: Int) -> Bool {
+  watch.cams[0].steps.get(step) is some(cut)
+    and cut.depth - watch.play(:hour_rack) <= watch.travel + watch.play(:slide)
+}
+
+// The hour rack can land on one of the first so many steps, and the slide can reach that step.
 spec fn lets_go(watch: Movement, steps: Int, time: Int) -> Bool {
   any step in 0..steps {
-    is_under_feeler(watch, :hour, step, time - lead(watch, :hour))
-      and watch.cams[0].steps.get(step) is some(cut)
-      and cut.depth <= watch.travel
+    can_land(watch, :hour, step, time) and is_in_reach(watch, step)
   }
 }
 
@@ -24,12 +27,13 @@ spec fn is_when_heard(watch: Movement, unit: Unit, spans: [Span]) -> Bool {
     and every time in 0..twelve_hours { covers(spans, time) == is_heard(watch, unit, time) }
 }
 
+spec fn can_be_on(watch: Movement, unit: Unit, step: Int, time: Int) -> Bool {
+  0 <= step < unit.steps and 0 <= time < twelve_hours and can_land(watch, unit, step, time)
+}
+
 // The rack can land on this step at this time, and get its turn.
 spec fn can_be_heard_on(watch: Movement, unit: Unit, step: Int, time: Int) -> Bool {
-  0 <= step < unit.steps
-    and 0 <= time < twelve_hours
-    and can_land(watch, unit, step, time)
-    and is_heard(watch, unit, time)
+  can_be_on(watch, unit, step, time) and is_heard(watch, unit, time)
 }
 
 spec fn can_happen(watch: Movement, occasion: Occasion) -> Bool {
@@ -69,13 +73,18 @@ spec fn are_of_step(findings: [Finding], from: Int, step: Int) -> Bool {
   0 <= from <= findings.size and every index in from..findings.size { findings[index].step == step }
 }
 
-spec fn lists(findings: [Finding], step: Int, due: Int) -> Bool {
-  any found in findings { found.step == step and found.due == due }
+// A finding has this step and count, from this time or before.
+spec fn lists(findings: [Finding], step: Int, due: Int, time: Int) -> Bool {
+  any found in findings {
+    found.step == step and found.due == due and found.first <= time
+  }
 }
 
 spec fn keeps(before: [Finding], after: [Finding]) -> Bool {
   before.size <= after.size and every index in 0..before.size {
-    after[index].step == before[index].step and after[index].due == before[index].due
+    after[index].step == before[index].step
+      and after[index].due == before[index].due
+      and after[index].first <= before[index].first
   }
 }
 
@@ -84,7 +93,7 @@ spec fn lists_suspects(watch: Movement, unit: Unit, steps: Int, findings: [Findi
   every step in 0..steps {
     every time in 0..twelve_hours {
       if is_suspect(watch, unit, step, time) and is_heard(watch, unit, time) {
-        lists(findings, step, blows_owed(unit, time))
+        lists(findings, step, blows_owed(unit, time), time)
       }
     }
   }

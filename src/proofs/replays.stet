@@ -42,7 +42,7 @@ proof fn the_next_edge_is_within_play(
   spec landing = landing_for(watch, unit, shown)
   spec next = passed + (step - passed).floor_mod(unit.steps)
 
-  require can_be_heard_on(watch, unit, step, shown),
+  require can_be_on(watch, unit, step, shown),
     step_start(watch, unit, passed) <= landing - play < step_start(watch, unit, passed + 1)
 
   claim step_start(watch, unit, next) <= landing + play
@@ -76,50 +76,33 @@ proof fn some_shift_is_aimed(watch: Movement, unit: Unit, step: Int, shown: Int)
   claim is_aimed(watch, unit, step, shown, some_aim(watch, unit, step, shown))
 }
 
-// The other parts of a trial's pull are in their places, so it's released when `lets_go` says.
-proof fn a_trial_pull_is_released(watch: Movement, pull: Pull) {
-  require pull.percent == 100,
-    pull.slack.of(:slide) == 0,
-    pull.slack.of(:hour_cam) == 0,
-    pull.slack.of(:hour_rack) == 0
+proof fn an_aimed_rack_lands(watch: Movement, pull: Pull, unit: Unit, step: Int) {
+  spec shown = chime.time_shown(watch, pull)
+  spec shift = pull.slack.of(unit.cam_part())
 
-  claim chime.is_released(watch, pull) == lets_go(watch, 12, chime.time_shown(watch, pull))
+  require is_aimed(watch, unit, step, shown, shift)
 
-  shown = chime.time_shown(watch, pull)
-  prove every step in 0..12 {
-    is_under_feeler(watch, :hour, step, shown - lead(watch, :hour))
-      == (step == chime.land(watch, pull, :hour).step)
-  } by {
-    the_dial_comes_round(watch, :hour, step, shown, 0)
-    cams.one_step_is_under_the_feeler(watch, :hour, step, pull.time + watch.rack(:hour).fall)
-  }
+  claim chime.land(watch, pull, unit).step == step
+
+  prove pull.time + watch.rack(unit).fall == landing_for(watch, unit, shown)
+  the_dial_comes_round(watch, unit, step, shown, shift)
+  cams.one_step_is_under_the_feeler(watch, unit, step, landing_for(watch, unit, shown) - shift)
 }
 
-proof fn a_trial_pull_lands(
+// This full pull lands the rack on this step at this time, where it strikes so many or is `locked`.
+spec fn is_set_up(
   watch: Movement,
+  pull: Pull,
   unit: Unit,
   step: Int,
-  index: Int,
-  shown: Time,
-  shift: Shift,
-) {
-  require 0 <= index < trials(unit).size, is_aimed(watch, unit, step, shown, shift)
-
-  spec pull = trial_pull(watch, unit, trials(unit)[index], shown, shift)
-  spec slack = trial_slack(watch, unit, index)
-  claim pull.percent == 100
+  shown: Int,
+  struck: Int,
+) -> Bool {
+  pull.percent == 100
     and is_within_play(watch, pull.slack)
     and chime.time_shown(watch, pull) == shown
-  claim chime.land(watch, pull, unit).step == step
-  claim passes(watch, slack, unit, step, chime.land(watch, pull, unit).teeth)
-  claim chime.is_released(watch, pull)
-    == if unit == :hour { slide_reaches(watch, slack, step) } else { lets_go(watch, 12, shown) }
-
-  prove pull.slack.of(unit.cam_part()) == shift
-    and pull.time + watch.rack(unit).fall == landing_for(watch, unit, shown)
-  cams.one_step_is_under_the_feeler(watch, unit, step, landing_for(watch, unit, shown) - shift)
-
-  if unit != :hour { a_trial_pull_is_released(watch, pull) }
+    and is_aimed(watch, unit, step, shown, pull.slack.of(unit.cam_part()))
+    and gives(watch, pull.slack, unit, step, struck)
 }
 
 proof fn the_dial_owes(unit: Unit, time: Time) {
@@ -127,13 +110,16 @@ proof fn the_dial_owes(unit: Unit, time: Time) {
   claim unit.blows_due(unit.step_due(time)) == blows_owed(unit, time)
 }
 
-proof fn a_real_finding_shows(watch: Movement, found: Finding, shift: Shift) {
-  require is_real(watch, found), is_aimed(watch, found.unit, found.step, found.first, shift)
+proof fn a_real_finding_shows(watch: Movement, found: Finding, pull: Pull) {
+  spec struck = if found.cause == :out_of_reach { locked } else { Int(found.struck) }
 
-  spec pull = trial_pull(watch, found.unit, trials(found.unit)[found.trial], found.first, shift)
+  require is_real(watch, found),
+    is_set_up(watch, pull, found.unit, found.step, found.first, struck),
+    found.unit == :hour or chime.is_released(watch, pull)
+
   claim shows(watch, pull, found.fault(), found.first)
 
-  a_trial_pull_lands(watch, found.unit, found.step, found.trial, found.first, shift)
+  an_aimed_rack_lands(watch, pull, found.unit, found.step)
   the_dial_owes(found.unit, found.first)
 }
 
@@ -148,9 +134,9 @@ proof fn a_miscount_has_a_pull(watch: Movement, unit: Unit, step: Int, index: In
 
   some_shift_is_aimed(watch, unit, step, time)
   shift = some_aim(watch, unit, step, time)
-  a_trial_pull_lands(watch, unit, step, index, time, shift)
   the_dial_owes(unit, time)
   pull = trial_pull(watch, unit, trials(unit)[index], time, shift)
+  an_aimed_rack_lands(watch, pull, unit, step)
   blamed = fault.fault_of(watch, pull, if chime.is_released(watch, pull) { unit } else { :hour })
   prove blamed is not none
   if blamed is some(found) { prove shows(watch, pull, found, time) }
@@ -191,14 +177,13 @@ pub proof fn a_swept_time_has_a_fault(watch: Movement, time: Time) {
 pub proof fn a_fault_is_listed(watch: Movement, pull: Pull, unit: Unit) {
   require is_within_play(watch, pull.slack)
 
-  claim if sweep(watch) returns swept
-      and fault.fault_of(watch, pull, unit) is some(blamed)
-      and (unit == :hour or chime.is_released(watch, Pull { time: pull.time })) {
-    lists(swept.findings[Int(unit)], blamed.step, blamed.due)
+  claim if sweep(watch) returns swept and fault.fault_of(watch, pull, unit) is some(blamed) {
+    lists(swept.findings[Int(unit)], blamed.step, blamed.due, chime.time_shown(watch, pull))
   }
 
-  a_trial_pull_is_released(watch, Pull { time: pull.time })
+  a_rack_lands_in_its_window(watch, pull, :hour)
   if fault.fault_of(watch, pull, unit) is some(blamed) {
+    prove is_heard(watch, unit, chime.time_shown(watch, pull))
     a_blamed_step_is_suspect(watch, pull, unit, blamed)
   }
 }
