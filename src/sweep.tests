@@ -72,6 +72,25 @@ test "plays that are harmless apart can add up to a fault" {
   expect written_out(altered([rack, hammer])).periods_touched(minute) == 720 - 48
 }
 
+fn faults_listed(watch: Movement) -> List<Fault> {
+  written_out(watch).findings.map(found => found.fault)
+}
+
+test "a count that's only struck partway through the play is listed" {
+  expect faults_listed(altered([("[quarter-rack]", "[quarter-rack]\nplay 4.6")]))
+    .has(Fault { unit: :quarter, step: 0, due: 0, struck: 1, cause: :too_deep })
+}
+
+test "an extra hour is listed, though the slide can't reach the rack at its deepest" {
+  watch = altered([
+    ("travel 65", "travel 60.1"),
+    ("57.5 62.5", "59.8 60.1"),
+    ("play 0\n\n[quarter-cam]", "play 0.4\n[quarter-cam]"),
+  ])
+  expect faults_listed(watch)
+    .has(Fault { unit: :hour, step: 10, due: 11, struck: 12, cause: :too_deep })
+}
+
 test "a minute's fault counts in the hours that the slide only reaches by its play" {
   (travel, first, hours) = each(("travel 62.4", "12:07", 12), ("travel 7.4", "1:07", 1))
   watch = altered([("travel 65", travel), ("play 0", "play 0.5"), ("26 30", "26 27.9")])
