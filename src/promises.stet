@@ -175,16 +175,13 @@ pub proof fn each_replay_shows_its_fault(watch: Movement, unit: Unit, index: Siz
   }
 }
 
-// Whatever step a pull can be blamed on, the sweep blames too, for the same count due, and from
-// that time or an earlier one.
-pub proof fn the_sweep_names_each_step_at_fault(watch: Movement, pull: Pull, unit: Unit) {
+// Whatever fault a pull can have, the sweep lists that very one, from that time or an earlier one.
+pub proof fn the_sweep_lists_every_fault(watch: Movement, pull: Pull, unit: Unit) {
   require is_within_play(watch, pull.slack)
 
   claim if sweep.sweep(watch) returns swept and fault.fault_of(watch, pull, unit) is some(blamed) {
     any found in swept.findings[Int(unit)] {
-      found.step == blamed.step
-        and found.due == blamed.due
-        and found.first <= last_landing(watch, pull) % 43_200_000
+      found.fault() == blamed and found.first <= last_landing(watch, pull) % 43_200_000
     }
   }
 
@@ -199,9 +196,9 @@ pub proof fn a_clean_sweep_means_no_wrong_chime(watch: Movement, pull: Pull) {
     tells(chime.blows(watch, pull), last_landing(watch, pull))
   }
 
-  the_sweep_names_each_step_at_fault(watch, pull, :hour)
-  the_sweep_names_each_step_at_fault(watch, pull, :quarter)
-  the_sweep_names_each_step_at_fault(watch, pull, :minute)
+  the_sweep_lists_every_fault(watch, pull, :hour)
+  the_sweep_lists_every_fault(watch, pull, :quarter)
+  the_sweep_lists_every_fault(watch, pull, :minute)
   if every unit: Unit { fault.fault_of(watch, pull, unit) is none } {
     no_wrong_chime_goes_unblamed(watch, pull)
   }

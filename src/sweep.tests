@@ -150,9 +150,7 @@ test "whatever a pull is blamed on is listed, from that time or before" {
       pull = Pull { time: rng.below(twelve_hours), slack: slack_at_random(watch, edit rng) }
       for blamed in fault.faults(watch, pull) {
         expect swept.findings[Int(blamed.unit)].any(
-          found => found.step == blamed.step
-            and found.due == blamed.due
-            and found.first <= chime.time_shown(watch, pull)
+          found => found.fault() == blamed and found.first <= chime.time_shown(watch, pull)
         )
       }
     }
