@@ -17,7 +17,8 @@
 2. An incomplete pull strikes nothing.
 3. Every wrong chime that's reported names the cam step and the rack responsible, and a rack that
    struck rightly is never blamed.
-4. The sweep misses no moment at which the parts, anywhere within their play, can chime wrongly.
+4. The sweep misses no moment at which the parts, anywhere within their play, can chime wrongly, and
+   no fault that they can have.
 5. Whatever the sweep reports really happens: the pull that it gives shows the same fault.
 6. A movement is simulated as it was entered. A mistake in its file is refused, and never rounded
    or skipped.
@@ -34,8 +35,7 @@
   reported, and a rack that counts rightly from the wrong step isn't.
 - A full pull that strikes nothing is blamed on the hour rack alone. So the sweep lists the other
   racks' faults at just those times when some slack lets the hammers go.
-- Where play lets a step strike several wrong counts, the sweep lists those at the ends and the middle
-  of the play, and not each one between.
+- Where play lets a step strike several wrong counts, the sweep lists each as a fault of its own.
 - The sweep gives the time shown when the racks land, and a replay gives the time of the pull, which
   is earlier by the longest fall.
 - Without `--all`, the sweep lists each rack's three longest-lasting faults, and the three worst gaps

@@ -51,7 +51,7 @@ first time costs more than most of the arithmetic. That's why a usual run keeps 
 ## What's proved
 The promises are in src/promises.stet, in words that src/terms.stet defines from the measurements
 alone. Those about what's printed are on the functions that print it, and the lemmas are in
-src/proofs. They cover every movement, and every run that finishes.
+src/proofs. They cover every movement that a file can give, and every run that finishes.
 
 **Of a pull,** such as the one that `chime` makes:
 - A perfect movement sounds the right gongs, in the right order, for the time shown when its racks
@@ -76,8 +76,7 @@ src/proofs. They cover every movement, and every run that finishes.
 - Each wrong strike that it finds has a replay within the play, which lands at the time given and has
   that very fault: the same rack, step, counts and cause. So all of the above holds of its blame.
   That's still true of each one that the report prints, after it has ranked them.
-- Every step that a pull can be blamed on has a finding, for each count that was due, from that time
-  or an earlier one.
+- It finds every fault that a pull can have, from that time or an earlier one.
 
 ## What's only tested
 - That no run panics or goes on for ever.

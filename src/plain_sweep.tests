@@ -27,7 +27,7 @@ pub fn sweep(watch: Movement) -> Sweep {
     found.clear()
     time = dial.time_at(start - watch.longest_fall())
     for unit in Unit.all {
-      each_worst_pull(watch, time, unit, pull => {
+      each_telling_pull(watch, time, unit, pull => {
         if fault.fault_of(watch, pull, unit) is some(new) { _ = found.get_or_insert(new, pull) }
       })
     }
@@ -68,21 +68,20 @@ fn next_change(watch: Movement, shown: Int) -> Int {
   next
 }
 
-// Calls try_pull with enough pulls that if any slack makes this rack strike wrongly, one of these
-// chimes wrongly too. Those with less slack come first, so that an example needs as little as it
-// can.
-fn each_worst_pull(watch: Movement, time: dial.Time, unit: Unit, try_pull: fn(Pull)) {
+// Calls try_pull with enough pulls that if any slack gives this rack a fault, one of these has that
+// fault too. Those with less slack come first, so that an example needs as little as it can.
+fn each_telling_pull(watch: Movement, time: dial.Time, unit: Unit, try_pull: fn(Pull)) {
   cam = watch.cam(unit)
   landing = time + watch.rack(unit).fall
   play = watch.play(unit.cam_part())
   middle_step = cam.step_at(landing)
   start = if unit == :hour { Pull { time } } else { released_pull(watch, time) else Pull { time } }
-  each_worst_depth(watch, start, unit, try_pull)
+  each_depth(watch, start, unit, try_pull)
   each_step(cam, landing - play, landing + play, (step, angle) => {
     if step == middle_step { return }
     var pull = copy start
     pull.slack.set(unit.cam_part(), landing - angle)
-    each_worst_depth(watch, pull, unit, try_pull)
+    each_depth(watch, pull, unit, try_pull)
   })
 }
 
@@ -115,9 +114,8 @@ pub fn each_step(cam: Cam, first: Int, last: Int, visit: fn(Int, Int)) {
   }
 }
 
-// A deeper rack, or a nearer pallet, never passes fewer teeth. So if the count is right at both
-// ends of their play, it's right all the way between.
-fn each_worst_depth(watch: Movement, centered: Pull, unit: Unit, try_pull: fn(Pull)) {
+// Tries the middle and the ends of the play, and then each tooth that can just reach its pallet.
+fn each_depth(watch: Movement, centered: Pull, unit: Unit, try_pull: fn(Pull)) {
   try_pull(centered)
   for deeper in [-1, 1] {
     var pull = centered
@@ -136,6 +134,22 @@ fn each_worst_depth(watch: Movement, centered: Pull, unit: Unit, try_pull: fn(Pu
       pull.slack.set(:slide, longer * watch.play(:slide))
       try_pull(pull)
     }
+  }
+
+  depth = chime.land(watch, centered, unit).drop
+  play = watch.play(unit.rack_part())
+  for tooth, place in watch.rack(unit).teeth {
+    var drop = place.clamp(depth - play, depth + play), pull = copy centered
+    if unit == :hour {
+      drop = min(drop, watch.travel + watch.play(:slide))
+      pull.slack.set(:slide, max(drop - watch.travel, 0))
+    }
+
+    hammer = unit.hammer(tooth).part()
+    if (drop - depth).abs() > play or (drop - place).abs() > watch.play(hammer) { continue }
+    pull.slack.set(unit.rack_part(), drop - depth)
+    pull.slack.set(hammer, drop - place)
+    try_pull(pull)
   }
 }
 
@@ -158,7 +172,16 @@ pub fn Sweep.wrong_time(self, within: Span) -> Int {
   @wrong.sum(span => max(min(span.end, within.end) - max(span.start, within.start), 0))
 }
 
-// The likeliest to be heard, and among those the furthest out.
-pub fn worst_first(findings: [Finding]) -> List<Finding> {
-  findings.sorted_by(found => (-found.duration, -(found.fault.struck - found.fault.due).abs()))
+// The likeliest to be heard, and among those the furthest out. Then it's the first in time, with
+// the cam in its place or else as late as can be, and then the one with fewer blows.
+pub fn worst_first(watch: Movement, findings: [Finding]) -> List<Finding> {
+  findings.sorted_by(found => {
+    Fault { unit, due, struck, cause, .. } = found.fault
+    late = found.example.slack.of(unit.cam_part())
+    (
+      (-found.duration, -(struck - due).abs()),
+      (chime.time_shown(watch, found.example), Int(unit), late != 0, -late),
+      (struck, cause != :out_of_reach),
+    )
+  })
 }

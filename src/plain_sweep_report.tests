@@ -26,7 +26,7 @@ fn wrong_strikes(watch: Movement, swept: Sweep, lists_all: Bool) -> Text {
   total = seconds_text(swept.wrong_time(Span { start: 0, end: twelve_hours }))
   var out = "WRONG STRIKES\nIn {seconds} of those seconds, for {total} in all.\n\n{dial_map(swept)}"
   for unit in Unit.all {
-    findings = worst_first(swept.findings.filter(found => found.fault.unit == unit))
+    findings = worst_first(watch, swept.findings.filter(found => found.fault.unit == unit))
     listed = if lists_all { findings[..] } else { findings.first_items(brief_rows) }
     for found in listed { out.add("\n{finding_text(watch, found)}") }
     if listed.size < findings.size {
@@ -113,7 +113,7 @@ fn place_text(place: Place) -> Text {
 fn timelines(watch: Movement, swept: Sweep, uneven: [Uneven]) -> Text {
   last_minute = Pull { time: dial.time_at(hour - minute / 2 - watch.longest_fall()) }
   var drawings: List<Text> = [drawing(watch, "The chime for 12:59", last_minute)]
-  if worst_first(swept.findings).first() is some(worst) {
+  if worst_first(watch, swept.findings).first() is some(worst) {
     drawings.push(drawing(watch, "The commonest wrong strike", worst.example))
   }
 

@@ -165,6 +165,8 @@ pub proof fn a_time_called_wrong_can_be_wrong(watch: Movement, time: Time) {
 // Each finding's replay is a full pull within the parts' play, at the time that's reported, and
 // `fault_of` gives it that very fault. So the promises above hold of the sweep's blame too.
 pub proof fn each_replay_shows_its_fault(watch: Movement, unit: Unit, index: Size) {
+  require is_uncrowded(watch)
+
   claim if sweep.sweep(watch) returns swept
       and swept.findings[Int(unit)].get(index) is some(found)
       and found.example(watch) returns replay {

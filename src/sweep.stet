@@ -11,6 +11,7 @@ part proofs/sweep, proofs/findings, proofs/replays
 
 import ./angle { Shift }
 import ./chime { Pull, Slack }
+import ./counts { Counts, can_reach, can_strike, gives, locked }
 import ./dial { Time, hour, minute, second, twelve_hours }
 import ./fault { Cause, Fault }
 import ./movement { Movement, Part, Unit }
@@ -18,8 +19,7 @@ import ./proofs/cams
 import ./ranking
 import ./spans { Span, Spans, covers }
 import ./terms {
-  blows_owed, cam_turn, is_under_feeler, is_within_play, passes, slide_reaches, step_owed,
-  step_start,
+  blows_owed, cam_turn, is_uncrowded, is_under_feeler, is_within_play, step_owed, step_start,
 }
 
 // There can be thousands, so a finding holds only what's needed to make its fault and its example.
@@ -29,7 +29,6 @@ pub data Finding {
   due: u8,
   struck: u8,
   cause: Cause,
-  trial: u8,      // The first of the rack's trials that has the fault.
   first: i32,     // When it can first happen.
   duration: i32,  // For how many milliseconds of the twelve hours it can happen.
 }
@@ -95,11 +94,6 @@ fn times_released(watch: Movement) -> Spans {
   released
 }
 
-// Whether the longest slide presses the shallowest hour rack onto this step.
-fn can_reach(watch: Movement, step: Int) -> Bool {
-  watch.cam(:hour).steps[step].depth - watch.play(:hour_rack) <= watch.travel + watch.play(:slide)
-}
-
 // From when, and for how long, the cam's play lets its rack land on this step.
 inline fn window(watch: Movement, unit: Unit, step: Int) -> (Int, Int) {
   require 0 <= step < unit.steps
@@ -110,52 +104,6 @@ inline fn window(watch: Movement, unit: Unit, step: Int) -> (Int, Int) {
   opens = watch.arrival(unit, step) - play
   (opens, watch.arrival(unit, step + 1) + play - opens)
 }
-
-// Each rack is tried with its parts in their places, and at both ends of their play. A deeper rack,
-// or a nearer pallet, never passes fewer teeth, so a count that's right at both ends is right all
-// the way between. A long slide lets the hour rack show its count, and a short one may not reach
-// it. Those with less slack come first, so that an example needs as little as it can.
-data Trial { deeper: Side, longer: Side = 0 }
-
-type Side = Int where -1 <= it <= 1
-
-const hour_trials: List<Trial> = [
-  Trial { deeper: 0 },
-  Trial { deeper: -1 },
-  Trial { deeper: -1, longer: 1 },
-  Trial { deeper: -1, longer: -1 },
-  Trial { deeper: 1 },
-  Trial { deeper: 1, longer: 1 },
-  Trial { deeper: 1, longer: -1 },
-]
-
-const other_trials: List<Trial> = [Trial { deeper: 0 }, Trial { deeper: -1 }, Trial { deeper: 1 }]
-const most_trials = 7
-
-fn trials(unit: Unit) -> [Trial] {
-  if unit == :hour { hour_trials } else { other_trials }
-}
-
-fn Trial.slack(self, watch: Movement, unit: Unit) -> Slack {
-  claim is_within_play(watch, result)
-  claim result.of(:hour_cam) == 0 and (unit == :hour or result.of(:hour_rack) == 0)
-  claim result.of(:slide) == @longer * watch.play(:slide)
-  claim result.of(unit.rack_part()) == @deeper * watch.play(unit.rack_part())
-  claim unit == :minute or result.of(:low_hammer) == -@deeper * watch.play(:low_hammer)
-  claim unit == :hour or result.of(:high_hammer) == -@deeper * watch.play(:high_hammer)
-
-  var slack = Slack {}
-  slack.set(:slide, @longer * watch.play(:slide))
-  slack.set(unit.rack_part(), @deeper * watch.play(unit.rack_part()))
-  for hammer in [unit.hammer(0), unit.hammer(1)] {
-    slack.set(hammer.part(), -@deeper * watch.play(hammer.part()))
-  }
-
-  slack
-}
-
-// What a trial strikes if the slide can't reach the step. It's never the count that's due.
-const locked = -1
 
 // `heard` is when this rack gets its turn.
 fn Sweep.try_rack(edit self, watch: Movement, unit: Unit, heard: [Span]) {
@@ -174,10 +122,6 @@ fn Sweep.try_rack(edit self, watch: Movement, unit: Unit, heard: [Span]) {
   // Play in the cam gives a fault on both sides of each edge, and wear may give a few more.
   @findings[Int(unit)].reserve_exact(2 * unit.steps + 8)
 
-  count = trials(unit).size
-  var slacks = [Slack {}; most_trials], strikes = [0; most_trials]
-  for index, trial in trials(unit) { slacks[index] = trial.slack(watch, unit) }
-
   for step in 0..unit.steps {
     invariant lists_suspects(watch, unit, step, @findings[Int(unit)])
 
@@ -185,30 +129,13 @@ fn Sweep.try_rack(edit self, watch: Movement, unit: Unit, heard: [Span]) {
       @is_wrong_at(time) == ((old self).is_wrong_at(time) or has_suspect(watch, unit, step, time))
     }
 
-    for index, slack in slacks[..count] {
-      invariant every at in 0..index {
-        gives(watch, trial_slack(watch, unit, at), unit, step, strikes[at])
-      }
-
-      landing = chime.land_on(watch, slack, unit, step)
-      is_locked = unit == :hour and landing.drop > chime.reach(watch, slack)
-      strikes[index] = if is_locked { locked } else { landing.teeth }
-    }
-
-    @try_step(watch, unit, step, strikes[..count], heard)
+    @try_step(watch, unit, step, heard)
   }
 }
 
-// Compares what each trial strikes on this step with what's due, whenever the rack can land on it.
-fn Sweep.try_step(
-  edit self,
-  watch: Movement,
-  unit: Unit,
-  step: Int,
-  strikes: [Int],
-  heard: [Span],
-) {
-  proved require 0 <= step < unit.steps and are_tried(watch, unit, step, strikes)
+// Compares what the rack can strike on this step with what's due, whenever it can land there.
+fn Sweep.try_step(edit self, watch: Movement, unit: Unit, step: Int, heard: [Span]) {
+  proved require 0 <= step < unit.steps
   proved require is_when_heard(watch, unit, heard), are_real(watch, unit, @findings[Int(unit)])
   claim are_real(watch, unit, @findings[Int(unit)])
   claim keeps((old @findings)[Int(unit)], @findings[Int(unit)])
@@ -218,7 +145,7 @@ fn Sweep.try_step(
 
   claim every at in 0..twelve_hours {
     if is_suspect(watch, unit, step, at) and is_heard(watch, unit, at) {
-      lists(@findings[Int(unit)], step, blows_owed(unit, at), at)
+      lists(watch, unit, step, at, @findings[Int(unit)])
     }
   }
 
@@ -228,6 +155,7 @@ fn Sweep.try_step(
 
   period = unit.steps * unit.width
   (opens, open_for) = window(watch, unit, step)
+  possible = Counts(watch, unit, step)
   own_findings = @findings[Int(unit)].size
 
   var left = min(open_for, period)
@@ -241,7 +169,7 @@ fn Sweep.try_step(
       if past(unit, opens, at) < whole - left
           and miscounts(watch, unit, step, blows_owed(unit, at))
           and is_heard(watch, unit, at) {
-        lists(@findings[Int(unit)], step, blows_owed(unit, at), at)
+        lists(watch, unit, step, at, @findings[Int(unit)])
       }
     }
 
@@ -261,8 +189,7 @@ fn Sweep.try_step(
     next_due = if step_due + 1 == unit.steps { 0 } else { step_due + 1 }
 
     due = unit.blows_due(step_due)
-    proof the_trials_tell(watch, unit, step, strikes, due)
-    if strikes.all(struck => struck == due) { continue }
+    if possible.is_only(due) { continue }
 
     // This counts times when the hammers are locked too, as the hour rack is wrong then anyway.
     @mark_wrong(unit, start, length)
@@ -271,38 +198,41 @@ fn Sweep.try_step(
     occasion = Occasion { unit, step, step_due, first, duration }
     prove is_in_stretch(unit, start, length, first)
     prove can_happen(watch, occasion)
-    note_miscounts(edit @findings[Int(unit)], own_findings, watch, occasion, strikes)
+    note_miscounts(edit @findings[Int(unit)], own_findings, watch, occasion, possible)
   }
 }
 
 // A rack can be on `step` when `step_due` is due, from `first` and for `duration` in all.
 data Occasion { unit: Unit, step: Int, step_due: Int, first: Int, duration: Int }
 
-// Notes each wrong count that the trials give. The findings from index `from` on are this step's.
+// Notes each wrong count that's possible. The findings from index `from` on are this step's.
 inline fn note_miscounts(
   edit findings: List<Finding>,
   from: Int,
   watch: Movement,
   occasion: Occasion,
-  strikes: [Int],
+  possible: Counts,
 ) {
   proved require can_happen(watch, occasion),
-    are_tried(watch, occasion.unit, occasion.step, strikes),
+    possible == Counts(watch, occasion.unit, occasion.step),
     are_real(watch, occasion.unit, findings),
     are_of_step(findings, from, occasion.step)
   claim are_real(watch, occasion.unit, findings) and are_of_step(findings, from, occasion.step)
   claim keeps(old findings, findings)
-  claim if any struck in strikes { struck != blows_owed(occasion.unit, occasion.first) } {
-    lists(findings, occasion.step, blows_owed(occasion.unit, occasion.first), occasion.first)
-  }
+  claim lists(watch, occasion.unit, occasion.step, occasion.first, findings)
 
   Occasion { unit, step, step_due, first, duration } = occasion
   due = unit.blows_due(step_due)
   prove due == blows_owed(unit, first)
-  for trial, struck in strikes {
+  least = if possible.can_lock { locked } else { possible.fewest }
+  for struck in least..possible.most + 1 {
     invariant are_real(watch, unit, findings) and are_of_step(findings, from, step)
+    invariant keeps(old findings, findings)
+    invariant every count in least..struck {
+      if count != due and possible.has(count) { has_finding(unit, step, count, first, findings) }
+    }
 
-    if struck == due or strikes[..trial].any(earlier => earlier == struck) { continue }
+    if struck == due or not possible.has(struck) { continue }
     new = Finding {
       unit,
       step: u8(step),
@@ -313,7 +243,6 @@ inline fn note_miscounts(
       } else {
         fault.miscount_cause(step == step_due, struck, due)
       },
-      trial: u8(trial),
       first: i32(first),
       duration: i32(duration),
     }
@@ -401,18 +330,32 @@ pub fn Finding.fault(self) -> Fault {
   Fault { unit: @unit, step: @step, due: @due, struck: @struck, cause: @cause }
 }
 
+// How many blows the rack gives, or `locked`.
+fn Finding.count(self) -> Int {
+  if @cause == :out_of_reach { locked } else { @struck }
+}
+
 // The first pull that has the fault.
 pub fn Finding.example(self, watch: Movement) -> Pull {
-  claim if is_real(watch, self) { shows(watch, result, @fault(), @first) }
+  claim if is_uncrowded(watch) and is_real(watch, self) { shows(watch, result, @fault(), @first) }
 
-  shift = cam_shift(watch, @unit, @step, @first)
-  var pull = trial_pull(watch, @unit, trials(@unit)[@trial], @first, shift)
+  slack = counts.slack_to_strike(watch, @unit, @step, @count())
+  var pull = pull_for(watch, @first, slack, @unit, cam_shift(watch, @unit, @step, @first))
   if @unit != :hour { let_go(watch, edit pull) }
-  prove if is_real(watch, self) { shows(watch, pull, @fault(), @first) } by {
+  prove if is_uncrowded(watch) and is_real(watch, self) {
+    shows(watch, pull, @fault(), @first)
+  } by {
     a_real_finding_shows(watch, self, pull)
   }
 
   pull
+}
+
+// A full pull whose racks land at the time shown, with this slack and with one cam so late.
+fn pull_for(watch: Movement, shown: Int, others: Slack, unit: Unit, late: Shift) -> Pull {
+  var slack = others
+  slack.set(unit.cam_part(), late)
+  Pull { time: dial.time_at(shown - watch.longest_fall()), slack }
 }
 
 // Moves the slide, the hour rack and its cam, if they have to move for the hammers to be let go.
@@ -459,13 +402,6 @@ fn step_in_reach(watch: Movement, shown: Time) -> Int? {
   none
 }
 
-// A full pull with a trial's slack, whose racks land at the time shown.
-fn trial_pull(watch: Movement, unit: Unit, trial: Trial, shown: Int, late: Shift) -> Pull {
-  var slack = trial.slack(watch, unit)
-  slack.set(unit.cam_part(), late)
-  Pull { time: dial.time_at(shown - watch.longest_fall()), slack }
-}
-
 // No shift if the cam has the step under the feeler anyway, and otherwise the latest that does.
 fn cam_shift(watch: Movement, unit: Unit, step: Int, shown: Int) -> Int {
   claim if can_be_on(watch, unit, step, shown) { is_aimed(watch, unit, step, shown, result) }
@@ -494,10 +430,11 @@ pub inline fn Finding.is_worse_than(self, other: Finding, watch: Movement) -> Bo
   @tie_breaker(watch) < other.tie_breaker(watch)
 }
 
-// After that, it's the order in which a walk through the twelve hours would meet them.
-fn Finding.tie_breaker(self, watch: Movement) -> (Int, i32, Int, Bool, Int, u8) {
+// After that, it's the order in which a walk through the twelve hours would meet them, and then
+// the one with fewer blows.
+fn Finding.tie_breaker(self, watch: Movement) -> (Int, i32, Int, Bool, Int, Int) {
   shift = cam_shift(watch, @unit, @step, @first)
-  (-(Int(@struck) - @due).abs(), @first, Int(@unit), shift != 0, -shift, @trial)
+  (-(Int(@struck) - @due).abs(), @first, Int(@unit), shift != 0, -shift, @count())
 }
 
 pub fn Sweep.has_findings(self) -> Bool { @findings.any(of_rack => not of_rack.is_empty()) }

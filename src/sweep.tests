@@ -170,7 +170,7 @@ test "each finding's example is within the parts' play, and has its fault" {
 
 fn expect_the_plain_sweep(watch: Movement) {
   expected = plain_sweep.sweep(watch)
-  findings = plain_sweep.worst_first(expected.findings)
+  findings = plain_sweep.worst_first(watch, expected.findings)
   expect written_out(watch) == plain_sweep.Sweep { wrong: expected.wrong, findings }
 
   extent = sweep(watch).extent()

@@ -9,6 +9,7 @@ import ./movement { Movement, Part, Unit }
 import ./ranking
 import ./rhythm { Kind, Place, Rhythm }
 import ./sweep { Finding, Sweep }
+import ./terms { is_uncrowded }
 
 // Play in the minute cam alone is a fault at both edges of 60 steps, which would bury the rest.
 const brief_rows = 3
@@ -21,9 +22,11 @@ pub type Study {
   uneven: List<Uneven>,
   lists_all: Bool,
 }
-  claim @swept.has_real_findings(@watch)
+  claim is_uncrowded(@watch) and @swept.has_real_findings(@watch)
 
 pub fn Study.new(watch: Movement, tolerance: Size, lists_all: Bool) -> Study {
+  proved require is_uncrowded(watch)
+
   var study = Study {
     watch,
     swept: sweep.sweep(watch),
@@ -100,7 +103,7 @@ fn add_extent(edit out: Text, swept: Sweep) {
 
 fn add_finding(edit out: Text, watch: Movement, found: Finding) {
   // So a blame that's printed is the one that its replay gives.
-  proved require sweep.is_real(watch, found)
+  proved require is_uncrowded(watch), sweep.is_real(watch, found)
 
   example = found.example(watch)
   out.push('\n')

@@ -43,6 +43,7 @@ code=0
 "$PROGRAM" sweep watch --all > out || code=$?
 [ "$code" = 1 ]
 grep -qF 'In 43,200 of those seconds, for 43,200.000 s in all.' out
+[ "$(grep -c ' rack, on step ' out)" = 14004 ]
 
 # This chime takes 247 days, and every turn of the minute is listed.
 code=0

@@ -41,15 +41,10 @@ spec fn can_happen(watch: Movement, occasion: Occasion) -> Bool {
     and occasion.step_due == step_owed(occasion.unit, occasion.first)
 }
 
-// The finding's trial strikes what it says on its step, whatever the time.
+// The rack can strike what the finding says on its step, whatever the time.
 spec fn has_its_count(watch: Movement, found: Finding) -> Bool {
-  slack = trial_slack(watch, found.unit, found.trial)
-  found.trial < trials(found.unit).size
-    and if found.cause == :out_of_reach {
-      found.struck == 0 and gives(watch, slack, found.unit, found.step, locked)
-    } else {
-      found.struck != found.due and gives(watch, slack, found.unit, found.step, found.struck)
-    }
+  can_strike(watch, found.unit, found.step, found.count())
+    and if found.cause == :out_of_reach { found.struck == 0 } else { found.struck != found.due }
 }
 
 // At the finding's first moment, the rack can be on its step, with its count due and its cause.
@@ -73,27 +68,40 @@ spec fn are_of_step(findings: [Finding], from: Int, step: Int) -> Bool {
   0 <= from <= findings.size and every index in from..findings.size { findings[index].step == step }
 }
 
-// A finding has this step and count, from this time or before.
-spec fn lists(findings: [Finding], step: Int, due: Int, time: Int) -> Bool {
+// The fault of striking this count on this step at this time is listed, from then or before.
+spec fn has_finding(unit: Unit, step: Int, count: Int, time: Int, findings: [Finding]) -> Bool {
+  due = blows_owed(unit, time)
   any found in findings {
-    found.step == step and found.due == due and found.first <= time
+    found.step == step
+      and found.due == due
+      and found.count() == count
+      and found.first <= time
+      and (count == locked
+        or found.cause == fault.miscount_cause(step == step_owed(unit, time), count, due))
+  }
+}
+
+// So is that of each wrong count that the rack can strike there.
+spec fn lists(watch: Movement, unit: Unit, step: Int, time: Int, findings: [Finding]) -> Bool {
+  every count in locked..15 {
+    if count != blows_owed(unit, time) and can_strike(watch, unit, step, count) {
+      has_finding(unit, step, count, time, findings)
+    }
   }
 }
 
 spec fn keeps(before: [Finding], after: [Finding]) -> Bool {
   before.size <= after.size and every index in 0..before.size {
-    after[index].step == before[index].step
-      and after[index].due == before[index].due
-      and after[index].first <= before[index].first
+    after[index].fault() == before[index].fault() and after[index].first <= before[index].first
   }
 }
 
-// Each of a cam's first so many steps has a finding for each count that it can be heard to miss.
+// Each of a cam's first so many steps has a finding for each miscount that can be heard.
 spec fn lists_suspects(watch: Movement, unit: Unit, steps: Int, findings: [Finding]) -> Bool {
   every step in 0..steps {
     every time in 0..twelve_hours {
       if is_suspect(watch, unit, step, time) and is_heard(watch, unit, time) {
-        lists(findings, step, blows_owed(unit, time), time)
+        lists(watch, unit, step, time, findings)
       }
     }
   }

@@ -89,32 +89,18 @@ proof fn an_aimed_rack_lands(watch: Movement, pull: Pull, unit: Unit, step: Int)
   cams.one_step_is_under_the_feeler(watch, unit, step, landing_for(watch, unit, shown) - shift)
 }
 
-// This full pull lands the rack on this step at this time, where it strikes so many or is `locked`.
-spec fn is_set_up(
-  watch: Movement,
-  pull: Pull,
-  unit: Unit,
-  step: Int,
-  shown: Int,
-  struck: Int,
-) -> Bool {
-  pull.percent == 100
-    and is_within_play(watch, pull.slack)
-    and chime.time_shown(watch, pull) == shown
-    and is_aimed(watch, unit, step, shown, pull.slack.of(unit.cam_part()))
-    and gives(watch, pull.slack, unit, step, struck)
-}
-
 proof fn the_dial_owes(unit: Unit, time: Time) {
   claim unit.step_due(time) == step_owed(unit, time)
   claim unit.blows_due(unit.step_due(time)) == blows_owed(unit, time)
 }
 
 proof fn a_real_finding_shows(watch: Movement, found: Finding, pull: Pull) {
-  spec struck = if found.cause == :out_of_reach { locked } else { Int(found.struck) }
-
   require is_real(watch, found),
-    is_set_up(watch, pull, found.unit, found.step, found.first, struck),
+    pull.percent == 100,
+    is_within_play(watch, pull.slack),
+    chime.time_shown(watch, pull) == found.first,
+    is_aimed(watch, found.unit, found.step, found.first, pull.slack.of(found.unit.cam_part())),
+    gives(watch, pull.slack, found.unit, found.step, found.count()),
     found.unit == :hour or chime.is_released(watch, pull)
 
   claim shows(watch, pull, found.fault(), found.first)
@@ -123,19 +109,19 @@ proof fn a_real_finding_shows(watch: Movement, found: Finding, pull: Pull) {
   the_dial_owes(found.unit, found.first)
 }
 
-// Either the trial shows the fault, or the hammers stay locked, which is the hour rack's.
-proof fn a_miscount_has_a_pull(watch: Movement, unit: Unit, step: Int, index: Int, time: Time) {
-  require 0 <= step < unit.steps,
-    0 <= index < trials(unit).size,
-    can_land(watch, unit, step, time),
-    not gives(watch, trial_slack(watch, unit, index), unit, step, blows_owed(unit, time))
+// Either the rack shows its miscount, or the hammers stay locked, which is the hour rack's fault.
+proof fn a_miscount_has_a_pull(watch: Movement, unit: Unit, step: Int, time: Time) {
+  require 0 <= step < unit.steps, is_suspect(watch, unit, step, time)
 
   claim can_be_faulty(watch, time)
 
+  due = blows_owed(unit, time)
+  counts.a_miscount_has_a_slack(watch, unit, step, due)
   some_shift_is_aimed(watch, unit, step, time)
-  shift = some_aim(watch, unit, step, time)
+  slack = counts.miscounting_slack(watch, unit, step, due)
+  pull = pull_for(watch, time, slack, unit, some_aim(watch, unit, step, time))
+  prove is_within_play(watch, pull.slack) and not gives(watch, pull.slack, unit, step, due)
   the_dial_owes(unit, time)
-  pull = trial_pull(watch, unit, trials(unit)[index], time, shift)
   an_aimed_rack_lands(watch, pull, unit, step)
   blamed = fault.fault_of(watch, pull, if chime.is_released(watch, pull) { unit } else { :hour })
   prove blamed is not none
@@ -146,20 +132,9 @@ proof fn a_suspect_has_a_pull(watch: Movement, unit: Unit, time: Time) {
   claim if has_suspect(watch, unit, unit.steps, time) { can_be_faulty(watch, time) }
 
   prove every step in 0..unit.steps {
-    every index in 0..trials(unit).size {
-      if can_land(watch, unit, step, time)
-          and not gives(
-            watch,
-            trial_slack(watch, unit, index),
-            unit,
-            step,
-            blows_owed(unit, time),
-          ) {
-        can_be_faulty(watch, time)
-      }
-    }
+    if is_suspect(watch, unit, step, time) { can_be_faulty(watch, time) }
   } by {
-    a_miscount_has_a_pull(watch, unit, step, index, time)
+    a_miscount_has_a_pull(watch, unit, step, time)
   }
 }
 
@@ -178,12 +153,21 @@ pub proof fn a_fault_is_listed(watch: Movement, pull: Pull, unit: Unit) {
   require is_within_play(watch, pull.slack)
 
   claim if sweep(watch) returns swept and fault.fault_of(watch, pull, unit) is some(blamed) {
-    lists(swept.findings[Int(unit)], blamed.step, blamed.due, chime.time_shown(watch, pull))
+    any found in swept.findings[Int(unit)] {
+      found.fault() == blamed and found.first <= chime.time_shown(watch, pull)
+    }
   }
 
   a_rack_lands_in_its_window(watch, pull, :hour)
   if fault.fault_of(watch, pull, unit) is some(blamed) {
     prove is_heard(watch, unit, chime.time_shown(watch, pull))
     a_blamed_step_is_suspect(watch, pull, unit, blamed)
+    time = chime.time_shown(watch, pull)
+    the_dial_owes(unit, time)
+    struck = if blamed.cause == :out_of_reach { locked } else { blamed.struck }
+    if sweep(watch) returns swept {
+      prove lists(watch, unit, blamed.step, time, swept.findings[Int(unit)])
+      prove has_finding(unit, blamed.step, struck, time, swept.findings[Int(unit)])
+    }
   }
 }

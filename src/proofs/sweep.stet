@@ -31,27 +31,9 @@ spec fn can_land(watch: Movement, unit: Unit, step: Int, time: Int) -> Bool {
   past(unit, window_start(watch, unit, step), time) < window_length(watch, unit, step)
 }
 
-spec fn trial_slack(watch: Movement, unit: Unit, index: Int) -> Slack {
-  (trials(unit).get(index) else Trial { deeper: 0 }).slack(watch, unit)
-}
-
-// With this slack, a rack on this step strikes so many blows, or is `locked`.
-spec fn gives(watch: Movement, slack: Slack, unit: Unit, step: Int, struck: Int) -> Bool {
-  if unit == :hour and not slide_reaches(watch, slack, step) { return struck == locked }
-  passes(watch, slack, unit, step, struck)
-}
-
-spec fn are_tried(watch: Movement, unit: Unit, step: Int, strikes: [Int]) -> Bool {
-  strikes.size == trials(unit).size and every index in 0..strikes.size {
-    gives(watch, trial_slack(watch, unit, index), unit, step, strikes[index])
-  }
-}
-
-// Some trial doesn't strike what's due on this step.
+// The rack can strike something other than what's due on this step.
 spec fn miscounts(watch: Movement, unit: Unit, step: Int, due: Int) -> Bool {
-  any index in 0..trials(unit).size {
-    not gives(watch, trial_slack(watch, unit, index), unit, step, due)
-  }
+  0 <= step < unit.steps and not Counts(watch, unit, step).is_only(due)
 }
 
 spec fn is_suspect(watch: Movement, unit: Unit, step: Int, time: Int) -> Bool {
@@ -123,34 +105,6 @@ proof fn a_walk_goes_on(
   }
 }
 
-proof fn the_trials_tell(watch: Movement, unit: Unit, step: Int, strikes: [Int], due: Int) {
-  require are_tried(watch, unit, step, strikes)
-
-  claim miscounts(watch, unit, step, due) == any struck in strikes { struck != due }
-}
-
-// A deeper rack, or a nearer pallet, never passes fewer teeth. So a count that's right at both
-// ends of the play is right all the way between.
-proof fn the_ends_of_the_play_are_enough(
-  watch: Movement,
-  slack: Slack,
-  unit: Unit,
-  step: Int,
-  due: Int,
-) {
-  require is_within_play(watch, slack),
-    0 <= step < unit.steps,
-    due >= 0,
-    not miscounts(watch, unit, step, due)
-
-  claim gives(watch, slack, unit, step, due)
-
-  // These two trials are the ends. The hour rack's deepest has the shortest slide too.
-  shallowest = trial_slack(watch, unit, 1)
-  deepest = trial_slack(watch, unit, if unit == :hour { 6 } else { 2 })
-  prove gives(watch, shallowest, unit, step, due) and gives(watch, deepest, unit, step, due)
-}
-
 proof fn a_rack_lands_in_its_window(watch: Movement, pull: Pull, unit: Unit) {
   require is_within_play(watch, pull.slack)
 
@@ -162,20 +116,21 @@ proof fn a_rack_lands_in_its_window(watch: Movement, pull: Pull, unit: Unit) {
 }
 
 proof fn a_blamed_step_is_suspect(watch: Movement, pull: Pull, unit: Unit, blamed: Fault) {
+  spec struck = if blamed.cause == :out_of_reach { locked } else { blamed.struck }
+
   require is_within_play(watch, pull.slack), fault.fault_of(watch, pull, unit) == blamed
 
   claim 0 <= blamed.step < unit.steps
     and blamed.due == blows_owed(unit, chime.time_shown(watch, pull))
   claim is_suspect(watch, unit, blamed.step, chime.time_shown(watch, pull))
+  claim can_strike(watch, unit, blamed.step, struck) and struck != blamed.due
 
   a_rack_lands_in_its_window(watch, pull, unit)
   landing = chime.land(watch, pull, unit)
   prove blamed.step == landing.step
     and blamed.due == blows_owed(unit, chime.time_shown(watch, pull))
-  prove not gives(watch, pull.slack, unit, blamed.step, blamed.due)
-  if not miscounts(watch, unit, blamed.step, blamed.due) {
-    the_ends_of_the_play_are_enough(watch, pull.slack, unit, blamed.step, blamed.due)
-  }
+  prove gives(watch, pull.slack, unit, blamed.step, struck)
+  counts.no_count_is_left_out(watch, pull.slack, unit, blamed.step, struck)
 }
 
 pub proof fn a_fault_is_swept(watch: Movement, pull: Pull, unit: Unit) {

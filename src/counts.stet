@@ -1,0 +1,164 @@
+// What a rack can strike on one step of its cam, with its parts anywhere within their play, and
+// where they have to sit for it to strike each of those counts.
+import ./chime { Slack }
+import ./movement { Movement, Unit }
+import ./terms { are_in_turn, is_uncrowded, is_within_play, passes, slide_reaches }
+
+// What the hour rack strikes if the slide can't reach the step. It's never the count that's due.
+pub const locked = -1
+
+// With this slack, a rack on this step strikes so many blows, or is `locked`.
+pub spec fn gives(watch: Movement, slack: Slack, unit: Unit, step: Int, struck: Int) -> Bool {
+  if unit == :hour and not slide_reaches(watch, slack, step) { return struck == locked }
+  passes(watch, slack, unit, step, struck)
+}
+
+// `most` is below `fewest` if the rack is always locked.
+pub data Counts { can_lock: Bool, fewest: Blows, most: Blows }
+
+type Blows = Int where 0 <= it <= Unit.minute.teeth
+
+// A deeper rack, or a nearer pallet, never passes fewer teeth, and they pass one at a time. So the
+// counts are those at the two ends of the play, and every one between.
+pub fn Counts.new(watch: Movement, unit: Unit, step: Int) -> Counts {
+  require 0 <= step < unit.steps
+
+  if unit == :hour and not can_reach(watch, step) {
+    return Counts { can_lock: true, fewest: 1, most: 0 }
+  }
+
+  var deepest = Ends { deeper: 1 }.slack(watch, unit)
+  can_lock = unit == :hour
+    and watch.cam(unit).steps[step].depth + watch.play(:hour_rack)
+      > watch.travel - watch.play(:slide)
+  deepest.set(unit.rack_part(), deepest_shift(watch, unit, step))
+  Counts {
+    can_lock,
+    fewest: chime.land_on(watch, Ends { deeper: -1 }.slack(watch, unit), unit, step).teeth,
+    most: chime.land_on(watch, deepest, unit, step).teeth,
+  }
+}
+
+pub fn Counts.has(self, struck: Int) -> Bool {
+  if struck == locked { @can_lock } else { @fewest <= struck <= @most }
+}
+
+pub fn Counts.is_only(self, count: Int) -> Bool { not @can_lock and @fewest == count == @most }
+
+pub spec fn can_strike(watch: Movement, unit: Unit, step: Int, struck: Int) -> Bool {
+  0 <= step < unit.steps and Counts(watch, unit, step).has(struck)
+}
+
+pub proof fn no_count_is_left_out(
+  watch: Movement,
+  slack: Slack,
+  unit: Unit,
+  step: Int,
+  struck: Int,
+) {
+  require is_within_play(watch, slack), 0 <= step < unit.steps
+
+  claim if gives(watch, slack, unit, step, struck) { can_strike(watch, unit, step, struck) }
+}
+
+// If a step can strike anything but what's due, it does so at this end of the play.
+pub spec fn miscounting_slack(watch: Movement, unit: Unit, step: Int, due: Int) -> Slack {
+  shallowest = Ends { deeper: -1 }.slack(watch, unit)
+  if not gives(watch, shallowest, unit, step, due) { return shallowest }
+  Ends { deeper: 1, longer: -1 }.slack(watch, unit)
+}
+
+pub proof fn a_miscount_has_a_slack(watch: Movement, unit: Unit, step: Int, due: Int) {
+  require 0 <= step < unit.steps, due >= 0, not Counts(watch, unit, step).is_only(due)
+
+  spec slack = miscounting_slack(watch, unit, step, due)
+  claim is_within_play(watch, slack) and not gives(watch, slack, unit, step, due)
+}
+
+// Whether the longest slide presses the shallowest hour rack onto this step.
+pub fn can_reach(watch: Movement, step: Int) -> Bool {
+  watch.cam(:hour).steps[step].depth - watch.play(:hour_rack) <= watch.travel + watch.play(:slide)
+}
+
+// How deep a rack can sit and still strike. The hour rack has to stay within the slide's reach.
+fn deepest_shift(watch: Movement, unit: Unit, step: Int) -> Int {
+  play = watch.play(unit.rack_part())
+  if unit != :hour { return play }
+  min(play, watch.travel + watch.play(:slide) - watch.cam(unit).steps[step].depth)
+}
+
+// Where the slide, this rack and its hammers can sit for it to strike one of its counts. They're in
+// their places if that will do, and otherwise at the ends of their play if that will.
+pub fn slack_to_strike(watch: Movement, unit: Unit, step: Int, struck: Int) -> Slack {
+  require 0 <= step < unit.steps
+
+  claim if is_uncrowded(watch) and can_strike(watch, unit, step, struck) {
+    is_within_play(watch, result) and gives(watch, result, unit, step, struck)
+  }
+
+  for index, ends in ends_to_try {
+    invariant every at in 0..index {
+      not gives(watch, ends_to_try[at].slack(watch, unit), unit, step, struck)
+    }
+
+    slack = ends.slack(watch, unit)
+    landing = chime.land_on(watch, slack, unit, step)
+    is_locked = unit == :hour and landing.drop > chime.reach(watch, slack)
+    if struck == if is_locked { locked } else { landing.teeth } { return slack }
+  }
+
+  // The locked count and the fewest blows are among those.
+  prove not gives(watch, ends_to_try[6].slack(watch, unit), unit, step, struck)
+  prove not gives(watch, ends_to_try[2].slack(watch, unit), unit, step, struck)
+  slack = slack_at_tooth(watch, unit, step, struck - 1)
+  prove if is_uncrowded(watch) and can_strike(watch, unit, step, struck) {
+    is_within_play(watch, slack) and are_in_turn(watch, slack, unit)
+  }
+
+  slack
+}
+
+// Brings a tooth just to its pallet, moving the rack first, and then the hammer and the slide.
+fn slack_at_tooth(watch: Movement, unit: Unit, step: Int, tooth: Int) -> Slack {
+  (depth, place) = (watch.cam(unit).steps[step].depth, watch.rack(unit).teeth[tooth])
+  deeper = (place - depth).clamp(-watch.play(unit.rack_part()), deepest_shift(watch, unit, step))
+
+  var slack = Slack {}
+  slack.set(unit.rack_part(), deeper)
+  slack.set(unit.hammer(tooth).part(), depth + deeper - place)
+  if unit == :hour { slack.set(:slide, max(depth + deeper - watch.travel, 0)) }
+  slack
+}
+
+// Which end of its play a rack is at, with its hammers at the other, and which end the slide is at.
+data Ends { deeper: Side, longer: Side = 0 }
+
+type Side = Int where -1 <= it <= 1
+
+// Those with less slack come first, so that an example needs as little as it can.
+const ends_to_try: List<Ends> = [
+  Ends { deeper: 0 },
+  Ends { deeper: -1 },
+  Ends { deeper: -1, longer: 1 },
+  Ends { deeper: -1, longer: -1 },
+  Ends { deeper: 1 },
+  Ends { deeper: 1, longer: 1 },
+  Ends { deeper: 1, longer: -1 },
+]
+
+fn Ends.slack(self, watch: Movement, unit: Unit) -> Slack {
+  claim is_within_play(watch, result)
+  claim result.of(:slide) == @longer * watch.play(:slide)
+  claim result.of(unit.rack_part()) == @deeper * watch.play(unit.rack_part())
+  claim unit == :minute or result.of(:low_hammer) == -@deeper * watch.play(:low_hammer)
+  claim unit == :hour or result.of(:high_hammer) == -@deeper * watch.play(:high_hammer)
+
+  var slack = Slack {}
+  slack.set(:slide, @longer * watch.play(:slide))
+  slack.set(unit.rack_part(), @deeper * watch.play(unit.rack_part()))
+  for hammer in [unit.hammer(0), unit.hammer(1)] {
+    slack.set(hammer.part(), -@deeper * watch.play(hammer.part()))
+  }
+
+  slack
+}
