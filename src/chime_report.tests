@@ -38,6 +38,11 @@ test "a wrong step is early or late" {
     == "It should be on step 0, which has yet to arrive. It lands 60 ms before the last rack."
 }
 
+test "a quarter cam that's more than a step early isn't called late" {
+  expect explained("12:14", "[quarter-cam]", "[quarter-cam]\noffset -100").1
+    == "It should be on step 0, which has gone by."
+}
+
 fn expect_the_plain_report(edit rng: random.Rng) {
   for watch in [worn_at_random(edit rng), wild_at_random(edit rng)] {
     // The hands' column is wider from ten o'clock to one, so half the pulls are just before an
