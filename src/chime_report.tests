@@ -1,6 +1,7 @@
 import random
 import ./plain_chime_report
-import ./samples { altered, at, slack_at_random, wild_at_random, worn_at_random }
+import ./samples { altered, at, perfect, slack_at_random, wild_at_random, worn_at_random }
+import ./angle
 
 // What's said of the first fault, when the perfect movement is changed.
 fn explained(time: Str, from: Str, to: Str) -> (Text, Text) {
@@ -41,6 +42,23 @@ test "a wrong step is early or late" {
 test "a quarter cam that's more than a step early isn't called late" {
   expect explained("12:14", "[quarter-cam]", "[quarter-cam]\noffset -100").1
     == "It should be on step 0, which has gone by."
+}
+
+test "a cam that's up to half a turn late is called late, and one that's early is called early" {
+  var rng = random.new(each(0..300)), watch = perfect()
+  (unit, sign) = (each(Unit.all), each(-1, 1))
+
+  // Some of it is the cam's offset, and some its slack.
+  out_by = sign * rng.between(1, angle.turn / 2 - 1)
+  var pull = Pull { time: rng.below(dial.twelve_hours) }
+  pull.slack.set(unit.cam_part(), rng.between(-angle.turn / 2, angle.turn / 2))
+  watch.cams[Int(unit)].offset = out_by - pull.slack.of(unit.cam_part())
+
+  for found in fault.faults(watch, pull) {
+    var reason = ""
+    add_reason(edit reason, watch, pull, found)
+    expect reason.ends_with(if sign > 0 { "has yet to arrive." } else { "has gone by." })
+  }
 }
 
 fn expect_the_plain_report(edit rng: random.Rng) {
