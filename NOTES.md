@@ -35,6 +35,7 @@
   reported, and a rack that counts rightly from the wrong step isn't.
 - A full pull that strikes nothing is blamed on the hour rack alone. So the sweep lists the other
   racks' faults at just those times when some slack lets the hammers go.
+- A step that's more than half a turn of its cam late is called early, and the other way round.
 - Where play lets a step strike several wrong counts, the sweep lists each as a fault of its own.
 - The sweep gives the time shown when the racks land, and a replay gives the time of the pull, which
   is earlier by the longest fall.

@@ -79,9 +79,13 @@ pub fn reason(watch: Movement, pull: Pull, found: Fault) -> Text {
 fn wrong_step_reason(watch: Movement, pull: Pull, found: Fault) -> Text {
   unit = found.unit
   step_due = unit.step_due(chime.time_shown(watch, pull))
-  is_behind = 2 * (step_due - found.step).floor_mod(unit.steps) <= unit.steps
-  whereabouts = if is_behind { "has yet to arrive" } else { "has gone by" }
   lead = watch.longest_fall() - watch.rack(unit).fall
+  (cam, turn) = (watch.cam(unit), unit.steps * unit.width)
+  var late = lead + cam.offset + cam.steps[step_due].edge + pull.slack.of(unit.cam_part())
+  while 2 * late >= turn { late -= turn }
+  while 2 * late < -turn { late += turn }
+  is_behind = chime.time_shown(watch, pull) % unit.width < late
+  whereabouts = if is_behind { "has yet to arrive" } else { "has gone by" }
   hurry = if lead > 0 { " It lands {lead} ms before the last rack." } else { "" }
   "It should be on {step_name(unit, step_due)}, which {whereabouts}.{hurry}"
 }
