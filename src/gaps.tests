@@ -52,6 +52,12 @@ test "a movement that never strikes has no gaps" {
   expect found("travel 65", "travel 1", 0).is_empty()
 }
 
+test "a bent tooth is found, though the slide only reaches its hour by its play" {
+  watch = altered([("travel 65", "travel 62.4"), ("play 0", "play 0.5"), ("55 60", "55 61")])
+  expect written_out(watch, 25).map(gap => (gap.place.kind, Int(gap.place.index), gap.length))
+    == [(:between_hours, 10, 600)]
+}
+
 test "each example has its gap" {
   var rng = random.new(each(0..40))
   for watch in movements_at_random(edit rng) {
