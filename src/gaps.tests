@@ -72,7 +72,7 @@ test "each example has its gap" {
   }
 }
 
-test "in a movement that strikes rightly, no slack takes a gap outside what was measured" {
+test "in a movement whose racks count rightly, no slack takes a gap outside what was measured" {
   var rng = random.new(each(0..10)), watch = perfect()
   for part in [
     Part.hour_rack,
@@ -83,6 +83,10 @@ test "in a movement that strikes rightly, no slack takes a gap outside what was 
   ] {
     watch.plays[Int(part)] = rng.below(9000)
   }
+
+  // The slide reaches every hour, or falls short of some, for part of its play or for all of it.
+  watch.travel = each(watch.travel, rng.below(watch.travel))
+  watch.plays[Int(Part.slide)] = each(0, rng.below(100_000))
 
   measured = Rhythm(watch)
   for _ in 0..1000 {
