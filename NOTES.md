@@ -41,9 +41,10 @@
   is earlier by the longest fall.
 - Without `--all`, the sweep lists each rack's three longest-lasting faults, and the three worst gaps
   of each kind.
-- Gaps are measured in the middle of each minute, with the cams and the slide in their places, and the
-  racks and hammers at the ends and the middle of their play. Where that play also changes the count,
-  a pause can be somewhat further out than the one that's reported.
+- Gaps are measured in the middle of each minute, with the cams in their places, and the quarter
+  rack, the minute rack and the hammers at the ends and the middle of their play. The slide and the
+  hour rack are only moved where that's needed to let the hammers go.
+- A gap is rounded up by itself, so it can be 1 ms from the difference of its two blows' times.
 - A file is refused if an angle is over a turn, a fall is over an hour, a step's edge is half a step
   out or more, or the hammers' play could put a rack's teeth out of turn.
 - If the output's reader goes away while a report is being printed, the tool ends quietly with 141.

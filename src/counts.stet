@@ -80,6 +80,16 @@ pub fn can_reach(watch: Movement, step: Int) -> Bool {
   watch.cam(:hour).steps[step].depth - watch.play(:hour_rack) <= watch.travel + watch.play(:slide)
 }
 
+// Lengthens the slide, and then raises the hour rack, as far as they need to reach this step.
+pub fn reach_for(watch: Movement, step: Int, edit slack: Slack) {
+  require can_reach(watch, step)
+
+  shortfall = max(watch.cam(:hour).steps[step].depth - watch.travel, 0)
+  longer = min(shortfall, watch.play(:slide))
+  slack.set(:slide, longer)
+  slack.set(:hour_rack, longer - shortfall)
+}
+
 // How deep a rack can sit and still strike. The hour rack has to stay within the slide's reach.
 fn deepest_shift(watch: Movement, unit: Unit, step: Int) -> Int {
   play = watch.play(unit.rack_part())

@@ -14,7 +14,7 @@ pub data Uneven {
 
 type Sample { length: Int, pull: Pull }
 
-// The first sample is one with no slack, if any such pull has the gap.
+// The first sample is one with no mix of slack, if any such pull has the gap.
 type Spread { first: Sample, shortest: Sample, longest: Sample }
 
 // The places whose gap can be more than `tolerance` milliseconds from the usual, worst first.
@@ -46,7 +46,8 @@ fn measure(watch: Movement) -> Map<Place, Spread> {
   var spreads = Map<Place, Spread>()
   for slack in extremes(watch) {
     for shown in minute / 2..twelve_hours by minute {
-      pull = Pull { time: dial.time_at(shown - watch.longest_fall()), slack }
+      var pull = Pull { time: dial.time_at(shown - watch.longest_fall()), slack }
+      stretch_to_the_hour_cam(watch, edit pull)
       blows = chime.blows(watch, pull)
       for at in 1..blows.size {
         length = chime.time_to_gather(watch, blows[at].gathered - blows[at - 1].gathered)
@@ -63,6 +64,13 @@ fn measure(watch: Movement) -> Map<Place, Spread> {
   }
 
   spreads
+}
+
+// Makes up for a short slide with its own play, and then with the hour rack's.
+pub fn stretch_to_the_hour_cam(watch: Movement, edit pull: Pull) {
+  short = chime.land(watch, pull, :hour).drop - watch.travel
+  pull.slack.set(:slide, short.clamp(0, watch.play(:slide)))
+  pull.slack.set(:hour_rack, -(short - watch.play(:slide)).clamp(0, watch.play(:hour_rack)))
 }
 
 // No slack, and then each mix of the racks and hammers at an end of their play or in the middle. A

@@ -4,6 +4,7 @@ import ./chime { Pull }
 import ./dial { minute, twelve_hours }
 import ./fault { Fault }
 import ./movement { Cam, Movement, Unit }
+import ./plain_gaps { stretch_to_the_hour_cam }
 
 // Times shown when the racks land, from `start` up to but not including `end`.
 pub data Span { start: Int, end: Int }
@@ -86,7 +87,7 @@ fn each_telling_pull(watch: Movement, time: dial.Time, unit: Unit, try_pull: fn(
 }
 
 // A pull at this time that lets the hammers go, if any slack does. It tries the hour cam in its
-// place, and then on each step that its play can bring up, moving the slide before the rack.
+// place, and then on each step that its play can bring up.
 fn released_pull(watch: Movement, time: dial.Time) -> Pull? {
   (landing, play) = (time + watch.rack(:hour).fall, watch.play(:hour_cam))
   var moved = List<(Int, Int)>()
@@ -97,9 +98,7 @@ fn released_pull(watch: Movement, time: dial.Time) -> Pull? {
   for angle in [landing] + moved.sorted().map(each => each.1) {
     var pull = Pull { time }
     pull.slack.set(:hour_cam, landing - angle)
-    short = chime.land(watch, pull, :hour).drop - watch.travel
-    pull.slack.set(:slide, short.clamp(0, watch.play(:slide)))
-    pull.slack.set(:hour_rack, -(short - watch.play(:slide)).clamp(0, watch.play(:hour_rack)))
+    stretch_to_the_hour_cam(watch, edit pull)
     if chime.is_released(watch, pull) { return pull }
   }
 

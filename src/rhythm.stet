@@ -6,6 +6,7 @@
 // short lists. The minutes only matter for which steps the racks land on together, and sets of them
 // are kept as bits.
 import ./chime { Pull, Slack }
+import ./counts
 import ./dial { minute, second }
 import ./movement { Movement, Part, Unit }
 
@@ -36,7 +37,8 @@ pub fn Kind.each_place(self, visit: fn(Place)) {
 }
 
 // A gap changes steadily with each part's slack, so it's longest and shortest with each at an end
-// of its play or in the middle. The hour rack strikes first, so its slack changes no gap.
+// of its play or in the middle. The hour rack strikes first, so its slack changes no gap. It and
+// the slide are only moved where they have to be, to let the hammers go.
 const sides = [0, -1, 1]
 
 // The sides of a rack and a hammer, as 3 * rack + hammer.
@@ -142,9 +144,11 @@ fn Rhythm.teeth_passed(self, early: Int, late: Int, unit: Unit, step: Int) -> u8
 
 fn Rhythm.survey_hours(edit self) {
   for step in 0..Unit.hour.steps {
-    if @watch.cam(:hour).steps[step].depth > @watch.travel { continue }
+    if not counts.can_reach(@watch, step) { continue }
     for low in 0..3 {
-      teeth = @teeth_passed(low, 0, :hour, step)
+      var slack = Mix { early: u8(low), late: 0 }.slack(@watch)
+      counts.reach_for(@watch, step, edit slack)
+      teeth = chime.land_on(@watch, slack, :hour, step).teeth
       each_hour_on(@watch, :hour, step, (hours, minutes) => {
         @released[hours] |= minutes
         if teeth > 0 { @with_hours[low][hours] |= minutes }
@@ -357,7 +361,7 @@ fn Sample.move_up(edit self, early: Shares, late: Shares, is_wanted: fn(Int) -> 
 }
 
 // A place's gap, in milliseconds. `first` is from the first chime that has it, which is one with no
-// slack if any such pull has the gap.
+// mix of slack if any such pull has the gap.
 pub data Spread { first_chime: Int, first: Int, shortest: Int, longest: Int }
 
 // It's none if no chime has a gap there.
@@ -399,8 +403,11 @@ pub fn Rhythm.example(self, place: Place, length: Int) -> Pull {
   var first = Sample {}
   @each_way(place, (early, late) => first.move_up(early, late, angle => above < angle <= most))
   shown = first.chime % never_heard * minute + minute / 2
-  Pull {
+  var pull = Pull {
     time: dial.time_at(shown - @watch.longest_fall()),
     slack: mixes[first.chime / never_heard].slack(@watch),
   }
+
+  counts.reach_for(@watch, chime.land(@watch, pull, :hour).step, edit pull.slack)
+  pull
 }

@@ -370,10 +370,7 @@ fn let_go(watch: Movement, edit pull: Pull) {
 
   shown = chime.time_shown(watch, pull)
   step = step_in_reach(watch, shown) else panic("the hammers can be let go at this time")
-  shortfall = max(watch.cam(:hour).steps[step].depth - watch.travel, 0)
-  longer = min(shortfall, watch.play(:slide))
-  pull.slack.set(:slide, longer)
-  pull.slack.set(:hour_rack, longer - shortfall)
+  counts.reach_for(watch, step, edit pull.slack)
   pull.slack.set(:hour_cam, cam_shift(watch, :hour, step, shown))
   proof an_aimed_rack_lands(watch, pull, :hour, step)
 }
