@@ -117,7 +117,7 @@ pub fn slack_to_strike(watch: Movement, unit: Unit, step: Int, struck: Int) -> S
     if struck == if is_locked { locked } else { landing.teeth } { return slack }
   }
 
-  // The locked count and the fewest blows are among those.
+  // Those give `locked` and the fewest blows, so this count has a last tooth that play can stop.
   prove not gives(watch, ends_to_try[6].slack(watch, unit), unit, step, struck)
   prove not gives(watch, ends_to_try[2].slack(watch, unit), unit, step, struck)
   slack = slack_at_tooth(watch, unit, step, struck - 1)

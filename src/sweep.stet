@@ -82,6 +82,7 @@ fn times_released(watch: Movement) -> Spans {
 
   var released = Spans(twelve_hours, room: 16)
   for step in 0..Unit.hour.steps {
+    // It holds the windows of the steps so far that are in reach.
     invariant every time in 0..twelve_hours {
       covers(released.all, time) == lets_go(watch, step, time)
     }
@@ -123,8 +124,8 @@ fn Sweep.try_rack(edit self, watch: Movement, unit: Unit, heard: [Span]) {
   @findings[Int(unit)].reserve_exact(2 * unit.steps + 8)
 
   for step in 0..unit.steps {
+    // The steps so far have all their faults listed, and all their wrong times marked.
     invariant lists_suspects(watch, unit, step, @findings[Int(unit)])
-
     invariant every time in 0..twelve_hours {
       @is_wrong_at(time) == ((old self).is_wrong_at(time) or has_suspect(watch, unit, step, time))
     }
@@ -163,7 +164,6 @@ fn Sweep.try_step(edit self, watch: Movement, unit: Unit, step: Int, heard: [Spa
   var next_due = unit.step_due(time), still_due = unit.width - time % unit.width
   prove period == cam_turn(unit) and opens == window_start(watch, unit, step)
   spec whole = min(window_length(watch, unit, step), cam_turn(unit))
-  prove left == whole
   while left > 0 {
     invariant every at in 0..twelve_hours {
       if past(unit, opens, at) < whole - left
@@ -197,7 +197,6 @@ fn Sweep.try_step(edit self, watch: Movement, unit: Unit, step: Int, heard: [Spa
     (first, duration) = repeats_within(heard, start, length, period) else continue
     occasion = Occasion { unit, step, step_due, first, duration }
     prove is_in_stretch(unit, start, length, first)
-    prove can_happen(watch, occasion)
     note_miscounts(edit @findings[Int(unit)], own_findings, watch, occasion, possible)
   }
 }
@@ -227,7 +226,6 @@ inline fn note_miscounts(
   least = if possible.can_lock { locked } else { possible.fewest }
   for struck in least..possible.most + 1 {
     invariant are_real(watch, unit, findings) and are_of_step(findings, from, step)
-    invariant keeps(old findings, findings)
     invariant every count in least..struck {
       if count != due and possible.has(count) { has_finding(unit, step, count, first, findings) }
     }
@@ -390,8 +388,6 @@ fn step_in_reach(watch: Movement, shown: Time) -> Int? {
   if can_reach(watch, in_place) { return in_place }
 
   for step in 0..Unit.hour.steps {
-    invariant not lets_go(watch, step, shown)
-
     (opens, length) = window(watch, :hour, step)
     if can_reach(watch, step) and (shown - opens).floor_mod(twelve_hours) < length { return step }
   }

@@ -84,7 +84,6 @@ proof fn an_aimed_rack_lands(watch: Movement, pull: Pull, unit: Unit, step: Int)
 
   claim chime.land(watch, pull, unit).step == step
 
-  prove pull.time + watch.rack(unit).fall == landing_for(watch, unit, shown)
   the_dial_comes_round(watch, unit, step, shown, shift)
   cams.one_step_is_under_the_feeler(watch, unit, step, landing_for(watch, unit, shown) - shift)
 }
@@ -125,7 +124,6 @@ proof fn a_miscount_has_a_pull(watch: Movement, unit: Unit, step: Int, time: Tim
   an_aimed_rack_lands(watch, pull, unit, step)
   blamed = fault.fault_of(watch, pull, if chime.is_released(watch, pull) { unit } else { :hour })
   prove blamed is not none
-  if blamed is some(found) { prove shows(watch, pull, found, time) }
 }
 
 proof fn a_suspect_has_a_pull(watch: Movement, unit: Unit, time: Time) {
@@ -166,7 +164,6 @@ pub proof fn a_fault_is_listed(watch: Movement, pull: Pull, unit: Unit) {
     the_dial_owes(unit, time)
     struck = if blamed.cause == :out_of_reach { locked } else { blamed.struck }
     if sweep(watch) returns swept {
-      prove lists(watch, unit, blamed.step, time, swept.findings[Int(unit)])
       prove has_finding(unit, blamed.step, struck, time, swept.findings[Int(unit)])
     }
   }
