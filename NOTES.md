@@ -10,6 +10,14 @@
   and let the watchmaker choose how far from that it may be.
 - **Is there a surprise piece?** The spec names none, so none is simulated. Any play in a cam
   therefore gives a short wrong window at each of its edges, and the sweep reports it.
+- **Should gaps be searched as fully as strikes?** They're sampled, as "Other rules" says. That's
+  exact for a watch that always strikes rightly. Where play changes a count or a step, a pause can
+  be worse than the one that's listed, or not be listed. The wrong strike is always listed.
+- **Which of two gaps is the uneven one?** There are only two gaps between quarters, and we take the
+  shorter as the usual. So if a bent tooth shortens one, the other is reported. A drawn length in
+  the file would settle it.
+- **Is a minute cam that's pinned a whole arm out a mistake?** It strikes rightly, so it isn't
+  reported. But a worn step on it is then blamed as the wrong step, and not for its depth.
 
 ## Rules that must always hold
 1. A perfect movement strikes exactly the time shown when its racks landed, even if the minute
