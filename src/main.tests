@@ -168,6 +168,50 @@ test "an uneven gap is a fault, unless the tolerance allows it" with scenarios {
   })
 }
 
+// What a sweep says of the gaps, without its heading.
+fn gaps_in(result: CommandResult) -> Text {
+  (_, some(rest)) = result.stdout.cut_text("UNEVEN GAPS\n") else panic("a sweep has that heading")
+  rest.cut_text("\nHAMMER TIMELINES").0
+}
+
+test "a bent quarter tooth isn't blamed on the other gap between quarters" with scenarios {
+  with_watch([("11.5 14", "10.9 14")], () => {
+    result = run_command("sweep watch")
+    expect result.exit_code == 1
+    expect gaps_in(result) == """
+      The usual gap within a quarter is 250 ms.
+        It can be 310 ms from tooth 4 to tooth 3 of the quarter rack.
+          Replay: 12:30:29.960
+
+      There are only two gaps between quarters, and either may be at fault.
+        It can be 440 ms from tooth 3 to tooth 2 of the quarter rack.
+          Replay: 12:30:29.960
+        It can be 500 ms from tooth 5 to tooth 4 of the quarter rack.
+          Replay: 12:45:29.960
+
+      """
+  })
+}
+
+test "two gaps are both listed if they differ by more than the tolerance" with scenarios {
+  with_watch([("16.5 24", "16.5 24.6"), ("19 21.5", "19.6 22.1")], () => {
+    result = run_command("sweep watch --tolerance 59")
+    expect result.exit_code == 1
+    expect gaps_in(result) == """
+      There are only two gaps between quarters, and either may be at fault.
+        It can be 500 ms from tooth 3 to tooth 2 of the quarter rack.
+          Replay: 12:30:29.960
+        It can be 560 ms from tooth 5 to tooth 4 of the quarter rack.
+          Replay: 12:45:29.960
+
+      """
+    expect result.stdout.contains("most uneven gap is 12 hours, 2 quarters and 0 minutes.")
+
+    allowed = run_command("sweep watch --tolerance 60")
+    expect allowed.exit_code == 0 and gaps_in(allowed) == "None.\n"
+  })
+}
+
 test "bad arguments and bad files exit with 2" with scenarios {
   with_watch([("play 0", "play 0.5")], () => {
     expect run_command("chime x 1:00") == refusal("x: no such file or folder")
