@@ -1,7 +1,7 @@
 import random
 import ./chime { Pull }
 import ./dial { twelve_hours }
-import ./movement { Movement, Part }
+import ./movement { Movement, Part, Unit }
 import ./plain_gaps { place_between }
 import ./samples {
   altered, movements_at_random, perfect, slack_at_random, wild_at_random, worn_at_random,
@@ -56,6 +56,22 @@ test "a bent tooth is found, though the slide only reaches its hour by its play"
   watch = altered([("travel 65", "travel 62.4"), ("play 0", "play 0.5"), ("55 60", "55 61")])
   expect written_out(watch, 25).map(gap => (gap.place.kind, Int(gap.place.index), gap.length))
     == [(:between_hours, 10, 600)]
+}
+
+// A short slide leaves only a few gaps between hours, and sometimes just two.
+test "whichever tooth is bent, no kind of gap blames only good ones" (seed: u32) {
+  var rng = random.new(seed), watch = perfect()
+  unit = each(Unit.all)
+  bent = rng.below(unit.teeth)
+  var teeth = watch.rack(unit).teeth
+  teeth[bent] += rng.between(-10_000, 10_000)
+  watch.racks[Int(unit)] = movement.Rack { teeth, fall: 40 }
+  watch.travel = watch.cam(:hour).steps[rng.below(12)].depth
+
+  listed = written_out(watch, 25).map(gap => gap.place).filter(place => not place.kind.is_pause)
+  for place in listed {
+    expect listed.any(other => other.kind == place.kind and bent - 1 <= other.index <= bent)
+  }
 }
 
 test "each example has its gap" {
