@@ -13,9 +13,6 @@
 - **Should gaps be searched as fully as strikes?** They're sampled, as "Other rules" says. That's
   exact for a watch that always strikes rightly. Where play changes a count or a step, a pause can
   be worse than the one that's listed, or not be listed. The wrong strike is always listed.
-- **Which of two gaps is the uneven one?** There are only two gaps between quarters, and we take the
-  shorter as the usual. So if a bent tooth shortens one, the other is reported. A drawn length in
-  the file would settle it.
 - **Is a minute cam that's pinned a whole arm out a mistake?** It strikes rightly, so it isn't
   reported. But a worn step on it is then blamed as the wrong step, and not for its depth.
 
@@ -30,6 +27,7 @@
 5. Whatever the sweep reports really happens: the pull that it gives shows the same fault.
 6. A movement is simulated as it was entered. A mistake in its file is refused, and never rounded
    or skipped.
+7. Of a kind of gap with just two places, one is never listed without the other.
 
 ## Other rules
 - The going train turns steadily, and the governor holds one speed for the whole chime.

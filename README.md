@@ -30,6 +30,10 @@ what it says of the worn watch:
 `--tolerance MS` sets how far a gap may be from the usual one (25 by default), and `--all` lists
 every fault. To see a fault happen, give its "Replay" arguments to `chime`, after the movement.
 
+Two lengths can't say which is right, so a kind of gap with just two places, such as those between
+quarters, has no usual gap. Each is compared with the other's own length. If either can be more than
+the tolerance from that, both are listed, and the sweep can't tell you which is at fault.
+
 **`chime`** pulls the slide once. It draws the hammers' timeline, and lists every contact of the
 timekeeping and striking parts. `--pull` stops the slide short, and `--slack` moves a part within its
 play. A positive slack makes a cam later, a rack deeper, the slide longer, and a hammer's pallet

@@ -15,14 +15,15 @@ fn written_out(watch: Movement, tolerance: Size) -> List<plain_gaps.Uneven> {
   uneven.map(gap => plain_gaps.Uneven {
     place: gap.place,
     length: gap.length,
-    usual: gap.usual,
+    standard: gap.standard,
+    is_paired: gap.is_paired,
     example: measured.example(gap.place, gap.length),
   })
 }
 
 fn found(from: Str, to: Str, tolerance: Size) -> List<(Kind, Int, Int, Int)> {
   written_out(altered([(from, to)]), tolerance)
-    .map(gap => (gap.place.kind, Int(gap.place.index), gap.length, gap.usual))
+    .map(gap => (gap.place.kind, Int(gap.place.index), gap.length, gap.standard))
 }
 
 test "a perfect movement is even to the millisecond, at any speed" {
@@ -39,6 +40,12 @@ test "a bent tooth lengthens one gap and shortens the next" {
 test "a deep step that still counts rightly makes a long pause" {
   expect found("26 30", "26 31.5", 25) == [(:hours_to_minutes, 7, 1050, 900)]
   expect found("2 9 16.5", "2 9 17", 25) == [(:hours_to_quarters, 2, 800, 750)]
+}
+
+test "any kind with just two places lists both, each against the other" {
+  watch = altered([("travel 65", "travel 17.5"), ("teeth 5 10", "teeth 5.6 10")])
+  expect written_out(watch, 25).map(gap => (Int(gap.place.index), gap.length, gap.standard))
+    == [(0, 440, 500), (1, 500, 440)]
 }
 
 test "a hammer's play upsets the quarters, and not the run of hours" {

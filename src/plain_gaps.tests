@@ -7,8 +7,9 @@ import ./rhythm { Kind, Place }
 
 pub data Uneven {
   place: Place,
-  length: Int,  // In milliseconds, at its furthest from the usual.
-  usual: Int,   // The median length of its kind, with each place counted once.
+  length: Int,    // In milliseconds, at its furthest from the standard.
+  standard: Int,  // The median length of its kind, or in a pair, the other place's own length.
+  is_paired: Bool,
   example: Pull,
 }
 
@@ -22,23 +23,24 @@ pub fn uneven_gaps(watch: Movement, tolerance: Size) -> List<Uneven> {
   spreads = measure(watch)
   var uneven = List<Uneven>()
   for kind in Kind.all {
-    lengths = spreads
-      .filter_map((place, spread) => if place.kind == kind { spread.first.length } else { none })
-      .sorted()
-    if lengths.is_empty() { continue }
-
-    usual = lengths[(lengths.size - 1) / 2]
-    for place, spread in spreads {
-      if place.kind != kind { continue }
-      is_longer = spread.longest.length - usual >= usual - spread.shortest.length
+    places = spreads.keys().filter(place => place.kind == kind)
+    lengths = places.map(place => spreads[place].first.length)
+    is_paired = places.size == 2
+    var judged = List<Uneven>()
+    for at, place in places {
+      spread = spreads[place]
+      standard = if is_paired { lengths[1 - at] } else { lengths.sorted()[(places.size - 1) / 2] }
+      is_longer =
+        (spread.longest.length - standard).abs() >= (spread.shortest.length - standard).abs()
       worst = if is_longer { spread.longest } else { spread.shortest }
-      if (worst.length - usual).abs() > tolerance {
-        uneven.push(Uneven { place, length: worst.length, usual, example: worst.pull })
-      }
+      judged.push(Uneven { place, length: worst.length, standard, is_paired, example: worst.pull })
     }
+
+    too_far = judged.filter(gap => (gap.length - gap.standard).abs() > tolerance)
+    uneven.append(if is_paired and not too_far.is_empty() { judged } else { too_far })
   }
 
-  uneven.sorted_by(gap => -(gap.length - gap.usual).abs())
+  uneven.sorted_by(gap => -(gap.length - gap.standard).abs())
 }
 
 // A chime's rhythm is set by the steps that its racks land on, so one pull stands for each minute.

@@ -83,7 +83,12 @@ fn uneven_gaps(uneven: [Uneven], lists_all: Bool) -> Text {
   for kind in Kind.all {
     of_kind = uneven.filter(gap => gap.place.kind == kind)
     first = of_kind.first() else continue
-    var out = "The usual gap {kind.label} is {first.usual} ms.\n"
+    var out = if first.is_paired {
+      "There are only two gaps {kind.label}, and either may be at fault.\n"
+    } else {
+      "The usual gap {kind.label} is {first.standard} ms.\n"
+    }
+
     listed = if lists_all { of_kind[..] } else { of_kind.first_items(brief_rows) }
     for gap in listed {
       out.add("  It can be {gap.length} ms {place_text(gap.place)}.\n")

@@ -145,7 +145,12 @@ fn Study.add_uneven_gaps<E>(edit self, edit out: Text, drain: fn(edit Text) fail
     start += count
 
     ranking.sort_first(edit of_kind, listed, (a, b) => a.is_worse_than(b))
-    out.add("The usual gap {kind.label} is {of_kind[0].usual} ms.\n")
+    if of_kind[0].is_paired {
+      out.add("There are only two gaps {kind.label}, and either may be at fault.\n")
+    } else {
+      out.add("The usual gap {kind.label} is {of_kind[0].standard} ms.\n")
+    }
+
     for gap in of_kind[..listed] {
       add_gap(edit out, gap.place, gap.length)
       add_replay(edit out, @measured.example(gap.place, gap.length))
