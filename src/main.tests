@@ -212,6 +212,64 @@ test "two gaps are both listed if they differ by more than the tolerance" with s
   })
 }
 
+test "a gap is listed though its step misses the middle of every minute" with scenarios {
+  edges = "0 ".repeat(7) + "0.6" + " 0".repeat(52)
+  with_watch(
+    [("26 30", "26 31.5"), ("[minute-cam]", "[minute-cam]\noffset 2.5\nedges {edges}")],
+    () => {
+      expect gaps_in(run_command("sweep watch --all")) == """
+        The usual gap from the hours to the minutes is 900 ms.
+          It can be 1050 ms with the minute rack on step 7 of its cam.
+            Replay: 12:07:30.960
+
+        """
+
+      again = run_command("chime watch 12:07:30.960")
+      expect again.exit_code == 0 and again.stdout.contains("1050 ms  high hammer")
+    },
+  )
+}
+
+test "a pause is longest just before play lets another tooth pass" with scenarios {
+  with_watch([("[minute-rack]", "[minute-rack]\nplay 4")], () => {
+    expect gaps_in(run_command("sweep watch --all")).contains("""
+        It can be 1100 ms with the minute rack on step 7 of its cam.
+          Replay: 12:07:29.960 --slack minute-rack=
+      """)
+  })
+}
+
+test "a pause is shortest just as play lets another tooth pass" with scenarios {
+  changes = [
+    ("26 30", "26 31.8"),
+    ("28 32", "28 31.9"),
+    ("[minute-rack]", "[minute-rack]\nplay 0.2"),
+  ]
+  with_watch(changes, () => {
+    expect gaps_in(run_command("sweep watch --tolerance 50")) == """
+      The usual gap from the hours to the minutes is 900 ms.
+        It can be 700 ms with the minute rack on step 7 of its cam.
+          Replay: 12:07:29.960 --slack minute-rack=0.1
+
+      """
+  })
+}
+
+test "a gap is listed though only a cam's play brings its steps together" with scenarios {
+  with_watch([("54 58", "54 58.5"), ("[quarter-cam]", "[quarter-cam]\nplay 0.02")], () => {
+    expect gaps_in(run_command("sweep watch")) == """
+      The usual gap from the quarters to the minutes is 600 ms.
+        It can be 650 ms with the minute rack on step 14 of its cam.
+          Replay: 12:14:59.760 --slack quarter-cam=-0.02
+
+      The usual gap from the hours to the minutes is 900 ms.
+        It can be 950 ms with the minute rack on step 14 of its cam.
+          Replay: 12:14:29.960
+
+      """
+  })
+}
+
 test "bad arguments and bad files exit with 2" with scenarios {
   with_watch([("play 0", "play 0.5")], () => {
     expect run_command("chime x 1:00") == refusal("x: no such file or folder")
