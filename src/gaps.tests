@@ -124,6 +124,33 @@ test "in a movement whose racks count rightly, no slack takes a gap outside what
   }
 }
 
+test "whatever gap a pull has, its place is listed at least that far out" (seed: u32) {
+  var rng = random.new(seed)
+  for watch in movements_at_random(edit rng) {
+    measured = Rhythm(watch)
+    listed = Map.of(uneven_gaps(measured, 0), gap => (gap.place, gap))
+    for _ in 0..300 {
+      // Half of the pulls land as a step of the minute cam arrives, or just before.
+      slack = slack_at_random(watch, edit rng)
+      arrival = watch.arrival(:minute, rng.below(720)) + slack.of(:minute_cam) - rng.below(2)
+      shown = if rng.chance(0.5) { arrival } else { rng.below(twelve_hours) }
+      pull = Pull { time: dial.time_at(shown - watch.longest_fall()), slack }
+      blows = chime.blows(watch, pull)
+      for at in 1..blows.size {
+        place = place_between(watch, pull, blows[at - 1], blows[at])
+        length = chime.time_to_gather(watch, blows[at].gathered - blows[at - 1].gathered)
+        if listed.get(place) is some(gap) {
+          expect (length - gap.standard).abs() <= gap.error()
+        } else {
+          // With no tolerance, a place is only left out if it has just the one length.
+          expect measured.spread(place) is some(spread)
+            and spread.shortest == length == spread.longest
+        }
+      }
+    }
+  }
+}
+
 test "it finds just what the plain search does, in the same order" {
   set_time_limit(120s)
   var rng = random.new(each(0..20))
