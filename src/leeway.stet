@@ -1,0 +1,76 @@
+// How far a search may move each part, and when that lets the racks land on their steps together.
+//
+// All times here are those shown when the racks land.
+import ./angle { Shift }
+import ./chime { Slack }
+import ./dial { Time, hour, minute, twelve_hours }
+import ./movement { Movement, Part, Unit }
+
+// Each part may sit anywhere from its least shift to its most.
+pub data Leeway { least: Slack, most: Slack }
+
+// All of every part's play.
+pub fn Leeway.new(watch: Movement) -> Leeway {
+  var leeway = Leeway { least: Slack {}, most: Slack {} }
+  for part in Part.all {
+    leeway.least.set(part, -watch.play(part))
+    leeway.most.set(part, watch.play(part))
+  }
+
+  leeway
+}
+
+pub fn Leeway.hold(edit self, part: Part, shift: Shift) {
+  @least.set(part, shift)
+  @most.set(part, shift)
+}
+
+// When a rack can land on a step. That comes round with its cam.
+pub data Window { unit: Unit, opens: Int, length: Int }
+
+// If no step is given, any will do.
+pub fn Leeway.window(self, watch: Movement, unit: Unit, step: Int?) -> Window {
+  count = step else return Window { unit, opens: 0, length: twelve_hours }
+  opens = watch.arrival(unit, count) + @least.of(unit.cam_part())
+  closes = watch.arrival(unit, count + 1) + @most.of(unit.cam_part())
+  Window { unit, opens, length: closes - opens }
+}
+
+// How long it is from this time until the window is open.
+pub fn Window.wait(self, time: Int) -> Int {
+  if @unit == :hour {
+    past = (time - @opens).floor_mod(twelve_hours)
+    if past < @length { 0 } else { twelve_hours - past }
+  } else {
+    past = (time - @opens).floor_mod(hour)
+    if past < @length { 0 } else { hour - past }
+  }
+}
+
+// Of two windows that come round every hour, one has to be open as the other opens.
+pub fn Window.meets(self, other: Window) -> Bool {
+  @wait(other.opens) == 0 or other.wait(@opens) == 0
+}
+
+// A replay lands in the middle of a minute if it can, since that's the easiest to repeat.
+pub data Moment { is_off_middle: Bool, time: Time }
+
+Moment is Ordered
+
+// The first middle of a minute at which all the windows are open, or failing that, the first time.
+pub fn best_moment(windows: [Window; 3]) -> Moment? {
+  first = try first_open(windows, time => time)
+  middle = first_open(windows, time => (time - minute / 2).ceil_div(minute) * minute + minute / 2)
+  Moment { is_off_middle: middle is none, time: middle else first }
+}
+
+fn first_open(windows: [Window; 3], round_up: fn(Int) -> Int) -> Time? {
+  var time = round_up(0)
+  while time < twelve_hours {
+    wait = max(windows[0].wait(time), max(windows[1].wait(time), windows[2].wait(time)))
+    if wait == 0 { return time }
+    time = round_up(time + wait)
+  }
+
+  none
+}

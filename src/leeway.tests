@@ -1,0 +1,62 @@
+import arrays
+import random
+import ./chime { Pull }
+import ./samples { altered, at, movements_at_random, slack_at_random }
+
+fn windows_of(watch: Movement, leeway: Leeway, steps: [Int?; 3]) -> [Window; 3] {
+  [
+    leeway.window(watch, :hour, steps[0]),
+    leeway.window(watch, :quarter, steps[1]),
+    leeway.window(watch, :minute, steps[2]),
+  ]
+}
+
+test "steps that only a cam's play brings together meet as soon as it lets them" {
+  watch = altered([("[quarter-cam]", "[quarter-cam]\nplay 0.02")])
+  var leeway = Leeway(watch)
+  expect best_moment(windows_of(watch, leeway, [2, 1, 14]))
+    == Moment { is_off_middle: true, time: at("3:14:59.8") }
+  expect best_moment(windows_of(watch, leeway, [none, 1, none]))
+    == Moment { is_off_middle: false, time: at("12:15:30") }
+
+  leeway.hold(:quarter_cam, 0)
+  expect best_moment(windows_of(watch, leeway, [2, 1, 14])) is none
+}
+
+test "a pull's steps have their windows open as it lands" (seed: u32) {
+  var rng = random.new(seed)
+  for watch in movements_at_random(edit rng) {
+    pull = Pull { time: rng.below(twelve_hours), slack: slack_at_random(watch, edit rng) }
+    steps: [Int?; 3] = [
+      chime.land(watch, pull, :hour).step,
+      chime.land(watch, pull, :quarter).step,
+      chime.land(watch, pull, :minute).step,
+    ]
+
+    windows =
+      windows_of(watch, each(Leeway(watch), Leeway { least: pull.slack, most: pull.slack }), steps)
+    expect windows.all(window => window.wait(chime.time_shown(watch, pull)) == 0)
+    expect windows[1].meets(windows[2]) and best_moment(windows) is not none
+  }
+}
+
+test "the best moment is the one that a walk round the dial finds" (seed: u32) {
+  // Windows open and close on a grid of ten seconds, so the walk can take those strides.
+  var rng = random.new(seed)
+  windows = arrays.map([Unit.hour, :quarter, :minute], unit => Window {
+    unit,
+    opens: 10_000 * rng.between(-5000, 5000),
+    length: 10_000 * rng.between(1, [4, 200, 800][rng.below(3)]),
+  })
+
+  var open = List<Time>()
+  for time in 0..twelve_hours by 10_000 {
+    if windows.all(it => (time - it.opens).floor_mod(it.unit.steps * it.unit.width) < it.length) {
+      open.push(time)
+    }
+  }
+
+  middle = open.first_where(time => time % minute == minute / 2)
+  expect best_moment(windows)?.time == (middle else open.first())
+  expect open.is_empty() or windows[1].meets(windows[2])
+}
