@@ -1,6 +1,7 @@
 // Finds the gaps between blows that are out of rhythm with others of their kind.
+import ./place { Kind, Place }
 import ./ranking
-import ./rhythm { Kind, Place, Rhythm, Spread }
+import ./rhythm { Rhythm, Spread }
 
 pub data Uneven {
   place: Place,

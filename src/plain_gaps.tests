@@ -3,7 +3,7 @@
 import ./chime { Blow, Pull, Slack }
 import ./dial { minute, twelve_hours }
 import ./movement { Movement, Part }
-import ./rhythm { Kind, Place }
+import ./place { Kind, Place }
 
 pub data Uneven {
   place: Place,

@@ -3,10 +3,10 @@ import ./angle { degrees }
 import ./chime { Pull }
 import ./dial { hour, minute, second, twelve_hours }
 import ./movement { Movement, Part, Unit }
+import ./place { Kind, Place }
 import ./plain_chime_report { minute_text, seconds_text, time_text }
 import ./plain_gaps { Uneven }
 import ./plain_sweep { Finding, Span, Sweep, worst_first }
-import ./rhythm { Kind, Place }
 
 const brief_rows = 3
 

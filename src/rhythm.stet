@@ -9,32 +9,7 @@ import ./chime { Pull, Slack }
 import ./counts
 import ./dial { minute, second }
 import ./movement { Movement, Part, Unit }
-
-// `unit` is the rack of the blow that ends the gap. A pause is a gap between two racks' blows.
-pub table Kind        | unit: Unit | is_pause: Bool | label: Str {
-  between_hours       | :hour      | false          | "between hours"
-  hours_to_quarters   | :quarter   | true           | "from the hours to the quarters"
-  within_quarter      | :quarter   | false          | "within a quarter"
-  between_quarters    | :quarter   | false          | "between quarters"
-  quarters_to_minutes | :minute    | true           | "from the quarters to the minutes"
-  hours_to_minutes    | :minute    | true           | "from the hours to the minutes"
-  between_minutes     | :minute    | false          | "between minutes"
-}
-
-// Where a gap's length is set. For a pause, `index` is the cam step that the next rack starts from,
-// and for any other gap it's the tooth that ends it.
-pub data Place { kind: Kind, index: u8 }
-
-pub fn Kind.each_place(self, visit: fn(Place)) {
-  (first, end, stride) = match self {
-    :between_hours | :between_minutes => (0, @unit.teeth - 1, 1)
-    :within_quarter => (0, @unit.teeth - 1, 2)
-    :between_quarters => (1, @unit.teeth - 1, 2)
-    :hours_to_quarters | :quarters_to_minutes | :hours_to_minutes => (0, @unit.steps, 1)
-  }
-
-  for index in first..end by stride { visit(Place { kind: self, index: u8(index) }) }
-}
+import ./place { Kind, Place }
 
 // A gap changes steadily with each part's slack, so it's longest and shortest with each at an end
 // of its play or in the middle. The hour rack strikes first, so its slack changes no gap. It and

@@ -6,8 +6,9 @@ import ./figures { add_count, add_counted, add_degrees, add_minute, add_seconds,
 import ./gaps { Uneven }
 import ./lanes
 import ./movement { Movement, Part, Unit }
+import ./place { Kind, Place }
 import ./ranking
-import ./rhythm { Kind, Place, Rhythm }
+import ./rhythm { Rhythm }
 import ./sweep { Finding, Sweep }
 import ./terms { is_uncrowded }
 
