@@ -145,6 +145,46 @@ pub fn damaged_at_random(edit rng: random.Rng) -> Movement {
   watch
 }
 
+// A movement whose teeth are a few ticks apart, with a tick or two of play in some of its parts, so
+// that a test can try every slack. Its edges are near the start or the middle of a minute.
+pub fn tiny_at_random(edit rng: random.Rng, loose_parts: Int) -> Movement {
+  var watch = perfect()
+  for unit in Unit.all {
+    // The teeth are at least five ticks apart, so the hammers' play can't crowd them.
+    teeth: List<angle.Angle> = List.filled_by(unit.teeth, tooth => 6 * tooth + 3 + rng.below(2))
+    (error, stray) = (one_of(edit rng, [1, 3, 9]), one_of(edit rng, [0, 1, 2]))
+    steps = List.filled_by(unit.steps, step => movement.Step {
+      depth: max(6 * unit.blows_due(step) + rng.between(-error, error), 0),
+      edge: rng.between(-stray, stray),
+    })
+
+    offset = one_of(edit rng, [0, 0, 0, dial.minute / 2, -dial.minute / 2])
+    watch.cams[Int(unit)] = movement.Cam { unit, steps, offset }
+    watch.racks[Int(unit)] = movement.Rack { teeth, fall: 40 + rng.below(2) }
+  }
+
+  for _ in 0..loose_parts { watch.plays[rng.below(Part.all.size)] = rng.between(1, 2) }
+  watch.travel = max(watch.cam(:hour).steps[one_of(edit rng, [0, 2, 11, 11])].depth - rng.below(3), 0)
+  watch.speed = one_of(edit rng, [100, 1000, 2500])
+  watch
+}
+
+// Every slack within the play, to the tick.
+pub fn every_slack(watch: Movement) -> List<Slack> {
+  var all: List<Slack> = [Slack {}]
+  for part in Part.all {
+    for at in 0..all.size {
+      for shift in -watch.play(part)..=watch.play(part) {
+        var moved = all[at]
+        moved.set(part, shift)
+        if shift != 0 { all.push(moved) }
+      }
+    }
+  }
+
+  all
+}
+
 // One movement of each kind.
 pub fn movements_at_random(edit rng: random.Rng) -> List<Movement> {
   [worn_at_random(edit rng), damaged_at_random(edit rng), wild_at_random(edit rng)]
