@@ -1,7 +1,7 @@
 import random
 import ./chime { Pull }
 import ./movement { Part }
-import ./plain_gaps { place_between }
+import ./plain_rhythm { angles_in }
 import ./samples { altered, every_slack, tiny_at_random }
 import ./dial
 
@@ -19,18 +19,6 @@ test "there's no room on an hour that the slide can't reach" {
   expect room_on(watch, Leeway(watch), [10, none, none]) is not none
 }
 
-// The angle of each gap in this pull's chime.
-fn angles_in(watch: Movement, pull: Pull) -> Map<Place, Int> {
-  blows = chime.blows(watch, pull)
-  var angles = Map<Place, Int>()
-  for at in 1..blows.size {
-    place = place_between(watch, pull, blows[at - 1], blows[at])
-    angles[place] = blows[at].gathered - blows[at - 1].gathered
-  }
-
-  angles
-}
-
 test "the angles are those of trying every slack, and each end has its own" (seed: u32) {
   var rng = random.new(seed), watch = tiny_at_random(edit rng, loose_parts: 9)
   for unit in Unit.all { watch.plays[Int(unit.cam_part())] = 0 }
@@ -43,7 +31,7 @@ test "the angles are those of trying every slack, and each end has its own" (see
 
   var heard = Map<Place, Range>()
   for slack in every_slack(watch) {
-    for place, angle in angles_in(watch, Pull { time, slack }) {
+    for (place, angle) in angles_in(watch, Pull { time, slack }) {
       heard[place] = Range { least: angle, most: angle }.joined(heard.get(place))
     }
   }
@@ -64,7 +52,7 @@ test "the angles are those of trying every slack, and each end has its own" (see
       gap = room.gap_of(watch, place, chime.time_to_gather(watch, angle)) else panic("it's an end")
       slack = gap.slack(watch, steps)
       expect Part.all.all(part => slack.of(part).abs() <= watch.play(part))
-      expect angles_in(watch, Pull { time, slack }).get(place) == gap.angle
+      expect angles_in(watch, Pull { time, slack }).has((place, gap.angle))
     }
   }
 }
