@@ -1,20 +1,7 @@
 # Notes
 
 ## Open questions about the spec
-- **Which moment is "when its racks landed", if they don't land together?** We take the moment when
-  the last one lands. A perfect movement's racks all land at once.
-- **When is a pull complete?** As in a real repeater, when the slide has pressed the hour rack
-  against its cam. That takes more travel at twelve than at one, so a pull is given as a share of
-  the way to where the slide stops.
-- **What makes a gap uneven?** We compare it with the median gap of its kind in the same movement,
-  and let the watchmaker choose how far from that it may be.
-- **Is there a surprise piece?** The spec names none, so none is simulated. Any play in a cam
-  therefore gives a short wrong window at each of its edges, and the sweep reports it.
-- **Should gaps be searched as fully as strikes?** They're sampled, as "Other rules" says. That's
-  exact for a watch that always strikes rightly. Where play changes a count or a step, a pause can
-  be worse than the one that's listed, or not be listed. The wrong strike is always listed.
-- **Is a minute cam that's pinned a whole arm out a mistake?** It strikes rightly, so it isn't
-  reported. But a worn step on it is then blamed as the wrong step, and not for its depth.
+None.
 
 ## Rules that must always hold
 1. A perfect movement strikes exactly the time shown when its racks landed, even if the minute
@@ -27,9 +14,18 @@
 5. Whatever the sweep reports really happens: the pull that it gives shows the same fault.
 6. A movement is simulated as it was entered. A mistake in its file is refused, and never rounded
    or skipped.
-7. Of a kind of gap with just two places, one is never listed without the other.
+7. If any full pull within the play has an uneven gap, `sweep --all` lists that place, at least that
+   far out.
+8. Every gap that's listed is heard, at that place and length, in its replay.
+9. Of a kind of gap with just two places, one is never listed without the other.
 
 ## Other rules
+- The time shown is that of the last landing, if the racks don't land together.
+- A pull is complete when the hour rack presses its cam. That takes more travel at twelve than at
+  one, so a pull is given as a share of the way to where the slide stops.
+- No surprise piece is simulated, so any play in a cam gives a short wrong window at each of its edges.
+- A minute cam that's pinned a whole arm out isn't itself a fault. Its steps keep the numbers that
+  the file gives them.
 - The going train turns steadily, and the governor holds one speed for the whole chime.
 - A rack is held from the moment that it lands, so a cam that turns on can't move it.
 - The racks are gathered one after another, each all the way to rest, once the last has landed. A
@@ -47,9 +43,19 @@
   is earlier by the longest fall.
 - Without `--all`, the sweep lists each rack's three longest-lasting faults, and the three worst gaps
   of each kind.
-- Gaps are measured in the middle of each minute, with the cams in their places, and the quarter
-  rack, the minute rack and the hammers at the ends and the middle of their play. The slide and the
-  hour rack are only moved where that's needed to let the hammers go.
+- Every full pull counts for gaps, whether it strikes rightly or not. A place is the step that the
+  next rack starts from for a pause, and the two teeth for any other gap. Only places that some pull
+  can sound are counted.
+- The usual gap is the median of its kind (the lower of two middles), with each place counted once,
+  at its own length. That's the shortest that it has with the quarter rack, the minute rack and the
+  hammers in their places, or if it has none so, its shortest of all.
+- A gap is given at its furthest from the usual, or in a pair from the other's own length, and the
+  longer wins a tie.
+- That distance ranks the gaps. Ties go by kind, and then to the place that's heard first: with the
+  parts in their places, then with the racks and hammers at the ends of their play, and last with any
+  other slack.
+- A gap's replay moves as few parts as any can. Of those that do, it lands in the first middle of a
+  minute, or failing that, at the first moment, counting from twelve o'clock.
 - A gap is rounded up by itself, so it can be 1 ms from the difference of its two blows' times.
 - A file is refused if an angle is over a turn, a fall is over an hour, a step's edge is half a step
   out or more, or the hammers' play could put a rack's teeth out of turn.

@@ -10,10 +10,9 @@ tolerances make it chime wrongly. Describe your movement in a copy of
     tmp/repeater chime movements/perfect.txt 3:14:58 --pull 90
     tmp/repeater chime movements/worn.txt 2:14:59.8 --slack quarter-cam=-0.02
 
-**`sweep`** looks for wrong strikes in every millisecond of twelve hours, with each part anywhere
-within its play. It usually takes under a millisecond. It prints a map of the wrong minutes, the
-wrong strikes, the uneven gaps, and the hammer timelines of the worst. Gaps are measured once a
-minute, so a watch that strikes wrongly may have more uneven gaps than are listed. Here is some of
+**`sweep`** looks for wrong strikes and uneven gaps in every millisecond of twelve hours, with each
+part anywhere within its play. It usually takes under a millisecond. It prints a map of the wrong
+minutes, the wrong strikes, the uneven gaps, and the hammer timelines of the worst. Here is some of
 what it says of the worn watch:
 
            :00            :15            :30            :45
@@ -92,7 +91,8 @@ src/proofs. They cover every movement that a file can give, and every run that f
 - Whether a wrong step is called early or late, and by how many degrees a rack or the slide missed.
 - At which millisecond each contact happens, and the table's other rows. They're compared with a
   plain version that turns both trains a millisecond at a time.
-- The uneven gaps and their replays. They're compared with a plain version that simulates every chime.
+- The uneven gaps and their replays. They're compared with a plain search, which is compared with
+  whole pulls at every slack of tiny movements.
 - That the file's numbers and the arguments are read as they were written, and the wording, figures
   and drawing of the reports. Each is compared with a plain version too. Random movements are also
   written to a file and swept, and each printed replay is given to `chime`.

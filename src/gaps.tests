@@ -2,9 +2,11 @@ import random
 import ./chime { Pull }
 import ./dial { twelve_hours }
 import ./movement { Movement, Part, Unit }
-import ./plain_gaps { place_between }
+import ./plain_gaps
+import ./plain_rhythm { angles_in }
 import ./samples {
-  altered, movements_at_random, perfect, slack_at_random, wild_at_random, worn_at_random,
+  altered, movements_at_random, perfect, slack_at_random, tiny_at_random, wild_at_random,
+  worn_at_random,
 }
 
 // The uneven gaps with their examples, worst first.
@@ -86,11 +88,9 @@ test "each example has its gap" {
   for watch in movements_at_random(edit rng) {
     for gap in written_out(watch, 25) {
       expect Part.all.all(part => gap.example.slack.of(part).abs() <= watch.play(part))
-      blows = chime.blows(watch, gap.example)
-      expect (any at in 1..blows.size {
-        chime.time_to_gather(watch, blows[at].gathered - blows[at - 1].gathered) == gap.length
-          and place_between(watch, gap.example, blows[at - 1], blows[at]) == gap.place
-      })
+      expect angles_in(watch, gap.example).any(
+        ((place, angle)) => place == gap.place and chime.time_to_gather(watch, angle) == gap.length
+      )
     }
   }
 }
@@ -114,11 +114,9 @@ test "in a movement whose racks count rightly, no slack takes a gap outside what
   measured = Rhythm(watch)
   for _ in 0..1000 {
     pull = Pull { time: rng.below(twelve_hours), slack: slack_at_random(watch, edit rng) }
-    blows = chime.blows(watch, pull)
-    for at in 1..blows.size {
-      spread = measured.spread(place_between(watch, pull, blows[at - 1], blows[at]))
-        else panic("that place was measured")
-      length = chime.time_to_gather(watch, blows[at].gathered - blows[at - 1].gathered)
+    for (place, angle) in angles_in(watch, pull) {
+      spread = measured.spread(place) else panic("that place was measured")
+      length = chime.time_to_gather(watch, angle)
       expect spread.shortest <= length <= spread.longest
     }
   }
@@ -135,10 +133,8 @@ test "whatever gap a pull has, its place is listed at least that far out" (seed:
       arrival = watch.arrival(:minute, rng.below(720)) + slack.of(:minute_cam) - rng.below(2)
       shown = if rng.chance(0.5) { arrival } else { rng.below(twelve_hours) }
       pull = Pull { time: dial.time_at(shown - watch.longest_fall()), slack }
-      blows = chime.blows(watch, pull)
-      for at in 1..blows.size {
-        place = place_between(watch, pull, blows[at - 1], blows[at])
-        length = chime.time_to_gather(watch, blows[at].gathered - blows[at - 1].gathered)
+      for (place, angle) in angles_in(watch, pull) {
+        length = chime.time_to_gather(watch, angle)
         if listed.get(place) is some(gap) {
           expect (length - gap.standard).abs() <= gap.error()
         } else {
@@ -164,4 +160,11 @@ test "it agrees with the plain search on generated movements" (seed: u32, tolera
   var rng = random.new(seed)
   watch = wild_at_random(edit rng)
   expect written_out(watch, tolerance) == plain_gaps.uneven_gaps(watch, tolerance)
+}
+
+test "it agrees with the plain search where a tick decides" (seed: u32) {
+  set_time_limit(120s)
+  var rng = random.new(seed)
+  watch = tiny_at_random(edit rng, loose_parts: 9)
+  expect written_out(watch, 0) == plain_gaps.uneven_gaps(watch, 0)
 }

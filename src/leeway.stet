@@ -36,15 +36,28 @@ pub fn Leeway.window(self, watch: Movement, unit: Unit, step: Int?) -> Window {
   Window { unit, opens, length: closes - opens }
 }
 
+// How long before this time the window last opened.
+fn Window.age(self, time: Int) -> Int {
+  if @unit == :hour {
+    (time - @opens).floor_mod(twelve_hours)
+  } else {
+    (time - @opens).floor_mod(hour)
+  }
+}
+
 // How long it is from this time until the window is open.
 pub fn Window.wait(self, time: Int) -> Int {
-  if @unit == :hour {
-    past = (time - @opens).floor_mod(twelve_hours)
-    if past < @length { 0 } else { twelve_hours - past }
+  if @age(time) < @length {
+    0
   } else {
-    past = (time - @opens).floor_mod(hour)
-    if past < @length { 0 } else { hour - past }
+    (if @unit == :hour { twelve_hours } else { hour }) - @age(time)
   }
+}
+
+// A shift of the cam that puts the window's step under the feeler, at a time when it's open.
+pub fn Leeway.cam_shift(self, window: Window, time: Time) -> Shift {
+  part = window.unit.cam_part()
+  min(@least.of(part) + window.age(time), @most.of(part))
 }
 
 // Of two windows that come round every hour, one has to be open as the other opens.
@@ -59,10 +72,12 @@ Moment is Ordered
 
 // The first middle of a minute at which all the windows are open, or failing that, the first time.
 pub fn best_moment(windows: [Window; 3]) -> Moment? {
-  first = try first_open(windows, time => time)
+  first = try first_moment(windows)
   middle = first_open(windows, time => (time - minute / 2).ceil_div(minute) * minute + minute / 2)
   Moment { is_off_middle: middle is none, time: middle else first }
 }
+
+pub fn first_moment(windows: [Window; 3]) -> Time? { first_open(windows, time => time) }
 
 fn first_open(windows: [Window; 3], round_up: fn(Int) -> Int) -> Time? {
   var time = round_up(0)

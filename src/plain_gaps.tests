@@ -1,9 +1,10 @@
-// The plain search for uneven gaps, for the tests to compare with. It simulates a whole chime for
-// each minute of the dial and each mix of slack.
-import ./chime { Blow, Pull, Slack }
-import ./dial { minute, twelve_hours }
+// The plain list of uneven gaps, for the tests to compare with.
+import ./chime { Pull, Slack }
 import ./movement { Movement, Part }
 import ./place { Kind, Place }
+import ./plain_rhythm { Sample, Spread, angles_in, effort_of, spreads_of }
+import ./rhythm { Rhythm }
+import ./dial
 
 pub data Uneven {
   place: Place,
@@ -13,27 +14,26 @@ pub data Uneven {
   example: Pull,
 }
 
-type Sample { length: Int, pull: Pull }
-
-// The first sample is one with no mix of slack, if any such pull has the gap.
-type Spread { first: Sample, shortest: Sample, longest: Sample }
-
-// The places whose gap can be more than `tolerance` milliseconds from the usual, worst first.
+// The places whose gap can be more than `tolerance` milliseconds from its standard, worst first.
 pub fn uneven_gaps(watch: Movement, tolerance: Size) -> List<Uneven> {
-  spreads = measure(watch)
+  var steady = watch
+  for part in timing_parts { steady.plays[Int(part)] = 0 }
+  (spreads, steady_spreads) = (spreads_of(watch), spreads_of(steady))
+  in_order = as_first_heard(watch, spreads)
+
   var uneven = List<Uneven>()
   for kind in Kind.all {
-    places = spreads.keys().filter(place => place.kind == kind)
-    lengths = places.map(place => spreads[place].first.length)
+    places = in_order.filter(place => place.kind == kind)
+    lengths = places.map(place => (steady_spreads.get(place) else spreads[place]).shortest.length)
     is_paired = places.size == 2
     var judged = List<Uneven>()
     for at, place in places {
-      spread = spreads[place]
       standard = if is_paired { lengths[1 - at] } else { lengths.sorted()[(places.size - 1) / 2] }
-      is_longer =
-        (spread.longest.length - standard).abs() >= (spread.shortest.length - standard).abs()
-      worst = if is_longer { spread.longest } else { spread.shortest }
-      judged.push(Uneven { place, length: worst.length, standard, is_paired, example: worst.pull })
+      (shortest, longest) = (spreads[place].shortest, spreads[place].longest)
+      is_longer = (longest.length - standard).abs() >= (shortest.length - standard).abs()
+      worst = if is_longer { longest } else { shortest }
+      example = checked_example(watch, place, worst)
+      judged.push(Uneven { place, length: worst.length, standard, is_paired, example })
     }
 
     too_far = judged.filter(gap => (gap.length - gap.standard).abs() > tolerance)
@@ -43,29 +43,41 @@ pub fn uneven_gaps(watch: Movement, tolerance: Size) -> List<Uneven> {
   uneven.sorted_by(gap => -(gap.length - gap.standard).abs())
 }
 
-// A chime's rhythm is set by the steps that its racks land on, so one pull stands for each minute.
-fn measure(watch: Movement) -> Map<Place, Spread> {
-  var spreads = Map<Place, Spread>()
-  for slack in extremes(watch) {
-    for shown in minute / 2..twelve_hours by minute {
-      var pull = Pull { time: dial.time_at(shown - watch.longest_fall()), slack }
+// Where several slacks would do, any is fine. So this takes the program's, if it's as good as any.
+fn checked_example(watch: Movement, place: Place, best: Sample) -> Pull {
+  pull = Rhythm(watch).example(place, best.length)
+  expect effort_of(watch, pull) == best.effort
+  expect Part.all.all(part => pull.slack.of(part).abs() <= watch.play(part))
+  expect angles_in(watch, pull)
+    .any(((heard, angle)) => heard == place and chime.time_to_gather(watch, angle) == best.length)
+  pull
+}
+
+// By the first mix of slack that has a gap there, then by the time, and then as they sound.
+fn as_first_heard(watch: Movement, spreads: Map<Place, Spread>) -> List<Place> {
+  moments = plain_rhythm.meetings(watch)
+    .values()
+    .map(meeting => meeting.effort)
+    .filter(effort => effort.parts_moved == 0)
+    .sorted()
+  var firsts = Map<Place, (Int, Int)>()
+  for number, slack in mixes(watch) {
+    if firsts.size == spreads.size { break }
+    for moment in moments {
+      var pull = Pull { time: dial.time_at(moment.shown - watch.longest_fall()), slack }
       stretch_to_the_hour_cam(watch, edit pull)
-      blows = chime.blows(watch, pull)
-      for at in 1..blows.size {
-        length = chime.time_to_gather(watch, blows[at].gathered - blows[at - 1].gathered)
-        place = place_between(watch, pull, blows[at - 1], blows[at])
-        if edit spreads.get(place) is some(spread) {
-          if length < spread.shortest.length { spread.shortest = Sample { length, pull } }
-          if length > spread.longest.length { spread.longest = Sample { length, pull } }
-        } else {
-          first = Sample { length, pull }
-          spreads[place] = Spread { first, shortest: first, longest: first }
-        }
+      for (place, _) in angles_in(watch, pull) {
+        _ = firsts.get_or_insert(place, (number, moment.shown))
       }
     }
   }
 
-  spreads
+  spreads.keys().sorted_by(
+    place => (
+      firsts.get(place) else (Int.max_value(), spreads[place].first.shown),
+      -Int(place.index),
+    )
+  )
 }
 
 // Makes up for a short slide with its own play, and then with the hour rack's.
@@ -75,37 +87,23 @@ pub fn stretch_to_the_hour_cam(watch: Movement, edit pull: Pull) {
   pull.slack.set(:hour_rack, -(short - watch.play(:slide)).clamp(0, watch.play(:hour_rack)))
 }
 
-// No slack, and then each mix of the racks and hammers at an end of their play or in the middle. A
-// gap changes steadily with each of them, so it's longest and shortest at one of these. A part is
-// only moved after every mix without it, so an example moves no part that it needn't. The hour rack
-// strikes first, so its slack shifts the whole chime and changes no gap.
-fn extremes(watch: Movement) -> List<Slack> {
-  var mixes: List<Slack> = [Slack {}]
-  for part in [Part.quarter_rack, Part.minute_rack, Part.low_hammer, Part.high_hammer] {
+const timing_parts = [Part.quarter_rack, Part.minute_rack, Part.low_hammer, Part.high_hammer]
+
+// No slack, and then each mix of the timing parts at an end of their play or in the middle. A part
+// is only moved after every mix without it.
+fn mixes(watch: Movement) -> List<Slack> {
+  var all: List<Slack> = [Slack {}]
+  for part in timing_parts {
     play = watch.play(part)
     if play == 0 { continue }
-    for at in 0..mixes.size {
+    for at in 0..all.size {
       for shift in [-play, play] {
-        var moved = mixes[at]
+        var moved = all[at]
         moved.set(part, shift)
-        mixes.push(moved)
+        all.push(moved)
       }
     }
   }
 
-  mixes
-}
-
-pub fn place_between(watch: Movement, pull: Pull, before: Blow, after: Blow) -> Place {
-  kind: Kind = match (before.unit, after.unit) {
-    (_, :hour) => :between_hours
-    (:hour, :quarter) => :hours_to_quarters
-    (_, :quarter) => if after.hammer == :low { :within_quarter } else { :between_quarters }
-    (:hour, :minute) => :hours_to_minutes
-    (:quarter, :minute) => :quarters_to_minutes
-    (:minute, :minute) => :between_minutes
-  }
-
-  index = if kind.is_pause { chime.land(watch, pull, after.unit).step } else { after.tooth }
-  Place { kind, index: u8(index) }
+  all
 }

@@ -74,12 +74,13 @@ pub fn Room.angles(self, watch: Movement, place: Place) -> Range? {
 }
 
 // A gap of this many milliseconds, which has to be as short or as long as the place's can be.
-pub fn Room.gap_of(self, watch: Movement, place: Place, length: Int) -> Gap? {
+// With no length, any will do.
+pub fn Room.gap_of(self, watch: Movement, place: Place, length: Int?) -> Gap? {
   (first, end) = @ending_teeth(watch, place)
   for tooth in first..end {
     for side in End.all {
       gap = @gap(watch, place.kind, tooth, side) else continue
-      if chime.time_to_gather(watch, gap.angle) == length { return gap }
+      if length is none or length == chime.time_to_gather(watch, gap.angle) { return gap }
     }
   }
 

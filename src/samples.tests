@@ -164,7 +164,8 @@ pub fn tiny_at_random(edit rng: random.Rng, loose_parts: Int) -> Movement {
   }
 
   for _ in 0..loose_parts { watch.plays[rng.below(Part.all.size)] = rng.between(1, 2) }
-  watch.travel = max(watch.cam(:hour).steps[one_of(edit rng, [0, 2, 11, 11])].depth - rng.below(3), 0)
+  watch.travel =
+    max(watch.cam(:hour).steps[one_of(edit rng, [0, 2, 11, 11])].depth - rng.below(3), 0)
   watch.speed = one_of(edit rng, [100, 1000, 2500])
   watch
 }
