@@ -28,11 +28,24 @@ pub fn Leeway.hold(edit self, part: Part, shift: Shift) {
 // When a rack can land on a step. That comes round with its cam.
 pub data Window { unit: Unit, opens: Int, length: Int }
 
+// When each step arrives with its cam in its place, and when the first comes round again. A search
+// asks thousands of times, so they're only worked out once.
+pub type Timetable { arrivals: [[i32; 61]; 3] }
+
+pub fn Timetable.new(watch: Movement) -> Timetable {
+  var arrivals: [[i32; 61]; 3] = [[0; 61]; 3]
+  for unit in Unit.all {
+    for count in 0..unit.steps + 1 { arrivals[Int(unit)][count] = i32(watch.arrival(unit, count)) }
+  }
+
+  Timetable { arrivals }
+}
+
 // If no step is given, any will do.
-pub fn Leeway.window(self, watch: Movement, unit: Unit, step: Int?) -> Window {
+pub inline fn Timetable.window(self, leeway: Leeway, unit: Unit, step: Int?) -> Window {
   count = step else return Window { unit, opens: 0, length: twelve_hours }
-  opens = watch.arrival(unit, count) + @least.of(unit.cam_part())
-  closes = watch.arrival(unit, count + 1) + @most.of(unit.cam_part())
+  opens = @arrivals[Int(unit)][count] + leeway.least.of(unit.cam_part())
+  closes = @arrivals[Int(unit)][count + 1] + leeway.most.of(unit.cam_part())
   Window { unit, opens, length: closes - opens }
 }
 

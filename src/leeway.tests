@@ -4,10 +4,11 @@ import ./chime { Pull }
 import ./samples { altered, at, movements_at_random, slack_at_random }
 
 fn windows_of(watch: Movement, leeway: Leeway, steps: [Int?; 3]) -> [Window; 3] {
+  timetable = Timetable(watch)
   [
-    leeway.window(watch, :hour, steps[0]),
-    leeway.window(watch, :quarter, steps[1]),
-    leeway.window(watch, :minute, steps[2]),
+    timetable.window(leeway, :hour, steps[0]),
+    timetable.window(leeway, :quarter, steps[1]),
+    timetable.window(leeway, :minute, steps[2]),
   ]
 }
 

@@ -5,13 +5,14 @@
 // and asks room.stet how short and how long the gap can be on them.
 import ./chime { Pull, Slack }
 import ./dial { twelve_hours }
-import ./leeway { Leeway, Moment, best_moment, first_moment }
+import ./leeway { Leeway, Moment, Timetable, best_moment, first_moment }
 import ./movement { Movement, Part, Unit }
 import ./place { Kind, Place }
 import ./room { Gap, Range, Steps, room_on }
 
 pub type Rhythm {
   watch: read Movement,
+  timetable: Timetable,
   whole: Leeway,   // All of the play.
   steady: Leeway,  // The same, with the parts that time the blows in their places.
 }
@@ -20,7 +21,13 @@ pub type Rhythm {
 const timing_parts = [Part.quarter_rack, :minute_rack, :low_hammer, :high_hammer]
 
 pub fn Rhythm.new(watch: Movement) -> Rhythm {
-  var rhythm = Rhythm { watch, whole: Leeway(watch), steady: Leeway(watch) }
+  var rhythm = Rhythm {
+    watch,
+    timetable: Timetable(watch),
+    whole: Leeway(watch),
+    steady: Leeway(watch),
+  }
+
   for part in timing_parts { rhythm.steady.hold(part, 0) }
   rhythm
 }
@@ -31,23 +38,23 @@ pub data Spread { own: Int, shortest: Int, longest: Int }
 
 // It's none if no chime has a gap there.
 pub fn Rhythm.spread(self, place: Place) -> Spread? {
-  all = try lengths(@watch, @whole, place)
-  own = if all.least == all.most { all } else { lengths(@watch, @steady, place) else all }
+  all = try @lengths(@whole, place)
+  own = if all.least == all.most { all } else { @lengths(@steady, place) else all }
   Spread { own: own.least, shortest: all.least, longest: all.most }
 }
 
 // The shortest and longest gap at this place, in milliseconds, of any pull within the leeway.
-fn lengths(watch: Movement, leeway: Leeway, place: Place) -> Range? {
+fn Rhythm.lengths(self, leeway: Leeway, place: Place) -> Range? {
   var angles: Range? = none
   for way in 0..ways(place.kind) {
-    if angles_of_way(watch, leeway, place, way) is some(more) {
+    if @angles_of_way(leeway, place, way) is some(more) {
       angles = more.joined(angles)
       if has_one_length(place.kind) { break }
     }
   }
 
   Range { least, most } = try angles
-  Range { least: chime.time_to_gather(watch, least), most: chime.time_to_gather(watch, most) }
+  Range { least: chime.time_to_gather(@watch, least), most: chime.time_to_gather(@watch, most) }
 }
 
 // One hammer strikes both blows, so slack only decides whether the rack gets that far.
@@ -70,20 +77,21 @@ fn steps_of(place: Place, way: Int) -> (Int?, Int?) {
   }
 }
 
-fn angles_of_way(watch: Movement, leeway: Leeway, place: Place, way: Int) -> Range? {
+fn Rhythm.angles_of_way(self, leeway: Leeway, place: Place, way: Int) -> Range? {
   (quarter, minute) = steps_of(place, way)
   (quarters, minutes) =
-    (leeway.window(watch, :quarter, quarter), leeway.window(watch, :minute, minute))
+    (@timetable.window(leeway, :quarter, quarter), @timetable.window(leeway, :minute, minute))
   if not quarters.meets(minutes) { return none }
 
   var angles: Range? = none
   for hour in reverse 0..Unit.hour.steps {
-    room = room_on(watch, leeway, [hour, quarter, minute]) else continue
-    if first_moment([leeway.window(watch, :hour, hour), quarters, minutes]) is none { continue }
-    if room.angles(watch, place) is some(more) { angles = more.joined(angles) }
+    room = room_on(@watch, leeway, [hour, quarter, minute]) else continue
+    if first_moment([@timetable.window(leeway, :hour, hour), quarters, minutes]) is none {
+      continue
+    }
 
-    // All that a later gap asks of the hours is that one strikes, so no other step can add to this.
-    if place.kind != :between_hours and room.always_strikes(watch) { break }
+    if room.angles(@watch, place) is some(more) { angles = more.joined(angles) }
+    if room.has_enough_hours(@watch, place.kind) { break }
   }
 
   angles
@@ -92,23 +100,19 @@ fn angles_of_way(watch: Movement, leeway: Leeway, place: Place, way: Int) -> Ran
 // A pull in which this place has a gap of this many milliseconds, which has to be its shortest or
 // its longest. It moves as few parts as it can, and then lands at the best moment.
 pub fn Rhythm.example(self, place: Place, length: Int) -> Pull {
-  // A bit for each part that the others can do without. Usually they can do without them all at
-  // once.
+  // Some timing parts plainly have to move, and the rest are tried in ever larger sets.
   var spare: Parts = 0
   for part in Part.all {
     bit: Parts = 1 << Int(part)
-    if @watch.play(part) > 0
-        and lengths(@watch, @holding(bit), place) is some(rest)
-        and (rest.least == length or rest.most == length) {
-      spare |= bit
-    }
+    if @watch.play(part) == 0 { continue }
+    if not timing_parts.has(part) or @can_show(@holding(bit), place, length) { spare |= bit }
   }
 
   for count in 0..=spare.count_ones() {
     var best: Showing? = none
     for moved in 0..=spare {
       if (moved & ~spare) != 0 or moved.count_ones() != count { continue }
-      improve(edit best, @watch, @holding(spare & ~moved), place, length)
+      @improve(edit best, @holding(spare & ~moved), place, length)
     }
 
     if best is some(showing) { return showing.pull }
@@ -117,6 +121,11 @@ pub fn Rhythm.example(self, place: Place, length: Int) -> Pull {
   panic("some pull has that gap")
 }
 
+fn Rhythm.can_show(self, leeway: Leeway, place: Place, length: Int) -> Bool {
+  @lengths(leeway, place) is some(ends) and (ends.least == length or ends.most == length)
+}
+
+// A bit for each part.
 type Parts = u16
 
 fn Rhythm.holding(self, parts: Parts) -> Leeway {
@@ -132,33 +141,37 @@ data Showing { moment: Moment, pull: Pull }
 
 // Takes any pull within the leeway that has the gap at a better moment. With no length, any will
 // do.
-fn improve(edit best: Showing?, watch: Movement, leeway: Leeway, place: Place, length: Int?) {
+fn Rhythm.improve(self, edit best: Showing?, leeway: Leeway, place: Place, length: Int?) {
   for way in 0..ways(place.kind) {
     (quarter, minute) = steps_of(place, way)
     (quarters, minutes) =
-      (leeway.window(watch, :quarter, quarter), leeway.window(watch, :minute, minute))
+      (@timetable.window(leeway, :quarter, quarter), @timetable.window(leeway, :minute, minute))
     if not quarters.meets(minutes) { continue }
 
     // The dial starts at twelve o'clock, and the hours after a good moment can be passed over.
     for hour in [11, 0, 1, 2, 3, 4, 5, 6, 7, 8, 9, 10] {
-      hours = leeway.window(watch, :hour, hour)
+      hours = @timetable.window(leeway, :hour, hour)
       if best is some(known)
           and known.moment <= Moment { is_off_middle: false, time: hours.wait(0) } {
         continue
       }
 
       steps: Steps = [hour, quarter, minute]
-      room = room_on(watch, leeway, steps) else continue
-      gap = room.gap_of(watch, place, length) else continue
+      room = room_on(@watch, leeway, steps) else continue
+      gap = room.gap_of(@watch, place, length) else {
+        if room.has_enough_hours(@watch, place.kind) { break }
+        continue
+      }
+
       moment = best_moment([hours, quarters, minutes]) else continue
       if best is some(known) and known.moment <= moment { continue }
 
-      var slack = gap.slack(watch, steps)
+      var slack = gap.slack(@watch, steps)
       for window in [hours, quarters, minutes] {
         slack.set(window.unit.cam_part(), leeway.cam_shift(window, moment.time))
       }
 
-      pull = Pull { time: dial.time_at(moment.time - watch.longest_fall()), slack }
+      pull = Pull { time: dial.time_at(moment.time - @watch.longest_fall()), slack }
       best = Showing { moment, pull }
     }
   }
@@ -171,18 +184,17 @@ pub fn Rhythm.first_chime(self, place: Place) -> Int {
   for unit in Unit.all { leeway.hold(unit.cam_part(), 0) }
   leeway.most.set(:hour_rack, 0)
 
-  for index in 0..=mixes.size {
-    if mixes.get(index) is some(sides) {
-      for at, part in timing_parts { leeway.hold(part, sides[at] * @watch.play(part)) }
-    } else {
-      leeway = @whole
-    }
-
-    improve(edit first, @watch, leeway, place, none)
+  for index, sides in mixes {
+    var mixed = copy leeway
+    for at, part in timing_parts { mixed.hold(part, sides[at] * @watch.play(part)) }
+    @improve(edit first, mixed, place, none)
     if first is some(showing) { return index * twelve_hours + showing.moment.time }
+    if index == 0 and @lengths(leeway, place) is none { break }  // Then no mix will do.
   }
 
-  panic("some pull has a gap there")
+  @improve(edit first, @whole, place, none)
+  showing = first else panic("some pull has a gap there")
+  mixes.size * twelve_hours + showing.moment.time
 }
 
 // Each timing part in its place (0) or at an end of its play, and only after every mix without it.

@@ -55,9 +55,11 @@ pub fn room_on(watch: Movement, leeway: Leeway, steps: Steps) -> Room? {
   if hours.least <= hours.most { room } else { none }
 }
 
-// Whether the first hour strikes wherever the low hammer sits.
-pub fn Room.always_strikes(self, watch: Movement) -> Bool {
-  watch.rack(:hour).teeth[0] + @hammers[Int(Hammer.low)].most <= @drops[Int(Unit.hour)].most
+// Whether no other hour could give more gaps of this kind. All that a gap after the hours asks of
+// them is that one strikes.
+pub fn Room.has_enough_hours(self, watch: Movement, kind: Kind) -> Bool {
+  kind != :between_hours
+    and watch.rack(:hour).teeth[0] + @hammers[Int(Hammer.low)].most <= @drops[Int(Unit.hour)].most
 }
 
 // The shortest and longest angles of this place's gap, if it can have one.
@@ -91,12 +93,13 @@ pub fn Room.gap_of(self, watch: Movement, place: Place, length: Int?) -> Gap? {
 fn Room.ending_teeth(self, watch: Movement, place: Place) -> (Int, Int) {
   if not place.kind.is_pause { return (place.index, place.index + 1) }
 
-  unit = place.kind.unit
-  (teeth, drops) = (watch.rack(unit).teeth, @drops[Int(unit)])
+  (teeth, drops) = (watch.rack(place.kind.unit).teeth, @drops[Int(place.kind.unit)])
+  hammers = @hammers[0].joined(@hammers[1])
+  (always_passed, ever_passed) = (drops.least - hammers.most, drops.most - hammers.least)
   var end = 0
-  while end < unit.teeth and teeth[end] + @hammer(unit, end).least <= drops.most { end += 1 }
+  while end < teeth.size and teeth[end] <= ever_passed { end += 1 }
   var first = max(end - 1, 0)
-  while first > 0 and teeth[first] + @hammer(unit, first).most > drops.least { first -= 1 }
+  while first > 0 and teeth[first] > always_passed { first -= 1 }
   (first, end)
 }
 
