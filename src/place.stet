@@ -16,6 +16,16 @@ pub table Kind        | unit: Unit | is_pause: Bool | label: Str {
 // and for any other gap it's the tooth that ends it.
 pub data Place { kind: Kind, index: u8 }
 
+// Whether every movement has such a step, or such a pair of teeth.
+pub fn Place.exists(self) -> Bool {
+  match @kind {
+    :between_hours | :between_minutes => @index < @kind.unit.teeth - 1
+    :within_quarter => @index is 0 | 2 | 4
+    :between_quarters => @index is 1 | 3
+    :hours_to_quarters | :quarters_to_minutes | :hours_to_minutes => @index < @kind.unit.steps
+  }
+}
+
 pub fn Kind.each_place(self, visit: fn(Place)) {
   (first, end, stride) = match self {
     :between_hours | :between_minutes => (0, @unit.teeth - 1, 1)

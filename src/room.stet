@@ -3,10 +3,13 @@
 // While the same teeth pass their pallets, a gap changes steadily with each drop and each hammer.
 // So it's at its shortest and longest where those reach the end of their leeway, or where a tick
 // more would change a count. Each tooth that can end the gap is tried in turn.
+part proofs/room
+
 import ./chime { Slack }
 import ./leeway { Leeway }
 import ./movement { Hammer, Movement, Unit }
 import ./place { Kind, Place }
+import ./terms
 
 // Both ends are included.
 pub data Range { least: Int, most: Int }
@@ -64,9 +67,17 @@ pub fn Room.has_enough_hours(self, watch: Movement, kind: Kind) -> Bool {
 
 // The shortest and longest angles of this place's gap, if it can have one.
 pub fn Room.angles(self, watch: Movement, place: Place) -> Range? {
+  claim every gap: Gap {
+    if @allows(watch, place, gap) { includes(result, gap.angle) }
+  }
+
   var found: Range? = none
   (first, end) = @ending_teeth(watch, place)
   for tooth in first..end {
+    invariant every gap: Gap {
+      if @allows(watch, place, gap) and gap.tooth < tooth { includes(found, gap.angle) }
+    }
+
     shortest = @gap(watch, place.kind, tooth, :least) else continue
     longest = @gap(watch, place.kind, tooth, :most) else continue
     found = Range { least: shortest.angle, most: longest.angle }.joined(found)
@@ -78,6 +89,12 @@ pub fn Room.angles(self, watch: Movement, place: Place) -> Range? {
 // A gap of this many milliseconds, which has to be as short or as long as the place's can be.
 // With no length, any will do.
 pub fn Room.gap_of(self, watch: Movement, place: Place, length: Int?) -> Gap? {
+  claim if @is_in_order() and place.exists() and result is some(gap) {
+    @has(gap)
+      and gap.is_at(watch, place)
+      and (length is none or length == terms.time_for(watch, gap.angle))
+  }
+
   (first, end) = @ending_teeth(watch, place)
   for tooth in first..end {
     for side in End.all {
@@ -91,25 +108,55 @@ pub fn Room.gap_of(self, watch: Movement, place: Place, length: Int?) -> Gap? {
 
 // The first tooth that may end this place's gap, and the one after the last.
 fn Room.ending_teeth(self, watch: Movement, place: Place) -> (Int, Int) {
+  claim if place.kind.is_pause {
+    0 <= result.0 and result.1 <= place.kind.unit.teeth
+  } else {
+    result.0 == place.index and result.1 == place.index + 1
+  }
+
+  claim every gap: Gap {
+    if @allows(watch, place, gap) { result.0 <= gap.tooth < result.1 }
+  }
+
   if not place.kind.is_pause { return (place.index, place.index + 1) }
 
   (teeth, drops) = (watch.rack(place.kind.unit).teeth, @drops[Int(place.kind.unit)])
   hammers = @hammers[0].joined(@hammers[1])
   (always_passed, ever_passed) = (drops.least - hammers.most, drops.most - hammers.least)
-  var end = 0
-  while end < teeth.size and teeth[end] <= ever_passed { end += 1 }
-  var first = max(end - 1, 0)
-  while first > 0 and teeth[first] > always_passed { first -= 1 }
+  var first = 0, end = teeth.size
+  while end > 0 and teeth[end - 1] > ever_passed {
+    invariant every tooth in end..teeth.size { teeth[tooth] > ever_passed }
+
+    end -= 1
+  }
+
+  while first + 1 < end and teeth[first + 1] <= always_passed {
+    invariant every tooth in 1..first + 1 { teeth[tooth] <= always_passed }
+
+    first += 1
+  }
+
   (first, end)
 }
 
 fn Room.hammer(self, unit: Unit, tooth: Int) -> edit Range { @hammers[Int(unit.hammer(tooth))] }
 
-// A gap's angle, with the drops and the hammers' shifts that give it.
-pub data Gap { angle: Int, drops: [Int; 3], hammers: [Int; 2] }
+// The tooth that ends a gap, and its angle, with the drops and the hammers' shifts that give it.
+pub data Gap { tooth: Int, angle: Int, drops: [Int; 3], hammers: [Int; 2] }
 
 // The shortest or the longest gap of this kind that this tooth ends.
 fn Room.gap(self, watch: Movement, kind: Kind, tooth: Int, end: End) -> Gap? {
+  claim if @is_in_order() and can_end(kind, tooth) and result is some(gap) {
+    @has(gap) and gap.tooth == tooth and gap.is_heard(watch, kind)
+  }
+
+  claim every other: Gap {
+    if @covers(watch, kind, other) and other.tooth == tooth and other.is_heard(watch, kind) {
+      result is some(gap)
+        and if end == :least { gap.angle <= other.angle } else { gap.angle >= other.angle }
+    }
+  }
+
   var room = self
   is_heard = match kind {
     :between_hours | :within_quarter | :between_quarters | :between_minutes =>
@@ -127,6 +174,7 @@ fn Room.gap(self, watch: Movement, kind: Kind, tooth: Int, end: End) -> Gap? {
   // The further a pallet, the sooner its blow. So the hammer that starts the gap lengthens it.
   low_end = if kind == :within_quarter { end.opposite() } else { end }
   var gap = Gap {
+    tooth,
     angle: 0,
     drops: [room.drops[0].most, room.drops[1].most, room.drops[2].most],
     hammers: [room.hammers[0].at(low_end), room.hammers[1].at(low_end.opposite())],

@@ -121,3 +121,6 @@ pub spec fn is_uncrowded(watch: Movement) -> Bool {
     }
   }
 }
+
+// How many milliseconds the striking train takes to turn through an angle, rounded up.
+pub spec fn time_for(watch: Movement, angle: Int) -> Int { (angle * 1000).ceil_div(watch.speed) }
