@@ -106,6 +106,10 @@ fn gather(watch: Movement, pull: Pull, unit: Unit, start: Int, edit struck: List
     struck[i].hammer == unit.hammer(struck.size - 1 - i)
   }
 
+  claim every i in old struck.size..struck.size {
+    struck[i].unit == unit and struck[i].tooth == struck.size - 1 - i
+  }
+
   claim result == start + land(watch, pull, unit).drop
   claim every i in old struck.size..struck.size {
     struck[i].gathered == result - terms.pallet_at(watch, pull.slack, unit, struck.size - 1 - i)

@@ -1,16 +1,22 @@
 // How far a search may move each part, and when that lets the racks land on their steps together.
 //
 // All times here are those shown when the racks land.
+part proofs/leeway
+
 import ./angle { Shift }
 import ./chime { Slack }
 import ./dial { Time, hour, minute, twelve_hours }
 import ./movement { Movement, Part, Unit }
+import ./proofs/cams
+import ./terms { cam_turn, step_start }
 
 // Each part may sit anywhere from its least shift to its most.
 pub data Leeway { least: Slack, most: Slack }
 
 // All of every part's play.
 pub fn Leeway.new(watch: Movement) -> Leeway {
+  claim result.is_all_of(watch)
+
   var leeway = Leeway { least: Slack {}, most: Slack {} }
   for part in Part.all {
     leeway.least.set(part, -watch.play(part))
@@ -33,12 +39,29 @@ pub data Window { unit: Unit, opens: Int, length: Int }
 pub type Timetable { arrivals: [[i32; 61]; 3] }
 
 pub fn Timetable.new(watch: Movement) -> Timetable {
-  var arrivals: [[i32; 61]; 3] = [[0; 61]; 3]
-  for unit in Unit.all {
-    for count in 0..unit.steps + 1 { arrivals[Int(unit)][count] = i32(watch.arrival(unit, count)) }
+  claim result.is_of(watch)
+
+  Timetable {
+    arrivals: [
+      arrivals_of(watch, :hour),
+      arrivals_of(watch, :quarter),
+      arrivals_of(watch, :minute),
+    ],
+  }
+}
+
+fn arrivals_of(watch: Movement, unit: Unit) -> [i32; 61] {
+  claim every step in 0..unit.steps + 1 { result[step] == arrival(watch, unit, step) }
+
+  var arrivals: [i32; 61] = [0; 61]
+  for step in 0..unit.steps + 1 {
+    invariant every done in 0..step { arrivals[done] == arrival(watch, unit, done) }
+
+    proof cams.edges_start_steps(watch, unit, step)
+    arrivals[step] = i32(watch.arrival(unit, step))
   }
 
-  Timetable { arrivals }
+  arrivals
 }
 
 // If no step is given, any will do.
@@ -60,6 +83,9 @@ fn Window.age(self, time: Int) -> Int {
 
 // How long it is from this time until the window is open.
 pub fn Window.wait(self, time: Int) -> Int {
+  claim result >= 0 and (result == 0) == @is_open(time)
+  claim every later in time..time + result { not @is_open(later) }
+
   if @age(time) < @length {
     0
   } else {
@@ -75,6 +101,10 @@ pub fn Leeway.cam_shift(self, window: Window, time: Time) -> Shift {
 
 // Of two windows that come round every hour, one has to be open as the other opens.
 pub fn Window.meets(self, other: Window) -> Bool {
+  claim every time: Int {
+    if @unit != :hour and other.unit != :hour and @is_open(time) and other.is_open(time) { result }
+  }
+
   @wait(other.opens) == 0 or other.wait(@opens) == 0
 }
 
@@ -86,19 +116,26 @@ Moment is Ordered
 // The first middle of a minute at which all the windows are open, or failing that, the first time.
 pub fn best_moment(windows: [Window; 3]) -> Moment? {
   first = try first_moment(windows)
-  middle = first_open(windows, time => (time - minute / 2).ceil_div(minute) * minute + minute / 2)
+  middle = first_open(windows, in_middle: true)
   Moment { is_off_middle: middle is none, time: middle else first }
 }
 
-pub fn first_moment(windows: [Window; 3]) -> Time? { first_open(windows, time => time) }
+pub fn first_moment(windows: [Window; 3]) -> Time? { first_open(windows, in_middle: false) }
 
-fn first_open(windows: [Window; 3], round_up: fn(Int) -> Int) -> Time? {
-  var time = round_up(0)
-  while time < twelve_hours {
+inline fn first_open(windows: [Window; 3], in_middle: Bool) -> Time? {
+  claim if result is some(found) { are_open(windows, found) }
+  claim in_middle
+    or result is not none
+    or every time in 0..twelve_hours { not are_open(windows, time) }
+
+  var time = 0
+  loop {
+    invariant time >= 0 and (in_middle or every before in 0..time { not are_open(windows, before) })
+
+    if in_middle { time += (minute / 2 - time).floor_mod(minute) }
+    if time >= twelve_hours { return none }
     wait = max(windows[0].wait(time), max(windows[1].wait(time), windows[2].wait(time)))
     if wait == 0 { return time }
-    time = round_up(time + wait)
+    time += wait
   }
-
-  none
 }

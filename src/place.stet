@@ -12,6 +12,9 @@ pub table Kind        | unit: Unit | is_pause: Bool | label: Str {
   between_minutes     | :minute    | false          | "between minutes"
 }
 
+// One hammer strikes both blows, so slack only decides whether the rack gets that far.
+pub fn Kind.has_one_length(self) -> Bool { self is :between_hours | :between_minutes }
+
 // Where a gap's length is set. For a pause, `index` is the cam step that the next rack starts from,
 // and for any other gap it's the tooth that ends it.
 pub data Place { kind: Kind, index: u8 }

@@ -3,19 +3,24 @@
 // No chime has to be simulated. A gap depends on the time only through the steps that the racks
 // land on, so the search tries each set of steps that matters to a place and can come up together,
 // and asks room.stet how short and how long the gap can be on them.
-import ./chime { Pull, Slack }
+part proofs/rhythm
+
+import ./chime { Blow, Pull, Slack }
 import ./dial { twelve_hours }
 import ./leeway { Leeway, Moment, Timetable, best_moment, first_moment }
 import ./movement { Movement, Part, Unit }
 import ./place { Kind, Place }
-import ./room { Gap, Range, Steps, room_on }
+import ./proofs/cams
+import ./room { Gap, Range, Steps, includes, pitch, room_on }
+import ./terms { angle_at_landing, ends_gap, is_uncrowded, is_within_play, pallet_at, time_for }
 
 pub type Rhythm {
-  watch: read Movement,
+  pub readonly watch: read Movement,
   timetable: Timetable,
   whole: Leeway,   // All of the play.
   steady: Leeway,  // The same, with the parts that time the blows in their places.
 }
+  claim @timetable.is_of(@watch) and @whole.is_all_of(@watch)
 
 // The hour rack strikes first, so its slack only decides which gaps are heard.
 const timing_parts = [Part.quarter_rack, :minute_rack, :low_hammer, :high_hammer]
@@ -38,6 +43,12 @@ pub data Spread { own: Int, shortest: Int, longest: Int }
 
 // It's none if no chime has a gap there.
 pub fn Rhythm.spread(self, place: Place) -> Spread? {
+  claim every heard: Hearing {
+    if heard.is_possible(@watch, @whole, place) {
+      result is some(ends) and ends.shortest <= time_for(@watch, heard.gap.angle) <= ends.longest
+    }
+  }
+
   all = try @lengths(@whole, place)
   own = if all.least == all.most { all } else { @lengths(@steady, place) else all }
   Spread { own: own.least, shortest: all.least, longest: all.most }
@@ -45,20 +56,33 @@ pub fn Rhythm.spread(self, place: Place) -> Spread? {
 
 // The shortest and longest gap at this place, in milliseconds, of any pull within the leeway.
 fn Rhythm.lengths(self, leeway: Leeway, place: Place) -> Range? {
+  claim every heard: Hearing {
+    if heard.is_possible(@watch, leeway, place) {
+      includes(result, time_for(@watch, heard.gap.angle))
+    }
+  }
+
   var angles: Range? = none
   for way in 0..ways(place.kind) {
+    invariant every heard: Hearing {
+      if heard.is_possible(@watch, leeway, place) and heard.way(place.kind) < way {
+        includes(angles, heard.gap.angle)
+      }
+    }
+
     if @angles_of_way(leeway, place, way) is some(more) {
       angles = more.joined(angles)
-      if has_one_length(place.kind) { break }
+      if place.kind.has_one_length() { break }
     }
+  }
+
+  prove every heard: Hearing {
+    if heard.is_possible(@watch, leeway, place) { includes(angles, heard.gap.angle) }
   }
 
   Range { least, most } = try angles
   Range { least: chime.time_to_gather(@watch, least), most: chime.time_to_gather(@watch, most) }
 }
-
-// One hammer strikes both blows, so slack only decides whether the rack gets that far.
-fn has_one_length(kind: Kind) -> Bool { kind is :between_hours | :between_minutes }
 
 // A way is one choice of the quarter and minute steps, where they matter to a place.
 table ways(kind: Kind) -> Int {
@@ -78,6 +102,16 @@ fn steps_of(place: Place, way: Int) -> (Int?, Int?) {
 }
 
 fn Rhythm.angles_of_way(self, leeway: Leeway, place: Place, way: Int) -> Range? {
+  claim every heard: Hearing {
+    if heard.is_possible(@watch, leeway, place) and heard.way(place.kind) == way {
+      includes(result, heard.gap.angle)
+    }
+  }
+
+  claim if place.kind.has_one_length() and result is not none {
+    includes(result, pitch(@watch, place))
+  }
+
   (quarter, minute) = steps_of(place, way)
   (quarters, minutes) =
     (@timetable.window(leeway, :quarter, quarter), @timetable.window(leeway, :minute, minute))
@@ -85,6 +119,18 @@ fn Rhythm.angles_of_way(self, leeway: Leeway, place: Place, way: Int) -> Range? 
 
   var angles: Range? = none
   for hour in reverse 0..Unit.hour.steps {
+    invariant every heard: Hearing {
+      if heard.is_possible(@watch, leeway, place)
+          and heard.way(place.kind) == way
+          and heard.steps[0] >= hour {
+        includes(angles, heard.gap.angle)
+      }
+    }
+
+    invariant if place.kind.has_one_length() and angles is not none {
+      includes(angles, pitch(@watch, place))
+    }
+
     room = room_on(@watch, leeway, [hour, quarter, minute]) else continue
     if first_moment([@timetable.window(leeway, :hour, hour), quarters, minutes]) is none {
       continue

@@ -71,11 +71,19 @@ pub fn Room.angles(self, watch: Movement, place: Place) -> Range? {
     if @allows(watch, place, gap) { includes(result, gap.angle) }
   }
 
+  claim if place.kind.has_one_length() and result is not none {
+    includes(result, pitch(watch, place))
+  }
+
   var found: Range? = none
   (first, end) = @ending_teeth(watch, place)
   for tooth in first..end {
     invariant every gap: Gap {
       if @allows(watch, place, gap) and gap.tooth < tooth { includes(found, gap.angle) }
+    }
+
+    invariant if place.kind.has_one_length() and found is not none {
+      includes(found, pitch(watch, place))
     }
 
     shortest = @gap(watch, place.kind, tooth, :least) else continue
@@ -148,6 +156,10 @@ pub data Gap { tooth: Int, angle: Int, drops: [Int; 3], hammers: [Int; 2] }
 fn Room.gap(self, watch: Movement, kind: Kind, tooth: Int, end: End) -> Gap? {
   claim if @is_in_order() and can_end(kind, tooth) and result is some(gap) {
     @has(gap) and gap.tooth == tooth and gap.is_heard(watch, kind)
+  }
+
+  claim if kind.has_one_length() and result is some(gap) {
+    gap.angle == watch.rack(kind.unit).teeth[tooth + 1] - watch.rack(kind.unit).teeth[tooth]
   }
 
   claim every other: Gap {

@@ -2,6 +2,7 @@
 // and have their own numbers, so that a slip in the simulation can't be a slip here too.
 import ./chime { Blow, Pull, Slack }
 import ./movement { Movement, Unit }
+import ./place { Place }
 
 // What each rack should strike at a time, given in milliseconds since twelve o'clock.
 pub spec fn blows_owed(unit: Unit, time: Int) -> Int {
@@ -124,3 +125,34 @@ pub spec fn is_uncrowded(watch: Movement) -> Bool {
 
 // How many milliseconds the striking train takes to turn through an angle, rounded up.
 pub spec fn time_for(watch: Movement, angle: Int) -> Int { (angle * 1000).ceil_div(watch.speed) }
+
+// This blow of a pull and the one before it have a gap of so many milliseconds, at this place.
+pub spec fn ends_gap(
+  watch: Movement,
+  pull: Pull,
+  blows: [Blow],
+  at: Int,
+  place: Place,
+  length: Int,
+) -> Bool {
+  if not 1 <= at < blows.size { return false }
+  (before, after) = (blows[at - 1], blows[at])
+  is_of_kind = match place.kind {
+    :between_hours => before.unit == :hour and after.unit == :hour
+    :hours_to_quarters => before.unit == :hour and after.unit == :quarter
+    :within_quarter => before.unit == :quarter and after.unit == :quarter and after.hammer == :low
+    :between_quarters =>
+      before.unit == :quarter and after.unit == :quarter and after.hammer == :high
+    :quarters_to_minutes => before.unit == :quarter and after.unit == :minute
+    :hours_to_minutes => before.unit == :hour and after.unit == :minute
+    :between_minutes => before.unit == :minute and after.unit == :minute
+  }
+
+  is_of_kind
+    and length == time_for(watch, after.gathered - before.gathered)
+    and if before.unit == after.unit {
+      place.index == after.tooth
+    } else {
+      is_under_feeler(watch, after.unit, place.index, angle_at_landing(watch, pull, after.unit))
+    }
+}

@@ -73,3 +73,9 @@ pub spec fn Gap.is_heard(self, watch: Movement, kind: Kind) -> Bool {
 pub spec fn Gap.is_at(self, watch: Movement, place: Place) -> Bool {
   @is_heard(watch, place.kind) and (place.kind.is_pause or @tooth == place.index)
 }
+
+// How far apart a place's two teeth are.
+pub spec fn pitch(watch: Movement, place: Place) -> Int {
+  teeth = watch.racks[Int(place.kind.unit)].teeth
+  (teeth.get(place.index + 1) else 0) - (teeth.get(place.index) else 0)
+}

@@ -1,0 +1,40 @@
+// The words in which leeway.stet's claims are made.
+part of leeway
+
+pub spec fn Leeway.is_all_of(self, watch: Movement) -> Bool {
+  every part in 0..9 {
+    @least.shifts[part] == -watch.plays[part] and @most.shifts[part] == watch.plays[part]
+  }
+}
+
+// The time shown if this unit's rack lands just as this step arrives, with the cam in its place.
+spec fn arrival(watch: Movement, unit: Unit, step: Int) -> Int {
+  step_start(watch, unit, step) + watch.longest_fall() - watch.rack(unit).fall
+}
+
+pub spec fn Timetable.is_of(self, watch: Movement) -> Bool {
+  every unit: Unit {
+    every step in 0..unit.steps + 1 { @arrivals[Int(unit)][step] == arrival(watch, unit, step) }
+  }
+}
+
+pub spec fn is_in_window(unit: Unit, opens: Int, length: Int, time: Int) -> Bool {
+  if unit == :hour {
+    (time - opens).floor_mod(twelve_hours) < length
+  } else {
+    (time - opens).floor_mod(hour) < length
+  }
+}
+
+pub spec fn Window.is_open(self, time: Int) -> Bool { is_in_window(@unit, @opens, @length, time) }
+
+pub spec fn are_open(windows: [Window; 3], time: Int) -> Bool {
+  windows[0].is_open(time) and windows[1].is_open(time) and windows[2].is_open(time)
+}
+
+// Some shift of the cam within the leeway has the rack land on this step at this time.
+pub spec fn Leeway.can_land(self, watch: Movement, unit: Unit, step: Int, time: Int) -> Bool {
+  opens = arrival(watch, unit, step) + @least.of(unit.cam_part())
+  closes = arrival(watch, unit, step + 1) + @most.of(unit.cam_part())
+  0 <= step < unit.steps and is_in_window(unit, opens, closes - opens, time)
+}

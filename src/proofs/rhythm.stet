@@ -1,0 +1,166 @@
+// Why the search for gaps is right. Its loops are tied to the terms here, and the lemmas tie those
+// to whole pulls.
+part of rhythm
+
+// All of a pull that matters to one of its gaps.
+spec data Hearing { time: Int, steps: [Int; 3], gap: Gap }
+
+spec fn Hearing.is_possible(self, watch: Movement, leeway: Leeway, place: Place) -> Bool {
+  0 <= @time < twelve_hours
+    and @can_land(watch, leeway, :hour)
+    and @can_land(watch, leeway, :quarter)
+    and @can_land(watch, leeway, :minute)
+    and @gap.drops[0] <= watch.travel + leeway.most.of(:slide)
+    and leeway.least.of(:low_hammer) <= @gap.hammers[0] <= leeway.most.of(:low_hammer)
+    and leeway.least.of(:high_hammer) <= @gap.hammers[1] <= leeway.most.of(:high_hammer)
+    and @gap.is_at(watch, place)
+    and (not place.kind.is_pause or @steps[Int(place.kind.unit)] == place.index)
+}
+
+spec fn Hearing.can_land(self, watch: Movement, leeway: Leeway, unit: Unit) -> Bool {
+  step = @steps[Int(unit)]
+  leeway.can_land(watch, unit, step, @time)
+    and terms.drop_onto(watch, leeway.least, unit, step)
+      <= @gap.drops[Int(unit)]
+      <= terms.drop_onto(watch, leeway.most, unit, step)
+}
+
+spec fn Hearing.way(self, kind: Kind) -> Int {
+  match kind {
+    :between_hours | :hours_to_quarters => 0
+    :between_minutes => @steps[2]
+    else => @steps[1]
+  }
+}
+
+fn gap_in(watch: Movement, pull: Pull, tooth: Int, angle: Int) -> Gap {
+  Gap {
+    tooth,
+    angle,
+    drops: [
+      chime.land(watch, pull, :hour).drop,
+      chime.land(watch, pull, :quarter).drop,
+      chime.land(watch, pull, :minute).drop,
+    ],
+    hammers: [pull.slack.of(:low_hammer), pull.slack.of(:high_hammer)],
+  }
+}
+
+// The blows from `start` on are this rack's, which is back at rest at the angle `rest`.
+spec fn has_run(
+  watch: Movement,
+  slack: Slack,
+  blows: [Blow],
+  unit: Unit,
+  start: Int,
+  count: Int,
+  rest: Int,
+) -> Bool {
+  0 <= start and start + count <= blows.size and every at in start..start + count {
+    blows[at].unit == unit
+      and blows[at].tooth == start + count - 1 - at
+      and blows[at].hammer == unit.hammer(start + count - 1 - at)
+      and blows[at].gathered == rest - pallet_at(watch, slack, unit, start + count - 1 - at)
+  }
+}
+
+proof fn the_racks_strike_in_turn(watch: Movement, pull: Pull) {
+  spec blows = chime.blows(watch, pull)
+  spec hours = chime.land(watch, pull, :hour)
+  spec quarters = chime.land(watch, pull, :quarter)
+  spec minutes = chime.land(watch, pull, :minute)
+
+  require chime.is_released(watch, pull)
+
+  claim blows.size == hours.teeth + quarters.teeth + minutes.teeth
+  claim has_run(watch, pull.slack, blows, :hour, 0, hours.teeth, hours.drop)
+  claim has_run(
+    watch,
+    pull.slack,
+    blows,
+    :quarter,
+    hours.teeth,
+    quarters.teeth,
+    hours.drop + quarters.drop,
+  )
+  claim has_run(
+    watch,
+    pull.slack,
+    blows,
+    :minute,
+    hours.teeth + quarters.teeth,
+    minutes.teeth,
+    hours.drop + quarters.drop + minutes.drop,
+  )
+}
+
+proof fn two_blows_make_a_gap(watch: Movement, pull: Pull, at: Int, place: Place, length: Int) {
+  spec blows = chime.blows(watch, pull)
+
+  require ends_gap(watch, pull, blows, at, place, length)
+
+  claim chime.is_released(watch, pull) and place.exists()
+  claim gap_in(watch, pull, blows[at].tooth, blows[at].gathered - blows[at - 1].gathered)
+      .is_at(watch, place) by {
+    cases place.kind
+  }
+
+  claim not place.kind.is_pause or chime.land(watch, pull, place.kind.unit).step == place.index
+
+  the_racks_strike_in_turn(watch, pull)
+  cams.one_step_is_under_the_feeler(
+    watch,
+    place.kind.unit,
+    place.index,
+    angle_at_landing(watch, pull, place.kind.unit),
+  )
+}
+
+proof fn a_rack_lands_in_its_window(watch: Movement, whole: Leeway, pull: Pull, unit: Unit) {
+  require is_within_play(watch, pull.slack), whole.is_all_of(watch)
+
+  claim whole.can_land(
+    watch,
+    unit,
+    chime.land(watch, pull, unit).step,
+    chime.time_shown(watch, pull),
+  )
+
+  step = chime.land(watch, pull, unit).step
+  cams.one_step_is_under_the_feeler(watch, unit, step, angle_at_landing(watch, pull, unit))
+  prove terms.is_under_feeler(watch, unit, step, angle_at_landing(watch, pull, unit))
+}
+
+pub proof fn every_gap_is_measured(
+  measured: Rhythm,
+  pull: Pull,
+  at: Int,
+  place: Place,
+  length: Int,
+) {
+  spec watch = measured.watch
+  spec blows = chime.blows(watch, pull)
+
+  require is_within_play(watch, pull.slack), ends_gap(watch, pull, blows, at, place, length)
+
+  claim place.exists()
+  claim if measured.spread(place) returns spread {
+    spread is some(ends) and ends.shortest <= length <= ends.longest
+  }
+
+  two_blows_make_a_gap(watch, pull, at, place, length)
+  a_rack_lands_in_its_window(watch, measured.whole, pull, :hour)
+  a_rack_lands_in_its_window(watch, measured.whole, pull, :quarter)
+  a_rack_lands_in_its_window(watch, measured.whole, pull, :minute)
+  heard = Hearing {
+    time: chime.time_shown(watch, pull),
+    steps: [
+      chime.land(watch, pull, :hour).step,
+      chime.land(watch, pull, :quarter).step,
+      chime.land(watch, pull, :minute).step,
+    ],
+    gap: gap_in(watch, pull, blows[at].tooth, blows[at].gathered - blows[at - 1].gathered),
+  }
+
+  prove heard.is_possible(watch, measured.whole, place)
+}
