@@ -4,7 +4,7 @@
 part proofs/leeway
 
 import ./angle { Shift }
-import ./chime { Slack }
+import ./chime { Pull, Slack }
 import ./dial { Time, hour, minute, twelve_hours }
 import ./movement { Movement, Part, Unit }
 import ./proofs/cams
@@ -115,6 +115,8 @@ Moment is Ordered
 
 // The first middle of a minute at which all the windows are open, or failing that, the first time.
 pub fn best_moment(windows: [Window; 3]) -> Moment? {
+  claim if result is some(moment) { are_open(windows, moment.time) }
+
   first = try first_moment(windows)
   middle = first_open(windows, in_middle: true)
   Moment { is_off_middle: middle is none, time: middle else first }

@@ -3,10 +3,12 @@ import ./chime { Pull }
 import ./dial { Time }
 import ./fault
 import ./movement { Movement, Part, Unit }
+import ./place { Place }
 import ./proofs/cams
+import ./rhythm { Rhythm }
 import ./sweep
 import ./terms {
-  angle_at_landing, blows_owed, drop_onto, is_uncrowded, is_within_play, is_under_feeler,
+  angle_at_landing, blows_owed, drop_onto, ends_gap, is_uncrowded, is_within_play, is_under_feeler,
   last_landing, pallet_at, slide_reaches, step_owed, tells,
 }
 
@@ -203,6 +205,18 @@ pub proof fn a_clean_sweep_means_no_wrong_chime(watch: Movement, pull: Pull) {
   the_sweep_lists_every_fault(watch, pull, :minute)
   if every unit: Unit { fault.fault_of(watch, pull, unit) is none } {
     no_wrong_chime_goes_unblamed(watch, pull)
+  }
+}
+
+// The harm is to send the watchmaker to listen for a limp that the pull doesn't have.
+pub proof fn each_replay_has_its_gap(watch: Movement, place: Place, length: Int) {
+  require is_uncrowded(watch), place.exists()
+
+  claim if Rhythm(watch).example(place, length) returns replay
+      and chime.blows(watch, replay) returns blows {
+    replay.percent == 100
+      and is_within_play(watch, replay.slack)
+      and any at in 1..blows.size { ends_gap(watch, replay, blows, at, place, length) }
   }
 }
 

@@ -6,8 +6,11 @@
 part proofs/rhythm
 
 import ./chime { Blow, Pull, Slack }
-import ./dial { twelve_hours }
-import ./leeway { Leeway, Moment, Timetable, best_moment, first_moment }
+import ./dial { Time, twelve_hours }
+import ./leeway {
+  Leeway, Moment, Timetable, Window, a_shifted_cam_has_its_step, are_open, best_moment,
+  first_moment,
+}
 import ./movement { Movement, Part, Unit }
 import ./place { Kind, Place }
 import ./proofs/cams
@@ -146,6 +149,8 @@ fn Rhythm.angles_of_way(self, leeway: Leeway, place: Place, way: Int) -> Range? 
 // A pull in which this place has a gap of this many milliseconds, which has to be its shortest or
 // its longest. It moves as few parts as it can, and then lands at the best moment.
 pub fn Rhythm.example(self, place: Place, length: Int) -> Pull {
+  claim if is_uncrowded(@watch) and place.exists() { shows(@watch, result, place, length) }
+
   // Some timing parts plainly have to move, and the rest are tried in ever larger sets.
   var spare: Parts = 0
   for part in Part.all {
@@ -156,7 +161,9 @@ pub fn Rhythm.example(self, place: Place, length: Int) -> Pull {
 
   for count in 0..=spare.count_ones() {
     var best: Showing? = none
-    for moved in 0..=spare {
+    for moved in 0..spare + 1 {
+      invariant if is_uncrowded(@watch) and place.exists() { is_right(@watch, best, place, length) }
+
       if (moved & ~spare) != 0 or moved.count_ones() != count { continue }
       @improve(edit best, @holding(spare & ~moved), place, length)
     }
@@ -175,8 +182,12 @@ fn Rhythm.can_show(self, leeway: Leeway, place: Place, length: Int) -> Bool {
 type Parts = u16
 
 fn Rhythm.holding(self, parts: Parts) -> Leeway {
+  claim result.is_part_of(@watch)
+
   var leeway = @whole
   for part in Part.all {
+    invariant leeway.is_part_of(@watch)
+
     if ((parts >> Int(part)) & 1) == 1 { leeway.hold(part, 0) }
   }
 
@@ -188,7 +199,14 @@ data Showing { moment: Moment, pull: Pull }
 // Takes any pull within the leeway that has the gap at a better moment. With no length, any will
 // do.
 fn Rhythm.improve(self, edit best: Showing?, leeway: Leeway, place: Place, length: Int?) {
+  claim if can_replay(@watch, leeway, place) and is_right(@watch, old best, place, length) {
+    is_right(@watch, best, place, length)
+  }
+
+  spec was_right = can_replay(@watch, leeway, place) and is_right(@watch, best, place, length)
   for way in 0..ways(place.kind) {
+    invariant if was_right { is_right(@watch, best, place, length) }
+
     (quarter, minute) = steps_of(place, way)
     (quarters, minutes) =
       (@timetable.window(leeway, :quarter, quarter), @timetable.window(leeway, :minute, minute))
@@ -196,6 +214,8 @@ fn Rhythm.improve(self, edit best: Showing?, leeway: Leeway, place: Place, lengt
 
     // The dial starts at twelve o'clock, and the hours after a good moment can be passed over.
     for hour in [11, 0, 1, 2, 3, 4, 5, 6, 7, 8, 9, 10] {
+      invariant if was_right { is_right(@watch, best, place, length) }
+
       hours = @timetable.window(leeway, :hour, hour)
       if best is some(known)
           and known.moment <= Moment { is_off_middle: false, time: hours.wait(0) } {
@@ -212,15 +232,33 @@ fn Rhythm.improve(self, edit best: Showing?, leeway: Leeway, place: Place, lengt
       moment = best_moment([hours, quarters, minutes]) else continue
       if best is some(known) and known.moment <= moment { continue }
 
-      var slack = gap.slack(@watch, steps)
-      for window in [hours, quarters, minutes] {
-        slack.set(window.unit.cam_part(), leeway.cam_shift(window, moment.time))
-      }
-
-      pull = Pull { time: dial.time_at(moment.time - @watch.longest_fall()), slack }
+      pull = @pull_for(leeway, steps, gap, moment.time)
       best = Showing { moment, pull }
+      prove if was_right { is_right(@watch, best, place, length) } by {
+        the_pull_has_its_gap(self, leeway, place, steps, gap, moment.time, pull)
+      }
     }
   }
+}
+
+// The pull that has this gap, and lands on these steps at a time when their windows are open.
+fn Rhythm.pull_for(self, leeway: Leeway, steps: Steps, gap: Gap, shown: Time) -> Pull {
+  claim is_set_for(self, leeway, steps, gap, shown, result)
+
+  var slack = gap.slack(@watch, steps)
+  windows = @windows(leeway, steps)
+  slack.set(:hour_cam, leeway.cam_shift(windows[0], shown))
+  slack.set(:quarter_cam, leeway.cam_shift(windows[1], shown))
+  slack.set(:minute_cam, leeway.cam_shift(windows[2], shown))
+  Pull { time: dial.time_at(shown - @watch.longest_fall()), slack }
+}
+
+fn Rhythm.windows(self, leeway: Leeway, steps: Steps) -> [Window; 3] {
+  [
+    @timetable.window(leeway, :hour, steps[0]),
+    @timetable.window(leeway, :quarter, steps[1]),
+    @timetable.window(leeway, :minute, steps[2]),
+  ]
 }
 
 // Numbers the first chime with any gap at this place, by its mix of slack and then by its time. A

@@ -241,6 +241,8 @@ fn Room.stop(edit self, watch: Movement, unit: Unit, count: Int, end: End) -> Bo
 
 // Where the slide, the racks and the hammers sit for this gap.
 pub fn Gap.slack(self, watch: Movement, steps: Steps) -> Slack {
+  claim @is_given_by(watch, steps, result)
+
   var slack = Slack {}
   slack.set(:slide, max(@drops[Int(Unit.hour)] - watch.travel, 0))
   slack.set(:low_hammer, @hammers[Int(Hammer.low)])

@@ -164,3 +164,128 @@ pub proof fn every_gap_is_measured(
 
   prove heard.is_possible(watch, measured.whole, place)
 }
+
+// This is a full pull within the play, and two of its blows have this gap.
+pub spec fn shows(watch: Movement, pull: Pull, place: Place, length: Int) -> Bool {
+  pull.percent == 100
+    and is_within_play(watch, pull.slack)
+    and if chime.blows(watch, pull) returns blows {
+      any at in 1..blows.size { ends_gap(watch, pull, blows, at, place, length) }
+    }
+}
+
+spec fn can_replay(watch: Movement, leeway: Leeway, place: Place) -> Bool {
+  is_uncrowded(watch) and leeway.is_part_of(watch) and place.exists()
+}
+
+spec fn is_right(watch: Movement, best: Showing?, place: Place, length: Int?) -> Bool {
+  if best is some(showing) and length is some(wanted) { shows(watch, showing.pull, place, wanted) }
+}
+
+proof fn pallets_are_in_order(watch: Movement, slack: Slack, unit: Unit, first: Int, later: Int) {
+  require terms.are_in_turn(watch, slack, unit)
+
+  claim if 0 <= first <= later < unit.teeth {
+    pallet_at(watch, slack, unit, first) <= pallet_at(watch, slack, unit, later)
+  }
+
+  if 0 <= first < later < unit.teeth { pallets_are_in_order(watch, slack, unit, first, later - 1) }
+}
+
+proof fn a_gap_has_two_blows(watch: Movement, pull: Pull, place: Place, tooth: Int, angle: Int) {
+  spec unit = place.kind.unit
+
+  require is_uncrowded(watch),
+    is_within_play(watch, pull.slack),
+    chime.is_released(watch, pull),
+    gap_in(watch, pull, tooth, angle).is_at(watch, place),
+    not place.kind.is_pause or chime.land(watch, pull, unit).step == place.index
+
+  claim shows(watch, pull, place, time_for(watch, angle))
+
+  the_racks_strike_in_turn(watch, pull)
+  teeth = chime.land(watch, pull, unit).teeth
+  pallets_are_in_order(watch, pull.slack, unit, teeth, tooth)
+  pallets_are_in_order(watch, pull.slack, unit, teeth, tooth + 1)
+  cams.one_step_is_under_the_feeler(watch, unit, place.index, angle_at_landing(watch, pull, unit))
+  (hours, quarters) =
+    (chime.land(watch, pull, :hour).teeth, chime.land(watch, pull, :quarter).teeth)
+  at = teeth - 1 - tooth + match unit {
+    :hour => 0
+    :quarter => hours
+    :minute => hours + quarters
+  }
+
+  prove 1 <= at
+      and ends_gap(watch, pull, chime.blows(watch, pull), at, place, time_for(watch, angle)) by {
+    cases place.kind
+  }
+}
+
+// The steps are given for each rack that matters to the place.
+spec fn are_steps_for(place: Place, steps: Steps) -> Bool {
+  steps[0] is not none
+    and (place.kind is :between_hours | :between_minutes or steps[1] is not none)
+    and (place.kind.unit != :minute or steps[2] is not none)
+    and (not place.kind.is_pause or steps[Int(place.kind.unit)] == Int(place.index))
+    and every unit: Unit {
+      if steps[Int(unit)] is some(step) { 0 <= step < unit.steps }
+    }
+}
+
+// The pull is a full one at this time, with the slack that the gap and the cams' windows ask for.
+spec fn is_set_for(
+  measured: Rhythm,
+  leeway: Leeway,
+  steps: Steps,
+  gap: Gap,
+  shown: Time,
+  pull: Pull,
+) -> Bool {
+  watch = measured.watch
+  pull.percent == 100
+    and pull.time == dial.time_at(shown - watch.longest_fall())
+    and gap.is_given_by(watch, steps, pull.slack)
+    and pull.slack.of(:hour_cam) == leeway.cam_shift(measured.windows(leeway, steps)[0], shown)
+    and pull.slack.of(:quarter_cam) == leeway.cam_shift(measured.windows(leeway, steps)[1], shown)
+    and pull.slack.of(:minute_cam) == leeway.cam_shift(measured.windows(leeway, steps)[2], shown)
+}
+
+proof fn the_pull_has_its_gap(
+  measured: Rhythm,
+  leeway: Leeway,
+  place: Place,
+  steps: Steps,
+  gap: Gap,
+  shown: Time,
+  pull: Pull,
+) {
+  spec watch = measured.watch
+
+  require can_replay(watch, leeway, place),
+    are_steps_for(place, steps),
+    are_open(measured.windows(leeway, steps), shown),
+    room_on(watch, leeway, steps) is some(room) and room.has(gap),
+    gap.is_at(watch, place),
+    is_set_for(measured, leeway, steps, gap, shown, pull)
+
+  claim shows(watch, pull, place, time_for(watch, gap.angle))
+
+  prove is_within_play(watch, pull.slack)
+  if steps[0] is some(step) {
+    a_shifted_cam_has_its_step(watch, measured.timetable, leeway, :hour, step, pull, shown)
+  }
+
+  if steps[1] is some(step) {
+    a_shifted_cam_has_its_step(watch, measured.timetable, leeway, :quarter, step, pull, shown)
+  }
+
+  if steps[2] is some(step) {
+    a_shifted_cam_has_its_step(watch, measured.timetable, leeway, :minute, step, pull, shown)
+  }
+
+  prove chime.land(watch, pull, :hour).drop == gap.drops[0]
+  prove steps[1] is none or chime.land(watch, pull, :quarter).drop == gap.drops[1]
+  prove steps[2] is none or chime.land(watch, pull, :minute).drop == gap.drops[2]
+  a_gap_has_two_blows(watch, pull, place, gap.tooth, gap.angle)
+}

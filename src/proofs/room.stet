@@ -79,3 +79,18 @@ pub spec fn pitch(watch: Movement, place: Place) -> Int {
   teeth = watch.racks[Int(place.kind.unit)].teeth
   (teeth.get(place.index + 1) else 0) - (teeth.get(place.index) else 0)
 }
+
+// The slack has the gap's hammers and drops, and a slide that's just long enough for its hours.
+pub spec fn Gap.is_given_by(self, watch: Movement, steps: Steps, slack: Slack) -> Bool {
+  slack.of(:slide) == max(@drops[0] - watch.travel, 0)
+    and slack.of(:low_hammer) == @hammers[0]
+    and slack.of(:high_hammer) == @hammers[1]
+    and slack.of(:hour_rack) == @rack_shift(watch, steps, :hour)
+    and slack.of(:quarter_rack) == @rack_shift(watch, steps, :quarter)
+    and slack.of(:minute_rack) == @rack_shift(watch, steps, :minute)
+}
+
+spec fn Gap.rack_shift(self, watch: Movement, steps: Steps, unit: Unit) -> Int {
+  step = steps[Int(unit)] else return 0
+  @drops[Int(unit)] - (watch.cams[Int(unit)].steps.get(step)?.depth else 0)
+}
