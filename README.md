@@ -82,6 +82,11 @@ src/proofs. They cover every movement that a file can give, and every run that f
   that very fault: the same rack, step, counts and cause. So all of the above holds of its blame.
   That's still true of each one that the report prints, after it has ranked them.
 - It finds every fault that a pull can have, from that time or an earlier one.
+- It misses no uneven gap. If any full pull has a gap that's more than the tolerance from the length
+  that its place is judged by, the sweep finds that place, at least that far out.
+- The replay of each gap that it finds is a full pull within the play, which has a gap of that length
+  at that place.
+- If it finds gaps at just two places of a kind, it finds both uneven or neither.
 
 ## What's only tested
 - That no run panics or goes on for ever.
@@ -91,8 +96,10 @@ src/proofs. They cover every movement that a file can give, and every run that f
 - Whether a wrong step is called early or late, and by how many degrees a rack or the slide missed.
 - At which millisecond each contact happens, and the table's other rows. They're compared with a
   plain version that turns both trains a millisecond at a time.
-- The uneven gaps and their replays. They're compared with a plain search, which is compared with
-  whole pulls at every slack of tiny movements.
+- Which length a gap is judged by (the usual gap, or the other of a pair), and that no even place is
+  listed, except as one of a pair. Also how the gaps rank, that each is printed, and that a replay is
+  always found, moves the fewest parts and lands at the best moment. They're compared with a plain
+  search, which is compared with whole pulls at every slack of tiny movements.
 - That the file's numbers and the arguments are read as they were written, and the wording, figures
   and drawing of the reports. Each is compared with a plain version too. Random movements are also
   written to a file and swept, and each printed replay is given to `chime`.

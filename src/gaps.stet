@@ -1,4 +1,6 @@
 // Finds the gaps between blows that are out of rhythm with others of their kind.
+part proofs/gaps
+
 import ./place { Kind, Place }
 import ./ranking
 import ./rhythm { Rhythm, Spread }
@@ -11,69 +13,106 @@ pub data Uneven {
   standard: Int,     // The usual gap of its kind, or in a pair, the other place's own length.
 }
 
-const most_places = 60
-
 // The places whose gap can be more than `tolerance` milliseconds from its standard, kind by kind.
 pub fn uneven_gaps(measured: Rhythm, tolerance: Size) -> List<Uneven> {
+  claim every kind: Kind { lists_kind(result, measured, kind, tolerance) }
+  claim every gap in result { gap.place.exists() }
+
   var uneven = List<Uneven>()
   uneven.reserve_exact(80)
-
-  var spreads = [(u8(0), Spread { own: 0, shortest: 0, longest: 0 }); most_places]
-  for kind in Kind.all {
-    var count = 0
-    kind.each_place(place => if measured.spread(place) is some(spread) {
-      spreads[count] = (place.index, spread)
-      count += 1
-    })
-
-    if count == 2 {
-      // Two lengths can't say which is right, so each is judged by the other.
-      ((first, a), (second, b)) = (spreads[0], spreads[1])
-      if not is_uneven(a, b.own, tolerance) and not is_uneven(b, a.own, tolerance) { continue }
-      uneven.push(describe(measured, Place { kind, index: first }, a, b.own, is_paired: true))
-      uneven.push(describe(measured, Place { kind, index: second }, b, a.own, is_paired: true))
-    } else if count > 0 {
-      usual = usual_length(spreads[..count])
-      for (index, spread) in spreads[..count] {
-        if not is_uneven(spread, usual, tolerance) { continue }
-        uneven.push(describe(measured, Place { kind, index }, spread, usual, is_paired: false))
-      }
+  for done, kind in Kind.all {
+    invariant every gap in uneven { Int(gap.place.kind) < done and gap.place.exists() }
+    invariant every other: Kind {
+      Int(other) >= done or lists_kind(uneven, measured, other, tolerance)
     }
+
+    add_uneven(edit uneven, measured, kind, tolerance)
   }
 
   uneven
 }
 
-// The median of the places' own lengths, or the lower of two middles.
-fn usual_length(spreads: [(u8, Spread)]) -> Int {
-  var lengths = [0; most_places]
-  for at, (_, spread) in spreads { lengths[at] = spread.own }
-  middle = (spreads.size - 1) / 2
-  ranking.sort_first(edit lengths[..spreads.size], middle + 1, (a, b) => a < b)
-  lengths[middle]
-}
+fn add_uneven(edit uneven: List<Uneven>, measured: Rhythm, kind: Kind, tolerance: Size) {
+  proved require every gap in uneven { gap.place.kind != kind }
+  claim lists_kind(uneven, measured, kind, tolerance)
+  claim extends(old uneven, uneven, kind)
 
-fn furthest(spread: Spread, standard: Int) -> Int {
-  if spread.longest - standard >= standard - spread.shortest {
-    spread.longest
-  } else {
-    spread.shortest
+  survey = Survey(measured, kind)
+  for at in 0..survey.count {
+    invariant extends(old uneven, uneven, kind) and lists(uneven, survey, kind, at, tolerance)
+
+    if not survey.is_listed(at, tolerance) { continue }
+    place = survey.entries[at].place
+    uneven.push(Uneven {
+      place,
+      is_paired: survey.is_pair(),
+      first_chime: u32(measured.first_chime(place)),
+      length: survey.furthest(at),
+      standard: survey.standard(at),
+    })
   }
 }
 
-fn is_uneven(spread: Spread, standard: Int, tolerance: Size) -> Bool {
-  (furthest(spread, standard) - standard).abs() > tolerance
+data Entry { place: Place, spread: Spread }
+
+const most_places = 60
+
+const no_entry = Entry {
+  place: Place { kind: :between_hours, index: 0 },
+  spread: Spread { own: 0, shortest: 0, longest: 0 },
 }
 
-fn describe(
-  measured: Rhythm,
-  place: Place,
-  spread: Spread,
-  standard: Int,
-  is_paired: Bool,
-) -> Uneven {
-  first_chime = u32(measured.first_chime(place))
-  Uneven { place, is_paired, first_chime, length: furthest(spread, standard), standard }
+// The places of one kind at which some pull has a gap.
+pub type Survey {
+  entries: [Entry; most_places] = [no_entry; most_places],
+  count: Int = 0,
+  usual: Int = 0,  // The median of their own lengths, or the lower of two middles.
+}
+
+pub fn Survey.new(measured: Rhythm, kind: Kind) -> Survey {
+  claim result.is_of(measured, kind, most_places)
+
+  var survey = Survey {}, lengths = [0; most_places]
+  for index in 0..most_places {
+    invariant survey.is_of(measured, kind, index)
+
+    place = Place { kind, index: u8(index) }
+    if not place.exists() { continue }
+    spread = measured.spread(place) else continue
+    (survey.entries[survey.count], lengths[survey.count]) = (Entry { place, spread }, spread.own)
+    survey.count += 1
+  }
+
+  if survey.count > 0 {
+    middle = (survey.count - 1) / 2
+    ranking.sort_first(edit lengths[..survey.count], middle + 1, (a, b) => a < b)
+    survey.usual = lengths[middle]
+  }
+
+  survey
+}
+
+// Two lengths can't say which is right. So each is judged by the other, and they're listed
+// together.
+fn Survey.is_pair(self) -> Bool { @count == 2 }
+
+fn Survey.standard(self, at: Int) -> Int {
+  if @is_pair() { @entries[1 - at].spread.own } else { @usual }
+}
+
+fn Survey.is_listed(self, at: Int, tolerance: Size) -> Bool {
+  @error(at) > tolerance or (@is_pair() and @error(1 - at) > tolerance)
+}
+
+fn Survey.error(self, at: Int) -> Int {
+  (spread, standard) = (@entries[at].spread, @standard(at))
+  max(spread.longest - standard, standard - spread.shortest)
+}
+
+// The longer wins a tie.
+fn Survey.furthest(self, at: Int) -> Int {
+  spread = @entries[at].spread
+  if spread.longest - @standard(at) == @error(at) { spread.longest } else { spread.shortest }
 }
 
 // The worse is the further from its standard, and then the one that's heard first.

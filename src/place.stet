@@ -28,14 +28,3 @@ pub fn Place.exists(self) -> Bool {
     :hours_to_quarters | :quarters_to_minutes | :hours_to_minutes => @index < @kind.unit.steps
   }
 }
-
-pub fn Kind.each_place(self, visit: fn(Place)) {
-  (first, end, stride) = match self {
-    :between_hours | :between_minutes => (0, @unit.teeth - 1, 1)
-    :within_quarter => (0, @unit.teeth - 1, 2)
-    :between_quarters => (1, @unit.teeth - 1, 2)
-    :hours_to_quarters | :quarters_to_minutes | :hours_to_minutes => (0, @unit.steps, 1)
-  }
-
-  for index in first..end by stride { visit(Place { kind: self, index: u8(index) }) }
-}

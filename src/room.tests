@@ -42,9 +42,12 @@ test "the angles are those of trying every slack, and each end has its own" (see
   }
 
   for kind in Kind.all {
-    kind.each_place(place => if not kind.is_pause or steps[Int(kind.unit)] == Int(place.index) {
-      expect room.angles(watch, place) == heard.get(place)
-    })
+    for index in 0..60 {
+      place = Place { kind, index: u8(index) }
+      if place.exists() and (not kind.is_pause or steps[Int(kind.unit)] == index) {
+        expect room.angles(watch, place) == heard.get(place)
+      }
+    }
   }
 
   for place, angles in heard {
