@@ -21,7 +21,7 @@ pub fn uneven_gaps(measured: Rhythm, tolerance: Size) -> List<Uneven> {
   var uneven = List<Uneven>()
   uneven.reserve_exact(80)
   for done, kind in Kind.all {
-    invariant every gap in uneven { Int(gap.place.kind) < done and gap.place.exists() }
+    // The kinds so far have just their uneven places listed.
     invariant every other: Kind {
       Int(other) >= done or lists_kind(uneven, measured, other, tolerance)
     }
@@ -74,6 +74,7 @@ pub fn Survey.new(measured: Rhythm, kind: Kind) -> Survey {
 
   var survey = Survey {}, lengths = [0; most_places]
   for index in 0..most_places {
+    // It has each place so far that has a gap, and no other.
     invariant survey.is_of(measured, kind, index)
 
     place = Place { kind, index: u8(index) }

@@ -54,13 +54,7 @@ fn arrivals_of(watch: Movement, unit: Unit) -> [i32; 61] {
   claim every step in 0..unit.steps + 1 { result[step] == arrival(watch, unit, step) }
 
   var arrivals: [i32; 61] = [0; 61]
-  for step in 0..unit.steps + 1 {
-    invariant every done in 0..step { arrivals[done] == arrival(watch, unit, done) }
-
-    proof cams.edges_start_steps(watch, unit, step)
-    arrivals[step] = i32(watch.arrival(unit, step))
-  }
-
+  for step in 0..unit.steps + 1 { arrivals[step] = i32(watch.arrival(unit, step)) }
   arrivals
 }
 

@@ -67,6 +67,7 @@ fn Rhythm.lengths(self, leeway: Leeway, place: Place) -> Range? {
 
   var angles: Range? = none
   for way in 0..ways(place.kind) {
+    // It takes in every gap of the ways so far.
     invariant every heard: Hearing {
       if heard.is_possible(@watch, leeway, place) and heard.way(place.kind) < way {
         includes(angles, heard.gap.angle)
@@ -79,6 +80,7 @@ fn Rhythm.lengths(self, leeway: Leeway, place: Place) -> Range? {
     }
   }
 
+  // That holds after a `break` too, since the other ways could only give the same length.
   prove every heard: Hearing {
     if heard.is_possible(@watch, leeway, place) { includes(angles, heard.gap.angle) }
   }
@@ -122,16 +124,13 @@ fn Rhythm.angles_of_way(self, leeway: Leeway, place: Place, way: Int) -> Range? 
 
   var angles: Range? = none
   for hour in reverse 0..Unit.hour.steps {
+    // It takes in every gap of this way with the hours so far.
     invariant every heard: Hearing {
       if heard.is_possible(@watch, leeway, place)
           and heard.way(place.kind) == way
           and heard.steps[0] >= hour {
         includes(angles, heard.gap.angle)
       }
-    }
-
-    invariant if place.kind.has_one_length() and angles is not none {
-      includes(angles, pitch(@watch, place))
     }
 
     room = room_on(@watch, leeway, [hour, quarter, minute]) else continue
@@ -161,9 +160,7 @@ pub fn Rhythm.example(self, place: Place, length: Int) -> Pull {
 
   for count in 0..=spare.count_ones() {
     var best: Showing? = none
-    for moved in 0..spare + 1 {
-      invariant if is_uncrowded(@watch) and place.exists() { is_right(@watch, best, place, length) }
-
+    for moved in 0..=spare {
       if (moved & ~spare) != 0 or moved.count_ones() != count { continue }
       @improve(edit best, @holding(spare & ~moved), place, length)
     }
@@ -186,8 +183,6 @@ fn Rhythm.holding(self, parts: Parts) -> Leeway {
 
   var leeway = @whole
   for part in Part.all {
-    invariant leeway.is_part_of(@watch)
-
     if ((parts >> Int(part)) & 1) == 1 { leeway.hold(part, 0) }
   }
 

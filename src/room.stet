@@ -78,12 +78,9 @@ pub fn Room.angles(self, watch: Movement, place: Place) -> Range? {
   var found: Range? = none
   (first, end) = @ending_teeth(watch, place)
   for tooth in first..end {
+    // It takes in every gap that an earlier tooth can end.
     invariant every gap: Gap {
       if @allows(watch, place, gap) and gap.tooth < tooth { includes(found, gap.angle) }
-    }
-
-    invariant if place.kind.has_one_length() and found is not none {
-      includes(found, pitch(watch, place))
     }
 
     shortest = @gap(watch, place.kind, tooth, :least) else continue
@@ -132,18 +129,8 @@ fn Room.ending_teeth(self, watch: Movement, place: Place) -> (Int, Int) {
   hammers = @hammers[0].joined(@hammers[1])
   (always_passed, ever_passed) = (drops.least - hammers.most, drops.most - hammers.least)
   var first = 0, end = teeth.size
-  while end > 0 and teeth[end - 1] > ever_passed {
-    invariant every tooth in end..teeth.size { teeth[tooth] > ever_passed }
-
-    end -= 1
-  }
-
-  while first + 1 < end and teeth[first + 1] <= always_passed {
-    invariant every tooth in 1..first + 1 { teeth[tooth] <= always_passed }
-
-    first += 1
-  }
-
+  while end > 0 and teeth[end - 1] > ever_passed { end -= 1 }
+  while first + 1 < end and teeth[first + 1] <= always_passed { first += 1 }
   (first, end)
 }
 

@@ -67,9 +67,7 @@ pub proof fn a_shifted_cam_has_its_step(
   claim chime.land(watch, pull, unit).step == step
 
   cams.edges_are_in_order(watch, unit, step, step + 1)
-  prove terms.is_under_feeler(watch, unit, step, terms.angle_at_landing(watch, pull, unit)) by {
-    cases unit
-  }
+  prove terms.is_under_feeler(watch, unit, step, terms.angle_at_landing(watch, pull, unit))
 
   cams.one_step_is_under_the_feeler(watch, unit, step, terms.angle_at_landing(watch, pull, unit))
 }
