@@ -53,7 +53,7 @@ None.
   longer wins a tie.
 - That distance ranks the gaps. Ties go by kind, and then to the place that's heard first: with the
   parts in their places, then with the racks and hammers at the ends of their play, and last with any
-  other slack.
+  other slack. A place that those can sound in the middle of a minute counts from there.
 - A gap's replay moves as few parts as any can. Of those that do, it lands in the first middle of a
   minute, or failing that, at the first moment, counting from twelve o'clock.
 - A gap is rounded up by itself, so it can be 1 ms from the difference of its two blows' times.

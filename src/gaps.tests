@@ -57,6 +57,19 @@ test "a hammer's play upsets the quarters, and not the run of hours" {
   expect not kinds.has(:between_hours) and not kinds.has(:between_minutes)
 }
 
+test "of two gaps that tie, the worse is heard mid-minute with less slack" {
+  // Step 14 has quarters before it just before 12:15, and mid-minute only by the rack's play.
+  watch = altered([
+    ("54 58", "54 58.5"),
+    ("       2 6 10", "       2 6.5 10"),
+    ("[quarter-cam]", "[quarter-cam]\noffset -0.02"),
+    ("[quarter-rack]", "[quarter-rack]\nplay 2"),
+  ])
+
+  pauses = written_out(watch, 25).filter(gap => gap.place.kind == :quarters_to_minutes)
+  expect pauses.map(gap => (Int(gap.place.index), gap.length)) == [(16, 650), (14, 650)]
+}
+
 test "a movement that never strikes has no gaps" {
   expect found("travel 65", "travel 1", 0).is_empty()
 }

@@ -53,7 +53,8 @@ fn checked_example(watch: Movement, place: Place, best: Sample) -> Pull {
   pull
 }
 
-// By the first mix of slack that has a gap there, then by the time, and then as they sound.
+// By the first mix of slack that has a gap there, then by the time, and then as they sound. The
+// middles of the minutes are all tried before any other moment.
 fn as_first_heard(watch: Movement, spreads: Map<Place, Spread>) -> List<Place> {
   moments = plain_rhythm.meetings(watch)
     .values()
@@ -61,13 +62,15 @@ fn as_first_heard(watch: Movement, spreads: Map<Place, Spread>) -> List<Place> {
     .filter(effort => effort.parts_moved == 0)
     .sorted()
   var firsts = Map<Place, (Int, Int)>()
-  for number, slack in mixes(watch) {
-    if firsts.size == spreads.size { break }
-    for moment in moments {
-      var pull = Pull { time: dial.time_at(moment.shown - watch.longest_fall()), slack }
-      stretch_to_the_hour_cam(watch, edit pull)
-      for (place, _) in angles_in(watch, pull) {
-        _ = firsts.get_or_insert(place, (number, moment.shown))
+  for is_off_middle in [false, true] {
+    for number, slack in mixes(watch) {
+      if firsts.size == spreads.size { break }
+      for moment in moments.filter(moment => moment.is_off_middle == is_off_middle) {
+        var pull = Pull { time: dial.time_at(moment.shown - watch.longest_fall()), slack }
+        stretch_to_the_hour_cam(watch, edit pull)
+        for (place, _) in angles_in(watch, pull) {
+          _ = firsts.get_or_insert(place, (number, moment.shown))
+        }
       }
     }
   }

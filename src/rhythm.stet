@@ -53,6 +53,8 @@ pub fn Rhythm.spread(self, place: Place) -> Spread? {
   }
 
   all = try @lengths(@whole, place)
+
+  // If the gap has just one length, that's its own.
   own = if all.least == all.most { all } else { @lengths(@steady, place) else all }
   Spread { own: own.least, shortest: all.least, longest: all.most }
 }
@@ -256,24 +258,37 @@ fn Rhythm.windows(self, leeway: Leeway, steps: Steps) -> [Window; 3] {
   ]
 }
 
-// Numbers the first chime with any gap at this place, by its mix of slack and then by its time. A
-// mix leaves the cams in their places, and only raises the hour rack. Any other slack comes last.
+// Numbers the first chime with any gap at this place, by its mix of slack and then by its time.
+// It's one in the middle of a minute if any mix has that. A mix leaves the cams in their places and
+// never deepens the hour rack, and a place that needs either comes last.
 pub fn Rhythm.first_chime(self, place: Place) -> Int {
-  var leeway = @whole, first: Showing? = none
+  var leeway = @whole, off_middle: Int? = none
   for unit in Unit.all { leeway.hold(unit.cam_part(), 0) }
   leeway.most.set(:hour_rack, 0)
 
   for index, sides in mixes {
     var mixed = copy leeway
     for at, part in timing_parts { mixed.hold(part, sides[at] * @watch.play(part)) }
-    @improve(edit first, mixed, place, none)
-    if first is some(showing) { return index * twelve_hours + showing.moment.time }
-    if index == 0 and @lengths(leeway, place) is none { break }  // Then no mix will do.
+    if @first_heard(mixed, place) is some(moment) {
+      number = index * twelve_hours + moment.time
+      if not moment.is_off_middle { return number }
+      off_middle = off_middle else number
+    }
+
+    // No mix can do better than all of them together.
+    best = @first_heard(leeway, place) else break
+    if best.is_off_middle and off_middle is not none { break }
   }
 
-  @improve(edit first, @whole, place, none)
-  showing = first else panic("some pull has a gap there")
-  mixes.size * twelve_hours + showing.moment.time
+  if off_middle is some(number) { return number }
+  moment = @first_heard(@whole, place) else panic("some pull has a gap there")
+  mixes.size * twelve_hours + moment.time
+}
+
+fn Rhythm.first_heard(self, leeway: Leeway, place: Place) -> Moment? {
+  var first: Showing? = none
+  @improve(edit first, leeway, place, none)
+  first?.moment
 }
 
 // Each timing part in its place (0) or at an end of its play, and only after every mix without it.
