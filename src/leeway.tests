@@ -1,4 +1,3 @@
-import arrays
 import random
 import ./chime { Pull }
 import ./samples { altered, at, movements_at_random, slack_at_random }
@@ -41,14 +40,22 @@ test "a pull's steps have their windows open as it lands" (seed: u32) {
   }
 }
 
-test "the best moment is the one that a walk round the dial finds" (seed: u32) {
-  // Windows open and close on a grid of ten seconds, so the walk can take those strides.
-  var rng = random.new(seed)
-  windows = arrays.map([Unit.hour, :quarter, :minute], unit => Window {
+// It opens and closes on a grid of ten seconds, so a walk can take those strides.
+fn window_at_random(edit rng: random.Rng, unit: Unit) -> Window {
+  Window {
     unit,
     opens: 10_000 * rng.between(-5000, 5000),
     length: 10_000 * rng.between(1, [4, 200, 800][rng.below(3)]),
-  })
+  }
+}
+
+test "the best moment is the one that a walk round the dial finds" (seed: u32) {
+  var rng = random.new(seed)
+  windows = [
+    window_at_random(edit rng, :hour),
+    window_at_random(edit rng, :quarter),
+    window_at_random(edit rng, :minute),
+  ]
 
   var open = List<Time>()
   for time in 0..twelve_hours by 10_000 {
