@@ -70,6 +70,19 @@ test "of two gaps that tie, the worse is heard mid-minute with less slack" {
   expect pauses.map(gap => (Int(gap.place.index), gap.length)) == [(16, 650), (14, 650)]
 }
 
+test "a replay leaves a part in its place if its play makes no difference to the millisecond" {
+  watch = altered([
+    ("26 30", "26 31.495"),
+    ("[minute-cam]", "[minute-cam]\nplay 4"),
+    ("[minute-rack]", "[minute-rack]\nplay 0.1"),
+    ("[low-hammer]\nplay 0", "[low-hammer]\nplay 0.001"),
+  ])
+
+  var expected = Pull { time: samples.at("12:07:29.960") }
+  expected.slack.set(:minute_rack, 1000)
+  expect written_out(watch, 25).map(gap => (gap.length, gap.example)) == [(1060, expected)]
+}
+
 test "a movement that never strikes has no gaps" {
   expect found("travel 65", "travel 1", 0).is_empty()
 }

@@ -45,6 +45,9 @@ code=0
 grep -qF 'In 43,200 of those seconds, for 43,200.000 s in all.' out
 [ "$(grep -c ' rack, on step ' out)" = 14004 ]
 
+# Every pause and every gap of the quarters can be uneven.
+[ "$(grep -c 'It can be' out)" = 129 ]
+
 # This chime takes 247 days, and every turn of the minute is listed.
 code=0
 "$PROGRAM" chime watch 1:00 --slack slide=360 --slack hour-rack=360 --slack quarter-rack=360 \
