@@ -5,10 +5,10 @@ None.
 
 ## Rules that must always hold
 1. A perfect movement strikes exactly the time shown when its racks landed, even if the minute
-   changes during the chime.
+   changes during the chime. Surprise pieces never change what it strikes.
 2. An incomplete pull strikes nothing.
 3. Every wrong chime that's reported names the cam step and the rack responsible, and a rack that
-   struck rightly is never blamed.
+   struck rightly, for the minute that the chime is judged against, is never blamed.
 4. The sweep misses no moment at which the parts, anywhere within their play, can chime wrongly, and
    no fault that they can have.
 5. Whatever the sweep reports really happens: the pull that it gives shows the same fault.
@@ -18,12 +18,25 @@ None.
    far out.
 8. Every gap that's listed is heard, at that place and length, in its replay.
 9. Of a kind of gap with just two places, one is never listed without the other.
+10. A full pull with no rack to blame sounds one whole time that's within the grace of the time shown.
+11. A wider grace never makes a right chime wrong, and no grace changes a blow or a gap.
+
+Rules 4 to 8 hold with any grace and any surprise pieces.
 
 ## Other rules
 - The time shown is that of the last landing, if the racks don't land together.
 - A pull is complete when the hour rack presses its cam. That takes more travel at twelve than at
   one, so a pull is given as a share of the way to where the slide stops.
-- No surprise piece is simulated, so any play in a cam gives a short wrong window at each of its edges.
+- A chime whose counts are all right for the time shown is right. Any other is judged against the
+  minute that its three steps read, if the hammers are let go and any millisecond of that minute is
+  within the grace of the time shown, even across twelve o'clock. Otherwise it's judged against the
+  time shown.
+- The step that's due is the one for the minute that's judged against. So a miscount on another arm of
+  the minute cam is still called a wrong step.
+- A surprise piece is out if the rack above lands on the step for the nearest hour or quarter (the
+  later of two), even by way of its own piece, and whichever rack lands first.
+- A piece that's out takes a rack from the step just before a zero step, at most `surprise` before
+  the zero step arrives. If that step is narrower, the piece hides just that step.
 - A minute cam that's pinned a whole arm out isn't itself a fault. Its steps keep the numbers that
   the file gives them.
 - The going train turns steadily, and the governor holds one speed for the whole chime.
@@ -41,6 +54,7 @@ None.
 - Where play lets a step strike several wrong counts, the sweep lists each as a fault of its own.
 - The sweep gives the time shown when the racks land, and a replay gives the time of the pull, which
   is earlier by the longest fall.
+- With a grace or a piece, a wrong strike's replay moves as few cams as any can at that moment.
 - Without `--all`, the sweep lists each rack's three longest-lasting faults, and the three worst gaps
   of each kind.
 - Every full pull counts for gaps, whether it strikes rightly or not. A place is the step that the
@@ -58,5 +72,6 @@ None.
   minute, or failing that, at the first moment, counting from twelve o'clock.
 - A gap is rounded up by itself, so it can be 1 ms from the difference of its two blows' times.
 - A file is refused if an angle is over a turn, a fall is over an hour, a step's edge is half a step
-  out or more, or the hammers' play could put a rack's teeth out of turn.
+  out or more, or the hammers' play could put a rack's teeth out of turn. So is one whose `surprise`
+  is negative, half a step or more, or on the hour cam, even if it's 0.
 - If the output's reader goes away while a report is being printed, the tool ends quietly with 141.
