@@ -41,6 +41,11 @@ pub fn land(watch: Movement, pull: Pull, unit: Unit) -> Landing {
   land_on(watch, pull.slack, unit, step)
 }
 
+// The index of the step that each rack lands on.
+pub fn steps_landed(watch: Movement, pull: Pull) -> [Int; 3] {
+  [land(watch, pull, :hour).step, land(watch, pull, :quarter).step, land(watch, pull, :minute).step]
+}
+
 pub fn land_on(watch: Movement, slack: Slack, unit: Unit, step: Int) -> Landing {
   require 0 <= step < unit.steps
 
@@ -51,11 +56,15 @@ pub fn land_on(watch: Movement, slack: Slack, unit: Unit, step: Int) -> Landing 
   claim result.drop == terms.drop_onto(watch, slack, unit, step)
   claim terms.passes(watch, slack, unit, step, result.teeth)
 
-  // However it sits, a rack can't go back past its rest.
-  drop = max(watch.cam(unit).steps[step].depth + slack.of(unit.rack_part()), 0)
+  drop = drop_on(watch, slack, unit, step)
   var teeth = 0
   while teeth < unit.teeth and contact(watch, slack, unit, teeth) <= drop { teeth += 1 }
   Landing { step, drop, teeth }
+}
+
+// However it sits, a rack can't go back past its rest.
+pub fn drop_on(watch: Movement, slack: Slack, unit: Unit, step: Int) -> Int {
+  max(watch.cam(unit).steps[step].depth + slack.of(unit.rack_part()), 0)
 }
 
 // How far from rest the rack is when this tooth meets its pallet.

@@ -1,7 +1,7 @@
 // Puts one pull into words: what struck, who's to blame, and every contact on the way.
 import ./chime { Blow, Pull }
-import ./dial { time_at }
-import ./fault { Fault }
+import ./dial { start_of_minute, time_at }
+import ./fault { Fault, Grace }
 import ./figures { add_counted, add_degrees, add_minute, add_seconds, add_spaces, add_time }
 import ./lanes
 import ./movement { Movement, Unit }
@@ -9,7 +9,13 @@ import ./terms
 import ./timeline { Contact, Event }
 
 // A slow chime has any number of contacts, so `drain` may take away what's been written so far.
-pub fn add_report<E>(edit out: Text, watch: Movement, pull: Pull, drain: fn(edit Text) fails E) {
+pub fn add_report<E>(
+  edit out: Text,
+  watch: Movement,
+  pull: Pull,
+  grace: Grace,
+  drain: fn(edit Text) fails E,
+) {
   // The order of the blows rests on these.
   proved require terms.is_uncrowded(watch), terms.is_within_play(watch, pull.slack)
 
@@ -27,7 +33,7 @@ pub fn add_report<E>(edit out: Text, watch: Movement, pull: Pull, drain: fn(edit
     return out.add(", {pull.percent}% of the way. The hammers stay locked, and nothing strikes.\n")
   }
 
-  (faults, blows) = (fault.faults(watch, pull), chime.blows(watch, pull))
+  (faults, blows) = (fault.faults(watch, pull, grace), chime.blows(watch, pull))
   (shown, is_released) = (chime.time_shown(watch, pull), chime.is_released(watch, pull))
   if is_released {
     out.add(". The racks have landed at ")
@@ -37,13 +43,22 @@ pub fn add_report<E>(edit out: Text, watch: Movement, pull: Pull, drain: fn(edit
   out.add(".\nIt strikes ")
   add_tally(edit out, watch, pull, blows)
   out.add(if faults.is_empty() { ", which is right for " } else { ", which is WRONG for " })
-  add_minute(edit out, shown)
+  judged = fault.minute_judged(watch, pull, grace)
+  add_minute(edit out, judged)
   out.add(".\n")
+  if judged != start_of_minute(shown) {
+    out.add("The hands show ")
+    add_minute(edit out, shown)
+    out.add(", but ")
+    add_minute(edit out, judged)
+    out.add(" is within the grace.\n")
+  }
+
   for found in faults {
     out.push('\n')
     add_blame(edit out, found)
     out.push('\n')
-    add_reason(edit out, watch, pull, found)
+    add_reason(edit out, watch, pull, grace, found)
     out.push('\n')
   }
 
@@ -81,8 +96,8 @@ pub fn add_blame(edit out: Text, found: Fault) {
 }
 
 // Says by how much the parts missed, for a fault of this pull.
-pub fn add_reason(edit out: Text, watch: Movement, pull: Pull, found: Fault) {
-  proved require fault.fault_of(watch, pull, found.unit) == found
+pub fn add_reason(edit out: Text, watch: Movement, pull: Pull, grace: Grace, found: Fault) {
+  proved require fault.fault_of(watch, pull, grace, found.unit) == found
 
   unit = found.unit
   match found.cause {
@@ -101,7 +116,7 @@ pub fn add_reason(edit out: Text, watch: Movement, pull: Pull, found: Fault) {
       add_degrees(edit out, overshoot(watch, pull, unit, found.due))
       out.add("°.")
     }
-    :wrong_step => add_wrong_step_reason(edit out, watch, pull, found)
+    :wrong_step => add_wrong_step_reason(edit out, watch, pull, grace, found)
   }
 }
 
@@ -110,9 +125,9 @@ fn overshoot(watch: Movement, pull: Pull, unit: Unit, tooth: Int) -> Int {
   chime.land(watch, pull, unit).drop - chime.contact(watch, pull.slack, unit, tooth)
 }
 
-fn add_wrong_step_reason(edit out: Text, watch: Movement, pull: Pull, found: Fault) {
+fn add_wrong_step_reason(edit out: Text, watch: Movement, pull: Pull, grace: Grace, found: Fault) {
   unit = found.unit
-  step_due = unit.step_due(chime.time_shown(watch, pull))
+  step_due = unit.step_due(fault.minute_judged(watch, pull, grace))
   is_behind = lateness(watch, pull, unit, step_due) > chime.time_shown(watch, pull) % unit.width
   whereabouts = if is_behind { "has yet to arrive" } else { "has gone by" }
   out.add("It should be on step {unit.number(step_due)}, which {whereabouts}.")

@@ -1,16 +1,19 @@
 import random
 import ./plain_chime_report
-import ./samples { altered, at, perfect, slack_at_random, wild_at_random, worn_at_random }
+import ./samples {
+  altered, at, grace_at_random, perfect, pull_near_a_turn, slack_at_random, wild_at_random,
+  worn_at_random,
+}
 import ./angle
 
 // What's said of the first fault, when the perfect movement is changed.
 fn explained(time: Str, from: Str, to: Str) -> (Text, Text) {
   watch = altered([(from, to)])
   pull = Pull { time: at(time) }
-  found = fault.faults(watch, pull)[0]
+  found = fault.faults(watch, pull, 0)[0]
   var blame = "", reason = ""
   add_blame(edit blame, found)
-  add_reason(edit reason, watch, pull, found)
+  add_reason(edit reason, watch, pull, 0, found)
   (blame, reason)
 }
 
@@ -54,9 +57,9 @@ test "a cam that's up to half a turn late is called late, and one that's early i
   pull.slack.set(unit.cam_part(), rng.between(-angle.turn / 2, angle.turn / 2))
   watch.cams[Int(unit)].offset = out_by - pull.slack.of(unit.cam_part())
 
-  for found in fault.faults(watch, pull) {
+  for found in fault.faults(watch, pull, 0) {
     var reason = ""
-    add_reason(edit reason, watch, pull, found)
+    add_reason(edit reason, watch, pull, 0, found)
     expect reason.ends_with(if sign > 0 { "has yet to arrive." } else { "has gone by." })
   }
 }
@@ -68,10 +71,15 @@ fn expect_the_plain_report(edit rng: random.Rng) {
     time = dial.time_at(rng.below(12) * dial.hour - rng.below([9000, dial.hour][rng.below(2)]))
     percent = if rng.chance(0.9) { 100 } else { rng.below(100) }
     pull = Pull { time, percent, slack: slack_at_random(watch, edit rng) }
-    var out = ""
-    add_report(edit out, watch, pull, (edit _) => {})
-    expect out == plain_chime_report.report(watch, pull)
+    expect_the_plain_words(watch, pull, 0)
+    expect_the_plain_words(watch, pull_near_a_turn(watch, edit rng), grace_at_random(edit rng))
   }
+}
+
+fn expect_the_plain_words(watch: Movement, pull: Pull, grace: Grace) {
+  var out = ""
+  add_report(edit out, watch, pull, grace, (edit _) => {})
+  expect out == plain_chime_report.report(watch, pull, grace)
 }
 
 test "it says just what the plain report does" {

@@ -5,6 +5,7 @@
 // repeated here, and the tests compare the two.
 import cli
 import ./chime { Percent }
+import ./fault { Grace }
 
 // Simulates a minute repeater, to show where its tolerances make it chime wrongly.
 pub type Command =
@@ -19,6 +20,7 @@ pub data SweepOptions {
 pub data ChimeOptions {
   pull: Percent = 100,        // how much of the way to pull the slide
   slack: List<(Text, Text)>,  // move a part within its play, as in minute-rack=-0.1
+  grace: Grace = 0,           // how early or late the minute may turn
 }
 
 type FileName = Text
@@ -27,7 +29,10 @@ type FileName = Text
 
 Command is cli.Cli
 SweepOptions is cli.Cli { tolerance as "--tolerance MS" }
-ChimeOptions is cli.Cli { pull as "--pull PERCENT", slack as "--slack PART=DEGREES" }
+
+ChimeOptions is cli.Cli {
+  pull as "--pull PERCENT", slack as "--slack PART=DEGREES", grace as "--grace MS"
+}
 
 pub fn read_command(words: [Str]) -> Command { plain_command(words) else any_command(words) }
 

@@ -10,6 +10,8 @@ pub type Time = Int where 0 <= it < twelve_hours
 // The hands go round, so any count of milliseconds is a time on the dial.
 pub fn time_at(elapsed: Int) -> Time { elapsed.floor_mod(twelve_hours) }
 
+pub fn start_of_minute(time: Time) -> Time { time - time % minute }
+
 // Reads "3:07", "3:07:59" or "3:07:59.25". The hour may be a 24-hour one.
 pub fn read_time(text: Str) -> Time? {
   (hours, some(rest)) = text.cut(':') else return none

@@ -1,5 +1,6 @@
 // Says whether a chime is wrong, and which rack and cam step are responsible.
-import ./chime { Pull }
+import ./chime { Pull, Slack }
+import ./dial { Time, hour, minute, start_of_minute }
 import ./movement { Movement, Unit }
 
 pub type Cause =
@@ -16,24 +17,60 @@ pub data Fault {
   cause: Cause,
 }
 
-// One fault for each rack that's responsible. Silence is the right answer to an incomplete pull.
-pub fn faults(watch: Movement, pull: Pull) -> List<Fault> {
-  claim every unit: Unit {
-    if fault_of(watch, pull, unit) is some(found) { result.has(found) }
-  }
+// How many milliseconds early or late the minute may turn.
+pub type Grace = Int where 0 <= it <= minute / 2
 
-  claim every found in result { fault_of(watch, pull, found.unit) == found }
+// The minutes that a chime may be judged against, each given by its start. A grace is too short to
+// reach both neighbours of the hands' minute, and `graced` is that minute again if it reaches
+// neither.
+pub data Minutes { hands: Time, graced: Time }
 
-  Unit.all.filter_map(unit => fault_of(watch, pull, unit))
+pub fn Minutes.new(shown: Time, grace: Grace) -> Minutes {
+  near = if shown % minute < grace { shown - grace } else { shown + grace }
+  Minutes { hands: start_of_minute(shown), graced: start_of_minute(dial.time_at(near)) }
 }
 
-pub fn fault_of(watch: Movement, pull: Pull, unit: Unit) -> Fault? {
+// The start of the minute that the racks' steps stand for together.
+pub fn minute_read(steps: [Int; 3]) -> Time {
+  (steps[0] + 1) % 12 * hour + steps[1] * 15 * minute + steps[2] % 15 * minute
+}
+
+// One fault for each rack that's responsible. Silence is the right answer to an incomplete pull.
+pub fn faults(watch: Movement, pull: Pull, grace: Grace) -> List<Fault> {
+  claim every unit: Unit {
+    if fault_of(watch, pull, grace, unit) is some(found) { result.has(found) }
+  }
+
+  claim every found in result { fault_of(watch, pull, grace, found.unit) == found }
+
+  Unit.all.filter_map(unit => fault_of(watch, pull, grace, unit))
+}
+
+pub fn fault_of(watch: Movement, pull: Pull, grace: Grace, unit: Unit) -> Fault? {
   if pull.percent < 100 { return none }
 
-  landing = chime.land(watch, pull, unit)
-  step_due = unit.step_due(chime.time_shown(watch, pull))
+  minutes = Minutes(chime.time_shown(watch, pull), grace)
+  fault_on(watch, pull.slack, chime.steps_landed(watch, pull), minutes, unit)
+}
+
+// The start of the minute that a full pull is judged against.
+pub fn minute_judged(watch: Movement, pull: Pull, grace: Grace) -> Time {
+  minutes = Minutes(chime.time_shown(watch, pull), grace)
+  minute_judged_on(watch, pull.slack, chime.steps_landed(watch, pull), minutes)
+}
+
+// The same two, of a full pull that's known to land on these steps.
+pub fn fault_on(
+  watch: Movement,
+  slack: Slack,
+  steps: [Int; 3],
+  minutes: Minutes,
+  unit: Unit,
+) -> Fault? {
+  landing = chime.land_on(watch, slack, unit, steps[Int(unit)])
+  step_due = unit.step_due(minute_judged_on(watch, slack, steps, minutes))
   due = unit.blows_due(step_due)
-  if not chime.is_released(watch, pull) {
+  if is_locked_on(watch, slack, steps) {
     // The other racks never got their turn, so they aren't to blame.
     if unit != :hour { return none }
     return Fault { unit, step: landing.step, due, struck: 0, cause: :out_of_reach }
@@ -42,6 +79,29 @@ pub fn fault_of(watch: Movement, pull: Pull, unit: Unit) -> Fault? {
   if landing.teeth == due { return none }
   cause = miscount_cause(is_on_its_step: landing.step == step_due, struck: landing.teeth, due: due)
   Fault { unit, step: landing.step, due, struck: landing.teeth, cause }
+}
+
+fn minute_judged_on(watch: Movement, slack: Slack, steps: [Int; 3], minutes: Minutes) -> Time {
+  if not minutes.is_other_read(steps) or is_locked_on(watch, slack, steps) { return minutes.hands }
+
+  is_right = counts_for(watch, slack, :hour, steps[0], minutes.hands)
+    and counts_for(watch, slack, :quarter, steps[1], minutes.hands)
+    and counts_for(watch, slack, :minute, steps[2], minutes.hands)
+  if is_right { minutes.hands } else { minutes.graced }
+}
+
+// Whether these steps read a minute that's within the grace, and isn't the hands'.
+pub fn Minutes.is_other_read(self, steps: [Int; 3]) -> Bool {
+  @graced != @hands and minute_read(steps) == @graced
+}
+
+fn is_locked_on(watch: Movement, slack: Slack, steps: [Int; 3]) -> Bool {
+  chime.drop_on(watch, slack, :hour, steps[0]) > chime.reach(watch, slack)
+}
+
+// Whether a rack on this step strikes its share of this time.
+fn counts_for(watch: Movement, slack: Slack, unit: Unit, step: Int, time: Time) -> Bool {
+  chime.land_on(watch, slack, unit, step).teeth == unit.blows_due(unit.step_due(time))
 }
 
 // Why a rack that got its turn struck the wrong number of blows.

@@ -82,8 +82,10 @@ fn run_chime(watch: Movement, time: Str, options: ChimeOptions) -> Bool {
     slack: read_slack(watch, options.slack),
   }
 
-  print_report((edit out, drain) => chime_report.add_report(edit out, watch, pull, drain))
-  not fault.faults(watch, pull).is_empty()
+  print_report(
+    (edit out, drain) => chime_report.add_report(edit out, watch, pull, options.grace, drain)
+  )
+  not fault.faults(watch, pull, options.grace).is_empty()
 }
 
 fn run_sweep(watch: Movement, options: SweepOptions) -> Bool {

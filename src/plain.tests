@@ -1,5 +1,6 @@
 // A slow and obvious watch, for the tests to compare with. It shares only its data with the
 // program.
+import ./chime { Pull }
 import ./movement { Movement }
 
 // Tries every step of cam 0 (hours), 1 or 2, to find the one whose edge went by most recently.
@@ -26,11 +27,48 @@ fn edge_age(watch: Movement, cam: Int, step: Int, pinion: Int) -> Int {
 // Whether a tooth of rack 0 (hours), 1 or 2 lifts the low hammer.
 pub fn is_low(rack: Int, tooth: Int) -> Bool { rack == 0 or (rack == 1 and tooth % 2 == 0) }
 
+// How many blows each rack should strike.
+pub fn owed_at(time: Int) -> [Int; 3] {
+  (hours, minutes) = (time / 3_600_000, time / 60_000 % 60)
+  [if hours == 0 { 12 } else { hours }, minutes / 15 * 2, minutes % 15]
+}
+
+fn shown_in(watch: Movement, pull: Pull) -> Int {
+  (pull.time + watch.racks.map(rack => rack.fall).sorted()[2]) % 43_200_000
+}
+
+pub fn steps_landed(watch: Movement, pull: Pull) -> List<Int> {
+  List.filled_by(3, cam => {
+    step_under(watch, cam, pull.time + watch.racks[cam].fall - pull.slack.shifts[1 + 2 * cam])
+  })
+}
+
+// The start of the minute that a full pull is judged against.
+pub fn minute_judged(watch: Movement, pull: Pull, grace: Int) -> Int {
+  (shown, steps, shifts) = (shown_in(watch, pull), steps_landed(watch, pull), pull.slack.shifts)
+  hands = shown / 60_000 * 60_000
+  var counts = [0; 3]
+  for rack in 0..3 {
+    drop = max(watch.cams[rack].steps[steps[rack]].depth + shifts[2 + 2 * rack], 0)
+    if rack == 0 and drop > watch.travel + shifts[0] { return hands }
+    for tooth, place in watch.racks[rack].teeth {
+      if place + shifts[if is_low(rack, tooth) { 7 } else { 8 }] <= drop { counts[rack] += 1 }
+    }
+  }
+
+  if counts == owed_at(shown) { return hands }
+  start = ((steps[0] + 1) % 12 * 60 + 15 * steps[1] + steps[2] % 15) * 60_000
+  for first in [start - 43_200_000, start, start + 43_200_000] {
+    if (shown.clamp(first, first + 59_999) - shown).abs() <= grace { return start }
+  }
+
+  hands
+}
+
 // Whether any slack gives a wrong chime when the racks land at this time. It tries every step that
 // a cam's play can bring up, with the other parts at their ends and middles.
 pub fn can_be_wrong(watch: Movement, shown: Int) -> Bool {
-  (hours, minutes) = (shown / 3_600_000, shown / 60_000 % 60)
-  owed = [if hours == 0 { 12 } else { hours }, minutes / 15 * 2, minutes % 15]
+  owed = owed_at(shown)
   pulled = shown - watch.racks.map(rack => rack.fall).sorted()[2]
   for rack in 0..3 {
     landing = pulled + watch.racks[rack].fall

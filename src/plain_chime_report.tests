@@ -3,17 +3,18 @@ import unicode
 import ./angle { degrees }
 import ./chime { Pull }
 import ./dial { Time, hour, minute, second, time_at }
-import ./fault { Fault }
+import ./fault { Fault, Grace }
 import ./movement { Hammer, Movement, Unit }
+import ./plain
 import ./timeline { Event }
 
-pub fn report(watch: Movement, pull: Pull) -> Text {
+pub fn report(watch: Movement, pull: Pull, grace: Grace) -> Text {
   var out = "Pulled at {time_text(pull.time)}"
   if pull.percent < 100 {
     return "{out}, {pull.percent}% of the way. The hammers stay locked, and nothing strikes.\n"
   }
 
-  faults = fault.faults(watch, pull)
+  faults = fault.faults(watch, pull, grace)
   shown = chime.time_shown(watch, pull)
   if chime.is_released(watch, pull) {
     out.add(". The racks have landed at {time_text(shown)}.\n")
@@ -22,8 +23,16 @@ pub fn report(watch: Movement, pull: Pull) -> Text {
   }
 
   verdict = if faults.is_empty() { "right" } else { "WRONG" }
-  out.add("It strikes {tally(watch, pull)}, which is {verdict} for {minute_text(shown)}.\n")
-  for found in faults { out.add("\n{blame(found)}\n{reason(watch, pull, found)}\n") }
+  (hands, judged) = (minute_text(shown), minute_text(plain.minute_judged(watch, pull, grace)))
+  out.add("It strikes {tally(watch, pull)}, which is {verdict} for {judged}.\n")
+  if judged != hands {
+    out.add("The hands show {hands}, but {judged} is within the grace.\n")
+  }
+
+  for found in faults {
+    out.add("\n{blame(found)}\n{reason(watch, pull, grace, found)}\n")
+  }
+
   if chime.is_released(watch, pull) {
     out.add("\n{draw(watch, pull)}\n{contact_table(watch, pull)}")
   }
@@ -56,7 +65,7 @@ pub fn blame(found: Fault) -> Text {
 }
 
 // Says by how much the parts missed, for a fault of this pull.
-pub fn reason(watch: Movement, pull: Pull, found: Fault) -> Text {
+pub fn reason(watch: Movement, pull: Pull, grace: Grace, found: Fault) -> Text {
   unit = found.unit
   drop = chime.land(watch, pull, unit).drop
   match found.cause {
@@ -72,13 +81,13 @@ pub fn reason(watch: Movement, pull: Pull, found: Fault) -> Text {
       excess = drop - chime.contact(watch, pull.slack, unit, found.due)
       "The rack falls so far that tooth {found.due + 1} passes its pallet, by {degrees(excess)}°."
     }
-    :wrong_step => wrong_step_reason(watch, pull, found)
+    :wrong_step => wrong_step_reason(watch, pull, grace, found)
   }
 }
 
-fn wrong_step_reason(watch: Movement, pull: Pull, found: Fault) -> Text {
+fn wrong_step_reason(watch: Movement, pull: Pull, grace: Grace, found: Fault) -> Text {
   unit = found.unit
-  step_due = unit.step_due(chime.time_shown(watch, pull))
+  step_due = unit.step_due(plain.minute_judged(watch, pull, grace))
   lead = watch.longest_fall() - watch.rack(unit).fall
   (cam, turn) = (watch.cam(unit), unit.steps * unit.width)
   var late = lead + cam.offset + cam.steps[step_due].edge + pull.slack.of(unit.cam_part())

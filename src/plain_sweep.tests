@@ -29,7 +29,7 @@ pub fn sweep(watch: Movement) -> Sweep {
     time = dial.time_at(start - watch.longest_fall())
     for unit in Unit.all {
       each_telling_pull(watch, time, unit, pull => {
-        if fault.fault_of(watch, pull, unit) is some(new) { _ = found.get_or_insert(new, pull) }
+        if fault.fault_of(watch, pull, 0, unit) is some(new) { _ = found.get_or_insert(new, pull) }
       })
     }
 

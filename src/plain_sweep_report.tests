@@ -42,7 +42,7 @@ fn finding_text(watch: Movement, found: Finding) -> Text {
   first = time_text(chime.time_shown(watch, found.example))
   """
     {plain_chime_report.blame(found.fault)}
-      {plain_chime_report.reason(watch, found.example, found.fault)}
+      {plain_chime_report.reason(watch, found.example, 0, found.fault)}
       From {first}, for {seconds_text(found.duration)} in all.
       Replay: {arguments(found.example)}
 

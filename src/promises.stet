@@ -48,7 +48,7 @@ pub proof fn a_perfect_movement_strikes_the_time_shown(watch: Movement, pull: Pu
   a_true_cam_counts_the_time(watch, pull, :minute)   // and the minutes since the quarter.
 
   // So no rack is to blame, and a chime with nobody to blame is right.
-  prove every unit: Unit { fault.fault_of(watch, pull, unit) is none } by {
+  prove every unit: Unit { fault.fault_of(watch, pull, 0, unit) is none } by {
     the_dial_counts_the_time(watch, pull, unit)
   }
 
@@ -89,13 +89,13 @@ pub proof fn blows_sound_in_order(watch: Movement, pull: Pull, first: Size, late
 }
 
 pub proof fn no_wrong_chime_goes_unblamed(watch: Movement, pull: Pull) {
-  require pull.percent == 100, every unit: Unit { fault.fault_of(watch, pull, unit) is none }
+  require pull.percent == 100, every unit: Unit { fault.fault_of(watch, pull, 0, unit) is none }
 
   claim tells(chime.blows(watch, pull), last_landing(watch, pull))
 }
 
 pub proof fn a_blamed_rack_struck_wrongly(watch: Movement, pull: Pull, unit: Unit) {
-  claim if fault.fault_of(watch, pull, unit) is some(blamed) {
+  claim if fault.fault_of(watch, pull, 0, unit) is some(blamed) {
     blamed.unit == unit
       and blamed.step == chime.land(watch, pull, unit).step
       and blamed.struck == chime.blows(watch, pull).count(blow => blow.unit == unit)
@@ -111,7 +111,7 @@ pub proof fn the_blamed_step_was_under_the_feeler(
   unit: Unit,
   step: Int,
 ) {
-  claim if fault.fault_of(watch, pull, unit) is some(blamed) {
+  claim if fault.fault_of(watch, pull, 0, unit) is some(blamed) {
     is_under_feeler(watch, unit, step, angle_at_landing(watch, pull, unit)) == (step == blamed.step)
   }
 
@@ -120,7 +120,7 @@ pub proof fn the_blamed_step_was_under_the_feeler(
 
 // Each cause says what to mend: the slide's travel, the cam's timing, or the step's depth.
 pub proof fn the_cause_is_true(watch: Movement, pull: Pull, unit: Unit) {
-  claim if fault.fault_of(watch, pull, unit) is some(blamed) {
+  claim if fault.fault_of(watch, pull, 0, unit) is some(blamed) {
     drop = drop_onto(watch, pull.slack, unit, blamed.step)
     is_reached = unit != :hour or slide_reaches(watch, pull.slack, blamed.step)
     is_on_its_step = blamed.step == step_owed(unit, last_landing(watch, pull))
@@ -151,7 +151,7 @@ pub proof fn the_sweep_misses_no_wrong_chime(watch: Movement, pull: Pull) {
   sweep.a_fault_is_swept(watch, pull, :hour)
   sweep.a_fault_is_swept(watch, pull, :quarter)
   sweep.a_fault_is_swept(watch, pull, :minute)
-  if every unit: Unit { fault.fault_of(watch, pull, unit) is none } {
+  if every unit: Unit { fault.fault_of(watch, pull, 0, unit) is none } {
     no_wrong_chime_goes_unblamed(watch, pull)
   }
 }
@@ -176,7 +176,7 @@ pub proof fn each_replay_shows_its_fault(watch: Movement, unit: Unit, index: Siz
     replay.percent == 100
       and is_within_play(watch, replay.slack)
       and last_landing(watch, replay) % 43_200_000 == found.first
-      and fault.fault_of(watch, replay, unit) == found.fault()
+      and fault.fault_of(watch, replay, 0, unit) == found.fault()
   }
 }
 
@@ -184,7 +184,8 @@ pub proof fn each_replay_shows_its_fault(watch: Movement, unit: Unit, index: Siz
 pub proof fn the_sweep_lists_every_fault(watch: Movement, pull: Pull, unit: Unit) {
   require is_within_play(watch, pull.slack)
 
-  claim if sweep.sweep(watch) returns swept and fault.fault_of(watch, pull, unit) is some(blamed) {
+  claim if sweep.sweep(watch) returns swept
+      and fault.fault_of(watch, pull, 0, unit) is some(blamed) {
     any found in swept.findings[Int(unit)] {
       found.fault() == blamed and found.first <= last_landing(watch, pull) % 43_200_000
     }
@@ -204,7 +205,7 @@ pub proof fn a_clean_sweep_means_no_wrong_chime(watch: Movement, pull: Pull) {
   the_sweep_lists_every_fault(watch, pull, :hour)
   the_sweep_lists_every_fault(watch, pull, :quarter)
   the_sweep_lists_every_fault(watch, pull, :minute)
-  if every unit: Unit { fault.fault_of(watch, pull, unit) is none } {
+  if every unit: Unit { fault.fault_of(watch, pull, 0, unit) is none } {
     no_wrong_chime_goes_unblamed(watch, pull)
   }
 }

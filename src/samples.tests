@@ -1,8 +1,9 @@
 // Movements for the other tests to use.
 import random
 import ./angle
-import ./chime { Slack }
+import ./chime { Pull, Slack }
 import ./dial { Time }
+import ./fault { Grace }
 import ./movement { Movement, Part, Unit }
 import ./sheet
 
@@ -206,4 +207,15 @@ pub fn slack_at_random(watch: Movement, edit rng: random.Rng) -> Slack {
   }
 
   slack
+}
+
+pub fn grace_at_random(edit rng: random.Rng) -> Grace {
+  one_of(edit rng, [0, rng.below(5), rng.below(3000), rng.below(30_000), 30_000])
+}
+
+// A full pull whose racks land near the turn of a minute, a quarter or an hour.
+pub fn pull_near_a_turn(watch: Movement, edit rng: random.Rng) -> Pull {
+  turn = rng.below(720) * one_of(edit rng, [dial.minute, 15 * dial.minute, dial.hour])
+  shown = turn + error_of(edit rng, one_of(edit rng, [5, 3000, 30_000]), 1)
+  Pull { time: dial.time_at(shown - watch.longest_fall()), slack: slack_at_random(watch, edit rng) }
 }

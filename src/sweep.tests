@@ -135,7 +135,7 @@ test "no slack gives a wrong chime that the sweep missed" {
     for _ in 0..2000 {
       time = dial.time_at(rng.below(720) * minute + rng.between(-5000, 5000) * rng.between(1, 6))
       pull = Pull { time, slack: slack_at_random(watch, edit rng) }
-      expect fault.faults(watch, pull).is_empty()
+      expect fault.faults(watch, pull, 0).is_empty()
         or is_wrong_at(swept, chime.time_shown(watch, pull))
     }
   }
@@ -148,7 +148,7 @@ test "whatever a pull is blamed on is listed, from that time or before" {
     swept = sweep(watch)
     for _ in 0..500 {
       pull = Pull { time: rng.below(twelve_hours), slack: slack_at_random(watch, edit rng) }
-      for blamed in fault.faults(watch, pull) {
+      for blamed in fault.faults(watch, pull, 0) {
         expect swept.findings[Int(blamed.unit)].any(
           found => found.fault() == blamed and found.first <= chime.time_shown(watch, pull)
         )
@@ -163,7 +163,7 @@ test "each finding's example is within the parts' play, and has its fault" {
   for watch in movements_at_random(edit rng) {
     for found in written_out(watch).findings {
       expect Part.all.all(part => found.example.slack.of(part).abs() <= watch.play(part))
-      expect fault.faults(watch, found.example).has(found.fault)
+      expect fault.faults(watch, found.example, 0).has(found.fault)
     }
   }
 }

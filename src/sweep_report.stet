@@ -110,7 +110,7 @@ fn add_finding(edit out: Text, watch: Movement, found: Finding) {
   out.push('\n')
   chime_report.add_blame(edit out, found.fault())
   out.add("\n  ")
-  chime_report.add_reason(edit out, watch, example, found.fault())
+  chime_report.add_reason(edit out, watch, example, 0, found.fault())
   out.add("\n  From ")
   add_time(edit out, found.first)
   out.add(", for ")

@@ -5,7 +5,7 @@ part of sweep
 pub spec fn shows(watch: Movement, pull: Pull, found: Fault, time: Int) -> Bool {
   is_within_play(watch, pull.slack)
     and chime.time_shown(watch, pull) == time
-    and fault.fault_of(watch, pull, found.unit) == found
+    and fault.fault_of(watch, pull, 0, found.unit) == found
 }
 
 pub spec fn can_be_faulty(watch: Movement, time: Int) -> Bool {
@@ -122,7 +122,7 @@ proof fn a_miscount_has_a_pull(watch: Movement, unit: Unit, step: Int, time: Tim
   prove is_within_play(watch, pull.slack) and not gives(watch, pull.slack, unit, step, due)
   the_dial_owes(unit, time)
   an_aimed_rack_lands(watch, pull, unit, step)
-  blamed = fault.fault_of(watch, pull, if chime.is_released(watch, pull) { unit } else { :hour })
+  blamed = fault.fault_of(watch, pull, 0, if chime.is_released(watch, pull) { unit } else { :hour })
   prove blamed is not none
 }
 
@@ -150,14 +150,14 @@ pub proof fn a_swept_time_has_a_fault(watch: Movement, time: Time) {
 pub proof fn a_fault_is_listed(watch: Movement, pull: Pull, unit: Unit) {
   require is_within_play(watch, pull.slack)
 
-  claim if sweep(watch) returns swept and fault.fault_of(watch, pull, unit) is some(blamed) {
+  claim if sweep(watch) returns swept and fault.fault_of(watch, pull, 0, unit) is some(blamed) {
     any found in swept.findings[Int(unit)] {
       found.fault() == blamed and found.first <= chime.time_shown(watch, pull)
     }
   }
 
   a_rack_lands_in_its_window(watch, pull, :hour)
-  if fault.fault_of(watch, pull, unit) is some(blamed) {
+  if fault.fault_of(watch, pull, 0, unit) is some(blamed) {
     prove is_heard(watch, unit, chime.time_shown(watch, pull))
     a_blamed_step_is_suspect(watch, pull, unit, blamed)
     time = chime.time_shown(watch, pull)

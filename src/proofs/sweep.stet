@@ -118,7 +118,7 @@ proof fn a_rack_lands_in_its_window(watch: Movement, pull: Pull, unit: Unit) {
 proof fn a_blamed_step_is_suspect(watch: Movement, pull: Pull, unit: Unit, blamed: Fault) {
   spec struck = if blamed.cause == :out_of_reach { locked } else { blamed.struck }
 
-  require is_within_play(watch, pull.slack), fault.fault_of(watch, pull, unit) == blamed
+  require is_within_play(watch, pull.slack), fault.fault_of(watch, pull, 0, unit) == blamed
 
   claim 0 <= blamed.step < unit.steps
     and blamed.due == blows_owed(unit, chime.time_shown(watch, pull))
@@ -136,11 +136,11 @@ proof fn a_blamed_step_is_suspect(watch: Movement, pull: Pull, unit: Unit, blame
 pub proof fn a_fault_is_swept(watch: Movement, pull: Pull, unit: Unit) {
   require is_within_play(watch, pull.slack)
 
-  claim if sweep(watch) returns swept and fault.fault_of(watch, pull, unit) is not none {
+  claim if sweep(watch) returns swept and fault.fault_of(watch, pull, 0, unit) is not none {
     swept.is_wrong_at(chime.time_shown(watch, pull))
   }
 
-  if fault.fault_of(watch, pull, unit) is some(blamed) {
+  if fault.fault_of(watch, pull, 0, unit) is some(blamed) {
     a_blamed_step_is_suspect(watch, pull, unit, blamed)
   }
 }
