@@ -140,6 +140,106 @@ fn slack_at_tooth(watch: Movement, unit: Unit, step: Int, tooth: Int) -> Slack {
   slack
 }
 
+// Which way the other two racks are pushed, while one keeps its count.
+pub type Lean = deep | shallow
+
+// Where the parts can sit for this rack to strike so many blows on its step, while the others
+// strike as many as they then can, or as few. The racks share the hammers, so one's count limits
+// another's. It's none if no slack gives that count with the hammers let go.
+pub fn leaning_slack(
+  watch: Movement,
+  steps: [Int; 3],
+  unit: Unit,
+  struck: Int,
+  lean: Lean,
+) -> Slack? {
+  if struck == locked { return Ends { deeper: 1, longer: -1 }.slack(watch, :hour) }
+  if not can_reach(watch, steps[0]) { return none }
+
+  (deepest, shallowest) = (deepest_slack(watch, steps[0]), shallowest_slack(watch))
+  step = steps[Int(unit)]
+  (least, most) =
+    (chime.drop_on(watch, shallowest, unit, step), chime.drop_on(watch, deepest, unit, step))
+  match lean {
+    :deep => with_near_pallets(watch, deepest, unit, step, struck, least, most)
+    :shallow => with_far_pallets(watch, shallowest, unit, step, struck, least, most)
+  }
+}
+
+// Every rack strikes all that it can, with the hour rack on this step.
+fn deepest_slack(watch: Movement, hour_step: Int) -> Slack {
+  var slack = Slack {}
+  slack.set(:slide, watch.play(:slide))
+  slack.set(:hour_rack, deepest_shift(watch, :hour, hour_step))
+  slack.set(:quarter_rack, watch.play(:quarter_rack))
+  slack.set(:minute_rack, watch.play(:minute_rack))
+  slack.set(:low_hammer, -watch.play(:low_hammer))
+  slack.set(:high_hammer, -watch.play(:high_hammer))
+  slack
+}
+
+fn shallowest_slack(watch: Movement) -> Slack {
+  var slack = Slack {}
+  slack.set(:slide, watch.play(:slide))
+  slack.set(:hour_rack, -watch.play(:hour_rack))
+  slack.set(:quarter_rack, -watch.play(:quarter_rack))
+  slack.set(:minute_rack, -watch.play(:minute_rack))
+  slack.set(:low_hammer, watch.play(:low_hammer))
+  slack.set(:high_hammer, watch.play(:high_hammer))
+  slack
+}
+
+// Drops the rack no further than its count needs, so the next tooth's pallet has least to give way.
+fn with_near_pallets(
+  watch: Movement,
+  deepest: Slack,
+  unit: Unit,
+  step: Int,
+  struck: Int,
+  least: Int,
+  most: Int,
+) -> Slack? {
+  var slack = deepest, drop = least
+  for tooth in 0..struck { drop = max(drop, chime.contact(watch, deepest, unit, tooth)) }
+  if drop > most { return none }
+  slack.set(unit.rack_part(), drop - watch.cam(unit).steps[step].depth)
+  if struck == unit.teeth { return slack }
+
+  hammer = unit.hammer(struck).part()
+  shift = max(deepest.of(hammer), drop - watch.rack(unit).teeth[struck] + 1)
+  if shift > watch.play(hammer) { return none }
+  slack.set(hammer, shift)
+  slack
+}
+
+// Drops the rack as far as its count allows, so its teeth's pallets have least to come to meet
+// them.
+fn with_far_pallets(
+  watch: Movement,
+  shallowest: Slack,
+  unit: Unit,
+  step: Int,
+  struck: Int,
+  least: Int,
+  most: Int,
+) -> Slack? {
+  var slack = shallowest, drop = most
+  if struck < unit.teeth {
+    drop = min(drop, chime.contact(watch, shallowest, unit, struck) - 1)
+  }
+
+  if drop < least { return none }
+  slack.set(unit.rack_part(), drop - watch.cam(unit).steps[step].depth)
+  for tooth in 0..struck {
+    hammer = unit.hammer(tooth).part()
+    shift = min(slack.of(hammer), drop - watch.rack(unit).teeth[tooth])
+    if shift < -watch.play(hammer) { return none }
+    slack.set(hammer, shift)
+  }
+
+  slack
+}
+
 // Which end of its play a rack is at, with its hammers at the other, and which end the slide is at.
 data Ends { deeper: Side, longer: Side = 0 }
 
