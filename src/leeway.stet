@@ -87,6 +87,14 @@ pub fn Window.wait(self, time: Int) -> Int {
   }
 }
 
+// The next time at which the window may open or close.
+pub fn Window.next_change(self, time: Int) -> Int {
+  claim result > time
+  claim every later in time..result { @is_open(later) == @is_open(time) }
+
+  time + if @age(time) < @length { @length - @age(time) } else { @wait(time) }
+}
+
 // A shift of the cam that puts the window's step under the feeler, at a time when it's open.
 pub fn Leeway.cam_shift(self, window: Window, time: Time) -> Shift {
   part = window.unit.cam_part()

@@ -171,6 +171,19 @@ pub fn tiny_at_random(edit rng: random.Rng, loose_parts: Int) -> Movement {
   watch
 }
 
+// Gives some cams play of up to a minute, and sometimes pins the minute cam an arm out.
+pub fn with_loose_cams(watch: Movement, edit rng: random.Rng) -> Movement {
+  var loose = watch
+  for unit in Unit.all {
+    if rng.chance(0.5) {
+      loose.plays[Int(unit.cam_part())] = rng.below(one_of(edit rng, [5, 3000, 60_000]))
+    }
+  }
+
+  loose.cams[Int(Unit.minute)].offset += one_of(edit rng, [0, 0, 15 * dial.minute])
+  loose
+}
+
 // Every slack within the play, to the tick.
 pub fn every_slack(watch: Movement) -> List<Slack> {
   var all: List<Slack> = [Slack {}]

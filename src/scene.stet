@@ -1,0 +1,187 @@
+// Every fault that a full pull can have if its racks land at one moment.
+//
+// With a grace, a rack can't be judged alone, since the three steps together say which minute it's
+// judged against. But at most four sets of steps read the other minute that's within the grace, and
+// any other set that has a rack on its step is as good as the next. So each step is tried in five
+// ways.
+import ./chime { Pull, Slack }
+import ./counts { Counts, Lean, can_reach, locked }
+import ./dial { Time, minute }
+import ./fault { Fault, Grace, Minutes }
+import ./leeway { Leeway, Timetable }
+import ./movement { Movement, Unit }
+
+pub data Scene {
+  minutes: Minutes,
+  can_land: [[Bool; 60]; 3],  // For each rack and step.
+  until: Int,                 // All of it stays the same up to this time.
+}
+
+pub fn Scene.new(timetable: Timetable, leeway: Leeway, grace: Grace, shown: Time) -> Scene {
+  var scene = Scene {
+    minutes: Minutes(shown, grace),
+    can_land: [[false; 60]; 3],
+    until: minutes_change(shown, grace),
+  }
+
+  for unit in Unit.all {
+    for step in 0..unit.steps {
+      window = timetable.window(leeway, unit, step)
+      scene.can_land[Int(unit)][step] = window.wait(shown) == 0
+      scene.until = min(scene.until, window.next_change(shown))
+    }
+  }
+
+  scene
+}
+
+// When the minute next turns, or the grace lets go of the last one or reaches the next.
+fn minutes_change(shown: Time, grace: Grace) -> Int {
+  start = dial.start_of_minute(shown)
+  if shown < start + grace { return start + grace }
+  if shown < start + minute - grace { start + minute - grace } else { start + minute }
+}
+
+fn Scene.allows(self, unit: Unit, step: Int) -> Bool { @can_land[Int(unit)][step] }
+
+// Way 0 is any steps that don't read the other minute, and the rest read it on each of the four
+// arms.
+const ways = 5
+
+// Steps that the racks can land on together in this way, with one of them on the step that's given.
+fn Scene.steps_for(self, watch: Movement, unit: Unit, step: Int, way: Int) -> [Int; 3]? {
+  if way > 0 {
+    steps = [
+      Unit.hour.step_due(@minutes.graced),
+      Unit.quarter.step_due(@minutes.graced),
+      15 * (way - 1) + Unit.minute.step_due(@minutes.graced) % 15,
+    ]
+
+    is_found = steps[Int(unit)] == step
+      and @minutes.is_other_read(steps)
+      and @allows(:hour, steps[0])
+      and @allows(:quarter, steps[1])
+      and @allows(:minute, steps[2])
+      and gets_its_turn(watch, unit, steps[0])
+    return if is_found { steps } else { none }
+  }
+
+  var first = [0; 3], end = [Unit.hour.steps, Unit.quarter.steps, Unit.minute.steps]
+  (first[Int(unit)], end[Int(unit)]) = (step, step + 1)
+  for hours in first[0]..end[0] {
+    if not @allows(:hour, hours) or not gets_its_turn(watch, unit, hours) { continue }
+    for quarters in first[1]..end[1] {
+      if not @allows(:quarter, quarters) { continue }
+      for minutes in first[2]..end[2] {
+        steps = [hours, quarters, minutes]
+        if @allows(:minute, minutes) and not @minutes.is_other_read(steps) { return steps }
+      }
+    }
+  }
+
+  none
+}
+
+// The hour rack is judged on any step, and the others only if it can let the hammers go.
+fn gets_its_turn(watch: Movement, unit: Unit, hour_step: Int) -> Bool {
+  unit == :hour or can_reach(watch, hour_step)
+}
+
+pub fn Scene.faults(self, watch: Movement) -> Set<Fault> {
+  var faults = Set<Fault>()
+  for unit in Unit.all {
+    for step in 0..unit.steps {
+      if @allows(unit, step) { @add_faults(edit faults, watch, unit, step) }
+    }
+  }
+
+  faults
+}
+
+fn Scene.add_faults(self, edit faults: Set<Fault>, watch: Movement, unit: Unit, step: Int) {
+  possible = Counts(watch, unit, step)
+  for way in 0..ways {
+    due = unit.blows_due(unit.step_due(if way == 0 { @minutes.hands } else { @minutes.graced }))
+    if possible.is_only(due) { continue }
+
+    steps = @steps_for(watch, unit, step, way) else continue
+    for struck in locked..unit.teeth + 1 {
+      if not possible.has(struck) { continue }
+      if @try_count(watch, steps, unit, struck) is some((found, _)) { faults.add(found) }
+    }
+  }
+}
+
+// The rack's fault in striking this count on these steps, and a slack that gives it. If the count
+// is the hands' but the steps read the other minute, it's only a fault when another rack miscounts
+// too.
+fn Scene.try_count(
+  self,
+  watch: Movement,
+  steps: [Int; 3],
+  unit: Unit,
+  struck: Int,
+) -> (Fault, Slack)? {
+  @try_lean(watch, steps, unit, struck, :deep) else @try_lean(watch, steps, unit, struck, :shallow)
+}
+
+fn Scene.try_lean(
+  self,
+  watch: Movement,
+  steps: [Int; 3],
+  unit: Unit,
+  struck: Int,
+  lean: Lean,
+) -> (Fault, Slack)? {
+  slack = try counts.leaning_slack(watch, steps, unit, struck, lean)
+  (try fault.fault_on(watch, slack, steps, @minutes, unit), slack)
+}
+
+// A pull that lands at this time and has this fault, which has to be one of the scene's. It moves
+// as few cams as it can.
+pub fn example(watch: Movement, grace: Grace, found: Fault, shown: Time) -> Pull {
+  timetable = Timetable(watch)
+  for moved in cams_to_move {
+    var leeway = Leeway(watch)
+    for unit in Unit.all {
+      if not moved[Int(unit)] { leeway.hold(unit.cam_part(), 0) }
+    }
+
+    scene = Scene(timetable, leeway, grace, shown)
+    for way in 0..ways {
+      steps = scene.steps_for(watch, found.unit, found.step, way) else continue
+      var slack = scene.slack_for(watch, steps, found) else continue
+      for unit in Unit.all {
+        window = timetable.window(leeway, unit, steps[Int(unit)])
+        slack.set(unit.cam_part(), leeway.cam_shift(window, shown))
+      }
+
+      return Pull { time: dial.time_at(shown - watch.longest_fall()), slack }
+    }
+  }
+
+  panic("some pull has that fault")
+}
+
+const cams_to_move: List<[Bool; 3]> = [
+  [false, false, false],
+  [false, false, true],
+  [false, true, false],
+  [true, false, false],
+  [false, true, true],
+  [true, false, true],
+  [true, true, false],
+  [true, true, true],
+]
+
+// Where the slide, the racks and the hammers can sit for this fault, on these steps. The other
+// racks are left alone, unless one of them has to miscount too.
+fn Scene.slack_for(self, watch: Movement, steps: [Int; 3], found: Fault) -> Slack? {
+  struck = if found.cause == :out_of_reach { locked } else { found.struck }
+  var least = counts.slack_to_strike(watch, found.unit, found.step, struck)
+  if found.unit != :hour { counts.reach_for(watch, steps[0], edit least) }
+  if fault.fault_on(watch, least, steps, @minutes, found.unit) == found { return least }
+
+  (given, slack) = try @try_count(watch, steps, found.unit, struck)
+  if given == found { slack } else { none }
+}
