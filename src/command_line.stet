@@ -15,6 +15,7 @@ pub type Command =
 pub data SweepOptions {
   tolerance: Size = 25,  // how far a gap may be from the usual one of its kind
   all: Bool,             // list every fault, and not just the worst few
+  grace: Grace = 0,      // how early or late the minute may turn
 }
 
 pub data ChimeOptions {
@@ -28,7 +29,7 @@ type FileName = Text
     it != "-", "- isn't accepted in place of a file. For a file with that name, write ./-"
 
 Command is cli.Cli
-SweepOptions is cli.Cli { tolerance as "--tolerance MS" }
+SweepOptions is cli.Cli { tolerance as "--tolerance MS", grace as "--grace MS" }
 
 ChimeOptions is cli.Cli {
   pull as "--pull PERCENT", slack as "--slack PART=DEGREES", grace as "--grace MS"

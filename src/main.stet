@@ -91,7 +91,7 @@ fn run_chime(watch: Movement, time: Str, options: ChimeOptions) -> Bool {
 fn run_sweep(watch: Movement, options: SweepOptions) -> Bool {
   proved require is_uncrowded(watch)
 
-  var study = sweep_report.Study(watch, options.tolerance, lists_all: options.all)
+  var study = sweep_report.Study(watch, options.grace, options.tolerance, lists_all: options.all)
   print_report((edit out, drain) => study.add_report(edit out, drain))
   study.has_faults()
 }

@@ -117,31 +117,36 @@ test "a long list of faults is cut short, and each can be replayed" with scenari
 }
 
 // The proofs end at a finding's pull, and this follows it through the printed words and back in.
+fn expect_each_printed_replay(watch: Movement, options: Str) {
+  with_watch([], () => {
+    write_file("watch", sheet_text(watch))
+    swept = run_command("sweep watch{options}")
+    lines = swept.stdout.lines()
+    var replayed = 0
+    for index, line in lines {
+      if line.contains("Replay: ") { expect line.ends_with(options) }
+      if line.contains(" rack, on step ") {
+        again = run_command("chime watch {lines[index + 3].trim_prefix("  Replay: ")}")
+        expect again.exit_code == 1 and again.stdout.contains("{line}\n{lines[index + 1].trim()}\n")
+        replayed += 1
+      } else if line.strip_prefix("  It can be ") is some(rest) {
+        again = run_command("chime watch {lines[index + 1].trim_prefix("    Replay: ")}")
+        expect again.stdout.contains(" {rest.cut(' ').0} ms  ")
+        replayed += 1
+      }
+    }
+
+    expect swept.exit_code == if replayed == 0 { 0 } else { 1 }
+  })
+}
+
 test "each printed replay shows its fault or its gap, however far out the movement is"
     with scenarios {
   set_time_limit(120s)
   var rng = random.new(each(0..15))
   for watch in movements_at_random(edit rng) {
-    with_watch([], () => {
-      write_file("watch", sheet_text(watch))
-      swept = run_command("sweep watch")
-      lines = swept.stdout.lines()
-      var replayed = 0
-      for index, line in lines {
-        if line.contains(" rack, on step ") {
-          again = run_command("chime watch {lines[index + 3].trim_prefix("  Replay: ")}")
-          expect again.exit_code == 1
-            and again.stdout.contains("{line}\n{lines[index + 1].trim()}\n")
-          replayed += 1
-        } else if line.strip_prefix("  It can be ") is some(rest) {
-          again = run_command("chime watch {lines[index + 1].trim_prefix("    Replay: ")}")
-          expect again.stdout.contains(" {rest.cut(' ').0} ms  ")
-          replayed += 1
-        }
-      }
-
-      expect swept.exit_code == if replayed == 0 { 0 } else { 1 }
-    })
+    expect_each_printed_replay(watch, "")
+    expect_each_printed_replay(watch, " --grace {rng.between(1, 30_000)}")
   }
 }
 
@@ -430,7 +435,7 @@ test "a miscount is blamed against the minute within the grace" with scenarios {
 
 test "a grace is a whole number from 0 to 30000" with scenarios {
   with_watch([], () => {
-    for command in ["chime watch 1:00"] {
+    for command in ["chime watch 1:00", "sweep watch"] {
       expect run_command("{command} --grace 0") == run_command(command)
       expect run_command("{command} --grace 30000").exit_code == 0
       for grace in ["30001", "-1", "0.5", "1e3", "1s", "''", ""] {
@@ -441,4 +446,73 @@ test "a grace is a whole number from 0 to 30000" with scenarios {
       }
     }
   })
+}
+
+test "a sweep lists just what's beyond the grace" with scenarios {
+  expected = """
+    Swept all 43,200 seconds, with each part anywhere within its play.
+    The minute may turn up to 500 ms early or late.
+
+    WRONG STRIKES
+    In 12 of those seconds, for 3.600 s in all.
+
+           :00            :15            :30            :45
+    12:00  ....................+.......................................
+     1:00  ....................+.......................................
+     2:00  ....................+.......................................
+     3:00  ....................+.......................................
+     4:00  ....................+.......................................
+     5:00  ....................+.......................................
+     6:00  ....................+.......................................
+     7:00  ....................+.......................................
+     8:00  ....................+.......................................
+     9:00  ....................+.......................................
+    10:00  ....................+.......................................
+    11:00  ....................+.......................................
+           . always right   + can be wrong for part of the minute   # for all of it
+
+    The minute rack, on step 19 of the minute cam, strikes 4 minutes for 5 minutes.
+      It should be on step 20, which has yet to arrive.
+      From 12:20:00.500, for 3.600 s in all.
+      Replay: 12:20:00.460 --grace 500
+
+    UNEVEN GAPS
+    None.
+
+    HAMMER TIMELINES
+    The chime for 12:59 is 12 hours, 3 quarters and 14 minutes.
+      Replay: 12:59:29.960 --grace 500
+    high  ................................................................................
+    low   .....|.........|.........|.........|.........|.........|.........|.........|....
+          0 s                 1 s                 2 s                 3 s
+    high  ..................................................|..............|..............
+    low   .....|.........|.........|.........|...................|..............|.........
+          4 s                 5 s                 6 s                 7 s
+    high  |................|.......|.......|.......|.......|.......|.......|.......|......
+    low   .....|..........................................................................
+          8 s                 9 s                 10 s                11 s
+    high  .|.......|.......|.......|.......|.......|
+    low   ..........................................
+          12 s                13 s                14 s
+
+    The commonest wrong strike is 12 hours, 1 quarter and 4 minutes.
+      Replay: 12:20:00.460 --grace 500
+    high  ................................................................................
+    low   .....|.........|.........|.........|.........|.........|.........|.........|....
+          0 s                 1 s                 2 s                 3 s
+    high  ..................................................|................|.......|....
+    low   .....|.........|.........|.........|...................|........................
+          4 s                 5 s                 6 s                 7 s
+    high  ...|.......|
+    low   ............
+          8 s
+
+    """
+  with_watch(
+    [("[minute-cam]", minute_cam_with([(2, "-0.05"), (20, "0.08"), (40, "0.05")]))],
+    () => {
+      expect run_command("sweep watch --grace 500")
+        == CommandResult { exit_code: 1, stdout: expected }
+    },
+  )
 }

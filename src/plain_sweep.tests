@@ -2,9 +2,11 @@
 // each contact of the going train to the next, and simulates whole pulls for the time in between.
 import ./chime { Pull }
 import ./dial { minute, twelve_hours }
-import ./fault { Fault }
+import ./fault { Fault, Grace }
 import ./movement { Cam, Movement, Unit }
 import ./plain_gaps { stretch_to_the_hour_cam }
+import ./plain_scene
+import ./scene
 
 // Times shown when the racks land, from `start` up to but not including `end`.
 pub data Span { start: Int, end: Int }
@@ -21,21 +23,37 @@ pub data Sweep {
 }
 
 pub fn sweep(watch: Movement) -> Sweep {
-  var wrong = List<Span>(), findings = Map<Fault, Finding>(), found = Map<Fault, Pull>()
-  var start = 0
-  while start < twelve_hours {
-    end = next_change(watch, start)
-    found.clear()
-    time = dial.time_at(start - watch.longest_fall())
+  walk(watch, 0, shown => {
+    var found = Map<Fault, Pull?>()
+    time = dial.time_at(shown - watch.longest_fall())
     for unit in Unit.all {
       each_telling_pull(watch, time, unit, pull => {
         if fault.fault_of(watch, pull, 0, unit) is some(new) { _ = found.get_or_insert(new, pull) }
       })
     }
 
-    for each, example in found {
-      findings.get_or_insert(each, Finding { fault: each, example, duration: 0 }).duration += end
-        - start
+    found
+  })
+}
+
+// The same, given a way to find each moment's faults. Where several pulls would show a fault, any
+// is fine, so this takes the program's and checks it.
+pub fn sweep_by(watch: Movement, grace: Grace, faults_at: fn(dial.Time) -> List<Fault>) -> Sweep {
+  walk(watch, grace, shown => Map.of(faults_at(shown), found => (found, none)))
+}
+
+fn walk(watch: Movement, grace: Grace, faults_at: fn(dial.Time) -> Map<Fault, Pull?>) -> Sweep {
+  var wrong = List<Span>(), findings = Map<Fault, Finding>(), start = 0
+  while start < twelve_hours {
+    (end, found) = (next_change(watch, grace, start), faults_at(start))
+    for each, pull in found {
+      if not findings.has(each) {
+        example = pull else scene.example(watch, grace, each, start)
+        plain_scene.expect_a_replay(watch, grace, example, each, start)
+        findings[each] = Finding { fault: each, example, duration: 0 }
+      }
+
+      findings[each].duration += end - start
     }
 
     if not found.is_empty() { add_span(edit wrong, Span { start, end }) }
@@ -53,9 +71,14 @@ fn add_span(edit spans: List<Span>, span: Span) {
   }
 }
 
-// The next time shown at which the minute is new, or a rack could land on a new step.
-fn next_change(watch: Movement, shown: Int) -> Int {
-  var next = (shown / minute + 1) * minute
+// The next time shown at which the minute is new, either end of the grace is in a new minute, or a
+// rack could land on a new step.
+fn next_change(watch: Movement, grace: Grace, shown: Int) -> Int {
+  var next = twelve_hours
+  for ahead in [-grace, 0, grace] {
+    next = min(next, ((shown + ahead).floor_div(minute) + 1) * minute - ahead)
+  }
+
   for cam in watch.cams {
     lead = watch.longest_fall() - watch.rack(cam.unit).fall
     play = watch.play(cam.unit.cam_part())
@@ -172,15 +195,29 @@ pub fn Sweep.wrong_time(self, within: Span) -> Int {
 }
 
 // The likeliest to be heard, and among those the furthest out. Then it's the first in time, with
-// the cam in its place or else as late as can be, and then the one with fewer blows.
+// the cam in its place or else as late as can be, and then the one with fewer blows, struck or due.
 pub fn worst_first(watch: Movement, findings: [Finding]) -> List<Finding> {
   findings.sorted_by(found => {
-    Fault { unit, due, struck, cause, .. } = found.fault
-    late = found.example.slack.of(unit.cam_part())
+    Fault { unit, step, due, struck, cause } = found.fault
+    late = latest_shift(watch, unit, step, found.example.time + watch.rack(unit).fall)
     (
       (-found.duration, -(struck - due).abs()),
       (chime.time_shown(watch, found.example), Int(unit), late != 0, -late),
-      (struck, cause != :out_of_reach),
+      (struck, cause != :out_of_reach, due),
     )
   })
+}
+
+// No shift if the step is under the feeler as the rack lands, and otherwise the latest that puts it
+// there, from the late end of the play on.
+fn latest_shift(watch: Movement, unit: Unit, step: Int, landing: Int) -> Int {
+  if watch.cam(unit).step_at(landing) == step { return 0 }
+
+  earliest = landing - watch.play(unit.cam_part())
+  var latest: Int? = none
+  each_step(watch.cam(unit), earliest, earliest + unit.steps * unit.width, (under, angle) => {
+    if under == step { latest = latest else (landing - angle) }
+  })
+
+  latest else panic("a whole turn brings up every step")
 }

@@ -143,7 +143,7 @@ pub proof fn the_cause_is_true(watch: Movement, pull: Pull, unit: Unit) {
 pub proof fn the_sweep_misses_no_wrong_chime(watch: Movement, pull: Pull) {
   require pull.percent == 100, is_within_play(watch, pull.slack)
 
-  claim if sweep.sweep(watch) returns swept {
+  claim if sweep.sweep(watch, 0) returns swept {
     swept.is_wrong_at(last_landing(watch, pull) % 43_200_000)
       or tells(chime.blows(watch, pull), last_landing(watch, pull))
   }
@@ -158,7 +158,7 @@ pub proof fn the_sweep_misses_no_wrong_chime(watch: Movement, pull: Pull) {
 
 // Nor does it send the watchmaker after a fault that isn't there.
 pub proof fn a_time_called_wrong_can_be_wrong(watch: Movement, time: Time) {
-  claim if sweep.sweep(watch) returns swept and swept.is_wrong_at(time) {
+  claim if sweep.sweep(watch, 0) returns swept and swept.is_wrong_at(time) {
     sweep.can_be_faulty(watch, time)
   }
 
@@ -170,9 +170,9 @@ pub proof fn a_time_called_wrong_can_be_wrong(watch: Movement, time: Time) {
 pub proof fn each_replay_shows_its_fault(watch: Movement, unit: Unit, index: Size) {
   require is_uncrowded(watch)
 
-  claim if sweep.sweep(watch) returns swept
+  claim if sweep.sweep(watch, 0) returns swept
       and swept.findings[Int(unit)].get(index) is some(found)
-      and found.example(watch) returns replay {
+      and found.example(watch, 0) returns replay {
     replay.percent == 100
       and is_within_play(watch, replay.slack)
       and last_landing(watch, replay) % 43_200_000 == found.first
@@ -184,7 +184,7 @@ pub proof fn each_replay_shows_its_fault(watch: Movement, unit: Unit, index: Siz
 pub proof fn the_sweep_lists_every_fault(watch: Movement, pull: Pull, unit: Unit) {
   require is_within_play(watch, pull.slack)
 
-  claim if sweep.sweep(watch) returns swept
+  claim if sweep.sweep(watch, 0) returns swept
       and fault.fault_of(watch, pull, 0, unit) is some(blamed) {
     any found in swept.findings[Int(unit)] {
       found.fault() == blamed and found.first <= last_landing(watch, pull) % 43_200_000
@@ -198,7 +198,7 @@ pub proof fn the_sweep_lists_every_fault(watch: Movement, pull: Pull, unit: Unit
 pub proof fn a_clean_sweep_means_no_wrong_chime(watch: Movement, pull: Pull) {
   require pull.percent == 100, is_within_play(watch, pull.slack)
 
-  claim if sweep.sweep(watch) returns swept and not swept.has_findings() {
+  claim if sweep.sweep(watch, 0) returns swept and not swept.has_findings() {
     tells(chime.blows(watch, pull), last_landing(watch, pull))
   }
 

@@ -6,6 +6,9 @@
 // jumps through that window from one count that's due to the next. The quarter and minute cams come
 // round every hour, so one turn of each stands for all twelve.
 //
+// That needs each rack to be judged alone. With a grace they can't be, so the sweep then walks
+// through the twelve hours, from each scene to the next (scene.stet).
+//
 // All times here are those shown when the racks land.
 part proofs/sweep, proofs/findings, proofs/replays
 
@@ -13,10 +16,12 @@ import ./angle { Shift }
 import ./chime { Pull, Slack }
 import ./counts { Counts, can_reach, can_strike, gives, locked }
 import ./dial { Time, hour, minute, second, twelve_hours }
-import ./fault { Cause, Fault }
+import ./fault { Cause, Fault, Grace }
+import ./leeway { Leeway, Timetable }
 import ./movement { Movement, Part, Unit }
 import ./proofs/cams
 import ./ranking
+import ./scene { Scene }
 import ./spans { Span, Spans, covers }
 import ./terms {
   blows_owed, cam_turn, is_uncrowded, is_under_feeler, is_within_play, step_owed, step_start,
@@ -34,14 +39,14 @@ pub data Finding {
 }
 
 pub data Sweep {
-  hour_rack_wrong: Spans,        // Within the twelve hours.
-  others_wrong: Spans,           // Within every hour.
+  wrong_once: Spans,             // Within the twelve hours.
+  wrong_hourly: Spans,           // Within every hour.
   findings: [List<Finding>; 3],  // For each rack.
 }
 
 // Whether the sweep says that a chime can be wrong when the racks land at this time.
 pub spec fn Sweep.is_wrong_at(self, time: Int) -> Bool {
-  covers(@hour_rack_wrong.all, time) or covers(@others_wrong.all, time % hour)
+  covers(@wrong_once.all, time) or covers(@wrong_hourly.all, time % hour)
 }
 
 // Each rack's findings are its own, and each is a fault that really can happen.
@@ -51,7 +56,33 @@ pub spec fn Sweep.has_real_findings(self, watch: Movement) -> Bool {
 
 const whole_dial = Span { start: 0, end: twelve_hours }
 
-pub fn sweep(watch: Movement) -> Sweep {
+pub fn sweep(watch: Movement, grace: Grace) -> Sweep {
+  if are_racks_apart(watch, grace) { sweep_each_rack(watch) } else { walk(watch, grace) }
+}
+
+// Whether no rack's fault depends on where another lands, so long as the hammers are let go.
+fn are_racks_apart(_watch: Movement, grace: Grace) -> Bool { grace == 0 }
+
+fn walk(watch: Movement, grace: Grace) -> Sweep {
+  (timetable, whole) = (Timetable(watch), Leeway(watch))
+  var wrong = Spans(twelve_hours, room: 16), found = Map<Fault, Finding>(), time = 0
+  while time < twelve_hours {
+    now = Scene(timetable, whole, grace, time)
+    faults = now.faults(watch)
+    if not faults.is_empty() { wrong.add(time, now.until) }
+    for each in faults {
+      found.get_or_insert(each, Finding(each, first: time)).duration += i32(now.until - time)
+    }
+
+    time = now.until
+  }
+
+  var findings: [List<Finding>; 3] = [[], [], []]
+  for finding in found.values() { findings[Int(finding.unit)].push(finding) }
+  Sweep { wrong_once: wrong, wrong_hourly: Spans(hour, room: 0), findings }
+}
+
+fn sweep_each_rack(watch: Movement) -> Sweep {
   claim result.has_real_findings(watch)
   claim every unit: Unit {
     lists_suspects(watch, unit, unit.steps, result.findings[Int(unit)])
@@ -62,8 +93,8 @@ pub fn sweep(watch: Movement) -> Sweep {
   }
 
   var swept = Sweep {
-    hour_rack_wrong: Spans(twelve_hours, room: 16),
-    others_wrong: Spans(hour, room: 64),
+    wrong_once: Spans(twelve_hours, room: 16),
+    wrong_hourly: Spans(hour, room: 64),
     findings: [[], [], []],
   }
 
@@ -256,7 +287,7 @@ inline fn Sweep.mark_wrong(edit self, unit: Unit, start: Int, length: Int) {
 
   claim @findings == old @findings
 
-  edit wrong = if unit == :hour { @hour_rack_wrong } else { @others_wrong }
+  edit wrong = if unit == :hour { @wrong_once } else { @wrong_hourly }
   wrong.add(start, start + length)
 }
 
@@ -324,6 +355,19 @@ fn note(edit findings: List<Finding>, from: Int, new: Finding) {
   findings.push(new)
 }
 
+fn Finding.new(found: Fault, first: Time) -> Finding {
+  Fault { unit, step, due, struck, cause } = found
+  Finding {
+    unit,
+    step: u8(step),
+    due: u8(due),
+    struck: u8(struck),
+    cause,
+    first: i32(first),
+    duration: 0,
+  }
+}
+
 pub fn Finding.fault(self) -> Fault {
   Fault { unit: @unit, step: @step, due: @due, struck: @struck, cause: @cause }
 }
@@ -334,7 +378,12 @@ fn Finding.count(self) -> Int {
 }
 
 // The first pull that has the fault.
-pub fn Finding.example(self, watch: Movement) -> Pull {
+pub fn Finding.example(self, watch: Movement, grace: Grace) -> Pull {
+  if are_racks_apart(watch, grace) { return @example_alone(watch) }
+  scene.example(watch, grace, @fault(), @first)
+}
+
+fn Finding.example_alone(self, watch: Movement) -> Pull {
   claim if is_uncrowded(watch) and is_real(watch, self) { shows(watch, result, @fault(), @first) }
 
   slack = counts.slack_to_strike(watch, @unit, @step, @count())
@@ -424,10 +473,10 @@ pub inline fn Finding.is_worse_than(self, other: Finding, watch: Movement) -> Bo
 }
 
 // After that, it's the order in which a walk through the twelve hours would meet them, and then
-// the one with fewer blows.
-fn Finding.tie_breaker(self, watch: Movement) -> (Int, i32, Int, Bool, Int, Int) {
+// the one with fewer blows, struck or due.
+fn Finding.tie_breaker(self, watch: Movement) -> (Int, i32, Int, Bool, Int, (Int, u8)) {
   shift = cam_shift(watch, @unit, @step, @first)
-  (-(Int(@struck) - @due).abs(), @first, Int(@unit), shift != 0, -shift, @count())
+  (-(Int(@struck) - @due).abs(), @first, Int(@unit), shift != 0, -shift, (@count(), @due))
 }
 
 pub fn Sweep.has_findings(self) -> Bool { @findings.any(of_rack => not of_rack.is_empty()) }
@@ -445,7 +494,7 @@ pub fn Sweep.worst(self, watch: Movement) -> Finding? {
 
 // Visits the start and end of each span in which a chime can be wrong, in order.
 fn Sweep.each_wrong_span(self, visit: fn(Int, Int)) {
-  (once, hourly) = (@hour_rack_wrong.all[..], @others_wrong.all[..])
+  (once, hourly) = (@wrong_once.all[..], @wrong_hourly.all[..])
   var start = 0, end = 0, next_once = 0, next_hourly = 0
   var hour_start = if hourly.is_empty() { twelve_hours } else { 0 }
   while hour_start < twelve_hours or next_once < once.size {

@@ -1,22 +1,23 @@
 import random
 import ./movement { Part }
 import ./plain
+import ./plain_scene
 import ./plain_sweep
 import ./ranking
 import ./samples {
-  altered, at, damaged_at_random, movements_at_random, perfect, slack_at_random, wild_at_random,
-  worn_at_random,
+  altered, at, damaged_at_random, grace_at_random, tiny_at_random, with_loose_cams,
+  movements_at_random, perfect, slack_at_random, wild_at_random, worn_at_random,
 }
 
 // The sweep with every span and example in full, and the worst finding first.
-fn written_out(watch: Movement) -> plain_sweep.Sweep {
-  swept = sweep(watch)
+fn written_out(watch: Movement, grace: Grace = 0) -> plain_sweep.Sweep {
+  swept = sweep(watch, grace)
   var all = swept.findings.flatten(), wrong = List<plain_sweep.Span>()
   swept.each_wrong_span((start, end) => wrong.push(plain_sweep.Span { start, end }))
   ranking.sort_first(edit all, all.size, (a, b) => a.is_worse_than(b, watch))
   findings = all.map(found => plain_sweep.Finding {
     fault: found.fault(),
-    example: found.example(watch),
+    example: found.example(watch, grace),
     duration: found.duration,
   })
 
@@ -94,7 +95,7 @@ test "an extra hour is listed, though the slide can't reach the rack at its deep
 test "a minute's fault counts in the hours that the slide only reaches by its play" {
   (travel, first, hours) = each(("travel 62.4", "12:07", 12), ("travel 7.4", "1:07", 1))
   watch = altered([("travel 65", travel), ("play 0", "play 0.5"), ("26 30", "26 27.9")])
-  expect sweep(watch).findings[Int(Unit.minute)]
+  expect sweep(watch, 0).findings[Int(Unit.minute)]
       .map(found => (Int(found.first), Int(found.duration)))
     == [(at(first), hours * minute)]
 }
@@ -145,7 +146,7 @@ test "whatever a pull is blamed on is listed, from that time or before" {
   set_time_limit(120s)
   var rng = random.new(each(300..330))
   for watch in movements_at_random(edit rng) {
-    swept = sweep(watch)
+    swept = sweep(watch, 0)
     for _ in 0..500 {
       pull = Pull { time: rng.below(twelve_hours), slack: slack_at_random(watch, edit rng) }
       for blamed in fault.faults(watch, pull, 0) {
@@ -168,12 +169,13 @@ test "each finding's example is within the parts' play, and has its fault" {
   }
 }
 
-fn expect_the_plain_sweep(watch: Movement) {
-  expected = plain_sweep.sweep(watch)
-  findings = plain_sweep.worst_first(watch, expected.findings)
-  expect written_out(watch) == plain_sweep.Sweep { wrong: expected.wrong, findings }
+fn expect_the_plain_sweep(watch: Movement) { expect_the_sweep(watch, 0, plain_sweep.sweep(watch)) }
 
-  extent = sweep(watch).extent()
+fn expect_the_sweep(watch: Movement, grace: Grace, expected: plain_sweep.Sweep) {
+  findings = plain_sweep.worst_first(watch, expected.findings)
+  expect written_out(watch, grace) == plain_sweep.Sweep { wrong: expected.wrong, findings }
+
+  extent = sweep(watch, grace).extent()
   expect extent.seconds == expected.periods_touched(dial.second)
   expect extent.time == expected.wrong_time(plain_sweep.Span { start: 0, end: twelve_hours })
   for index, time in extent.by_minute {
@@ -194,4 +196,47 @@ test "it agrees with the plain sweep on generated movements" (seed: u32) {
   set_time_limit(120s)
   var rng = random.new(seed)
   expect_the_plain_sweep(wild_at_random(edit rng))
+}
+
+test "a grace takes just its own length from each side of a minute's turn" {
+  watch = altered([("[minute-cam]", "[minute-cam]\nplay 0.05")])
+  expect written_out(watch, 300).wrong[..3] == [
+    plain_sweep.Span { start: 0, end: 500 },  // The hour has turned, and the minutes haven't.
+    plain_sweep.Span { start: minute - 500, end: minute - 300 },
+    plain_sweep.Span { start: minute + 300, end: minute + 500 },
+  ]
+  expect written_out(watch, 500).periods_touched(minute) == 2 * 48
+}
+
+test "with no grace, a walk finds just what trying each rack alone does" {
+  set_time_limit(120s)
+  var rng = random.new(each(400..410))
+  for watch in movements_at_random(edit rng) {
+    (walked, swept) = (walk(watch, 0), sweep_each_rack(watch))
+    expect walked.extent() == swept.extent()
+    expect Set.of(walked.findings.flatten()) == Set.of(swept.findings.flatten())
+  }
+}
+
+test "with a grace, it finds just what whole pulls with every slack do" {
+  set_time_limit(120s)
+  var rng = random.new(each(0..20))
+  watch = with_loose_cams(tiny_at_random(edit rng, loose_parts: 2), edit rng)
+  grace = max(grace_at_random(edit rng), 1)
+  expected =
+    plain_sweep.sweep_by(watch, grace, shown => plain_scene.faults_at(watch, grace, shown).keys())
+  expect_the_sweep(watch, grace, expected)
+}
+
+test "it walks past no change of scene, however far out the movement is" {
+  set_time_limit(120s)
+  var rng = random.new(each(500..510))
+  for watch in movements_at_random(edit rng) {
+    (grace, timetable) = (max(grace_at_random(edit rng), 1), Timetable(watch))
+    expected = plain_sweep.sweep_by(watch, grace, shown => {
+      Scene(timetable, Leeway(watch), grace, shown).faults(watch).keys()
+    })
+
+    expect_the_sweep(watch, grace, expected)
+  }
 }

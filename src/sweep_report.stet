@@ -2,6 +2,7 @@
 import ./chime { Pull }
 import ./chime_report
 import ./dial { hour, minute }
+import ./fault { Grace }
 import ./figures { add_count, add_counted, add_degrees, add_minute, add_seconds, add_time }
 import ./gaps { Uneven }
 import ./lanes
@@ -18,6 +19,7 @@ const brief_rows = 3
 // All that's found of a movement. Writing the report moves the faults that it lists to the front.
 pub type Study {
   watch: read Movement,
+  grace: Grace,
   swept: Sweep,
   measured: Rhythm,
   uneven: List<Uneven>,
@@ -25,12 +27,13 @@ pub type Study {
 }
   claim is_uncrowded(@watch) and @swept.has_real_findings(@watch)
 
-pub fn Study.new(watch: Movement, tolerance: Size, lists_all: Bool) -> Study {
+pub fn Study.new(watch: Movement, grace: Grace, tolerance: Size, lists_all: Bool) -> Study {
   proved require is_uncrowded(watch)
 
   var study = Study {
     watch,
-    swept: sweep.sweep(watch),
+    grace,
+    swept: sweep.sweep(watch, grace),
     measured: Rhythm(watch),
     uneven: [],
     lists_all,
@@ -44,7 +47,12 @@ pub fn Study.has_faults(self) -> Bool { @swept.has_findings() or not @uneven.is_
 
 // There can be thousands of faults, so `drain` may take away what's been written so far.
 pub fn Study.add_report<E>(edit self, edit out: Text, drain: fn(edit Text) fails E) {
-  out.add("Swept all 43,200 seconds, with each part anywhere within its play.\n\nWRONG STRIKES\n")
+  out.add("Swept all 43,200 seconds, with each part anywhere within its play.\n")
+  if @grace > 0 {
+    out.add("The minute may turn up to {@grace} ms early or late.\n")
+  }
+
+  out.add("\nWRONG STRIKES\n")
   @add_wrong_strikes(edit out, drain)
   out.add("\nUNEVEN GAPS\n")
   @add_uneven_gaps(edit out, drain)
@@ -63,11 +71,11 @@ fn Study.add_wrong_strikes<E>(edit self, edit out: Text, drain: fn(edit Text) fa
   drain(edit out)
   for unit in Unit.all {
     count = @swept.findings[Int(unit)].size
-    (watch, listed) = (@watch, @rows(count))
+    (watch, grace, listed) = (@watch, @grace, @rows(count))
     edit findings = @swept.findings[Int(unit)]
     ranking.sort_first(edit findings, listed, (a, b) => a.is_worse_than(b, watch))
     for found in findings[..listed] {
-      add_finding(edit out, watch, found)
+      add_finding(edit out, watch, grace, found)
       drain(edit out)
     }
 
@@ -102,25 +110,25 @@ fn add_extent(edit out: Text, swept: Sweep) {
   out.add("       . always right   + can be wrong for part of the minute   # for all of it\n")
 }
 
-fn add_finding(edit out: Text, watch: Movement, found: Finding) {
+fn add_finding(edit out: Text, watch: Movement, grace: Grace, found: Finding) {
   // So a blame that's printed is the one that its replay gives.
   proved require is_uncrowded(watch), sweep.is_real(watch, found)
 
-  example = found.example(watch)
+  example = found.example(watch, grace)
   out.push('\n')
   chime_report.add_blame(edit out, found.fault())
   out.add("\n  ")
-  chime_report.add_reason(edit out, watch, example, 0, found.fault())
+  chime_report.add_reason(edit out, watch, example, grace, found.fault())
   out.add("\n  From ")
   add_time(edit out, found.first)
   out.add(", for ")
   add_seconds(edit out, found.duration)
   out.add(" in all.\n")
-  add_replay(edit out, example)
+  add_replay(edit out, example, grace)
 }
 
 // What to give the chime command, after the movement, to make this pull.
-fn add_replay(edit out: Text, pull: Pull) {
+fn add_replay(edit out: Text, pull: Pull, grace: Grace) {
   out.add("  Replay: ")
   add_time(edit out, pull.time)
   for part in Part.all {
@@ -130,6 +138,7 @@ fn add_replay(edit out: Text, pull: Pull) {
     add_degrees(edit out, shift)
   }
 
+  if grace > 0 { out.add(" --grace {grace}") }
   out.push('\n')
 }
 
@@ -154,7 +163,7 @@ fn Study.add_uneven_gaps<E>(edit self, edit out: Text, drain: fn(edit Text) fail
 
     for gap in of_kind[..listed] {
       add_gap(edit out, gap.place, gap.length)
-      add_replay(edit out, @measured.example(gap.place, gap.length))
+      add_replay(edit out, @measured.example(gap.place, gap.length), @grace)
       drain(edit out)
     }
 
@@ -179,24 +188,24 @@ fn add_gap(edit out: Text, place: Place, length: Int) {
 fn Study.add_timelines<E>(self, edit out: Text, drain: fn(edit Text) fails E) {
   drain(edit out)
   last_minute = Pull { time: dial.time_at(hour - minute / 2 - @watch.longest_fall()) }
-  add_drawing(edit out, @watch, "The chime for 12:59", last_minute)
+  @add_drawing(edit out, "The chime for 12:59", last_minute)
   if @swept.worst(@watch) is some(worst) {
     drain(edit out)
-    add_drawing(edit out, @watch, "\nThe commonest wrong strike", worst.example(@watch))
+    @add_drawing(edit out, "\nThe commonest wrong strike", worst.example(@watch, @grace))
   }
 
   if ranking.first(@uneven, (a, b) => a.is_worse_than(b)) is some(worst) {
     drain(edit out)
     example = @measured.example(worst.place, worst.length)
-    add_drawing(edit out, @watch, "\nThe chime with the most uneven gap", example)
+    @add_drawing(edit out, "\nThe chime with the most uneven gap", example)
   }
 }
 
-fn add_drawing(edit out: Text, watch: Movement, title: Str, pull: Pull) {
-  blows = chime.blows(watch, pull)
+fn Study.add_drawing(self, edit out: Text, title: Str, pull: Pull) {
+  blows = chime.blows(@watch, pull)
   out.add("{title} is ")
-  chime_report.add_tally(edit out, watch, pull, blows)
+  chime_report.add_tally(edit out, @watch, pull, blows)
   out.add(".\n")
-  add_replay(edit out, pull)
-  lanes.draw(edit out, watch, blows)
+  add_replay(edit out, pull, @grace)
+  lanes.draw(edit out, @watch, blows)
 }

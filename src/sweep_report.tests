@@ -7,7 +7,7 @@ import ./samples { perfect, wild_at_random, worn_at_random }
 fn expect_the_plain_report(watch: Movement, tolerance: Size) {
   (swept, uneven) = (plain_sweep.sweep(watch), plain_gaps.uneven_gaps(watch, tolerance))
   for lists_all in [false, true] {
-    var study = Study(watch, tolerance, lists_all), out = "", drained = ""
+    var study = Study(watch, 0, tolerance, lists_all), out = "", drained = ""
     study.add_report(edit out, (edit written) => {
       drained.add(written)
       written.clear()

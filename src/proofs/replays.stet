@@ -137,7 +137,7 @@ proof fn a_suspect_has_a_pull(watch: Movement, unit: Unit, time: Time) {
 }
 
 pub proof fn a_swept_time_has_a_fault(watch: Movement, time: Time) {
-  claim if sweep(watch) returns swept and swept.is_wrong_at(time) { can_be_faulty(watch, time) }
+  claim if sweep(watch, 0) returns swept and swept.is_wrong_at(time) { can_be_faulty(watch, time) }
 
   // A time is only called wrong if one of the racks has a suspect step then.
   prove every unit: Unit {
@@ -150,7 +150,7 @@ pub proof fn a_swept_time_has_a_fault(watch: Movement, time: Time) {
 pub proof fn a_fault_is_listed(watch: Movement, pull: Pull, unit: Unit) {
   require is_within_play(watch, pull.slack)
 
-  claim if sweep(watch) returns swept and fault.fault_of(watch, pull, 0, unit) is some(blamed) {
+  claim if sweep(watch, 0) returns swept and fault.fault_of(watch, pull, 0, unit) is some(blamed) {
     any found in swept.findings[Int(unit)] {
       found.fault() == blamed and found.first <= chime.time_shown(watch, pull)
     }
@@ -163,7 +163,7 @@ pub proof fn a_fault_is_listed(watch: Movement, pull: Pull, unit: Unit) {
     time = chime.time_shown(watch, pull)
     the_dial_owes(unit, time)
     struck = if blamed.cause == :out_of_reach { locked } else { blamed.struck }
-    if sweep(watch) returns swept {
+    if sweep(watch, 0) returns swept {
       prove has_finding(unit, blamed.step, struck, time, swept.findings[Int(unit)])
     }
   }

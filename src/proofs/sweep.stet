@@ -136,7 +136,7 @@ proof fn a_blamed_step_is_suspect(watch: Movement, pull: Pull, unit: Unit, blame
 pub proof fn a_fault_is_swept(watch: Movement, pull: Pull, unit: Unit) {
   require is_within_play(watch, pull.slack)
 
-  claim if sweep(watch) returns swept and fault.fault_of(watch, pull, 0, unit) is not none {
+  claim if sweep(watch, 0) returns swept and fault.fault_of(watch, pull, 0, unit) is not none {
     swept.is_wrong_at(chime.time_shown(watch, pull))
   }
 
