@@ -37,13 +37,25 @@ pub data Landing {
 pub fn land(watch: Movement, pull: Pull, unit: Unit) -> Landing {
   claim 0 <= result.step < unit.steps and 0 <= result.teeth <= unit.teeth
 
-  step = watch.cam(unit).step_at(pull.time + watch.rack(unit).fall - pull.slack.of(unit.cam_part()))
-  land_on(watch, pull.slack, unit, step)
+  land_on(watch, pull.slack, unit, steps_landed(watch, pull)[Int(unit)])
 }
 
-// The index of the step that each rack lands on.
+// The index of the step that each rack lands on. That decides whether the next cam's surprise piece
+// is out, whichever rack lands first.
 pub fn steps_landed(watch: Movement, pull: Pull) -> [Int; 3] {
-  [land(watch, pull, :hour).step, land(watch, pull, :quarter).step, land(watch, pull, :minute).step]
+  shown = time_shown(watch, pull)
+  hours = step_felt(watch, pull, :hour, is_out: false)
+  quarters = step_felt(watch, pull, :quarter, Unit.quarter.is_piece_out(hours, shown))
+  [hours, quarters, step_felt(watch, pull, :minute, Unit.minute.is_piece_out(quarters, shown))]
+}
+
+pub fn step_felt(watch: Movement, pull: Pull, unit: Unit, is_out: Bool) -> Int {
+  pinion = pull.time + watch.rack(unit).fall - pull.slack.of(unit.cam_part())
+  watch.cam(unit).step_felt(pinion, is_out)
+}
+
+pub fn is_on_its_piece(watch: Movement, pull: Pull, unit: Unit) -> Bool {
+  steps_landed(watch, pull)[Int(unit)] != step_felt(watch, pull, unit, is_out: false)
 }
 
 pub fn land_on(watch: Movement, slack: Slack, unit: Unit, step: Int) -> Landing {

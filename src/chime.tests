@@ -1,4 +1,6 @@
-import ./samples { altered, at, perfect }
+import random
+import ./plain
+import ./samples { all_kinds_at_random, altered, at, perfect, pull_near_a_turn }
 
 // The chime as it sounds, with L for the low gong and h for the high one.
 fn sound(watch: Movement, pull: Pull) -> Text {
@@ -12,7 +14,13 @@ fn leaning(time: Str, part: Part, shift: Shift) -> Pull {
 }
 
 test "a perfect movement strikes the time shown, at every second of twelve hours" {
-  watch = perfect()
+  watch = each(
+    perfect(),
+    altered([
+      ("[quarter-cam]", "[quarter-cam]\nsurprise 44.9999"),
+      ("[minute-cam]", "[minute-cam]\nsurprise 2.9999"),
+    ]),
+  )
   for seconds in 0..43_200 {
     (hours, minutes) = (seconds / 3600, seconds / 60 % 60)
     expected = "L".repeat(if hours == 0 { 12 } else { hours })
@@ -54,4 +62,50 @@ test "each part's slack moves the chime its own way" {
   expect sound(watch, leaning("2:00", :hour_cam, 41)) == "L"
   expect sound(watch, leaning("1:15", :quarter_rack, -25_001)) == "LL"
   expect sound(watch, leaning("12:00", :slide, -25_001)) == ""
+}
+
+fn steps_at(watch: Movement, shown: Str) -> [Int; 3] {
+  steps_landed(watch, Pull { time: dial.time_at(at(shown) - watch.longest_fall()) })
+}
+
+test "a piece takes its rack from just its surprise before the zero step, and moves with its cam" {
+  watch = altered([("[quarter-cam]", "[quarter-cam]\noffset 0.3\nsurprise 0.2")])
+  expect steps_at(watch, "2:00:00.999")[1] == 3 and steps_at(watch, "2:00:01")[1] == 0
+  expect steps_landed(watch, leaning("2:00:00.96", :quarter_cam, 1))[1] == 3
+  expect steps_at(watch, "2:15:02.999")[1] == 0
+}
+
+test "one piece puts the next out, even if its rack lands last" {
+  watch = altered([
+    ("offset 0", "offset -0.1"),
+    ("fall 40", "fall 50"),
+    ("[quarter-cam]", "[quarter-cam]\nsurprise 0.2"),
+    ("[minute-cam]", "[minute-cam]\nsurprise 0.2"),
+  ])
+
+  expect steps_at(watch, "11:59:58.999") == [10, 3, 59]
+  expect steps_at(watch, "11:59:59") == [11, 0, 0]
+}
+
+test "of two hours or quarters that are equally near, the later puts a piece out" {
+  hours = altered([("[quarter-cam]", "[quarter-cam]\noffset -179\nsurprise 2")])
+  expect steps_at(hours, "2:29:59.999")[1] == 0 and steps_at(hours, "2:30")[1] == 3
+  quarters = altered([("[minute-cam]", "[minute-cam]\noffset -44\nsurprise 2")])
+  expect steps_at(quarters, "2:07:29.999")[2] == 15 and steps_at(quarters, "2:07:30")[2] == 14
+}
+
+test "a piece that's wider than the step before it hides just that step" {
+  edges = "0 ".repeat(14) + "2.5 -2.5" + " 0".repeat(44)
+  watch = altered([("[minute-cam]", "[minute-cam]\noffset 6\nedges {edges}\nsurprise 2")])
+  expect steps_at(watch, "2:15:24.999")[2] == 13 and steps_at(watch, "2:15:25")[2] == 15
+}
+
+test "the racks land where the plain rules put them" (seed: u32) {
+  var rng = random.new(seed)
+  for watch in all_kinds_at_random(edit rng) {
+    for _ in 0..100 {
+      pull = pull_near_a_turn(watch, edit rng)
+      expect steps_landed(watch, pull)[..] == plain.steps_landed(watch, pull)
+    }
+  }
 }

@@ -216,10 +216,11 @@ fn add_event(edit out: Text, event: Event) {
   match event {
     :minute_turns => out.add("  the minute turns\n")
     :step_arrives(unit, step) => out.add("  {unit.name} cam brings up step {unit.number(step)}\n")
-    :rack_lands(unit, landing) => {
+    :rack_lands(unit, landing, is_on_its_piece) => {
       out.add("  {unit.name} rack falls ")
       add_degrees(edit out, landing.drop)
-      out.add("° onto step {unit.number(landing.step)}\n")
+      out.add("° onto step {unit.number(landing.step)}")
+      out.add(if is_on_its_piece { ", on its surprise piece\n" } else { "\n" })
     }
     :hammer_strikes(blow) => add_blow(edit out, blow)
   }

@@ -2,7 +2,7 @@ import random
 import ./plain_chime_report
 import ./samples {
   altered, at, grace_at_random, perfect, pull_near_a_turn, slack_at_random, wild_at_random,
-  worn_at_random,
+  with_pieces, worn_at_random,
 }
 import ./angle
 
@@ -72,7 +72,8 @@ fn expect_the_plain_report(edit rng: random.Rng) {
     percent = if rng.chance(0.9) { 100 } else { rng.below(100) }
     pull = Pull { time, percent, slack: slack_at_random(watch, edit rng) }
     expect_the_plain_words(watch, pull, 0)
-    expect_the_plain_words(watch, pull_near_a_turn(watch, edit rng), grace_at_random(edit rng))
+    fitted = with_pieces(watch, edit rng)
+    expect_the_plain_words(fitted, pull_near_a_turn(watch, edit rng), grace_at_random(edit rng))
   }
 }
 

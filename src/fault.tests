@@ -1,6 +1,6 @@
 import random
 import ./plain
-import ./samples { altered, at, grace_at_random, movements_at_random, perfect, pull_near_a_turn }
+import ./samples { altered, at, grace_at_random, all_kinds_at_random, perfect, pull_near_a_turn }
 
 fn faults_at(time: Str, from: Str, to: Str) -> List<Fault> {
   faults(altered([(from, to)]), Pull { time: at(time) }, 0)
@@ -93,7 +93,7 @@ test "locked hammers are judged against the hands" {
 
 test "a pull is judged against the minute that the plain rules give" (seed: u32) {
   var rng = random.new(seed)
-  for watch in movements_at_random(edit rng) {
+  for watch in all_kinds_at_random(edit rng) {
     for _ in 0..100 {
       (pull, grace) = (pull_near_a_turn(watch, edit rng), grace_at_random(edit rng))
       judged = plain.minute_judged(watch, pull, grace)

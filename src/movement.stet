@@ -27,6 +27,29 @@ pub fn Unit.step_due(self, time: Time) -> Int {
 // Steps go by the numbers that the watchmaker knows them by.
 pub fn Unit.number(self, step: Int) -> Int { step + @first_number }
 
+// The index of the step for the whole hour, or quarter, that's nearest this time. Of two, the
+// later.
+pub fn Unit.step_nearest(self, time: Time) -> Int { @step_due(dial.time_at(time + @width / 2)) }
+
+// Whether this step starts the count again, once the cam above has turned.
+pub fn Unit.is_zero_step(self, step: Int) -> Bool {
+  match self {
+    :hour => false
+    :quarter => step == 0
+    :minute => step % 15 == 0
+  }
+}
+
+// Whether this cam's surprise piece is out, if the rack above lands on that step at this time
+// shown.
+pub fn Unit.is_piece_out(self, above: Int, shown: Time) -> Bool {
+  match self {
+    :hour => false
+    :quarter => above == Unit.hour.step_nearest(shown)
+    :minute => above == Unit.quarter.step_nearest(shown)
+  }
+}
+
 // How many blows this step should give.
 pub fn Unit.blows_due(self, step: Int) -> Int {
   require 0 <= step < @steps
@@ -52,9 +75,16 @@ pub data Step {
   edge: Shift,   // How late it arrives, as an angle of the cannon pinion.
 }
 
-// `offset` is how late the whole cam is pinned.
-pub data Cam { unit: Unit, steps: List<Step>, offset: Shift }
-  where steps.size == unit.steps, every step in steps { is_within_half_a_step(unit, step.edge) }
+pub data Cam {
+  unit: Unit,
+  steps: List<Step>,
+  offset: Shift,        // How late the whole cam is pinned.
+  surprise: Angle = 0,  // How much sooner its surprise piece can bring in a zero step.
+}
+  where steps.size == unit.steps,
+    every step in steps { is_within_half_a_step(unit, step.edge) },
+    is_within_half_a_step(unit, surprise),
+    unit != :hour or surprise == 0
 
 // This keeps the steps in order, and leaves each of them some width.
 pub fn is_within_half_a_step(unit: Unit, edge: Shift) -> Bool { 2 * edge.abs() < unit.width }
@@ -76,6 +106,21 @@ pub fn Cam.next_edge(self, pinion: Int) -> Int {
 // Edges are counted on through every turn of the cam, and edge 0 starts the first step.
 pub fn Cam.edge_at(self, count: Int) -> Int {
   @unit.origin + @offset + count * @unit.width + @steps[count.floor_mod(@unit.steps)].edge
+}
+
+// How long before this edge the surprise piece starts, if it's out. It hides no more than one step.
+pub fn Cam.piece_before(self, count: Int) -> Int {
+  if @surprise == 0 or not @unit.is_zero_step(count.floor_mod(@unit.steps)) { return 0 }
+  min(@surprise, @edge_at(count) - @edge_at(count - 1))
+}
+
+// Which step a rack lands on when the pinion is at this angle, with the surprise piece out or not.
+pub fn Cam.step_felt(self, pinion: Int, is_out: Bool) -> Int {
+  claim 0 <= result < @unit.steps
+
+  next = @edges_passed(pinion) + 1
+  is_on_piece = is_out and @edge_at(next) - pinion <= @piece_before(next)
+  (if is_on_piece { next } else { next - 1 }).floor_mod(@unit.steps)
 }
 
 // No edge is half a step out, so only the nearest one has to be looked at.

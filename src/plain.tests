@@ -37,10 +37,28 @@ fn shown_in(watch: Movement, pull: Pull) -> Int {
   (pull.time + watch.racks.map(rack => rack.fall).sorted()[2]) % 43_200_000
 }
 
+// The step that each rack lands on, which may be by way of a surprise piece.
 pub fn steps_landed(watch: Movement, pull: Pull) -> List<Int> {
-  List.filled_by(3, cam => {
-    step_under(watch, cam, pull.time + watch.racks[cam].fall - pull.slack.shifts[1 + 2 * cam])
-  })
+  var steps = List<Int>()
+  for cam in 0..3 {
+    pinion = pull.time + watch.racks[cam].fall - pull.slack.shifts[1 + 2 * cam]
+    step = step_under(watch, cam, pinion)
+    next = (step + 1) % watch.cams[cam].steps.size
+    is_on_piece = cam > 0
+      and steps[cam - 1] == step_nearest(cam - 1, shown_in(watch, pull))
+      and next is 0 | 15 | 30 | 45
+      and 3_600_000 - edge_age(watch, cam, next, pinion) <= watch.cams[cam].surprise
+    steps.push(if is_on_piece { next } else { step })
+  }
+
+  steps
+}
+
+// The step of cam 0 or 1 for the nearest whole hour or quarter, or the later of two.
+pub fn step_nearest(cam: Int, time: Int) -> Int {
+  width = [3_600_000, 900_000][cam]
+  count = time / width + Int(time % width >= width - time % width)
+  if cam == 0 { (count + 11) % 12 } else { count % 4 }
 }
 
 // The start of the minute that a full pull is judged against.

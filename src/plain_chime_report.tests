@@ -113,18 +113,22 @@ fn contact_table(watch: Movement, pull: Pull) -> Text {
     }
 
     hands = time_text(time_at(pull.time + contact.elapsed))
-    rows.push([seconds_text(contact.elapsed), hands, gap, event_text(contact.event)])
+    rows.push([seconds_text(contact.elapsed), hands, gap, event_text(watch, pull, contact.event)])
   })
 
   unicode.format_table(rows, [:right, :right, :right])
 }
 
-fn event_text(event: Event) -> Text {
+fn event_text(watch: Movement, pull: Pull, event: Event) -> Text {
   match event {
     :minute_turns => "the minute turns"
     :step_arrives(unit, step) => "{unit.name} cam brings up {step_name(unit, step)}"
-    :rack_lands(unit, landing) =>
+    :rack_lands(unit, landing, _) => {
+      pinion = pull.time + watch.rack(unit).fall - pull.slack.of(unit.cam_part())
+      is_under = plain.step_under(watch, Int(unit), pinion) == landing.step
       "{unit.name} rack falls {degrees(landing.drop)}° onto {step_name(unit, landing.step)}"
+        + if is_under { "" } else { ", on its surprise piece" }
+    }
     :hammer_strikes(blow) =>
       "{blow.hammer.name} hammer strikes, off {blow.unit.name} tooth {blow.tooth + 1}"
   }

@@ -58,7 +58,8 @@ fn keys_under(heading: Str) -> List<Text>? {
   part = try Part.all.first_where(each => each.label == heading)
   match part {
     :slide => ["travel", "play"]
-    :hour_cam | :quarter_cam | :minute_cam => ["depths", "edges", "offset", "play"]
+    :hour_cam => ["depths", "edges", "offset", "play"]
+    :quarter_cam | :minute_cam => ["depths", "edges", "offset", "play", "surprise"]
     :hour_rack | :quarter_rack | :minute_rack => ["teeth", "fall", "play"]
     :low_hammer | :high_hammer => ["play"]
   }
@@ -117,7 +118,8 @@ fn Sheet.cam(self, unit: Unit) -> Cam {
   }
 
   offset = if @find(heading, "offset") is some(entry) { entry.only().shift() } else { 0 }
-  Cam { unit, steps, offset }
+  surprise = if @find(heading, "surprise") is some(entry) { entry.only().surprise(unit) } else { 0 }
+  Cam { unit, steps, offset, surprise }
 }
 
 fn Sheet.rack(self, unit: Unit) -> Rack {
@@ -155,6 +157,17 @@ fn Word.edge(self, unit: Unit) -> Shift {
   edge = @shift()
   if is_within_half_a_step(unit, edge) { return edge }
   fail @mistake("an edge has to be less than half a step out, which is {degrees(unit.width / 2)}")
+}
+
+fn Word.surprise(self, unit: Unit) -> Angle {
+  limit = if unit == :quarter { 45 } else { 3 }
+  if angle.read_any_degrees(@text) is some(ticks) and 0 <= ticks < limit * angle.degree {
+    return ticks
+  }
+
+  fail @mistake(
+    "{@text} isn't a surprise of 0 or more and less than {limit}, with up to four places"
+  )
 }
 
 fn Word.fall(self) -> Fall {

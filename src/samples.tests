@@ -39,6 +39,7 @@ pub fn sheet_text(watch: Movement) -> Text {
       depths {cam.steps.map(step => angle.degrees(step.depth)).join(" ")}
       edges {cam.steps.map(step => angle.degrees(step.edge)).join(" ")}
       offset {angle.degrees(cam.offset)}
+      {if index > 0 { "surprise {angle.degrees(cam.surprise)}" } else { "" }}
       play {angle.degrees(watch.plays[1 + 2 * index])}
       [{name}-rack]
       teeth {rack.teeth.map(tooth => angle.degrees(tooth)).join(" ")}
@@ -182,6 +183,24 @@ pub fn with_loose_cams(watch: Movement, edit rng: random.Rng) -> Movement {
 
   loose.cams[Int(Unit.minute)].offset += one_of(edit rng, [0, 0, 15 * dial.minute])
   loose
+}
+
+// Gives the quarter and minute cams surprise pieces, from none to the largest.
+pub fn with_pieces(watch: Movement, edit rng: random.Rng) -> Movement {
+  var fitted = watch
+  for unit in [Unit.quarter, :minute] {
+    largest = unit.width / 2 - 1
+    fitted.cams[Int(unit)].surprise =
+      one_of(edit rng, [rng.below(5), rng.below(5000), rng.below(largest), largest])
+  }
+
+  fitted
+}
+
+// One movement of each kind, and each again with surprise pieces.
+pub fn all_kinds_at_random(edit rng: random.Rng) -> List<Movement> {
+  without = movements_at_random(edit rng)
+  without + without.map(watch => with_pieces(watch, edit rng))
 }
 
 // Every slack within the play, to the tick.

@@ -24,24 +24,26 @@ fn label(heading: Heading) -> Str {
 }
 
 // `slot` is where a key's entry is kept, among those under one heading.
-table Key | slot: Int {
-  speed   | 0
-  travel  | 0
-  depths  | 0
-  edges   | 1
-  offset  | 2
-  teeth   | 0
-  fall    | 1
-  play    | 3
+table Key  | slot: Int {
+  speed    | 0
+  travel   | 0
+  depths   | 0
+  edges    | 1
+  offset   | 2
+  teeth    | 0
+  fall     | 1
+  play     | 3
+  surprise | 4
 }
 
-const slots = 4
+const slots = 5
 
 fn Key.is_under(self, heading: Heading) -> Bool {
   if heading == governor { return self == :speed }
   match Part.all[heading] {
     :slide => self is :travel | :play
-    :hour_cam | :quarter_cam | :minute_cam => self is :depths | :edges | :offset | :play
+    :hour_cam => self is :depths | :edges | :offset | :play
+    :quarter_cam | :minute_cam => self is :depths | :edges | :offset | :play | :surprise
     :hour_rack | :quarter_rack | :minute_rack => self is :teeth | :fall | :play
     :low_hammer | :high_hammer => self == :play
   }
@@ -60,8 +62,9 @@ data Entry {
   first: Int = 0,  // Where its numbers are kept.
 }
 
-// The depths, edges and teeth, then a play for each part, and the offsets, falls, travel and speed.
-const most_numbers = 2 * 76 + 32 + part_count + 3 + 3 + 2
+// The depths, edges and teeth, then a play for each part, and the offsets, falls, surprises, travel
+// and speed.
+const most_numbers = 2 * 76 + 32 + part_count + 3 + 3 + 2 + 2
 
 // Stands for a word that isn't the kind of number that its key takes. It's outside every range.
 const unreadable = i32.min_value()
@@ -251,7 +254,8 @@ fn Sheet.cam(self, unit: Unit) -> Cam {
   }
 
   offset = if @find(heading, :offset) is some(at) { @shift(at) } else { 0 }
-  Cam { unit, steps, offset }
+  surprise = if @find(heading, :surprise) is some(at) { @surprise(at, unit) } else { 0 }
+  Cam { unit, steps, offset, surprise }
 }
 
 fn Sheet.rack(self, unit: Unit) -> Rack {
@@ -279,6 +283,15 @@ fn Sheet.edge(self, at: Int, unit: Unit) -> Shift {
     at,
     "an edge has to be less than half a step out, which is {degrees(unit.width / 2)}",
   )
+}
+
+fn Sheet.surprise(self, at: Int, unit: Unit) -> Angle {
+  if Angle.of(@numbers[at]) is some(surprise) and is_within_half_a_step(unit, surprise) {
+    return surprise
+  }
+
+  half_step = degrees(unit.width / 2)
+  fail @bad_word(at, "a surprise of 0 or more and less than {half_step}, with up to four places")
 }
 
 fn Sheet.fall(self, at: Int) -> Fall {

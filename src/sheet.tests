@@ -1,6 +1,8 @@
 import random
 import ./plain_sheet
-import ./samples { altered, altered_text, movements_at_random, perfect, perfect_text, sheet_text }
+import ./samples {
+  altered, altered_text, movements_at_random, perfect, perfect_text, sheet_text, with_pieces,
+}
 
 fn refusal(from: Str, to: Str) -> Text {
   _ = read_movement(altered_text([(from, to)])) catch mistake {
@@ -28,7 +30,11 @@ test "each number goes to its own part" {
 
 test "any movement reads back just as it was entered" (seed: u32) {
   var rng = random.new(seed)
-  for watch in movements_at_random(edit rng) { expect read_movement(sheet_text(watch)) == watch }
+  for watch in movements_at_random(edit rng) {
+    for entered in [copy watch, with_pieces(watch, edit rng)] {
+      expect read_movement(sheet_text(entered)) == entered
+    }
+  }
 }
 
 test "a sheet that was saved on Windows reads the same" {
@@ -62,6 +68,18 @@ test "a number that can't be simulated is refused, with its line" {
   expect refusal("edges  0", "edges -180")
     == "19: an edge has to be less than half a step out, which is 180"
   expect refusal("edges  0", "edges -179.9999") == "accepted"
+}
+
+test "a surprise piece is less than half a step, and not on the hour cam" {
+  expect refusal("[quarter-cam]", "[quarter-cam]\nsurprise 44.9999") == "accepted"
+  expect refusal("[minute-cam]", "[minute-cam]\nsurprise 2.9999") == "accepted"
+  expect refusal("[quarter-cam]", "[quarter-cam]\nsurprise 45")
+    == "30: 45 isn't a surprise of 0 or more and less than 45, with up to four places"
+  word = each("3", "-0.0001", "0.00001")
+  expect refusal("[minute-cam]", "[minute-cam]\nsurprise {word}")
+    == "37: {word} isn't a surprise of 0 or more and less than 3, with up to four places"
+  expect refusal("[hour-cam]", "[hour-cam]\nsurprise 0")
+    == "18: [hour-cam] takes depths, edges, offset, play, and not surprise"
 }
 
 test "teeth that could be met out of turn are refused" {
@@ -122,6 +140,8 @@ const scraps: List<Text> = [
   "\n[minute-cam]",
   "\n[governor] ",
   "\nedges ",
+  "\nsurprise ",
+  "\nsurprise 3\n",
   "x",
   "1e-2",
   "360",

@@ -8,7 +8,7 @@ import ./ranking
 pub type Event =
   | minute_turns
   | step_arrives(Unit, Int)
-  | rack_lands(Unit, Landing)
+  | rack_lands(Unit, Landing, is_on_its_piece: Bool)
   | hammer_strikes(Blow)
 
 // `elapsed` is milliseconds since the pull, and so also the ticks that the cannon pinion has
@@ -30,7 +30,11 @@ pub fn each_contact<E>(watch: Movement, pull: Pull, blows: [Blow], visit: fn(Con
   for unit in landings {
     elapsed = watch.rack(unit).fall
     catch_up(watch, pull, edit pinion, elapsed, visit)
-    visit(Contact { elapsed, event: :rack_lands(unit, chime.land(watch, pull, unit)) })
+    landing = chime.land(watch, pull, unit)
+    visit(Contact {
+      elapsed,
+      event: :rack_lands(unit, landing, chime.is_on_its_piece(watch, pull, unit)),
+    })
   }
 
   for blow in blows {

@@ -12,7 +12,7 @@ fn summary(contact: Contact) -> Text {
   what = match contact.event {
     :minute_turns => "minute"
     :step_arrives(unit, step) => "cam {Int(unit)} at {step}"
-    :rack_lands(unit, landing) => "rack {Int(unit)} on {landing.step}"
+    :rack_lands(unit, landing, _) => "rack {Int(unit)} on {landing.step}"
     :hammer_strikes(blow) => "{blow.hammer.name} by {Int(blow.unit)}"
   }
 
