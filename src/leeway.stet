@@ -34,9 +34,10 @@ pub fn Leeway.hold(edit self, part: Part, shift: Shift) {
 // When a rack can land on a step. That comes round with its cam.
 pub data Window { unit: Unit, opens: Int, length: Int }
 
-// When each step arrives with its cam in its place, and when the first comes round again. A search
-// asks thousands of times, so they're only worked out once.
-pub type Timetable { arrivals: [[i32; 61]; 3] }
+// When each step arrives with its cam in its place, and when the first comes round again, first
+// with the surprise piece in and then with it out. A search asks thousands of times, so they're
+// only worked out once.
+pub type Timetable { arrivals: [[[i32; 61]; 2]; 3] }
 
 pub fn Timetable.new(watch: Movement) -> Timetable {
   claim result.is_of(watch)
@@ -50,20 +51,41 @@ pub fn Timetable.new(watch: Movement) -> Timetable {
   }
 }
 
-fn arrivals_of(watch: Movement, unit: Unit) -> [i32; 61] {
-  claim every step in 0..unit.steps + 1 { result[step] == arrival(watch, unit, step) }
+fn arrivals_of(watch: Movement, unit: Unit) -> [[i32; 61]; 2] {
+  claim every step in 0..unit.steps + 1 { result[0][step] == arrival(watch, unit, step) }
 
-  var arrivals: [i32; 61] = [0; 61]
-  for step in 0..unit.steps + 1 { arrivals[step] = i32(watch.arrival(unit, step)) }
-  arrivals
+  var tucked: [i32; 61] = [0; 61], out: [i32; 61] = [0; 61]
+  for step in 0..unit.steps + 1 {
+    tucked[step] = i32(watch.arrival(unit, step))
+    out[step] = i32(tucked[step] - watch.cam(unit).piece_before(step))
+  }
+
+  [tucked, out]
 }
 
-// If no step is given, any will do.
-pub inline fn Timetable.window(self, leeway: Leeway, unit: Unit, step: Int?) -> Window {
+// If no step is given, any will do. A step that its piece hides never opens, whatever the play.
+pub inline fn Timetable.window(
+  self,
+  leeway: Leeway,
+  unit: Unit,
+  step: Int?,
+  is_out: Bool = false,
+) -> Window {
   count = step else return Window { unit, opens: 0, length: twelve_hours }
-  opens = @arrivals[Int(unit)][count] + leeway.least.of(unit.cam_part())
-  closes = @arrivals[Int(unit)][count + 1] + leeway.most.of(unit.cam_part())
-  Window { unit, opens, length: closes - opens }
+  arrivals = @arrivals[Int(unit)][Int(is_out)]
+  opens = arrivals[count] + leeway.least.of(unit.cam_part())
+  closes = arrivals[count + 1] + leeway.most.of(unit.cam_part())
+  Window {
+    unit,
+    opens,
+    length: if arrivals[count] == arrivals[count + 1] { 0 } else { closes - opens },
+  }
+}
+
+// The next time at which another hour or another quarter may be the nearest.
+pub fn next_half_quarter(time: Time) -> Int {
+  half = Unit.quarter.width / 2
+  time - time % half + half
 }
 
 // How long before this time the window last opened.
@@ -99,6 +121,26 @@ pub fn Window.next_change(self, time: Int) -> Int {
 pub fn Leeway.cam_shift(self, window: Window, time: Time) -> Shift {
   part = window.unit.cam_part()
   min(@least.of(part) + window.age(time), @most.of(part))
+}
+
+// Sets the cams so that the racks land on these steps, at a time when their windows are open. A
+// step that isn't given doesn't matter, and doesn't put a piece out.
+pub fn Timetable.aimed_pull(
+  self,
+  watch: Movement,
+  leeway: Leeway,
+  steps: [Int?; 3],
+  shown: Time,
+  others: Slack,
+) -> Pull {
+  hours = @window(leeway, :hour, steps[0])
+  quarters = @window(leeway, :quarter, steps[1], Unit.quarter.is_piece_out(steps[0], shown))
+  minutes = @window(leeway, :minute, steps[2], Unit.minute.is_piece_out(steps[1], shown))
+  var slack = others
+  slack.set(:hour_cam, leeway.cam_shift(hours, shown))
+  slack.set(:quarter_cam, leeway.cam_shift(quarters, shown))
+  slack.set(:minute_cam, leeway.cam_shift(minutes, shown))
+  Pull { time: dial.time_at(shown - watch.longest_fall()), slack }
 }
 
 // Of two windows that come round every hour, one has to be open as the other opens.

@@ -42,7 +42,7 @@ pub fn Unit.is_zero_step(self, step: Int) -> Bool {
 
 // Whether this cam's surprise piece is out, if the rack above lands on that step at this time
 // shown.
-pub fn Unit.is_piece_out(self, above: Int, shown: Time) -> Bool {
+pub fn Unit.is_piece_out(self, above: Int?, shown: Time) -> Bool {
   match self {
     :hour => false
     :quarter => above == Unit.hour.step_nearest(shown)

@@ -33,12 +33,13 @@ pub fn faults_at(watch: Movement, grace: Grace, shown: Time) -> Map<Fault, Int> 
   found
 }
 
-// The cam in its place and at its latest, and wherever a step has only just arrived.
+// The cam in its place and at its latest, and wherever a step or a surprise piece has only just
+// arrived.
 fn telling_shifts(watch: Movement, unit: Unit, landing: Int) -> List<Int> {
   (cam, play) = (watch.cam(unit), watch.play(unit.cam_part()))
   var shifts = Set.of([0, Int(play)])
-  for count in cam.edges_passed(landing - play)..=cam.edges_passed(landing + play) {
-    shifts.add(landing - cam.edge_at(count))
+  for count in cam.edges_passed(landing - play)..=cam.edges_passed(landing + play) + 1 {
+    shifts.extend([landing - cam.edge_at(count), landing - cam.edge_at(count) + cam.surprise])
   }
 
   shifts.keys().filter(shift => shift.abs() <= play)

@@ -71,11 +71,11 @@ fn add_span(edit spans: List<Span>, span: Span) {
   }
 }
 
-// The next time shown at which the minute is new, either end of the grace is in a new minute, or a
-// rack could land on a new step.
+// The next time shown at which the minute is new or half gone, either end of the grace is in a new
+// minute, or a rack could land on a new step or a surprise piece.
 fn next_change(watch: Movement, grace: Grace, shown: Int) -> Int {
   var next = twelve_hours
-  for ahead in [-grace, 0, grace] {
+  for ahead in [-grace, 0, grace, minute / 2] {
     next = min(next, ((shown + ahead).floor_div(minute) + 1) * minute - ahead)
   }
 
@@ -85,7 +85,9 @@ fn next_change(watch: Movement, grace: Grace, shown: Int) -> Int {
 
     // The middle counts too, as that's where a cam sits while another rack is being tried.
     for late in [lead - play, lead, lead + play] {
-      next = min(next, cam.next_edge(shown - late) + late)
+      for early in [0, cam.surprise] {
+        next = min(next, cam.next_edge(shown - late + early) + late - early)
+      }
     }
   }
 

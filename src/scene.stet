@@ -1,34 +1,38 @@
 // Every fault that a full pull can have if its racks land at one moment.
 //
-// With a grace, a rack can't be judged alone, since the three steps together say which minute it's
-// judged against. But at most four sets of steps read the other minute that's within the grace, and
-// any other set that has a rack on its step is as good as the next. So each step is tried in five
-// ways.
+// A rack can't be judged alone. A surprise piece makes its step depend on the one above, and with a
+// grace the three steps together say which minute it's judged against. But at most four sets of
+// steps read the other minute that's within the grace, and any other set that has a rack on its
+// step is as good as the next. So each step is tried in five ways.
 import ./chime { Pull, Slack }
 import ./counts { Counts, Lean, can_reach, locked }
 import ./dial { Time, minute }
 import ./fault { Fault, Grace, Minutes }
-import ./leeway { Leeway, Timetable }
+import ./leeway { Leeway, Timetable, next_half_quarter }
 import ./movement { Movement, Unit }
 
 pub data Scene {
+  shown: Time,
   minutes: Minutes,
-  can_land: [[Bool; 60]; 3],  // For each rack and step.
-  until: Int,                 // All of it stays the same up to this time.
+  // Each rack's and step's window, with the piece in and with it out.
+  is_open: [[[Bool; 2]; 60]; 3],
+  until: Int,  // All of it stays the same up to this time.
 }
 
 pub fn Scene.new(timetable: Timetable, leeway: Leeway, grace: Grace, shown: Time) -> Scene {
   var scene = Scene {
+    shown,
     minutes: Minutes(shown, grace),
-    can_land: [[false; 60]; 3],
-    until: minutes_change(shown, grace),
+    is_open: [[[false; 2]; 60]; 3],
+    until: min(minutes_change(shown, grace), next_half_quarter(shown)),
   }
 
   for unit in Unit.all {
     for step in 0..unit.steps {
-      window = timetable.window(leeway, unit, step)
-      scene.can_land[Int(unit)][step] = window.wait(shown) == 0
-      scene.until = min(scene.until, window.next_change(shown))
+      (tucked, out) =
+        (timetable.window(leeway, unit, step, false), timetable.window(leeway, unit, step, true))
+      scene.is_open[Int(unit)][step] = [tucked.wait(shown) == 0, out.wait(shown) == 0]
+      scene.until = min(scene.until, min(tucked.next_change(shown), out.next_change(shown)))
     }
   }
 
@@ -42,7 +46,10 @@ fn minutes_change(shown: Time, grace: Grace) -> Int {
   if shown < start + minute - grace { start + minute - grace } else { start + minute }
 }
 
-fn Scene.allows(self, unit: Unit, step: Int) -> Bool { @can_land[Int(unit)][step] }
+// Whether a rack can land on this step, if the one above it lands on that.
+fn Scene.allows(self, unit: Unit, step: Int, above: Int?) -> Bool {
+  @is_open[Int(unit)][step][Int(unit.is_piece_out(above, @shown))]
+}
 
 // Way 0 is any steps that don't read the other minute, and the rest read it on each of the four
 // arms.
@@ -59,9 +66,9 @@ fn Scene.steps_for(self, watch: Movement, unit: Unit, step: Int, way: Int) -> [I
 
     is_found = steps[Int(unit)] == step
       and @minutes.is_other_read(steps)
-      and @allows(:hour, steps[0])
-      and @allows(:quarter, steps[1])
-      and @allows(:minute, steps[2])
+      and @allows(:hour, steps[0], none)
+      and @allows(:quarter, steps[1], steps[0])
+      and @allows(:minute, steps[2], steps[1])
       and gets_its_turn(watch, unit, steps[0])
     return if is_found { steps } else { none }
   }
@@ -69,12 +76,14 @@ fn Scene.steps_for(self, watch: Movement, unit: Unit, step: Int, way: Int) -> [I
   var first = [0; 3], end = [Unit.hour.steps, Unit.quarter.steps, Unit.minute.steps]
   (first[Int(unit)], end[Int(unit)]) = (step, step + 1)
   for hours in first[0]..end[0] {
-    if not @allows(:hour, hours) or not gets_its_turn(watch, unit, hours) { continue }
+    if not @allows(:hour, hours, none) or not gets_its_turn(watch, unit, hours) { continue }
     for quarters in first[1]..end[1] {
-      if not @allows(:quarter, quarters) { continue }
+      if not @allows(:quarter, quarters, hours) { continue }
       for minutes in first[2]..end[2] {
         steps = [hours, quarters, minutes]
-        if @allows(:minute, minutes) and not @minutes.is_other_read(steps) { return steps }
+        if @allows(:minute, minutes, quarters) and not @minutes.is_other_read(steps) {
+          return steps
+        }
       }
     }
   }
@@ -91,7 +100,7 @@ pub fn Scene.faults(self, watch: Movement) -> Set<Fault> {
   var faults = Set<Fault>()
   for unit in Unit.all {
     for step in 0..unit.steps {
-      if @allows(unit, step) { @add_faults(edit faults, watch, unit, step) }
+      if @is_open[Int(unit)][step] != [false, false] { @add_faults(edit faults, watch, unit, step) }
     }
   }
 
@@ -150,13 +159,8 @@ pub fn example(watch: Movement, grace: Grace, found: Fault, shown: Time) -> Pull
     scene = Scene(timetable, leeway, grace, shown)
     for way in 0..ways {
       steps = scene.steps_for(watch, found.unit, found.step, way) else continue
-      var slack = scene.slack_for(watch, steps, found) else continue
-      for unit in Unit.all {
-        window = timetable.window(leeway, unit, steps[Int(unit)])
-        slack.set(unit.cam_part(), leeway.cam_shift(window, shown))
-      }
-
-      return Pull { time: dial.time_at(shown - watch.longest_fall()), slack }
+      slack = scene.slack_for(watch, steps, found) else continue
+      return timetable.aimed_pull(watch, leeway, [steps[0], steps[1], steps[2]], shown, slack)
     }
   }
 

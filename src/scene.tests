@@ -1,7 +1,7 @@
 import random
 import ./plain_scene { cams_moved, expect_a_replay }
 import ./samples {
-  altered, at, grace_at_random, movements_at_random, pull_near_a_turn, with_loose_cams,
+  altered, at, grace_at_random, all_kinds_at_random, pull_near_a_turn, with_loose_cams, with_pieces,
   tiny_at_random,
 }
 
@@ -26,7 +26,8 @@ test "a count that's right for the hands is only blamed if another rack miscount
 test "it has just the faults of whole pulls with every slack, and replays each" (seed: u32) {
   set_time_limit(120s)
   var rng = random.new(seed)
-  watch = with_loose_cams(tiny_at_random(edit rng, loose_parts: 4), edit rng)
+  loose = with_loose_cams(tiny_at_random(edit rng, loose_parts: 4), edit rng)
+  watch = each(copy loose, with_pieces(loose, edit rng))
   for _ in 0..20 {
     grace = grace_at_random(edit rng)
     shown = chime.time_shown(watch, pull_near_a_turn(watch, edit rng))
@@ -43,7 +44,7 @@ test "it has just the faults of whole pulls with every slack, and replays each" 
 test "it has any pull's faults, and replays its own, however far out the movement is" (seed: u32) {
   set_time_limit(120s)
   var rng = random.new(seed)
-  for watch in movements_at_random(edit rng) {
+  for watch in all_kinds_at_random(edit rng) {
     for _ in 0..10 {
       (pull, grace) = (pull_near_a_turn(watch, edit rng), grace_at_random(edit rng))
       shown = chime.time_shown(watch, pull)

@@ -6,8 +6,8 @@
 // jumps through that window from one count that's due to the next. The quarter and minute cams come
 // round every hour, so one turn of each stands for all twelve.
 //
-// That needs each rack to be judged alone. With a grace they can't be, so the sweep then walks
-// through the twelve hours, from each scene to the next (scene.stet).
+// That needs each rack to be judged alone. With a grace or a surprise piece they can't be, so the
+// sweep then walks through the twelve hours, from each scene to the next (scene.stet).
 //
 // All times here are those shown when the racks land.
 part proofs/sweep, proofs/findings, proofs/replays
@@ -61,7 +61,9 @@ pub fn sweep(watch: Movement, grace: Grace) -> Sweep {
 }
 
 // Whether no rack's fault depends on where another lands, so long as the hammers are let go.
-fn are_racks_apart(_watch: Movement, grace: Grace) -> Bool { grace == 0 }
+fn are_racks_apart(watch: Movement, grace: Grace) -> Bool {
+  grace == 0 and watch.cam(:quarter).surprise == 0 and watch.cam(:minute).surprise == 0
+}
 
 fn walk(watch: Movement, grace: Grace) -> Sweep {
   (timetable, whole) = (Timetable(watch), Leeway(watch))

@@ -5,8 +5,9 @@ import ./plain_scene
 import ./plain_sweep
 import ./ranking
 import ./samples {
-  altered, at, damaged_at_random, grace_at_random, tiny_at_random, with_loose_cams,
-  movements_at_random, perfect, slack_at_random, wild_at_random, worn_at_random,
+  altered, at, damaged_at_random, grace_at_random, tiny_at_random, with_loose_cams, with_pieces,
+  all_kinds_at_random, movements_at_random, perfect, slack_at_random, wild_at_random,
+  worn_at_random,
 }
 
 // The sweep with every span and example in full, and the worst finding first.
@@ -228,10 +229,25 @@ test "with a grace, it finds just what whole pulls with every slack do" {
   expect_the_sweep(watch, grace, expected)
 }
 
+test "with surprise pieces, it finds just what whole pulls with every slack do" {
+  set_time_limit(120s)
+  var rng = random.new(each(20..40))
+  watch = with_pieces(with_loose_cams(tiny_at_random(edit rng, loose_parts: 2), edit rng), edit rng)
+  grace = grace_at_random(edit rng)
+  expected =
+    plain_sweep.sweep_by(watch, grace, shown => plain_scene.faults_at(watch, grace, shown).keys())
+  expect_the_sweep(watch, grace, expected)
+}
+
+test "surprise pieces leave a perfect movement perfect" (seed: u32) {
+  var rng = random.new(seed)
+  expect not sweep(with_pieces(perfect(), edit rng), 0).has_findings()
+}
+
 test "it walks past no change of scene, however far out the movement is" {
   set_time_limit(120s)
   var rng = random.new(each(500..510))
-  for watch in movements_at_random(edit rng) {
+  for watch in all_kinds_at_random(edit rng) {
     (grace, timetable) = (max(grace_at_random(edit rng), 1), Timetable(watch))
     expected = plain_sweep.sweep_by(watch, grace, shown => {
       Scene(timetable, Leeway(watch), grace, shown).faults(watch).keys()

@@ -21,7 +21,7 @@ spec fn arrival(watch: Movement, unit: Unit, step: Int) -> Int {
 
 pub spec fn Timetable.is_of(self, watch: Movement) -> Bool {
   every unit: Unit {
-    every step in 0..unit.steps + 1 { @arrivals[Int(unit)][step] == arrival(watch, unit, step) }
+    every step in 0..unit.steps + 1 { @arrivals[Int(unit)][0][step] == arrival(watch, unit, step) }
   }
 }
 
