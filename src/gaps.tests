@@ -5,8 +5,8 @@ import ./movement { Movement, Part, Unit }
 import ./plain_gaps
 import ./plain_rhythm { angles_in }
 import ./samples {
-  altered, movements_at_random, perfect, slack_at_random, tiny_at_random, wild_at_random,
-  worn_at_random,
+  altered, all_kinds_at_random, perfect, slack_at_random, tiny_at_random, wild_at_random,
+  with_loose_cams, with_pieces, worn_at_random,
 }
 
 // The uneven gaps with their examples, worst first.
@@ -111,7 +111,7 @@ test "whichever tooth is bent, no kind of gap blames only good ones" (seed: u32)
 
 test "each example has its gap" {
   var rng = random.new(each(0..40))
-  for watch in movements_at_random(edit rng) {
+  for watch in all_kinds_at_random(edit rng) {
     for gap in written_out(watch, 25) {
       expect Part.all.all(part => gap.example.slack.of(part).abs() <= watch.play(part))
       expect angles_in(watch, gap.example).any(
@@ -150,7 +150,7 @@ test "in a movement whose racks count rightly, no slack takes a gap outside what
 
 test "whatever gap a pull has, its place is listed at least that far out" (seed: u32) {
   var rng = random.new(seed)
-  for watch in movements_at_random(edit rng) {
+  for watch in all_kinds_at_random(edit rng) {
     measured = Rhythm(watch)
     listed = Map.of(uneven_gaps(measured, 0), gap => (gap.place, gap))
     for _ in 0..300 {
@@ -192,5 +192,27 @@ test "it agrees with the plain search where a tick decides" (seed: u32) {
   set_time_limit(120s)
   var rng = random.new(seed)
   watch = tiny_at_random(edit rng, loose_parts: 9)
+  expect written_out(watch, 0) == plain_gaps.uneven_gaps(watch, 0)
+}
+
+test "a surprise piece keeps the last minute's step from following a new quarter" {
+  (surprise, kinds) = each(("0", 2), ("0.2", 1))
+  watch = altered([
+    ("54 58", "54 58.5"),
+    ("[minute-cam]", "[minute-cam]\noffset 0.2\nsurprise {surprise}"),
+  ])
+  expect written_out(watch, 25).count(gap => gap.place.index == 14) == kinds
+}
+
+test "it agrees with the plain search on movements with surprise pieces" (seed: u32) {
+  set_time_limit(120s)
+  var rng = random.new(seed)
+  without = match rng.below(3) {
+    0 => worn_at_random(edit rng)
+    1 => wild_at_random(edit rng)
+    else => with_loose_cams(tiny_at_random(edit rng, loose_parts: 9), edit rng)
+  }
+
+  watch = with_pieces(without, edit rng)
   expect written_out(watch, 0) == plain_gaps.uneven_gaps(watch, 0)
 }

@@ -133,18 +133,29 @@ pub fn Timetable.aimed_pull(
   shown: Time,
   others: Slack,
 ) -> Pull {
-  hours = @window(leeway, :hour, steps[0])
-  quarters = @window(leeway, :quarter, steps[1], Unit.quarter.is_piece_out(steps[0], shown))
-  minutes = @window(leeway, :minute, steps[2], Unit.minute.is_piece_out(steps[1], shown))
+  chances = @chances(leeway, steps)
   var slack = others
-  slack.set(:hour_cam, leeway.cam_shift(hours, shown))
-  slack.set(:quarter_cam, leeway.cam_shift(quarters, shown))
-  slack.set(:minute_cam, leeway.cam_shift(minutes, shown))
+  slack.set(:hour_cam, leeway.cam_shift(chances[0].window_at(shown), shown))
+  slack.set(:quarter_cam, leeway.cam_shift(chances[1].window_at(shown), shown))
+  slack.set(:minute_cam, leeway.cam_shift(chances[2].window_at(shown), shown))
   Pull { time: dial.time_at(shown - watch.longest_fall()), slack }
 }
 
+// Whether these steps of the quarter and minute cams may come up together, with any pieces out.
+pub inline fn Timetable.may_meet(self, leeway: Leeway, quarters: Int?, minutes: Int?) -> Bool {
+  @widest(leeway, :quarter, quarters).meets(@widest(leeway, :minute, minutes))
+}
+
+// A piece only makes steps arrive sooner, so this window takes in both of a step's own.
+inline fn Timetable.widest(self, leeway: Leeway, unit: Unit, step: Int?) -> Window {
+  count = step else return Window { unit, opens: 0, length: twelve_hours }
+  opens = @arrivals[Int(unit)][1][count] + leeway.least.of(unit.cam_part())
+  closes = @arrivals[Int(unit)][0][count + 1] + leeway.most.of(unit.cam_part())
+  Window { unit, opens, length: closes - opens }
+}
+
 // Of two windows that come round every hour, one has to be open as the other opens.
-pub fn Window.meets(self, other: Window) -> Bool {
+fn Window.meets(self, other: Window) -> Bool {
   claim every time: Int {
     if @unit != :hour and other.unit != :hour and @is_open(time) and other.is_open(time) { result }
   }
@@ -152,35 +163,65 @@ pub fn Window.meets(self, other: Window) -> Bool {
   @wait(other.opens) == 0 or other.wait(@opens) == 0
 }
 
+// When a rack can land on a step, if the rack above lands on `above`. That puts the surprise piece
+// out for part of the time, and so the step has two windows.
+pub data Chance { tucked: Window, out: Window, above: Int? }
+
+pub inline fn Timetable.chances(self, leeway: Leeway, steps: [Int?; 3]) -> [Chance; 3] {
+  [
+    @chance(leeway, :hour, steps[0], none),
+    @chance(leeway, :quarter, steps[1], steps[0]),
+    @chance(leeway, :minute, steps[2], steps[1]),
+  ]
+}
+
+inline fn Timetable.chance(self, leeway: Leeway, unit: Unit, step: Int?, above: Int?) -> Chance {
+  Chance {
+    tucked: @window(leeway, unit, step, false),
+    out: @window(leeway, unit, step, true),
+    above,
+  }
+}
+
+fn Chance.window_at(self, time: Time) -> Window {
+  if @tucked.unit.is_piece_out(@above, time) { @out } else { @tucked }
+}
+
+// How long from this time the rack surely can't land there, which is 0 just if it can.
+inline fn Chance.wait(self, time: Time) -> Int {
+  if @tucked == @out { return @tucked.wait(time) }
+  min(@window_at(time).wait(time), next_half_quarter(time) - time)
+}
+
 // A replay lands in the middle of a minute if it can, since that's the easiest to repeat.
 pub data Moment { is_off_middle: Bool, time: Time }
 
 Moment is Ordered
 
-// The first middle of a minute at which all the windows are open, or failing that, the first time.
-pub fn best_moment(windows: [Window; 3]) -> Moment? {
-  claim if result is some(moment) { are_open(windows, moment.time) }
+// The first middle of a minute at which all the racks can land, or failing that, the first time.
+pub fn best_moment(chances: [Chance; 3]) -> Moment? {
+  claim if result is some(moment) { are_open(chances, moment.time) }
 
-  first = try first_moment(windows)
-  middle = first_open(windows, in_middle: true)
+  first = try first_moment(chances)
+  middle = first_open(chances, in_middle: true)
   Moment { is_off_middle: middle is none, time: middle else first }
 }
 
-pub fn first_moment(windows: [Window; 3]) -> Time? { first_open(windows, in_middle: false) }
+pub fn first_moment(chances: [Chance; 3]) -> Time? { first_open(chances, in_middle: false) }
 
-inline fn first_open(windows: [Window; 3], in_middle: Bool) -> Time? {
-  claim if result is some(found) { are_open(windows, found) }
+inline fn first_open(chances: [Chance; 3], in_middle: Bool) -> Time? {
+  claim if result is some(found) { are_open(chances, found) }
   claim in_middle
     or result is not none
-    or every time in 0..twelve_hours { not are_open(windows, time) }
+    or every time in 0..twelve_hours { not are_open(chances, time) }
 
   var time = 0
   loop {
-    invariant time >= 0 and (in_middle or every before in 0..time { not are_open(windows, before) })
+    invariant time >= 0 and (in_middle or every before in 0..time { not are_open(chances, before) })
 
     if in_middle { time += (minute / 2 - time).floor_mod(minute) }
     if time >= twelve_hours { return none }
-    wait = max(windows[0].wait(time), max(windows[1].wait(time), windows[2].wait(time)))
+    wait = max(chances[0].wait(time), max(chances[1].wait(time), chances[2].wait(time)))
     if wait == 0 { return time }
     time += wait
   }

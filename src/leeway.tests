@@ -1,31 +1,35 @@
 import random
 import ./chime { Pull }
-import ./samples { altered, at, movements_at_random, slack_at_random }
+import ./samples { altered, at, all_kinds_at_random, slack_at_random }
 
-fn windows_of(watch: Movement, leeway: Leeway, steps: [Int?; 3]) -> [Window; 3] {
-  timetable = Timetable(watch)
-  [
-    timetable.window(leeway, :hour, steps[0]),
-    timetable.window(leeway, :quarter, steps[1]),
-    timetable.window(leeway, :minute, steps[2]),
-  ]
+fn chances_of(watch: Movement, leeway: Leeway, steps: [Int?; 3]) -> [Chance; 3] {
+  Timetable(watch).chances(leeway, steps)
 }
 
 test "steps that only a cam's play brings together meet as soon as it lets them" {
   watch = altered([("[quarter-cam]", "[quarter-cam]\nplay 0.02")])
   var leeway = Leeway(watch)
-  expect best_moment(windows_of(watch, leeway, [2, 1, 14]))
+  expect best_moment(chances_of(watch, leeway, [2, 1, 14]))
     == Moment { is_off_middle: true, time: at("3:14:59.8") }
-  expect best_moment(windows_of(watch, leeway, [none, 1, none]))
+  expect best_moment(chances_of(watch, leeway, [none, 1, none]))
     == Moment { is_off_middle: false, time: at("12:15:30") }
 
   leeway.hold(:quarter_cam, 0)
-  expect best_moment(windows_of(watch, leeway, [2, 1, 14])) is none
+  expect best_moment(chances_of(watch, leeway, [2, 1, 14])) is none
+}
+
+test "a surprise piece lands a late zero step sooner, and may keep the step before from the next quarter" {
+  watch = altered([("[minute-cam]", "[minute-cam]\noffset 4\nsurprise 2")])
+  expect best_moment(chances_of(watch, Leeway(watch), [2, 1, 14]))?.time == at("3:15")
+  expect best_moment(chances_of(watch, Leeway(watch), [2, 1, 15]))?.time == at("3:15:30")
+
+  covered = altered([("[minute-cam]", "[minute-cam]\noffset 2\nsurprise 2")])
+  expect best_moment(chances_of(covered, Leeway(covered), [2, 1, 14])) is none
 }
 
 test "a pull's steps have their windows open as it lands" (seed: u32) {
   var rng = random.new(seed)
-  for watch in movements_at_random(edit rng) {
+  for watch in all_kinds_at_random(edit rng) {
     pull = Pull { time: rng.below(twelve_hours), slack: slack_at_random(watch, edit rng) }
     steps: [Int?; 3] = [
       chime.land(watch, pull, :hour).step,
@@ -33,10 +37,11 @@ test "a pull's steps have their windows open as it lands" (seed: u32) {
       chime.land(watch, pull, :minute).step,
     ]
 
-    windows =
-      windows_of(watch, each(Leeway(watch), Leeway { least: pull.slack, most: pull.slack }), steps)
-    expect windows.all(window => window.wait(chime.time_shown(watch, pull)) == 0)
-    expect windows[1].meets(windows[2]) and best_moment(windows) is not none
+    leeway = each(Leeway(watch), Leeway { least: pull.slack, most: pull.slack })
+    chances = chances_of(watch, leeway, steps)
+    expect chances.all(chance => chance.wait(chime.time_shown(watch, pull)) == 0)
+    expect Timetable(watch).may_meet(leeway, steps[1], steps[2])
+      and best_moment(chances) is not none
   }
 }
 
@@ -48,6 +53,8 @@ fn window_at_random(edit rng: random.Rng, unit: Unit) -> Window {
     length: 10_000 * rng.between(1, [4, 200, 800][rng.below(3)]),
   }
 }
+
+fn without_a_piece(window: Window) -> Chance { Chance { tucked: window, out: window, above: none } }
 
 test "the best moment is the one that a walk round the dial finds" (seed: u32) {
   var rng = random.new(seed)
@@ -65,6 +72,7 @@ test "the best moment is the one that a walk round the dial finds" (seed: u32) {
   }
 
   middle = open.first_where(time => time % minute == minute / 2)
-  expect best_moment(windows)?.time == (middle else open.first())
+  chances = [without_a_piece(windows[0]), without_a_piece(windows[1]), without_a_piece(windows[2])]
+  expect best_moment(chances)?.time == (middle else open.first())
   expect open.is_empty() or windows[1].meets(windows[2])
 }

@@ -1,7 +1,7 @@
 // These tests run the real main on a simulated machine.
 import random
 import server/scenarios { CommandResult, run_command, start_command, write_file }
-import ./samples { altered_text, movements_at_random, sheet_text }
+import ./samples { altered_text, movements_at_random, sheet_text, with_pieces }
 
 // Runs a test's commands beside a file called watch, which is the perfect one with these changes.
 fn with_watch(changes: [(Str, Str)], scene: fn()) {
@@ -146,7 +146,7 @@ test "each printed replay shows its fault or its gap, however far out the moveme
   var rng = random.new(each(0..15))
   for watch in movements_at_random(edit rng) {
     expect_each_printed_replay(watch, "")
-    expect_each_printed_replay(watch, " --grace {rng.between(1, 30_000)}")
+    expect_each_printed_replay(with_pieces(watch, edit rng), " --grace {rng.between(1, 30_000)}")
   }
 }
 

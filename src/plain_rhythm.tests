@@ -8,7 +8,8 @@ import ./chime { Blow, Pull, Slack }
 import ./dial { minute, twelve_hours }
 import ./movement { Movement, Part, Unit }
 import ./place { Kind, Place }
-import ./samples { every_slack, tiny_at_random }
+import ./plain
+import ./samples { every_slack, tiny_at_random, with_pieces }
 
 // What a replay takes. The least is the best.
 pub data Effort { parts_moved: Int, is_off_middle: Bool, shown: Int }
@@ -86,13 +87,14 @@ fn Meeting.sample(self, watch: Movement, angle: Int, moved: Int) -> Sample {
 // Every three steps that the racks can land on together.
 pub fn meetings(watch: Movement) -> Map<(Int, Int, Int), Meeting> {
   var found = Map<(Int, Int, Int), Meeting>()
-  (hour_stays, minute_stays) = (stays(watch, :hour), stays(watch, :minute))
-  for quarters in stays(watch, :quarter) {
-    for minutes in minute_stays {
-      both = overlaps(quarters.spans, minutes.spans)
+  quarter_stays = List.filled_by(12, above => stays(watch, :quarter, above))
+  minute_stays = List.filled_by(4, above => stays(watch, :minute, above))
+  for hours in stays(watch, :hour, above: 0) {
+    for quarters in quarter_stays[hours.step] {
+      both = overlaps(hours.spans, quarters.spans)
       if both.is_empty() { continue }
-      for hours in hour_stays {
-        for (start, end) in overlaps(hours.spans, both) {
+      for minutes in minute_stays[quarters.step] {
+        for (start, end) in overlaps(both, minutes.spans) {
           middle = start + (minute / 2 - start).floor_mod(minute)
           first = Effort {
             parts_moved: 0,
@@ -119,21 +121,48 @@ pub fn meetings(watch: Movement) -> Map<(Int, Int, Int), Meeting> {
 // When a rack can land on a step, with its cam in its place (0) or moved (1).
 data Stay { step: Int, moved: Int, spans: List<(Int, Int)> }
 
-fn stays(watch: Movement, unit: Unit) -> List<Stay> {
+// The rack above is on the step `above`.
+fn stays(watch: Movement, unit: Unit, above: Int) -> List<Stay> {
+  // When the surprise piece is in, and when it's out.
+  var times: [List<(Int, Int)>; 2] = [[], []]
+  for start in 0..twelve_hours by 450_000 {
+    is_out = unit != :hour and plain.step_nearest(Int(unit) - 1, start) == above
+    if edit times[Int(is_out)].last() is some(last) and last.1 == start {
+      last.1 += 450_000
+    } else {
+      times[Int(is_out)].push((start, start + 450_000))
+    }
+  }
+
   var all = List<Stay>()
   for step in 0..unit.steps {
     for moved in 0..=min(watch.play(unit.cam_part()), 1) {
       play = moved * watch.play(unit.cam_part())
-      turns = List.filled_by(22, at => {
-        count = step + (at - 5) * unit.steps
-        (watch.arrival(unit, count) - play, watch.arrival(unit, count + 1) + play)
-      })
-
-      all.push(Stay { step, moved, spans: overlaps(turns, [(0, twelve_hours)]) })
+      spans = overlaps(turns(watch, unit, step, play, surprise: 0), times[0])
+        + overlaps(turns(watch, unit, step, play, watch.cam(unit).surprise), times[1])
+      all.push(Stay { step, moved, spans })
     }
   }
 
   all
+}
+
+// When a rack can land on a step in each turn of its cam, if a zero step takes so much of the step
+// before it.
+fn turns(watch: Movement, unit: Unit, step: Int, play: Int, surprise: Int) -> List<(Int, Int)> {
+  var spans = List<(Int, Int)>()
+  for turn in -5..17 {
+    count = step + turn * unit.steps
+    var start = watch.arrival(unit, count), end = watch.arrival(unit, count + 1)
+    if step % 15 == 0 {
+      start = max(start - surprise, watch.arrival(unit, count - 1))
+    }
+
+    if (step + 1) % unit.steps % 15 == 0 { end -= surprise }
+    if start < end { spans.push((start - play, end + play)) }
+  }
+
+  spans
 }
 
 fn overlaps(spans: [(Int, Int)], others: [(Int, Int)]) -> List<(Int, Int)> {
@@ -299,17 +328,20 @@ pub fn angles_in(watch: Movement, pull: Pull) -> List<(Place, Int)> {
 test "on a tiny movement, it finds what whole pulls with every slack do" (seed: u32) {
   set_time_limit(120s)
   var rng = random.new(seed), spreads = Map<Place, Spread>()
-  watch = tiny_at_random(edit rng, loose_parts: 3)
+  tiny = tiny_at_random(edit rng, loose_parts: 3)
+  watch = if rng.chance(0.5) { with_pieces(tiny, edit rng) } else { tiny }
   for slack in every_slack(watch) {
-    // A chime only changes as a step arrives.
+    // A chime only changes as a step or a piece arrives, or as another hour or quarter is nearest.
     var times = List.filled_by(720, at => at * minute + minute / 2) + [0]
     for unit in Unit.all {
       for count in 0..twelve_hours / unit.width {
-        times.push(watch.arrival(unit, count) + slack.of(unit.cam_part()))
+        arrives = watch.arrival(unit, count) + slack.of(unit.cam_part())
+        times.push(arrives)
+        if count % unit.steps % 15 == 0 { times.push(arrives - watch.cam(unit).surprise) }
       }
     }
 
-    for shown in times {
+    for shown in times + List.filled_by(12, hours => (60 * hours + 30) * minute) {
       pull = Pull { time: dial.time_at(shown - watch.longest_fall()), slack }
       effort = effort_of(watch, pull)
       for (place, angle) in angles_in(watch, pull) {

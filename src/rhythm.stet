@@ -7,10 +7,7 @@ part proofs/rhythm
 
 import ./chime { Blow, Pull, Slack }
 import ./dial { Time, twelve_hours }
-import ./leeway {
-  Leeway, Moment, Timetable, Window, a_shifted_cam_has_its_step, are_open, best_moment,
-  first_moment,
-}
+import ./leeway { Leeway, Moment, Timetable, are_open, best_moment, first_moment }
 import ./movement { Movement, Part, Unit }
 import ./place { Kind, Place }
 import ./proofs/cams
@@ -68,10 +65,10 @@ fn Rhythm.lengths(self, leeway: Leeway, place: Place) -> Range? {
   }
 
   var angles: Range? = none
-  for way in 0..ways(place.kind) {
+  for way in 0..ways(@watch, place.kind) {
     // It takes in every gap of the ways so far.
     invariant every heard: Hearing {
-      if heard.is_possible(@watch, leeway, place) and heard.way(place.kind) < way {
+      if heard.is_possible(@watch, leeway, place) and heard.way(@watch, place.kind) < way {
         includes(angles, heard.gap.angle)
       }
     }
@@ -91,26 +88,34 @@ fn Rhythm.lengths(self, leeway: Leeway, place: Place) -> Range? {
   Range { least: chime.time_to_gather(@watch, least), most: chime.time_to_gather(@watch, most) }
 }
 
-// A way is one choice of the quarter and minute steps, where they matter to a place.
-table ways(kind: Kind) -> Int {
-  :between_hours or :hours_to_quarters => 1
-  :between_minutes                     => Unit.minute.steps
-  else                                 => Unit.quarter.steps
+// A way is one choice of the quarter and minute steps, where they matter to a place. Between
+// minutes, the quarter step matters only to the minute cam's surprise piece.
+fn ways(watch: Movement, kind: Kind) -> Int {
+  match kind {
+    :between_hours | :hours_to_quarters => 1
+    :between_minutes => Unit.minute.steps
+      * if has_minute_piece(watch) { Unit.quarter.steps } else { 1 }
+    else => Unit.quarter.steps
+  }
 }
 
-fn steps_of(place: Place, way: Int) -> (Int?, Int?) {
+fn has_minute_piece(watch: Movement) -> Bool { watch.cam(:minute).surprise > 0 }
+
+fn steps_of(watch: Movement, place: Place, way: Int) -> (Int?, Int?) {
   match place.kind {
     :between_hours => (none, none)
     :hours_to_quarters => (Int(place.index), none)
     :within_quarter | :between_quarters => (way, none)
     :quarters_to_minutes | :hours_to_minutes => (way, Int(place.index))
+    :between_minutes if has_minute_piece(watch) =>
+      (way % Unit.quarter.steps, way / Unit.quarter.steps)
     :between_minutes => (none, way)
   }
 }
 
 fn Rhythm.angles_of_way(self, leeway: Leeway, place: Place, way: Int) -> Range? {
   claim every heard: Hearing {
-    if heard.is_possible(@watch, leeway, place) and heard.way(place.kind) == way {
+    if heard.is_possible(@watch, leeway, place) and heard.way(@watch, place.kind) == way {
       includes(result, heard.gap.angle)
     }
   }
@@ -119,26 +124,23 @@ fn Rhythm.angles_of_way(self, leeway: Leeway, place: Place, way: Int) -> Range? 
     includes(result, pitch(@watch, place))
   }
 
-  (quarter, minute) = steps_of(place, way)
-  (quarters, minutes) =
-    (@timetable.window(leeway, :quarter, quarter), @timetable.window(leeway, :minute, minute))
-  if not quarters.meets(minutes) { return none }
+  (quarter, minute) = steps_of(@watch, place, way)
+  if not @timetable.may_meet(leeway, quarter, minute) { return none }
 
   var angles: Range? = none
   for hour in reverse 0..Unit.hour.steps {
     // It takes in every gap of this way with the hours so far.
     invariant every heard: Hearing {
       if heard.is_possible(@watch, leeway, place)
-          and heard.way(place.kind) == way
+          and heard.way(@watch, place.kind) == way
           and heard.steps[0] >= hour {
         includes(angles, heard.gap.angle)
       }
     }
 
-    room = room_on(@watch, leeway, [hour, quarter, minute]) else continue
-    if first_moment([@timetable.window(leeway, :hour, hour), quarters, minutes]) is none {
-      continue
-    }
+    steps: Steps = [hour, quarter, minute]
+    room = room_on(@watch, leeway, steps) else continue
+    if first_moment(@timetable.chances(leeway, steps)) is none { continue }
 
     if room.angles(@watch, place) is some(more) { angles = more.joined(angles) }
     if room.has_enough_hours(@watch, place.kind) { break }
@@ -201,13 +203,11 @@ fn Rhythm.improve(self, edit best: Showing?, leeway: Leeway, place: Place, lengt
   }
 
   spec was_right = can_replay(@watch, leeway, place) and is_right(@watch, best, place, length)
-  for way in 0..ways(place.kind) {
+  for way in 0..ways(@watch, place.kind) {
     invariant if was_right { is_right(@watch, best, place, length) }
 
-    (quarter, minute) = steps_of(place, way)
-    (quarters, minutes) =
-      (@timetable.window(leeway, :quarter, quarter), @timetable.window(leeway, :minute, minute))
-    if not quarters.meets(minutes) { continue }
+    (quarter, minute) = steps_of(@watch, place, way)
+    if not @timetable.may_meet(leeway, quarter, minute) { continue }
 
     // The dial starts at twelve o'clock, and the hours after a good moment can be passed over.
     for hour in [11, 0, 1, 2, 3, 4, 5, 6, 7, 8, 9, 10] {
@@ -226,36 +226,16 @@ fn Rhythm.improve(self, edit best: Showing?, leeway: Leeway, place: Place, lengt
         continue
       }
 
-      moment = best_moment([hours, quarters, minutes]) else continue
+      moment = best_moment(@timetable.chances(leeway, steps)) else continue
       if best is some(known) and known.moment <= moment { continue }
 
-      pull = @pull_for(leeway, steps, gap, moment.time)
+      pull = @timetable.aimed_pull(@watch, leeway, steps, moment.time, gap.slack(@watch, steps))
       best = Showing { moment, pull }
       prove if was_right { is_right(@watch, best, place, length) } by {
         the_pull_has_its_gap(self, leeway, place, steps, gap, moment.time, pull)
       }
     }
   }
-}
-
-// The pull that has this gap, and lands on these steps at a time when their windows are open.
-fn Rhythm.pull_for(self, leeway: Leeway, steps: Steps, gap: Gap, shown: Time) -> Pull {
-  claim is_set_for(self, leeway, steps, gap, shown, result)
-
-  var slack = gap.slack(@watch, steps)
-  windows = @windows(leeway, steps)
-  slack.set(:hour_cam, leeway.cam_shift(windows[0], shown))
-  slack.set(:quarter_cam, leeway.cam_shift(windows[1], shown))
-  slack.set(:minute_cam, leeway.cam_shift(windows[2], shown))
-  Pull { time: dial.time_at(shown - @watch.longest_fall()), slack }
-}
-
-fn Rhythm.windows(self, leeway: Leeway, steps: Steps) -> [Window; 3] {
-  [
-    @timetable.window(leeway, :hour, steps[0]),
-    @timetable.window(leeway, :quarter, steps[1]),
-    @timetable.window(leeway, :minute, steps[2]),
-  ]
 }
 
 // Numbers the first chime with any gap at this place, by its mix of slack and then by its time.

@@ -35,8 +35,11 @@ pub spec fn is_in_window(unit: Unit, opens: Int, length: Int, time: Int) -> Bool
 
 pub spec fn Window.is_open(self, time: Int) -> Bool { is_in_window(@unit, @opens, @length, time) }
 
-pub spec fn are_open(windows: [Window; 3], time: Int) -> Bool {
-  windows[0].is_open(time) and windows[1].is_open(time) and windows[2].is_open(time)
+pub spec fn are_open(chances: [Chance; 3], time: Int) -> Bool {
+  0 <= time < twelve_hours
+    and chances[0].window_at(time).is_open(time)
+    and chances[1].window_at(time).is_open(time)
+    and chances[2].window_at(time).is_open(time)
 }
 
 // Some shift of the cam within the leeway has the rack land on this step at this time.

@@ -25,10 +25,10 @@ spec fn Hearing.can_land(self, watch: Movement, leeway: Leeway, unit: Unit) -> B
       <= terms.drop_onto(watch, leeway.most, unit, step)
 }
 
-spec fn Hearing.way(self, kind: Kind) -> Int {
+spec fn Hearing.way(self, watch: Movement, kind: Kind) -> Int {
   match kind {
     :between_hours | :hours_to_quarters => 0
-    :between_minutes => @steps[2]
+    :between_minutes => if has_minute_piece(watch) { 4 * @steps[2] + @steps[1] } else { @steps[2] }
     else => @steps[1]
   }
 }
@@ -233,24 +233,6 @@ spec fn are_steps_for(place: Place, steps: Steps) -> Bool {
     }
 }
 
-// The pull is a full one at this time, with the slack that the gap and the cams' windows ask for.
-spec fn is_set_for(
-  measured: Rhythm,
-  leeway: Leeway,
-  steps: Steps,
-  gap: Gap,
-  shown: Time,
-  pull: Pull,
-) -> Bool {
-  watch = measured.watch
-  pull.percent == 100
-    and pull.time == dial.time_at(shown - watch.longest_fall())
-    and gap.is_given_by(watch, steps, pull.slack)
-    and pull.slack.of(:hour_cam) == leeway.cam_shift(measured.windows(leeway, steps)[0], shown)
-    and pull.slack.of(:quarter_cam) == leeway.cam_shift(measured.windows(leeway, steps)[1], shown)
-    and pull.slack.of(:minute_cam) == leeway.cam_shift(measured.windows(leeway, steps)[2], shown)
-}
-
 proof fn the_pull_has_its_gap(
   measured: Rhythm,
   leeway: Leeway,
@@ -264,26 +246,14 @@ proof fn the_pull_has_its_gap(
 
   require can_replay(watch, leeway, place),
     are_steps_for(place, steps),
-    are_open(measured.windows(leeway, steps), shown),
+    are_open(measured.timetable.chances(leeway, steps), shown),
     room_on(watch, leeway, steps) is some(room) and room.has(gap),
     gap.is_at(watch, place),
-    is_set_for(measured, leeway, steps, gap, shown, pull)
+    pull == measured.timetable.aimed_pull(watch, leeway, steps, shown, gap.slack(watch, steps))
 
   claim shows(watch, pull, place, time_for(watch, gap.angle))
 
   prove is_within_play(watch, pull.slack)
-  if steps[0] is some(step) {
-    a_shifted_cam_has_its_step(watch, measured.timetable, leeway, :hour, step, pull, shown)
-  }
-
-  if steps[1] is some(step) {
-    a_shifted_cam_has_its_step(watch, measured.timetable, leeway, :quarter, step, pull, shown)
-  }
-
-  if steps[2] is some(step) {
-    a_shifted_cam_has_its_step(watch, measured.timetable, leeway, :minute, step, pull, shown)
-  }
-
   prove chime.land(watch, pull, :hour).drop == gap.drops[0]
   prove steps[1] is none or chime.land(watch, pull, :quarter).drop == gap.drops[1]
   prove steps[2] is none or chime.land(watch, pull, :minute).drop == gap.drops[2]
