@@ -43,13 +43,15 @@ pub fn land(watch: Movement, pull: Pull, unit: Unit) -> Landing {
 // The index of the step that each rack lands on. That decides whether the next cam's surprise piece
 // is out, whichever rack lands first.
 pub fn steps_landed(watch: Movement, pull: Pull) -> [Int; 3] {
+  claim 0 <= result[0] < 12 and 0 <= result[1] < 4 and 0 <= result[2] < 60
+
   shown = time_shown(watch, pull)
   hours = step_felt(watch, pull, :hour, is_out: false)
   quarters = step_felt(watch, pull, :quarter, Unit.quarter.is_piece_out(hours, shown))
   [hours, quarters, step_felt(watch, pull, :minute, Unit.minute.is_piece_out(quarters, shown))]
 }
 
-pub fn step_felt(watch: Movement, pull: Pull, unit: Unit, is_out: Bool) -> Int {
+fn step_felt(watch: Movement, pull: Pull, unit: Unit, is_out: Bool) -> Int {
   pinion = pull.time + watch.rack(unit).fall - pull.slack.of(unit.cam_part())
   watch.cam(unit).step_felt(pinion, is_out)
 }

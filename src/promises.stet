@@ -1,7 +1,7 @@
 // The spec's three rules, stated from its words and proved of the code that simulates a pull.
 import ./chime { Pull }
 import ./dial { Time }
-import ./fault
+import ./fault { Grace }
 import ./gaps
 import ./movement { Movement, Part, Unit }
 import ./place { Place }
@@ -9,8 +9,8 @@ import ./proofs/cams
 import ./rhythm { Rhythm }
 import ./sweep
 import ./terms {
-  angle_at_landing, blows_owed, drop_onto, ends_gap, is_uncrowded, is_within_play, is_under_feeler,
-  last_landing, pallet_at, slide_reaches, step_owed, tells,
+  blows_owed, drop_onto, ends_gap, is_uncrowded, is_within_play, is_within_grace, lands_on,
+  last_landing, pallet_at, passes, slide_reaches, step_owed, tells, tells_within,
 }
 
 // Each step arrives on time, and lets just the teeth that it stands for pass their pallets.
@@ -29,7 +29,8 @@ spec fn is_cut_true(watch: Movement, unit: Unit) -> Bool {
   }
 }
 
-// Its cams are cut true, its racks land together, and its slide reaches every hour.
+// Its cams are cut true, its racks land together, and its slide reaches every hour. It may have any
+// surprise pieces.
 spec fn is_perfect(watch: Movement) -> Bool {
   is_cut_true(watch, :hour)
     and is_cut_true(watch, :quarter)
@@ -43,6 +44,7 @@ pub proof fn a_perfect_movement_strikes_the_time_shown(watch: Movement, pull: Pu
 
   claim tells(chime.blows(watch, pull), last_landing(watch, pull))
 
+  no_piece_is_landed_on(watch, pull)
   a_true_cam_counts_the_time(watch, pull, :hour)     // Each rack counts its share of the time:
   a_true_cam_counts_the_time(watch, pull, :quarter)  // the quarters since the hour,
   a_true_cam_counts_the_time(watch, pull, :minute)   // and the minutes since the quarter.
@@ -52,14 +54,31 @@ pub proof fn a_perfect_movement_strikes_the_time_shown(watch: Movement, pull: Pu
     the_dial_counts_the_time(watch, pull, unit)
   }
 
-  no_wrong_chime_goes_unblamed(watch, pull)
+  no_wrong_chime_goes_unblamed(watch, pull, 0)
+}
+
+// A piece is only out once the cam above has turned, and by then a true cam has turned too.
+proof fn no_piece_is_landed_on(watch: Movement, pull: Pull) {
+  spec steps = chime.steps_landed(watch, pull)
+
+  require is_perfect(watch), every part: Part { pull.slack.of(part) == 0 }
+
+  claim every unit: Unit {
+    steps[Int(unit)] == step_owed(unit, last_landing(watch, pull))
+  }
+
+  time = last_landing(watch, pull)
+  prove steps[0] == step_owed(:hour, time)
+  prove steps[1] == step_owed(:quarter, time)
+  prove steps[2] == step_owed(:minute, time)
 }
 
 proof fn a_true_cam_counts_the_time(watch: Movement, pull: Pull, unit: Unit) {
-  require is_cut_true(watch, unit), every part: Part { pull.slack.of(part) == 0 }
+  require is_cut_true(watch, unit),
+    every part: Part { pull.slack.of(part) == 0 },
+    chime.land(watch, pull, unit).step == step_owed(unit, last_landing(watch, pull))
 
-  claim chime.land(watch, pull, unit).teeth
-      == blows_owed(unit, pull.time + watch.rack(unit).fall) by {
+  claim chime.land(watch, pull, unit).teeth == blows_owed(unit, last_landing(watch, pull)) by {
     cases unit
   }
 }
@@ -88,42 +107,85 @@ pub proof fn blows_sound_in_order(watch: Movement, pull: Pull, first: Size, late
   }
 }
 
-pub proof fn no_wrong_chime_goes_unblamed(watch: Movement, pull: Pull) {
-  require pull.percent == 100, every unit: Unit { fault.fault_of(watch, pull, 0, unit) is none }
+pub proof fn no_wrong_chime_goes_unblamed(watch: Movement, pull: Pull, grace: Grace) {
+  require pull.percent == 100, every unit: Unit { fault.fault_of(watch, pull, grace, unit) is none }
 
-  claim tells(chime.blows(watch, pull), last_landing(watch, pull))
+  claim tells_within(chime.blows(watch, pull), last_landing(watch, pull), grace)
 }
 
-pub proof fn a_blamed_rack_struck_wrongly(watch: Movement, pull: Pull, unit: Unit) {
-  claim if fault.fault_of(watch, pull, 0, unit) is some(blamed) {
+// The three rules of the grace. With none, the minute is always the hands'.
+pub proof fn the_grace_picks_the_minute(
+  watch: Movement,
+  pull: Pull,
+  grace: Grace,
+  steps: [Int; 3],
+) {
+  spec shown = last_landing(watch, pull) % 43_200_000
+  spec read_as = ((steps[0] + 1) % 12 * 60 + 15 * steps[1] + steps[2] % 15) * 60_000
+  spec is_right = every unit: Unit {
+    passes(watch, pull.slack, unit, steps[Int(unit)], blows_owed(unit, shown))
+  }
+
+  require lands_on(watch, pull, :hour, steps[0]),
+    lands_on(watch, pull, :quarter, steps[1]),
+    lands_on(watch, pull, :minute, steps[2])
+
+  claim fault.minute_judged(watch, pull, grace)
+    == if not is_right
+        and is_within_grace(read_as, shown, grace)
+        and slide_reaches(watch, pull.slack, steps[0]) {
+          read_as
+        } else {
+          shown - shown % 60_000
+        }
+
+  cams.a_rack_lands_on_one_step(watch, pull, :hour, steps[0])
+  cams.a_rack_lands_on_one_step(watch, pull, :quarter, steps[1])
+  cams.a_rack_lands_on_one_step(watch, pull, :minute, steps[2])
+}
+
+pub proof fn a_wider_grace_keeps_a_right_chime_right(
+  watch: Movement,
+  pull: Pull,
+  grace: Grace,
+  wider: Grace,
+) {
+  require grace <= wider, every unit: Unit { fault.fault_of(watch, pull, grace, unit) is none }
+
+  claim every unit: Unit { fault.fault_of(watch, pull, wider, unit) is none }
+}
+
+pub proof fn a_blamed_rack_struck_wrongly(watch: Movement, pull: Pull, grace: Grace, unit: Unit) {
+  claim if fault.fault_of(watch, pull, grace, unit) is some(blamed) {
     blamed.unit == unit
       and blamed.step == chime.land(watch, pull, unit).step
       and blamed.struck == chime.blows(watch, pull).count(blow => blow.unit == unit)
-      and blamed.due == blows_owed(unit, last_landing(watch, pull))
+      and blamed.due == blows_owed(unit, fault.minute_judged(watch, pull, grace))
       and blamed.struck != blamed.due
   }
 }
 
-// The harm is to send the watchmaker to file a step that the rack never touched.
+// The harm is to send the watchmaker to file a step that the rack never touched, nor its piece.
 pub proof fn the_blamed_step_was_under_the_feeler(
   watch: Movement,
   pull: Pull,
+  grace: Grace,
   unit: Unit,
   step: Int,
 ) {
-  claim if fault.fault_of(watch, pull, 0, unit) is some(blamed) {
-    is_under_feeler(watch, unit, step, angle_at_landing(watch, pull, unit)) == (step == blamed.step)
+  claim if fault.fault_of(watch, pull, grace, unit) is some(blamed) {
+    lands_on(watch, pull, unit, step) == (step == blamed.step)
   }
 
-  cams.one_step_is_under_the_feeler(watch, unit, step, angle_at_landing(watch, pull, unit))
+  cams.a_rack_lands_on_one_step(watch, pull, unit, step)
 }
 
 // Each cause says what to mend: the slide's travel, the cam's timing, or the step's depth.
-pub proof fn the_cause_is_true(watch: Movement, pull: Pull, unit: Unit) {
-  claim if fault.fault_of(watch, pull, 0, unit) is some(blamed) {
+pub proof fn the_cause_is_true(watch: Movement, pull: Pull, grace: Grace, unit: Unit) {
+  claim if fault.fault_of(watch, pull, grace, unit) is some(blamed) {
     drop = drop_onto(watch, pull.slack, unit, blamed.step)
     is_reached = unit != :hour or slide_reaches(watch, pull.slack, blamed.step)
-    is_on_its_step = blamed.step == step_owed(unit, last_landing(watch, pull))
+    is_on_its_step = blamed.step == step_owed(unit, fault.minute_judged(watch, pull, grace))
     match blamed.cause {
       :out_of_reach => not is_reached and chime.blows(watch, pull).is_empty()
       :wrong_step => is_reached and not is_on_its_step
@@ -140,25 +202,25 @@ pub proof fn the_cause_is_true(watch: Movement, pull: Pull, unit: Unit) {
 }
 
 // The harm is a time that the sweep calls safe, at which the watch then tells the wrong one.
-pub proof fn the_sweep_misses_no_wrong_chime(watch: Movement, pull: Pull) {
+pub proof fn the_sweep_misses_no_wrong_chime(watch: Movement, pull: Pull, grace: Grace) {
   require pull.percent == 100, is_within_play(watch, pull.slack)
 
-  claim if sweep.sweep(watch, 0) returns swept {
+  claim if sweep.sweep(watch, grace) returns swept {
     swept.is_wrong_at(last_landing(watch, pull) % 43_200_000)
-      or tells(chime.blows(watch, pull), last_landing(watch, pull))
+      or tells_within(chime.blows(watch, pull), last_landing(watch, pull), grace)
   }
 
   sweep.a_fault_is_swept(watch, pull, :hour)
   sweep.a_fault_is_swept(watch, pull, :quarter)
   sweep.a_fault_is_swept(watch, pull, :minute)
-  if every unit: Unit { fault.fault_of(watch, pull, 0, unit) is none } {
-    no_wrong_chime_goes_unblamed(watch, pull)
+  if every unit: Unit { fault.fault_of(watch, pull, grace, unit) is none } {
+    no_wrong_chime_goes_unblamed(watch, pull, grace)
   }
 }
 
 // Nor does it send the watchmaker after a fault that isn't there.
-pub proof fn a_time_called_wrong_can_be_wrong(watch: Movement, time: Time) {
-  claim if sweep.sweep(watch, 0) returns swept and swept.is_wrong_at(time) {
+pub proof fn a_time_called_wrong_can_be_wrong(watch: Movement, grace: Grace, time: Time) {
+  claim if sweep.sweep(watch, grace) returns swept and swept.is_wrong_at(time) {
     sweep.can_be_faulty(watch, time)
   }
 
@@ -167,25 +229,25 @@ pub proof fn a_time_called_wrong_can_be_wrong(watch: Movement, time: Time) {
 
 // Each finding's replay is a full pull within the parts' play, at the time that's reported, and
 // `fault_of` gives it that very fault. So the promises above hold of the sweep's blame too.
-pub proof fn each_replay_shows_its_fault(watch: Movement, unit: Unit, index: Size) {
+pub proof fn each_replay_shows_its_fault(watch: Movement, grace: Grace, unit: Unit, index: Size) {
   require is_uncrowded(watch)
 
-  claim if sweep.sweep(watch, 0) returns swept
+  claim if sweep.sweep(watch, grace) returns swept
       and swept.findings[Int(unit)].get(index) is some(found)
-      and found.example(watch, 0) returns replay {
+      and found.example(watch, grace) returns replay {
     replay.percent == 100
       and is_within_play(watch, replay.slack)
       and last_landing(watch, replay) % 43_200_000 == found.first
-      and fault.fault_of(watch, replay, 0, unit) == found.fault()
+      and fault.fault_of(watch, replay, grace, unit) == found.fault()
   }
 }
 
 // Whatever fault a pull can have, the sweep lists that very one, from that time or an earlier one.
-pub proof fn the_sweep_lists_every_fault(watch: Movement, pull: Pull, unit: Unit) {
+pub proof fn the_sweep_lists_every_fault(watch: Movement, pull: Pull, grace: Grace, unit: Unit) {
   require is_within_play(watch, pull.slack)
 
-  claim if sweep.sweep(watch, 0) returns swept
-      and fault.fault_of(watch, pull, 0, unit) is some(blamed) {
+  claim if sweep.sweep(watch, grace) returns swept
+      and fault.fault_of(watch, pull, grace, unit) is some(blamed) {
     any found in swept.findings[Int(unit)] {
       found.fault() == blamed and found.first <= last_landing(watch, pull) % 43_200_000
     }
@@ -195,18 +257,18 @@ pub proof fn the_sweep_lists_every_fault(watch: Movement, pull: Pull, unit: Unit
 }
 
 // The worst harm of all is a clean report on a watch that can tell the wrong time.
-pub proof fn a_clean_sweep_means_no_wrong_chime(watch: Movement, pull: Pull) {
+pub proof fn a_clean_sweep_means_no_wrong_chime(watch: Movement, pull: Pull, grace: Grace) {
   require pull.percent == 100, is_within_play(watch, pull.slack)
 
-  claim if sweep.sweep(watch, 0) returns swept and not swept.has_findings() {
-    tells(chime.blows(watch, pull), last_landing(watch, pull))
+  claim if sweep.sweep(watch, grace) returns swept and not swept.has_findings() {
+    tells_within(chime.blows(watch, pull), last_landing(watch, pull), grace)
   }
 
-  the_sweep_lists_every_fault(watch, pull, :hour)
-  the_sweep_lists_every_fault(watch, pull, :quarter)
-  the_sweep_lists_every_fault(watch, pull, :minute)
-  if every unit: Unit { fault.fault_of(watch, pull, 0, unit) is none } {
-    no_wrong_chime_goes_unblamed(watch, pull)
+  the_sweep_lists_every_fault(watch, pull, grace, :hour)
+  the_sweep_lists_every_fault(watch, pull, grace, :quarter)
+  the_sweep_lists_every_fault(watch, pull, grace, :minute)
+  if every unit: Unit { fault.fault_of(watch, pull, grace, unit) is none } {
+    no_wrong_chime_goes_unblamed(watch, pull, grace)
   }
 }
 

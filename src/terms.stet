@@ -33,6 +33,16 @@ pub spec fn tells(blows: [Blow], time: Int) -> Bool {
   }
 }
 
+// It tells the time shown, or a time that's the grace before or after it.
+pub spec fn tells_within(blows: [Blow], time: Int, grace: Int) -> Bool {
+  tells(blows, time) or tells(blows, time + grace) or tells(blows, time - grace + 43_200_000)
+}
+
+// Some millisecond of the minute with this start is at most the grace from this time, on the dial.
+pub spec fn is_within_grace(start: Int, time: Int, grace: Int) -> Bool {
+  (time + grace - start).floor_mod(43_200_000) <= 59_999 + 2 * grace
+}
+
 pub spec fn last_landing(watch: Movement, pull: Pull) -> Int {
   pull.time + max(watch.racks[0].fall, max(watch.racks[1].fall, watch.racks[2].fall))
 }
@@ -67,6 +77,38 @@ pub spec fn angle_at_landing(watch: Movement, pull: Pull, unit: Unit) -> Int {
     :quarter => pull.slack.of(:quarter_cam)
     :minute => pull.slack.of(:minute_cam)
   }
+}
+
+// A zero step arrives at most its cam's `surprise` from this angle, and the step before it is under
+// the feeler.
+pub spec fn is_over_piece(watch: Movement, unit: Unit, step: Int, pinion: Int) -> Bool {
+  cam = watch.cams[Int(unit)]
+  ((unit == :quarter and step == 0) or (unit == :minute and step is 0 | 15 | 30 | 45))
+    and is_under_feeler(watch, unit, if step == 0 { cam.steps.size - 1 } else { step - 1 }, pinion)
+    and (step_start(watch, unit, step) - pinion).floor_mod(3_600_000) <= cam.surprise
+}
+
+// At this angle of the pinion, a rack lands on the step, or on its surprise piece if that's out.
+pub spec fn is_felt(watch: Movement, unit: Unit, is_out: Bool, step: Int, pinion: Int) -> Bool {
+  next = if step + 1 == watch.cams[Int(unit)].steps.size { 0 } else { step + 1 }
+  if is_out and is_over_piece(watch, unit, step, pinion) { return true }
+  is_under_feeler(watch, unit, step, pinion) and not (is_out and is_over_piece(watch, unit, next, pinion))
+}
+
+// A piece is out if the rack above lands on the step for the nearest hour or quarter.
+pub spec fn is_piece_out(watch: Movement, pull: Pull, unit: Unit) -> Bool {
+  hours = step_owed(:hour, last_landing(watch, pull) + 1_800_000)
+  quarters = step_owed(:quarter, last_landing(watch, pull) + 450_000)
+  has_turned = is_under_feeler(watch, :hour, hours, angle_at_landing(watch, pull, :hour))
+  match unit {
+    :hour => false
+    :quarter => has_turned
+    :minute => is_felt(watch, :quarter, has_turned, quarters, angle_at_landing(watch, pull, :quarter))
+  }
+}
+
+pub spec fn lands_on(watch: Movement, pull: Pull, unit: Unit, step: Int) -> Bool {
+  is_felt(watch, unit, is_piece_out(watch, pull, unit), step, angle_at_landing(watch, pull, unit))
 }
 
 // How far a rack falls onto a step.
@@ -153,6 +195,6 @@ pub spec fn ends_gap(
     and if before.unit == after.unit {
       place.index == after.tooth
     } else {
-      is_under_feeler(watch, after.unit, place.index, angle_at_landing(watch, pull, after.unit))
+      lands_on(watch, pull, after.unit, place.index)
     }
 }
