@@ -8,7 +8,7 @@ import ./chime { Pull, Slack }
 import ./dial { Time, hour, minute, twelve_hours }
 import ./movement { Movement, Part, Unit }
 import ./proofs/cams
-import ./terms { cam_turn, step_start }
+import ./terms
 
 // Each part may sit anywhere from its least shift to its most.
 pub data Leeway { least: Slack, most: Slack }
@@ -52,10 +52,14 @@ pub fn Timetable.new(watch: Movement) -> Timetable {
 }
 
 fn arrivals_of(watch: Movement, unit: Unit) -> [[i32; 61]; 2] {
-  claim every step in 0..unit.steps + 1 { result[0][step] == arrival(watch, unit, step) }
+  claim every step in 0..unit.steps + 1 {
+    result[0][step] == arrival(watch, unit, false, step)
+      and result[1][step] == arrival(watch, unit, true, step)
+  }
 
   var tucked: [i32; 61] = [0; 61], out: [i32; 61] = [0; 61]
   for step in 0..unit.steps + 1 {
+    proof cams.pieces_start_steps(watch, unit, step)
     tucked[step] = i32(watch.arrival(unit, step))
     out[step] = i32(tucked[step] - watch.cam(unit).piece_before(step))
   }
@@ -84,6 +88,12 @@ pub inline fn Timetable.window(
 
 // The next time at which another hour or another quarter may be the nearest.
 pub fn next_half_quarter(time: Time) -> Int {
+  claim time < result <= twelve_hours
+  claim every later in time..result {
+    Unit.hour.step_nearest(later) == Unit.hour.step_nearest(time)
+      and Unit.quarter.step_nearest(later) == Unit.quarter.step_nearest(time)
+  }
+
   half = Unit.quarter.width / 2
   time - time % half + half
 }
@@ -189,6 +199,11 @@ fn Chance.window_at(self, time: Time) -> Window {
 
 // How long from this time the rack surely can't land there, which is 0 just if it can.
 inline fn Chance.wait(self, time: Time) -> Int {
+  claim result >= 0 and (result == 0) == @window_at(time).is_open(time)
+  claim every later in time..min(time + result, twelve_hours) {
+    not @window_at(later).is_open(later)
+  }
+
   if @tucked == @out { return @tucked.wait(time) }
   min(@window_at(time).wait(time), next_half_quarter(time) - time)
 }

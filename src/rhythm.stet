@@ -7,12 +7,15 @@ part proofs/rhythm
 
 import ./chime { Blow, Pull, Slack }
 import ./dial { Time, twelve_hours }
-import ./leeway { Leeway, Moment, Timetable, are_open, best_moment, first_moment }
+import ./leeway {
+  Leeway, Moment, Timetable, a_pull_has_steps_that_meet, an_aimed_pull_lands, are_enough, are_open,
+  steps_that_can_meet_are_found, best_moment, first_moment,
+}
 import ./movement { Movement, Part, Unit }
 import ./place { Kind, Place }
 import ./proofs/cams
 import ./room { Gap, Range, Steps, includes, pitch, room_on }
-import ./terms { angle_at_landing, ends_gap, is_uncrowded, is_within_play, pallet_at, time_for }
+import ./terms { ends_gap, is_uncrowded, is_within_play, pallet_at, time_for }
 
 pub type Rhythm {
   pub readonly watch: read Movement,
@@ -125,6 +128,15 @@ fn Rhythm.angles_of_way(self, leeway: Leeway, place: Place, way: Int) -> Range? 
   }
 
   (quarter, minute) = steps_of(@watch, place, way)
+  prove every heard: Hearing {
+    if heard.is_possible(@watch, leeway, place) and heard.way(@watch, place.kind) == way {
+      @timetable.may_meet(leeway, quarter, minute)
+        and are_open(@timetable.chances(leeway, [heard.steps[0], quarter, minute]), heard.time)
+    }
+  } by {
+    a_hearing_is_found(self, leeway, place, heard)
+  }
+
   if not @timetable.may_meet(leeway, quarter, minute) { return none }
 
   var angles: Range? = none

@@ -3,13 +3,13 @@
 part of rhythm
 
 // All of a pull that matters to one of its gaps.
-spec data Hearing { time: Int, steps: [Int; 3], gap: Gap }
+data Hearing { time: Int, steps: [Int; 3], gap: Gap }
 
 spec fn Hearing.is_possible(self, watch: Movement, leeway: Leeway, place: Place) -> Bool {
-  0 <= @time < twelve_hours
-    and @can_land(watch, leeway, :hour)
-    and @can_land(watch, leeway, :quarter)
-    and @can_land(watch, leeway, :minute)
+  leeway.can_meet(watch, @steps, @time)
+    and @can_drop(watch, leeway, :hour)
+    and @can_drop(watch, leeway, :quarter)
+    and @can_drop(watch, leeway, :minute)
     and @gap.drops[0] <= watch.travel + leeway.most.of(:slide)
     and leeway.least.of(:low_hammer) <= @gap.hammers[0] <= leeway.most.of(:low_hammer)
     and leeway.least.of(:high_hammer) <= @gap.hammers[1] <= leeway.most.of(:high_hammer)
@@ -17,12 +17,11 @@ spec fn Hearing.is_possible(self, watch: Movement, leeway: Leeway, place: Place)
     and (not place.kind.is_pause or @steps[Int(place.kind.unit)] == place.index)
 }
 
-spec fn Hearing.can_land(self, watch: Movement, leeway: Leeway, unit: Unit) -> Bool {
+spec fn Hearing.can_drop(self, watch: Movement, leeway: Leeway, unit: Unit) -> Bool {
   step = @steps[Int(unit)]
-  leeway.can_land(watch, unit, step, @time)
-    and terms.drop_onto(watch, leeway.least, unit, step)
-      <= @gap.drops[Int(unit)]
-      <= terms.drop_onto(watch, leeway.most, unit, step)
+  terms.drop_onto(watch, leeway.least, unit, step)
+    <= @gap.drops[Int(unit)]
+    <= terms.drop_onto(watch, leeway.most, unit, step)
 }
 
 spec fn Hearing.way(self, watch: Movement, kind: Kind) -> Int {
@@ -31,6 +30,29 @@ spec fn Hearing.way(self, watch: Movement, kind: Kind) -> Int {
     :between_minutes => if has_minute_piece(watch) { 4 * @steps[2] + @steps[1] } else { @steps[2] }
     else => @steps[1]
   }
+}
+
+// The search for this way doesn't pass over the steps of a gap that's possible.
+proof fn a_hearing_is_found(measured: Rhythm, leeway: Leeway, place: Place, heard: Hearing) {
+  spec watch = measured.watch
+  spec others = steps_of(watch, place, heard.way(watch, place.kind))
+
+  require heard.is_possible(watch, leeway, place)
+
+  claim measured.timetable.may_meet(leeway, others.0, others.1)
+  claim are_open(
+    measured.timetable.chances(leeway, [heard.steps[0], others.0, others.1]),
+    heard.time,
+  )
+
+  steps_that_can_meet_are_found(
+    watch,
+    measured.timetable,
+    leeway,
+    heard.steps,
+    [heard.steps[0], others.0, others.1],
+    heard.time,
+  )
 }
 
 fn gap_in(watch: Movement, pull: Pull, tooth: Int, angle: Int) -> Gap {
@@ -108,27 +130,7 @@ proof fn two_blows_make_a_gap(watch: Movement, pull: Pull, at: Int, place: Place
   claim not place.kind.is_pause or chime.land(watch, pull, place.kind.unit).step == place.index
 
   the_racks_strike_in_turn(watch, pull)
-  cams.one_step_is_under_the_feeler(
-    watch,
-    place.kind.unit,
-    place.index,
-    angle_at_landing(watch, pull, place.kind.unit),
-  )
-}
-
-proof fn a_rack_lands_in_its_window(watch: Movement, whole: Leeway, pull: Pull, unit: Unit) {
-  require is_within_play(watch, pull.slack), whole.is_all_of(watch)
-
-  claim whole.can_land(
-    watch,
-    unit,
-    chime.land(watch, pull, unit).step,
-    chime.time_shown(watch, pull),
-  )
-
-  step = chime.land(watch, pull, unit).step
-  cams.one_step_is_under_the_feeler(watch, unit, step, angle_at_landing(watch, pull, unit))
-  prove terms.is_under_feeler(watch, unit, step, angle_at_landing(watch, pull, unit))
+  cams.a_rack_lands_on_one_step(watch, pull, place.kind.unit, place.index)
 }
 
 pub proof fn every_gap_is_measured(
@@ -149,16 +151,10 @@ pub proof fn every_gap_is_measured(
   }
 
   two_blows_make_a_gap(watch, pull, at, place, length)
-  a_rack_lands_in_its_window(watch, measured.whole, pull, :hour)
-  a_rack_lands_in_its_window(watch, measured.whole, pull, :quarter)
-  a_rack_lands_in_its_window(watch, measured.whole, pull, :minute)
+  a_pull_has_steps_that_meet(watch, measured.whole, pull)
   heard = Hearing {
     time: chime.time_shown(watch, pull),
-    steps: [
-      chime.land(watch, pull, :hour).step,
-      chime.land(watch, pull, :quarter).step,
-      chime.land(watch, pull, :minute).step,
-    ],
+    steps: chime.steps_landed(watch, pull),
     gap: gap_in(watch, pull, blows[at].tooth, blows[at].gathered - blows[at - 1].gathered),
   }
 
@@ -207,7 +203,7 @@ proof fn a_gap_has_two_blows(watch: Movement, pull: Pull, place: Place, tooth: I
   teeth = chime.land(watch, pull, unit).teeth
   pallets_are_in_order(watch, pull.slack, unit, teeth, tooth)
   pallets_are_in_order(watch, pull.slack, unit, teeth, tooth + 1)
-  cams.one_step_is_under_the_feeler(watch, unit, place.index, angle_at_landing(watch, pull, unit))
+  cams.a_rack_lands_on_one_step(watch, pull, unit, place.index)
   (hours, quarters) =
     (chime.land(watch, pull, :hour).teeth, chime.land(watch, pull, :quarter).teeth)
   at = teeth - 1 - tooth + match unit {
@@ -223,14 +219,11 @@ proof fn a_gap_has_two_blows(watch: Movement, pull: Pull, place: Place, tooth: I
 }
 
 // The steps are given for each rack that matters to the place.
-spec fn are_steps_for(place: Place, steps: Steps) -> Bool {
-  steps[0] is not none
+spec fn are_steps_for(watch: Movement, place: Place, steps: Steps) -> Bool {
+  are_enough(watch, steps)
     and (place.kind is :between_hours | :between_minutes or steps[1] is not none)
     and (place.kind.unit != :minute or steps[2] is not none)
     and (not place.kind.is_pause or steps[Int(place.kind.unit)] == Int(place.index))
-    and every unit: Unit {
-      if steps[Int(unit)] is some(step) { 0 <= step < unit.steps }
-    }
 }
 
 proof fn the_pull_has_its_gap(
@@ -245,7 +238,7 @@ proof fn the_pull_has_its_gap(
   spec watch = measured.watch
 
   require can_replay(watch, leeway, place),
-    are_steps_for(place, steps),
+    are_steps_for(watch, place, steps),
     are_open(measured.timetable.chances(leeway, steps), shown),
     room_on(watch, leeway, steps) is some(room) and room.has(gap),
     gap.is_at(watch, place),
@@ -253,6 +246,7 @@ proof fn the_pull_has_its_gap(
 
   claim shows(watch, pull, place, time_for(watch, gap.angle))
 
+  an_aimed_pull_lands(watch, measured.timetable, leeway, steps, shown, gap.slack(watch, steps))
   prove is_within_play(watch, pull.slack)
   prove chime.land(watch, pull, :hour).drop == gap.drops[0]
   prove steps[1] is none or chime.land(watch, pull, :quarter).drop == gap.drops[1]
