@@ -2,7 +2,7 @@
 // where they have to sit for it to strike each of those counts.
 import ./chime { Slack }
 import ./movement { Movement, Unit }
-import ./terms { are_in_turn, is_uncrowded, is_within_play, passes, slide_reaches }
+import ./terms { are_in_turn, drop_onto, is_uncrowded, is_within_play, passes, slide_reaches }
 
 // What the hour rack strikes if the slide can't reach the step. It's never the count that's due.
 pub const locked = -1
@@ -153,6 +153,21 @@ pub fn leaning_slack(
   struck: Int,
   lean: Lean,
 ) -> Slack? {
+  require 0 <= steps[0] < 12, 0 <= steps[Int(unit)] < unit.steps, locked <= struck <= unit.teeth
+
+  claim if result is some(slack) { is_within_play(watch, slack) }
+  claim every other: Slack {
+    if is_within_play(watch, other)
+        and gives(watch, other, unit, steps[Int(unit)], struck)
+        and (unit == :hour or can_reach(watch, steps[0])) {
+      result is some(slack)
+        and gives(watch, slack, unit, steps[Int(unit)], struck)
+        and (struck == locked
+          or (slide_reaches(watch, slack, steps[0])
+            and leans_past(watch, steps, unit, other, slack, lean)))
+    }
+  }
+
   if struck == locked { return Ends { deeper: 1, longer: -1 }.slack(watch, :hour) }
   if not can_reach(watch, steps[0]) { return none }
 
@@ -163,6 +178,50 @@ pub fn leaning_slack(
   match lean {
     :deep => with_near_pallets(watch, deepest, unit, step, struck, least, most)
     :shallow => with_far_pallets(watch, shallowest, unit, step, struck, least, most)
+  }
+}
+
+// The slack has the hammers, and the other racks if they get their turn, as far over as `other`
+// does.
+pub spec fn leans_past(
+  watch: Movement,
+  steps: [Int; 3],
+  unit: Unit,
+  other: Slack,
+  slack: Slack,
+  lean: Lean,
+) -> Bool {
+  (deeper, shallower) = if lean == :deep { (slack, other) } else { (other, slack) }
+  deeper.of(:low_hammer) <= shallower.of(:low_hammer)
+    and deeper.of(:high_hammer) <= shallower.of(:high_hammer)
+    and (not slide_reaches(watch, other, steps[0]) or every rack: Unit {
+      rack == unit
+        or drop_onto(watch, deeper, rack, steps[Int(rack)])
+          >= drop_onto(watch, shallower, rack, steps[Int(rack)])
+    })
+}
+
+pub proof fn leaning_moves_the_counts(
+  watch: Movement,
+  steps: [Int; 3],
+  unit: Unit,
+  struck: Int,
+  other: Slack,
+  slack: Slack,
+  lean: Lean,
+) {
+  require 0 <= steps[0] < 12 and 0 <= steps[1] < 4 and 0 <= steps[2] < 60,
+    slide_reaches(watch, other, steps[0]),
+    passes(watch, other, unit, steps[Int(unit)], struck),
+    passes(watch, slack, unit, steps[Int(unit)], struck),
+    leans_past(watch, steps, unit, other, slack, lean)
+
+  claim every rack: Unit {
+    (was, now) = (
+      chime.land_on(watch, other, rack, steps[Int(rack)]).teeth,
+      chime.land_on(watch, slack, rack, steps[Int(rack)]).teeth,
+    )
+    if lean == :deep { now >= was } else { now <= was }
   }
 }
 

@@ -4,12 +4,18 @@
 // grace the three steps together say which minute it's judged against. But at most four sets of
 // steps read the other minute that's within the grace, and any other set that has a rack on its
 // step is as good as the next. So each step is tried in five ways.
+part proofs/scene
+
 import ./chime { Pull, Slack }
-import ./counts { Counts, Lean, can_reach, locked }
-import ./dial { Time, minute }
+import ./counts { Counts, Lean, can_reach, can_strike, locked }
+import ./dial { Time, minute, twelve_hours }
 import ./fault { Fault, Grace, Minutes }
-import ./leeway { Leeway, Timetable, next_half_quarter }
+import ./leeway {
+  Leeway, Timetable, a_pull_has_steps_that_meet, a_window_is_open_if_it_can_land,
+  an_aimed_pull_lands, next_half_quarter, steps_that_can_meet_are_found,
+}
 import ./movement { Movement, Unit }
+import ./terms { is_uncrowded, is_within_play }
 
 pub data Scene {
   shown: Time,
@@ -20,6 +26,9 @@ pub data Scene {
 }
 
 pub fn Scene.new(timetable: Timetable, leeway: Leeway, grace: Grace, shown: Time) -> Scene {
+  claim shown < result.until <= twelve_hours
+  claim every time in shown..result.until { result.is_at(timetable, leeway, grace, time) }
+
   var scene = Scene {
     shown,
     minutes: Minutes(shown, grace),
@@ -27,8 +36,24 @@ pub fn Scene.new(timetable: Timetable, leeway: Leeway, grace: Grace, shown: Time
     until: min(minutes_change(shown, grace), next_half_quarter(shown)),
   }
 
-  for unit in Unit.all {
+  spec first_change = scene.until
+  for done, unit in Unit.all {
+    // The cams so far have their windows noted, and none of those changes before `until`.
+    invariant shown < scene.until <= first_change
+    invariant every time in shown..scene.until {
+      every other: Unit {
+        Int(other) >= done or scene.has_windows(timetable, leeway, other, other.steps, time)
+      }
+    }
+
     for step in 0..unit.steps {
+      invariant shown < scene.until <= first_change
+      invariant every time in shown..scene.until {
+        scene.has_windows(timetable, leeway, unit, step, time) and every other: Unit {
+          Int(other) >= done or scene.has_windows(timetable, leeway, other, other.steps, time)
+        }
+      }
+
       (tucked, out) =
         (timetable.window(leeway, unit, step, false), timetable.window(leeway, unit, step, true))
       scene.is_open[Int(unit)][step] = [tucked.wait(shown) == 0, out.wait(shown) == 0]
@@ -41,6 +66,9 @@ pub fn Scene.new(timetable: Timetable, leeway: Leeway, grace: Grace, shown: Time
 
 // When the minute next turns, or the grace lets go of the last one or reaches the next.
 fn minutes_change(shown: Time, grace: Grace) -> Int {
+  claim shown < result <= twelve_hours
+  claim every time in shown..result { Minutes(time, grace) == Minutes(shown, grace) }
+
   start = dial.start_of_minute(shown)
   if shown < start + grace { return start + grace }
   if shown < start + minute - grace { start + minute - grace } else { start + minute }
@@ -57,6 +85,15 @@ const ways = 5
 
 // Steps that the racks can land on together in this way, with one of them on the step that's given.
 fn Scene.steps_for(self, watch: Movement, unit: Unit, step: Int, way: Int) -> [Int; 3]? {
+  require 0 <= step < unit.steps, 0 <= way < ways
+
+  claim if result is some(steps) { @is_a_way(watch, steps, unit, step, way) }
+  claim every steps: [Int; 3] {
+    if @is_a_way(watch, steps, unit, step, way) {
+      result is not none and (way == 0 or result == steps)
+    }
+  }
+
   if way > 0 {
     steps = [
       Unit.hour.step_due(@minutes.graced),
@@ -76,10 +113,25 @@ fn Scene.steps_for(self, watch: Movement, unit: Unit, step: Int, way: Int) -> [I
   var first = [0; 3], end = [Unit.hour.steps, Unit.quarter.steps, Unit.minute.steps]
   (first[Int(unit)], end[Int(unit)]) = (step, step + 1)
   for hours in first[0]..end[0] {
+    // No steps that come before these will do.
+    invariant every steps: [Int; 3] {
+      if @is_a_way(watch, steps, unit, step, 0) { steps[0] >= hours }
+    }
+
     if not @allows(:hour, hours, none) or not gets_its_turn(watch, unit, hours) { continue }
     for quarters in first[1]..end[1] {
+      invariant every steps: [Int; 3] {
+        if @is_a_way(watch, steps, unit, step, 0) { steps[0] > hours or steps[1] >= quarters }
+      }
+
       if not @allows(:quarter, quarters, hours) { continue }
       for minutes in first[2]..end[2] {
+        invariant every other: [Int; 3] {
+          if @is_a_way(watch, other, unit, step, 0) {
+            other[0] != hours or other[1] != quarters or other[2] >= minutes
+          }
+        }
+
         steps = [hours, quarters, minutes]
         if @allows(:minute, minutes, quarters) and not @minutes.is_other_read(steps) {
           return steps
@@ -97,9 +149,22 @@ fn gets_its_turn(watch: Movement, unit: Unit, hour_step: Int) -> Bool {
 }
 
 pub fn Scene.faults(self, watch: Movement) -> Set<Fault> {
+  claim every found: Fault { result.has(found) == @gives(watch, found) }
+
   var faults = Set<Fault>()
-  for unit in Unit.all {
+  for done, unit in Unit.all {
+    // It has just the faults of the steps so far.
+    invariant every found: Fault {
+      faults.has(found) == (Int(found.unit) < done and @gives(watch, found))
+    }
+
     for step in 0..unit.steps {
+      invariant every found: Fault {
+        faults.has(found)
+          == (@gives(watch, found)
+            and (Int(found.unit) < done or (found.unit == unit and found.step < step)))
+      }
+
       if @is_open[Int(unit)][step] != [false, false] { @add_faults(edit faults, watch, unit, step) }
     }
   }
@@ -108,17 +173,55 @@ pub fn Scene.faults(self, watch: Movement) -> Set<Fault> {
 }
 
 fn Scene.add_faults(self, edit faults: Set<Fault>, watch: Movement, unit: Unit, step: Int) {
+  claim every found: Fault {
+    faults.has(found)
+      == ((old faults).has(found)
+        or (found.unit == unit and found.step == step and @gives(watch, found)))
+  }
+
+  prove every trial: Trial {
+    if @has(watch, trial) { @is_tried(watch, trial) }
+  } by {
+    a_trial_has_its_count(self, watch, trial)
+  }
+
   possible = Counts(watch, unit, step)
   for way in 0..ways {
-    due = unit.blows_due(unit.step_due(if way == 0 { @minutes.hands } else { @minutes.graced }))
-    if possible.is_only(due) { continue }
+    // It has gained only faults of this step, and all of those that the ways so far give.
+    invariant @has_gained(watch, old faults, faults, unit, step)
+    invariant every trial: Trial {
+      if @has_by(watch, trial, unit, step, @way_of(trial.steps)) and @way_of(trial.steps) < way {
+        faults.has(trial.found)
+      }
+    }
+
+    if possible.is_only(@due(unit, way)) { continue }
 
     steps = @steps_for(watch, unit, step, way) else continue
     for struck in locked..unit.teeth + 1 {
+      invariant @has_gained(watch, old faults, faults, unit, step)
+      invariant every trial: Trial {
+        if @has_by(watch, trial, unit, step, @way_of(trial.steps))
+            and (@way_of(trial.steps) < way
+              or (@way_of(trial.steps) == way and count_of(trial.found) < struck)) {
+          faults.has(trial.found)
+        }
+      }
+
       if not possible.has(struck) { continue }
       if @try_count(watch, steps, unit, struck) is some((found, _)) { faults.add(found) }
     }
   }
+}
+
+// What the rack should strike in this way, unless all three are right for the hands.
+fn Scene.due(self, unit: Unit, way: Int) -> Int {
+  unit.blows_due(unit.step_due(if way == 0 { @minutes.hands } else { @minutes.graced }))
+}
+
+// How many blows the rack gives, or `locked`.
+fn count_of(found: Fault) -> Int {
+  if found.cause == :out_of_reach { locked } else { found.struck }
 }
 
 // The rack's fault in striking this count on these steps, and a slack that gives it. If the count
@@ -131,6 +234,23 @@ fn Scene.try_count(
   unit: Unit,
   struck: Int,
 ) -> (Fault, Slack)? {
+  claim if @meets(steps) and result is some((found, slack)) {
+    found.unit == unit
+      and found.step == steps[Int(unit)]
+      and @has(watch, Trial { steps, slack, found })
+      and @gives(watch, found)
+  }
+
+  claim every trial: Trial {
+    if @can_stand_in(watch, steps, trial)
+        and trial.found.unit == unit
+        and count_of(trial.found) == struck {
+      result is some((found, _)) and found == trial.found
+    }
+  } by {
+    a_leaning_slack_has_the_fault(self, watch, steps, trial)
+  }
+
   @try_lean(watch, steps, unit, struck, :deep) else @try_lean(watch, steps, unit, struck, :shallow)
 }
 
@@ -149,6 +269,18 @@ fn Scene.try_lean(
 // A pull that lands at this time and has this fault, which has to be one of the scene's. It moves
 // as few cams as it can.
 pub fn example(watch: Movement, grace: Grace, found: Fault, shown: Time) -> Pull {
+  claim if is_uncrowded(watch) and can_show(watch, grace, found, shown) {
+    shows(watch, grace, result, found, shown)
+  }
+
+  prove every pull: Pull {
+    if shows(watch, grace, pull, found, shown) {
+      can_strike(watch, found.unit, found.step, count_of(found))
+    }
+  } by {
+    counts.no_count_is_left_out(watch, pull.slack, found.unit, found.step, count_of(found))
+  }
+
   timetable = Timetable(watch)
   for moved in cams_to_move {
     var leeway = Leeway(watch)
@@ -160,12 +292,34 @@ pub fn example(watch: Movement, grace: Grace, found: Fault, shown: Time) -> Pull
     for way in 0..ways {
       steps = scene.steps_for(watch, found.unit, found.step, way) else continue
       slack = scene.slack_for(watch, steps, found) else continue
-      return timetable.aimed_pull(watch, leeway, [steps[0], steps[1], steps[2]], shown, slack)
+      prove if is_uncrowded(watch) and can_show(watch, grace, found, shown) {
+        shows(
+          watch,
+          grace,
+          timetable.aimed_pull(watch, leeway, all_of(steps), shown, slack),
+          found,
+          shown,
+        )
+      } by {
+        a_trial_has_a_pull(
+          scene,
+          watch,
+          timetable,
+          leeway,
+          grace,
+          Trial { steps, slack, found },
+          shown,
+        )
+      }
+
+      return timetable.aimed_pull(watch, leeway, all_of(steps), shown, slack)
     }
   }
 
   panic("some pull has that fault")
 }
+
+fn all_of(steps: [Int; 3]) -> [Int?; 3] { [steps[0], steps[1], steps[2]] }
 
 const cams_to_move: List<[Bool; 3]> = [
   [false, false, false],
@@ -181,7 +335,14 @@ const cams_to_move: List<[Bool; 3]> = [
 // Where the slide, the racks and the hammers can sit for this fault, on these steps. The other
 // racks are left alone, unless one of them has to miscount too.
 fn Scene.slack_for(self, watch: Movement, steps: [Int; 3], found: Fault) -> Slack? {
-  struck = if found.cause == :out_of_reach { locked } else { found.struck }
+  claim if is_uncrowded(watch)
+      and can_strike(watch, found.unit, found.step, count_of(found))
+      and @meets(steps)
+      and result is some(slack) {
+    @has(watch, Trial { steps, slack, found })
+  }
+
+  struck = count_of(found)
   var least = counts.slack_to_strike(watch, found.unit, found.step, struck)
   if found.unit != :hour { counts.reach_for(watch, steps[0], edit least) }
   if fault.fault_on(watch, least, steps, @minutes, found.unit) == found { return least }
