@@ -210,9 +210,9 @@ pub proof fn the_sweep_misses_no_wrong_chime(watch: Movement, pull: Pull, grace:
       or tells_within(chime.blows(watch, pull), last_landing(watch, pull), grace)
   }
 
-  sweep.a_fault_is_swept(watch, pull, :hour)
-  sweep.a_fault_is_swept(watch, pull, :quarter)
-  sweep.a_fault_is_swept(watch, pull, :minute)
+  sweep.a_fault_is_swept(watch, pull, grace, :hour)
+  sweep.a_fault_is_swept(watch, pull, grace, :quarter)
+  sweep.a_fault_is_swept(watch, pull, grace, :minute)
   if every unit: Unit { fault.fault_of(watch, pull, grace, unit) is none } {
     no_wrong_chime_goes_unblamed(watch, pull, grace)
   }
@@ -221,10 +221,10 @@ pub proof fn the_sweep_misses_no_wrong_chime(watch: Movement, pull: Pull, grace:
 // Nor does it send the watchmaker after a fault that isn't there.
 pub proof fn a_time_called_wrong_can_be_wrong(watch: Movement, grace: Grace, time: Time) {
   claim if sweep.sweep(watch, grace) returns swept and swept.is_wrong_at(time) {
-    sweep.can_be_faulty(watch, time)
+    sweep.can_be_faulty(watch, grace, time)
   }
 
-  sweep.a_swept_time_has_a_fault(watch, time)
+  sweep.a_swept_time_has_a_fault(watch, grace, time)
 }
 
 // Each finding's replay is a full pull within the parts' play, at the time that's reported, and
@@ -253,7 +253,7 @@ pub proof fn the_sweep_lists_every_fault(watch: Movement, pull: Pull, grace: Gra
     }
   }
 
-  sweep.a_fault_is_listed(watch, pull, unit)
+  sweep.a_fault_is_swept(watch, pull, grace, unit)
 }
 
 // The worst harm of all is a clean report on a watch that can tell the wrong time.

@@ -10,7 +10,7 @@
 // sweep then walks through the twelve hours, from each scene to the next (scene.stet).
 //
 // All times here are those shown when the racks land.
-part proofs/sweep, proofs/findings, proofs/replays
+part proofs/sweep, proofs/findings, proofs/replays, proofs/walk
 
 import ./angle { Shift }
 import ./chime { Pull, Slack }
@@ -21,7 +21,7 @@ import ./leeway { Leeway, Timetable }
 import ./movement { Movement, Part, Unit }
 import ./proofs/cams
 import ./ranking
-import ./scene { Scene }
+import ./scene { Scene, can_show, shows }
 import ./spans { Span, Spans, covers }
 import ./terms {
   blows_owed, cam_turn, is_uncrowded, is_under_feeler, is_within_play, step_owed, step_start,
@@ -50,13 +50,17 @@ pub spec fn Sweep.is_wrong_at(self, time: Int) -> Bool {
 }
 
 // Each rack's findings are its own, and each is a fault that really can happen.
-pub spec fn Sweep.has_real_findings(self, watch: Movement) -> Bool {
-  every unit: Unit { are_real(watch, unit, @findings[Int(unit)]) }
+pub spec fn Sweep.has_real_findings(self, watch: Movement, grace: Grace) -> Bool {
+  every unit: Unit {
+    every found in @findings[Int(unit)] { found.unit == unit and has_a_replay(watch, grace, found) }
+  }
 }
 
 const whole_dial = Span { start: 0, end: twelve_hours }
 
 pub fn sweep(watch: Movement, grace: Grace) -> Sweep {
+  claim result.has_real_findings(watch, grace)
+
   if are_racks_apart(watch, grace) { sweep_each_rack(watch) } else { walk(watch, grace) }
 }
 
@@ -66,26 +70,80 @@ fn are_racks_apart(watch: Movement, grace: Grace) -> Bool {
 }
 
 fn walk(watch: Movement, grace: Grace) -> Sweep {
+  claim every time in 0..twelve_hours {
+    result.is_wrong_at(time) == can_be_faulty(watch, grace, time)
+  }
+
+  claim every unit: Unit {
+    every found in result.findings[Int(unit)] {
+      found.unit == unit
+        and can_show(watch, grace, found.fault(), found.first)
+        and 0 <= found.first < twelve_hours
+    }
+  }
+
+  claim every time in 0..twelve_hours {
+    every blamed: Fault {
+      if can_show(watch, grace, blamed, time) { result.lists(blamed, time) }
+    }
+  }
+
   (timetable, whole) = (Timetable(watch), Leeway(watch))
   var wrong = Spans(twelve_hours, room: 16), found = Map<Fault, Finding>(), time = 0
   while time < twelve_hours {
-    now = Scene(timetable, whole, grace, time)
-    faults = now.faults(watch)
-    if not faults.is_empty() { wrong.add(time, now.until) }
-    for each in faults {
-      found.get_or_insert(each, Finding(each, first: time)).duration += i32(now.until - time)
+    // The times so far have just their faults marked and noted.
+    invariant every at in 0..twelve_hours {
+      covers(wrong.all, at) == (at < time and can_be_faulty(watch, grace, at))
     }
 
+    invariant are_shown(watch, grace, found, time) and misses_none(watch, grace, found, time)
+
+    now = Scene(timetable, whole, grace, time)
+    faults = now.faults(watch)
+    prove every at in time..now.until {
+      has_just_the_faults(watch, grace, faults, at)
+        and can_be_faulty(watch, grace, at) == not faults.is_empty()
+    } by {
+      a_scene_lasts(now, watch, timetable, whole, grace, faults, at)
+    }
+
+    if not faults.is_empty() { wrong.add(time, now.until) }
+    note_faults(edit found, faults, time, now.until - time)
     time = now.until
   }
 
-  var findings: [List<Finding>; 3] = [[], [], []]
-  for finding in found.values() { findings[Int(finding.unit)].push(finding) }
+  findings = [findings_of(found, :hour), findings_of(found, :quarter), findings_of(found, :minute)]
   Sweep { wrong_once: wrong, wrong_hourly: Spans(hour, room: 0), findings }
 }
 
+fn note_faults(edit found: Map<Fault, Finding>, faults: Set<Fault>, time: Time, duration: Int) {
+  claim every each: Fault {
+    is_kept_or_new(old found, found, each, faults.has(each), time)
+  }
+
+  for each in faults {
+    invariant every other: Fault {
+      is_kept_or_new(old found, found, other, faults.has(other) and not _rest.has(other), time)
+    }
+
+    found.get_or_insert(each, Finding(each, first: time)).duration += i32(duration)
+  }
+}
+
+fn findings_of(found: Map<Fault, Finding>, unit: Unit) -> List<Finding> {
+  claim every finding in result {
+    finding.unit == unit and any each: Fault { found.get(each) == finding }
+  }
+
+  claim every each: Fault {
+    if found.get(each) is some(finding) and finding.unit == unit { result.has(finding) }
+  }
+
+  found.values().filter(finding => finding.unit == unit)
+}
+
 fn sweep_each_rack(watch: Movement) -> Sweep {
-  claim result.has_real_findings(watch)
+  claim every unit: Unit { are_real(watch, unit, result.findings[Int(unit)]) }
   claim every unit: Unit {
     lists_suspects(watch, unit, unit.steps, result.findings[Int(unit)])
   }
@@ -381,18 +439,25 @@ fn Finding.count(self) -> Int {
 
 // The first pull that has the fault.
 pub fn Finding.example(self, watch: Movement, grace: Grace) -> Pull {
+  claim if is_uncrowded(watch) and has_a_replay(watch, grace, self) {
+    shows(watch, grace, result, @fault(), @first)
+  }
+
   if are_racks_apart(watch, grace) { return @example_alone(watch) }
   scene.example(watch, grace, @fault(), @first)
 }
 
 fn Finding.example_alone(self, watch: Movement) -> Pull {
-  claim if is_uncrowded(watch) and is_real(watch, self) { shows(watch, result, @fault(), @first) }
+  proved require are_racks_apart(watch, 0)
+  claim if is_uncrowded(watch) and is_real(watch, self) {
+    shows(watch, 0, result, @fault(), @first)
+  }
 
   slack = counts.slack_to_strike(watch, @unit, @step, @count())
   var pull = pull_for(watch, @first, slack, @unit, cam_shift(watch, @unit, @step, @first))
   if @unit != :hour { let_go(watch, edit pull) }
   prove if is_uncrowded(watch) and is_real(watch, self) {
-    shows(watch, pull, @fault(), @first)
+    shows(watch, 0, pull, @fault(), @first)
   } by {
     a_real_finding_shows(watch, self, pull)
   }

@@ -25,7 +25,7 @@ pub type Study {
   uneven: List<Uneven>,
   lists_all: Bool,
 }
-  claim is_uncrowded(@watch) and @swept.has_real_findings(@watch)
+  claim is_uncrowded(@watch) and @swept.has_real_findings(@watch, @grace)
 
 pub fn Study.new(watch: Movement, grace: Grace, tolerance: Size, lists_all: Bool) -> Study {
   proved require is_uncrowded(watch)
@@ -112,7 +112,7 @@ fn add_extent(edit out: Text, swept: Sweep) {
 
 fn add_finding(edit out: Text, watch: Movement, grace: Grace, found: Finding) {
   // So a blame that's printed is the one that its replay gives.
-  proved require is_uncrowded(watch), sweep.is_real(watch, found)
+  proved require is_uncrowded(watch), sweep.has_a_replay(watch, grace, found)
 
   example = found.example(watch, grace)
   out.push('\n')

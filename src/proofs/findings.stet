@@ -56,11 +56,11 @@ spec fn has_its_moment(watch: Movement, found: Finding) -> Bool {
       or found.cause == fault.miscount_cause(is_on_its_step, found.struck, found.due))
 }
 
-pub spec fn is_real(watch: Movement, found: Finding) -> Bool {
+spec fn is_real(watch: Movement, found: Finding) -> Bool {
   has_its_count(watch, found) and has_its_moment(watch, found)
 }
 
-pub spec fn are_real(watch: Movement, unit: Unit, findings: [Finding]) -> Bool {
+spec fn are_real(watch: Movement, unit: Unit, findings: [Finding]) -> Bool {
   every found in findings { found.unit == unit and is_real(watch, found) }
 }
 

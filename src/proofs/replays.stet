@@ -1,18 +1,5 @@
-// Why a finding's example has its fault.
+// Why a finding's example has its fault, if each rack is tried alone.
 part of sweep
-
-// This pull is within the parts' play, lands its racks at this time, and has this fault.
-pub spec fn shows(watch: Movement, pull: Pull, found: Fault, time: Int) -> Bool {
-  is_within_play(watch, pull.slack)
-    and chime.time_shown(watch, pull) == time
-    and fault.fault_of(watch, pull, 0, found.unit) == found
-}
-
-pub spec fn can_be_faulty(watch: Movement, time: Int) -> Bool {
-  any pull: Pull {
-    any found: Fault { shows(watch, pull, found, time) }
-  }
-}
 
 // This shift is within the cam's play, and puts the step under the feeler for the time shown.
 spec fn is_aimed(watch: Movement, unit: Unit, step: Int, shown: Int, shift: Int) -> Bool {
@@ -80,7 +67,7 @@ proof fn an_aimed_rack_lands(watch: Movement, pull: Pull, unit: Unit, step: Int)
   spec shown = chime.time_shown(watch, pull)
   spec shift = pull.slack.of(unit.cam_part())
 
-  require is_aimed(watch, unit, step, shown, shift)
+  require is_aimed(watch, unit, step, shown, shift), watch.cam(unit).surprise == 0
 
   claim chime.land(watch, pull, unit).step == step
 
@@ -94,7 +81,8 @@ proof fn the_dial_owes(unit: Unit, time: Time) {
 }
 
 proof fn a_real_finding_shows(watch: Movement, found: Finding, pull: Pull) {
-  require is_real(watch, found),
+  require are_racks_apart(watch, 0),
+    is_real(watch, found),
     pull.percent == 100,
     is_within_play(watch, pull.slack),
     chime.time_shown(watch, pull) == found.first,
@@ -102,7 +90,7 @@ proof fn a_real_finding_shows(watch: Movement, found: Finding, pull: Pull) {
     gives(watch, pull.slack, found.unit, found.step, found.count()),
     found.unit == :hour or chime.is_released(watch, pull)
 
-  claim shows(watch, pull, found.fault(), found.first)
+  claim shows(watch, 0, pull, found.fault(), found.first)
 
   an_aimed_rack_lands(watch, pull, found.unit, found.step)
   the_dial_owes(found.unit, found.first)
@@ -110,9 +98,9 @@ proof fn a_real_finding_shows(watch: Movement, found: Finding, pull: Pull) {
 
 // Either the rack shows its miscount, or the hammers stay locked, which is the hour rack's fault.
 proof fn a_miscount_has_a_pull(watch: Movement, unit: Unit, step: Int, time: Time) {
-  require 0 <= step < unit.steps, is_suspect(watch, unit, step, time)
+  require are_racks_apart(watch, 0), 0 <= step < unit.steps, is_suspect(watch, unit, step, time)
 
-  claim can_be_faulty(watch, time)
+  claim can_be_faulty(watch, 0, time)
 
   due = blows_owed(unit, time)
   counts.a_miscount_has_a_slack(watch, unit, step, due)
@@ -127,33 +115,38 @@ proof fn a_miscount_has_a_pull(watch: Movement, unit: Unit, step: Int, time: Tim
 }
 
 proof fn a_suspect_has_a_pull(watch: Movement, unit: Unit, time: Time) {
-  claim if has_suspect(watch, unit, unit.steps, time) { can_be_faulty(watch, time) }
+  require are_racks_apart(watch, 0)
+
+  claim if has_suspect(watch, unit, unit.steps, time) { can_be_faulty(watch, 0, time) }
 
   prove every step in 0..unit.steps {
-    if is_suspect(watch, unit, step, time) { can_be_faulty(watch, time) }
+    if is_suspect(watch, unit, step, time) { can_be_faulty(watch, 0, time) }
   } by {
     a_miscount_has_a_pull(watch, unit, step, time)
   }
 }
 
-pub proof fn a_swept_time_has_a_fault(watch: Movement, time: Time) {
-  claim if sweep(watch, 0) returns swept and swept.is_wrong_at(time) { can_be_faulty(watch, time) }
+proof fn a_marked_time_has_a_fault(watch: Movement, time: Time) {
+  require are_racks_apart(watch, 0)
+
+  claim if sweep_each_rack(watch) returns swept and swept.is_wrong_at(time) {
+    can_be_faulty(watch, 0, time)
+  }
 
   // A time is only called wrong if one of the racks has a suspect step then.
   prove every unit: Unit {
-    if has_suspect(watch, unit, unit.steps, time) { can_be_faulty(watch, time) }
+    if has_suspect(watch, unit, unit.steps, time) { can_be_faulty(watch, 0, time) }
   } by {
     a_suspect_has_a_pull(watch, unit, time)
   }
 }
 
-pub proof fn a_fault_is_listed(watch: Movement, pull: Pull, unit: Unit) {
-  require is_within_play(watch, pull.slack)
+proof fn a_lone_fault_is_listed(watch: Movement, pull: Pull, unit: Unit) {
+  require are_racks_apart(watch, 0), is_within_play(watch, pull.slack)
 
-  claim if sweep(watch, 0) returns swept and fault.fault_of(watch, pull, 0, unit) is some(blamed) {
-    any found in swept.findings[Int(unit)] {
-      found.fault() == blamed and found.first <= chime.time_shown(watch, pull)
-    }
+  claim if sweep_each_rack(watch) returns swept
+      and fault.fault_of(watch, pull, 0, unit) is some(blamed) {
+    swept.lists(blamed, chime.time_shown(watch, pull))
   }
 
   a_rack_lands_in_its_window(watch, pull, :hour)
@@ -163,7 +156,7 @@ pub proof fn a_fault_is_listed(watch: Movement, pull: Pull, unit: Unit) {
     time = chime.time_shown(watch, pull)
     the_dial_owes(unit, time)
     struck = if blamed.cause == :out_of_reach { locked } else { blamed.struck }
-    if sweep(watch, 0) returns swept {
+    if sweep_each_rack(watch) returns swept {
       prove has_finding(unit, blamed.step, struck, time, swept.findings[Int(unit)])
     }
   }

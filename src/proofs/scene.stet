@@ -10,6 +10,7 @@ pub spec fn shows(watch: Movement, grace: Grace, pull: Pull, found: Fault, time:
 }
 
 pub spec fn can_show(watch: Movement, grace: Grace, found: Fault, time: Int) -> Bool {
+  opaque
   any pull: Pull { shows(watch, grace, pull, found, time) }
 }
 

@@ -1,5 +1,5 @@
-// Why the sweep is right. Its loops are tied to the terms here, which are about one step and one
-// time, and the lemmas tie those to whole pulls.
+// Why trying each rack alone is right. Its loops are tied to the terms here, which are about one
+// step and one time, and the lemmas tie those to whole pulls.
 part of sweep
 
 // How long before the last rack this one lands.
@@ -106,7 +106,7 @@ proof fn a_walk_goes_on(
 }
 
 proof fn a_rack_lands_in_its_window(watch: Movement, pull: Pull, unit: Unit) {
-  require is_within_play(watch, pull.slack)
+  require is_within_play(watch, pull.slack), watch.cam(unit).surprise == 0
 
   claim can_land(watch, unit, chime.land(watch, pull, unit).step, chime.time_shown(watch, pull))
 
@@ -118,7 +118,9 @@ proof fn a_rack_lands_in_its_window(watch: Movement, pull: Pull, unit: Unit) {
 proof fn a_blamed_step_is_suspect(watch: Movement, pull: Pull, unit: Unit, blamed: Fault) {
   spec struck = if blamed.cause == :out_of_reach { locked } else { blamed.struck }
 
-  require is_within_play(watch, pull.slack), fault.fault_of(watch, pull, 0, unit) == blamed
+  require are_racks_apart(watch, 0),
+    is_within_play(watch, pull.slack),
+    fault.fault_of(watch, pull, 0, unit) == blamed
 
   claim 0 <= blamed.step < unit.steps
     and blamed.due == blows_owed(unit, chime.time_shown(watch, pull))
@@ -133,10 +135,11 @@ proof fn a_blamed_step_is_suspect(watch: Movement, pull: Pull, unit: Unit, blame
   counts.no_count_is_left_out(watch, pull.slack, unit, blamed.step, struck)
 }
 
-pub proof fn a_fault_is_swept(watch: Movement, pull: Pull, unit: Unit) {
-  require is_within_play(watch, pull.slack)
+proof fn a_lone_fault_is_swept(watch: Movement, pull: Pull, unit: Unit) {
+  require are_racks_apart(watch, 0), is_within_play(watch, pull.slack)
 
-  claim if sweep(watch, 0) returns swept and fault.fault_of(watch, pull, 0, unit) is not none {
+  claim if sweep_each_rack(watch) returns swept
+      and fault.fault_of(watch, pull, 0, unit) is not none {
     swept.is_wrong_at(chime.time_shown(watch, pull))
   }
 
