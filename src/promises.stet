@@ -1,5 +1,5 @@
 // The spec's three rules, stated from its words and proved of the code that simulates a pull.
-import ./chime { Pull }
+import ./chime { Blow, Pull }
 import ./dial { Time }
 import ./fault { Grace }
 import ./gaps
@@ -111,6 +111,36 @@ pub proof fn no_wrong_chime_goes_unblamed(watch: Movement, pull: Pull, grace: Gr
   require pull.percent == 100, every unit: Unit { fault.fault_of(watch, pull, grace, unit) is none }
 
   claim tells_within(chime.blows(watch, pull), last_landing(watch, pull), grace)
+
+  // Each rack strikes its share of the minute that's judged against, which is within the grace.
+  (shown, judged) = (last_landing(watch, pull), fault.minute_judged(watch, pull, grace))
+  prove chime.is_released(watch, pull) by {
+    prove fault.fault_of(watch, pull, grace, :hour) is none
+  }
+
+  prove every unit: Unit {
+    chime.land(watch, pull, unit).teeth == blows_owed(unit, judged)
+  } by {
+    prove fault.fault_of(watch, pull, grace, unit) is none
+  }
+
+  right_counts_tell_the_time(watch, pull, judged)
+  a_minute_has_one_chime(chime.blows(watch, pull), judged, shown)
+  a_minute_has_one_chime(chime.blows(watch, pull), judged, shown + grace)
+  a_minute_has_one_chime(chime.blows(watch, pull), judged, shown - grace + 43_200_000)
+}
+
+proof fn right_counts_tell_the_time(watch: Movement, pull: Pull, time: Time) {
+  require chime.is_released(watch, pull),
+    every unit: Unit {
+      chime.land(watch, pull, unit).teeth == blows_owed(unit, time)
+    }
+
+  claim tells(chime.blows(watch, pull), time)
+}
+
+proof fn a_minute_has_one_chime(blows: [Blow], start: Time, time: Size) {
+  claim if time % 43_200_000 - time % 60_000 == start { tells(blows, time) == tells(blows, start) }
 }
 
 // The three rules of the grace. With none, the minute is always the hands'.

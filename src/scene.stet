@@ -269,9 +269,8 @@ fn Scene.try_lean(
 // A pull that lands at this time and has this fault, which has to be one of the scene's. It moves
 // as few cams as it can.
 pub fn example(watch: Movement, grace: Grace, found: Fault, shown: Time) -> Pull {
-  claim if is_uncrowded(watch) and can_show(watch, grace, found, shown) {
-    shows(watch, grace, result, found, shown)
-  }
+  spec is_real = is_uncrowded(watch) and can_show(watch, grace, found, shown)
+  claim if is_real { shows(watch, grace, result, found, shown) }
 
   prove every pull: Pull {
     if shows(watch, grace, pull, found, shown) {
@@ -292,27 +291,13 @@ pub fn example(watch: Movement, grace: Grace, found: Fault, shown: Time) -> Pull
     for way in 0..ways {
       steps = scene.steps_for(watch, found.unit, found.step, way) else continue
       slack = scene.slack_for(watch, steps, found) else continue
-      prove if is_uncrowded(watch) and can_show(watch, grace, found, shown) {
-        shows(
-          watch,
-          grace,
-          timetable.aimed_pull(watch, leeway, all_of(steps), shown, slack),
-          found,
-          shown,
-        )
-      } by {
-        a_trial_has_a_pull(
-          scene,
-          watch,
-          timetable,
-          leeway,
-          grace,
-          Trial { steps, slack, found },
-          shown,
-        )
+      pull = timetable.aimed_pull(watch, leeway, all_of(steps), shown, slack)
+      prove if is_real { shows(watch, grace, pull, found, shown) } by {
+        trial = Trial { steps, slack, found }
+        a_trial_has_a_pull(scene, watch, timetable, leeway, grace, trial, shown)
       }
 
-      return timetable.aimed_pull(watch, leeway, all_of(steps), shown, slack)
+      return pull
     }
   }
 

@@ -92,7 +92,8 @@ pub spec fn is_over_piece(watch: Movement, unit: Unit, step: Int, pinion: Int) -
 pub spec fn is_felt(watch: Movement, unit: Unit, is_out: Bool, step: Int, pinion: Int) -> Bool {
   next = if step + 1 == watch.cams[Int(unit)].steps.size { 0 } else { step + 1 }
   if is_out and is_over_piece(watch, unit, step, pinion) { return true }
-  is_under_feeler(watch, unit, step, pinion) and not (is_out and is_over_piece(watch, unit, next, pinion))
+  is_under_feeler(watch, unit, step, pinion)
+    and not (is_out and is_over_piece(watch, unit, next, pinion))
 }
 
 // A piece is out if the rack above lands on the step for the nearest hour or quarter.
@@ -103,7 +104,8 @@ pub spec fn is_piece_out(watch: Movement, pull: Pull, unit: Unit) -> Bool {
   match unit {
     :hour => false
     :quarter => has_turned
-    :minute => is_felt(watch, :quarter, has_turned, quarters, angle_at_landing(watch, pull, :quarter))
+    :minute =>
+      is_felt(watch, :quarter, has_turned, quarters, angle_at_landing(watch, pull, :quarter))
   }
 }
 
