@@ -2,6 +2,7 @@
 import ./angle { degrees }
 import ./chime { Pull }
 import ./dial { hour, minute, second, twelve_hours }
+import ./fault { Grace }
 import ./movement { Movement, Part, Unit }
 import ./place { Kind, Place }
 import ./plain_chime_report { minute_text, seconds_text, time_text }
@@ -10,16 +11,28 @@ import ./plain_sweep { Finding, Span, Sweep, worst_first }
 
 const brief_rows = 3
 
-pub fn report(watch: Movement, swept: Sweep, uneven: [Uneven], lists_all: Bool) -> Text {
-  [
-    "Swept all 43,200 seconds, with each part anywhere within its play.\n",
-    wrong_strikes(watch, swept, lists_all),
+pub fn report(
+  watch: Movement,
+  grace: Grace,
+  swept: Sweep,
+  uneven: [Uneven],
+  lists_all: Bool,
+) -> Text {
+  allowance = if grace > 0 { "The minute may turn up to {grace} ms early or late.\n" } else { "" }
+  text = [
+    "Swept all 43,200 seconds, with each part anywhere within its play.\n{allowance}",
+    wrong_strikes(watch, grace, swept, lists_all),
     uneven_gaps(uneven, lists_all),
     timelines(watch, swept, uneven),
   ].join("\n")
+
+  ending = if grace > 0 { " --grace {grace}" } else { "" }
+  text.lines()
+    .map(line => if line.contains("Replay: ") { "{line}{ending}\n" } else { "{line}\n" })
+    .join("")
 }
 
-fn wrong_strikes(watch: Movement, swept: Sweep, lists_all: Bool) -> Text {
+fn wrong_strikes(watch: Movement, grace: Grace, swept: Sweep, lists_all: Bool) -> Text {
   if swept.findings.is_empty() { return "WRONG STRIKES\nNone.\n" }
 
   seconds = swept.periods_touched(second).with_commas()
@@ -28,7 +41,7 @@ fn wrong_strikes(watch: Movement, swept: Sweep, lists_all: Bool) -> Text {
   for unit in Unit.all {
     findings = worst_first(watch, swept.findings.filter(found => found.fault.unit == unit))
     listed = if lists_all { findings[..] } else { findings.first_items(brief_rows) }
-    for found in listed { out.add("\n{finding_text(watch, found)}") }
+    for found in listed { out.add("\n{finding_text(watch, grace, found)}") }
     if listed.size < findings.size {
       more = (findings.size - listed.size).with_noun("more fault", "more faults")
       out.add("\nThe {unit.name} rack has {more}, which --all lists.\n")
@@ -38,11 +51,11 @@ fn wrong_strikes(watch: Movement, swept: Sweep, lists_all: Bool) -> Text {
   out
 }
 
-fn finding_text(watch: Movement, found: Finding) -> Text {
+fn finding_text(watch: Movement, grace: Grace, found: Finding) -> Text {
   first = time_text(chime.time_shown(watch, found.example))
   """
     {plain_chime_report.blame(found.fault)}
-      {plain_chime_report.reason(watch, found.example, 0, found.fault)}
+      {plain_chime_report.reason(watch, found.example, grace, found.fault)}
       From {first}, for {seconds_text(found.duration)} in all.
       Replay: {arguments(found.example)}
 

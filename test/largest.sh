@@ -55,3 +55,12 @@ code=0
 [ "$code" = 1 ]
 [ "$(grep -c 'hammer strikes' out)" = 32 ]
 [ "$(grep -c 'the minute turns' out)" = 355893 ]
+
+# With a grace and the largest pieces, the sweep walks through every scene, and each has every fault.
+printf '[quarter-cam]\nsurprise 44.9999\n[minute-cam]\nsurprise 2.9999\n' >> watch
+code=0
+"$PROGRAM" sweep watch --all --grace 29999 > out || code=$?
+[ "$code" = 1 ]
+grep -qF 'In 43,200 of those seconds, for 43,200.000 s in all.' out
+[ "$(grep -c ' rack, on step ' out)" = 14004 ]
+[ "$(grep -c 'It can be' out)" = 129 ]

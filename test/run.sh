@@ -30,6 +30,16 @@ expect_text out 'In 824 of those seconds, for 747.500 s in all.'
 expect_text out 'The minute rack, on step 37 of the minute cam, strikes 8 minutes for 7 minutes.'
 expect_text out 'It can be 560 ms from tooth 9 to tooth 8 of the hour rack.'
 
+# The sound movement needs both its grace and its pieces.
+expect_exit 0 "$PROGRAM" sweep "$movements/sound.txt" --grace 500
+expect_exit 1 "$PROGRAM" sweep "$movements/sound.txt" --grace 499
+grep -v '^surprise' "$movements/sound.txt" > no-pieces
+expect_exit 1 "$PROGRAM" sweep no-pieces --grace 30000
+
+expect_exit 0 "$PROGRAM" chime "$movements/sound.txt" 4:59:59.7 --slack hour-cam=-0.05 --grace 500
+expect_text out 'The hands show 4:59, but 5:00 is within the grace.'
+expect_text out 'minute rack falls 2° onto step 0, on its surprise piece'
+
 expect_exit 2 "$PROGRAM" chime missing 1:00
 expect_text err 'no such file or folder'
 
