@@ -9,11 +9,12 @@ tolerances make it chime wrongly. Describe your movement in a copy of
     tmp/repeater chime movements/perfect.txt 3:14:58
     tmp/repeater chime movements/perfect.txt 3:14:58 --pull 90
     tmp/repeater chime movements/worn.txt 2:14:59.8 --slack quarter-cam=-0.02
+    tmp/repeater sweep movements/sound.txt --grace 500
 
 **`sweep`** looks for wrong strikes and uneven gaps in every millisecond of twelve hours, with each
-part anywhere within its play. It usually takes under a millisecond. It prints a map of the wrong
-minutes, the wrong strikes, the uneven gaps, and the hammer timelines of the worst. Here is some of
-what it says of the worn watch:
+part anywhere within its play. It usually takes under a millisecond, or about six with a grace or a
+surprise piece. It prints a map of the wrong minutes, the wrong strikes, the uneven gaps, and the
+hammer timelines of the worst. Here is some of what it says of the worn watch:
 
            :00            :15            :30            :45
     12:00  +.............++.............++......#......++.............+
@@ -46,6 +47,47 @@ Both exit with 0 if all is well, 1 for a wrong strike (or in a sweep, an uneven 
 in the arguments or the file, and 3 if the output couldn't be written. [NOTES.md](NOTES.md) has the
 model's finer rules.
 
+## Letting a sound watch pass
+Any play in a cam makes the minute turn a little early or late. That's harmless, but if one cam turns
+before another, the chime is a quarter or an hour out. A grace excuses the first, and surprise pieces
+prevent the second.
+
+**`--grace MS`,** from 0 (the default) to 30000, goes with either command. The three steps that the
+racks land on read as a minute: hour step 2, quarter step 1 and minute step 37 read 2:22. If the
+counts aren't all right for the time shown, and any millisecond of that minute is within the grace,
+the chime is judged and blamed against that minute. Locked hammers are always judged against the
+hands. The sweep's times are still those of the hands, and the grace changes no blow and no gap.
+
+**`surprise DEGREES`,** under `[quarter-cam]` or `[minute-cam]`, gives that cam a surprise piece of
+less than half a step. The zero steps are step 0 of the quarter cam, and steps 0, 15, 30 and 45 of
+the minute cam. If the piece is out, a rack that would land on the step just before one of those, at
+most `surprise` before it arrives, lands on the zero step.
+- The quarter cam's piece is out if the hour rack lands on the step for the nearest whole hour.
+- The minute cam's is out if the quarter rack lands on the step for the nearest quarter, even by way
+  of its own piece.
+- Of two that are equally near, the later counts. It doesn't matter which rack lands first.
+
+A piece never holds a step back. So set the zero steps late by more than the play, and make the piece
+long enough to cover both. [movements/sound.txt](movements/sound.txt) has half a second of play in
+each cam, and passes with `--grace 500`. Its zero steps are 2 s late, and its pieces cover 5 s:
+
+    [quarter-cam]
+    depths 2 9 16.5 24
+    edges 0.2 0 0 0
+    play 0.05
+    surprise 0.5
+
+Its minute cam is set the same way. When its hour turns early, the quarters and minutes go with it:
+
+    tmp/repeater chime movements/sound.txt 4:59:59.7 --slack hour-cam=-0.05 --grace 500
+
+    It strikes 5 hours, 0 quarters and 0 minutes, which is right for 5:00.
+    The hands show 4:59, but 5:00 is within the grace.
+
+    0.040 s  4:59:59.740          hour rack falls 27.5° onto step 5
+    0.040 s  4:59:59.740          quarter rack falls 2° onto step 0, on its surprise piece
+    0.040 s  4:59:59.740          minute rack falls 2° onto step 0, on its surprise piece
+
 ## Speed
 [bench/study.py](bench/study.py) writes a tolerance study of 200 sweeps and 600 chimes, each a run of
 its own. It takes about a quarter of a second, and no run needs a megabyte. Nine tenths of that time
@@ -53,20 +95,28 @@ goes on starting a process, reading a file and printing, so a page of memory tha
 first time costs more than most of the arithmetic. That's why a usual run keeps every list within
 2 KB, above which the runtime maps a second heap.
 
+That study has no grace and no pieces, so each rack is swept alone. With either, the racks depend on
+each other, and the sweep walks through all twelve hours. The largest movement then takes a quarter
+of a second.
+
 ## What's proved
 The promises are in src/promises.stet, in words that src/terms.stet defines from the measurements
 alone. Those about what's printed are on the functions that print it, and the lemmas are in
-src/proofs. They cover every movement that a file can give, and every run that finishes.
+src/proofs. They cover every movement that a file can give, with any surprise pieces and any grace,
+and every run that finishes.
 
 **Of a pull,** such as the one that `chime` makes:
 - A perfect movement sounds the right gongs, in the right order, for the time shown when its racks
   landed. Perfect means that every step arrives on time and passes just its own teeth, the racks land
-  together, the slide reaches every hour, and no part is out of its place.
+  together, the slide reaches every hour, and no part is out of its place. Its pieces may be any size.
 - A pull that stops short strikes nothing, and nor does a slide that can't reach the hour cam.
-- If a full pull has no rack to blame, it sounded the right time.
-- A rack that's blamed really struck the wrong number of blows. The step that's named is the one,
-  and the only one, that was under its feeler as it landed.
-- The cause is true: the slide fell short of that step, or the step isn't the one for the time shown,
+- Each rack lands on the step that the rules of the surprise pieces give, and the chime is judged
+  against the minute that the rules of the grace give.
+- If a full pull has no rack to blame, it sounded one whole time that's within the grace of the time
+  shown. With any wider grace, it still has no rack to blame.
+- A rack that's blamed really struck the wrong number of blows for that minute. The step that's named
+  is the one, and the only one, that it landed on, perhaps by way of its piece.
+- The cause is true: the slide fell short of that step, or the step isn't the one for that minute,
   or it is and the rack stopped before a tooth that was due, or passed one that wasn't.
 - The blows sound in their order, and none before the last rack has landed, for any file that's
   accepted and any slack within the play. A fast governor can put two in the same millisecond.
@@ -75,8 +125,8 @@ src/proofs. They cover every movement that a file can give, and every run that f
   stops at the rows and the marks, and doesn't cover their text.
 
 **Of a sweep,** for every millisecond, and every slack within the play:
-- It misses no wrong moment. At any time that it doesn't call wrong, a full pull sounds the right
-  time. If it has no wrong strike to report, that's so at all times.
+- It misses no wrong moment. At any time that it doesn't call wrong, a full pull sounds a time
+  within the grace. If it has no wrong strike to report, that's so at all times.
 - At each time that it calls wrong, some pull has a rack to blame.
 - Each wrong strike that it finds has a replay within the play, which lands at the time given and has
   that very fault: the same rack, step, counts and cause. So all of the above holds of its blame.
@@ -92,10 +142,13 @@ src/proofs. They cover every movement that a file can give, and every run that f
 - That no run panics or goes on for ever.
 - The sweep's map and totals, which are added up from its wrong times. Also how long each fault
   lasts, which faults are listed as the worst, and that `--all` prints each one that was found.
-  They're compared with a plain sweep that makes whole pulls.
+  They're compared with a plain sweep that makes whole pulls. With a grace or pieces, those are at
+  every slack of tiny movements.
+- That a wrong strike's replay is always found, and with a grace or pieces, moves the fewest cams.
 - Whether a wrong step is called early or late, and by how many degrees a rack or the slide missed.
 - At which millisecond each contact happens, and the table's other rows. They're compared with a
-  plain version that turns both trains a millisecond at a time.
+  plain version that turns both trains a millisecond at a time. Which rows name a surprise piece is
+  compared with a plain report.
 - Which length a gap is judged by (the usual gap, or the other of a pair), and that no even place is
   listed, except as one of a pair. Also how the gaps rank, that each is printed, and that a replay is
   always found, moves the fewest parts and lands at the best moment. They're compared with a plain

@@ -39,6 +39,9 @@ depths 2 6 10 14 18 22 26 30 34 38 42 46 50 54 58
        2 6 10 14 18 22 26 30 34 38 42 46 50 54 58
        2 6 10 14 18 22 26 30 34 38 42 46 50 54 58
 
+# The quarter and minute cams may have a `surprise`, which is 0 if it's left out. It's how many
+# degrees sooner a piece brings in a zero step, once the cam above has turned. See sound.txt.
+
 [minute-rack]
 teeth 4 8 12 16 20 24 28 32 36 40 44 48 52 56
 fall 40
