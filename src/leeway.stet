@@ -59,7 +59,6 @@ fn arrivals_of(watch: Movement, unit: Unit) -> [[i32; 61]; 2] {
 
   var tucked: [i32; 61] = [0; 61], out: [i32; 61] = [0; 61]
   for step in 0..unit.steps + 1 {
-    proof cams.pieces_start_steps(watch, unit, step)
     tucked[step] = i32(watch.arrival(unit, step))
     out[step] = i32(tucked[step] - watch.cam(unit).piece_before(step))
   }

@@ -78,9 +78,7 @@ proof fn a_true_cam_counts_the_time(watch: Movement, pull: Pull, unit: Unit) {
     every part: Part { pull.slack.of(part) == 0 },
     chime.land(watch, pull, unit).step == step_owed(unit, last_landing(watch, pull))
 
-  claim chime.land(watch, pull, unit).teeth == blows_owed(unit, last_landing(watch, pull)) by {
-    cases unit
-  }
+  claim chime.land(watch, pull, unit).teeth == blows_owed(unit, last_landing(watch, pull))
 }
 
 // The harm that the all-or-nothing piece prevents is a count that sounds right but stops short.

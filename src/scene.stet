@@ -38,16 +38,10 @@ pub fn Scene.new(timetable: Timetable, leeway: Leeway, grace: Grace, shown: Time
 
   spec first_change = scene.until
   for done, unit in Unit.all {
-    // The cams so far have their windows noted, and none of those changes before `until`.
     invariant shown < scene.until <= first_change
-    invariant every time in shown..scene.until {
-      every other: Unit {
-        Int(other) >= done or scene.has_windows(timetable, leeway, other, other.steps, time)
-      }
-    }
 
     for step in 0..unit.steps {
-      invariant shown < scene.until <= first_change
+      // The steps so far have their windows noted, and none of those changes before `until`.
       invariant every time in shown..scene.until {
         scene.has_windows(timetable, leeway, unit, step, time) and every other: Unit {
           Int(other) >= done or scene.has_windows(timetable, leeway, other, other.steps, time)
@@ -126,12 +120,6 @@ fn Scene.steps_for(self, watch: Movement, unit: Unit, step: Int, way: Int) -> [I
 
       if not @allows(:quarter, quarters, hours) { continue }
       for minutes in first[2]..end[2] {
-        invariant every other: [Int; 3] {
-          if @is_a_way(watch, other, unit, step, 0) {
-            other[0] != hours or other[1] != quarters or other[2] >= minutes
-          }
-        }
-
         steps = [hours, quarters, minutes]
         if @allows(:minute, minutes, quarters) and not @minutes.is_other_read(steps) {
           return steps
@@ -276,8 +264,6 @@ pub fn example(watch: Movement, grace: Grace, found: Fault, shown: Time) -> Pull
     if shows(watch, grace, pull, found, shown) {
       can_strike(watch, found.unit, found.step, count_of(found))
     }
-  } by {
-    counts.no_count_is_left_out(watch, pull.slack, found.unit, found.step, count_of(found))
   }
 
   timetable = Timetable(watch)

@@ -83,10 +83,6 @@ pub proof fn pieces_start_steps(watch: Movement, unit: Unit, count: Int) {
   claim step_start(watch, unit, count - 1)
     <= felt_start(watch, unit, true, count)
     <= step_start(watch, unit, count)
-
-  edges_start_steps(watch, unit, count)
-  edges_start_steps(watch, unit, count - 1)
-  edges_are_in_order(watch, unit, count - 1, count)
 }
 
 // A rack is on a piece just if it's on the step before, and has reached the piece's start.
@@ -139,13 +135,6 @@ pub proof fn one_step_is_felt(watch: Movement, unit: Unit, is_out: Bool, step: I
   under = watch.cam(unit).step_at(pinion)
   the_piece_is_found(watch, unit, is_out, pinion)
   one_step_is_under_the_feeler(watch, unit, under, pinion)
-  one_step_is_under_the_feeler(watch, unit, step, pinion)
-  one_step_is_under_the_feeler(
-    watch,
-    unit,
-    if step == 0 { unit.steps - 1 } else { max(step, 0) - 1 },
-    pinion,
-  )
 }
 
 proof fn the_piece_is_found(watch: Movement, unit: Unit, is_out: Bool, pinion: Int) {
@@ -155,20 +144,15 @@ proof fn the_piece_is_found(watch: Movement, unit: Unit, is_out: Bool, pinion: I
   require -1_000_000_000 <= pinion <= 1_000_000_000
 
   claim watch.cam(unit).step_felt(pinion, is_out)
-      == if is_out and is_over_piece(watch, unit, next, pinion) { next } else { under } by {
-    cases unit
-  }
+    == if is_out and is_over_piece(watch, unit, next, pinion) { next } else { under }
 
   passed = watch.cam(unit).edges_passed(pinion)
-  prove -100_000 <= passed <= 100_000
   edges_start_steps(watch, unit, passed)
   edges_start_steps(watch, unit, passed + 1)
-  prove (passed + 1).floor_mod(unit.steps) == next by { cases unit }
+  prove (passed + 1).floor_mod(unit.steps) == next
   a_cam_comes_round(watch, unit, next, (passed + 1).floor_div(unit.steps))
   prove (step_start(watch, unit, next) - pinion).floor_mod(cam_turn(unit))
-      == step_start(watch, unit, passed + 1) - pinion by {
-    cases unit
-  }
+    == step_start(watch, unit, passed + 1) - pinion
 
   one_step_is_under_the_feeler(watch, unit, under, pinion)
 }

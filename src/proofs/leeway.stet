@@ -109,9 +109,6 @@ proof fn the_widest_window_is_open(
   require timetable.is_of(watch), leeway.can_land(watch, unit, is_out, step, time)
 
   claim timetable.widest(leeway, unit, step).is_open(time)
-
-  cams.pieces_start_steps(watch, unit, step)
-  cams.pieces_start_steps(watch, unit, step + 1)
 }
 
 pub proof fn steps_that_can_meet_are_found(
@@ -134,21 +131,7 @@ pub proof fn steps_that_can_meet_are_found(
     (Unit.quarter.is_piece_out(steps[0], time), Unit.minute.is_piece_out(steps[1], time))
   the_widest_window_is_open(watch, timetable, leeway, :quarter, quarter_is_out, steps[1], time)
   the_widest_window_is_open(watch, timetable, leeway, :minute, minute_is_out, steps[2], time)
-  prove timetable.widest(leeway, :quarter, given[1]).is_open(time)
-    and timetable.widest(leeway, :minute, given[2]).is_open(time)
-  a_window_is_open_if_it_can_land(watch, timetable, leeway, :hour, false, steps[0], time)
-  a_window_is_open_if_it_can_land(
-    watch,
-    timetable,
-    leeway,
-    :quarter,
-    quarter_is_out,
-    steps[1],
-    time,
-  )
-  a_window_is_open_if_it_can_land(watch, timetable, leeway, :minute, minute_is_out, steps[2], time)
   a_missing_piece_changes_nothing(watch, leeway, steps[2], time)
-  a_window_is_open_if_it_can_land(watch, timetable, leeway, :minute, false, steps[2], time)
 }
 
 proof fn a_missing_piece_changes_nothing(watch: Movement, leeway: Leeway, step: Int, time: Time) {
@@ -190,7 +173,6 @@ pub proof fn a_pull_has_steps_that_meet(watch: Movement, whole: Leeway, pull: Pu
   claim whole.can_meet(watch, steps, chime.time_shown(watch, pull))
 
   cams.the_pieces_are_out(watch, pull)
-  cams.a_rack_lands_on_one_step(watch, pull, :hour, steps[0])
   cams.a_rack_lands_on_one_step(watch, pull, :quarter, steps[1])
   cams.a_rack_lands_on_one_step(watch, pull, :minute, steps[2])
   a_felt_step_can_be_landed_on(watch, whole, pull, :hour, false, steps[0])

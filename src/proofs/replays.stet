@@ -43,7 +43,6 @@ proof fn the_next_edge_is_within_play(
   cams.edges_are_in_order(watch, unit, count + 1, passed)
   prove passed <= next <= count and next.floor_mod(unit.steps) == step
   cams.edges_are_in_order(watch, unit, next, next + 1)
-  cams.edges_are_in_order(watch, unit, passed + 1, next + 1)
   cams.a_step_follows_its_edge(
     watch,
     unit,

@@ -123,9 +123,7 @@ proof fn two_blows_make_a_gap(watch: Movement, pull: Pull, at: Int, place: Place
 
   claim chime.is_released(watch, pull) and place.exists()
   claim gap_in(watch, pull, blows[at].tooth, blows[at].gathered - blows[at - 1].gathered)
-      .is_at(watch, place) by {
-    cases place.kind
-  }
+    .is_at(watch, place)
 
   claim not place.kind.is_pause or chime.land(watch, pull, place.kind.unit).step == place.index
 

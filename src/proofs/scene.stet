@@ -201,9 +201,6 @@ proof fn a_scene_has_the_steps_that_meet(
       steps[2],
       time,
     )
-    prove now.has_windows(timetable, leeway, :hour, 12, time)
-    prove now.has_windows(timetable, leeway, :quarter, 4, time)
-    prove now.has_windows(timetable, leeway, :minute, 60, time)
   }
 }
 
@@ -225,6 +222,7 @@ proof fn a_trial_has_a_pull(
 
   claim shows(watch, grace, pull, trial.found, time)
 
+  // The scene's steps can meet, so their windows are open, and the cams can be aimed at them.
   a_scene_has_the_steps_that_meet(now, watch, timetable, leeway, grace, trial.steps, time)
   steps_that_can_meet_are_found(watch, timetable, leeway, trial.steps, all_of(trial.steps), time)
   an_aimed_pull_lands(watch, timetable, leeway, all_of(trial.steps), time, trial.slack)
@@ -249,12 +247,6 @@ proof fn the_cams_only_choose_the_steps(
 
   claim fault.fault_on(watch, moved, steps, minutes, unit)
     == fault.fault_on(watch, slack, steps, minutes, unit)
-
-  prove chime.land_on(watch, moved, :hour, steps[0]) == chime.land_on(watch, slack, :hour, steps[0])
-  prove chime.land_on(watch, moved, :quarter, steps[1])
-    == chime.land_on(watch, slack, :quarter, steps[1])
-  prove chime.land_on(watch, moved, :minute, steps[2])
-    == chime.land_on(watch, slack, :minute, steps[2])
 }
 
 proof fn a_pull_has_a_trial(

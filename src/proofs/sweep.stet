@@ -131,7 +131,6 @@ proof fn a_blamed_step_is_suspect(watch: Movement, pull: Pull, unit: Unit, blame
   landing = chime.land(watch, pull, unit)
   prove blamed.step == landing.step
     and blamed.due == blows_owed(unit, chime.time_shown(watch, pull))
-  prove gives(watch, pull.slack, unit, blamed.step, struck)
   counts.no_count_is_left_out(watch, pull.slack, unit, blamed.step, struck)
 }
 
