@@ -112,8 +112,8 @@ and every run that finishes.
 - A pull that stops short strikes nothing, and nor does a slide that can't reach the hour cam.
 - Each rack lands on the step that the rules of the surprise pieces give, and the chime is judged
   against the minute that the rules of the grace give.
-- If a full pull has no rack to blame, it sounded one whole time that's within the grace of the time
-  shown. With any wider grace, it still has no rack to blame.
+- If a full pull has no rack to blame, it sounded the whole of that minute, which is within the grace
+  of the time shown. With any wider grace, it still has no rack to blame.
 - A rack that's blamed really struck the wrong number of blows for that minute. The step that's named
   is the one, and the only one, that it landed on, perhaps by way of its piece.
 - The cause is true: the slide fell short of that step, or the step isn't the one for that minute,

@@ -108,6 +108,7 @@ pub proof fn blows_sound_in_order(watch: Movement, pull: Pull, first: Size, late
 pub proof fn no_wrong_chime_goes_unblamed(watch: Movement, pull: Pull, grace: Grace) {
   require pull.percent == 100, every unit: Unit { fault.fault_of(watch, pull, grace, unit) is none }
 
+  claim tells(chime.blows(watch, pull), fault.minute_judged(watch, pull, grace))
   claim tells_within(chime.blows(watch, pull), last_landing(watch, pull), grace)
 
   // Each rack strikes its share of the minute that's judged against, which is within the grace.
@@ -139,6 +140,13 @@ proof fn right_counts_tell_the_time(watch: Movement, pull: Pull, time: Time) {
 
 proof fn a_minute_has_one_chime(blows: [Blow], start: Time, time: Size) {
   claim if time % 43_200_000 - time % 60_000 == start { tells(blows, time) == tells(blows, start) }
+}
+
+// The rules of the surprise pieces. With none, it's the step that's under the feeler.
+pub proof fn the_pieces_pick_the_step(watch: Movement, pull: Pull, unit: Unit, step: Int) {
+  claim lands_on(watch, pull, unit, step) == (step == chime.land(watch, pull, unit).step)
+
+  cams.a_rack_lands_on_one_step(watch, pull, unit, step)
 }
 
 // The three rules of the grace. With none, the minute is always the hands'.
