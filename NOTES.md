@@ -1,7 +1,9 @@
 # Notes
 
 ## Open questions about the spec
-None.
+- Should a replay repeat `--play`? The ticket adds only lines to the heading, and its cases, which
+  never raise a play, have replays without it. But `chime` refuses a slack that's beyond the file's
+  play, which would break rules 5 and 8. So just those replays repeat it.
 
 ## Rules that must always hold
 1. A perfect movement strikes exactly the time shown when its racks landed, even if the minute
@@ -12,16 +14,18 @@ None.
 4. The sweep misses no moment at which the parts, anywhere within their play, can chime wrongly, and
    no fault that they can have.
 5. Whatever the sweep reports really happens: the pull that it gives shows the same fault.
-6. A movement is simulated as it was entered. A mistake in its file is refused, and never rounded
-   or skipped.
+6. A movement is simulated as it was entered, but for the plays that `--play` gives. A mistake in its
+   file is refused, whatever `--play` says, and never rounded or skipped.
 7. If any full pull within the play has an uneven gap, `sweep --all` lists that place, at least that
    far out.
 8. Every gap that's listed is heard, at that place and length, in its replay.
 9. Of a kind of gap with just two places, one is never listed without the other.
 10. A full pull with no rack to blame sounds one whole time that's within the grace of the time shown.
 11. A wider grace never makes a right chime wrong, and no grace changes a blow or a gap.
+12. A sweep with `--play` finds the same wrong strikes and uneven gaps as a sweep of the file with
+    those plays written in. The file is never changed.
 
-Rules 4 to 8 hold with any grace and any surprise pieces.
+Rules 4 to 8 hold with any grace, any surprise pieces and any `--play`.
 
 ## Other rules
 - The time shown is that of the last landing, if the racks don't land together.
@@ -74,4 +78,9 @@ Rules 4 to 8 hold with any grace and any surprise pieces.
 - A file is refused if an angle is over a turn, a fall is over an hour, a step's edge is half a step
   out or more, or the hammers' play could put a rack's teeth out of turn. So is one whose `surprise`
   is negative, half a step or more, or on the hour cam, even if it's 0.
+- `--play` is refused for a part that's unknown or given twice, or a play that the file couldn't
+  have. The hammers' plays are judged together, once every `--play` is in. A mistake in the file is
+  reported before one in a `--play`'s part or amount.
+- A replay with a slack that's beyond the file's play ends with every `--play` of its sweep, in the
+  order given. No other replay has any.
 - If the output's reader goes away while a report is being printed, the tool ends quietly with 141.
