@@ -22,6 +22,7 @@ pub data ChimeOptions {
   pull: Percent = 100,        // how much of the way to pull the slide
   slack: List<(Text, Text)>,  // move a part within its play, as in minute-rack=-0.1
   grace: Grace = 0,           // how early or late the minute may turn
+  play: List<(Text, Text)>,   // try a play in place of the file's, as in minute-rack=0.02
 }
 
 type FileName = Text
@@ -32,7 +33,10 @@ Command is cli.Cli
 SweepOptions is cli.Cli { tolerance as "--tolerance MS", grace as "--grace MS" }
 
 ChimeOptions is cli.Cli {
-  pull as "--pull PERCENT", slack as "--slack PART=DEGREES", grace as "--grace MS"
+  pull as "--pull PERCENT",
+  slack as "--slack PART=DEGREES",
+  grace as "--grace MS",
+  play as "--play PART=DEGREES"
 }
 
 pub fn read_command(words: [Str]) -> Command { plain_command(words) else any_command(words) }
@@ -50,7 +54,7 @@ fn plain_command(words: [Str]) -> Command? {
     return none
   }
 
-  var options = ChimeOptions { slack: [] }
+  var options = ChimeOptions { slack: [], play: [] }
   for at in 3..words.size by 2 {
     (label, some(amount)) = words[at + 1].cut('=') else return none
     if words[at] != "--slack" or not (try label.get(0)).is_letter() { return none }

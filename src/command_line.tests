@@ -45,6 +45,8 @@ test "a command line is read or refused just as cli.read does it" with scenarios
       "chime --pull x FILE 1:00",
       "chime --slack slide FILE 1:00",
       "chime --pull=5 --slack=slide=0 FILE 1:00",
+      "chime FILE 1:00 --play slide=1 --slack slide=-1",
+      "chime --play slide FILE 1:00",
     ] {
       lines.push(form.replace("FILE", file))
     }

@@ -2,7 +2,7 @@
 import cli
 import io
 import system { Setting }
-import ./angle { degrees }
+import ./angle { Angle, degrees }
 import ./chime { Pull, Slack }
 import ./chime_report
 import ./command_line { ChimeOptions, SweepOptions }
@@ -12,6 +12,7 @@ import ./movement { Movement, Part, part_count }
 import ./sheet
 import ./sweep_report
 import ./terms { is_uncrowded, is_within_play }
+import ./trial { Trial }
 
 type BadInput { message: Text }
 
@@ -32,18 +33,51 @@ fn load(args: [Setting], name: Str) -> Movement {
   }
 }
 
+// An option can name each part once.
+fn read_part(option: Str, label: Str, edit is_named: [Bool; part_count]) -> Part {
+  part = Part.all.first_where(each => each.label == label) else {
+    labels = Part.all.map(each => each.label).join(", ")
+    fail BadInput { message: "{option} takes {labels}, and not {label}" }
+  }
+
+  if is_named[Int(part)] { fail BadInput { message: "{option} {label} is given twice" } }
+  is_named[Int(part)] = true
+  part
+}
+
+fn read_trials(pairs: [(Text, Text)]) -> List<Trial> {
+  var trials = List<Trial>(), is_named = [false; part_count]
+  for (label, amount) in pairs {
+    part = read_part("--play", label, edit is_named)
+    if angle.read_degrees(amount) is some(ticks) and Angle.of(ticks) is some(play) {
+      trials.push(Trial { part, play })
+    } else {
+      fail BadInput {
+        message: "--play {label} has to be an angle from 0 to 360, with up to four places",
+      }
+    }
+  }
+
+  trials
+}
+
+fn try_plays(take filed: Movement, trials: [Trial]) -> Movement {
+  proved require is_uncrowded(filed)
+
+  claim if succeeds { is_uncrowded(result) }
+
+  trial.with_plays(filed, trials) catch crowded {
+    rule = sheet.crowding_message(crowded.tooth)
+    fail BadInput { message: "--play is too much for the {crowded.unit.name} rack: {rule}" }
+  }
+}
+
 fn read_slack(watch: Movement, pairs: [(Text, Text)]) -> Slack {
   claim if succeeds { is_within_play(watch, result) }
 
   var slack = Slack {}, is_named = [false; part_count]
   for (label, amount) in pairs {
-    part = Part.all.first_where(each => each.label == label) else {
-      labels = Part.all.map(each => each.label).join(", ")
-      fail BadInput { message: "--slack takes {labels}, and not {label}" }
-    }
-
-    if is_named[Int(part)] { fail BadInput { message: "--slack {label} is given twice" } }
-    is_named[Int(part)] = true
+    part = read_part("--slack", label, edit is_named)
     play = watch.play(part)
     if angle.read_degrees(amount) is some(shift) and shift.abs() <= play {
       slack.set(part, shift)
@@ -72,9 +106,10 @@ fn print_report(write: fn(edit Text, fn(edit Text) fails io.Error) fails io.Erro
 }
 
 // Each command returns whether it found a fault.
-fn run_chime(watch: Movement, time: Str, options: ChimeOptions) -> Bool {
-  proved require is_uncrowded(watch)
+fn run_chime(take filed: Movement, time: Str, options: ChimeOptions) -> Bool {
+  proved require is_uncrowded(filed)
 
+  watch = try_plays(filed, read_trials(options.play))
   pull = Pull {
     time: dial.read_time(time)
       else fail BadInput { message: "{time} isn't a time, such as 3:07 or 3:07:59.25" },

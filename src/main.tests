@@ -680,3 +680,126 @@ test "a piece that comes too late leaves a quarter that's early to blame" with s
     },
   )
 }
+
+// Step 37 of the minute cam is worn to this depth, and its rack has a play of 0.1.
+fn with_worn_step(depth: Str, high_hammer_play: Str, scene: fn()) {
+  arm = "2 6 10 14 18 22 26 30 34 38 42 46 50 54 58"
+  with_watch(
+    [
+      ("{arm}\n       {arm}\n\n", "{arm.replace("30", depth)}\n{arm}\n"),
+      ("[minute-rack]", "[minute-rack]\nplay 0.1"),
+      ("[high-hammer]\nplay 0", "[high-hammer]\nplay {high_hammer_play}"),
+    ],
+    scene,
+  )
+}
+
+test "more play lets a chime's slack go beyond the file's" with scenarios {
+  expected = """
+    Pulled at 2:37:30.000. The racks have landed at 2:37:30.040.
+    It strikes 2 hours, 2 quarters and 8 minutes, which is WRONG for 2:37.
+
+    The minute rack, on step 37 of the minute cam, strikes 8 minutes for 7 minutes.
+    The rack falls so far that tooth 8 passes its pallet, by 0°.
+
+    high  ..............................|..............|............|.......|.......|.....
+    low   .....|.........|...................|..............|.............................
+          0 s                 1 s                 2 s                 3 s
+    high  ..|.......|.......|.......|.......|
+    low   ...................................
+          4 s                 5 s
+
+      after        hands     gap  contact
+    0.040 s  2:37:30.040          hour rack falls 12.5° onto step 2
+    0.040 s  2:37:30.040          quarter rack falls 16.5° onto step 2
+    0.040 s  2:37:30.040          minute rack falls 32° onto step 37
+    0.290 s  2:37:30.290          low hammer strikes, off hour tooth 2
+    0.790 s  2:37:30.790  500 ms  low hammer strikes, off hour tooth 1
+    1.540 s  2:37:31.540  750 ms  high hammer strikes, off quarter tooth 4
+    1.790 s  2:37:31.790  250 ms  low hammer strikes, off quarter tooth 3
+    2.290 s  2:37:32.290  500 ms  high hammer strikes, off quarter tooth 2
+    2.540 s  2:37:32.540  250 ms  low hammer strikes, off quarter tooth 1
+    2.940 s  2:37:32.940  400 ms  high hammer strikes, off minute tooth 8
+    3.340 s  2:37:33.340  400 ms  high hammer strikes, off minute tooth 7
+    3.740 s  2:37:33.740  400 ms  high hammer strikes, off minute tooth 6
+    4.140 s  2:37:34.140  400 ms  high hammer strikes, off minute tooth 5
+    4.540 s  2:37:34.540  400 ms  high hammer strikes, off minute tooth 4
+    4.940 s  2:37:34.940  400 ms  high hammer strikes, off minute tooth 3
+    5.340 s  2:37:35.340  400 ms  high hammer strikes, off minute tooth 2
+    5.740 s  2:37:35.740  400 ms  high hammer strikes, off minute tooth 1
+
+    """
+  with_worn_step("31.8", "0", () => {
+    expect run_command("chime watch 2:37:30 --slack minute-rack=0.2 --play minute-rack=0.25")
+      == CommandResult { exit_code: 1, stdout: expected }
+  })
+}
+
+test "less play holds a chime's slack within it" with scenarios {
+  with_worn_step("31.95", "0.02", () => {
+    expect run_command("chime watch 2:37:30 --play minute-rack=0.02 --slack minute-rack=0.05")
+      == refusal("--slack minute-rack has to be an angle within its play of 0.02")
+    expect run_command("chime watch 2:37:30 --play minute-rack=0.02 --slack minute-rack=0.02")
+      == run_command("chime watch 2:37:30 --slack minute-rack=0.02")
+  })
+}
+
+test "a play for an unknown part, or for one part twice, is refused" with scenarios {
+  command = "chime watch 2:37"
+  with_worn_step("31.95", "0.02", () => {
+    expect run_command("{command} --play governor=0.1") == refusal(
+      "--play takes slide, hour-cam, hour-rack, quarter-cam, quarter-rack, minute-cam, "
+        + "minute-rack, low-hammer, high-hammer, and not governor"
+    )
+    expect run_command("{command} --play minute-rack=0.02 --play minute-rack=0.02")
+      == refusal("--play minute-rack is given twice")
+  })
+}
+
+test "a play is an angle from 0 to 360" with scenarios {
+  command = "chime watch 2:37"
+  with_worn_step("31.95", "0.02", () => {
+    for amount in ["-0.02", "-0.0001", "360.0001", "0.00001", "x", "1=2", "'1 2'", ""] {
+      expect run_command("{command} --play minute-rack={amount}")
+        == refusal("--play minute-rack has to be an angle from 0 to 360, with up to four places")
+    }
+
+    for rest in ["", "minute-rack", "=1", "--grace 5"] {
+      refused = run_command("{command} --play {rest}")
+      expect refused.exit_code == 2 and refused.stdout == "" and refused.stderr.contains("--play")
+    }
+
+    for amount in ["0", "360"] {
+      expect run_command("{command} --play minute-rack={amount}").stderr == ""
+    }
+  })
+}
+
+test "the hammers' plays together mustn't crowd the teeth" with scenarios {
+  command = "chime watch 2:37"
+  crowded = refusal(
+    "--play is too much for the quarter rack: tooth 2 has to be beyond tooth 1, "
+      + "wherever the hammers sit"
+  )
+  with_watch([("[low-hammer]\nplay 0", "[low-hammer]\nplay 2")], () => {
+    expect run_command("{command} --play high-hammer=0.4999").stderr == ""
+    expect run_command("{command} --play high-hammer=0.5") == crowded
+    expect run_command("{command} --play high-hammer=2 --play low-hammer=0.4999").stderr == ""
+    expect run_command("{command} --play low-hammer=0.5 --play high-hammer=2") == crowded
+    expect run_command("{command} --play low-hammer=5") == refusal(
+      "--play is too much for the hour rack: tooth 1 has to be beyond the rack's rest, "
+        + "wherever the hammers sit"
+    )
+  })
+}
+
+test "no --play excuses a mistake in the file" with scenarios {
+  command = "chime watch 2:37"
+  play = each("-1", "2.5", "0 0")
+  with_watch([("[high-hammer]\nplay 0", "[high-hammer]\nplay {play}")], () => {
+    refused = run_command(command)
+    expect refused.exit_code == 2
+    expect run_command("{command} --play high-hammer=0") == refused
+    expect run_command("{command} --play gong=0") == refused
+  })
+}

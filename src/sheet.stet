@@ -100,15 +100,14 @@ pub fn read_movement(text: Str) -> Movement {
   for unit in Unit.all {
     tooth = crowded_tooth(watch, unit) else continue
     at = sheet.needed(heading_of(unit.rack_part()), :teeth) + tooth
-    before = if tooth == 0 { "the rack's rest" } else { "tooth {tooth}" }
-    fail sheet.mistake(at, "tooth {tooth + 1} has to be beyond {before}, wherever the hammers sit")
+    fail sheet.mistake(at, crowding_message(tooth))
   }
 
   watch
 }
 
 // The first tooth that could reach its pallet out of turn, or be past it while the rack is at rest.
-fn crowded_tooth(watch: Movement, unit: Unit) -> Int? {
+pub fn crowded_tooth(watch: Movement, unit: Unit) -> Int? {
   claim every slack: Slack {
     if result is none and is_within_play(watch, slack) { are_in_turn(watch, slack, unit) }
   }
@@ -122,6 +121,11 @@ fn crowded_tooth(watch: Movement, unit: Unit) -> Int? {
   }
 
   none
+}
+
+pub fn crowding_message(tooth: Int) -> Text {
+  before = if tooth == 0 { "the rack's rest" } else { "tooth {tooth}" }
+  "tooth {tooth + 1} has to be beyond {before}, wherever the hammers sit"
 }
 
 fn Sheet.parse(edit self) {

@@ -1,0 +1,28 @@
+// Tries other plays on a movement, in place of those in its file.
+import ./angle { Angle }
+import ./movement { Movement, Part, Unit }
+import ./sheet
+import ./terms { is_uncrowded }
+
+pub data Trial { part: Part, play: Angle }
+
+// The plays could put this tooth out of turn, so a file that had them would be refused.
+pub data Crowded { unit: Unit, tooth: Int }
+
+// The plays are judged once they're all in, since less in one hammer makes room for the other.
+pub fn with_plays(take filed: Movement, trials: [Trial]) -> Movement {
+  proved require is_uncrowded(filed)
+
+  claim if succeeds { is_uncrowded(result) }
+
+  if trials.is_empty() { return filed }
+
+  var watch = filed
+  for tried in trials { watch.plays[Int(tried.part)] = tried.play }
+  for unit in Unit.all {
+    tooth = sheet.crowded_tooth(watch, unit) else continue
+    fail Crowded { unit, tooth }
+  }
+
+  watch
+}
