@@ -13,9 +13,10 @@ pub type Command =
   | chime(movement: FileName, time: Text, ChimeOptions)  // pull the slide once, at H:MM[:SS[.mmm]]
 
 pub data SweepOptions {
-  tolerance: Size = 25,  // how far a gap may be from the usual one of its kind
-  all: Bool,             // list every fault, and not just the worst few
-  grace: Grace = 0,      // how early or late the minute may turn
+  tolerance: Size = 25,      // how far a gap may be from the usual one of its kind
+  all: Bool,                 // list every fault, and not just the worst few
+  grace: Grace = 0,          // how early or late the minute may turn
+  play: List<(Text, Text)>,  // try a play in place of the file's, as in minute-rack=0.02
 }
 
 pub data ChimeOptions {
@@ -30,7 +31,10 @@ type FileName = Text
     it != "-", "- isn't accepted in place of a file. For a file with that name, write ./-"
 
 Command is cli.Cli
-SweepOptions is cli.Cli { tolerance as "--tolerance MS", grace as "--grace MS" }
+
+SweepOptions is cli.Cli {
+  tolerance as "--tolerance MS", grace as "--grace MS", play as "--play PART=DEGREES"
+}
 
 ChimeOptions is cli.Cli {
   pull as "--pull PERCENT",
@@ -47,7 +51,7 @@ fn plain_command(words: [Str]) -> Command? {
   if file.is_empty() or file[0] == '-' { return none }
 
   if command == "sweep" and (words.size == 2 or (words.size == 3 and words[2] == "--all")) {
-    return :sweep(file, SweepOptions { all: words.size == 3 })
+    return :sweep(file, SweepOptions { all: words.size == 3, play: [] })
   }
 
   if command != "chime" or words.size % 2 == 0 or not (try words[2].get(0)).is_digit() {

@@ -39,6 +39,9 @@ test "a command line is read or refused just as cli.read does it" with scenarios
       "sweep FILE --x",
       "sweep FILE more",
       "sweep --tolerance -1 FILE",
+      "sweep --play slide=1 --play=hour-cam=-1 FILE",
+      "sweep --play slide FILE",
+      "sweep --play FILE",
       "chime FILE",
       "chime FILE -1:00",
       "chime FILE 1:00 --slack slide=-1 --slack a=b=c",

@@ -45,12 +45,12 @@ fn read_part(option: Str, label: Str, edit is_named: [Bool; part_count]) -> Part
   part
 }
 
-fn read_trials(pairs: [(Text, Text)]) -> List<Trial> {
+fn read_trials(filed: Movement, pairs: [(Text, Text)]) -> List<Trial> {
   var trials = List<Trial>(), is_named = [false; part_count]
   for (label, amount) in pairs {
     part = read_part("--play", label, edit is_named)
     if angle.read_degrees(amount) is some(ticks) and Angle.of(ticks) is some(play) {
-      trials.push(Trial { part, play })
+      trials.push(Trial { part, play, filed: filed.play(part) })
     } else {
       fail BadInput {
         message: "--play {label} has to be an angle from 0 to 360, with up to four places",
@@ -109,7 +109,8 @@ fn print_report(write: fn(edit Text, fn(edit Text) fails io.Error) fails io.Erro
 fn run_chime(take filed: Movement, time: Str, options: ChimeOptions) -> Bool {
   proved require is_uncrowded(filed)
 
-  watch = try_plays(filed, read_trials(options.play))
+  trials = read_trials(filed, options.play)
+  watch = try_plays(filed, trials)
   pull = Pull {
     time: dial.read_time(time)
       else fail BadInput { message: "{time} isn't a time, such as 3:07 or 3:07:59.25" },
@@ -123,10 +124,13 @@ fn run_chime(take filed: Movement, time: Str, options: ChimeOptions) -> Bool {
   not fault.faults(watch, pull, options.grace).is_empty()
 }
 
-fn run_sweep(watch: Movement, options: SweepOptions) -> Bool {
-  proved require is_uncrowded(watch)
+fn run_sweep(take filed: Movement, options: SweepOptions) -> Bool {
+  proved require is_uncrowded(filed)
 
-  var study = sweep_report.Study(watch, options.grace, options.tolerance, lists_all: options.all)
+  trials = read_trials(filed, options.play)
+  watch = try_plays(filed, trials)
+  var study =
+    sweep_report.Study(watch, trials, options.grace, options.tolerance, lists_all: options.all)
   print_report((edit out, drain) => study.add_report(edit out, drain))
   study.has_faults()
 }

@@ -1,6 +1,6 @@
 // These tests run the real main on a simulated machine.
 import random
-import server/scenarios { CommandResult, run_command, start_command, write_file }
+import server/scenarios { CommandResult, read_file, run_command, start_command, write_file }
 import ./samples { altered_text, movements_at_random, sheet_text, with_pieces }
 
 // Runs a test's commands beside a file called watch, which is the perfect one with these changes.
@@ -745,7 +745,7 @@ test "less play holds a chime's slack within it" with scenarios {
 }
 
 test "a play for an unknown part, or for one part twice, is refused" with scenarios {
-  command = "chime watch 2:37"
+  command = each("chime watch 2:37", "sweep watch")
   with_worn_step("31.95", "0.02", () => {
     expect run_command("{command} --play governor=0.1") == refusal(
       "--play takes slide, hour-cam, hour-rack, quarter-cam, quarter-rack, minute-cam, "
@@ -757,7 +757,7 @@ test "a play for an unknown part, or for one part twice, is refused" with scenar
 }
 
 test "a play is an angle from 0 to 360" with scenarios {
-  command = "chime watch 2:37"
+  command = each("chime watch 2:37", "sweep watch")
   with_worn_step("31.95", "0.02", () => {
     for amount in ["-0.02", "-0.0001", "360.0001", "0.00001", "x", "1=2", "'1 2'", ""] {
       expect run_command("{command} --play minute-rack={amount}")
@@ -776,7 +776,7 @@ test "a play is an angle from 0 to 360" with scenarios {
 }
 
 test "the hammers' plays together mustn't crowd the teeth" with scenarios {
-  command = "chime watch 2:37"
+  command = each("chime watch 2:37", "sweep watch")
   crowded = refusal(
     "--play is too much for the quarter rack: tooth 2 has to be beyond tooth 1, "
       + "wherever the hammers sit"
@@ -794,12 +794,197 @@ test "the hammers' plays together mustn't crowd the teeth" with scenarios {
 }
 
 test "no --play excuses a mistake in the file" with scenarios {
-  command = "chime watch 2:37"
+  command = each("chime watch 2:37", "sweep watch")
   play = each("-1", "2.5", "0 0")
   with_watch([("[high-hammer]\nplay 0", "[high-hammer]\nplay {play}")], () => {
     refused = run_command(command)
     expect refused.exit_code == 2
     expect run_command("{command} --play high-hammer=0") == refused
     expect run_command("{command} --play gong=0") == refused
+  })
+}
+
+test "less play cures a wrong strike, and the heading says what was tried" with scenarios {
+  expected = """
+    Swept all 43,200 seconds, with each part anywhere within its play.
+    The play of minute-rack is taken as 0.02°. The file has 0.1°.
+
+    WRONG STRIKES
+    None.
+
+    UNEVEN GAPS
+    The usual gap from the quarters to the minutes is 600 ms.
+      It can be 799 ms with the minute rack on step 37 of its cam.
+        Replay: 12:37:29.960 --slack minute-rack=0.02 --slack high-hammer=-0.02
+
+    HAMMER TIMELINES
+    The chime for 12:59 is 12 hours, 3 quarters and 14 minutes.
+      Replay: 12:59:29.960
+    high  ................................................................................
+    low   .....|.........|.........|.........|.........|.........|.........|.........|....
+          0 s                 1 s                 2 s                 3 s
+    high  ..................................................|..............|..............
+    low   .....|.........|.........|.........|...................|..............|.........
+          4 s                 5 s                 6 s                 7 s
+    high  |................|.......|.......|.......|.......|.......|.......|.......|......
+    low   .....|..........................................................................
+          8 s                 9 s                 10 s                11 s
+    high  .|.......|.......|.......|.......|.......|
+    low   ..........................................
+          12 s                13 s                14 s
+
+    The chime with the most uneven gap is 12 hours, 2 quarters and 7 minutes.
+      Replay: 12:37:29.960 --slack minute-rack=0.02 --slack high-hammer=-0.02
+    high  ................................................................................
+    low   .....|.........|.........|.........|.........|.........|.........|.........|....
+          0 s                 1 s                 2 s                 3 s
+    high  ..................................................|..............|..............
+    low   .....|.........|.........|.........|...................|..............|.........
+          4 s                 5 s                 6 s                 7 s
+    high  ......|.......|.......|.......|.......|.......|.......|
+    low   .......................................................
+          8 s                 9 s                 10 s
+
+    """
+  with_worn_step("31.95", "0.02", () => {
+    before = read_file("watch")
+    expect run_command("sweep watch --play minute-rack=0.02")
+      == CommandResult { exit_code: 1, stdout: expected }
+    expect read_file("watch") == before
+  })
+}
+
+test "a tick too much play leaves the wrong strike" with scenarios {
+  expected = """
+    Swept all 43,200 seconds, with each part anywhere within its play.
+    The play of minute-rack is taken as 0.03°. The file has 0.1°.
+
+    WRONG STRIKES
+    In 720 of those seconds, for 720.000 s in all.
+
+           :00            :15            :30            :45
+    12:00  .....................................#......................
+     1:00  .....................................#......................
+     2:00  .....................................#......................
+     3:00  .....................................#......................
+     4:00  .....................................#......................
+     5:00  .....................................#......................
+     6:00  .....................................#......................
+     7:00  .....................................#......................
+     8:00  .....................................#......................
+     9:00  .....................................#......................
+    10:00  .....................................#......................
+    11:00  .....................................#......................
+           . always right   + can be wrong for part of the minute   # for all of it
+
+    The minute rack, on step 37 of the minute cam, strikes 8 minutes for 7 minutes.
+      The rack falls so far that tooth 8 passes its pallet, by 0°.
+      From 12:37:00.000, for 720.000 s in all.
+      Replay: 12:36:59.960 --slack minute-rack=0.03 --slack high-hammer=-0.02
+
+    UNEVEN GAPS
+    The usual gap from the quarters to the minutes is 600 ms.
+      It can be 800 ms with the minute rack on step 37 of its cam.
+        Replay: 12:37:29.960 --slack minute-rack=0.03 --slack high-hammer=-0.0199
+
+    HAMMER TIMELINES
+    The chime for 12:59 is 12 hours, 3 quarters and 14 minutes.
+      Replay: 12:59:29.960
+    high  ................................................................................
+    low   .....|.........|.........|.........|.........|.........|.........|.........|....
+          0 s                 1 s                 2 s                 3 s
+    high  ..................................................|..............|..............
+    low   .....|.........|.........|.........|...................|..............|.........
+          4 s                 5 s                 6 s                 7 s
+    high  |................|.......|.......|.......|.......|.......|.......|.......|......
+    low   .....|..........................................................................
+          8 s                 9 s                 10 s                11 s
+    high  .|.......|.......|.......|.......|.......|
+    low   ..........................................
+          12 s                13 s                14 s
+
+    The commonest wrong strike is 12 hours, 2 quarters and 8 minutes.
+      Replay: 12:36:59.960 --slack minute-rack=0.03 --slack high-hammer=-0.02
+    high  ................................................................................
+    low   .....|.........|.........|.........|.........|.........|.........|.........|....
+          0 s                 1 s                 2 s                 3 s
+    high  ..................................................|..............|............|.
+    low   .....|.........|.........|.........|...................|..............|.........
+          4 s                 5 s                 6 s                 7 s
+    high  ......|.......|.......|.......|.......|.......|.......|
+    low   .......................................................
+          8 s                 9 s                 10 s
+
+    The chime with the most uneven gap is 12 hours, 2 quarters and 7 minutes.
+      Replay: 12:37:29.960 --slack minute-rack=0.03 --slack high-hammer=-0.0199
+    high  ................................................................................
+    low   .....|.........|.........|.........|.........|.........|.........|.........|....
+          0 s                 1 s                 2 s                 3 s
+    high  ..................................................|..............|..............
+    low   .....|.........|.........|.........|...................|..............|.........
+          4 s                 5 s                 6 s                 7 s
+    high  ......|.......|.......|.......|.......|.......|.......|
+    low   .......................................................
+          8 s                 9 s                 10 s
+
+    """
+  with_worn_step("31.95", "0.02", () => {
+    expect run_command("sweep watch --play minute-rack=0.0300 --all")
+      == CommandResult { exit_code: 1, stdout: expected }
+  })
+}
+
+test "the plays are listed in the order given, after the grace" with scenarios {
+  expected = """
+    Swept all 43,200 seconds, with each part anywhere within its play.
+    The minute may turn up to 500 ms early or late.
+    The play of minute-cam is taken as 0.05°. The file has 0.2°.
+    The play of slide is taken as 0°. The file has 0°.
+    The play of hour-rack is taken as 0.05°. The file has 0.05°.
+
+    WRONG STRIKES
+    None.
+
+    UNEVEN GAPS
+    None.
+
+    HAMMER TIMELINES
+    The chime for 12:59 is 12 hours, 3 quarters and 14 minutes.
+      Replay: 12:59:29.960 --grace 500
+    high  ................................................................................
+    low   .....|.........|.........|.........|.........|.........|.........|.........|....
+          0 s                 1 s                 2 s                 3 s
+    high  ..................................................|..............|..............
+    low   .....|.........|.........|.........|...................|..............|.........
+          4 s                 5 s                 6 s                 7 s
+    high  |................|.......|.......|.......|.......|.......|.......|.......|......
+    low   .....|..........................................................................
+          8 s                 9 s                 10 s                11 s
+    high  .|.......|.......|.......|.......|.......|
+    low   ..........................................
+          12 s                13 s                14 s
+
+    """
+  with_watch(
+    [
+      ("play 0\n\n[quarter-cam]", "play 0.05\n[quarter-cam]\nedges 0.2 0 0 0\nsurprise 0.5"),
+      (
+        "[minute-cam]",
+        minute_cam_with([(0, "0.2"), (15, "0.2"), (30, "0.2"), (45, "0.2")])
+          + "\nplay 0.2\nsurprise 0.5",
+      ),
+      ("play 0\n\n[governor]", "[governor]"),
+    ],
+    () => {
+      expect run_command(
+        "sweep watch --play minute-cam=0.05 --grace 500 --play slide=0 --play hour-rack=0.05"
+      ) == CommandResult { stdout: expected }
+    },
+  )
+}
+
+test "each command's help lists --play" with scenarios {
+  with_watch([], () => {
+    expect run_command("{each("sweep", "chime")} --help").stdout.contains("--play PART=DEGREES")
   })
 }

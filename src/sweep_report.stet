@@ -12,6 +12,7 @@ import ./ranking
 import ./rhythm { Rhythm }
 import ./sweep { Finding, Sweep }
 import ./terms { is_uncrowded }
+import ./trial { Trial }
 
 // Play in the minute cam alone is a fault at both edges of 60 steps, which would bury the rest.
 const brief_rows = 3
@@ -19,6 +20,7 @@ const brief_rows = 3
 // All that's found of a movement. Writing the report moves the faults that it lists to the front.
 pub type Study {
   watch: read Movement,
+  trials: [Trial],  // The plays that it has in place of its file's.
   grace: Grace,
   swept: Sweep,
   measured: Rhythm,
@@ -27,11 +29,18 @@ pub type Study {
 }
   claim is_uncrowded(@watch) and @swept.has_real_findings(@watch, @grace)
 
-pub fn Study.new(watch: Movement, grace: Grace, tolerance: Size, lists_all: Bool) -> Study {
+pub fn Study.new(
+  watch: Movement,
+  trials: [Trial],
+  grace: Grace,
+  tolerance: Size,
+  lists_all: Bool,
+) -> Study {
   proved require is_uncrowded(watch)
 
   var study = Study {
     watch,
+    trials,
     grace,
     swept: sweep.sweep(watch, grace),
     measured: Rhythm(watch),
@@ -52,12 +61,21 @@ pub fn Study.add_report<E>(edit self, edit out: Text, drain: fn(edit Text) fails
     out.add("The minute may turn up to {@grace} ms early or late.\n")
   }
 
+  for tried in @trials { add_trial(edit out, tried) }
   out.add("\nWRONG STRIKES\n")
   @add_wrong_strikes(edit out, drain)
   out.add("\nUNEVEN GAPS\n")
   @add_uneven_gaps(edit out, drain)
   out.add("\nHAMMER TIMELINES\n")
   @add_timelines(edit out, drain)
+}
+
+fn add_trial(edit out: Text, tried: Trial) {
+  out.add("The play of {tried.part.label} is taken as ")
+  add_degrees(edit out, tried.play)
+  out.add("°. The file has ")
+  add_degrees(edit out, tried.filed)
+  out.add("°.\n")
 }
 
 fn Study.rows(self, faults: Int) -> Int {

@@ -15,7 +15,7 @@ fn expect_the_plain_report(watch: Movement, tolerance: Size) {
 fn expect_the_report(watch: Movement, grace: Grace, tolerance: Size, swept: plain_sweep.Sweep) {
   uneven = plain_gaps.uneven_gaps(watch, tolerance)
   for lists_all in [false, true] {
-    var study = Study(watch, grace, tolerance, lists_all), out = "", drained = ""
+    var study = Study(watch, [], grace, tolerance, lists_all), out = "", drained = ""
     study.add_report(edit out, (edit written) => {
       drained.add(written)
       written.clear()

@@ -4,7 +4,11 @@ import ./movement { Movement, Part, Unit }
 import ./sheet
 import ./terms { is_uncrowded }
 
-pub data Trial { part: Part, play: Angle }
+pub data Trial {
+  part: Part,
+  play: Angle,   // What the part has for this run.
+  filed: Angle,  // What it has in the file.
+}
 
 // The plays could put this tooth out of turn, so a file that had them would be refused.
 pub data Crowded { unit: Unit, tooth: Int }
