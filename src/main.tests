@@ -121,23 +121,30 @@ fn expect_each_printed_replay(watch: Movement, options: Str) {
   with_watch([], () => {
     write_file("watch", sheet_text(watch))
     swept = run_command("sweep watch{options}")
-    lines = swept.stdout.lines()
-    var replayed = 0
-    for index, line in lines {
+    for line in swept.stdout.lines() {
       if line.contains("Replay: ") { expect line.ends_with(options) }
-      if line.contains(" rack, on step ") {
-        again = run_command("chime watch {lines[index + 3].trim_prefix("  Replay: ")}")
-        expect again.exit_code == 1 and again.stdout.contains("{line}\n{lines[index + 1].trim()}\n")
-        replayed += 1
-      } else if line.strip_prefix("  It can be ") is some(rest) {
-        again = run_command("chime watch {lines[index + 1].trim_prefix("    Replay: ")}")
-        expect again.stdout.contains(" {rest.cut(' ').0} ms  ")
-        replayed += 1
-      }
     }
 
-    expect swept.exit_code == if replayed == 0 { 0 } else { 1 }
+    expect_the_replays_of(swept)
   })
+}
+
+fn expect_the_replays_of(swept: CommandResult) {
+  lines = swept.stdout.lines()
+  var replayed = 0
+  for index, line in lines {
+    if line.contains(" rack, on step ") {
+      again = run_command("chime watch {lines[index + 3].trim_prefix("  Replay: ")}")
+      expect again.exit_code == 1 and again.stdout.contains("{line}\n{lines[index + 1].trim()}\n")
+      replayed += 1
+    } else if line.strip_prefix("  It can be ") is some(rest) {
+      again = run_command("chime watch {lines[index + 1].trim_prefix("    Replay: ")}")
+      expect again.stdout.contains(" {rest.cut(' ').0} ms  ")
+      replayed += 1
+    }
+  }
+
+  expect swept.exit_code == if replayed == 0 { 0 } else { 1 }
 }
 
 test "each printed replay shows its fault or its gap, however far out the movement is"
@@ -987,4 +994,64 @@ test "each command's help lists --play" with scenarios {
   with_watch([], () => {
     expect run_command("{each("sweep", "chime")} --help").stdout.contains("--play PART=DEGREES")
   })
+}
+
+test "a replay repeats --play just if its slack is beyond the file's play" with scenarios {
+  with_worn_step("31.8", "0", () => {
+    swept = run_command("sweep watch --play minute-rack=0.2 --grace 5 --play slide=1")
+    expect swept.stdout.contains(
+      " 12:36:59.960 --slack minute-rack=0.2 --grace 5 --play minute-rack=0.2 --play slide=1\n"
+    )
+    expect swept.stdout.contains("  Replay: 12:59:29.960 --grace 5\n")
+    expect_the_replays_of(swept)
+  })
+
+  // Each replay's slack is at the very end of the file's play.
+  with_worn_step("31.95", "0.02", () => {
+    swept = run_command("sweep watch --play minute-rack=0.1 --play slide=1")
+    expect swept.stdout.contains(" --slack minute-rack=0.1 --slack high-hammer=-0.02\n")
+    expect not swept.stdout.contains("--play")
+  })
+}
+
+test "a replay with more play in one hammer keeps the other's less" with scenarios {
+  with_watch([("[low-hammer]\nplay 0", "[low-hammer]\nplay 2")], () => {
+    swept = run_command("sweep watch --play high-hammer=2.1 --play low-hammer=0")
+    expect swept.stdout.contains("high-hammer=-2.1 --play high-hammer=2.1 --play low-hammer=0\n")
+    expect_the_replays_of(swept)
+  })
+}
+
+test "a sweep with --play is that of the file with those plays written in, and its replays work"
+    with scenarios {
+  set_time_limit(120s)
+  var rng = random.new(each(0..12))
+  for unfitted in movements_at_random(edit rng) {
+    is_graced = rng.chance(0.3)
+    filed = if is_graced { with_pieces(unfitted, edit rng) } else { copy unfitted }
+    grace = if is_graced { rng.between(1, 30_000) } else { 0 }
+
+    // Some hammers get too much, and then the written file is refused.
+    var written = copy filed, options = "", heading = "", parts = copy Part.all
+    rng.shuffle(edit parts)
+    for part in parts[..rng.between(1, parts.size)] {
+      (before, play) = (filed.play(part), [0, rng.below(500), rng.below(28_000)][rng.below(3)])
+      written.plays[Int(part)] = play
+      options.add(" --play {part.label}={degrees(play)}")
+      heading.add(
+        "The play of {part.label} is taken as {degrees(play)}°. The file has {degrees(before)}°.\n"
+      )
+    }
+
+    with_watch([], () => {
+      write_file("watch", sheet_text(filed))
+      write_file("written", sheet_text(written))
+      expected = run_command("sweep written --grace {grace}")
+      swept = run_command("sweep watch{options} --grace {grace}")
+      expect swept.exit_code == expected.exit_code
+      expect swept.stdout.replace("{options}\n", "\n")
+        == expected.stdout.replace("\nWRONG STRIKES", "{heading}\nWRONG STRIKES")
+      if expected.exit_code != 2 { expect_the_replays_of(swept) }
+    })
+  }
 }

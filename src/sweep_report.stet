@@ -89,11 +89,11 @@ fn Study.add_wrong_strikes<E>(edit self, edit out: Text, drain: fn(edit Text) fa
   drain(edit out)
   for unit in Unit.all {
     count = @swept.findings[Int(unit)].size
-    (watch, grace, listed) = (@watch, @grace, @rows(count))
+    (watch, trials, grace, listed) = (@watch, @trials, @grace, @rows(count))
     edit findings = @swept.findings[Int(unit)]
     ranking.sort_first(edit findings, listed, (a, b) => a.is_worse_than(b, watch))
     for found in findings[..listed] {
-      add_finding(edit out, watch, grace, found)
+      add_finding(edit out, watch, trials, grace, found)
       drain(edit out)
     }
 
@@ -128,7 +128,7 @@ fn add_extent(edit out: Text, swept: Sweep) {
   out.add("       . always right   + can be wrong for part of the minute   # for all of it\n")
 }
 
-fn add_finding(edit out: Text, watch: Movement, grace: Grace, found: Finding) {
+fn add_finding(edit out: Text, watch: Movement, trials: [Trial], grace: Grace, found: Finding) {
   // So a blame that's printed is the one that its replay gives.
   proved require is_uncrowded(watch), sweep.has_a_replay(watch, grace, found)
 
@@ -142,11 +142,11 @@ fn add_finding(edit out: Text, watch: Movement, grace: Grace, found: Finding) {
   out.add(", for ")
   add_seconds(edit out, found.duration)
   out.add(" in all.\n")
-  add_replay(edit out, example, grace)
+  add_replay(edit out, example, trials, grace)
 }
 
 // What to give the chime command, after the movement, to make this pull.
-fn add_replay(edit out: Text, pull: Pull, grace: Grace) {
+fn add_replay(edit out: Text, pull: Pull, trials: [Trial], grace: Grace) {
   out.add("  Replay: ")
   add_time(edit out, pull.time)
   for part in Part.all {
@@ -157,6 +157,11 @@ fn add_replay(edit out: Text, pull: Pull, grace: Grace) {
   }
 
   if grace > 0 { out.add(" --grace {grace}") }
+  for tried in trial.needed_for(trials, pull.slack) {
+    out.add(" --play {tried.part.label}=")
+    add_degrees(edit out, tried.play)
+  }
+
   out.push('\n')
 }
 
@@ -181,7 +186,7 @@ fn Study.add_uneven_gaps<E>(edit self, edit out: Text, drain: fn(edit Text) fail
 
     for gap in of_kind[..listed] {
       add_gap(edit out, gap.place, gap.length)
-      add_replay(edit out, @measured.example(gap.place, gap.length), @grace)
+      add_replay(edit out, @measured.example(gap.place, gap.length), @trials, @grace)
       drain(edit out)
     }
 
@@ -224,6 +229,6 @@ fn Study.add_drawing(self, edit out: Text, title: Str, pull: Pull) {
   out.add("{title} is ")
   chime_report.add_tally(edit out, @watch, pull, blows)
   out.add(".\n")
-  add_replay(edit out, pull, @grace)
+  add_replay(edit out, pull, @trials, @grace)
   lanes.draw(edit out, @watch, blows)
 }

@@ -1,5 +1,6 @@
 // Tries other plays on a movement, in place of those in its file.
 import ./angle { Angle }
+import ./chime { Slack }
 import ./movement { Movement, Part, Unit }
 import ./sheet
 import ./terms { is_uncrowded }
@@ -29,4 +30,10 @@ pub fn with_plays(take filed: Movement, trials: [Trial]) -> Movement {
   }
 
   watch
+}
+
+// The trials that a replay has to repeat, so that chime accepts its slack. If it needs one, it has
+// them all, since more play in one hammer may only be accepted beside less in the other.
+pub fn needed_for(trials: [Trial], slack: Slack) -> [Trial] {
+  if trials.any(tried => slack.of(tried.part).abs() > tried.filed) { trials } else { [] }
 }
