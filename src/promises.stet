@@ -1,5 +1,5 @@
 // The spec's three rules, stated from its words and proved of the code that simulates a pull.
-import ./chime { Blow, Pull }
+import ./chime { Blow, Pull, Slack }
 import ./dial { Time }
 import ./fault { Grace }
 import ./gaps
@@ -12,6 +12,7 @@ import ./terms {
   blows_owed, drop_onto, ends_gap, is_uncrowded, is_within_play, is_within_grace, lands_on,
   last_landing, pallet_at, passes, slide_reaches, step_owed, tells, tells_within,
 }
+import ./trial { Trial }
 
 // Each step arrives on time, and lets just the teeth that it stands for pass their pallets.
 spec fn is_cut_true(watch: Movement, unit: Unit) -> Bool {
@@ -369,6 +370,50 @@ pub proof fn each_replay_has_its_gap(watch: Movement, tolerance: Size, index: Si
       and is_within_play(watch, replay.slack)
       and any at in 1..blows.size { ends_gap(watch, replay, blows, at, gap.place, gap.length) }
   }
+}
+
+spec fn names_each_part_once(trials: [Trial]) -> Bool {
+  every later in 0..trials.size {
+    every first in 0..later { trials[first].part != trials[later].part }
+  }
+}
+
+// So all of the above holds of a run with --play, as it would with those plays written in the file.
+pub proof fn a_trial_changes_just_its_plays(filed: Movement, trials: [Trial]) {
+  require is_uncrowded(filed), names_each_part_once(trials)
+
+  claim if trial.with_plays(filed, trials) returns watch {
+    is_uncrowded(watch)
+      and watch == Movement { ..filed, plays: watch.plays }
+      and every tried in trials { watch.plays[Int(tried.part)] == tried.play }
+      and every part: Part {
+        watch.plays[Int(part)] == filed.plays[Int(part)]
+          or any tried in trials { tried.part == part }
+      }
+  }
+}
+
+// The harm is a replay that chime refuses, because the file has less play than the sweep tried.
+pub proof fn a_replay_has_the_play_that_it_needs(filed: Movement, trials: [Trial], slack: Slack) {
+  require is_uncrowded(filed), every tried in trials { tried.filed == filed.plays[Int(tried.part)] }
+
+  claim if trial.with_plays(filed, trials) returns swept and is_within_play(swept, slack) {
+    trial.with_plays(filed, trial.needed_for(trials, slack)) returns replayed
+      and is_within_play(replayed, slack)
+  }
+}
+
+// So a replay has the same faults whether or not it repeats the plays.
+pub proof fn only_the_slack_moves_a_part(
+  watch: Movement,
+  other: Movement,
+  pull: Pull,
+  grace: Grace,
+  unit: Unit,
+) {
+  require other == Movement { ..watch, plays: other.plays }
+
+  claim fault.fault_of(other, pull, grace, unit) == fault.fault_of(watch, pull, grace, unit)
 }
 
 proof fn the_dial_counts_the_time(watch: Movement, pull: Pull, unit: Unit) {
