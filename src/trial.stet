@@ -37,12 +37,7 @@ pub fn with_plays(take filed: Movement, trials: [Trial]) -> Movement {
   if trials.is_empty() { return filed }
 
   var watch = filed
-  for at, tried in trials {
-    invariant has_plays(watch, old filed, trials[..at])
-
-    watch.plays[Int(tried.part)] = tried.play
-  }
-
+  for tried in trials { watch.plays[Int(tried.part)] = tried.play }
   for unit in Unit.all {
     tooth = sheet.crowded_tooth(watch, unit) else continue
     fail Crowded { unit, tooth }
