@@ -47,6 +47,28 @@ Both exit with 0 if all is well, 1 for a wrong strike (or in a sweep, an uneven 
 in the arguments or the file, and 3 if the output couldn't be written. [NOTES.md](NOTES.md) has the
 model's finer rules.
 
+## Trying another play
+**`--play PART=DEGREES`** goes with either command. For that run, the part has that play in place of
+the file's, whether it's less or more, and the file isn't changed. Give it once for each part, by the
+name that `--slack` uses. A play that the file couldn't have is refused. Would rebushing the worn
+watch's minute rack cure its wrong strike at 37 minutes past?
+
+    tmp/repeater sweep movements/worn.txt --play minute-rack=0.02
+
+    Swept all 43,200 seconds, with each part anywhere within its play.
+    The play of minute-rack is taken as 0.02°. The file has 0.1°.
+
+    WRONG STRIKES
+    In 104 of those seconds, for 27.500 s in all.
+
+           :00            :15            :30            :45
+    12:00  +.............++.............++.............++.............+
+
+It would: the `#` has gone from the map, though the cams' faults remain.
+
+A chime's `--slack` has to be within the play for that run. So if a replay needs more play than the
+file has, it ends with the sweep's `--play` options, and can still be given to `chime` as it stands.
+
 ## Letting a sound watch pass
 Any play in a cam makes the minute turn a little early or late. That's harmless, but if one cam turns
 before another, the chime is a quarter or an hour out. A grace excuses the first, and surprise pieces
@@ -138,6 +160,11 @@ and every run that finishes.
   at that place.
 - If it finds gaps at just two places of a kind, it finds both uneven or neither.
 
+**Of a run with `--play`,** if it's accepted:
+- Its movement is the file's with just those plays changed, so all of the above holds of it.
+- The plays that a replay repeats are accepted too, and its slack is within what the parts then have.
+  It has the same faults whether or not it repeats them.
+
 ## What's only tested
 - That no run panics or goes on for ever.
 - The sweep's map and totals, which are added up from its wrong times. Also how long each fault
@@ -156,4 +183,7 @@ and every run that finishes.
 - That the file's numbers and the arguments are read as they were written, and the wording, figures
   and drawing of the reports. Each is compared with a plain version too. Random movements are also
   written to a file and swept, and each printed replay is given to `chime`.
+- Which `--play` options are refused, the file's plays that a sweep notes for its heading and replays,
+  and that a replay without `--play` has the same gaps. Random trials are compared with a sweep of
+  the file with those plays written in, and each printed replay is given to `chime`.
 - The exit codes.

@@ -64,3 +64,19 @@ code=0
 grep -qF 'In 43,200 of those seconds, for 43,200.000 s in all.' out
 [ "$(grep -c ' rack, on step ' out)" = 14004 ]
 [ "$(grep -c 'It can be' out)" = 129 ]
+
+# The same plays, tried on a file that has none, give the same report.
+mv out written
+plays=$(awk '/^\[/ { part = substr($1, 2, length($1) - 2) } /^play/ { print "--play", part "=" $2 }' watch)
+grep -v '^play' watch > tight
+code=0
+"$PROGRAM" sweep tight --all --grace 29999 $plays > out || code=$?
+[ "$code" = 1 ]
+[ "$(grep -c '^The play of' out)" = 9 ]
+sed '/^The play of/d; s/ --play .*//' out | cmp - written
+
+code=0
+"$PROGRAM" chime tight 1:00 --slack slide=360 --slack hour-rack=360 --slack quarter-rack=360 \
+  --slack minute-rack=360 $plays > out || code=$?
+[ "$code" = 1 ]
+[ "$(grep -c 'hammer strikes' out)" = 32 ]

@@ -30,6 +30,11 @@ expect_text out 'In 824 of those seconds, for 747.500 s in all.'
 expect_text out 'The minute rack, on step 37 of the minute cam, strikes 8 minutes for 7 minutes.'
 expect_text out 'It can be 560 ms from tooth 9 to tooth 8 of the hour rack.'
 
+# Less play in the minute rack cures the worn step, as README.md shows.
+expect_exit 1 "$PROGRAM" sweep "$movements/worn.txt" --play minute-rack=0.02
+expect_text out 'The play of minute-rack is taken as 0.02°. The file has 0.1°.'
+expect_text out 'In 104 of those seconds, for 27.500 s in all.'
+
 # The sound movement needs both its grace and its pieces.
 expect_exit 0 "$PROGRAM" sweep "$movements/sound.txt" --grace 500
 expect_exit 1 "$PROGRAM" sweep "$movements/sound.txt" --grace 499
