@@ -122,24 +122,26 @@ each other, and the sweep walks through all twelve hours. The largest movement t
 of a second.
 
 ## What's proved
-The promises are in src/promises.stet, in words that src/terms.stet defines from the measurements
-alone. Those about what's printed are on the functions that print it, and the lemmas are in
-src/proofs. They cover every movement that a file can give, with any surprise pieces and any grace,
-and every run that finishes.
+These hold for every movement that a file can give, with any surprise pieces and any grace, in every
+run that finishes. They're proved of the simulation and the sweep's search. That the commands give
+those your measurements and options, and print the answers rightly, is only tested, except where a
+rule below says more. The promises are in src/promises.stet, or on the functions that print.
 
 **Of a pull,** such as the one that `chime` makes:
 - A perfect movement sounds the right gongs, in the right order, for the time shown when its racks
   landed. Perfect means that every step arrives on time and passes just its own teeth, the racks land
   together, the slide reaches every hour, and no part is out of its place. Its pieces may be any size.
 - A pull that stops short strikes nothing, and nor does a slide that can't reach the hour cam.
-- Each rack lands on the step that the rules of the surprise pieces give, and the chime is judged
-  against the minute that the rules of the grace give.
-- If a full pull has no rack to blame, it sounded the whole of that minute, which is within the grace
-  of the time shown. With any wider grace, it still has no rack to blame.
+- Each rack lands on the step, and the chime is judged against the minute, that the rules in "Letting
+  a sound watch pass" give.
+- If a full pull has no rack to blame, it sounded just the right gongs for that minute, which is
+  within the grace of the time shown. With any wider grace, it still has no rack to blame.
 - A rack that's blamed really struck the wrong number of blows for that minute. The step that's named
   is the one, and the only one, that it landed on, perhaps by way of its piece.
-- The cause is true: the slide fell short of that step, or the step isn't the one for that minute,
-  or it is and the rack stopped before a tooth that was due, or passed one that wasn't.
+- The kind of fault is right: the slide fell short, the rack landed on the wrong step, or it landed
+  on the right one and passed too few teeth or too many. Whether the right step "has gone by" or "has
+  yet to arrive" isn't proved, and can be wrong if the rack lands on a surprise piece
+  ([REVIEWS.md](REVIEWS.md)).
 - The blows sound in their order, and none before the last rack has landed, for any file that's
   accepted and any slack within the play. A fast governor can put two in the same millisecond.
 - The table that `chime` prints has a row for each of those blows and for no other, in that order and
@@ -150,20 +152,21 @@ and every run that finishes.
 - It misses no wrong moment. At any time that it doesn't call wrong, a full pull sounds a time
   within the grace. If it has no wrong strike to report, that's so at all times.
 - At each time that it calls wrong, some pull has a rack to blame.
-- Each wrong strike that it finds has a replay within the play, which lands at the time given and has
-  that very fault: the same rack, step, counts and cause. So all of the above holds of its blame.
-  That's still true of each one that the report prints, after it has ranked them.
-- It finds every fault that a pull can have, from that time or an earlier one.
-- It misses no uneven gap. If any full pull has a gap that's more than the tolerance from the length
-  that its place is judged by, the sweep finds that place, at least that far out.
+- Each wrong strike that it finds or lists really happens. Its replay is within the play, lands at
+  the "From" time, and has the same rack, step, counts and kind of fault.
+- It finds every fault that a pull can have, with a "From" time no later than that pull lands.
+- It misses no uneven gap. If any full pull has a gap that's more than the tolerance from the usual
+  one (or from the other of a pair), the sweep finds that place, at least that far out. Working out
+  the length to compare it with is only tested.
 - The replay of each gap that it finds is a full pull within the play, which has a gap of that length
   at that place.
 - If it finds gaps at just two places of a kind, it finds both uneven or neither.
 
 **Of a run with `--play`,** if it's accepted:
-- Its movement is the file's with just those plays changed, so all of the above holds of it.
-- The plays that a replay repeats are accepted too, and its slack is within what the parts then have.
-  It has the same faults whether or not it repeats them.
+- Trying those plays changes them and nothing else in the movement, so all of the above still holds.
+- A replay is given the `--play` options that its slack needs, and `chime` allows those plays. That
+  relies on the sweep noting the file's own plays rightly, which is only tested.
+- A replay has the same wrong strikes with or without those options.
 
 ## What's only tested
 - That no run panics or goes on for ever.
@@ -183,7 +186,7 @@ and every run that finishes.
 - That the file's numbers and the arguments are read as they were written, and the wording, figures
   and drawing of the reports. Each is compared with a plain version too. Random movements are also
   written to a file and swept, and each printed replay is given to `chime`.
-- Which `--play` options are refused, the file's plays that a sweep notes for its heading and replays,
-  and that a replay without `--play` has the same gaps. Random trials are compared with a sweep of
-  the file with those plays written in, and each printed replay is given to `chime`.
+- Which `--play` options are refused, that both commands use the rest, the sweep's heading, and that
+  a replay without `--play` has the same gaps. Random trials are compared with a sweep of the file
+  with those plays written in, and each printed replay is given to `chime`.
 - The exit codes.
