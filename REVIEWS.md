@@ -67,3 +67,53 @@ These follow the rules as written, but could mislead a watchmaker. I saw each of
   if the hammers stay locked. With perfect.txt's hour step 1 at 4 and its minute step 1 at 3,
   `chime 1:01:30` strikes nothing and rightly blames both racks.
 - `--help` exits with 101, and not README.md's 3, if it can't be written. The reports exit with 3.
+
+## 2027-01-07, a second review, at 46a214f
+One bug, which is a panic in `sweep`. I found no wrong answer in a run that finished. The code is as
+it was, so the two bugs above still stand.
+
+### What I tried
+I looked at the parts that README.md calls only tested, and that the review above doesn't mention.
+- 4,200 movements with a few ticks of play, against a model of my own that tries every slack of the
+  slide, racks and hammers, at every time. It checked the map, the totals, each fault's "From" and
+  duration, the usual gaps, the pairs, that just the uneven places are listed, and that replays move
+  the fewest parts and land at the best moment.
+- Those and 20,000 with more play, for the degrees in each reason, the order of the faults, the
+  short report against `--all`, and the drawings. I didn't check the order of ties.
+- Every row of the table, and the lanes, in about 50,000 chimes.
+- The worn watch laid out in 3,000 ways, which all gave the same report. With one number spoiled in
+  each, the message named the right line. Also units, other encodings and other line ends.
+- A search for a slow movement. The slowest of 3,000 sweeps in 0.3 s.
+
+### Bug
+**3. `sweep` panics partway through the report of a watch that has a quarter piece and a shallow hour
+step.** Make these five changes to movements/perfect.txt, and sweep it with no options:
+
+| Under | Change | The fault |
+|-|-|-|
+| `[hour-cam]` | the first of `depths` to `5.01` | step 1 barely passes its tooth |
+| `[hour-cam]` | the first of `edges` to `-0.1` | one o'clock comes a second early |
+| `[quarter-cam]` | add `surprise 0.5` | |
+| `[minute-cam]` | the last of `depths` to `58.5` | step 59 is worn |
+| `[low-hammer]` | `play 0.02` | |
+
+- It prints the wrong strikes, and then exits with 101 and
+  `stopped: Panic at src/rhythm.stet:187 "some pull has that gap"`. There are no uneven gaps and no
+  timelines. `--all` and `--grace 1000` end the same way.
+- It should finish the report and exit with 1. The file is accepted, and by NOTES.md's rules 7 and 8
+  it has to list, with a replay, the pause from the hours to the minutes on minute step 59. That can
+  be 951 ms, where 900 is usual. `chime FILE 12:59:58.960 --slack low-hammer=0.01` sounds it.
+- With any one of the five changes left out, the sweep finishes. It also does with
+  `--play low-hammer=0.01`, and lists that 951 ms, but it panics with `--play low-hammer=0.0101`.
+- So asking whether a watch will stand more wear can set it off. With a depth of 5.1 and a play of
+  0.05 in that table, the file sweeps, but `--play low-hammer=0.15` panics.
+- It's rare: I met it once in 13,000 random movements, and 30 times in 11,000 that I aimed at it. All
+  31 had a piece on the quarter cam.
+
+### For the owner to decide
+- **A lone CR doesn't end a comment,** so the measurement after it is skipped with no warning. In
+  worn.txt, put `# note` and a CR, with no LF, before the minute rack's `play 0.1`. Step 37's wrong
+  strike goes. The same happens with U+2028, though an editor may show either as a new line. If all
+  of worn.txt's lines end in CR, it's refused, but with "[governor] speed is missing".
+- **A file is read whole, with no limit on its size.** `sweep /dev/zero` ran until it was killed
+  (exit code 137). A file of 20 MB is read rightly.
