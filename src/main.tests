@@ -1055,3 +1055,32 @@ test "a sweep with --play is that of the file with those plays written in, and i
     })
   }
 }
+
+// The quarter piece is only out at 12:59:59 if the hour rack is on step 1, which barely strikes.
+fn with_shallow_hour(low_hammer_play: Str, scene: fn()) {
+  with_watch(
+    [
+      ("depths 7.5", "depths 5.01"),
+      ("edges  0", "edges -0.1"),
+      ("[quarter-cam]", "[quarter-cam]\nsurprise 0.5"),
+      ("54 58\n\n", "54 58.5\n\n"),
+      ("[low-hammer]\nplay 0", "[low-hammer]\nplay {low_hammer_play}"),
+    ],
+    scene,
+  )
+}
+
+test "a sweep finishes, though only a shallow hour brings a gap's steps together" with scenarios {
+  (play, options) = each(("0.02", ""), ("0.01", " --play low-hammer=0.0101"))
+  with_shallow_hour(play, () => {
+    swept = run_command("sweep watch{options}")
+    expect swept.exit_code == 1 and swept.stderr == ""
+    expect gaps_in(swept).ends_with("""
+      The usual gap from the hours to the minutes is 900 ms.
+        It can be 951 ms with the minute rack on step 59 of its cam.
+          Replay: 12:59:58.960 --slack low-hammer=0.01
+
+      """)
+    expect_the_replays_of(swept)
+  })
+}
