@@ -16,7 +16,9 @@ pub data Uneven {
 // The places whose gap can be more than `tolerance` milliseconds from its standard, kind by kind.
 pub fn uneven_gaps(measured: Rhythm, tolerance: Size) -> List<Uneven> {
   claim every kind: Kind { lists_kind(result, measured, kind, tolerance) }
-  claim every gap in result { gap.place.exists() }
+  claim every gap in result {
+    gap.place.exists() and measured.can_find(gap.place, gap.length)
+  }
 
   var uneven = List<Uneven>()
   uneven.reserve_exact(80)
@@ -35,11 +37,12 @@ pub fn uneven_gaps(measured: Rhythm, tolerance: Size) -> List<Uneven> {
 fn add_uneven(edit uneven: List<Uneven>, measured: Rhythm, kind: Kind, tolerance: Size) {
   proved require every gap in uneven { gap.place.kind != kind }
   claim lists_kind(uneven, measured, kind, tolerance)
-  claim extends(old uneven, uneven, kind)
+  claim extends(old uneven, uneven, measured, kind)
 
   survey = Survey(measured, kind)
   for at in 0..survey.count {
-    invariant extends(old uneven, uneven, kind) and lists(uneven, survey, kind, at, tolerance)
+    invariant extends(old uneven, uneven, measured, kind)
+      and lists(uneven, survey, kind, at, tolerance)
 
     if not survey.is_listed(at, tolerance) { continue }
     place = survey.entries[at].place

@@ -5,8 +5,8 @@ import ./movement { Movement, Part, Unit }
 import ./plain_gaps
 import ./plain_rhythm { angles_in }
 import ./samples {
-  altered, all_kinds_at_random, perfect, slack_at_random, tiny_at_random, wild_at_random,
-  with_loose_cams, with_pieces, worn_at_random,
+  altered, all_kinds_at_random, marginal_at_random, perfect, slack_at_random, tiny_at_random,
+  wild_at_random, with_loose_cams, with_pieces, worn_at_random,
 }
 
 // The uneven gaps with their examples, worst first.
@@ -109,15 +109,16 @@ test "whichever tooth is bent, no kind of gap blames only good ones" (seed: u32)
   }
 }
 
+fn expect_the_gap(watch: Movement, replay: Pull, place: Place, length: Int) {
+  expect Part.all.all(part => replay.slack.of(part).abs() <= watch.play(part))
+  expect angles_in(watch, replay)
+    .any(((heard, angle)) => heard == place and chime.time_to_gather(watch, angle) == length)
+}
+
 test "each example has its gap" {
   var rng = random.new(each(0..40))
   for watch in all_kinds_at_random(edit rng) {
-    for gap in written_out(watch, 25) {
-      expect Part.all.all(part => gap.example.slack.of(part).abs() <= watch.play(part))
-      expect angles_in(watch, gap.example).any(
-        ((place, angle)) => place == gap.place and chime.time_to_gather(watch, angle) == gap.length
-      )
-    }
+    for gap in written_out(watch, 25) { expect_the_gap(watch, gap.example, gap.place, gap.length) }
   }
 }
 
@@ -214,5 +215,27 @@ test "it agrees with the plain search on movements with surprise pieces" (seed: 
   }
 
   watch = with_pieces(without, edit rng)
+  expect written_out(watch, 0) == plain_gaps.uneven_gaps(watch, 0)
+}
+
+test "every gap that's measured has a replay, at its shortest and at its longest" (seed: u32) {
+  set_time_limit(120s)
+  var rng = random.new(seed)
+  watch = marginal_at_random(edit rng)
+  measured = Rhythm(watch)
+  for kind in Kind.all {
+    survey = Survey(measured, kind)
+    for entry in survey.entries[..survey.count] {
+      for length in [entry.spread.shortest, entry.spread.longest] {
+        expect_the_gap(watch, measured.example(entry.place, length), entry.place, length)
+      }
+    }
+  }
+}
+
+test "it agrees with the plain search where the hour decides" (seed: u32) {
+  set_time_limit(120s)
+  var rng = random.new(seed)
+  watch = marginal_at_random(edit rng)
   expect written_out(watch, 0) == plain_gaps.uneven_gaps(watch, 0)
 }

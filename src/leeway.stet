@@ -215,6 +215,7 @@ Moment is Ordered
 // The first middle of a minute at which all the racks can land, or failing that, the first time.
 pub fn best_moment(chances: [Chance; 3]) -> Moment? {
   claim if result is some(moment) { are_open(chances, moment.time) }
+  claim result is not none or every time in 0..twelve_hours { not are_open(chances, time) }
 
   first = try first_moment(chances)
   middle = first_open(chances, in_middle: true)

@@ -372,6 +372,16 @@ pub proof fn each_replay_has_its_gap(watch: Movement, tolerance: Size, index: Si
   }
 }
 
+// The harm is a report that stops partway, at a gap whose replay the search has passed over.
+pub proof fn each_listed_gap_has_a_replay(watch: Movement, tolerance: Size, index: Size) {
+  claim if Rhythm(watch) returns measured
+      and gaps.uneven_gaps(measured, tolerance) returns listed
+      and listed.get(index) is some(gap)
+      and measured.find_example(gap.place, gap.length) returns replay {
+    replay is not none
+  }
+}
+
 spec fn names_each_part_once(trials: [Trial]) -> Bool {
   every later in 0..trials.size {
     every first in 0..later { trials[first].part != trials[later].part }

@@ -52,6 +52,10 @@ pub fn Rhythm.spread(self, place: Place) -> Spread? {
     }
   }
 
+  claim if place.exists() and result is some(ends) {
+    @can_find(place, ends.shortest) and @can_find(place, ends.longest)
+  }
+
   all = try @lengths(@whole, place)
 
   // If the gap has just one length, that's its own.
@@ -67,8 +71,14 @@ fn Rhythm.lengths(self, leeway: Leeway, place: Place) -> Range? {
     }
   }
 
+  claim if leeway.is_part_of(@watch) and place.exists() and result is some(ends) {
+    @leads_to(leeway, place, ends.least) and @leads_to(leeway, place, ends.most)
+  }
+
   var angles: Range? = none
   for way in 0..ways(@watch, place.kind) {
+    invariant @leads_to_ends(leeway, place, angles)
+
     // It takes in every gap of the ways so far.
     invariant every heard: Hearing {
       if heard.is_possible(@watch, leeway, place) and heard.way(@watch, place.kind) < way {
@@ -127,6 +137,8 @@ fn Rhythm.angles_of_way(self, leeway: Leeway, place: Place, way: Int) -> Range? 
     includes(result, pitch(@watch, place))
   }
 
+  claim if 0 <= way < ways(@watch, place.kind) { @leads_to_ends(leeway, place, result) }
+
   (quarter, minute) = steps_of(@watch, place, way)
   prove every heard: Hearing {
     if heard.is_possible(@watch, leeway, place) and heard.way(@watch, place.kind) == way {
@@ -141,6 +153,8 @@ fn Rhythm.angles_of_way(self, leeway: Leeway, place: Place, way: Int) -> Range? 
 
   var angles: Range? = none
   for hour in reverse 0..Unit.hour.steps {
+    invariant if 0 <= way < ways(@watch, place.kind) { @leads_to_ends(leeway, place, angles) }
+
     // It takes in every gap of this way with the hours so far.
     invariant every heard: Hearing {
       if heard.is_possible(@watch, leeway, place)
@@ -152,7 +166,14 @@ fn Rhythm.angles_of_way(self, leeway: Leeway, place: Place, way: Int) -> Range? 
 
     steps: Steps = [hour, quarter, minute]
     room = room_on(@watch, leeway, steps) else continue
-    if first_moment(@timetable.chances(leeway, steps)) is none { continue }
+    time = first_moment(@timetable.chances(leeway, steps)) else continue
+    prove every gap: Gap {
+      if place.exists()
+          and 0 <= way < ways(@watch, place.kind)
+          and room.has_end(@watch, place, gap) {
+        Lead { way, hour, time, gap }.is_good(self, leeway, place)
+      }
+    }
 
     if room.angles(@watch, place) is some(more) { angles = more.joined(angles) }
     if room.has_enough_hours(@watch, place.kind) { break }
@@ -166,6 +187,15 @@ fn Rhythm.angles_of_way(self, leeway: Leeway, place: Place, way: Int) -> Range? 
 pub fn Rhythm.example(self, place: Place, length: Int) -> Pull {
   claim if is_uncrowded(@watch) and place.exists() { shows(@watch, result, place, length) }
 
+  @find_example(place, length) else panic("some pull has that gap")
+}
+
+pub fn Rhythm.find_example(self, place: Place, length: Int) -> Pull? {
+  claim if @can_find(place, length) { result is not none }
+  claim if is_uncrowded(@watch) and place.exists() and result is some(pull) {
+    shows(@watch, pull, place, length)
+  }
+
   // Some timing parts plainly have to move, and the rest are tried in ever larger sets.
   var spare: Parts = 0
   for part in Part.all {
@@ -174,9 +204,16 @@ pub fn Rhythm.example(self, place: Place, length: Int) -> Pull {
     if not timing_parts.has(part) or @can_show(@holding(bit), place, length) { spare |= bit }
   }
 
-  for count in 0..=spare.count_ones() {
+  for count in 0..spare.count_ones() + 1 {
+    // The last set is every part that may have to move.
+    invariant count <= spare.count_ones() or not @can_find(place, length)
+
     var best: Showing? = none
-    for moved in 0..=spare {
+    for moved in 0..spare + 1 {
+      invariant if moved > spare and count == spare.count_ones() and @can_find(place, length) {
+        best is not none
+      }
+
       if (moved & ~spare) != 0 or moved.count_ones() != count { continue }
       @improve(edit best, @holding(spare & ~moved), place, length)
     }
@@ -184,7 +221,7 @@ pub fn Rhythm.example(self, place: Place, length: Int) -> Pull {
     if best is some(showing) { return showing.pull }
   }
 
-  panic("some pull has that gap")
+  none
 }
 
 fn Rhythm.can_show(self, leeway: Leeway, place: Place, length: Int) -> Bool {
@@ -195,7 +232,7 @@ fn Rhythm.can_show(self, leeway: Leeway, place: Place, length: Int) -> Bool {
 type Parts = u16
 
 fn Rhythm.holding(self, parts: Parts) -> Leeway {
-  claim result.is_part_of(@watch)
+  claim result.is_part_of(@watch) and (parts != 0 or result == @whole)
 
   var leeway = @whole
   for part in Part.all {
@@ -214,16 +251,28 @@ fn Rhythm.improve(self, edit best: Showing?, leeway: Leeway, place: Place, lengt
     is_right(@watch, best, place, length)
   }
 
+  claim if old best is not none or @leads_to(leeway, place, length) { best is not none }
+
   spec was_right = can_replay(@watch, leeway, place) and is_right(@watch, best, place, length)
   for way in 0..ways(@watch, place.kind) {
     invariant if was_right { is_right(@watch, best, place, length) }
+    invariant best is not none
+      or (old best is none and every lead: Lead {
+        if lead.is_good(self, leeway, place) and lead.gap.lasts(@watch, length) { lead.way >= way }
+      })
 
     (quarter, minute) = steps_of(@watch, place, way)
     if not @timetable.may_meet(leeway, quarter, minute) { continue }
 
     // The dial starts at twelve o'clock, and the hours after a good moment can be passed over.
-    for hour in [11, 0, 1, 2, 3, 4, 5, 6, 7, 8, 9, 10] {
+    for done, hour in [11, 0, 1, 2, 3, 4, 5, 6, 7, 8, 9, 10] {
       invariant if was_right { is_right(@watch, best, place, length) }
+      invariant best is not none
+        or (old best is none and every lead: Lead {
+          if lead.is_good(self, leeway, place) and lead.gap.lasts(@watch, length) {
+            lead.way > way or (lead.way == way and (lead.hour + 1) % 12 >= done)
+          }
+        })
 
       hours = @timetable.window(leeway, :hour, hour)
       if best is some(known)

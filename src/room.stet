@@ -75,12 +75,20 @@ pub fn Room.angles(self, watch: Movement, place: Place) -> Range? {
     includes(result, pitch(watch, place))
   }
 
+  claim if @is_in_order() and place.exists() and result is some(ends) {
+    @ends_at(watch, place, ends.least) and @ends_at(watch, place, ends.most)
+  }
+
   var found: Range? = none
   (first, end) = @ending_teeth(watch, place)
   for tooth in first..end {
     // It takes in every gap that an earlier tooth can end.
     invariant every gap: Gap {
       if @allows(watch, place, gap) and gap.tooth < tooth { includes(found, gap.angle) }
+    }
+
+    invariant if @is_in_order() and place.exists() and found is some(ends) {
+      @ends_at(watch, place, ends.least) and @ends_at(watch, place, ends.most)
     }
 
     shortest = @gap(watch, place.kind, tooth, :least) else continue
@@ -95,13 +103,19 @@ pub fn Room.angles(self, watch: Movement, place: Place) -> Range? {
 // With no length, any will do.
 pub fn Room.gap_of(self, watch: Movement, place: Place, length: Int?) -> Gap? {
   claim if @is_in_order() and place.exists() and result is some(gap) {
-    @has(gap)
-      and gap.is_at(watch, place)
-      and (length is none or length == terms.time_for(watch, gap.angle))
+    @has(gap) and gap.is_at(watch, place) and gap.lasts(watch, length)
+  }
+
+  claim every gap: Gap {
+    if @has_end(watch, place, gap) and gap.lasts(watch, length) { result is not none }
   }
 
   (first, end) = @ending_teeth(watch, place)
   for tooth in first..end {
+    invariant every gap: Gap {
+      if @has_end(watch, place, gap) and gap.lasts(watch, length) { gap.tooth >= tooth }
+    }
+
     for side in End.all {
       gap = @gap(watch, place.kind, tooth, side) else continue
       if length is none or length == chime.time_to_gather(watch, gap.angle) { return gap }

@@ -172,6 +172,29 @@ pub fn tiny_at_random(edit rng: random.Rng, loose_parts: Int) -> Movement {
   watch
 }
 
+// A tiny movement in which it matters which hour a pull is in. A few hours strike or not by the low
+// hammer's play, and turn well before or after the rest. So with the pieces, some steps of the
+// other cams come together in just those hours.
+pub fn marginal_at_random(edit rng: random.Rng) -> Movement {
+  var watch = tiny_at_random(edit rng, loose_parts: 6)
+  var hours = watch.cam(:hour).steps
+  for _ in 0..rng.between(1, 3) {
+    hours[rng.below(12)] = movement.Step {
+      depth: watch.rack(:hour).teeth[0] + rng.between(-2, 1),
+      edge: one_of(edit rng, [-30, -30, 30]),
+    }
+  }
+
+  watch.cams[Int(Unit.hour)] = movement.Cam { unit: :hour, steps: hours, offset: 0 }
+  watch.cams[Int(Unit.quarter)].offset = one_of(edit rng, [0, 10])
+  watch.cams[Int(Unit.quarter)].surprise = 50
+  watch.cams[Int(Unit.minute)].offset = one_of(edit rng, [-10, -10, 10])
+  watch.cams[Int(Unit.minute)].surprise = one_of(edit rng, [0, 0, 5, 50])
+  watch.plays[Int(Part.low_hammer)] = 2
+  watch.travel = one_of(edit rng, [watch.travel, angle.turn])
+  watch
+}
+
 // Gives some cams play of up to a minute, and sometimes pins the minute cam an arm out.
 pub fn with_loose_cams(watch: Movement, edit rng: random.Rng) -> Movement {
   var loose = watch

@@ -257,8 +257,18 @@ fn Scene.try_lean(
 // A pull that lands at this time and has this fault, which has to be one of the scene's. It moves
 // as few cams as it can.
 pub fn example(watch: Movement, grace: Grace, found: Fault, shown: Time) -> Pull {
+  claim if is_uncrowded(watch) and can_show(watch, grace, found, shown) {
+    shows(watch, grace, result, found, shown)
+  }
+
+  find_example(watch, grace, found, shown) else panic("some pull has that fault")
+}
+
+fn find_example(watch: Movement, grace: Grace, found: Fault, shown: Time) -> Pull? {
   spec is_real = is_uncrowded(watch) and can_show(watch, grace, found, shown)
-  claim if is_real { shows(watch, grace, result, found, shown) }
+  claim if is_real {
+    result is some(pull) and shows(watch, grace, pull, found, shown)
+  }
 
   prove every pull: Pull {
     if shows(watch, grace, pull, found, shown) {
@@ -267,14 +277,32 @@ pub fn example(watch: Movement, grace: Grace, found: Fault, shown: Time) -> Pull
   }
 
   timetable = Timetable(watch)
-  for moved in cams_to_move {
+  for done, moved in cams_to_move {
+    // The last set has every cam, and so it has the fault.
+    invariant done < cams_to_move.size or not is_real
+
     var leeway = Leeway(watch)
     for unit in Unit.all {
       if not moved[Int(unit)] { leeway.hold(unit.cam_part(), 0) }
     }
 
     scene = Scene(timetable, leeway, grace, shown)
+    spec is_last = done == cams_to_move.size - 1
+    prove if is_real and is_last { scene.gives(watch, found) } by {
+      a_scene_gives_what_pulls_show(scene, watch, timetable, leeway, grace, found, shown)
+    }
+
+    prove every trial: Trial {
+      if scene.has(watch, trial) { scene.is_tried(watch, trial) }
+    } by {
+      a_trial_has_its_count(scene, watch, trial)
+    }
+
     for way in 0..ways {
+      invariant every trial: Trial {
+        if trial.found == found and scene.has(watch, trial) { scene.way_of(trial.steps) >= way }
+      }
+
       steps = scene.steps_for(watch, found.unit, found.step, way) else continue
       slack = scene.slack_for(watch, steps, found) else continue
       pull = timetable.aimed_pull(watch, leeway, all_of(steps), shown, slack)
@@ -287,7 +315,7 @@ pub fn example(watch: Movement, grace: Grace, found: Fault, shown: Time) -> Pull
     }
   }
 
-  panic("some pull has that fault")
+  none
 }
 
 fn all_of(steps: [Int; 3]) -> [Int?; 3] { [steps[0], steps[1], steps[2]] }
@@ -311,6 +339,10 @@ fn Scene.slack_for(self, watch: Movement, steps: [Int; 3], found: Fault) -> Slac
       and @meets(steps)
       and result is some(slack) {
     @has(watch, Trial { steps, slack, found })
+  }
+
+  claim every trial: Trial {
+    if trial.found == found and @can_stand_in(watch, steps, trial) { result is not none }
   }
 
   struck = count_of(found)

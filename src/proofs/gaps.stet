@@ -65,11 +65,13 @@ spec fn lists_kind(uneven: [Uneven], measured: Rhythm, kind: Kind, tolerance: In
   if Survey(measured, kind) returns survey { lists(uneven, survey, kind, survey.count, tolerance) }
 }
 
-// The list has only gained places of this kind.
-spec fn extends(before: [Uneven], after: [Uneven], kind: Kind) -> Bool {
+// The list has only gained places of this kind, each with a length that has a replay.
+spec fn extends(before: [Uneven], after: [Uneven], measured: Rhythm, kind: Kind) -> Bool {
   before.size <= after.size
     and (every at in 0..before.size { after[at] == before[at] })
     and every at in before.size..after.size {
-      after[at].place.kind == kind and after[at].place.exists()
+      after[at].place.kind == kind
+        and after[at].place.exists()
+        and measured.can_find(after[at].place, after[at].length)
     }
 }

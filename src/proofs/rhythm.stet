@@ -172,6 +172,46 @@ spec fn can_replay(watch: Movement, leeway: Leeway, place: Place) -> Bool {
   is_uncrowded(watch) and leeway.is_part_of(watch) and place.exists()
 }
 
+// A gap at one end of its room, on an hour and a way whose steps come together at this time.
+data Lead { way: Int, hour: Int, time: Int, gap: Gap }
+
+spec fn Lead.is_good(self, measured: Rhythm, leeway: Leeway, place: Place) -> Bool {
+  watch = measured.watch
+  if not (place.exists() and 0 <= @way < ways(watch, place.kind) and 0 <= @hour < 12) {
+    return false
+  }
+
+  (quarter, minute) = steps_of(watch, place, @way)
+  measured.timetable.may_meet(leeway, quarter, minute)
+    and are_open(measured.timetable.chances(leeway, [@hour, quarter, minute]), @time)
+    and room_on(watch, leeway, [@hour, quarter, minute]) is some(room)
+    and room.has_end(watch, place, @gap)
+}
+
+spec fn Rhythm.leads_to_angle(self, leeway: Leeway, place: Place, angle: Int) -> Bool {
+  any lead: Lead {
+    lead.is_good(self, leeway, place) and lead.gap.angle == angle
+  }
+}
+
+// Both ends of the range have a good lead.
+spec fn Rhythm.leads_to_ends(self, leeway: Leeway, place: Place, angles: Range?) -> Bool {
+  if leeway.is_part_of(@watch) and place.exists() and angles is some(ends) {
+    @leads_to_angle(leeway, place, ends.least) and @leads_to_angle(leeway, place, ends.most)
+  }
+}
+
+spec fn Rhythm.leads_to(self, leeway: Leeway, place: Place, length: Int?) -> Bool {
+  any lead: Lead {
+    lead.is_good(self, leeway, place) and lead.gap.lasts(@watch, length)
+  }
+}
+
+// The search for a replay will find this length at this place.
+pub spec fn Rhythm.can_find(self, place: Place, length: Int) -> Bool {
+  @leads_to(@whole, place, length)
+}
+
 spec fn is_right(watch: Movement, best: Showing?, place: Place, length: Int?) -> Bool {
   if best is some(showing) and length is some(wanted) { shows(watch, showing.pull, place, wanted) }
 }

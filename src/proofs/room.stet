@@ -32,6 +32,23 @@ pub spec fn Room.allows(self, watch: Movement, place: Place, gap: Gap) -> Bool {
   @covers(watch, place.kind, gap) and gap.is_at(watch, place)
 }
 
+// The gap is the shortest or the longest that its tooth can end here.
+pub spec fn Room.has_end(self, watch: Movement, place: Place, gap: Gap) -> Bool {
+  @has(gap)
+    and gap.is_at(watch, place)
+    and (@gap(watch, place.kind, gap.tooth, :least) == gap
+      or @gap(watch, place.kind, gap.tooth, :most) == gap)
+}
+
+pub spec fn Room.ends_at(self, watch: Movement, place: Place, angle: Int) -> Bool {
+  any gap: Gap { @has_end(watch, place, gap) and gap.angle == angle }
+}
+
+// With no length, any will do.
+pub spec fn Gap.lasts(self, watch: Movement, length: Int?) -> Bool {
+  length is none or length == terms.time_for(watch, @angle)
+}
+
 pub spec fn Gap.pallet(self, watch: Movement, unit: Unit, tooth: Int) -> Int {
   is_low = unit == :hour or (unit == :quarter and tooth % 2 == 0)
   (watch.racks[Int(unit)].teeth.get(tooth) else 0) + if is_low { @hammers[0] } else { @hammers[1] }
