@@ -24,8 +24,9 @@
 11. A wider grace never makes a right chime wrong, and no grace changes a blow or a gap.
 12. A sweep with `--play` finds the same wrong strikes and uneven gaps as a sweep of the file with
     those plays written in. The file is never changed.
+13. A sweep of any accepted movement finishes its report, with every replay.
 
-Rules 4 to 8 hold with any grace, any surprise pieces and any `--play`.
+Rules 4 to 8 and 13 hold with any grace, any surprise pieces and any `--play`.
 
 ## Other rules
 - The time shown is that of the last landing, if the racks don't land together.

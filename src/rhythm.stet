@@ -283,7 +283,7 @@ fn Rhythm.improve(self, edit best: Showing?, leeway: Leeway, place: Place, lengt
       steps: Steps = [hour, quarter, minute]
       room = room_on(@watch, leeway, steps) else continue
       gap = room.gap_of(@watch, place, length) else {
-        if room.has_enough_hours(@watch, place.kind) { break }
+        if room.rules_out(@watch, place, length) { break }
         continue
       }
 

@@ -125,6 +125,21 @@ pub fn Room.gap_of(self, watch: Movement, place: Place, length: Int?) -> Gap? {
   none
 }
 
+// Whether no other hour could give this place a gap of this length, or with no length, any gap.
+// One that's between this room's shortest and longest may be the longest of a shallower hour.
+pub fn Room.rules_out(self, watch: Movement, place: Place, length: Int?) -> Bool {
+  claim every gap: Gap {
+    if result and @allows(watch, place, gap) { not gap.lasts(watch, length) }
+  }
+
+  claim if result { @has_enough_hours(watch, place.kind) }
+
+  if not @has_enough_hours(watch, place.kind) { return false }
+  Range { least, most } = @angles(watch, place) else return true
+  length is some(ms)
+    and not chime.time_to_gather(watch, least) <= ms <= chime.time_to_gather(watch, most)
+}
+
 // The first tooth that may end this place's gap, and the one after the last.
 fn Room.ending_teeth(self, watch: Movement, place: Place) -> (Int, Int) {
   claim if place.kind.is_pause {
