@@ -66,8 +66,19 @@ fn keys_under(heading: Str) -> List<Text>? {
 }
 
 fn Sheet.parse(text: Str) -> Sheet {
+  unified = text.trim_prefix("\u{feff}").replace("\r\n", "\n").replace("\r", "\n")
+  for index, whole_line in unified.lines() {
+    for char in whole_line.chars {
+      if Int(char) is 0xB | 0xC | 0x85 | 0x2028 | 0x2029 {
+        name = "U+{Int(char).hex(4).upper_ascii()}"
+        message = "{name} isn't allowed, since an editor may show it as a line's end"
+        fail Mistake { line: index + 1, message }
+      }
+    }
+  }
+
   var entries = Map<Text, Entry>(), heading = "", name = ""
-  for index, whole_line in text.trim_prefix("\u{feff}").lines() {
+  for index, whole_line in unified.lines() {
     line = index + 1
     content = whole_line.cut('#').0.trim()
     if content.is_empty() { continue }

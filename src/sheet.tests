@@ -2,6 +2,7 @@ import random
 import ./plain_sheet
 import ./samples {
   altered, altered_text, movements_at_random, perfect, perfect_text, sheet_text, with_pieces,
+  worn_at_random,
 }
 
 fn refusal(from: Str, to: Str) -> Text {
@@ -39,6 +40,57 @@ test "any movement reads back just as it was entered" (seed: u32) {
 
 test "a sheet that was saved on Windows reads the same" {
   expect read_movement("\u{feff}" + perfect_text().replace("\n", "\r\n")) == perfect()
+}
+
+// A sheet's lines, with a comment after some and on a line of its own before others.
+fn commented_lines(text: Str, edit rng: random.Rng) -> List<Text> {
+  var lines = List<Text>()
+  for line in text.lines() {
+    if rng.chance(0.3) { lines.push("# note") }
+    lines.push(if rng.chance(0.3) { "{line}# play 1" } else { copy line })
+  }
+
+  lines
+}
+
+fn with_any_endings(lines: [Text], edit rng: random.Rng) -> Text {
+  var text = ""
+  for line in lines {
+    // An LF straight after a CR would make one ending of the two.
+    endings = if line.is_empty() and text.ends_with("\r") { 2 } else { 3 }
+    text.add(line + ["\r", "\r\n", "\n"][rng.below(endings)])
+  }
+
+  text
+}
+
+test "each line that an editor shows is read and counted, however it ends" (seed: u32) {
+  var rng = random.new(seed)
+  watch = with_pieces(worn_at_random(edit rng), edit rng)
+  var lines = commented_lines(sheet_text(watch), edit rng)
+  expect read_movement(with_any_endings(lines, edit rng)) == watch
+
+  at = rng.below(lines.size + 1)
+  lines.insert(at, "[gong]")
+  expected = Mistake { line: at + 1, message: "no part is called [gong]" }
+  expect mistake_in(with_any_endings(lines, edit rng)) == expected
+}
+
+test "any other break of a line is refused wherever it is, before any other mistake" (seed: u32) {
+  var rng = random.new(seed)
+  var lines = commented_lines(perfect_text(), edit rng)
+  if rng.chance(0.5) { lines.insert(0, "[gong]") }
+  at = rng.below(lines.size)
+  column = rng.below(lines[at].size + 1)
+  lines[at].insert(column, each("\u{b}", "\u{c}", "\u{85}", "\u{2028}", "\u{2029}"))
+  expect mistake_in(with_any_endings(lines, edit rng)) is some(mistake)
+    and mistake.line == at + 1
+    and mistake.message.starts_with("U+")
+}
+
+fn mistake_in(text: Str) -> Mistake? {
+  _ = read_movement(text) catch mistake { return mistake }
+  none
 }
 
 test "a mistake in the form is refused, with its line" {
@@ -123,6 +175,10 @@ const scraps: List<Text> = [
   "\t",
   "\u{b}",
   "\u{c}",
+  "\u{85}",
+  "\u{2028}",
+  "\u{2029}",
+  "\u{2027}\u{a0}",
   "[",
   "]",
   "-",
