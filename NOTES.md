@@ -79,6 +79,7 @@ Rules 4 to 8 and 13 hold with any grace, any surprise pieces and any `--play`.
 - A file is refused if an angle is over a turn, a fall is over an hour, a step's edge is half a step
   out or more, or the hammers' play could put a rack's teeth out of turn. So is one whose `surprise`
   is negative, half a step or more, or on the hour cam, even if it's 0.
+- A line break that isn't allowed is reported before any other mistake in the file's text.
 - `--play` is refused for a part that's unknown or given twice, or a play that the file couldn't
   have. The hammers' plays are judged together, once every `--play` is in. A mistake in the file is
   reported before one in a `--play`'s part or amount.

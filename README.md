@@ -11,6 +11,10 @@ tolerances make it chime wrongly. Describe your movement in a copy of
     tmp/repeater chime movements/worn.txt 2:14:59.8 --slack quarter-cam=-0.02
     tmp/repeater sweep movements/sound.txt --grace 500
 
+A line of the file ends at LF, CR LF or a lone CR, in any mixture. Editors don't agree on whether
+U+000B, U+000C, U+0085, U+2028 or U+2029 ends one. So a file that has any of those, even in a
+comment, is refused with exit code 2 and that line's number.
+
 **`sweep`** looks for wrong strikes and uneven gaps in every millisecond of twelve hours, with each
 part anywhere within its play. It usually takes under a millisecond, or about six with a grace or a
 surprise piece. It prints a map of the wrong minutes, the wrong strikes, the uneven gaps, and the

@@ -80,6 +80,7 @@ pub fn read_movement(text: Str) -> Movement {
 
   // A second byte order mark is skipped too, as it is when a text is split into lines.
   var sheet = Sheet { text: text.trim_prefix("\u{feff}").trim_prefix("\u{feff}") }
+  sheet.refuse_other_breaks()
   sheet.parse()
 
   var plays: [Angle; part_count] = [0; part_count]
@@ -126,6 +127,22 @@ pub fn crowded_tooth(watch: Movement, unit: Unit) -> Int? {
 pub fn crowding_message(tooth: Int) -> Text {
   before = if tooth == 0 { "the rack's rest" } else { "tooth {tooth}" }
   "tooth {tooth + 1} has to be beyond {before}, wherever the hammers sit"
+}
+
+// A line ends at LF, CR LF or a lone CR.
+fn ends_a_line(byte: u8) -> Bool { byte is '\n' | '\r' }
+
+// Editors don't agree on whether these end a line, and so on whether they end a comment.
+fn Sheet.refuse_other_breaks(self) {
+  var at = 0
+  for char in @text.chars {
+    if char is '\u{b}' | '\u{c}' | '\u{85}' | '\u{2028}' | '\u{2029}' {
+      name = "U+{Int(char).hex(4).upper_ascii()}"
+      fail @mistake_at(at, "{name} isn't allowed, since an editor may show it as a line's end")
+    }
+
+    at += char.utf8_size()
+  }
 }
 
 fn Sheet.parse(edit self) {
@@ -180,7 +197,7 @@ fn Sheet.new_key(self, heading: Heading, word: Str, at: Int) -> Key {
 // Counts the words in the rest of a line, and keeps those that there's room for. Returns its end.
 fn read_line(text: Str, start: Int, key: Key, edit count: Int, edit numbers: [i32]) -> Int {
   var at = start
-  while at < text.size and text[at] != '\n' and text[at] != '#' {
+  while at < text.size and not ends_a_line(text[at]) and text[at] != '#' {
     if text[at].is_space() {
       at += 1
       continue
@@ -218,16 +235,22 @@ fn word_at(text: Str, start: Int) -> Str {
 fn next_word(text: Str, start: Int) -> Int {
   var at = start
   while at < text.size and ends_a_word(text[at]) {
-    at += if text[at] == '#' { text.bytes[at..].find_or_end('\n') } else { 1 }
+    at = if text[at] == '#' { end_of_line(text, at) } else { at + 1 }
   }
 
+  at
+}
+
+fn end_of_line(text: Str, start: Int) -> Int {
+  var at = start
+  while at < text.size and not ends_a_line(text[at]) { at += 1 }
   at
 }
 
 // Where a line ends, or its comment starts.
 fn end_of_content(text: Str, start: Int) -> Int {
   var at = start
-  while at < text.size and text[at] != '\n' and text[at] != '#' { at += 1 }
+  while at < text.size and not ends_a_line(text[at]) and text[at] != '#' { at += 1 }
   at
 }
 
@@ -326,5 +349,6 @@ fn Sheet.position_of(self, at: Int) -> Int {
 }
 
 fn Sheet.mistake_at(self, position: Int, message: Str) -> Mistake {
-  Mistake { line: 1 + @text.bytes[..position].count(byte => byte == '\n'), message }
+  before = @text[..position]
+  Mistake { line: 1 + before.bytes.count(ends_a_line) - before.count("\r\n"), message }
 }
