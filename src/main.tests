@@ -1085,6 +1085,97 @@ test "a sweep finishes, though only a shallow hour brings a gap's steps together
   })
 }
 
+test "a sweep gives a piece as the reason, if its replay does" with scenarios {
+  expected = """
+    Swept all 43,200 seconds, with each part anywhere within its play.
+
+    WRONG STRIKES
+    In 3,601 of those seconds, for 3,601.000 s in all.
+
+           :00            :15            :30            :45
+    12:00  ...........................................................+
+     1:00  ############################################################
+     2:00  ............................................................
+     3:00  ............................................................
+     4:00  ............................................................
+     5:00  ............................................................
+     6:00  ............................................................
+     7:00  ............................................................
+     8:00  ............................................................
+     9:00  ............................................................
+    10:00  ............................................................
+    11:00  ............................................................
+           . always right   + can be wrong for part of the minute   # for all of it
+
+    The hour rack, on step 1 of the hour cam, strikes 0 hours for 1 hour.
+      The rack stops 0.01° too soon for tooth 1 to pass its pallet.
+      From 1:00:00.000, for 3,600.000 s in all.
+      Replay: 12:59:59.960 --slack low-hammer=0.02
+
+    The hour rack, on step 1 of the hour cam, strikes 0 hours for 12 hours.
+      It should be on step 12, which has gone by.
+      From 12:59:59.000, for 1.000 s in all.
+      Replay: 12:59:58.960 --slack low-hammer=0.02
+
+    The hour rack, on step 1 of the hour cam, strikes 1 hour for 12 hours.
+      It should be on step 12, which has gone by.
+      From 12:59:59.000, for 1.000 s in all.
+      Replay: 12:59:58.960
+
+    The quarter rack, on step 0 of the quarter cam, strikes 0 quarters for 3 quarters.
+      It should be on step 3, but lands on its surprise piece.
+      From 12:59:59.000, for 1.000 s in all.
+      Replay: 12:59:58.960
+
+    UNEVEN GAPS
+    The usual gap from the quarters to the minutes is 600 ms.
+      It can be 652 ms with the minute rack on step 59 of its cam.
+        Replay: 12:59:29.960 --slack low-hammer=0.02
+
+    The usual gap from the hours to the minutes is 900 ms.
+      It can be 951 ms with the minute rack on step 59 of its cam.
+        Replay: 12:59:58.960 --slack low-hammer=0.01
+
+    HAMMER TIMELINES
+    The chime for 12:59 is 12 hours, 3 quarters and 14 minutes.
+      Replay: 12:59:29.960
+    high  ................................................................................
+    low   .....|.........|.........|.........|.........|.........|.........|.........|....
+          0 s                 1 s                 2 s                 3 s
+    high  ..................................................|..............|..............
+    low   .....|.........|.........|.........|...................|..............|.........
+          4 s                 5 s                 6 s                 7 s
+    high  |.................|.......|.......|.......|.......|.......|.......|.......|.....
+    low   .....|..........................................................................
+          8 s                 9 s                 10 s                11 s
+    high  ..|.......|.......|.......|.......|.......|
+    low   ...........................................
+          12 s                13 s                14 s
+
+    The commonest wrong strike is 0 hours, 0 quarters and 0 minutes.
+      Replay: 12:59:59.960 --slack low-hammer=0.02
+
+    The chime with the most uneven gap is 12 hours, 3 quarters and 14 minutes.
+      Replay: 12:59:29.960 --slack low-hammer=0.02
+    high  ................................................................................
+    low   .....|.........|.........|.........|.........|.........|.........|.........|....
+          0 s                 1 s                 2 s                 3 s
+    high  ..................................................|..............|..............
+    low   .....|.........|.........|.........|...................|..............|.........
+          4 s                 5 s                 6 s                 7 s
+    high  |.................|.......|.......|.......|.......|.......|.......|.......|.....
+    low   .....|..........................................................................
+          8 s                 9 s                 10 s                11 s
+    high  ..|.......|.......|.......|.......|.......|
+    low   ...........................................
+          12 s                13 s                14 s
+
+    """
+  with_shallow_hour("0.02", () => {
+    expect run_command("sweep watch") == CommandResult { exit_code: 1, stdout: expected }
+  })
+}
+
 // The worn step only miscounts by its rack's play, which comes after a comment and this character.
 fn with_play_after_a_comment(ending: Str, scene: fn()) {
   with_watch(
@@ -1105,5 +1196,53 @@ test "a file that an editor may break somewhere else is refused" with scenarios 
   with_play_after_a_comment("\u{2028}", () => {
     expect run_command(each("sweep watch", "chime watch 1:00"))
       == refusal("watch:46: U+2028 isn't allowed, since an editor may show it as a line's end")
+  })
+}
+
+const sound_bytes: [u8] = embed "../movements/sound.txt"
+
+test "a step that a piece takes the rack from hasn't gone by" with scenarios {
+  expected = """
+    Pulled at 8:59:59.700. The racks have landed at 8:59:59.740.
+    It strikes 9 hours, 0 quarters and 0 minutes, which is WRONG for 8:59.
+
+    The hour rack, on step 9 of the hour cam, strikes 9 hours for 8 hours.
+    It should be on step 8, which has gone by.
+
+    The quarter rack, on step 0 of the quarter cam, strikes 0 quarters for 3 quarters.
+    It should be on step 3, but lands on its surprise piece.
+
+    The minute rack, on step 0 of the minute cam, strikes 0 minutes for 14 minutes.
+    It should be on step 59, but lands on its surprise piece.
+
+    high  ................................................................................
+    low   .....|.........|.........|.........|.........|.........|.........|.........|....
+          0 s                 1 s                 2 s                 3 s
+    high  ......
+    low   .....|
+          4 s
+
+      after        hands     gap  contact
+    0.040 s  8:59:59.740          hour rack falls 47.5° onto step 9
+    0.040 s  8:59:59.740          quarter rack falls 2° onto step 0, on its surprise piece
+    0.040 s  8:59:59.740          minute rack falls 2° onto step 0, on its surprise piece
+    0.290 s  8:59:59.990          low hammer strikes, off hour tooth 9
+    0.300 s  9:00:00.000          the minute turns
+    0.790 s  9:00:00.490  500 ms  low hammer strikes, off hour tooth 8
+    1.290 s  9:00:00.990  500 ms  low hammer strikes, off hour tooth 7
+    1.790 s  9:00:01.490  500 ms  low hammer strikes, off hour tooth 6
+    2.290 s  9:00:01.990  500 ms  low hammer strikes, off hour tooth 5
+    2.300 s  9:00:02.000          quarter cam brings up step 0
+    2.300 s  9:00:02.000          minute cam brings up step 0
+    2.790 s  9:00:02.490  500 ms  low hammer strikes, off hour tooth 4
+    3.290 s  9:00:02.990  500 ms  low hammer strikes, off hour tooth 3
+    3.790 s  9:00:03.490  500 ms  low hammer strikes, off hour tooth 2
+    4.290 s  9:00:03.990  500 ms  low hammer strikes, off hour tooth 1
+
+    """
+  with_watch([], () => {
+    write_file("watch", sound_bytes)
+    expect run_command("chime watch 8:59:59.7 --slack hour-cam=-0.05")
+      == CommandResult { exit_code: 1, stdout: expected }
   })
 }
