@@ -127,21 +127,15 @@ fn overshoot(watch: Movement, pull: Pull, unit: Unit, tooth: Int) -> Int {
 
 fn add_wrong_step_reason(edit out: Text, watch: Movement, pull: Pull, grace: Grace, found: Fault) {
   unit = found.unit
-  step_due = unit.step_due(fault.minute_judged(watch, pull, grace))
-  is_behind = lateness(watch, pull, unit, step_due) > chime.time_shown(watch, pull) % unit.width
-  whereabouts = if is_behind { "has yet to arrive" } else { "has gone by" }
-  out.add("It should be on step {unit.number(step_due)}, which {whereabouts}.")
+  miss = fault.miss_of(watch, pull, grace, unit)
+  out.add("It should be on step {unit.number(miss.step_due)}, ")
+  out.add(match miss.whereabouts {
+    :yet_to_arrive => "which has yet to arrive."
+    :gone_by => "which has gone by."
+  })
 
   lead = watch.longest_fall() - watch.rack(unit).fall
   if lead > 0 { out.add(" It lands {lead} ms before the last rack.") }
-}
-
-// How long after its time a step arrives in this pull. It's within half a turn of the cam either
-// way.
-fn lateness(watch: Movement, pull: Pull, unit: Unit, step: Int) -> Int {
-  half_turn = unit.steps * unit.width / 2
-  arrives = watch.arrival(unit, step) + pull.slack.of(unit.cam_part())
-  (arrives - unit.origin - step * unit.width + half_turn).floor_mod(2 * half_turn) - half_turn
 }
 
 // Of the table's columns that line up on the right.

@@ -108,3 +108,23 @@ fn counts_for(watch: Movement, slack: Slack, unit: Unit, step: Int, time: Time) 
 pub fn miscount_cause(is_on_its_step: Bool, struck: Int, due: Int) -> Cause {
   if not is_on_its_step { :wrong_step } else if struck < due { :too_shallow } else { :too_deep }
 }
+
+// The step that a rack should have landed on, and where that was instead.
+pub data Miss { step_due: Int, whereabouts: Whereabouts }
+
+pub type Whereabouts = yet_to_arrive | gone_by
+
+// It's for a rack whose fault is a wrong step.
+pub fn miss_of(watch: Movement, pull: Pull, grace: Grace, unit: Unit) -> Miss {
+  step_due = unit.step_due(minute_judged(watch, pull, grace))
+  is_behind = lateness(watch, pull, unit, step_due) > chime.time_shown(watch, pull) % unit.width
+  Miss { step_due, whereabouts: if is_behind { :yet_to_arrive } else { :gone_by } }
+}
+
+// How long after its time a step arrives in this pull. It's within half a turn of the cam either
+// way.
+fn lateness(watch: Movement, pull: Pull, unit: Unit, step: Int) -> Int {
+  half_turn = unit.steps * unit.width / 2
+  arrives = watch.arrival(unit, step) + pull.slack.of(unit.cam_part())
+  (arrives - unit.origin - step * unit.width + half_turn).floor_mod(2 * half_turn) - half_turn
+}

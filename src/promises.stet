@@ -9,8 +9,9 @@ import ./proofs/cams
 import ./rhythm { Rhythm }
 import ./sweep
 import ./terms {
-  blows_owed, drop_onto, ends_gap, is_uncrowded, is_within_play, is_within_grace, lands_on,
-  last_landing, pallet_at, passes, slide_reaches, step_owed, tells, tells_within,
+  angle_at_landing, blows_owed, drop_onto, ends_gap, is_uncrowded, is_under_feeler, is_within_play,
+  is_within_grace, lands_on, last_landing, pallet_at, passes, slide_reaches, step_owed, tells,
+  tells_within,
 }
 import ./trial { Trial }
 
@@ -235,6 +236,27 @@ pub proof fn the_cause_is_true(watch: Movement, pull: Pull, grace: Grace, unit: 
         and blamed.struck > blamed.due
         and drop >= pallet_at(watch, pull.slack, unit, blamed.due)
     }
+  }
+}
+
+// The harm is to send the watchmaker to re-time a cam that had the right step under its feeler.
+pub proof fn a_step_called_early_or_late_is_away(
+  watch: Movement,
+  pull: Pull,
+  grace: Grace,
+  unit: Unit,
+) {
+  spec pinion = angle_at_landing(watch, pull, unit)
+
+  claim if fault.fault_of(watch, pull, grace, unit) is some(blamed)
+      and blamed.cause == :wrong_step
+      and fault.miss_of(watch, pull, grace, unit) returns miss {
+    (miss.whereabouts is :yet_to_arrive | :gone_by)
+      == not is_under_feeler(watch, unit, miss.step_due, pinion)
+  }
+
+  if fault.miss_of(watch, pull, grace, unit) returns miss {
+    cams.one_step_is_under_the_feeler(watch, unit, miss.step_due, pinion)
   }
 }
 
