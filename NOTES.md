@@ -25,6 +25,7 @@
 12. A sweep with `--play` finds the same wrong strikes and uneven gaps as a sweep of the file with
     those plays written in. The file is never changed.
 13. A sweep of any accepted movement finishes its report, with every replay.
+14. A step that's said to have gone by, or to have yet to arrive, isn't under its feeler.
 
 Rules 4 to 8 and 13 hold with any grace, any surprise pieces and any `--play`.
 
@@ -42,6 +43,8 @@ Rules 4 to 8 and 13 hold with any grace, any surprise pieces and any `--play`.
   later of two), even by way of its own piece, and whichever rack lands first.
 - A piece that's out takes a rack from the step just before a zero step, at most `surprise` before
   the zero step arrives. If that step is narrower, the piece hides just that step.
+- If a piece takes a rack from the step that's due, the reason says so. That isn't a fault of its
+  own kind, so a sweep gives whichever reason the fault's replay has.
 - A minute cam that's pinned a whole arm out isn't itself a fault. Its steps keep the numbers that
   the file gives them.
 - The going train turns steadily, and the governor holds one speed for the whole chime.

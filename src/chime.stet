@@ -51,7 +51,7 @@ pub fn steps_landed(watch: Movement, pull: Pull) -> [Int; 3] {
   [hours, quarters, step_felt(watch, pull, :minute, Unit.minute.is_piece_out(quarters, shown))]
 }
 
-fn step_felt(watch: Movement, pull: Pull, unit: Unit, is_out: Bool) -> Int {
+pub fn step_felt(watch: Movement, pull: Pull, unit: Unit, is_out: Bool) -> Int {
   pinion = pull.time + watch.rack(unit).fall - pull.slack.of(unit.cam_part())
   watch.cam(unit).step_felt(pinion, is_out)
 }

@@ -130,6 +130,7 @@ fn add_wrong_step_reason(edit out: Text, watch: Movement, pull: Pull, grace: Gra
   miss = fault.miss_of(watch, pull, grace, unit)
   out.add("It should be on step {unit.number(miss.step_due)}, ")
   out.add(match miss.whereabouts {
+    :under_the_piece => "but lands on its surprise piece."
     :yet_to_arrive => "which has yet to arrive."
     :gone_by => "which has gone by."
   })

@@ -42,6 +42,20 @@ test "a wrong step is early or late" {
     == "It should be on step 0, which has yet to arrive. It lands 60 ms before the last rack."
 }
 
+test "a rack that its piece takes from the step that's due says so, and if it landed first" {
+  watch = altered([
+    ("edges  0", "edges -0.1"),
+    ("fall 40", "fall 100"),
+    ("[quarter-cam]", "[quarter-cam]\nsurprise 0.5"),
+  ])
+
+  pull = Pull { time: at("12:59:59.4") }
+  var reason = ""
+  add_reason(edit reason, watch, pull, 0, fault.faults(watch, pull, 0)[1])
+  expect reason
+    == "It should be on step 3, but lands on its surprise piece. It lands 60 ms before the last rack."
+}
+
 test "a quarter cam that's more than a step early isn't called late" {
   expect explained("12:14", "[quarter-cam]", "[quarter-cam]\noffset -100").1
     == "It should be on step 0, which has gone by."

@@ -112,11 +112,15 @@ pub fn miscount_cause(is_on_its_step: Bool, struck: Int, due: Int) -> Cause {
 // The step that a rack should have landed on, and where that was instead.
 pub data Miss { step_due: Int, whereabouts: Whereabouts }
 
-pub type Whereabouts = yet_to_arrive | gone_by
+pub type Whereabouts = under_the_piece | yet_to_arrive | gone_by
 
 // It's for a rack whose fault is a wrong step.
 pub fn miss_of(watch: Movement, pull: Pull, grace: Grace, unit: Unit) -> Miss {
   step_due = unit.step_due(minute_judged(watch, pull, grace))
+  if step_due == chime.step_felt(watch, pull, unit, is_out: false) {
+    return Miss { step_due, whereabouts: :under_the_piece }
+  }
+
   is_behind = lateness(watch, pull, unit, step_due) > chime.time_shown(watch, pull) % unit.width
   Miss { step_due, whereabouts: if is_behind { :yet_to_arrive } else { :gone_by } }
 }

@@ -96,6 +96,11 @@ fn wrong_step_reason(watch: Movement, pull: Pull, grace: Grace, found: Fault) ->
   is_behind = chime.time_shown(watch, pull) % unit.width < late
   whereabouts = if is_behind { "has yet to arrive" } else { "has gone by" }
   hurry = if lead > 0 { " It lands {lead} ms before the last rack." } else { "" }
+  pinion = pull.time + watch.rack(unit).fall - pull.slack.of(unit.cam_part())
+  if plain.step_under(watch, Int(unit), pinion) == step_due {
+    return "It should be on {step_name(unit, step_due)}, but lands on its surprise piece.{hurry}"
+  }
+
   "It should be on {step_name(unit, step_due)}, which {whereabouts}.{hurry}"
 }
 

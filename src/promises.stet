@@ -9,9 +9,9 @@ import ./proofs/cams
 import ./rhythm { Rhythm }
 import ./sweep
 import ./terms {
-  angle_at_landing, blows_owed, drop_onto, ends_gap, is_uncrowded, is_under_feeler, is_within_play,
-  is_within_grace, lands_on, last_landing, pallet_at, passes, slide_reaches, step_owed, tells,
-  tells_within,
+  angle_at_landing, blows_owed, drop_onto, ends_gap, is_over_piece, is_piece_out, is_uncrowded,
+  is_under_feeler, is_within_play, is_within_grace, lands_on, last_landing, pallet_at, passes,
+  slide_reaches, step_owed, tells, tells_within,
 }
 import ./trial { Trial }
 
@@ -252,11 +252,17 @@ pub proof fn a_step_called_early_or_late_is_away(
       and blamed.cause == :wrong_step
       and fault.miss_of(watch, pull, grace, unit) returns miss {
     (miss.whereabouts is :yet_to_arrive | :gone_by)
-      == not is_under_feeler(watch, unit, miss.step_due, pinion)
+        == not is_under_feeler(watch, unit, miss.step_due, pinion)
+      and if miss.whereabouts == :under_the_piece {
+        is_piece_out(watch, pull, unit) and is_over_piece(watch, unit, blamed.step, pinion)
+      }
   }
 
   if fault.miss_of(watch, pull, grace, unit) returns miss {
     cams.one_step_is_under_the_feeler(watch, unit, miss.step_due, pinion)
+    step = chime.land(watch, pull, unit).step
+    cams.one_step_is_under_the_feeler(watch, unit, step, pinion)
+    cams.a_rack_lands_on_one_step(watch, pull, unit, step)
   }
 }
 
