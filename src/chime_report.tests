@@ -1,8 +1,8 @@
 import random
 import ./plain_chime_report
 import ./samples {
-  altered, at, grace_at_random, perfect, pull_near_a_turn, slack_at_random, wild_at_random,
-  with_pieces, worn_at_random,
+  all_kinds_at_random, altered, at, grace_at_random, perfect, pull_near_a_turn, slack_at_random,
+  wild_at_random, with_pieces, worn_at_random,
 }
 import ./angle
 
@@ -75,6 +75,38 @@ test "a cam that's up to half a turn late is called late, and one that's early i
     var reason = ""
     add_reason(edit reason, watch, pull, 0, found)
     expect reason.ends_with(if sign > 0 { "has yet to arrive." } else { "has gone by." })
+  }
+}
+
+// The same cam, but that its steps' numbers start so many arms further on.
+fn renumbered(watch: Movement, arms: Int) -> Movement {
+  var other = watch
+  cam = watch.cam(:minute)
+  other.cams[Int(Unit.minute)] = movement.Cam {
+    ..cam,
+    steps: List.filled_by(60, step => cam.steps[(step + 15 * arms) % 60]),
+    offset: (cam.offset + arms * angle.turn / 4) % angle.turn,
+  }
+
+  other
+}
+
+test "which arm of the minute cam is measured first changes only the steps' numbers" (seed: u32) {
+  var rng = random.new(seed)
+  arms = each(1..4)
+  for watch in all_kinds_at_random(edit rng) {
+    other = renumbered(watch, arms)
+    for _ in 0..20 {
+      (pull, grace) = (pull_near_a_turn(watch, edit rng), grace_at_random(edit rng))
+      found = fault.fault_of(other, pull, grace, :minute)
+      expect fault.fault_of(watch, pull, grace, :minute)
+        == found.map(same => Fault { ..same, step: (same.step + 15 * arms) % 60 })
+      if found?.cause != :wrong_step { continue }
+
+      miss = fault.miss_of(other, pull, grace, :minute)
+      expect fault.miss_of(watch, pull, grace, :minute)
+        == fault.Miss { ..miss, step_due: (miss.step_due + 15 * arms) % 60 }
+    }
   }
 }
 

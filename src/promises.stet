@@ -11,7 +11,7 @@ import ./sweep
 import ./terms {
   angle_at_landing, blows_owed, drop_onto, ends_gap, is_over_piece, is_piece_out, is_uncrowded,
   is_under_feeler, is_within_play, is_within_grace, lands_on, last_landing, pallet_at, passes,
-  slide_reaches, step_owed, tells, tells_within,
+  slide_reaches, stands_for, step_owed, tells, tells_within,
 }
 import ./trial { Trial }
 
@@ -223,7 +223,7 @@ pub proof fn the_cause_is_true(watch: Movement, pull: Pull, grace: Grace, unit: 
   claim if fault.fault_of(watch, pull, grace, unit) is some(blamed) {
     drop = drop_onto(watch, pull.slack, unit, blamed.step)
     is_reached = unit != :hour or slide_reaches(watch, pull.slack, blamed.step)
-    is_on_its_step = blamed.step == step_owed(unit, fault.minute_judged(watch, pull, grace))
+    is_on_its_step = stands_for(unit, blamed.step, fault.minute_judged(watch, pull, grace))
     match blamed.cause {
       :out_of_reach => not is_reached and chime.blows(watch, pull).is_empty()
       :wrong_step => is_reached and not is_on_its_step
@@ -236,6 +236,25 @@ pub proof fn the_cause_is_true(watch: Movement, pull: Pull, grace: Grace, unit: 
         and blamed.struck > blamed.due
         and drop >= pallet_at(watch, pull.slack, unit, blamed.due)
     }
+  }
+}
+
+// On the minute cam, it's the nearest of the four that are due, and it's late just if it's ahead.
+pub proof fn the_step_called_due_is_the_nearest(
+  watch: Movement,
+  pull: Pull,
+  grace: Grace,
+  unit: Unit,
+) {
+  claim if fault.fault_of(watch, pull, grace, unit) is some(blamed)
+      and blamed.cause == :wrong_step
+      and fault.miss_of(watch, pull, grace, unit) returns miss {
+    ahead = (miss.step_due - blamed.step).floor_mod(60)
+    0 <= miss.step_due < watch.cams[Int(unit)].steps.size
+      and stands_for(unit, miss.step_due, fault.minute_judged(watch, pull, grace))
+      and if unit == :minute {
+        if miss.whereabouts == :yet_to_arrive { 1 <= ahead <= 7 } else { 53 <= ahead <= 59 }
+      }
   }
 }
 

@@ -24,6 +24,11 @@ pub spec fn step_owed(unit: Unit, time: Int) -> Int {
   }
 }
 
+// The step is cut for what its rack should strike at this time. Four of the minute cam's are.
+pub spec fn stands_for(unit: Unit, step: Int, time: Int) -> Bool {
+  if unit == :minute { step % 15 == blows_owed(unit, time) } else { step == step_owed(unit, time) }
+}
+
 // A low blow for each hour, a high and a low for each quarter, and a high for each minute since.
 pub spec fn tells(blows: [Blow], time: Int) -> Bool {
   hours = blows_owed(:hour, time)
