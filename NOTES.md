@@ -37,8 +37,10 @@ Rules 4 to 8 and 13 hold with any grace, any surprise pieces and any `--play`.
   minute that its three steps read, if the hammers are let go and any millisecond of that minute is
   within the grace of the time shown, even across twelve o'clock. Otherwise it's judged against the
   time shown.
-- The step that's due is the one for the minute that's judged against. So a miscount on another arm of
-  the minute cam is still called a wrong step.
+- The step that's due is the one for the minute that's judged against. Four steps of the minute cam
+  stand for its count, and the one that's due is the nearest, round the cam, to the one that the rack
+  lands on. A rack that miscounts on the step that's due has passed too few teeth or too many.
+- Faults that differ only in their times are one.
 - A surprise piece is out if the rack above lands on the step for the nearest hour or quarter (the
   later of two), even by way of its own piece, and whichever rack lands first.
 - A piece that's out takes a rack from the step just before a zero step, at most `surprise` before
@@ -58,7 +60,9 @@ Rules 4 to 8 and 13 hold with any grace, any surprise pieces and any `--play`.
   reported, and a rack that counts rightly from the wrong step isn't.
 - A full pull that strikes nothing is blamed on the hour rack alone. So the sweep lists the other
   racks' faults at just those times when some slack lets the hammers go.
-- A step that's more than half a turn of its cam late is called early, and the other way round.
+- The minute cam's step that's due has yet to arrive if it's one to seven steps ahead of the rack's,
+  and otherwise has gone by. On the other cams, a step that's more than half a turn of its cam late
+  is called early, and the other way round.
 - Where play lets a step strike several wrong counts, the sweep lists each as a fault of its own.
 - The sweep gives the time shown when the racks land, and a replay gives the time of the pull, which
   is earlier by the longest fall.

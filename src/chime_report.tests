@@ -61,12 +61,24 @@ test "a quarter cam that's more than a step early isn't called late" {
     == "It should be on step 0, which has gone by."
 }
 
-test "a cam that's up to half a turn late is called late, and one that's early is called early" {
+test "the minute that's due is late if it's up to seven steps ahead, and otherwise early" {
+  (offset, reason) = each(
+    ("42", "It should be on step 0, which has yet to arrive."),
+    ("48", "It should be on step 45, which has gone by."),
+    ("-42", "It should be on step 0, which has gone by."),
+    ("-48", "It should be on step 15, which has yet to arrive."),
+  )
+  expect explained("1:00:30", "[minute-cam]", "[minute-cam]\noffset {offset}").1 == reason
+}
+
+// That's up to half a turn, or for the minute cam, seven steps.
+test "a cam that's late is called late, and one that's early is called early" {
   var rng = random.new(each(0..300)), watch = perfect()
   (unit, sign) = (each(Unit.all), each(-1, 1))
 
   // Some of it is the cam's offset, and some its slack.
-  out_by = sign * rng.between(1, angle.turn / 2 - 1)
+  most = if unit == :minute { 7 * dial.minute } else { angle.turn / 2 - 1 }
+  out_by = sign * rng.between(1, most)
   var pull = Pull { time: rng.below(dial.twelve_hours) }
   pull.slack.set(unit.cam_part(), rng.between(-angle.turn / 2, angle.turn / 2))
   watch.cams[Int(unit)].offset = out_by - pull.slack.of(unit.cam_part())

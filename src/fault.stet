@@ -68,8 +68,7 @@ pub fn fault_on(
   unit: Unit,
 ) -> Fault? {
   landing = chime.land_on(watch, slack, unit, steps[Int(unit)])
-  step_due = unit.step_due(minute_judged_on(watch, slack, steps, minutes))
-  due = unit.blows_due(step_due)
+  due = unit.blows_due(unit.step_due(minute_judged_on(watch, slack, steps, minutes)))
   if is_locked_on(watch, slack, steps) {
     // The other racks never got their turn, so they aren't to blame.
     if unit != :hour { return none }
@@ -77,7 +76,7 @@ pub fn fault_on(
   }
 
   if landing.teeth == due { return none }
-  cause = miscount_cause(is_on_its_step: landing.step == step_due, struck: landing.teeth, due: due)
+  cause = miscount_cause(unit.blows_due(landing.step) == due, landing.teeth, due)
   Fault { unit, step: landing.step, due, struck: landing.teeth, cause }
 }
 
@@ -104,7 +103,8 @@ fn counts_for(watch: Movement, slack: Slack, unit: Unit, step: Int, time: Time) 
   chime.land_on(watch, slack, unit, step).teeth == unit.blows_due(unit.step_due(time))
 }
 
-// Why a rack that got its turn struck the wrong number of blows.
+// Why a rack that got its turn struck the wrong number of blows. Its step is any that's cut for the
+// count that's due, on whichever arm of the cam.
 pub fn miscount_cause(is_on_its_step: Bool, struck: Int, due: Int) -> Cause {
   if not is_on_its_step { :wrong_step } else if struck < due { :too_shallow } else { :too_deep }
 }
@@ -116,12 +116,21 @@ pub type Whereabouts = under_the_piece | yet_to_arrive | gone_by
 
 // It's for a rack whose fault is a wrong step.
 pub fn miss_of(watch: Movement, pull: Pull, grace: Grace, unit: Unit) -> Miss {
-  step_due = unit.step_due(minute_judged(watch, pull, grace))
+  on_the_dial = unit.step_due(minute_judged(watch, pull, grace))
+  (step_due, is_behind) = if unit == :minute {
+    // Each arm has a step for the count, so one of them is at most seven from the rack's.
+    landed = chime.land(watch, pull, unit).step
+    ahead = (on_the_dial - landed + 7).floor_mod(15) - 7
+    ((landed + ahead).floor_mod(unit.steps), ahead > 0)
+  } else {
+    due_for = chime.time_shown(watch, pull) % unit.width
+    (on_the_dial, lateness(watch, pull, unit, on_the_dial) > due_for)
+  }
+
   if step_due == chime.step_felt(watch, pull, unit, is_out: false) {
     return Miss { step_due, whereabouts: :under_the_piece }
   }
 
-  is_behind = lateness(watch, pull, unit, step_due) > chime.time_shown(watch, pull) % unit.width
   Miss { step_due, whereabouts: if is_behind { :yet_to_arrive } else { :gone_by } }
 }
 

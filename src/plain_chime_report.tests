@@ -87,13 +87,23 @@ pub fn reason(watch: Movement, pull: Pull, grace: Grace, found: Fault) -> Text {
 
 fn wrong_step_reason(watch: Movement, pull: Pull, grace: Grace, found: Fault) -> Text {
   unit = found.unit
-  step_due = unit.step_due(plain.minute_judged(watch, pull, grace))
+  step_due = if unit == :minute {
+    nearest_minute_step(found)
+  } else {
+    unit.step_due(plain.minute_judged(watch, pull, grace))
+  }
+
   lead = watch.longest_fall() - watch.rack(unit).fall
   (cam, turn) = (watch.cam(unit), unit.steps * unit.width)
   var late = lead + cam.offset + cam.steps[step_due].edge + pull.slack.of(unit.cam_part())
   while 2 * late >= turn { late -= turn }
   while 2 * late < -turn { late += turn }
-  is_behind = chime.time_shown(watch, pull) % unit.width < late
+  is_behind = if unit == :minute {
+    (step_due - found.step).floor_mod(60) is 1..=7
+  } else {
+    chime.time_shown(watch, pull) % unit.width < late
+  }
+
   whereabouts = if is_behind { "has yet to arrive" } else { "has gone by" }
   hurry = if lead > 0 { " It lands {lead} ms before the last rack." } else { "" }
   pinion = pull.time + watch.rack(unit).fall - pull.slack.of(unit.cam_part())
@@ -102,6 +112,12 @@ fn wrong_step_reason(watch: Movement, pull: Pull, grace: Grace, found: Fault) ->
   }
 
   "It should be on {step_name(unit, step_due)}, which {whereabouts}.{hurry}"
+}
+
+// Of the four steps for the count that's due, the nearest to the rack's, either way round the cam.
+fn nearest_minute_step(found: Fault) -> Int {
+  steps = [found.due, found.due + 15, found.due + 30, found.due + 45]
+  steps.sorted_by(step => min((step - found.step).abs(), 60 - (step - found.step).abs()))[0]
 }
 
 fn contact_table(watch: Movement, pull: Pull) -> Text {

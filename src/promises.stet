@@ -256,6 +256,9 @@ pub proof fn the_step_called_due_is_the_nearest(
         if miss.whereabouts == :yet_to_arrive { 1 <= ahead <= 7 } else { 53 <= ahead <= 59 }
       }
   }
+
+  the_cause_is_true(watch, pull, grace, unit)
+  a_blamed_rack_struck_wrongly(watch, pull, grace, unit)
 }
 
 // The harm is to send the watchmaker to re-time a cam that had the right step under its feeler.

@@ -24,7 +24,8 @@ import ./ranking
 import ./scene { Scene, can_show, shows }
 import ./spans { Span, Spans, covers }
 import ./terms {
-  blows_owed, cam_turn, is_uncrowded, is_under_feeler, is_within_play, step_owed, step_start,
+  blows_owed, cam_turn, is_uncrowded, is_under_feeler, is_within_play, stands_for, step_owed,
+  step_start,
 }
 
 // There can be thousands, so a finding holds only what's needed to make its fault and its example.
@@ -286,14 +287,14 @@ fn Sweep.try_step(edit self, watch: Movement, unit: Unit, step: Int, heard: [Spa
     @mark_wrong(unit, start, length)
 
     (first, duration) = repeats_within(heard, start, length, period) else continue
-    occasion = Occasion { unit, step, step_due, first, duration }
+    occasion = Occasion { unit, step, due, first, duration }
     prove is_in_stretch(unit, start, length, first)
     note_miscounts(edit @findings[Int(unit)], own_findings, watch, occasion, possible)
   }
 }
 
-// A rack can be on `step` when `step_due` is due, from `first` and for `duration` in all.
-data Occasion { unit: Unit, step: Int, step_due: Int, first: Int, duration: Int }
+// A rack can be on `step` when so many blows are due, from `first` and for `duration` in all.
+data Occasion { unit: Unit, step: Int, due: Int, first: Int, duration: Int }
 
 // Notes each wrong count that's possible. The findings from index `from` on are this step's.
 inline fn note_miscounts(
@@ -311,9 +312,7 @@ inline fn note_miscounts(
   claim keeps(old findings, findings)
   claim lists(watch, occasion.unit, occasion.step, occasion.first, findings)
 
-  Occasion { unit, step, step_due, first, duration } = occasion
-  due = unit.blows_due(step_due)
-  prove due == blows_owed(unit, first)
+  Occasion { unit, step, due, first, duration } = occasion
   least = if possible.can_lock { locked } else { possible.fewest }
   for struck in least..possible.most + 1 {
     invariant are_real(watch, unit, findings) and are_of_step(findings, from, step)
@@ -330,7 +329,7 @@ inline fn note_miscounts(
       cause: if struck == locked {
         :out_of_reach
       } else {
-        fault.miscount_cause(step == step_due, struck, due)
+        fault.miscount_cause(unit.blows_due(step) == due, struck, due)
       },
       first: i32(first),
       duration: i32(duration),

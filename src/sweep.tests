@@ -78,6 +78,13 @@ fn faults_listed(watch: Movement) -> List<Fault> {
   written_out(watch).findings.map(found => found.fault)
 }
 
+test "a worn step is one fault, whichever arm's minute its cam's play brings it up for" {
+  watch = altered([("26 30", "26 27.9"), ("[minute-cam]", "[minute-cam]\nplay 96")])
+  found = written_out(watch, each(0, 1)).findings
+    .filter(each => each.fault.step == 7 and each.fault.due == 7)
+  expect found.map(each => (each.fault.cause, each.duration / minute)) == [(:too_shallow, 3 * 12)]
+}
+
 test "a count that's only struck partway through the play is listed" {
   expect faults_listed(altered([("[quarter-rack]", "[quarter-rack]\nplay 4.6")]))
     .has(Fault { unit: :quarter, step: 0, due: 0, struck: 1, cause: :too_deep })

@@ -43,7 +43,7 @@ code=0
 "$PROGRAM" sweep watch --all > out || code=$?
 [ "$code" = 1 ]
 grep -qF 'In 43,200 of those seconds, for 43,200.000 s in all.' out
-[ "$(grep -c ' rack, on step ' out)" = 14004 ]
+[ "$(grep -c ' rack, on step ' out)" = 13164 ]
 
 # Every pause and every gap of the quarters can be uneven.
 [ "$(grep -c 'It can be' out)" = 129 ]
@@ -62,7 +62,7 @@ code=0
 "$PROGRAM" sweep watch --all --grace 29999 > out || code=$?
 [ "$code" = 1 ]
 grep -qF 'In 43,200 of those seconds, for 43,200.000 s in all.' out
-[ "$(grep -c ' rack, on step ' out)" = 14004 ]
+[ "$(grep -c ' rack, on step ' out)" = 13164 ]
 [ "$(grep -c 'It can be' out)" = 129 ]
 
 # The same plays, tried on a file that has none, give the same report.

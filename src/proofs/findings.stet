@@ -38,7 +38,7 @@ spec fn can_be_heard_on(watch: Movement, unit: Unit, step: Int, time: Int) -> Bo
 
 spec fn can_happen(watch: Movement, occasion: Occasion) -> Bool {
   can_be_heard_on(watch, occasion.unit, occasion.step, occasion.first)
-    and occasion.step_due == step_owed(occasion.unit, occasion.first)
+    and occasion.due == blows_owed(occasion.unit, occasion.first)
 }
 
 // The rack can strike what the finding says on its step, whatever the time.
@@ -49,7 +49,7 @@ spec fn has_its_count(watch: Movement, found: Finding) -> Bool {
 
 // At the finding's first moment, the rack can be on its step, with its count due and its cause.
 spec fn has_its_moment(watch: Movement, found: Finding) -> Bool {
-  is_on_its_step = found.step == step_owed(found.unit, found.first)
+  is_on_its_step = stands_for(found.unit, found.step, found.first)
   can_be_heard_on(watch, found.unit, found.step, found.first)
     and found.due == blows_owed(found.unit, found.first)
     and (found.cause == :out_of_reach
@@ -77,7 +77,7 @@ spec fn has_finding(unit: Unit, step: Int, count: Int, time: Int, findings: [Fin
       and found.count() == count
       and found.first <= time
       and (count == locked
-        or found.cause == fault.miscount_cause(step == step_owed(unit, time), count, due))
+        or found.cause == fault.miscount_cause(stands_for(unit, step, time), count, due))
   }
 }
 
