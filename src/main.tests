@@ -1384,3 +1384,11 @@ test "the step that's due is on the arm that's nearest the rack" with scenarios 
     expect run_command("chime watch 1:05:01") == CommandResult { exit_code: 1, stdout: expected }
   })
 }
+
+test "a slip in --play isn't blamed on the operands" with scenarios {
+  line =
+    each("sweep watch --play minute-rack 0.02", "chime watch --play 2:37", "sweep --play watch")
+  with_watch([], () => {
+    expect run_command(line) == refusal("--play takes NAME=VALUE (see --help)")
+  })
+}
