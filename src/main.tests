@@ -1392,3 +1392,46 @@ test "a slip in --play isn't blamed on the operands" with scenarios {
     expect run_command(line) == refusal("--play takes NAME=VALUE (see --help)")
   })
 }
+
+test "a value that isn't of its option's form is named, whatever the operands are" with scenarios {
+  pairs = ["slide", "=0.1", "slide=", "slide=0,1", "watch", "2:37", "''"]
+  numbers = ["x", "0.5", "1s", "-1", "watch", "2:37", "''"]
+  (command, option, values) = each(
+    ("sweep", "--play", pairs),
+    ("sweep", "--grace", numbers),
+    ("sweep", "--tolerance", numbers),
+    ("chime", "--play", pairs),
+    ("chime", "--slack", pairs),
+    ("chime", "--grace", numbers),
+    ("chime", "--pull", numbers),
+  )
+
+  with_watch([], () => {
+    for operands in [
+      "", "watch", "watch 2:37", "watch 2:37 0.1", "watch 0.1", "-0.1 watch", "0.1",
+    ] {
+      for value in values {
+        for line in [
+          "{command} {option} {value} {operands}",
+          "{command} {operands} --play hour-cam=0 {option}={value}",
+        ] {
+          refused = run_command(line)
+          expect refused.exit_code == 2 and refused.stdout == ""
+          expect refused.stderr.starts_with("repeater: {option} ")
+        }
+      }
+    }
+  })
+}
+
+test "the operands are still blamed if every option's value is of its form" with scenarios {
+  options = each("", "--grace 5", "--play=slide=1 --grace=0", "--play slide=1 --")
+  with_watch([], () => {
+    expect run_command("sweep --all {options} watch 1")
+      == refusal("too many arguments for MOVEMENT: expected 1 (see --help)")
+    expect run_command("chime --slack slide=-1 {options} watch")
+      == refusal("too few arguments for MOVEMENT TIME: expected 2 (see --help)")
+    expect run_command("sweep {options} x") == refusal("x: no such file or folder")
+    expect run_command("sweep watch -- --play slide").stderr.contains("too many arguments")
+  })
+}
