@@ -89,7 +89,10 @@ Rules 4 to 8 and 13 hold with any grace, any surprise pieces and any `--play`.
 - A line break that isn't allowed is reported before any other mistake in the file's text.
 - `--play` is refused for a part that's unknown or given twice, or a play that the file couldn't
   have. The hammers' plays are judged together, once every `--play` is in. A mistake in the file is
-  reported before one in a `--play`'s part or amount.
+  reported before one in a `--play`'s part or amount, if that amount is an angle.
+- An option whose value isn't of its form is named before any mistake in the operands or the file.
+  The form of `--play` and `--slack` is a name, `=` and an angle of at most a turn either way, with
+  up to four places. A `--grace`, `--pull` or `--tolerance` has to be within its range.
 - A replay with a slack that's beyond the file's play ends with every `--play` of its sweep, in the
   order given. No other replay has any.
 - If the output's reader goes away while a report is being printed, the tool ends quietly with 141.

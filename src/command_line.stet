@@ -4,6 +4,7 @@
 // start, for a tenth of a run's time. cli.parse can't read a cli.File, so that type's checks are
 // repeated here, and the tests compare the two.
 import cli
+import ./angle
 import ./chime { Percent }
 import ./fault { Grace }
 
@@ -43,7 +44,12 @@ ChimeOptions is cli.Cli {
   play as "--play PART=DEGREES"
 }
 
-pub fn read_command(words: [Str]) -> Command { plain_command(words) else any_command(words) }
+pub fn read_command(words: [Str]) -> Command {
+  (plain_command(words) else any_command(words)) catch e {
+    if e.reason is :too_few | :too_many | :invalid { refuse_bad_values(words) }
+    fail e
+  }
+}
 
 // Reads a sweep, perhaps with --all, or a sweep's replay. It returns none for any other line.
 fn plain_command(words: [Str]) -> Command? {
@@ -69,12 +75,7 @@ fn plain_command(words: [Str]) -> Command? {
 }
 
 fn any_command(words: [Str]) -> Command {
-  command = cli.parse<Command>("repeater", words) catch e {
-    // A mistake in the line's form is reported first, and one in an option's value last.
-    if e.reason is :invalid | :bad_number | :no_pair { refuse_dashed_file(words) }
-    fail e
-  }
-
+  command = cli.parse<Command>("repeater", words)
   refuse_dashed_file(words)
   command
 }
@@ -85,11 +86,45 @@ fn refuse_dashed_file(words: [Str]) {
   var at = 1
   while words[at].starts_with("--") {
     if words[at] == "--" { return }
-    at += if words[at] == "--all" or words[at].has('=') { 1 } else { 2 }
+    at += option_size(words[at])
   }
 
   file = words[at]
   if file == "-" or not file.starts_with("-") { return }
   if file[1] == '.' { fail cli.invalid("repeater", "unknown option {file}") }
   fail cli.invalid("repeater", "unknown option {file}. To pass it as an argument, put -- before it")
+}
+
+// How many words an option and its value take up.
+fn option_size(first: Str) -> Int {
+  if first == "--all" or first.has('=') { 1 } else { 2 }
+}
+
+// A slip in a value can take an operand for the option, or leave a part of the value as an operand.
+// So before an operand is blamed, each option is read by itself. They have to be known ones, each
+// with a value if it takes one.
+pub fn refuse_bad_values(words: [Str]) {
+  var at = 1
+  while at < words.size and words[at] != "--" {
+    if not words[at].starts_with("--") {
+      at += 1
+      continue
+    }
+
+    option = words[at..at + option_size(words[at])]
+    at += option.size
+    if words[0] == "sweep" {
+      refuse_bad_amounts("--play", cli.parse<SweepOptions>("repeater", option).play)
+    } else {
+      options = cli.parse<ChimeOptions>("repeater", option)
+      refuse_bad_amounts("--play", options.play)
+      refuse_bad_amounts("--slack", options.slack)
+    }
+  }
+}
+
+fn refuse_bad_amounts(name: Literal, pairs: [(Text, Text)]) {
+  if pairs.any(((_, amount)) => angle.read_degrees(amount) is none) {
+    fail cli.invalid("repeater", "{name} takes PART=DEGREES, as in minute-rack=0.02")
+  }
 }

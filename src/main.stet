@@ -21,8 +21,17 @@ type BadInput { message: Text }
 const piece_size = 300
 const piece_room = 1300
 
-// Only an argument itself can become a path, and not a copy of its text.
 fn load(args: [Setting], name: Str) -> Movement {
+  claim if succeeds { is_uncrowded(result) }
+
+  read_movement(args, name) catch e {
+    command_line.refuse_bad_values(args.map(arg => arg[..]))
+    fail e
+  }
+}
+
+// Only an argument itself can become a path, and not a copy of its text.
+fn read_movement(args: [Setting], name: Str) -> Movement {
   claim if succeeds { is_uncrowded(result) }
 
   file = args.first_where(arg => arg == name) else panic("the movement is an argument")
@@ -111,11 +120,12 @@ fn run_chime(take filed: Movement, time: Str, options: ChimeOptions) -> Bool {
 
   trials = read_trials(filed, options.play)
   watch = try_plays(filed, trials)
+  slack = read_slack(watch, options.slack)  // A slip in a --slack may be what spoiled the time.
   pull = Pull {
     time: dial.read_time(time)
       else fail BadInput { message: "{time} isn't a time, such as 3:07 or 3:07:59.25" },
     percent: options.pull,
-    slack: read_slack(watch, options.slack),
+    slack,
   }
 
   print_report(
