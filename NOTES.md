@@ -1,9 +1,7 @@
 # Notes
 
 ## Open questions about the spec
-- Should a replay repeat `--play`? The ticket adds only lines to the heading, and its cases, which
-  never raise a play, have replays without it. But `chime` refuses a slack that's beyond the file's
-  play, which would break rules 5 and 8. So just those replays repeat it.
+None.
 
 ## Rules that must always hold
 1. A perfect movement strikes exactly the time shown when its racks landed, even if the minute
@@ -92,7 +90,8 @@ Rules 4 to 8 and 13 hold with any grace, any surprise pieces and any `--play`.
   reported before one in a `--play`'s part or amount, if that amount is an angle.
 - An option whose value isn't of its form is named before any mistake in the operands or the file.
   The form of `--play` and `--slack` is a name, `=` and an angle of at most a turn either way, with
-  up to four places. A `--grace`, `--pull` or `--tolerance` has to be within its range.
+  up to four places. A `--grace`, `--pull` or `--tolerance` has to be within its range. If one of
+  those three is given twice, the last counts, and a bad first one doesn't stop the run.
 - A replay with a slack that's beyond the file's play ends with every `--play` of its sweep, in the
   order given. No other replay has any.
 - If the output's reader goes away while a report is being printed, the tool ends quietly with 141.

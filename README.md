@@ -114,6 +114,10 @@ Its minute cam is set the same way. When its hour turns early, the quarters and 
     0.040 s  4:59:59.740          quarter rack falls 2° onto step 0, on its surprise piece
     0.040 s  4:59:59.740          minute rack falls 2° onto step 0, on its surprise piece
 
+If a piece takes a rack from the step that's due, as it does there without the grace, the reason says
+so: "It should be on step 3, but lands on its surprise piece." That cam may well be set rightly, so
+look at the one above it too.
+
 ## Speed
 [bench/study.py](bench/study.py) writes a tolerance study of 200 sweeps and 600 chimes, each a run of
 its own. It takes about a quarter of a second, and no run needs a megabyte. Nine tenths of that time
@@ -143,9 +147,12 @@ rule below says more. The promises are in src/promises.stet, or on the functions
 - A rack that's blamed really struck the wrong number of blows for that minute. The step that's named
   is the one, and the only one, that it landed on, perhaps by way of its piece.
 - The kind of fault is right: the slide fell short, the rack landed on the wrong step, or it landed
-  on the right one and passed too few teeth or too many. Whether the right step "has gone by" or "has
-  yet to arrive" isn't proved, and can be wrong if the rack lands on a surprise piece
-  ([REVIEWS.md](REVIEWS.md)).
+  on the right one and passed too few teeth or too many. The right one may be on any arm of the
+  minute cam.
+- A step that's said to have gone by, or to have yet to arrive, isn't under its feeler as the rack
+  lands. If the piece is given as the reason, the step is, and the rack lands on that piece.
+- The step that a rack "should be on" is cut for the count that's due. On the minute cam it's the
+  nearest such step, and has yet to arrive just if it's one to seven steps ahead of the rack's.
 - The blows sound in their order, and none before the last rack has landed, for any file that's
   accepted and any slack within the play. A fast governor can put two in the same millisecond.
 - The table that `chime` prints has a row for each of those blows and for no other, in that order and
@@ -157,13 +164,14 @@ rule below says more. The promises are in src/promises.stet, or on the functions
   within the grace. If it has no wrong strike to report, that's so at all times.
 - At each time that it calls wrong, some pull has a rack to blame.
 - Each wrong strike that it finds or lists really happens. Its replay is within the play, lands at
-  the "From" time, and has the same rack, step, counts and kind of fault.
+  the "From" time, and has the same rack, step, counts and kind of fault. With a grace or a piece,
+  the search for that replay never comes back empty.
 - It finds every fault that a pull can have, with a "From" time no later than that pull lands.
 - It misses no uneven gap. If any full pull has a gap that's more than the tolerance from the usual
   one (or from the other of a pair), the sweep finds that place, at least that far out. Working out
   the length to compare it with is only tested.
-- The replay of each gap that it finds is a full pull within the play, which has a gap of that length
-  at that place.
+- The search for a replay never comes back empty for a gap that it finds. That replay is a full pull
+  within the play, which has a gap of that length at that place.
 - If it finds gaps at just two places of a kind, it finds both uneven or neither.
 
 **Of a run with `--play`,** if it's accepted:
@@ -178,18 +186,21 @@ rule below says more. The promises are in src/promises.stet, or on the functions
   lasts, which faults are listed as the worst, and that `--all` prints each one that was found.
   They're compared with a plain sweep that makes whole pulls. With a grace or pieces, those are at
   every slack of tiny movements.
-- That a wrong strike's replay is always found, and with a grace or pieces, moves the fewest cams.
-- Whether a wrong step is called early or late, and by how many degrees a rack or the slide missed.
+- That a wrong strike's replay is always found if there's no grace and no piece, and with either,
+  that it moves the fewest cams.
+- Whether a wrong step of the hour or quarter cam is called early or late, and by how many degrees a
+  rack or the slide missed.
 - At which millisecond each contact happens, and the table's other rows. They're compared with a
   plain version that turns both trains a millisecond at a time. Which rows name a surprise piece is
   compared with a plain report.
 - Which length a gap is judged by (the usual gap, or the other of a pair), and that no even place is
-  listed, except as one of a pair. Also how the gaps rank, that each is printed, and that a replay is
-  always found, moves the fewest parts and lands at the best moment. They're compared with a plain
-  search, which is compared with whole pulls at every slack of tiny movements.
-- That the file's numbers and the arguments are read as they were written, and the wording, figures
-  and drawing of the reports. Each is compared with a plain version too. Random movements are also
-  written to a file and swept, and each printed replay is given to `chime`.
+  listed, except as one of a pair. Also how the gaps rank, that each is printed, and that a replay
+  moves the fewest parts and lands at the best moment. They're compared with a plain search, which is
+  compared with whole pulls at every slack of tiny movements.
+- That the file's lines and numbers and the arguments are read as they were written, and the wording,
+  figures and drawing of the reports. Each is compared with a plain version too. Random movements are
+  also written to a file and swept, and each printed replay is given to `chime`.
+- That an option whose value isn't of its form is named, whatever the operands are.
 - Which `--play` options are refused, that both commands use the rest, the sweep's heading, and that
   a replay without `--play` has the same gaps. Random trials are compared with a sweep of the file
   with those plays written in, and each printed replay is given to `chime`.
