@@ -258,7 +258,6 @@ pub proof fn the_step_called_due_is_the_nearest(
   }
 
   the_cause_is_true(watch, pull, grace, unit)
-  a_blamed_rack_struck_wrongly(watch, pull, grace, unit)
 }
 
 // The harm is to send the watchmaker to re-time a cam that had the right step under its feeler.

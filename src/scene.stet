@@ -292,12 +292,6 @@ fn find_example(watch: Movement, grace: Grace, found: Fault, shown: Time) -> Pul
       a_scene_gives_what_pulls_show(scene, watch, timetable, leeway, grace, found, shown)
     }
 
-    prove every trial: Trial {
-      if scene.has(watch, trial) { scene.is_tried(watch, trial) }
-    } by {
-      a_trial_has_its_count(scene, watch, trial)
-    }
-
     for way in 0..ways {
       invariant every trial: Trial {
         if trial.found == found and scene.has(watch, trial) { scene.way_of(trial.steps) >= way }
