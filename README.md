@@ -48,8 +48,9 @@ further for the teeth to reach.
           0 s                 1 s                 2 s                 3 s
 
 Both exit with 0 if all is well, 1 for a wrong strike (or in a sweep, an uneven gap), 2 for a mistake
-in the arguments or the file, and 3 if the output couldn't be written. [NOTES.md](NOTES.md) has the
-model's finer rules.
+in the arguments or the file, and 3 if the report couldn't be written. If `--help` can't be written,
+the code is 101. If the output's reader goes away, the tool ends quietly with 141.
+[NOTES.md](NOTES.md) has the model's finer rules.
 
 ## Trying another play
 **`--play PART=DEGREES`** goes with either command. For that run, the part has that play in place of
@@ -71,7 +72,8 @@ watch's minute rack cure its wrong strike at 37 minutes past?
 It would: the `#` has gone from the map, though the cams' faults remain.
 
 A chime's `--slack` has to be within the play for that run. So if a replay needs more play than the
-file has, it ends with the sweep's `--play` options, and can still be given to `chime` as it stands.
+file has, it ends with every `--play` of its sweep, in the order given, and can still be given to
+`chime` as it stands. No other replay has any.
 
 ## Letting a sound watch pass
 Any play in a cam makes the minute turn a little early or late. That's harmless, but if one cam turns
@@ -81,13 +83,14 @@ prevent the second.
 **`--grace MS`,** from 0 (the default) to 30000, goes with either command. The three steps that the
 racks land on read as a minute: hour step 2, quarter step 1 and minute step 37 read 2:22. If the
 counts aren't all right for the time shown, and any millisecond of that minute is within the grace,
-the chime is judged and blamed against that minute. Locked hammers are always judged against the
-hands. The sweep's times are still those of the hands, and the grace changes no blow and no gap.
+even across twelve o'clock, the chime is judged and blamed against that minute. Any other chime is
+judged against the hands, as locked hammers always are. The sweep's times are still those of the
+hands.
 
 **`surprise DEGREES`,** under `[quarter-cam]` or `[minute-cam]`, gives that cam a surprise piece of
 less than half a step. The zero steps are step 0 of the quarter cam, and steps 0, 15, 30 and 45 of
 the minute cam. If the piece is out, a rack that would land on the step just before one of those, at
-most `surprise` before it arrives, lands on the zero step.
+most `surprise` before it arrives, lands on the zero step. A piece hides no more than that one step.
 - The quarter cam's piece is out if the hour rack lands on the step for the nearest whole hour.
 - The minute cam's is out if the quarter rack lands on the step for the nearest quarter, even by way
   of its own piece.
