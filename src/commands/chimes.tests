@@ -1,0 +1,81 @@
+// What chime says of one pull.
+import server/scenarios { CommandResult, run_command }
+import ./harness { with_watch }
+
+test "a chime lists every contact, as the minute turns" with scenarios {
+  expected = """
+    Pulled at 1:15:59.000. The racks have landed at 1:15:59.040.
+    It strikes 1 hour, 1 quarter and 0 minutes, which is right for 1:15.
+
+    high  ....................|.....
+    low   .....|...................|
+          0 s                 1 s
+
+      after        hands     gap  contact
+    0.040 s  1:15:59.040          hour rack falls 7.5° onto step 1
+    0.040 s  1:15:59.040          quarter rack falls 9° onto step 1
+    0.040 s  1:15:59.040          minute rack falls 2° onto step 15
+    0.290 s  1:15:59.290          low hammer strikes, off hour tooth 1
+    1.000 s  1:16:00.000          the minute turns
+    1.000 s  1:16:00.000          minute cam brings up step 16
+    1.040 s  1:16:00.040  750 ms  high hammer strikes, off quarter tooth 2
+    1.290 s  1:16:00.290  250 ms  low hammer strikes, off quarter tooth 1
+
+    """
+  with_watch([], () => {
+    expect run_command("chime watch 1:15:59") == CommandResult { stdout: expected }
+  })
+}
+
+test "an incomplete pull strikes nothing, and isn't a fault" with scenarios {
+  expected =
+    "Pulled at 1:00:00.000, 99% of the way. The hammers stay locked, and nothing strikes.\n"
+  with_watch([], () => {
+    expect run_command("chime watch 1:00 --pull 99") == CommandResult { stdout: expected }
+  })
+}
+
+test "a wrong chime names its rack and step, and exits with 1" with scenarios {
+  expected = """
+    Pulled at 12:10:00.000.
+    It strikes nothing, which is WRONG for 12:10.
+
+    The hour rack, on step 12 of the hour cam, strikes 0 hours for 12 hours.
+    The slide stops 0.5° short of the step, so the hammers stay locked.
+
+    """
+  with_watch([("play 0", "play 3")], () => {
+    expect run_command("chime watch 12:10").exit_code == 0
+    expect run_command("chime watch 12:10 --slack slide=-3")
+      == CommandResult { exit_code: 1, stdout: expected }
+  })
+}
+
+test "the step that's due is on the arm that's nearest the rack" with scenarios {
+  expected = """
+    Pulled at 1:05:01.000. The racks have landed at 1:05:01.040.
+    It strikes 1 hour, 0 quarters and 4 minutes, which is WRONG for 1:05.
+
+    The minute rack, on step 19 of the minute cam, strikes 4 minutes for 5 minutes.
+    It should be on step 20, which has yet to arrive.
+
+    high  .......................|.......|.......|.......|
+    low   .....|..........................................
+          0 s                 1 s                 2 s
+
+      after        hands     gap  contact
+    0.040 s  1:05:01.040          hour rack falls 7.5° onto step 1
+    0.040 s  1:05:01.040          quarter rack falls 2° onto step 0
+    0.040 s  1:05:01.040          minute rack falls 18° onto step 19
+    0.290 s  1:05:01.290          low hammer strikes, off hour tooth 1
+    1.000 s  1:05:02.000          minute cam brings up step 20
+    1.190 s  1:05:02.190  900 ms  high hammer strikes, off minute tooth 4
+    1.590 s  1:05:02.590  400 ms  high hammer strikes, off minute tooth 3
+    1.990 s  1:05:02.990  400 ms  high hammer strikes, off minute tooth 2
+    2.390 s  1:05:03.390  400 ms  high hammer strikes, off minute tooth 1
+
+    """
+  with_watch([("[minute-cam]", "[minute-cam]\noffset -89.8")], () => {
+    expect run_command("chime watch 1:05:01") == CommandResult { exit_code: 1, stdout: expected }
+  })
+}
