@@ -45,6 +45,21 @@ pub fn with_shallow_hour(low_hammer_play: Str, scene: fn()) {
   )
 }
 
+const reports = embed "reports/"
+
+// A run that prints just the report of this name. Most sweeps draw the same chime for 12:59, so a
+// report has the line <perfect_12_59> in place of that drawing.
+pub fn whole_report(name: Str, exit_code: u8) -> CommandResult {
+  stdout = report_text(name).replace("<perfect_12_59>\n", report_text("perfect_12_59"))
+  CommandResult { exit_code, stdout }
+}
+
+fn report_text(name: Str) -> Text {
+  (_, bytes) =
+    reports.first_where(((file, _)) => file == "{name}.txt") else panic("reports/ has that file")
+  bytes.utf8_lossy()
+}
+
 pub fn refusal(message: Str) -> CommandResult {
   CommandResult { exit_code: 2, stderr: "repeater: {message}\n" }
 }
