@@ -1,15 +1,20 @@
 // What the tests in this folder share. They run the real main on a simulated machine.
 import server/scenarios { CommandResult, run_command, write_file }
+import ../angle
 import ../main
-import ../samples { altered_text }
+import ../movement { Movement, Unit }
+import ../samples { altered, altered_text, sheet_text }
 
-// Runs a test's commands beside a file called watch, which is the perfect one with these changes.
-pub fn with_watch(changes: [(Str, Str)], scene: fn()) {
+// Runs a test's commands beside a file called watch, which holds this text.
+pub fn with_file(contents: [u8], scene: fn()) {
   scenarios.run(main.main, autostart: false, () => {
-    write_file("watch", altered_text(changes))
+    write_file("watch", contents)
     scene()
   })
 }
+
+// The file is the perfect one with these changes.
+pub fn with_watch(changes: [(Str, Str)], scene: fn()) { with_file(altered_text(changes), scene) }
 
 // The heading of the minute cam, with so many degrees for each of these steps' edges.
 pub fn minute_cam_with(edges: [(Int, Str)]) -> Text {
@@ -18,31 +23,32 @@ pub fn minute_cam_with(edges: [(Int, Str)]) -> Text {
   "[minute-cam]\nedges {all.join(" ")}"
 }
 
+fn with_minute_depth(take watch: Movement, step: Int, depth: Str) -> Movement {
+  watch.cams[Int(Unit.minute)].steps[step].depth =
+    angle.read_degrees(depth) else panic("that's an angle")
+  watch
+}
+
 // Step 37 of the minute cam is worn to this depth, and its rack has a play of 0.1.
 pub fn with_worn_step(depth: Str, high_hammer_play: Str, scene: fn()) {
-  arm = "2 6 10 14 18 22 26 30 34 38 42 46 50 54 58"
-  with_watch(
-    [
-      ("{arm}\n       {arm}\n\n", "{arm.replace("30", depth)}\n{arm}\n"),
-      ("[minute-rack]", "[minute-rack]\nplay 0.1"),
-      ("[high-hammer]\nplay 0", "[high-hammer]\nplay {high_hammer_play}"),
-    ],
-    scene,
-  )
+  loose = altered([
+    ("[minute-rack]", "[minute-rack]\nplay 0.1"),
+    ("[high-hammer]\nplay 0", "[high-hammer]\nplay {high_hammer_play}"),
+  ])
+
+  with_file(sheet_text(with_minute_depth(loose, 37, depth)), scene)
 }
 
 // The quarter piece is only out at 12:59:59 if the hour rack is on step 1, which barely strikes.
 pub fn with_shallow_hour(low_hammer_play: Str, scene: fn()) {
-  with_watch(
-    [
-      ("depths 7.5", "depths 5.01"),
-      ("edges  0", "edges -0.1"),
-      ("[quarter-cam]", "[quarter-cam]\nsurprise 0.5"),
-      ("54 58\n\n", "54 58.5\n\n"),
-      ("[low-hammer]\nplay 0", "[low-hammer]\nplay {low_hammer_play}"),
-    ],
-    scene,
-  )
+  shallow = altered([
+    ("depths 7.5", "depths 5.01"),
+    ("edges  0", "edges -0.1"),
+    ("[quarter-cam]", "[quarter-cam]\nsurprise 0.5"),
+    ("[low-hammer]\nplay 0", "[low-hammer]\nplay {low_hammer_play}"),
+  ])
+
+  with_file(sheet_text(with_minute_depth(shallow, 59, "58.5")), scene)
 }
 
 const reports = embed "reports/"
@@ -70,6 +76,7 @@ pub fn gaps_in(result: CommandResult) -> Text {
   rest.cut_text("\nHAMMER TIMELINES").0
 }
 
+// Gives chime the replay of each wrong strike and each gap that this sweep lists.
 pub fn expect_the_replays_of(swept: CommandResult) {
   lines = swept.stdout.lines()
   var replayed = 0

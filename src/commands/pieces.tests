@@ -1,6 +1,6 @@
 // Movements with surprise pieces.
-import server/scenarios { run_command, write_file }
-import ./harness { minute_cam_with, whole_report, with_shallow_hour, with_watch }
+import server/scenarios { run_command }
+import ./harness { minute_cam_with, whole_report, with_file, with_shallow_hour, with_watch }
 
 const sound_bytes: [u8] = embed "../../movements/sound.txt"
 
@@ -20,8 +20,7 @@ test "a rack that lands on its surprise piece says so" with scenarios {
 }
 
 test "a step that a piece takes the rack from hasn't gone by" with scenarios {
-  with_watch([], () => {
-    write_file("watch", sound_bytes)
+  with_file(sound_bytes, () => {
     chimed = run_command("chime watch 8:59:59.7 --slack hour-cam=-0.05")
     expect chimed.stdout.contains("It should be on step 3, but lands on its surprise piece.")
     expect chimed == whole_report("taken_by_the_pieces", exit_code: 1)

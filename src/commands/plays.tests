@@ -5,7 +5,8 @@ import ../angle { degrees }
 import ../movement { Part }
 import ../samples { movements_at_random, sheet_text, with_pieces }
 import ./harness {
-  expect_the_replays_of, minute_cam_with, refusal, whole_report, with_watch, with_worn_step,
+  expect_the_replays_of, minute_cam_with, refusal, whole_report, with_file, with_watch,
+  with_worn_step,
 }
 
 test "more play lets a chime's slack go beyond the file's" with scenarios {
@@ -95,8 +96,7 @@ test "a sweep with --play is that of the file with those plays written in, and i
       )
     }
 
-    with_watch([], () => {
-      write_file("watch", sheet_text(filed))
+    with_file(sheet_text(filed), () => {
       write_file("written", sheet_text(written))
       expected = run_command("sweep written --grace {grace}")
       swept = run_command("sweep watch{options} --grace {grace}")

@@ -1,14 +1,13 @@
 // The replays that sweep prints, as chime takes them.
 import random
-import server/scenarios { run_command, write_file }
+import server/scenarios { run_command }
 import ../movement { Movement }
 import ../samples { movements_at_random, sheet_text, with_pieces }
-import ./harness { expect_the_replays_of, with_watch, with_worn_step }
+import ./harness { expect_the_replays_of, with_file, with_watch, with_worn_step }
 
 // The proofs end at a finding's pull, and this follows it through the printed words and back in.
 fn expect_each_printed_replay(watch: Movement, options: Str) {
-  with_watch([], () => {
-    write_file("watch", sheet_text(watch))
+  with_file(sheet_text(watch), () => {
     swept = run_command("sweep watch{options}")
     for line in swept.stdout.lines() {
       if line.contains("Replay: ") { expect line.ends_with(options) }

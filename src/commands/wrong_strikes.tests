@@ -1,6 +1,6 @@
 // What sweep says of wrong strikes.
-import server/scenarios { run_command, write_file }
-import ./harness { whole_report, with_watch }
+import server/scenarios { run_command }
+import ./harness { expect_the_replays_of, whole_report, with_file, with_watch }
 
 const worn_bytes: [u8] = embed "../../movements/worn.txt"
 
@@ -42,23 +42,16 @@ test "a long list of faults is cut short, and each can be replayed" with scenari
   ]
   with_watch(play, () => {
     expect run_command("sweep watch").stdout.contains("The minute rack has 117 more faults")
-    lines = run_command("sweep watch --all").stdout.lines().map(line => copy line)
-    var replayed = 0
-    for index, line in lines {
-      if not line.contains(" rack, on step ") { continue }
-      again = run_command("chime watch {lines[index + 3].trim_prefix("  Replay: ")}")
-      expect again.exit_code == 1 and again.stdout.contains("{line}\n{lines[index + 1].trim()}\n")
-      replayed += 1
-    }
+    swept = run_command("sweep watch --all")
+    expect_the_replays_of(swept)
 
     // Both edges of each minute step, and both ends of the hour rack's play on each of its steps.
-    expect replayed == 120 + 24
+    expect swept.stdout.count(" rack, on step ") == 120 + 24
   })
 }
 
 test "a worn step is still called worn if its cam is pinned an arm out" with scenarios {
-  with_watch([], () => {
-    write_file("watch", concat([worn_bytes, "[minute-cam]\noffset 90\n"]))
+  with_file(concat([worn_bytes, "[minute-cam]\noffset 90\n"]), () => {
     swept = run_command("sweep watch")
     expect swept.stdout.contains("""
       The minute rack, on step 37 of the minute cam, strikes 8 minutes for 7 minutes.
