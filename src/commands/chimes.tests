@@ -28,26 +28,53 @@ test "a chime lists every contact, as the minute turns" with scenarios {
 }
 
 test "an incomplete pull strikes nothing, and isn't a fault" with scenarios {
-  expected =
-    "Pulled at 1:00:00.000, 99% of the way. The hammers stay locked, and nothing strikes.\n"
+  (time, shown) = each(("1:00", "1:00:00.000"), ("3:14:58", "3:14:58.000"))
+  expected = "Pulled at {shown}, 99% of the way. The hammers stay locked, and nothing strikes.\n"
   with_watch([], () => {
-    expect run_command("chime watch 1:00 --pull 99") == CommandResult { stdout: expected }
+    expect run_command("chime watch {time} --pull 99") == CommandResult { stdout: expected }
   })
 }
 
 test "a wrong chime names its rack and step, and exits with 1" with scenarios {
+  (slack, short) = each(("-3", "0.5"), ("-2.5001", "0.0001"))
   expected = """
     Pulled at 12:10:00.000.
     It strikes nothing, which is WRONG for 12:10.
 
     The hour rack, on step 12 of the hour cam, strikes 0 hours for 12 hours.
-    The slide stops 0.5° short of the step, so the hammers stay locked.
+    The slide stops {short}° short of the step, so the hammers stay locked.
 
     """
   with_watch([("play 0", "play 3")], () => {
     expect run_command("chime watch 12:10").exit_code == 0
-    expect run_command("chime watch 12:10 --slack slide=-3")
+    expect run_command("chime watch 12:10 --slack slide={slack}")
       == CommandResult { exit_code: 1, stdout: expected }
+  })
+}
+
+test "if the hammers are let go and nothing strikes, each rack that's short is blamed"
+    with scenarios {
+  with_watch([("depths 7.5", "depths 4"), ("2 6 10", "2 3 10")], () => {
+    chimed = run_command("chime watch 1:01:30")
+    expect chimed.stdout.contains("strikes 0 hours for 1 hour.")
+    expect chimed.stdout.contains("strikes 0 minutes for 1 minute.")
+    expect chimed == whole_report("no_tooth_passes", exit_code: 1)
+  })
+}
+
+test "a quarter whose high tooth falls short strikes half a quarter" with scenarios {
+  with_watch([("2 9 16.5", "2 6.4999 16.5")], () => {
+    chimed = run_command("chime watch 13:15:30")
+    expect chimed.stdout.contains("strikes 0.5 quarters for 1 quarter.")
+    expect chimed == whole_report("half_a_quarter", exit_code: 1)
+  })
+}
+
+test "a rack that lands before the last one says how long before" with scenarios {
+  with_watch([("52 56\nfall 40", "52 56\nfall 340")], () => {
+    chimed = run_command("chime watch 1:14:59.7")
+    expect chimed.stdout.contains("It lands 300 ms before the last rack.")
+    expect chimed == whole_report("slow_minute_rack", exit_code: 1)
   })
 }
 

@@ -85,6 +85,7 @@ test "the hammers' plays together mustn't crowd the teeth" with scenarios {
     expect run_command("{command} --play high-hammer=0.5") == crowded
     expect run_command("{command} --play high-hammer=2 --play low-hammer=0.4999").stderr == ""
     expect run_command("{command} --play low-hammer=0.5 --play high-hammer=2") == crowded
+    expect run_command("{command} --play low-hammer=1.25 --play high-hammer=1.25") == crowded
     expect run_command("{command} --play low-hammer=5") == refusal(
       "--play is too much for the hour rack: tooth 1 has to be beyond the rack's rest, "
         + "wherever the hammers sit"
@@ -100,6 +101,37 @@ test "no --play excuses a mistake in the file" with scenarios {
     expect refused.exit_code == 2
     expect run_command("{command} --play high-hammer=0") == refused
     expect run_command("{command} --play gong=0") == refused
+  })
+}
+
+test "of several mistakes, the first in their order is reported" with scenarios {
+  with_watch([], () => {
+    // Each line mends the mistake that the one before it was refused for.
+    for (rest, message) in [
+      ("x 1:60 --slack slide=1 --play low-hammer=5 --play slide=-1 --al", "unknown option --al"),
+      ("x 1:60 --slack slide=1 --play low-hammer=5 --play slide=-1", "x: no such file"),
+      ("watch 1:60 --slack slide=1 --play low-hammer=5 --play slide=-1", "--play slide has to be"),
+      ("watch 1:60 --slack slide=1 --play low-hammer=5", "--play is too much"),
+      ("watch 1:60 --slack slide=1", "--slack slide has to be"),
+      ("watch 1:60", "1:60 isn't a time"),
+    ] {
+      expect run_command("chime {rest}").stderr.starts_with("repeater: {message}")
+    }
+  })
+}
+
+test "a value that isn't of its form is named in place of a bad file, but of no other option"
+    with scenarios {
+  with_watch([], () => {
+    expect run_command("sweep missing.txt --play minute-rack=x")
+      == refusal("--play takes PART=DEGREES, as in minute-rack=0.02 (see --help)")
+    expect run_command("chime watch 1:00 --slack slide=x --play slide=0 --play slide=0")
+      == refusal("--play slide is given twice")
+
+    // A value that a later one replaces only matters then.
+    expect run_command("sweep missing.txt --grace x --grace 5")
+      == refusal("--grace has to be an integer (see --help)")
+    expect run_command("sweep watch --grace x --grace 5") == run_command("sweep watch --grace 5")
   })
 }
 

@@ -3,7 +3,7 @@ import random
 import server/scenarios { run_command }
 import ../movement { Movement }
 import ../samples { movements_at_random, sheet_text, with_pieces }
-import ./harness { expect_the_replays_of, with_file, with_watch, with_worn_step }
+import ./harness { expect_the_replays_of, whole_report, with_file, with_watch, with_worn_step }
 
 // The proofs end at a finding's pull, and this follows it through the printed words and back in.
 fn expect_each_printed_replay(watch: Movement, options: Str) {
@@ -42,6 +42,17 @@ test "a replay repeats --play just if its slack is beyond the file's play" with 
     swept = run_command("sweep watch --play minute-rack=0.1 --play slide=1")
     expect swept.stdout.contains(" --slack minute-rack=0.1 --slack high-hammer=-0.02\n")
     expect not swept.stdout.contains("--play")
+  })
+}
+
+test "a drawing's replay repeats --play too" with scenarios {
+  with_watch([("[quarter-cam]", "[quarter-cam]\nplay 0.02")], () => {
+    swept = run_command("sweep watch --play quarter-cam=0.05 --play slide=0")
+    expect swept.stdout.contains("""
+      The commonest wrong strike is 12 hours, 3 quarters and 0 minutes.
+        Replay: 11:59:59.960 --slack quarter-cam=0.05 --play quarter-cam=0.05 --play slide=0
+      """)
+    expect swept == whole_report("more_cam_play", exit_code: 1)
   })
 }
 
