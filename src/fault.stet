@@ -1,5 +1,6 @@
 // Says whether a chime is wrong, and which rack and cam step are responsible.
 import ./chime { Pull, Slack }
+import ./counts { locked }
 import ./dial { Time, hour, minute, start_of_minute }
 import ./movement { Movement, Unit }
 
@@ -15,6 +16,11 @@ pub data Fault {
   due: Int,    // How many blows it should have given.
   struck: Int,
   cause: Cause,
+}
+
+// How many blows the rack gives, or `locked`.
+pub fn Fault.count(self) -> Int {
+  if @cause == :out_of_reach { locked } else { @struck }
 }
 
 // How many milliseconds early or late the minute may turn.

@@ -191,7 +191,7 @@ fn Scene.add_faults(self, edit faults: Set<Fault>, watch: Movement, unit: Unit, 
       invariant every trial: Trial {
         if @has_by(watch, trial, unit, step, @way_of(trial.steps))
             and (@way_of(trial.steps) < way
-              or (@way_of(trial.steps) == way and count_of(trial.found) < struck)) {
+              or (@way_of(trial.steps) == way and trial.found.count() < struck)) {
           faults.has(trial.found)
         }
       }
@@ -205,11 +205,6 @@ fn Scene.add_faults(self, edit faults: Set<Fault>, watch: Movement, unit: Unit, 
 // What the rack should strike in this way, unless all three are right for the hands.
 fn Scene.due(self, unit: Unit, way: Int) -> Int {
   unit.blows_due(unit.step_due(if way == 0 { @minutes.hands } else { @minutes.graced }))
-}
-
-// How many blows the rack gives, or `locked`.
-fn count_of(found: Fault) -> Int {
-  if found.cause == :out_of_reach { locked } else { found.struck }
 }
 
 // The rack's fault in striking this count on these steps, and a slack that gives it. If the count
@@ -232,7 +227,7 @@ fn Scene.try_count(
   claim every trial: Trial {
     if @can_stand_in(watch, steps, trial)
         and trial.found.unit == unit
-        and count_of(trial.found) == struck {
+        and trial.found.count() == struck {
       result is some((found, _)) and found == trial.found
     }
   } by {
@@ -272,7 +267,7 @@ fn find_example(watch: Movement, grace: Grace, found: Fault, shown: Time) -> Pul
 
   prove every pull: Pull {
     if shows(watch, grace, pull, found, shown) {
-      can_strike(watch, found.unit, found.step, count_of(found))
+      can_strike(watch, found.unit, found.step, found.count())
     }
   }
 
@@ -329,7 +324,7 @@ const cams_to_move: List<[Bool; 3]> = [
 // racks are left alone, unless one of them has to miscount too.
 fn Scene.slack_for(self, watch: Movement, steps: [Int; 3], found: Fault) -> Slack? {
   claim if is_uncrowded(watch)
-      and can_strike(watch, found.unit, found.step, count_of(found))
+      and can_strike(watch, found.unit, found.step, found.count())
       and @meets(steps)
       and result is some(slack) {
     @has(watch, Trial { steps, slack, found })
@@ -339,7 +334,7 @@ fn Scene.slack_for(self, watch: Movement, steps: [Int; 3], found: Fault) -> Slac
     if trial.found == found and @can_stand_in(watch, steps, trial) { result is not none }
   }
 
-  struck = count_of(found)
+  struck = found.count()
   var least = counts.slack_to_strike(watch, found.unit, found.step, struck)
   if found.unit != :hour { counts.reach_for(watch, steps[0], edit least) }
   if fault.fault_on(watch, least, steps, @minutes, found.unit) == found { return least }

@@ -127,7 +127,7 @@ fn note_faults(edit found: Map<Fault, Finding>, faults: Set<Fault>, time: Time, 
       is_kept_or_new(old found, found, other, faults.has(other) and not _rest.has(other), time)
     }
 
-    found.get_or_insert(each, Finding(each, first: time)).duration += i32(duration)
+    found.get_or_insert(each, Finding(each, first: time, duration: 0)).duration += i32(duration)
   }
 }
 
@@ -321,21 +321,14 @@ inline fn note_miscounts(
     }
 
     if struck == due or not possible.has(struck) { continue }
-    new = Finding {
-      unit,
-      step: u8(step),
-      due: u8(due),
-      struck: if struck == locked { 0 } else { u8(struck) },
-      cause: if struck == locked {
-        :out_of_reach
-      } else {
-        fault.miscount_cause(unit.blows_due(step) == due, struck, due)
-      },
-      first: i32(first),
-      duration: i32(duration),
+    found = if struck == locked {
+      Fault { unit, step, due, struck: 0, cause: :out_of_reach }
+    } else {
+      cause = fault.miscount_cause(unit.blows_due(step) == due, struck, due)
+      Fault { unit, step, due, struck, cause }
     }
 
-    note(edit findings, from, new)
+    note(edit findings, from, Finding(found, first, duration))
   }
 }
 
@@ -414,7 +407,7 @@ fn note(edit findings: List<Finding>, from: Int, new: Finding) {
   findings.push(new)
 }
 
-fn Finding.new(found: Fault, first: Time) -> Finding {
+fn Finding.new(found: Fault, first: Time, duration: Int) -> Finding {
   Fault { unit, step, due, struck, cause } = found
   Finding {
     unit,
@@ -423,17 +416,12 @@ fn Finding.new(found: Fault, first: Time) -> Finding {
     struck: u8(struck),
     cause,
     first: i32(first),
-    duration: 0,
+    duration: i32(duration),
   }
 }
 
 pub fn Finding.fault(self) -> Fault {
   Fault { unit: @unit, step: @step, due: @due, struck: @struck, cause: @cause }
-}
-
-// How many blows the rack gives, or `locked`.
-fn Finding.count(self) -> Int {
-  if @cause == :out_of_reach { locked } else { @struck }
 }
 
 // The first pull that has the fault.
@@ -452,7 +440,7 @@ fn Finding.example_alone(self, watch: Movement) -> Pull {
     shows(watch, 0, result, @fault(), @first)
   }
 
-  slack = counts.slack_to_strike(watch, @unit, @step, @count())
+  slack = counts.slack_to_strike(watch, @unit, @step, @fault().count())
   var pull = pull_for(watch, @first, slack, @unit, cam_shift(watch, @unit, @step, @first))
   if @unit != :hour { let_go(watch, edit pull) }
   prove if is_uncrowded(watch) and is_real(watch, self) {
@@ -542,7 +530,7 @@ pub inline fn Finding.is_worse_than(self, other: Finding, watch: Movement) -> Bo
 // the one with fewer blows, struck or due.
 fn Finding.tie_breaker(self, watch: Movement) -> (Int, i32, Int, Bool, Int, (Int, u8)) {
   shift = cam_shift(watch, @unit, @step, @first)
-  (-(Int(@struck) - @due).abs(), @first, Int(@unit), shift != 0, -shift, (@count(), @due))
+  (-(Int(@struck) - @due).abs(), @first, Int(@unit), shift != 0, -shift, (@fault().count(), @due))
 }
 
 pub fn Sweep.has_findings(self) -> Bool { @findings.any(of_rack => not of_rack.is_empty()) }

@@ -43,7 +43,7 @@ spec fn can_happen(watch: Movement, occasion: Occasion) -> Bool {
 
 // The rack can strike what the finding says on its step, whatever the time.
 spec fn has_its_count(watch: Movement, found: Finding) -> Bool {
-  can_strike(watch, found.unit, found.step, found.count())
+  can_strike(watch, found.unit, found.step, found.fault().count())
     and if found.cause == :out_of_reach { found.struck == 0 } else { found.struck != found.due }
 }
 
@@ -74,7 +74,7 @@ spec fn has_finding(unit: Unit, step: Int, count: Int, time: Int, findings: [Fin
   any found in findings {
     found.step == step
       and found.due == due
-      and found.count() == count
+      and found.fault().count() == count
       and found.first <= time
       and (count == locked
         or found.cause == fault.miscount_cause(stands_for(unit, step, time), count, due))

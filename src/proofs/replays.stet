@@ -86,7 +86,7 @@ proof fn a_real_finding_shows(watch: Movement, found: Finding, pull: Pull) {
     is_within_play(watch, pull.slack),
     chime.time_shown(watch, pull) == found.first,
     is_aimed(watch, found.unit, found.step, found.first, pull.slack.of(found.unit.cam_part())),
-    gives(watch, pull.slack, found.unit, found.step, found.count()),
+    gives(watch, pull.slack, found.unit, found.step, found.fault().count()),
     found.unit == :hour or chime.is_released(watch, pull)
 
   claim shows(watch, 0, pull, found.fault(), found.first)

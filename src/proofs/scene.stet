@@ -103,9 +103,9 @@ spec fn Scene.is_tried(self, watch: Movement, trial: Trial) -> Bool {
   (unit, step, way) = (trial.found.unit, trial.found.step, @way_of(trial.steps))
   0 <= way < ways
     and @has_by(watch, trial, unit, step, way)
-    and can_strike(watch, unit, step, count_of(trial.found))
-    and locked <= count_of(trial.found) <= unit.teeth
-    and count_of(trial.found) != @due(unit, way)
+    and can_strike(watch, unit, step, trial.found.count())
+    and locked <= trial.found.count() <= unit.teeth
+    and trial.found.count() != @due(unit, way)
 }
 
 // The set has gained only faults of this step that the scene gives.
@@ -131,17 +131,17 @@ proof fn a_trial_has_its_count(now: Scene, watch: Movement, trial: Trial) {
 
   require now.has(watch, trial)
 
-  claim counts.gives(watch, trial.slack, found.unit, found.step, count_of(found))
+  claim counts.gives(watch, trial.slack, found.unit, found.step, found.count())
   claim now.is_tried(watch, trial)
 
-  counts.no_count_is_left_out(watch, trial.slack, found.unit, found.step, count_of(found))
+  counts.no_count_is_left_out(watch, trial.slack, found.unit, found.step, found.count())
 }
 
 // If the trial's count is the hands', another of its racks strikes too many or too few. Then so
 // does that rack when it's pushed the same way.
 proof fn a_leaning_slack_has_the_fault(now: Scene, watch: Movement, steps: [Int; 3], trial: Trial) {
   spec unit = trial.found.unit
-  spec struck = count_of(trial.found)
+  spec struck = trial.found.count()
 
   require now.can_stand_in(watch, steps, trial)
 
