@@ -15,7 +15,7 @@ part proofs/sweep, proofs/findings, proofs/replays, proofs/walk
 import ./angle { Shift }
 import ./chime { Pull, Slack }
 import ./counts { Counts, can_reach, can_strike, gives, locked }
-import ./dial { Time, hour, minute, second, twelve_hours }
+import ./dial { Time, hour, minute, twelve_hours }
 import ./fault { Cause, Fault, Grace }
 import ./leeway { Leeway, Timetable }
 import ./movement { Movement, Part, Unit }
@@ -544,61 +544,4 @@ pub fn Sweep.worst(self, watch: Movement) -> Finding? {
   }
 
   worst
-}
-
-// Visits the start and end of each span in which a chime can be wrong, in order.
-fn Sweep.each_wrong_span(self, visit: fn(Int, Int)) {
-  (once, hourly) = (@wrong_once.all[..], @wrong_hourly.all[..])
-  var start = 0, end = 0, next_once = 0, next_hourly = 0
-  var hour_start = if hourly.is_empty() { twelve_hours } else { 0 }
-  while hour_start < twelve_hours or next_once < once.size {
-    var from = twelve_hours, to = twelve_hours
-    if hour_start < twelve_hours {
-      (from, to) = (hour_start + hourly[next_hourly].start, hour_start + hourly[next_hourly].end)
-    }
-
-    if next_once < once.size and once[next_once].start < from {
-      (from, to) = (once[next_once].start, once[next_once].end)
-      next_once += 1
-    } else {
-      next_hourly += 1
-      if next_hourly == hourly.size { (next_hourly, hour_start) = (0, hour_start + hour) }
-    }
-
-    if from > end {
-      if end > start { visit(start, end) }
-      start = from
-    }
-
-    end = max(end, to)
-  }
-
-  if end > start { visit(start, end) }
-}
-
-// How much of the twelve hours can chime wrongly.
-pub data Extent {
-  seconds: Int = 0,  // How many of the dial's seconds have a wrong moment in them.
-  time: Int = 0,     // In milliseconds.
-  by_minute: [u16; twelve_hours / minute] = [0; twelve_hours / minute],
-}
-
-pub fn Sweep.extent(self) -> Extent {
-  var extent = Extent {}, counted_to: u32 = 0
-  @each_wrong_span((start, end) => {
-    (first, last) = (u32(start), u32(end - 1))
-    extent.time += end - start
-    extent.seconds += last / second + 1 - max(first / second, counted_to)
-    counted_to = last / second + 1
-
-    var index = first / minute, from = first
-    while index < last / minute {
-      extent.by_minute[index] += u16((index + 1) * minute - from)
-      (index, from) = (index + 1, (index + 1) * minute)
-    }
-
-    extent.by_minute[index] += u16(last + 1 - from)
-  })
-
-  extent
 }

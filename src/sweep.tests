@@ -1,4 +1,6 @@
 import random
+import ./dial { second }
+import ./extent { Extent, each_wrong_span }
 import ./movement { Part }
 import ./plain
 import ./plain_scene
@@ -14,7 +16,7 @@ import ./samples {
 fn written_out(watch: Movement, grace: Grace = 0) -> plain_sweep.Sweep {
   swept = sweep(watch, grace)
   var all = swept.findings.flatten(), wrong = List<plain_sweep.Span>()
-  swept.each_wrong_span((start, end) => wrong.push(plain_sweep.Span { start, end }))
+  each_wrong_span(swept, (start, end) => wrong.push(plain_sweep.Span { start, end }))
   ranking.sort_first(edit all, all.size, (a, b) => a.is_worse_than(b, watch))
   findings = all.map(found => plain_sweep.Finding {
     fault: found.fault(),
@@ -183,7 +185,7 @@ fn expect_the_sweep(watch: Movement, grace: Grace, expected: plain_sweep.Sweep) 
   findings = plain_sweep.worst_first(watch, expected.findings)
   expect written_out(watch, grace) == plain_sweep.Sweep { wrong: expected.wrong, findings }
 
-  extent = sweep(watch, grace).extent()
+  extent = Extent(sweep(watch, grace))
   expect extent.seconds == expected.periods_touched(dial.second)
   expect extent.time == expected.wrong_time(plain_sweep.Span { start: 0, end: twelve_hours })
   for index, time in extent.by_minute {
@@ -221,7 +223,7 @@ test "with no grace, a walk finds just what trying each rack alone does" {
   var rng = random.new(each(400..410))
   for watch in movements_at_random(edit rng) {
     (walked, swept) = (walk(watch, 0), sweep_each_rack(watch))
-    expect walked.extent() == swept.extent()
+    expect Extent(walked) == Extent(swept)
     expect Set.of(walked.findings.flatten()) == Set.of(swept.findings.flatten())
   }
 }

@@ -2,6 +2,7 @@
 import ./chime { Pull }
 import ./chime_report
 import ./dial { hour, minute }
+import ./extent { Extent }
 import ./fault { Grace }
 import ./figures { add_count, add_counted, add_degrees, add_minute, add_seconds, add_time }
 import ./gaps { Uneven }
@@ -107,7 +108,7 @@ fn Study.add_wrong_strikes<E>(edit self, edit out: Text, drain: fn(edit Text) fa
 
 // The totals, and a map with a row for each hour and a mark for each minute.
 fn add_extent(edit out: Text, swept: Sweep) {
-  extent = swept.extent()
+  extent = Extent(swept)
   out.add("In ")
   add_count(edit out, extent.seconds)
   out.add(" of those seconds, for ")
