@@ -6,7 +6,7 @@ import ./fault { Fault, Grace }
 import ./movement { Cam, Movement, Unit }
 import ./plain_gaps { stretch_to_the_hour_cam }
 import ./plain_scene
-import ./scene
+import ./scene_replay
 
 // Times shown when the racks land, from `start` up to but not including `end`.
 pub data Span { start: Int, end: Int }
@@ -48,7 +48,7 @@ fn walk(watch: Movement, grace: Grace, faults_at: fn(dial.Time) -> Map<Fault, Pu
     (end, found) = (next_change(watch, grace, start), faults_at(start))
     for each, pull in found {
       if not findings.has(each) {
-        example = pull else scene.example(watch, grace, each, start)
+        example = pull else scene_replay.example(watch, grace, each, start)
         plain_scene.expect_a_replay(watch, grace, example, each, start)
         findings[each] = Finding { fault: each, example, duration: 0 }
       }

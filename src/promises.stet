@@ -7,10 +7,11 @@ import ./movement { Movement, Part, Unit }
 import ./place { Place }
 import ./proofs/cams
 import ./rhythm { Rhythm }
+import ./scene
 import ./sweep
 import ./terms {
   angle_at_landing, blows_owed, drop_onto, ends_gap, is_over_piece, is_piece_out, is_uncrowded,
-  is_under_feeler, is_within_play, is_within_grace, lands_on, last_landing, pallet_at, passes,
+  is_under_feeler, is_within_grace, is_within_play, lands_on, last_landing, pallet_at, passes,
   slide_reaches, stands_for, step_owed, tells, tells_within,
 }
 import ./trial { Trial }
@@ -307,7 +308,7 @@ pub proof fn the_sweep_misses_no_wrong_chime(watch: Movement, pull: Pull, grace:
 // Nor does it send the watchmaker after a fault that isn't there.
 pub proof fn a_time_called_wrong_can_be_wrong(watch: Movement, grace: Grace, time: Time) {
   claim if sweep.sweep(watch, grace) returns swept and swept.is_wrong_at(time) {
-    sweep.can_be_faulty(watch, grace, time)
+    scene.can_be_faulty(watch, grace, time)
   }
 
   sweep.a_swept_time_has_a_fault(watch, grace, time)

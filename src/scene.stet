@@ -15,7 +15,7 @@ import ./leeway {
   an_aimed_pull_lands, next_half_quarter, steps_that_can_meet_are_found,
 }
 import ./movement { Movement, Unit }
-import ./terms { is_uncrowded, is_within_play }
+import ./terms { is_within_play }
 
 pub data Scene {
   shown: Time,
@@ -75,10 +75,10 @@ fn Scene.allows(self, unit: Unit, step: Int, above: Int?) -> Bool {
 
 // Way 0 is any steps that don't read the other minute, and the rest read it on each of the four
 // arms.
-const ways = 5
+pub const ways = 5
 
 // Steps that the racks can land on together in this way, with one of them on the step that's given.
-fn Scene.steps_for(self, watch: Movement, unit: Unit, step: Int, way: Int) -> [Int; 3]? {
+pub fn Scene.steps_for(self, watch: Movement, unit: Unit, step: Int, way: Int) -> [Int; 3]? {
   require 0 <= step < unit.steps, 0 <= way < ways
 
   claim if result is some(steps) { @is_a_way(watch, steps, unit, step, way) }
@@ -210,7 +210,7 @@ fn Scene.due(self, unit: Unit, way: Int) -> Int {
 // The rack's fault in striking this count on these steps, and a slack that gives it. If the count
 // is the hands' but the steps read the other minute, it's only a fault when another rack miscounts
 // too.
-fn Scene.try_count(
+pub fn Scene.try_count(
   self,
   watch: Movement,
   steps: [Int; 3],
@@ -249,96 +249,4 @@ fn Scene.try_lean(
   (try fault.fault_on(watch, slack, steps, @minutes, unit), slack)
 }
 
-// A pull that lands at this time and has this fault, which has to be one of the scene's. It moves
-// as few cams as it can.
-pub fn example(watch: Movement, grace: Grace, found: Fault, shown: Time) -> Pull {
-  claim if is_uncrowded(watch) and can_show(watch, grace, found, shown) {
-    shows(watch, grace, result, found, shown)
-  }
-
-  find_example(watch, grace, found, shown) else panic("some pull has that fault")
-}
-
-fn find_example(watch: Movement, grace: Grace, found: Fault, shown: Time) -> Pull? {
-  spec is_real = is_uncrowded(watch) and can_show(watch, grace, found, shown)
-  claim if is_real {
-    result is some(pull) and shows(watch, grace, pull, found, shown)
-  }
-
-  prove every pull: Pull {
-    if shows(watch, grace, pull, found, shown) {
-      can_strike(watch, found.unit, found.step, found.count())
-    }
-  }
-
-  timetable = Timetable(watch)
-  for done, moved in cams_to_move {
-    // The last set has every cam, and so it has the fault.
-    invariant done < cams_to_move.size or not is_real
-
-    var leeway = Leeway(watch)
-    for unit in Unit.all {
-      if not moved[Int(unit)] { leeway.hold(unit.cam_part(), 0) }
-    }
-
-    scene = Scene(timetable, leeway, grace, shown)
-    spec is_last = done == cams_to_move.size - 1
-    prove if is_real and is_last { scene.gives(watch, found) } by {
-      a_scene_gives_what_pulls_show(scene, watch, timetable, leeway, grace, found, shown)
-    }
-
-    for way in 0..ways {
-      invariant every trial: Trial {
-        if trial.found == found and scene.has(watch, trial) { scene.way_of(trial.steps) >= way }
-      }
-
-      steps = scene.steps_for(watch, found.unit, found.step, way) else continue
-      slack = scene.slack_for(watch, steps, found) else continue
-      pull = timetable.aimed_pull(watch, leeway, all_of(steps), shown, slack)
-      prove if is_real { shows(watch, grace, pull, found, shown) } by {
-        trial = Trial { steps, slack, found }
-        a_trial_has_a_pull(scene, watch, timetable, leeway, grace, trial, shown)
-      }
-
-      return pull
-    }
-  }
-
-  none
-}
-
-fn all_of(steps: [Int; 3]) -> [Int?; 3] { [steps[0], steps[1], steps[2]] }
-
-const cams_to_move: List<[Bool; 3]> = [
-  [false, false, false],
-  [false, false, true],
-  [false, true, false],
-  [true, false, false],
-  [false, true, true],
-  [true, false, true],
-  [true, true, false],
-  [true, true, true],
-]
-
-// Where the slide, the racks and the hammers can sit for this fault, on these steps. The other
-// racks are left alone, unless one of them has to miscount too.
-fn Scene.slack_for(self, watch: Movement, steps: [Int; 3], found: Fault) -> Slack? {
-  claim if is_uncrowded(watch)
-      and can_strike(watch, found.unit, found.step, found.count())
-      and @meets(steps)
-      and result is some(slack) {
-    @has(watch, Trial { steps, slack, found })
-  }
-
-  claim every trial: Trial {
-    if trial.found == found and @can_stand_in(watch, steps, trial) { result is not none }
-  }
-
-  struck = found.count()
-  var least = counts.slack_to_strike(watch, found.unit, found.step, struck)
-  if found.unit != :hour { counts.reach_for(watch, steps[0], edit least) }
-  if fault.fault_on(watch, least, steps, @minutes, found.unit) == found { return least }
-
-  (given, slack) = try @try_count(watch, steps, found.unit, struck)
-  if given == found { slack } else { none }
-}
+pub fn all_of(steps: [Int; 3]) -> [Int?; 3] { [steps[0], steps[1], steps[2]] }

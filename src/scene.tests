@@ -4,6 +4,7 @@ import ./samples {
   altered, at, grace_at_random, all_kinds_at_random, pull_near_a_turn, with_loose_cams, with_pieces,
   tiny_at_random,
 }
+import ./scene_replay { example }
 
 fn scene_at(watch: Movement, grace: Grace, shown: Time) -> Scene {
   Scene(Timetable(watch), Leeway(watch), grace, shown)

@@ -17,11 +17,12 @@ import ./chime { Pull, Slack }
 import ./counts { Counts, can_reach, can_strike, gives, locked }
 import ./dial { Time, hour, minute, twelve_hours }
 import ./fault { Cause, Fault, Grace }
-import ./leeway { Leeway, Timetable }
 import ./movement { Movement, Part, Unit }
 import ./proofs/cams
 import ./ranking
-import ./scene { Scene, can_show, shows }
+import ./scene { can_be_faulty, can_show, shows }
+import ./scene_replay
+import ./scene_sweep
 import ./spans { Span, Spans, covers }
 import ./terms {
   blows_owed, cam_turn, is_uncrowded, is_under_feeler, is_within_play, stands_for, step_owed,
@@ -62,85 +63,16 @@ const whole_dial = Span { start: 0, end: twelve_hours }
 pub fn sweep(watch: Movement, grace: Grace) -> Sweep {
   claim result.has_real_findings(watch, grace)
 
-  if are_racks_apart(watch, grace) { sweep_each_rack(watch) } else { walk(watch, grace) }
+  if are_racks_apart(watch, grace) {
+    sweep_each_rack(watch)
+  } else {
+    scene_sweep.sweep(watch, grace)
+  }
 }
 
 // Whether no rack's fault depends on where another lands, so long as the hammers are let go.
 fn are_racks_apart(watch: Movement, grace: Grace) -> Bool {
   grace == 0 and watch.cam(:quarter).surprise == 0 and watch.cam(:minute).surprise == 0
-}
-
-fn walk(watch: Movement, grace: Grace) -> Sweep {
-  claim every time in 0..twelve_hours {
-    result.is_wrong_at(time) == can_be_faulty(watch, grace, time)
-  }
-
-  claim every unit: Unit {
-    every found in result.findings[Int(unit)] {
-      found.unit == unit
-        and can_show(watch, grace, found.fault(), found.first)
-        and 0 <= found.first < twelve_hours
-    }
-  }
-
-  claim every time in 0..twelve_hours {
-    every blamed: Fault {
-      if can_show(watch, grace, blamed, time) { result.lists(blamed, time) }
-    }
-  }
-
-  (timetable, whole) = (Timetable(watch), Leeway(watch))
-  var wrong = Spans(twelve_hours, room: 16), found = Map<Fault, Finding>(), time = 0
-  while time < twelve_hours {
-    // The times so far have just their faults marked and noted.
-    invariant every at in 0..twelve_hours {
-      covers(wrong.all, at) == (at < time and can_be_faulty(watch, grace, at))
-    }
-
-    invariant are_shown(watch, grace, found, time) and misses_none(watch, grace, found, time)
-
-    now = Scene(timetable, whole, grace, time)
-    faults = now.faults(watch)
-    prove every at in time..now.until {
-      has_just_the_faults(watch, grace, faults, at)
-        and can_be_faulty(watch, grace, at) == not faults.is_empty()
-    } by {
-      a_scene_lasts(now, watch, timetable, whole, grace, faults, at)
-    }
-
-    if not faults.is_empty() { wrong.add(time, now.until) }
-    note_faults(edit found, faults, time, now.until - time)
-    time = now.until
-  }
-
-  findings = [findings_of(found, :hour), findings_of(found, :quarter), findings_of(found, :minute)]
-  Sweep { wrong_once: wrong, wrong_hourly: Spans(hour, room: 0), findings }
-}
-
-fn note_faults(edit found: Map<Fault, Finding>, faults: Set<Fault>, time: Time, duration: Int) {
-  claim every each: Fault {
-    is_kept_or_new(old found, found, each, faults.has(each), time)
-  }
-
-  for each in faults {
-    invariant every other: Fault {
-      is_kept_or_new(old found, found, other, faults.has(other) and not _rest.has(other), time)
-    }
-
-    found.get_or_insert(each, Finding(each, first: time, duration: 0)).duration += i32(duration)
-  }
-}
-
-fn findings_of(found: Map<Fault, Finding>, unit: Unit) -> List<Finding> {
-  claim every finding in result {
-    finding.unit == unit and any each: Fault { found.get(each) == finding }
-  }
-
-  claim every each: Fault {
-    if found.get(each) is some(finding) and finding.unit == unit { result.has(finding) }
-  }
-
-  found.values().filter(finding => finding.unit == unit)
 }
 
 fn sweep_each_rack(watch: Movement) -> Sweep {
@@ -407,7 +339,7 @@ fn note(edit findings: List<Finding>, from: Int, new: Finding) {
   findings.push(new)
 }
 
-fn Finding.new(found: Fault, first: Time, duration: Int) -> Finding {
+pub fn Finding.new(found: Fault, first: Time, duration: Int) -> Finding {
   Fault { unit, step, due, struck, cause } = found
   Finding {
     unit,
@@ -431,7 +363,7 @@ pub fn Finding.example(self, watch: Movement, grace: Grace) -> Pull {
   }
 
   if are_racks_apart(watch, grace) { return @example_alone(watch) }
-  scene.example(watch, grace, @fault(), @first)
+  scene_replay.example(watch, grace, @fault(), @first)
 }
 
 fn Finding.example_alone(self, watch: Movement) -> Pull {

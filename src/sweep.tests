@@ -1,6 +1,7 @@
 import random
 import ./dial { second }
 import ./extent { Extent, each_wrong_span }
+import ./leeway { Leeway, Timetable }
 import ./movement { Part }
 import ./plain
 import ./plain_scene
@@ -11,6 +12,7 @@ import ./samples {
   all_kinds_at_random, movements_at_random, perfect, slack_at_random, wild_at_random,
   worn_at_random,
 }
+import ./scene { Scene }
 
 // The sweep with every span and example in full, and the worst finding first.
 fn written_out(watch: Movement, grace: Grace = 0) -> plain_sweep.Sweep {
@@ -222,7 +224,7 @@ test "with no grace, a walk finds just what trying each rack alone does" {
   set_time_limit(120s)
   var rng = random.new(each(400..410))
   for watch in movements_at_random(edit rng) {
-    (walked, swept) = (walk(watch, 0), sweep_each_rack(watch))
+    (walked, swept) = (scene_sweep.sweep(watch, 0), sweep_each_rack(watch))
     expect Extent(walked) == Extent(swept)
     expect Set.of(walked.findings.flatten()) == Set.of(swept.findings.flatten())
   }

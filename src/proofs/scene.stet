@@ -14,10 +14,14 @@ pub spec fn can_show(watch: Movement, grace: Grace, found: Fault, time: Int) -> 
   any pull: Pull { shows(watch, grace, pull, found, time) }
 }
 
-// A fault, with the steps and the slack that give it.
-data Trial { steps: [Int; 3], slack: Slack, found: Fault }
+pub spec fn can_be_faulty(watch: Movement, grace: Grace, time: Int) -> Bool {
+  any found: Fault { can_show(watch, grace, found, time) }
+}
 
-spec fn Scene.meets(self, steps: [Int; 3]) -> Bool {
+// A fault, with the steps and the slack that give it.
+pub data Trial { steps: [Int; 3], slack: Slack, found: Fault }
+
+pub spec fn Scene.meets(self, steps: [Int; 3]) -> Bool {
   0 <= steps[0] < 12
     and 0 <= steps[1] < 4
     and 0 <= steps[2] < 60
@@ -26,7 +30,7 @@ spec fn Scene.meets(self, steps: [Int; 3]) -> Bool {
     and @allows(:minute, steps[2], steps[1])
 }
 
-spec fn Scene.has(self, watch: Movement, trial: Trial) -> Bool {
+pub spec fn Scene.has(self, watch: Movement, trial: Trial) -> Bool {
   @meets(trial.steps)
     and is_within_play(watch, trial.slack)
     and fault.fault_on(watch, trial.slack, trial.steps, @minutes, trial.found.unit) == trial.found
@@ -66,7 +70,7 @@ spec fn Scene.has_windows(
   }
 }
 
-spec fn Scene.way_of(self, steps: [Int; 3]) -> Int {
+pub spec fn Scene.way_of(self, steps: [Int; 3]) -> Int {
   if @meets(steps) and @minutes.is_other_read(steps) { 1 + steps[2] / 15 } else { 0 }
 }
 
@@ -91,7 +95,7 @@ spec fn Scene.has_by(self, watch: Movement, trial: Trial, unit: Unit, step: Int,
 }
 
 // These steps are as good as the trial's own for its fault.
-spec fn Scene.can_stand_in(self, watch: Movement, steps: [Int; 3], trial: Trial) -> Bool {
+pub spec fn Scene.can_stand_in(self, watch: Movement, steps: [Int; 3], trial: Trial) -> Bool {
   @has(watch, trial)
     and (steps == trial.steps
       or (@is_a_way(watch, steps, trial.found.unit, trial.found.step, 0)
@@ -204,7 +208,7 @@ proof fn a_scene_has_the_steps_that_meet(
   }
 }
 
-proof fn a_trial_has_a_pull(
+pub proof fn a_trial_has_a_pull(
   now: Scene,
   watch: Movement,
   timetable: Timetable,
