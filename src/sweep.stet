@@ -13,21 +13,20 @@
 part proofs/sweep, proofs/findings, proofs/replays, proofs/walk
 
 import ./angle { Shift }
+import ./cam_play {
+  a_rack_lands_where_it_can, an_aimed_rack_lands, can_be_on, can_land, is_aimed, landing_times,
+  landings_length, landings_start, past, shift_onto_step, some_aim, some_shift_is_aimed,
+}
 import ./chime { Pull, Slack }
 import ./counts { Counts, can_reach, can_strike, gives, locked }
 import ./dial { Time, hour, minute, twelve_hours }
 import ./fault { Cause, Fault, Grace }
 import ./movement { Movement, Part, Unit }
-import ./proofs/cams
-import ./ranking
 import ./scene { can_be_faulty, can_show, shows }
 import ./scene_replay
 import ./scene_sweep
 import ./spans { Span, Spans, covers }
-import ./terms {
-  blows_owed, cam_turn, is_uncrowded, is_under_feeler, is_within_play, stands_for, step_owed,
-  step_start,
-}
+import ./terms { blows_owed, cam_turn, is_uncrowded, is_within_play, stands_for, step_owed }
 
 // There can be thousands, so a finding holds only what's needed to make its fault and its example.
 pub data Finding {
@@ -112,22 +111,11 @@ fn times_released(watch: Movement) -> Spans {
     }
 
     if not can_reach(watch, step) { continue }
-    (opens, length) = window(watch, :hour, step)
+    (opens, length) = landing_times(watch, :hour, step)
     released.add_round(opens, length)
   }
 
   released
-}
-
-// From when, and for how long, the cam's play lets its rack land on this step.
-inline fn window(watch: Movement, unit: Unit, step: Int) -> (Int, Int) {
-  require 0 <= step < unit.steps
-
-  claim result.0 == window_start(watch, unit, step) and result.1 == window_length(watch, unit, step)
-
-  play = watch.play(unit.cam_part())
-  opens = watch.arrival(unit, step) - play
-  (opens, watch.arrival(unit, step + 1) + play - opens)
 }
 
 // `heard` is when this rack gets its turn.
@@ -179,15 +167,15 @@ fn Sweep.try_step(edit self, watch: Movement, unit: Unit, step: Int, heard: [Spa
   }
 
   period = unit.steps * unit.width
-  (opens, open_for) = window(watch, unit, step)
+  (opens, open_for) = landing_times(watch, unit, step)
   possible = Counts(watch, unit, step)
   own_findings = @findings[Int(unit)].size
 
   var left = min(open_for, period)
   var time = opens.floor_mod(period)
   var next_due = unit.step_due(time), still_due = unit.width - time % unit.width
-  prove period == cam_turn(unit) and opens == window_start(watch, unit, step)
-  spec whole = min(window_length(watch, unit, step), cam_turn(unit))
+  prove period == cam_turn(unit) and opens == landings_start(watch, unit, step)
+  spec whole = min(landings_length(watch, unit, step), cam_turn(unit))
   while left > 0 {
     invariant every at in 0..twelve_hours {
       if past(unit, opens, at) < whole - left
@@ -373,7 +361,7 @@ fn Finding.example_alone(self, watch: Movement) -> Pull {
   }
 
   slack = counts.slack_to_strike(watch, @unit, @step, @fault().count())
-  var pull = pull_for(watch, @first, slack, @unit, cam_shift(watch, @unit, @step, @first))
+  var pull = pull_for(watch, @first, slack, @unit, shift_onto_step(watch, @unit, @step, @first))
   if @unit != :hour { let_go(watch, edit pull) }
   prove if is_uncrowded(watch) and is_real(watch, self) {
     shows(watch, 0, pull, @fault(), @first)
@@ -404,7 +392,7 @@ fn let_go(watch: Movement, edit pull: Pull) {
   shown = chime.time_shown(watch, pull)
   step = step_in_reach(watch, shown) else panic("the hammers can be let go at this time")
   counts.reach_for(watch, step, edit pull.slack)
-  pull.slack.set(:hour_cam, cam_shift(watch, :hour, step, shown))
+  pull.slack.set(:hour_cam, shift_onto_step(watch, :hour, step, shown))
   proof an_aimed_rack_lands(watch, pull, :hour, step)
 }
 
@@ -419,61 +407,15 @@ fn step_in_reach(watch: Movement, shown: Time) -> Int? {
 
   pull = Pull { time: dial.time_at(shown - watch.longest_fall()) }
   in_place = chime.land(watch, pull, :hour).step
-  proof a_rack_lands_in_its_window(watch, pull, :hour)
+  proof a_rack_lands_where_it_can(watch, pull, :hour)
   if can_reach(watch, in_place) { return in_place }
 
   for step in 0..Unit.hour.steps {
-    (opens, length) = window(watch, :hour, step)
+    (opens, length) = landing_times(watch, :hour, step)
     if can_reach(watch, step) and (shown - opens).floor_mod(twelve_hours) < length { return step }
   }
 
   none
 }
 
-// No shift if the cam has the step under the feeler anyway, and otherwise the latest that does.
-fn cam_shift(watch: Movement, unit: Unit, step: Int, shown: Int) -> Int {
-  claim if can_be_on(watch, unit, step, shown) { is_aimed(watch, unit, step, shown, result) }
-
-  cam = watch.cam(unit)
-  landing = dial.time_at(shown - watch.longest_fall()) + watch.rack(unit).fall
-  proof cams.one_step_is_under_the_feeler(watch, unit, step, landing)
-  if cam.step_at(landing) == step { return 0 }
-
-  earliest = landing - watch.play(unit.cam_part())
-  passed = cam.edges_passed(earliest)
-  next = passed + (step - passed).floor_mod(unit.steps)
-  proof cams.edges_start_steps(watch, unit, next)
-  shift = landing - max(earliest, cam.edge_at(next))
-  prove if can_be_on(watch, unit, step, shown) { is_aimed(watch, unit, step, shown, shift) } by {
-    the_next_edge_is_within_play(watch, unit, step, shown, passed)
-    the_dial_comes_round(watch, unit, step, shown, shift)
-  }
-
-  shift
-}
-
-// The worse is the likelier to be heard, and then the further out.
-pub inline fn Finding.is_worse_than(self, other: Finding, watch: Movement) -> Bool {
-  if @duration != other.duration { return @duration > other.duration }
-  @tie_breaker(watch) < other.tie_breaker(watch)
-}
-
-// After that, it's the order in which a walk through the twelve hours would meet them, and then
-// the one with fewer blows, struck or due.
-fn Finding.tie_breaker(self, watch: Movement) -> (Int, i32, Int, Bool, Int, (Int, u8)) {
-  shift = cam_shift(watch, @unit, @step, @first)
-  (-(Int(@struck) - @due).abs(), @first, Int(@unit), shift != 0, -shift, (@fault().count(), @due))
-}
-
 pub fn Sweep.has_findings(self) -> Bool { @findings.any(of_rack => not of_rack.is_empty()) }
-
-pub fn Sweep.worst(self, watch: Movement) -> Finding? {
-  var worst: Finding? = none
-  for of_rack in @findings {
-    found = ranking.first(of_rack, (a, b) => a.is_worse_than(b, watch)) else continue
-    if worst is some(other) and other.is_worse_than(found, watch) { continue }
-    worst = found
-  }
-
-  worst
-}

@@ -13,13 +13,14 @@ import ./samples {
   worn_at_random,
 }
 import ./scene { Scene }
+import ./severity
 
 // The sweep with every span and example in full, and the worst finding first.
 fn written_out(watch: Movement, grace: Grace = 0) -> plain_sweep.Sweep {
   swept = sweep(watch, grace)
   var all = swept.findings.flatten(), wrong = List<plain_sweep.Span>()
   each_wrong_span(swept, (start, end) => wrong.push(plain_sweep.Span { start, end }))
-  ranking.sort_first(edit all, all.size, (a, b) => a.is_worse_than(b, watch))
+  ranking.sort_first(edit all, all.size, (a, b) => severity.is_worse(a, b, watch))
   findings = all.map(found => plain_sweep.Finding {
     fault: found.fault(),
     example: found.example(watch, grace),

@@ -11,6 +11,7 @@ import ./movement { Movement, Part, Unit }
 import ./place { Kind, Place }
 import ./ranking
 import ./rhythm { Rhythm }
+import ./severity
 import ./sweep { Finding, Sweep }
 import ./terms { is_uncrowded }
 import ./trial { Trial }
@@ -92,7 +93,7 @@ fn Study.add_wrong_strikes<E>(edit self, edit out: Text, drain: fn(edit Text) fa
     count = @swept.findings[Int(unit)].size
     (watch, trials, grace, listed) = (@watch, @trials, @grace, @rows(count))
     edit findings = @swept.findings[Int(unit)]
-    ranking.sort_first(edit findings, listed, (a, b) => a.is_worse_than(b, watch))
+    ranking.sort_first(edit findings, listed, (a, b) => severity.is_worse(a, b, watch))
     for found in findings[..listed] {
       add_finding(edit out, watch, trials, grace, found)
       drain(edit out)
@@ -213,7 +214,7 @@ fn Study.add_timelines<E>(self, edit out: Text, drain: fn(edit Text) fails E) {
   drain(edit out)
   last_minute = Pull { time: dial.time_at(hour - minute / 2 - @watch.longest_fall()) }
   @add_drawing(edit out, "The chime for 12:59", last_minute)
-  if @swept.worst(@watch) is some(worst) {
+  if severity.worst_of(@swept, @watch) is some(worst) {
     drain(edit out)
     @add_drawing(edit out, "\nThe commonest wrong strike", worst.example(@watch, @grace))
   }

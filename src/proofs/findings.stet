@@ -27,10 +27,6 @@ spec fn is_when_heard(watch: Movement, unit: Unit, spans: [Span]) -> Bool {
     and every time in 0..twelve_hours { covers(spans, time) == is_heard(watch, unit, time) }
 }
 
-spec fn can_be_on(watch: Movement, unit: Unit, step: Int, time: Int) -> Bool {
-  0 <= step < unit.steps and 0 <= time < twelve_hours and can_land(watch, unit, step, time)
-}
-
 // The rack can land on this step at this time, and get its turn.
 spec fn can_be_heard_on(watch: Movement, unit: Unit, step: Int, time: Int) -> Bool {
   can_be_on(watch, unit, step, time) and is_heard(watch, unit, time)

@@ -1,79 +1,6 @@
 // Why a finding's example has its fault, if each rack is tried alone.
 part of sweep
 
-// This shift is within the cam's play, and puts the step under the feeler for the time shown.
-spec fn is_aimed(watch: Movement, unit: Unit, step: Int, shown: Int, shift: Int) -> Bool {
-  -watch.play(unit.cam_part()) <= shift <= watch.play(unit.cam_part())
-    and is_under_feeler(watch, unit, step, shown - lead(watch, unit) - shift)
-}
-
-// Where the pinion is as this rack lands, if the last lands at the time shown.
-spec fn landing_for(watch: Movement, unit: Unit, shown: Int) -> Int {
-  (shown - watch.longest_fall()).floor_mod(twelve_hours) + watch.rack(unit).fall
-}
-
-// A pull before twelve o'clock can land after it, and the cams are then as they were.
-proof fn the_dial_comes_round(watch: Movement, unit: Unit, step: Int, shown: Int, shift: Int) {
-  claim is_under_feeler(watch, unit, step, landing_for(watch, unit, shown) - shift)
-    == is_under_feeler(watch, unit, step, shown - lead(watch, unit) - shift)
-}
-
-proof fn the_next_edge_is_within_play(
-  watch: Movement,
-  unit: Unit,
-  step: Int,
-  shown: Int,
-  passed: Int,
-) {
-  spec play = watch.play(unit.cam_part())
-  spec landing = landing_for(watch, unit, shown)
-  spec next = passed + (step - passed).floor_mod(unit.steps)
-
-  require can_be_on(watch, unit, step, shown),
-    step_start(watch, unit, passed) <= landing - play < step_start(watch, unit, passed + 1)
-
-  claim step_start(watch, unit, next) <= landing + play
-  claim is_under_feeler(watch, unit, step, max(landing - play, step_start(watch, unit, next)))
-
-  // The step is under the feeler somewhere within the play, and `next` is its first chance.
-  shift = some_aim(watch, unit, step, shown)
-  some_shift_is_aimed(watch, unit, step, shown)
-  cams.a_step_has_arrived(watch, unit, step, landing - shift)
-  count = cams.last_arrival(watch, unit, step, landing - shift)
-  cams.edges_are_in_order(watch, unit, count + 1, passed)
-  prove passed <= next <= count and next.floor_mod(unit.steps) == step
-  cams.edges_are_in_order(watch, unit, next, next + 1)
-  cams.a_step_follows_its_edge(
-    watch,
-    unit,
-    next,
-    max(landing - play, step_start(watch, unit, next)),
-  )
-}
-
-spec fn some_aim(watch: Movement, unit: Unit, step: Int, shown: Int) -> Int {
-  play = watch.play(unit.cam_part())
-  min(past(unit, window_start(watch, unit, step), shown) - play, play)
-}
-
-proof fn some_shift_is_aimed(watch: Movement, unit: Unit, step: Int, shown: Int) {
-  require 0 <= step < unit.steps, can_land(watch, unit, step, shown)
-
-  claim is_aimed(watch, unit, step, shown, some_aim(watch, unit, step, shown))
-}
-
-proof fn an_aimed_rack_lands(watch: Movement, pull: Pull, unit: Unit, step: Int) {
-  spec shown = chime.time_shown(watch, pull)
-  spec shift = pull.slack.of(unit.cam_part())
-
-  require is_aimed(watch, unit, step, shown, shift), watch.cam(unit).surprise == 0
-
-  claim chime.land(watch, pull, unit).step == step
-
-  the_dial_comes_round(watch, unit, step, shown, shift)
-  cams.one_step_is_under_the_feeler(watch, unit, step, landing_for(watch, unit, shown) - shift)
-}
-
 proof fn the_dial_owes(unit: Unit, time: Time) {
   claim unit.step_due(time) == step_owed(unit, time)
   claim unit.blows_due(unit.step_due(time)) == blows_owed(unit, time)
@@ -148,7 +75,7 @@ proof fn a_lone_fault_is_listed(watch: Movement, pull: Pull, unit: Unit) {
     swept.lists(blamed, chime.time_shown(watch, pull))
   }
 
-  a_rack_lands_in_its_window(watch, pull, :hour)
+  a_rack_lands_where_it_can(watch, pull, :hour)
   if fault.fault_of(watch, pull, 0, unit) is some(blamed) {
     prove is_heard(watch, unit, chime.time_shown(watch, pull))
     a_blamed_step_is_suspect(watch, pull, unit, blamed)

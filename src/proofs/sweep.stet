@@ -2,35 +2,6 @@
 // step and one time, and the lemmas tie those to whole pulls.
 part of sweep
 
-// How long before the last rack this one lands.
-spec fn lead(watch: Movement, unit: Unit) -> Int { watch.longest_fall() - watch.rack(unit).fall }
-
-// A step's window is the times shown at which the cam's play lets its rack land on it.
-spec fn window_start(watch: Movement, unit: Unit, step: Int) -> Int {
-  step_start(watch, unit, step) + lead(watch, unit) - watch.play(unit.cam_part())
-}
-
-spec fn window_length(watch: Movement, unit: Unit, step: Int) -> Int {
-  step_start(watch, unit, step + 1)
-    - step_start(watch, unit, step)
-    + 2 * watch.play(unit.cam_part())
-}
-
-// How long it is since a moment that comes round with the cam.
-spec fn past(unit: Unit, moment: Int, time: Int) -> Int {
-  claim 0 <= result < cam_turn(unit)
-
-  if unit == :hour {
-    (time - moment).floor_mod(twelve_hours)
-  } else {
-    (time - moment).floor_mod(hour)
-  }
-}
-
-spec fn can_land(watch: Movement, unit: Unit, step: Int, time: Int) -> Bool {
-  past(unit, window_start(watch, unit, step), time) < window_length(watch, unit, step)
-}
-
 // The rack can strike something other than what's due on this step.
 spec fn miscounts(watch: Movement, unit: Unit, step: Int, due: Int) -> Bool {
   0 <= step < unit.steps and not Counts(watch, unit, step).is_only(due)
@@ -105,16 +76,6 @@ proof fn a_walk_goes_on(
   }
 }
 
-proof fn a_rack_lands_in_its_window(watch: Movement, pull: Pull, unit: Unit) {
-  require is_within_play(watch, pull.slack), watch.cam(unit).surprise == 0
-
-  claim can_land(watch, unit, chime.land(watch, pull, unit).step, chime.time_shown(watch, pull))
-
-  step = chime.land(watch, pull, unit).step
-  cams.one_step_is_under_the_feeler(watch, unit, step, terms.angle_at_landing(watch, pull, unit))
-  prove is_under_feeler(watch, unit, step, terms.angle_at_landing(watch, pull, unit))
-}
-
 proof fn a_blamed_step_is_suspect(watch: Movement, pull: Pull, unit: Unit, blamed: Fault) {
   spec struck = if blamed.cause == :out_of_reach { locked } else { blamed.struck }
 
@@ -127,7 +88,7 @@ proof fn a_blamed_step_is_suspect(watch: Movement, pull: Pull, unit: Unit, blame
   claim is_suspect(watch, unit, blamed.step, chime.time_shown(watch, pull))
   claim can_strike(watch, unit, blamed.step, struck) and struck != blamed.due
 
-  a_rack_lands_in_its_window(watch, pull, unit)
+  a_rack_lands_where_it_can(watch, pull, unit)
   landing = chime.land(watch, pull, unit)
   prove blamed.step == landing.step
     and blamed.due == blows_owed(unit, chime.time_shown(watch, pull))
