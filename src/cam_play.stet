@@ -4,7 +4,8 @@
 // All times here are those shown when the racks land.
 part proofs/cam_play
 
-import ./chime { Pull }
+import ./angle { Shift }
+import ./chime { Pull, Slack }
 import ./dial { hour, twelve_hours }
 import ./movement { Movement, Unit }
 import ./proofs/cams
@@ -42,4 +43,11 @@ pub fn shift_onto_step(watch: Movement, unit: Unit, step: Int, shown: Int) -> In
   }
 
   shift
+}
+
+// A full pull whose racks land at the time shown, with this slack and with one cam so late.
+pub fn pull_for(watch: Movement, shown: Int, others: Slack, unit: Unit, late: Shift) -> Pull {
+  var slack = others
+  slack.set(unit.cam_part(), late)
+  Pull { time: dial.time_at(shown - watch.longest_fall()), slack }
 }

@@ -10,18 +10,18 @@
 // sweep then walks through the twelve hours, from each scene to the next (scene.stet).
 //
 // All times here are those shown when the racks land.
-part proofs/sweep, proofs/findings, proofs/replays, proofs/walk
+part proofs/sweep, proofs/findings, proofs/walk
 
-import ./angle { Shift }
 import ./cam_play {
-  a_rack_lands_where_it_can, an_aimed_rack_lands, can_be_on, can_land, is_aimed, landing_times,
-  landings_length, landings_start, past, shift_onto_step, some_aim, some_shift_is_aimed,
+  a_rack_lands_where_it_can, an_aimed_rack_lands, can_be_on, can_land, landing_times,
+  landings_length, landings_start, past, pull_for, some_aim, some_shift_is_aimed,
 }
-import ./chime { Pull, Slack }
+import ./chime { Pull }
 import ./counts { Counts, can_reach, can_strike, gives, locked }
 import ./dial { Time, hour, minute, twelve_hours }
 import ./fault { Cause, Fault, Grace }
-import ./movement { Movement, Part, Unit }
+import ./movement { Movement, Unit }
+import ./rack_replay
 import ./scene { can_be_faulty, can_show, shows }
 import ./scene_replay
 import ./scene_sweep
@@ -70,7 +70,7 @@ pub fn sweep(watch: Movement, grace: Grace) -> Sweep {
 }
 
 // Whether no rack's fault depends on where another lands, so long as the hammers are let go.
-fn are_racks_apart(watch: Movement, grace: Grace) -> Bool {
+pub fn are_racks_apart(watch: Movement, grace: Grace) -> Bool {
   grace == 0 and watch.cam(:quarter).surprise == 0 and watch.cam(:minute).surprise == 0
 }
 
@@ -350,72 +350,8 @@ pub fn Finding.example(self, watch: Movement, grace: Grace) -> Pull {
     shows(watch, grace, result, @fault(), @first)
   }
 
-  if are_racks_apart(watch, grace) { return @example_alone(watch) }
+  if are_racks_apart(watch, grace) { return rack_replay.example(watch, self) }
   scene_replay.example(watch, grace, @fault(), @first)
-}
-
-fn Finding.example_alone(self, watch: Movement) -> Pull {
-  proved require are_racks_apart(watch, 0)
-  claim if is_uncrowded(watch) and is_real(watch, self) {
-    shows(watch, 0, result, @fault(), @first)
-  }
-
-  slack = counts.slack_to_strike(watch, @unit, @step, @fault().count())
-  var pull = pull_for(watch, @first, slack, @unit, shift_onto_step(watch, @unit, @step, @first))
-  if @unit != :hour { let_go(watch, edit pull) }
-  prove if is_uncrowded(watch) and is_real(watch, self) {
-    shows(watch, 0, pull, @fault(), @first)
-  } by {
-    a_real_finding_shows(watch, self, pull)
-  }
-
-  pull
-}
-
-// A full pull whose racks land at the time shown, with this slack and with one cam so late.
-fn pull_for(watch: Movement, shown: Int, others: Slack, unit: Unit, late: Shift) -> Pull {
-  var slack = others
-  slack.set(unit.cam_part(), late)
-  Pull { time: dial.time_at(shown - watch.longest_fall()), slack }
-}
-
-// Moves the slide, the hour rack and its cam, if they have to move for the hammers to be let go.
-fn let_go(watch: Movement, edit pull: Pull) {
-  claim pull.time == old pull.time and pull.percent == old pull.percent
-  claim every part: Part {
-    part is :slide | :hour_cam | :hour_rack or pull.slack.of(part) == (old pull).slack.of(part)
-  }
-
-  claim if is_within_play(watch, old pull.slack) { is_within_play(watch, pull.slack) }
-  claim pull.percent < 100 or chime.is_released(watch, pull)
-
-  shown = chime.time_shown(watch, pull)
-  step = step_in_reach(watch, shown) else panic("the hammers can be let go at this time")
-  counts.reach_for(watch, step, edit pull.slack)
-  pull.slack.set(:hour_cam, shift_onto_step(watch, :hour, step, shown))
-  proof an_aimed_rack_lands(watch, pull, :hour, step)
-}
-
-// A step that the hour rack can be pressed onto at this time, and if it can, the one that it lands
-// on with its cam in its place.
-fn step_in_reach(watch: Movement, shown: Time) -> Int? {
-  claim if result is some(step) {
-    0 <= step < 12 and can_land(watch, :hour, step, shown) and is_in_reach(watch, step)
-  }
-
-  claim result is not none or not lets_go(watch, 12, shown)
-
-  pull = Pull { time: dial.time_at(shown - watch.longest_fall()) }
-  in_place = chime.land(watch, pull, :hour).step
-  proof a_rack_lands_where_it_can(watch, pull, :hour)
-  if can_reach(watch, in_place) { return in_place }
-
-  for step in 0..Unit.hour.steps {
-    (opens, length) = landing_times(watch, :hour, step)
-    if can_reach(watch, step) and (shown - opens).floor_mod(twelve_hours) < length { return step }
-  }
-
-  none
 }
 
 pub fn Sweep.has_findings(self) -> Bool { @findings.any(of_rack => not of_rack.is_empty()) }

@@ -1,4 +1,5 @@
 import random
+import ./chime { Pull }
 import ./dial { second }
 import ./extent { Extent, each_wrong_span }
 import ./leeway { Leeway, Timetable }

@@ -2,13 +2,13 @@
 part of sweep
 
 // Some slack lets the slide press the hour rack onto this step.
-spec fn is_in_reach(watch: Movement, step: Int) -> Bool {
+pub spec fn is_in_reach(watch: Movement, step: Int) -> Bool {
   watch.cams[0].steps.get(step) is some(cut)
     and cut.depth - watch.play(:hour_rack) <= watch.travel + watch.play(:slide)
 }
 
 // The hour rack can land on one of the first so many steps, and the slide can reach that step.
-spec fn lets_go(watch: Movement, steps: Int, time: Int) -> Bool {
+pub spec fn lets_go(watch: Movement, steps: Int, time: Int) -> Bool {
   any step in 0..steps {
     can_land(watch, :hour, step, time) and is_in_reach(watch, step)
   }
@@ -52,7 +52,7 @@ spec fn has_its_moment(watch: Movement, found: Finding) -> Bool {
       or found.cause == fault.miscount_cause(is_on_its_step, found.struck, found.due))
 }
 
-spec fn is_real(watch: Movement, found: Finding) -> Bool {
+pub spec fn is_real(watch: Movement, found: Finding) -> Bool {
   has_its_count(watch, found) and has_its_moment(watch, found)
 }
 
