@@ -1,4 +1,4 @@
-// The replays for the sweep that tries each rack alone.
+// The replays for rack_sweep.stet's findings.
 part proofs/rack_replay
 
 import ./cam_play {
@@ -9,8 +9,9 @@ import ./chime { Pull }
 import ./counts { can_reach, gives }
 import ./dial { Time, twelve_hours }
 import ./movement { Movement, Part, Unit }
+import ./rack_sweep { are_racks_apart, is_in_reach, is_real, lets_go, the_dial_owes }
 import ./scene { shows }
-import ./sweep { Finding, are_racks_apart, is_in_reach, is_real, lets_go, the_dial_owes }
+import ./sweep { Finding }
 import ./terms { is_uncrowded, is_within_play }
 
 // The first pull that has the finding's fault.

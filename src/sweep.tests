@@ -1,6 +1,6 @@
 import random
 import ./chime { Pull }
-import ./dial { second }
+import ./dial { minute, second, twelve_hours }
 import ./extent { Extent, each_wrong_span }
 import ./leeway { Leeway, Timetable }
 import ./movement { Part }
@@ -226,7 +226,7 @@ test "with no grace, a walk finds just what trying each rack alone does" {
   set_time_limit(120s)
   var rng = random.new(each(400..410))
   for watch in movements_at_random(edit rng) {
-    (walked, swept) = (scene_sweep.sweep(watch, 0), sweep_each_rack(watch))
+    (walked, swept) = (scene_sweep.sweep(watch, 0), rack_sweep.sweep(watch))
     expect Extent(walked) == Extent(swept)
     expect Set.of(walked.findings.flatten()) == Set.of(swept.findings.flatten())
   }

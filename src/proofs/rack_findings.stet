@@ -1,5 +1,5 @@
 // Why each of the sweep's findings is a real fault, and why no step at fault is without one.
-part of sweep
+part of rack_sweep
 
 // Some slack lets the slide press the hour rack onto this step.
 pub spec fn is_in_reach(watch: Movement, step: Int) -> Bool {
