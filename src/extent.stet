@@ -1,6 +1,6 @@
 // Adds up a sweep's wrong times, for the report's map and totals.
 import ./dial { hour, minute, second, twelve_hours }
-import ./sweep { Sweep }
+import ./findings { Sweep }
 
 // How much of the twelve hours can chime wrongly.
 pub data Extent {

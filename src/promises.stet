@@ -321,7 +321,7 @@ pub proof fn each_replay_shows_its_fault(watch: Movement, grace: Grace, unit: Un
 
   claim if sweep.sweep(watch, grace) returns swept
       and swept.findings[Int(unit)].get(index) is some(found)
-      and found.example(watch, grace) returns replay {
+      and sweep.example(watch, grace, found) returns replay {
     replay.percent == 100
       and is_within_play(watch, replay.slack)
       and last_landing(watch, replay) % 43_200_000 == found.first

@@ -8,10 +8,10 @@ import ./cam_play {
 import ./chime { Pull }
 import ./counts { can_reach, gives }
 import ./dial { Time, twelve_hours }
+import ./findings { Finding }
 import ./movement { Movement, Part, Unit }
 import ./rack_sweep { are_racks_apart, is_in_reach, is_real, lets_go, the_dial_owes }
 import ./scene { shows }
-import ./sweep { Finding }
 import ./terms { is_uncrowded, is_within_play }
 
 // The first pull that has the finding's fault.

@@ -15,10 +15,10 @@ import ./chime { Pull }
 import ./counts { Counts, can_reach, can_strike, gives, locked }
 import ./dial { Time, hour, minute, twelve_hours }
 import ./fault { Fault, Grace }
+import ./findings { Finding, Sweep }
 import ./movement { Movement, Unit }
 import ./scene { can_be_faulty }
 import ./spans { Span, Spans, covers }
-import ./sweep { Finding, Sweep }
 import ./terms { blows_owed, cam_turn, is_within_play, stands_for, step_owed }
 
 const whole_dial = Span { start: 0, end: twelve_hours }

@@ -4,11 +4,11 @@ part proofs/scene_sweep
 
 import ./dial { Time, hour, twelve_hours }
 import ./fault { Fault, Grace }
+import ./findings { Finding, Sweep }
 import ./leeway { Leeway, Timetable }
 import ./movement { Movement, Unit }
 import ./scene { Scene, can_be_faulty, can_show }
 import ./spans { Spans, covers }
-import ./sweep { Finding, Sweep }
 
 pub fn sweep(watch: Movement, grace: Grace) -> Sweep {
   claim every time in 0..twelve_hours {

@@ -1,8 +1,8 @@
 // Ranks the wrong strikes, whichever sweep found them.
 import ./cam_play
+import ./findings { Finding, Sweep }
 import ./movement { Movement }
 import ./ranking
-import ./sweep { Finding, Sweep }
 
 // The worse is the likelier to be heard, and then the further out.
 pub inline fn is_worse(found: Finding, other: Finding, watch: Movement) -> Bool {

@@ -2,6 +2,7 @@ import random
 import ./chime { Pull }
 import ./dial { minute, second, twelve_hours }
 import ./extent { Extent, each_wrong_span }
+import ./fault { Fault }
 import ./leeway { Leeway, Timetable }
 import ./movement { Part }
 import ./plain
@@ -24,7 +25,7 @@ fn written_out(watch: Movement, grace: Grace = 0) -> plain_sweep.Sweep {
   ranking.sort_first(edit all, all.size, (a, b) => severity.is_worse(a, b, watch))
   findings = all.map(found => plain_sweep.Finding {
     fault: found.fault(),
-    example: found.example(watch, grace),
+    example: example(watch, grace, found),
     duration: found.duration,
   })
 
@@ -80,7 +81,7 @@ test "plays that are harmless apart can add up to a fault" {
   expect written_out(altered([rack, hammer])).periods_touched(minute) == 720 - 48
 }
 
-fn faults_listed(watch: Movement) -> List<Fault> {
+fn faults_listed(watch: Movement) -> List<fault.Fault> {
   written_out(watch).findings.map(found => found.fault)
 }
 

@@ -5,6 +5,7 @@ import ./dial { hour, minute }
 import ./extent { Extent }
 import ./fault { Grace }
 import ./figures { add_count, add_counted, add_degrees, add_minute, add_seconds, add_time }
+import ./findings { Finding, Sweep }
 import ./gaps { Uneven }
 import ./lanes
 import ./movement { Movement, Part, Unit }
@@ -12,7 +13,7 @@ import ./place { Kind, Place }
 import ./ranking
 import ./rhythm { Rhythm }
 import ./severity
-import ./sweep { Finding, Sweep }
+import ./sweep
 import ./terms { is_uncrowded }
 import ./trial { Trial }
 
@@ -29,7 +30,7 @@ pub type Study {
   uneven: List<Uneven>,
   lists_all: Bool,
 }
-  claim is_uncrowded(@watch) and @swept.has_real_findings(@watch, @grace)
+  claim is_uncrowded(@watch) and sweep.has_real_findings(@swept, @watch, @grace)
 
 pub fn Study.new(
   watch: Movement,
@@ -134,7 +135,7 @@ fn add_finding(edit out: Text, watch: Movement, trials: [Trial], grace: Grace, f
   // So a blame that's printed is the one that its replay gives.
   proved require is_uncrowded(watch), sweep.has_a_replay(watch, grace, found)
 
-  example = found.example(watch, grace)
+  example = sweep.example(watch, grace, found)
   out.push('\n')
   chime_report.add_blame(edit out, found.fault())
   out.add("\n  ")
@@ -216,7 +217,7 @@ fn Study.add_timelines<E>(self, edit out: Text, drain: fn(edit Text) fails E) {
   @add_drawing(edit out, "The chime for 12:59", last_minute)
   if severity.worst_of(@swept, @watch) is some(worst) {
     drain(edit out)
-    @add_drawing(edit out, "\nThe commonest wrong strike", worst.example(@watch, @grace))
+    @add_drawing(edit out, "\nThe commonest wrong strike", sweep.example(@watch, @grace, worst))
   }
 
   if ranking.first(@uneven, (a, b) => a.is_worse_than(b)) is some(worst) {

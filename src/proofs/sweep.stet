@@ -7,9 +7,13 @@ pub spec fn has_a_replay(watch: Movement, grace: Grace, found: Finding) -> Bool 
   can_show(watch, grace, found.fault(), found.first)
 }
 
-// The fault is listed, from this time or an earlier one.
-pub spec fn Sweep.lists(self, blamed: Fault, time: Int) -> Bool {
-  any found in @findings[Int(blamed.unit)] { found.fault() == blamed and found.first <= time }
+// Each rack's findings are its own, and each is a fault that really can happen.
+pub spec fn has_real_findings(swept: Sweep, watch: Movement, grace: Grace) -> Bool {
+  every unit: Unit {
+    every found in swept.findings[Int(unit)] {
+      found.unit == unit and has_a_replay(watch, grace, found)
+    }
+  }
 }
 
 pub proof fn a_fault_is_swept(watch: Movement, pull: Pull, grace: Grace, unit: Unit) {
