@@ -45,33 +45,42 @@ ChimeOptions is cli.Cli {
 }
 
 pub fn read_command(words: [Str]) -> Command {
-  (plain_command(words) else any_command(words)) catch e {
+  (quick_command(words) else any_command(words)) catch e {
     if e.reason is :too_few | :too_many | :invalid { refuse_bad_values(words) }
     fail e
   }
 }
 
-// Reads a sweep, perhaps with --all, or a sweep's replay. It returns none for any other line.
-fn plain_command(words: [Str]) -> Command? {
-  [command, file, ..] = words else return none
+// The fast path, which reads a sweep, perhaps with --all, or a sweep's replay, just as cli would.
+// It returns none for any other line.
+fn quick_command(words: [Str]) -> Command? {
+  [command, ..] = words else return none
+  var arguments = Arguments(words)
+  some(:operand(file)) = arguments.next() else return none
   if file.is_empty() or file[0] == '-' { return none }
 
-  if command == "sweep" and (words.size == 2 or (words.size == 3 and words[2] == "--all")) {
-    return :sweep(file, SweepOptions { all: words.size == 3, play: [] })
+  if command == "sweep" {
+    var options = SweepOptions { all: false, play: [] }
+    while arguments.next() is some(argument) {
+      :option(["--all"]) = argument else return none
+      options.all = true
+    }
+
+    return :sweep(file, options)
   }
 
-  if command != "chime" or words.size % 2 == 0 or not (try words[2].get(0)).is_digit() {
-    return none
-  }
+  some(:operand(time)) = arguments.next() else return none
+  if command != "chime" or not (try time.get(0)).is_digit() { return none }
 
   var options = ChimeOptions { slack: [], play: [] }
-  for at in 3..words.size by 2 {
-    (label, some(amount)) = words[at + 1].cut('=') else return none
-    if words[at] != "--slack" or not (try label.get(0)).is_letter() { return none }
+  while arguments.next() is some(argument) {
+    :option(["--slack", value]) = argument else return none
+    (label, some(amount)) = value.cut('=') else return none
+    if not (try label.get(0)).is_letter() { return none }
     options.slack.push((label, amount))
   }
 
-  :chime(file, words[2], options)
+  :chime(file, time, options)
 }
 
 fn any_command(words: [Str]) -> Command {
@@ -81,38 +90,19 @@ fn any_command(words: [Str]) -> Command {
 }
 
 // cli takes a word such as -1 for an operand, but as a file it's likelier to be a mistyped option.
-// The line has to be of the right form.
 fn refuse_dashed_file(words: [Str]) {
-  var at = 1
-  while words[at].starts_with("--") {
-    if words[at] == "--" { return }
-    at += option_size(words[at])
-  }
-
-  file = words[at]
+  some(:operand(file)) = Arguments(words).first_where(each => each is :operand(_)) else return
   if file == "-" or not file.starts_with("-") { return }
   if file[1] == '.' { fail cli.invalid("repeater", "unknown option {file}") }
   fail cli.invalid("repeater", "unknown option {file}. To pass it as an argument, put -- before it")
-}
-
-// How many words an option and its value take up.
-fn option_size(first: Str) -> Int {
-  if first == "--all" or first.has('=') { 1 } else { 2 }
 }
 
 // A slip in a value can take an operand for the option, or leave a part of the value as an operand.
 // So before an operand is blamed, each option is read by itself. They have to be known ones, each
 // with a value if it takes one.
 pub fn refuse_bad_values(words: [Str]) {
-  var at = 1
-  while at < words.size and words[at] != "--" {
-    if not words[at].starts_with("--") {
-      at += 1
-      continue
-    }
-
-    option = words[at..at + option_size(words[at])]
-    at += option.size
+  for argument in Arguments(words) {
+    :option(option) = argument else continue
     if words[0] == "sweep" {
       refuse_bad_amounts("--play", cli.parse<SweepOptions>("repeater", option).play)
     } else {
@@ -127,4 +117,34 @@ fn refuse_bad_amounts(name: Literal, pairs: [(Text, Text)]) {
   if pairs.any(((_, amount)) => angle.read_degrees(amount) is none) {
     fail cli.invalid("repeater", "{name} takes PART=DEGREES, as in minute-rack=0.02")
   }
+}
+
+type Argument =
+  | operand(Str)
+  | option([Str])  // Its word, and the next if that's its value.
+  | the_rest       // `--` and every word after it, which are operands whatever they look like.
+
+// Steps through the words that follow the command.
+type Arguments { left: [Str] }
+
+fn Arguments.new(words: [Str]) -> Arguments { Arguments { left: words[1..] } }
+
+Arguments is Iterator {
+  fn next(edit self) -> Argument? {
+    word = try @left.first()
+    if not word.starts_with("--") { return :operand(@advance(1)[0]) }
+    if word == "--" {
+      @left = []
+      return :the_rest
+    }
+
+    has_next_word = word != "--all" and not word.has('=') and @left.size > 1
+    :option(@advance(if has_next_word { 2 } else { 1 }))
+  }
+}
+
+fn Arguments.advance(edit self, count: Int) -> [Str] {
+  passed = @left[..count]
+  @left = @left[count..]
+  passed
 }

@@ -8,9 +8,17 @@ test "each command's help lists --play" with scenarios {
   })
 }
 
-test "a plain command line does just what cli would make of it" with scenarios {
+test "the fast path does just what cli would make of a command line" with scenarios {
   with_watch([("play 0", "play 3"), ("[minute-cam]", "[minute-cam]\nplay 0.01")], () => {
-    for line in ["sweep watch", "sweep watch --all", "sweep x", "sweep watch --al", "sweep -x"] {
+    for line in [
+      "sweep watch",
+      "sweep watch --all",
+      "sweep x",
+      "sweep watch --al",
+      "sweep -x",
+      "sweep watch --all --all",
+      "sweep watch x",
+    ] {
       expect run_command(line) == run_command("{line} --tolerance 25")
     }
 
