@@ -4,7 +4,7 @@
 // start, for a tenth of a run's time. cli.parse can't read a cli.File, so that type's checks are
 // repeated here, and the tests compare the two.
 import cli
-import ./angle
+import ./angle { Shift }
 import ./chime { Percent }
 import ./fault { Grace }
 
@@ -14,17 +14,39 @@ pub type Command =
   | chime(movement: FileName, time: Text, ChimeOptions)  // pull the slide once, at H:MM[:SS[.mmm]]
 
 pub data SweepOptions {
-  tolerance: Size = 25,      // how far a gap may be from the usual one of its kind
-  all: Bool,                 // list every fault, and not just the worst few
-  grace: Grace = 0,          // how early or late the minute may turn
-  play: List<(Text, Text)>,  // try a play in place of the file's, as in minute-rack=0.02
+  tolerance: Size = 25,        // how far a gap may be from the usual one of its kind
+  all: Bool,                   // list every fault, and not just the worst few
+  grace: Grace = 0,            // how early or late the minute may turn
+  play: List<(Text, Amount)>,  // try a play in place of the file's, as in minute-rack=0.02
 }
 
 pub data ChimeOptions {
-  pull: Percent = 100,        // how much of the way to pull the slide
-  slack: List<(Text, Text)>,  // move a part within its play, as in minute-rack=-0.1
-  grace: Grace = 0,           // how early or late the minute may turn
-  play: List<(Text, Text)>,   // try a play in place of the file's, as in minute-rack=0.02
+  pull: Percent = 100,          // how much of the way to pull the slide
+  slack: List<(Text, Amount)>,  // move a part within its play, as in minute-rack=-0.1
+  grace: Grace = 0,             // how early or late the minute may turn
+  play: List<(Text, Amount)>,   // try a play in place of the file's, as in minute-rack=0.02
+}
+
+// The DEGREES of PART=DEGREES. Its shift is none if it isn't an angle, which isn't refused as it's
+// read, since a mistake in the file decides how that's worded.
+pub type Amount { shift: Shift? }
+
+fn Amount.new(text: Str) -> Amount { Amount { shift: angle.read_degrees(text) } }
+
+Amount is Shown {
+  fn text(self) -> Text { @shift.map(ticks => angle.degrees(ticks)) else "" }
+}
+
+Amount is FromText {
+  fn read(text: Str) -> Amount? { Amount(text) }
+}
+
+// It's none unless it's an angle from `least` to `most`.
+pub fn Amount.within(self, least: Shift, most: Shift) -> Shift? {
+  claim if result is some(shift) { least <= shift <= most }
+
+  shift = try @shift
+  if least <= shift <= most { shift } else { none }
 }
 
 type FileName = Text
@@ -77,7 +99,7 @@ fn quick_command(words: [Str]) -> Command? {
     :option(["--slack", value]) = argument else return none
     (label, some(amount)) = value.cut('=') else return none
     if not (try label.get(0)).is_letter() { return none }
-    options.slack.push((label, amount))
+    options.slack.push((label, Amount(amount)))
   }
 
   :chime(file, time, options)
@@ -113,8 +135,8 @@ pub fn refuse_bad_values(words: [Str]) {
   }
 }
 
-fn refuse_bad_amounts(name: Literal, pairs: [(Text, Text)]) {
-  if pairs.any(((_, amount)) => angle.read_degrees(amount) is none) {
+fn refuse_bad_amounts(name: Literal, pairs: [(Text, Amount)]) {
+  if pairs.any(((_, amount)) => amount.shift is none) {
     fail cli.invalid("repeater", "{name} takes PART=DEGREES, as in minute-rack=0.02")
   }
 }

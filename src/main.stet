@@ -2,10 +2,10 @@
 import cli
 import io
 import system { Setting }
-import ./angle { Angle, degrees }
+import ./angle { degrees }
 import ./chime { Pull, Slack }
 import ./chime_report
-import ./command_line { ChimeOptions, SweepOptions }
+import ./command_line { Amount, ChimeOptions, SweepOptions }
 import ./dial
 import ./fault
 import ./movement { Movement, Part, part_count }
@@ -54,17 +54,15 @@ fn read_part(option: Str, label: Str, edit is_named: [Bool; part_count]) -> Part
   part
 }
 
-fn read_trials(filed: Movement, pairs: [(Text, Text)]) -> List<Trial> {
+fn read_trials(filed: Movement, pairs: [(Text, Amount)]) -> List<Trial> {
   var trials = List<Trial>(), is_named = [false; part_count]
   for (label, amount) in pairs {
     part = read_part("--play", label, edit is_named)
-    if angle.read_degrees(amount) is some(ticks) and Angle.of(ticks) is some(play) {
-      trials.push(Trial { part, play, filed: filed.play(part) })
-    } else {
-      fail BadInput {
-        message: "--play {label} has to be an angle from 0 to 360, with up to four places",
-      }
+    play = amount.within(0, angle.turn) else fail BadInput {
+      message: "--play {label} has to be an angle from 0 to 360, with up to four places",
     }
+
+    trials.push(Trial { part, play, filed: filed.play(part) })
   }
 
   trials
@@ -81,20 +79,18 @@ fn try_plays(take filed: Movement, trials: [Trial]) -> Movement {
   }
 }
 
-fn read_slack(watch: Movement, pairs: [(Text, Text)]) -> Slack {
+fn read_slack(watch: Movement, pairs: [(Text, Amount)]) -> Slack {
   claim if succeeds { is_within_play(watch, result) }
 
   var slack = Slack {}, is_named = [false; part_count]
   for (label, amount) in pairs {
     part = read_part("--slack", label, edit is_named)
     play = watch.play(part)
-    if angle.read_degrees(amount) is some(shift) and shift.abs() <= play {
-      slack.set(part, shift)
-    } else {
-      fail BadInput {
-        message: "--slack {label} has to be an angle within its play of {degrees(play)}",
-      }
+    shift = amount.within(-play, play) else fail BadInput {
+      message: "--slack {label} has to be an angle within its play of {degrees(play)}",
     }
+
+    slack.set(part, shift)
   }
 
   slack
