@@ -27,8 +27,8 @@ pub data ChimeOptions {
   play: List<(Text, Amount)>,   // try a play in place of the file's, as in minute-rack=0.02
 }
 
-// The DEGREES of PART=DEGREES. Its shift is none if it isn't an angle, which isn't refused as it's
-// read, since a mistake in the file decides how that's worded.
+// The DEGREES of PART=DEGREES, whose shift is none if it isn't an angle. cli mustn't refuse that,
+// since a line with nothing else wrong gets a message that gives the part's range.
 pub type Amount { shift: Shift? }
 
 fn Amount.new(text: Str) -> Amount { Amount { shift: angle.read_degrees(text) } }
@@ -66,12 +66,7 @@ ChimeOptions is cli.Cli {
   play as "--play PART=DEGREES"
 }
 
-pub fn read_command(words: [Str]) -> Command {
-  (quick_command(words) else any_command(words)) catch e {
-    if e.reason is :too_few | :too_many | :invalid { refuse_bad_values(words) }
-    fail e
-  }
-}
+pub fn read_command(words: [Str]) -> Command { quick_command(words) else any_command(words) }
 
 // The fast path, which reads a sweep, perhaps with --all, or a sweep's replay, just as cli would.
 // It returns none for any other line.
@@ -119,23 +114,29 @@ fn refuse_dashed_file(words: [Str]) {
   fail cli.invalid("repeater", "unknown option {file}. To pass it as an argument, put -- before it")
 }
 
-// A slip in a value can take an operand for the option, or leave a part of the value as an operand.
-// So before an operand is blamed, each option is read by itself. They have to be known ones, each
-// with a value if it takes one.
-pub fn refuse_bad_values(words: [Str]) {
+// The refusal of the first option whose value isn't of its form. The options have to be known ones,
+// each with a value if it takes one.
+pub fn first_bad_value(words: [Str]) -> cli.Error? {
   for argument in Arguments(words) {
     :option(option) = argument else continue
-    if words[0] == "sweep" {
-      refuse_bad_amounts("--play", cli.parse<SweepOptions>("repeater", option).play)
-    } else {
-      options = cli.parse<ChimeOptions>("repeater", option)
-      refuse_bad_amounts("--play", options.play)
-      refuse_bad_amounts("--slack", options.slack)
-    }
+    check_option(words[0], option) catch e { return e }
+  }
+
+  none
+}
+
+// The option is read by itself, so that no operand or later option can hide a slip in it.
+fn check_option(command: Str, option: [Str]) {
+  if command == "sweep" {
+    check_amounts("--play", cli.parse<SweepOptions>("repeater", option).play)
+  } else {
+    options = cli.parse<ChimeOptions>("repeater", option)
+    check_amounts("--play", options.play)
+    check_amounts("--slack", options.slack)
   }
 }
 
-fn refuse_bad_amounts(name: Literal, pairs: [(Text, Amount)]) {
+fn check_amounts(name: Literal, pairs: [(Text, Amount)]) {
   if pairs.any(((_, amount)) => amount.shift is none) {
     fail cli.invalid("repeater", "{name} takes PART=DEGREES, as in minute-rack=0.02")
   }

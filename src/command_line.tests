@@ -1,4 +1,5 @@
 import server/scenarios { CommandResult, run_command }
+import ./main
 
 // The same command line, as cli.read takes it.
 type FileCommand =
@@ -21,7 +22,8 @@ fn main_with_files() -> u8 {
 
 fn main_with_names() -> u8 {
   args = Env.args()
-  command = read_command(args.map(arg => arg[..])) catch e { return cli.report(e) }
+  words = args.map(arg => arg[..])
+  command = read_command(words) catch e { return main.refuse(:misuse(e), words) }
   match command {
     :sweep(file, options) => show(file, "", "{options}")
     :chime(file, time, options) => show(file, time, "{options}")
