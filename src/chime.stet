@@ -91,9 +91,14 @@ pub fn contact(watch: Movement, slack: Slack, unit: Unit, tooth: Int) -> Int {
 // How far the slide can drive the hour rack.
 pub fn reach(watch: Movement, slack: Slack) -> Int { watch.travel + slack.of(:slide) }
 
+// Whether the slide stops before it has pressed the hour rack onto this step.
+pub fn falls_short(watch: Movement, slack: Slack, hour_step: Int) -> Bool {
+  drop_on(watch, slack, :hour, hour_step) > reach(watch, slack)
+}
+
 // The all-or-nothing piece locks the hammers until the slide presses the hour rack against its cam.
 pub fn is_released(watch: Movement, pull: Pull) -> Bool {
-  pull.percent == 100 and land(watch, pull, :hour).drop <= reach(watch, pull.slack)
+  pull.percent == 100 and not falls_short(watch, pull.slack, steps_landed(watch, pull)[0])
 }
 
 pub data Blow {

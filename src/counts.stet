@@ -112,9 +112,9 @@ pub fn slack_to_strike(watch: Movement, unit: Unit, step: Int, struck: Int) -> S
     }
 
     slack = ends.slack(watch, unit)
-    landing = chime.land_on(watch, slack, unit, step)
-    is_locked = unit == :hour and landing.drop > chime.reach(watch, slack)
-    if struck == if is_locked { locked } else { landing.teeth } { return slack }
+    is_locked = unit == :hour and chime.falls_short(watch, slack, step)
+    count = if is_locked { locked } else { chime.land_on(watch, slack, unit, step).teeth }
+    if count == struck { return slack }
   }
 
   // Those give `locked` and the fewest blows, so this count has a last tooth that play can stop.

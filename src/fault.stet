@@ -2,7 +2,7 @@
 import ./chime { Pull, Slack }
 import ./counts { locked }
 import ./dial { Time, hour, minute, start_of_minute }
-import ./movement { Movement, Unit }
+import ./movement { Movement, Unit, arm_steps }
 
 pub type Cause =
   | out_of_reach  // The slide couldn't press the hour rack onto the step, so nothing struck.
@@ -38,7 +38,7 @@ pub fn Minutes.new(shown: Time, grace: Grace) -> Minutes {
 
 // The start of the minute that the racks' steps stand for together.
 pub fn minute_read(steps: [Int; 3]) -> Time {
-  (steps[0] + 1) % 12 * hour + steps[1] * 15 * minute + steps[2] % 15 * minute
+  (steps[0] + 1) % 12 * hour + steps[1] * Unit.quarter.width + steps[2] % arm_steps * minute
 }
 
 // One fault for each rack that's responsible. Silence is the right answer to an incomplete pull.
@@ -74,8 +74,8 @@ pub fn fault_on(
   unit: Unit,
 ) -> Fault? {
   landing = chime.land_on(watch, slack, unit, steps[Int(unit)])
-  due = unit.blows_due(unit.step_due(minute_judged_on(watch, slack, steps, minutes)))
-  if is_locked_on(watch, slack, steps) {
+  due = unit.blows_at(minute_judged_on(watch, slack, steps, minutes))
+  if chime.falls_short(watch, slack, steps[0]) {
     // The other racks never got their turn, so they aren't to blame.
     if unit != :hour { return none }
     return Fault { unit, step: landing.step, due, struck: 0, cause: :out_of_reach }
@@ -87,7 +87,9 @@ pub fn fault_on(
 }
 
 fn minute_judged_on(watch: Movement, slack: Slack, steps: [Int; 3], minutes: Minutes) -> Time {
-  if not minutes.is_other_read(steps) or is_locked_on(watch, slack, steps) { return minutes.hands }
+  if not minutes.is_other_read(steps) or chime.falls_short(watch, slack, steps[0]) {
+    return minutes.hands
+  }
 
   is_right = counts_for(watch, slack, :hour, steps[0], minutes.hands)
     and counts_for(watch, slack, :quarter, steps[1], minutes.hands)
@@ -100,13 +102,9 @@ pub fn Minutes.is_other_read(self, steps: [Int; 3]) -> Bool {
   @graced != @hands and minute_read(steps) == @graced
 }
 
-fn is_locked_on(watch: Movement, slack: Slack, steps: [Int; 3]) -> Bool {
-  chime.drop_on(watch, slack, :hour, steps[0]) > chime.reach(watch, slack)
-}
-
 // Whether a rack on this step strikes its share of this time.
 fn counts_for(watch: Movement, slack: Slack, unit: Unit, step: Int, time: Time) -> Bool {
-  chime.land_on(watch, slack, unit, step).teeth == unit.blows_due(unit.step_due(time))
+  chime.land_on(watch, slack, unit, step).teeth == unit.blows_at(time)
 }
 
 // Why a rack that got its turn struck the wrong number of blows. Its step is any that's cut for the
@@ -123,10 +121,11 @@ pub type Whereabouts = under_the_piece | yet_to_arrive | gone_by
 // It's for a rack whose fault is a wrong step.
 pub fn miss_of(watch: Movement, pull: Pull, grace: Grace, unit: Unit) -> Miss {
   on_the_dial = unit.step_due(minute_judged(watch, pull, grace))
-  (step_due, is_behind) = if unit == :minute {
-    // Each arm has a step for the count, so one of them is at most seven from the rack's.
+  (step_due, is_yet_to_arrive) = if unit == :minute {
+    // Each arm has a step for the count, so one of them is at most half an arm from the rack's.
     landed = chime.land(watch, pull, unit).step
-    ahead = (on_the_dial - landed + 7).floor_mod(15) - 7
+    half_an_arm = arm_steps / 2
+    ahead = (on_the_dial - landed + half_an_arm).floor_mod(arm_steps) - half_an_arm
     ((landed + ahead).floor_mod(unit.steps), ahead > 0)
   } else {
     due_for = chime.time_shown(watch, pull) % unit.width
@@ -137,7 +136,7 @@ pub fn miss_of(watch: Movement, pull: Pull, grace: Grace, unit: Unit) -> Miss {
     return Miss { step_due, whereabouts: :under_the_piece }
   }
 
-  Miss { step_due, whereabouts: if is_behind { :yet_to_arrive } else { :gone_by } }
+  Miss { step_due, whereabouts: if is_yet_to_arrive { :yet_to_arrive } else { :gone_by } }
 }
 
 // How long after its time a step arrives in this pull. It's within half a turn of the cam either

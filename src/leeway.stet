@@ -31,6 +31,9 @@ pub fn Leeway.hold(edit self, part: Part, shift: Shift) {
   @most.set(part, shift)
 }
 
+// The step that each rack lands on, or none where that doesn't matter.
+pub type Steps = [Int?; 3]
+
 // When a rack can land on a step. That comes round with its cam.
 pub data Window { unit: Unit, opens: Int, length: Int }
 
@@ -138,7 +141,7 @@ pub fn Timetable.aimed_pull(
   self,
   watch: Movement,
   leeway: Leeway,
-  steps: [Int?; 3],
+  steps: Steps,
   shown: Time,
   others: Slack,
 ) -> Pull {
@@ -176,7 +179,7 @@ fn Window.meets(self, other: Window) -> Bool {
 // out for part of the time, and so the step has two windows.
 pub data Chance { tucked: Window, out: Window, above: Int? }
 
-pub inline fn Timetable.chances(self, leeway: Leeway, steps: [Int?; 3]) -> [Chance; 3] {
+pub inline fn Timetable.chances(self, leeway: Leeway, steps: Steps) -> [Chance; 3] {
   [
     @chance(leeway, :hour, steps[0], none),
     @chance(leeway, :quarter, steps[1], steps[0]),

@@ -2,7 +2,7 @@ import random
 import ./chime { Pull }
 import ./samples { altered, at, all_kinds_at_random, slack_at_random }
 
-fn chances_of(watch: Movement, leeway: Leeway, steps: [Int?; 3]) -> [Chance; 3] {
+fn chances_of(watch: Movement, leeway: Leeway, steps: Steps) -> [Chance; 3] {
   Timetable(watch).chances(leeway, steps)
 }
 
@@ -31,7 +31,7 @@ test "a pull's steps have their windows open as it lands" (seed: u32) {
   var rng = random.new(seed)
   for watch in all_kinds_at_random(edit rng) {
     pull = Pull { time: rng.below(twelve_hours), slack: slack_at_random(watch, edit rng) }
-    steps: [Int?; 3] = [
+    steps: Steps = [
       chime.land(watch, pull, :hour).step,
       chime.land(watch, pull, :quarter).step,
       chime.land(watch, pull, :minute).step,

@@ -17,6 +17,9 @@ pub table Unit | steps: Int | width: Int  | origin: Int | first_number: Int | te
   minute       | 60         | minute      | 0           | 0                 | 14
 }
 
+// An arm of the minute cam has a step for each minute of a quarter.
+pub const arm_steps = 15
+
 // The index of the step that stands for this time.
 pub fn Unit.step_due(self, time: Time) -> Int {
   claim 0 <= result < @steps
@@ -36,7 +39,7 @@ pub fn Unit.is_zero_step(self, step: Int) -> Bool {
   match self {
     :hour => false
     :quarter => step == 0
-    :minute => step % 15 == 0
+    :minute => step % arm_steps == 0
   }
 }
 
@@ -57,9 +60,12 @@ pub fn Unit.blows_due(self, step: Int) -> Int {
   match self {
     :hour => step + 1
     :quarter => 2 * step
-    :minute => step % 15
+    :minute => step % arm_steps
   }
 }
+
+// How many blows this rack should give at this time.
+pub fn Unit.blows_at(self, time: Time) -> Int { @blows_due(@step_due(time)) }
 
 // The hammer that a tooth lifts. A rack meets its teeth last to first, so a quarter is high, low.
 pub fn Unit.hammer(self, tooth: Int) -> Hammer {

@@ -7,8 +7,8 @@ fn uneven_cam(offset: Shift) -> Cam {
 }
 
 test "each unit counts its share of 12:59 and of 1:00" {
-  expect Unit.all.map(unit => unit.blows_due(unit.step_due(hour - 1))) == [12, 6, 14]
-  expect Unit.all.map(unit => unit.blows_due(unit.step_due(hour))) == [1, 0, 0]
+  expect Unit.all.map(unit => unit.blows_at(hour - 1)) == [12, 6, 14]
+  expect Unit.all.map(unit => unit.blows_at(hour)) == [1, 0, 0]
 }
 
 test "a step arrives at its own edge" {

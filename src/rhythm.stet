@@ -8,13 +8,13 @@ part proofs/rhythm
 import ./chime { Blow, Pull, Slack }
 import ./dial { Time, twelve_hours }
 import ./leeway {
-  Leeway, Moment, Timetable, a_pull_has_steps_that_meet, an_aimed_pull_lands, are_enough, are_open,
-  steps_that_can_meet_are_found, best_moment, first_moment,
+  Leeway, Moment, Steps, Timetable, a_pull_has_steps_that_meet, an_aimed_pull_lands, are_enough,
+  are_open, steps_that_can_meet_are_found, best_moment, first_moment,
 }
 import ./movement { Movement, Part, Unit }
 import ./place { Kind, Place }
 import ./proofs/cams
-import ./room { Gap, Range, Steps, includes, pitch, room_on }
+import ./room { Gap, Range, includes, pitch, room_on }
 import ./terms { ends_gap, is_uncrowded, is_within_play, pallet_at, time_for }
 
 pub type Rhythm {

@@ -6,7 +6,7 @@
 part proofs/room
 
 import ./chime { Slack }
-import ./leeway { Leeway }
+import ./leeway { Leeway, Steps }
 import ./movement { Hammer, Movement, Unit }
 import ./place { Kind, Place }
 import ./terms
@@ -28,9 +28,6 @@ pub fn Range.joined(self, other: Range?) -> Range {
   more = other else return self
   Range { least: min(@least, more.least), most: max(@most, more.most) }
 }
-
-// The step that each rack lands on, or none where that doesn't matter.
-pub type Steps = [Int?; 3]
 
 // How far each rack can drop, and where each hammer can sit.
 pub data Room { drops: [Range; 3], hammers: [Range; 2] }

@@ -11,10 +11,10 @@ import ./counts { Counts, Lean, can_reach, can_strike, locked }
 import ./dial { Time, minute, twelve_hours }
 import ./fault { Fault, Grace, Minutes }
 import ./leeway {
-  Leeway, Timetable, a_pull_has_steps_that_meet, a_window_is_open_if_it_can_land,
+  Leeway, Steps, Timetable, a_pull_has_steps_that_meet, a_window_is_open_if_it_can_land,
   an_aimed_pull_lands, next_half_quarter, steps_that_can_meet_are_found,
 }
-import ./movement { Movement, Unit }
+import ./movement { Movement, Unit, arm_steps }
 import ./terms { is_within_play }
 
 pub data Scene {
@@ -92,7 +92,7 @@ pub fn Scene.steps_for(self, watch: Movement, unit: Unit, step: Int, way: Int) -
     steps = [
       Unit.hour.step_due(@minutes.graced),
       Unit.quarter.step_due(@minutes.graced),
-      15 * (way - 1) + Unit.minute.step_due(@minutes.graced) % 15,
+      arm_steps * (way - 1) + Unit.minute.step_due(@minutes.graced) % arm_steps,
     ]
 
     is_found = steps[Int(unit)] == step
@@ -204,7 +204,7 @@ fn Scene.add_faults(self, edit faults: Set<Fault>, watch: Movement, unit: Unit, 
 
 // What the rack should strike in this way, unless all three are right for the hands.
 fn Scene.due(self, unit: Unit, way: Int) -> Int {
-  unit.blows_due(unit.step_due(if way == 0 { @minutes.hands } else { @minutes.graced }))
+  unit.blows_at(if way == 0 { @minutes.hands } else { @minutes.graced })
 }
 
 // The rack's fault in striking this count on these steps, and a slack that gives it. If the count
@@ -249,4 +249,4 @@ fn Scene.try_lean(
   (try fault.fault_on(watch, slack, steps, @minutes, unit), slack)
 }
 
-pub fn all_of(steps: [Int; 3]) -> [Int?; 3] { [steps[0], steps[1], steps[2]] }
+pub fn all_of(steps: [Int; 3]) -> Steps { [steps[0], steps[1], steps[2]] }

@@ -68,7 +68,7 @@ pub spec fn Leeway.can_meet(self, watch: Movement, steps: [Int; 3], time: Int) -
 }
 
 // The steps that are given exist, and so does each that says whether one's piece is out.
-pub spec fn are_enough(watch: Movement, steps: [Int?; 3]) -> Bool {
+pub spec fn are_enough(watch: Movement, steps: Steps) -> Bool {
   steps[0] is not none
     and (steps[1] is not none or steps[2] is none or watch.cams[2].surprise == 0)
     and every unit: Unit {
@@ -76,7 +76,7 @@ pub spec fn are_enough(watch: Movement, steps: [Int?; 3]) -> Bool {
     }
 }
 
-pub spec fn agrees_with(given: [Int?; 3], steps: [Int; 3]) -> Bool {
+pub spec fn agrees_with(given: Steps, steps: [Int; 3]) -> Bool {
   (given[0] is none or given[0] == steps[0])
     and (given[1] is none or given[1] == steps[1])
     and (given[2] is none or given[2] == steps[2])
@@ -116,7 +116,7 @@ pub proof fn steps_that_can_meet_are_found(
   timetable: Timetable,
   leeway: Leeway,
   steps: [Int; 3],
-  given: [Int?; 3],
+  given: Steps,
   time: Int,
 ) {
   require timetable.is_of(watch),
@@ -229,7 +229,7 @@ proof fn a_shifted_cam_has_its_step(
 pub spec fn is_aimed_at(
   watch: Movement,
   pull: Pull,
-  steps: [Int?; 3],
+  steps: Steps,
   shown: Int,
   others: Slack,
 ) -> Bool {
@@ -249,7 +249,7 @@ pub proof fn an_aimed_pull_lands(
   watch: Movement,
   timetable: Timetable,
   leeway: Leeway,
-  steps: [Int?; 3],
+  steps: Steps,
   shown: Time,
   others: Slack,
 ) {
