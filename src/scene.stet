@@ -3,7 +3,7 @@
 // A rack can't be judged alone. A surprise piece makes its step depend on the one above, and with a
 // grace the three steps together say which minute it's judged against. But at most four sets of
 // steps read the other minute that's within the grace, and any other set that has a rack on its
-// step is as good as the next. So each step is tried in five ways.
+// step is as good as the next. So each step is tried with five readings.
 part proofs/scene
 
 import ./chime { Pull, Slack }
@@ -73,55 +73,82 @@ fn Scene.allows(self, unit: Unit, step: Int, above: Int?) -> Bool {
   @is_open[Int(unit)][step][Int(unit.is_piece_out(above, @shown))]
 }
 
-// Way 0 is any steps that don't read the other minute, and the rest read it on each of the four
-// arms.
-pub const ways = 5
+// Whether a set of steps reads the other minute that's within the grace.
+pub type Reading =
+  | ordinary          // It doesn't.
+  | graced(arm: Arm)  // It does, with the minute rack on this arm of its cam.
 
-// Steps that the racks can land on together in this way, with one of them on the step that's given.
-pub fn Scene.steps_for(self, watch: Movement, unit: Unit, step: Int, way: Int) -> [Int; 3]? {
-  require 0 <= step < unit.steps, 0 <= way < ways
+type Arm = Int where 0 <= it < Unit.minute.steps / arm_steps
 
-  claim if result is some(steps) { @is_a_way(watch, steps, unit, step, way) }
+pub const readings: List<Reading> = [:ordinary, :graced(0), :graced(1), :graced(2), :graced(3)]
+
+// Steps with this reading that the racks can land on together, one of them on the step that's
+// given.
+pub fn Scene.steps_for(
+  self,
+  watch: Movement,
+  unit: Unit,
+  step: Int,
+  reading: Reading,
+) -> [Int; 3]? {
+  require 0 <= step < unit.steps
+
+  match reading {
+    :ordinary => @ordinary_steps(watch, unit, step)
+    :graced(arm) => @graced_steps(watch, unit, step, arm)
+  }
+}
+
+// An arm has just one set of steps that reads the other minute.
+fn Scene.graced_steps(self, watch: Movement, unit: Unit, step: Int, arm: Arm) -> [Int; 3]? {
   claim every steps: [Int; 3] {
-    if @is_a_way(watch, steps, unit, step, way) {
-      result is not none and (way == 0 or result == steps)
-    }
+    (result == steps) == @fits(watch, steps, unit, step, :graced(arm))
   }
 
-  if way > 0 {
-    steps = [
-      Unit.hour.step_due(@minutes.graced),
-      Unit.quarter.step_due(@minutes.graced),
-      arm_steps * (way - 1) + Unit.minute.step_due(@minutes.graced) % arm_steps,
-    ]
+  steps = [
+    Unit.hour.step_due(@minutes.graced),
+    Unit.quarter.step_due(@minutes.graced),
+    arm * arm_steps + Unit.minute.step_due(@minutes.graced) % arm_steps,
+  ]
 
-    is_found = steps[Int(unit)] == step
-      and @minutes.is_other_read(steps)
-      and @allows(:hour, steps[0], none)
-      and @allows(:quarter, steps[1], steps[0])
-      and @allows(:minute, steps[2], steps[1])
-      and gets_its_turn(watch, unit, steps[0])
-    return if is_found { steps } else { none }
+  is_found = steps[Int(unit)] == step
+    and @minutes.is_other_read(steps)
+    and @allows(:hour, steps[0], none)
+    and @allows(:quarter, steps[1], steps[0])
+    and @allows(:minute, steps[2], steps[1])
+    and gets_its_turn(watch, unit, steps[0])
+  if is_found { steps } else { none }
+}
+
+// The first set of steps that doesn't read it, since any is as good as the next.
+fn Scene.ordinary_steps(self, watch: Movement, unit: Unit, step: Int) -> [Int; 3]? {
+  require 0 <= step < unit.steps
+
+  claim if result is some(steps) { @fits(watch, steps, unit, step, :ordinary) }
+  claim every steps: [Int; 3] {
+    if @fits(watch, steps, unit, step, :ordinary) { result is not none }
   }
 
   var first = [0; 3], end = [Unit.hour.steps, Unit.quarter.steps, Unit.minute.steps]
   (first[Int(unit)], end[Int(unit)]) = (step, step + 1)
-  for hours in first[0]..end[0] {
+  for hour_step in first[0]..end[0] {
     // No steps that come before these will do.
     invariant every steps: [Int; 3] {
-      if @is_a_way(watch, steps, unit, step, 0) { steps[0] >= hours }
+      if @fits(watch, steps, unit, step, :ordinary) { steps[0] >= hour_step }
     }
 
-    if not @allows(:hour, hours, none) or not gets_its_turn(watch, unit, hours) { continue }
-    for quarters in first[1]..end[1] {
+    if not @allows(:hour, hour_step, none) or not gets_its_turn(watch, unit, hour_step) { continue }
+    for quarter_step in first[1]..end[1] {
       invariant every steps: [Int; 3] {
-        if @is_a_way(watch, steps, unit, step, 0) { steps[0] > hours or steps[1] >= quarters }
+        if @fits(watch, steps, unit, step, :ordinary) {
+          steps[0] > hour_step or steps[1] >= quarter_step
+        }
       }
 
-      if not @allows(:quarter, quarters, hours) { continue }
-      for minutes in first[2]..end[2] {
-        steps = [hours, quarters, minutes]
-        if @allows(:minute, minutes, quarters) and not @minutes.is_other_read(steps) {
+      if not @allows(:quarter, quarter_step, hour_step) { continue }
+      for minute_step in first[2]..end[2] {
+        steps = [hour_step, quarter_step, minute_step]
+        if @allows(:minute, minute_step, quarter_step) and not @minutes.is_other_read(steps) {
           return steps
         }
       }
@@ -167,32 +194,33 @@ fn Scene.add_faults(self, edit faults: Set<Fault>, watch: Movement, unit: Unit, 
         or (found.unit == unit and found.step == step and @gives(watch, found)))
   }
 
-  prove every trial: Trial {
-    if @has(watch, trial) { @is_tried(watch, trial) }
+  prove every witness: Witness {
+    if @has(watch, witness) { @is_tried(watch, witness) }
   } by {
-    a_trial_has_its_count(self, watch, trial)
+    a_witness_has_its_count(self, watch, witness)
   }
 
   possible = Counts(watch, unit, step)
-  for way in 0..ways {
-    // It has gained only faults of this step, and all of those that the ways so far give.
+  for done, reading in readings {
+    // It has gained only faults of this step, and all of those that the readings so far give.
     invariant @has_gained(watch, old faults, faults, unit, step)
-    invariant every trial: Trial {
-      if @has_by(watch, trial, unit, step, @way_of(trial.steps)) and @way_of(trial.steps) < way {
-        faults.has(trial.found)
+    invariant every witness: Witness {
+      if @has_of_step(watch, witness, unit, step)
+          and readings[..done].has(@reading_of(witness.steps)) {
+        faults.has(witness.found)
       }
     }
 
-    if possible.is_only(@due(unit, way)) { continue }
+    if possible.is_only(@due(unit, reading)) { continue }
 
-    steps = @steps_for(watch, unit, step, way) else continue
+    steps = @steps_for(watch, unit, step, reading) else continue
     for struck in locked..unit.teeth + 1 {
       invariant @has_gained(watch, old faults, faults, unit, step)
-      invariant every trial: Trial {
-        if @has_by(watch, trial, unit, step, @way_of(trial.steps))
-            and (@way_of(trial.steps) < way
-              or (@way_of(trial.steps) == way and trial.found.count() < struck)) {
-          faults.has(trial.found)
+      invariant every witness: Witness {
+        if @has_of_step(watch, witness, unit, step)
+            and (readings[..done].has(@reading_of(witness.steps))
+              or (@reading_of(witness.steps) == reading and witness.found.count() < struck)) {
+          faults.has(witness.found)
         }
       }
 
@@ -202,9 +230,9 @@ fn Scene.add_faults(self, edit faults: Set<Fault>, watch: Movement, unit: Unit, 
   }
 }
 
-// What the rack should strike in this way, unless all three are right for the hands.
-fn Scene.due(self, unit: Unit, way: Int) -> Int {
-  unit.blows_at(if way == 0 { @minutes.hands } else { @minutes.graced })
+// What the rack should strike with this reading, unless all three are right for the hands.
+fn Scene.due(self, unit: Unit, reading: Reading) -> Int {
+  unit.blows_at(if reading == :ordinary { @minutes.hands } else { @minutes.graced })
 }
 
 // The rack's fault in striking this count on these steps, and a slack that gives it. If the count
@@ -220,18 +248,18 @@ pub fn Scene.try_count(
   claim if @meets(steps) and result is some((found, slack)) {
     found.unit == unit
       and found.step == steps[Int(unit)]
-      and @has(watch, Trial { steps, slack, found })
+      and @has(watch, Witness { steps, slack, found })
       and @gives(watch, found)
   }
 
-  claim every trial: Trial {
-    if @can_stand_in(watch, steps, trial)
-        and trial.found.unit == unit
-        and trial.found.count() == struck {
-      result is some((found, _)) and found == trial.found
+  claim every witness: Witness {
+    if @can_stand_in(watch, steps, witness)
+        and witness.found.unit == unit
+        and witness.found.count() == struck {
+      result is some((found, _)) and found == witness.found
     }
   } by {
-    a_leaning_slack_has_the_fault(self, watch, steps, trial)
+    a_leaning_slack_has_the_fault(self, watch, steps, witness)
   }
 
   @try_lean(watch, steps, unit, struck, :deep) else @try_lean(watch, steps, unit, struck, :shallow)

@@ -5,7 +5,7 @@ import ./dial { Time }
 import ./fault { Fault, Grace }
 import ./leeway { Leeway, Timetable }
 import ./movement { Movement, Unit }
-import ./scene { Scene, Trial, all_of, can_show, shows, ways }
+import ./scene { Scene, Witness, all_of, can_show, readings, shows }
 import ./terms { is_uncrowded }
 
 // A pull that lands at this time and has this fault, which has to be one of the scene's. It moves
@@ -46,17 +46,19 @@ fn find_example(watch: Movement, grace: Grace, found: Fault, shown: Time) -> Pul
       scene.a_scene_gives_what_pulls_show(now, watch, timetable, leeway, grace, found, shown)
     }
 
-    for way in 0..ways {
-      invariant every trial: Trial {
-        if trial.found == found and now.has(watch, trial) { now.way_of(trial.steps) >= way }
+    for tried, reading in readings {
+      invariant every witness: Witness {
+        if witness.found == found and now.has(watch, witness) {
+          not readings[..tried].has(now.reading_of(witness.steps))
+        }
       }
 
-      steps = now.steps_for(watch, found.unit, found.step, way) else continue
+      steps = now.steps_for(watch, found.unit, found.step, reading) else continue
       slack = slack_for(now, watch, steps, found) else continue
       pull = timetable.aimed_pull(watch, leeway, all_of(steps), shown, slack)
       prove if is_real { shows(watch, grace, pull, found, shown) } by {
-        trial = Trial { steps, slack, found }
-        scene.a_trial_has_a_pull(now, watch, timetable, leeway, grace, trial, shown)
+        witness = Witness { steps, slack, found }
+        scene.a_witness_has_a_pull(now, watch, timetable, leeway, grace, witness, shown)
       }
 
       return pull
@@ -84,11 +86,11 @@ fn slack_for(now: Scene, watch: Movement, steps: [Int; 3], found: Fault) -> Slac
       and can_strike(watch, found.unit, found.step, found.count())
       and now.meets(steps)
       and result is some(slack) {
-    now.has(watch, Trial { steps, slack, found })
+    now.has(watch, Witness { steps, slack, found })
   }
 
-  claim every trial: Trial {
-    if trial.found == found and now.can_stand_in(watch, steps, trial) { result is not none }
+  claim every witness: Witness {
+    if witness.found == found and now.can_stand_in(watch, steps, witness) { result is not none }
   }
 
   struck = found.count()

@@ -1,4 +1,4 @@
-// Why a scene has just the faults that pulls can have. Its loops are tied to trials, which leave
+// Why a scene has just the faults that pulls can have. Its loops are tied to witnesses, which leave
 // out the cams, and the lemmas tie those to whole pulls.
 part of scene
 
@@ -19,7 +19,7 @@ pub spec fn can_be_faulty(watch: Movement, grace: Grace, time: Int) -> Bool {
 }
 
 // A fault, with the steps and the slack that give it.
-pub data Trial { steps: [Int; 3], slack: Slack, found: Fault }
+pub data Witness { steps: [Int; 3], slack: Slack, found: Fault }
 
 pub spec fn Scene.meets(self, steps: [Int; 3]) -> Bool {
   0 <= steps[0] < 12
@@ -30,14 +30,15 @@ pub spec fn Scene.meets(self, steps: [Int; 3]) -> Bool {
     and @allows(:minute, steps[2], steps[1])
 }
 
-pub spec fn Scene.has(self, watch: Movement, trial: Trial) -> Bool {
-  @meets(trial.steps)
-    and is_within_play(watch, trial.slack)
-    and fault.fault_on(watch, trial.slack, trial.steps, @minutes, trial.found.unit) == trial.found
+pub spec fn Scene.has(self, watch: Movement, witness: Witness) -> Bool {
+  @meets(witness.steps)
+    and is_within_play(watch, witness.slack)
+    and fault.fault_on(watch, witness.slack, witness.steps, @minutes, witness.found.unit)
+      == witness.found
 }
 
 pub spec fn Scene.gives(self, watch: Movement, found: Fault) -> Bool {
-  any trial: Trial { trial.found == found and @has(watch, trial) }
+  any witness: Witness { witness.found == found and @has(watch, witness) }
 }
 
 // The scene is what the timetable and the grace say of this time.
@@ -70,46 +71,49 @@ spec fn Scene.has_windows(
   }
 }
 
-pub spec fn Scene.way_of(self, steps: [Int; 3]) -> Int {
-  if @meets(steps) and @minutes.is_other_read(steps) { 1 + steps[2] / 15 } else { 0 }
+pub spec fn Scene.reading_of(self, steps: [Int; 3]) -> Reading {
+  if @meets(steps) and @minutes.is_other_read(steps) { :graced(steps[2] / 15) } else { :ordinary }
 }
 
-// The racks can land on these steps in this way, with one on the step that's given, in its turn.
-spec fn Scene.is_a_way(
+// The racks can land on these steps, which have this reading. One is on the step that's given, and
+// gets its turn.
+spec fn Scene.fits(
   self,
   watch: Movement,
   steps: [Int; 3],
   unit: Unit,
   step: Int,
-  way: Int,
+  reading: Reading,
 ) -> Bool {
   @meets(steps)
     and steps[Int(unit)] == step
     and gets_its_turn(watch, unit, steps[0])
-    and way == @way_of(steps)
+    and reading == @reading_of(steps)
 }
 
-// The trial has a fault of this step, and comes about in this way.
-spec fn Scene.has_by(self, watch: Movement, trial: Trial, unit: Unit, step: Int, way: Int) -> Bool {
-  @has(watch, trial) and trial.found.unit == unit and @is_a_way(watch, trial.steps, unit, step, way)
+// The witness has a fault of this step.
+spec fn Scene.has_of_step(self, watch: Movement, witness: Witness, unit: Unit, step: Int) -> Bool {
+  @has(watch, witness)
+    and witness.found.unit == unit
+    and @fits(watch, witness.steps, unit, step, @reading_of(witness.steps))
 }
 
-// These steps are as good as the trial's own for its fault.
-pub spec fn Scene.can_stand_in(self, watch: Movement, steps: [Int; 3], trial: Trial) -> Bool {
-  @has(watch, trial)
-    and (steps == trial.steps
-      or (@is_a_way(watch, steps, trial.found.unit, trial.found.step, 0)
-        and not @minutes.is_other_read(trial.steps)))
+// These steps are as good as the witness's own for its fault.
+pub spec fn Scene.can_stand_in(self, watch: Movement, steps: [Int; 3], witness: Witness) -> Bool {
+  @has(watch, witness)
+    and (steps == witness.steps
+      or (@fits(watch, steps, witness.found.unit, witness.found.step, :ordinary)
+        and not @minutes.is_other_read(witness.steps)))
 }
 
-// The search doesn't pass over the trial's way or its count.
-spec fn Scene.is_tried(self, watch: Movement, trial: Trial) -> Bool {
-  (unit, step, way) = (trial.found.unit, trial.found.step, @way_of(trial.steps))
-  0 <= way < ways
-    and @has_by(watch, trial, unit, step, way)
-    and can_strike(watch, unit, step, trial.found.count())
-    and locked <= trial.found.count() <= unit.teeth
-    and trial.found.count() != @due(unit, way)
+// The search doesn't pass over the witness's reading or its count.
+spec fn Scene.is_tried(self, watch: Movement, witness: Witness) -> Bool {
+  (unit, step, reading) = (witness.found.unit, witness.found.step, @reading_of(witness.steps))
+  readings.has(reading)
+    and @has_of_step(watch, witness, unit, step)
+    and can_strike(watch, unit, step, witness.found.count())
+    and locked <= witness.found.count() <= unit.teeth
+    and witness.found.count() != @due(unit, reading)
 }
 
 // The set has gained only faults of this step that the scene gives.
@@ -130,24 +134,29 @@ spec fn Scene.has_gained(
   }
 }
 
-proof fn a_trial_has_its_count(now: Scene, watch: Movement, trial: Trial) {
-  spec found = trial.found
+proof fn a_witness_has_its_count(now: Scene, watch: Movement, witness: Witness) {
+  spec found = witness.found
 
-  require now.has(watch, trial)
+  require now.has(watch, witness)
 
-  claim counts.gives(watch, trial.slack, found.unit, found.step, found.count())
-  claim now.is_tried(watch, trial)
+  claim counts.gives(watch, witness.slack, found.unit, found.step, found.count())
+  claim now.is_tried(watch, witness)
 
-  counts.no_count_is_left_out(watch, trial.slack, found.unit, found.step, found.count())
+  counts.no_count_is_left_out(watch, witness.slack, found.unit, found.step, found.count())
 }
 
-// If the trial's count is the hands', another of its racks strikes too many or too few. Then so
+// If the witness's count is the hands', another of its racks strikes too many or too few. Then so
 // does that rack when it's pushed the same way.
-proof fn a_leaning_slack_has_the_fault(now: Scene, watch: Movement, steps: [Int; 3], trial: Trial) {
-  spec unit = trial.found.unit
-  spec struck = trial.found.count()
+proof fn a_leaning_slack_has_the_fault(
+  now: Scene,
+  watch: Movement,
+  steps: [Int; 3],
+  witness: Witness,
+) {
+  spec unit = witness.found.unit
+  spec struck = witness.found.count()
 
-  require now.can_stand_in(watch, steps, trial)
+  require now.can_stand_in(watch, steps, witness)
 
   claim if counts.leaning_slack(watch, steps, unit, struck, :deep) returns deep
       and counts.leaning_slack(watch, steps, unit, struck, :shallow) returns shallow {
@@ -155,19 +164,19 @@ proof fn a_leaning_slack_has_the_fault(now: Scene, watch: Movement, steps: [Int;
       and shallow is some(second)
       and (fault.fault_on(watch, first, steps, now.minutes, unit)
           else fault.fault_on(watch, second, steps, now.minutes, unit))
-        == trial.found
+        == witness.found
   }
 
-  a_trial_has_its_count(now, watch, trial)
+  a_witness_has_its_count(now, watch, witness)
   if counts.leaning_slack(watch, steps, unit, struck, :deep) returns deep
       and counts.leaning_slack(watch, steps, unit, struck, :shallow) returns shallow {
     prove deep is not none and shallow is not none
     if deep is some(first)
         and shallow is some(second)
         and struck != locked
-        and steps == trial.steps {
-      counts.leaning_moves_the_counts(watch, steps, unit, struck, trial.slack, first, :deep)
-      counts.leaning_moves_the_counts(watch, steps, unit, struck, trial.slack, second, :shallow)
+        and steps == witness.steps {
+      counts.leaning_moves_the_counts(watch, steps, unit, struck, witness.slack, first, :deep)
+      counts.leaning_moves_the_counts(watch, steps, unit, struck, witness.slack, second, :shallow)
     }
   }
 }
@@ -208,31 +217,38 @@ proof fn a_scene_has_the_steps_that_meet(
   }
 }
 
-pub proof fn a_trial_has_a_pull(
+pub proof fn a_witness_has_a_pull(
   now: Scene,
   watch: Movement,
   timetable: Timetable,
   leeway: Leeway,
   grace: Grace,
-  trial: Trial,
+  witness: Witness,
   time: Time,
 ) {
-  spec pull = timetable.aimed_pull(watch, leeway, all_of(trial.steps), time, trial.slack)
+  spec pull = timetable.aimed_pull(watch, leeway, all_of(witness.steps), time, witness.slack)
 
   require timetable.is_of(watch),
     leeway.is_part_of(watch),
     now.is_at(timetable, leeway, grace, time),
-    now.has(watch, trial)
+    now.has(watch, witness)
 
-  claim shows(watch, grace, pull, trial.found, time)
+  claim shows(watch, grace, pull, witness.found, time)
 
   // The scene's steps can meet, so their windows are open, and the cams can be aimed at them.
-  a_scene_has_the_steps_that_meet(now, watch, timetable, leeway, grace, trial.steps, time)
-  steps_that_can_meet_are_found(watch, timetable, leeway, trial.steps, all_of(trial.steps), time)
-  an_aimed_pull_lands(watch, timetable, leeway, all_of(trial.steps), time, trial.slack)
-  prove chime.steps_landed(watch, pull) == trial.steps
+  a_scene_has_the_steps_that_meet(now, watch, timetable, leeway, grace, witness.steps, time)
+  steps_that_can_meet_are_found(
+    watch,
+    timetable,
+    leeway,
+    witness.steps,
+    all_of(witness.steps),
+    time,
+  )
+  an_aimed_pull_lands(watch, timetable, leeway, all_of(witness.steps), time, witness.slack)
+  prove chime.steps_landed(watch, pull) == witness.steps
   the_cams_only_choose_the_steps(
-    watch, trial.steps, now.minutes, trial.found.unit, trial.slack, pull.slack,
+    watch, witness.steps, now.minutes, witness.found.unit, witness.slack, pull.slack,
   )
 }
 
@@ -253,7 +269,7 @@ proof fn the_cams_only_choose_the_steps(
     == fault.fault_on(watch, slack, steps, minutes, unit)
 }
 
-proof fn a_pull_has_a_trial(
+proof fn a_pull_has_a_witness(
   now: Scene,
   watch: Movement,
   timetable: Timetable,
@@ -263,17 +279,17 @@ proof fn a_pull_has_a_trial(
   found: Fault,
   time: Time,
 ) {
-  spec trial = Trial { steps: chime.steps_landed(watch, pull), slack: pull.slack, found }
+  spec witness = Witness { steps: chime.steps_landed(watch, pull), slack: pull.slack, found }
 
   require timetable.is_of(watch),
     whole.is_all_of(watch),
     now.is_at(timetable, whole, grace, time),
     shows(watch, grace, pull, found, time)
 
-  claim now.has(watch, trial) and now.gives(watch, found)
+  claim now.has(watch, witness) and now.gives(watch, found)
 
   a_pull_has_steps_that_meet(watch, whole, pull)
-  a_scene_has_the_steps_that_meet(now, watch, timetable, whole, grace, trial.steps, time)
+  a_scene_has_the_steps_that_meet(now, watch, timetable, whole, grace, witness.steps, time)
 }
 
 pub proof fn a_scene_gives_what_pulls_show(
@@ -292,12 +308,12 @@ pub proof fn a_scene_gives_what_pulls_show(
   prove every pull: Pull {
     if shows(watch, grace, pull, found, time) { now.gives(watch, found) }
   } by {
-    a_pull_has_a_trial(now, watch, timetable, whole, grace, pull, found, time)
+    a_pull_has_a_witness(now, watch, timetable, whole, grace, pull, found, time)
   }
 
-  prove every trial: Trial {
-    if trial.found == found and now.has(watch, trial) { can_show(watch, grace, found, time) }
+  prove every witness: Witness {
+    if witness.found == found and now.has(watch, witness) { can_show(watch, grace, found, time) }
   } by {
-    a_trial_has_a_pull(now, watch, timetable, whole, grace, trial, time)
+    a_witness_has_a_pull(now, watch, timetable, whole, grace, witness, time)
   }
 }
