@@ -76,12 +76,13 @@ fn Rhythm.lengths(self, leeway: Leeway, place: Place) -> Range? {
   }
 
   var angles: Range? = none
-  for way in 0..ways(@watch, place.kind) {
-    invariant @leads_to_ends(leeway, place, angles)
+  for way in Ways(@watch, place) {
+    invariant _rest.are_for(@watch, place) and @leads_to_ends(leeway, place, angles)
 
     // It takes in every gap of the ways so far.
     invariant every heard: Hearing {
-      if heard.is_possible(@watch, leeway, place) and heard.way(@watch, place.kind) < way {
+      if heard.is_possible(@watch, leeway, place)
+          and _rest.has_passed(heard.way(@watch, place.kind)) {
         includes(angles, heard.gap.angle)
       }
     }
@@ -101,32 +102,50 @@ fn Rhythm.lengths(self, leeway: Leeway, place: Place) -> Range? {
   Range { least: chime.time_to_gather(@watch, least), most: chime.time_to_gather(@watch, most) }
 }
 
-// A way is one choice of the quarter and minute steps, where they matter to a place. Between
-// minutes, the quarter step matters only to the minute cam's surprise piece.
-fn ways(watch: Movement, kind: Kind) -> Int {
-  match kind {
-    :between_hours | :hours_to_quarters => 1
-    :between_minutes => Unit.minute.steps
-      * if has_minute_piece(watch) { Unit.quarter.steps } else { 1 }
-    else => Unit.quarter.steps
+// One choice of the quarter and minute cams' steps. Each is none if it doesn't matter to the place.
+data Way { quarter: Int?, minute: Int? }
+
+// Goes through a place's ways, trying each quarter step before it moves to the next minute step.
+data Ways { kind: Kind, upcoming: Way? }
+
+// A pause's place gives the step of the rack that ends it. Between minutes, the quarter step
+// matters only to the minute cam's surprise piece.
+fn Ways.new(watch: Movement, place: Place) -> Ways {
+  first = match place.kind {
+    :between_hours => Way { quarter: none, minute: none }
+    :hours_to_quarters => Way { quarter: Int(place.index), minute: none }
+    :within_quarter | :between_quarters => Way { quarter: 0, minute: none }
+    :quarters_to_minutes | :hours_to_minutes => Way { quarter: 0, minute: Int(place.index) }
+    :between_minutes if has_minute_piece(watch) => Way { quarter: 0, minute: 0 }
+    :between_minutes => Way { quarter: none, minute: 0 }
   }
+
+  Ways { kind: place.kind, upcoming: first }
+}
+
+Ways is Iterator {
+  fn next(edit self) -> Way? {
+    way = try @upcoming
+    @upcoming = way.following(@kind)
+    way
+  }
+}
+
+fn Way.following(self, kind: Kind) -> Way? {
+  if kind != :hours_to_quarters and @quarter is some(step) and step + 1 < Unit.quarter.steps {
+    return Way { quarter: step + 1, minute: @minute }
+  }
+
+  if kind == :between_minutes and @minute is some(step) and step + 1 < Unit.minute.steps {
+    return Way { quarter: if @quarter is none { none } else { 0 }, minute: step + 1 }
+  }
+
+  none
 }
 
 fn has_minute_piece(watch: Movement) -> Bool { watch.cam(:minute).surprise > 0 }
 
-fn steps_of(watch: Movement, place: Place, way: Int) -> (Int?, Int?) {
-  match place.kind {
-    :between_hours => (none, none)
-    :hours_to_quarters => (Int(place.index), none)
-    :within_quarter | :between_quarters => (way, none)
-    :quarters_to_minutes | :hours_to_minutes => (way, Int(place.index))
-    :between_minutes if has_minute_piece(watch) =>
-      (way % Unit.quarter.steps, way / Unit.quarter.steps)
-    :between_minutes => (none, way)
-  }
-}
-
-fn Rhythm.angles_of_way(self, leeway: Leeway, place: Place, way: Int) -> Range? {
+fn Rhythm.angles_of_way(self, leeway: Leeway, place: Place, way: Way) -> Range? {
   claim every heard: Hearing {
     if heard.is_possible(@watch, leeway, place) and heard.way(@watch, place.kind) == way {
       includes(result, heard.gap.angle)
@@ -137,9 +156,9 @@ fn Rhythm.angles_of_way(self, leeway: Leeway, place: Place, way: Int) -> Range? 
     includes(result, pitch(@watch, place))
   }
 
-  claim if 0 <= way < ways(@watch, place.kind) { @leads_to_ends(leeway, place, result) }
+  claim if way.is_for(@watch, place) { @leads_to_ends(leeway, place, result) }
 
-  (quarter, minute) = steps_of(@watch, place, way)
+  Way { quarter, minute } = way
   prove every heard: Hearing {
     if heard.is_possible(@watch, leeway, place) and heard.way(@watch, place.kind) == way {
       @timetable.may_meet(leeway, quarter, minute)
@@ -153,7 +172,7 @@ fn Rhythm.angles_of_way(self, leeway: Leeway, place: Place, way: Int) -> Range? 
 
   var angles: Range? = none
   for hour in reverse 0..Unit.hour.steps {
-    invariant if 0 <= way < ways(@watch, place.kind) { @leads_to_ends(leeway, place, angles) }
+    invariant if way.is_for(@watch, place) { @leads_to_ends(leeway, place, angles) }
 
     // It takes in every gap of this way with the hours so far.
     invariant every heard: Hearing {
@@ -168,9 +187,7 @@ fn Rhythm.angles_of_way(self, leeway: Leeway, place: Place, way: Int) -> Range? 
     room = room_on(@watch, leeway, steps) else continue
     time = first_moment(@timetable.chances(leeway, steps)) else continue
     prove every gap: Gap {
-      if place.exists()
-          and 0 <= way < ways(@watch, place.kind)
-          and room.has_end(@watch, place, gap) {
+      if place.exists() and way.is_for(@watch, place) and room.has_end(@watch, place, gap) {
         Lead { way, hour, time, gap }.is_good(self, leeway, place)
       }
     }
@@ -254,14 +271,17 @@ fn Rhythm.improve(self, edit best: Showing?, leeway: Leeway, place: Place, lengt
   claim if old best is not none or @leads_to(leeway, place, length) { best is not none }
 
   spec was_right = can_replay(@watch, leeway, place) and is_right(@watch, best, place, length)
-  for way in 0..ways(@watch, place.kind) {
+  for way in Ways(@watch, place) {
+    invariant _rest.are_for(@watch, place)
     invariant if was_right { is_right(@watch, best, place, length) }
     invariant best is not none
       or (old best is none and every lead: Lead {
-        if lead.is_good(self, leeway, place) and lead.gap.lasts(@watch, length) { lead.way >= way }
+        if lead.is_good(self, leeway, place) and lead.gap.lasts(@watch, length) {
+          not _rest.has_passed(lead.way)
+        }
       })
 
-    (quarter, minute) = steps_of(@watch, place, way)
+    Way { quarter, minute } = way
     if not @timetable.may_meet(leeway, quarter, minute) { continue }
 
     // The dial starts at twelve o'clock, and the hours after a good moment can be passed over.
@@ -270,7 +290,7 @@ fn Rhythm.improve(self, edit best: Showing?, leeway: Leeway, place: Place, lengt
       invariant best is not none
         or (old best is none and every lead: Lead {
           if lead.is_good(self, leeway, place) and lead.gap.lasts(@watch, length) {
-            lead.way > way or (lead.way == way and (lead.hour + 1) % 12 >= done)
+            way.is_before(lead.way) or (lead.way == way and (lead.hour + 1) % 12 >= done)
           }
         })
 

@@ -24,24 +24,55 @@ spec fn Hearing.can_drop(self, watch: Movement, leeway: Leeway, unit: Unit) -> B
     <= terms.drop_onto(watch, leeway.most, unit, step)
 }
 
-spec fn Hearing.way(self, watch: Movement, kind: Kind) -> Int {
+spec fn Hearing.way(self, watch: Movement, kind: Kind) -> Way {
   match kind {
-    :between_hours | :hours_to_quarters => 0
-    :between_minutes => if has_minute_piece(watch) { 4 * @steps[2] + @steps[1] } else { @steps[2] }
-    else => @steps[1]
+    :between_hours => Way { quarter: none, minute: none }
+    :hours_to_quarters | :within_quarter | :between_quarters => Way {
+      quarter: @steps[1],
+      minute: none,
+    }
+    :between_minutes if not has_minute_piece(watch) => Way { quarter: none, minute: @steps[2] }
+    else => Way { quarter: @steps[1], minute: @steps[2] }
   }
+}
+
+// It's one of this place's ways.
+spec fn Way.is_for(self, watch: Movement, place: Place) -> Bool {
+  has_quarter = @quarter is some(step) and 0 <= step < 4
+  has_minute = @minute is some(step) and 0 <= step < 60
+  match place.kind {
+    :between_hours => @quarter is none and @minute is none
+    :hours_to_quarters => @quarter == Int(place.index) and @minute is none
+    :within_quarter | :between_quarters => has_quarter and @minute is none
+    :quarters_to_minutes | :hours_to_minutes => has_quarter and @minute == Int(place.index)
+    :between_minutes => has_minute
+      and if has_minute_piece(watch) { has_quarter } else { @quarter is none }
+  }
+}
+
+spec fn Way.is_before(self, other: Way) -> Bool {
+  (@minute else 0) < (other.minute else 0)
+    or (@minute == other.minute and (@quarter else 0) < (other.quarter else 0))
+}
+
+spec fn Ways.are_for(self, watch: Movement, place: Place) -> Bool {
+  @kind == place.kind and if @upcoming is some(way) { way.is_for(watch, place) }
+}
+
+spec fn Ways.has_passed(self, way: Way) -> Bool {
+  if @upcoming is some(next) { way.is_before(next) }
 }
 
 // The search for this way doesn't pass over the steps of a gap that's possible.
 proof fn a_hearing_is_found(measured: Rhythm, leeway: Leeway, place: Place, heard: Hearing) {
   spec watch = measured.watch
-  spec others = steps_of(watch, place, heard.way(watch, place.kind))
+  spec way = heard.way(watch, place.kind)
 
   require heard.is_possible(watch, leeway, place)
 
-  claim measured.timetable.may_meet(leeway, others.0, others.1)
+  claim measured.timetable.may_meet(leeway, way.quarter, way.minute)
   claim are_open(
-    measured.timetable.chances(leeway, [heard.steps[0], others.0, others.1]),
+    measured.timetable.chances(leeway, [heard.steps[0], way.quarter, way.minute]),
     heard.time,
   )
 
@@ -50,7 +81,7 @@ proof fn a_hearing_is_found(measured: Rhythm, leeway: Leeway, place: Place, hear
     measured.timetable,
     leeway,
     heard.steps,
-    [heard.steps[0], others.0, others.1],
+    [heard.steps[0], way.quarter, way.minute],
     heard.time,
   )
 }
@@ -173,15 +204,13 @@ spec fn can_replay(watch: Movement, leeway: Leeway, place: Place) -> Bool {
 }
 
 // A gap at one end of its room, on an hour and a way whose steps come together at this time.
-data Lead { way: Int, hour: Int, time: Int, gap: Gap }
+data Lead { way: Way, hour: Int, time: Int, gap: Gap }
 
 spec fn Lead.is_good(self, measured: Rhythm, leeway: Leeway, place: Place) -> Bool {
   watch = measured.watch
-  if not (place.exists() and 0 <= @way < ways(watch, place.kind) and 0 <= @hour < 12) {
-    return false
-  }
+  if not (place.exists() and @way.is_for(watch, place) and 0 <= @hour < 12) { return false }
 
-  (quarter, minute) = steps_of(watch, place, @way)
+  Way { quarter, minute } = @way
   measured.timetable.may_meet(leeway, quarter, minute)
     and are_open(measured.timetable.chances(leeway, [@hour, quarter, minute]), @time)
     and room_on(watch, leeway, [@hour, quarter, minute]) is some(room)
