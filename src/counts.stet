@@ -117,9 +117,9 @@ pub fn slack_to_strike(watch: Movement, unit: Unit, step: Int, struck: Int) -> S
     if count == struck { return slack }
   }
 
-  // Those give `locked` and the fewest blows, so this count has a last tooth that play can stop.
-  prove not gives(watch, ends_to_try[6].slack(watch, unit), unit, step, struck)
-  prove not gives(watch, ends_to_try[2].slack(watch, unit), unit, step, struck)
+  // The count isn't `locked` or the fewest, so it has a last tooth that play can stop.
+  prove not gives(watch, likeliest_to_lock.slack(watch, unit), unit, step, struck)
+  prove not gives(watch, fewest_blows.slack(watch, unit), unit, step, struck)
   slack = slack_at_tooth(watch, unit, step, struck - 1)
   prove if is_uncrowded(watch) and can_strike(watch, unit, step, struck) {
     is_within_play(watch, slack) and are_in_turn(watch, slack, unit)
@@ -168,7 +168,7 @@ pub fn leaning_slack(
     }
   }
 
-  if struck == locked { return Ends { deeper: 1, longer: -1 }.slack(watch, :hour) }
+  if struck == locked { return likeliest_to_lock.slack(watch, :hour) }
   if not can_reach(watch, steps[0]) { return none }
 
   (deepest, shallowest) = (deepest_slack(watch, steps[0]), shallowest_slack(watch))
@@ -304,15 +304,21 @@ data Ends { deeper: Side, longer: Side = 0 }
 
 type Side = Int where -1 <= it <= 1
 
+// The rack passes as few teeth as it can, and the slide has its best chance of reaching the step.
+const fewest_blows = Ends { deeper: -1, longer: 1 }
+
+// If any slack leaves the slide short of the step, this does.
+const likeliest_to_lock = Ends { deeper: 1, longer: -1 }
+
 // Those with less slack come first, so that an example needs as little as it can.
 const ends_to_try: List<Ends> = [
   Ends { deeper: 0 },
   Ends { deeper: -1 },
-  Ends { deeper: -1, longer: 1 },
+  fewest_blows,
   Ends { deeper: -1, longer: -1 },
   Ends { deeper: 1 },
   Ends { deeper: 1, longer: 1 },
-  Ends { deeper: 1, longer: -1 },
+  likeliest_to_lock,
 ]
 
 fn Ends.slack(self, watch: Movement, unit: Unit) -> Slack {

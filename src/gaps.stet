@@ -5,12 +5,14 @@ import ./place { Kind, Place }
 import ./ranking
 import ./rhythm { Rhythm, Spread }
 
+// Its fields are narrow so that 80 of them are still a small block (README.md, Speed).
 pub data Uneven {
   place: Place,
-  is_paired: Bool,   // Whether its kind has just two places, and so no usual gap.
-  first_chime: u32,  // The number of the first chime with any gap there.
-  length: Int,       // In milliseconds, at its furthest from the standard.
-  standard: Int,     // The usual gap of its kind, or in a pair, the other place's own length.
+  is_paired: Bool,  // Whether its kind has just two places, and so no usual gap.
+  first_mix: u8,    // These two are the place's FirstChime.
+  first_time: i32,
+  length: Int,    // In milliseconds, at its furthest from the standard.
+  standard: Int,  // The usual gap of its kind, or in a pair, the other place's own length.
 }
 
 // The places whose gap can be more than `tolerance` milliseconds from its standard, kind by kind.
@@ -46,10 +48,12 @@ fn add_uneven(edit uneven: List<Uneven>, measured: Rhythm, kind: Kind, tolerance
 
     if not survey.is_listed(at, tolerance) { continue }
     place = survey.entries[at].place
+    first = measured.first_chime(place)
     uneven.push(Uneven {
       place,
       is_paired: survey.is_pair(),
-      first_chime: u32(measured.first_chime(place)),
+      first_mix: u8(first.mix),
+      first_time: i32(first.time),
       length: survey.furthest(at),
       standard: survey.standard(at),
     })
@@ -122,8 +126,11 @@ fn Survey.furthest(self, at: Int) -> Int {
 // The worse is the further from its standard, and then the one that's heard first.
 pub fn Uneven.is_worse_than(self, other: Uneven) -> Bool {
   if @error() != other.error() { return @error() > other.error() }
-  (Int(@place.kind), @first_chime, -Int(@place.index))
-    < (Int(other.place.kind), other.first_chime, -Int(other.place.index))
+  @tie_breaker() < other.tie_breaker()
+}
+
+fn Uneven.tie_breaker(self) -> (Int, u8, i32, Int) {
+  (Int(@place.kind), @first_mix, @first_time, -Int(@place.index))
 }
 
 fn Uneven.error(self) -> Int { (@length - @standard).abs() }

@@ -6,10 +6,10 @@
 part proofs/rhythm
 
 import ./chime { Blow, Pull, Slack }
-import ./dial { Time, twelve_hours }
+import ./dial { Time }
 import ./leeway {
   Leeway, Moment, Steps, Timetable, a_pull_has_steps_that_meet, an_aimed_pull_lands, are_enough,
-  are_open, steps_that_can_meet_are_found, best_moment, first_moment,
+  are_open, best_moment, first_moment, steps_that_can_meet_are_found,
 }
 import ./movement { Movement, Part, Unit }
 import ./place { Kind, Place }
@@ -319,11 +319,16 @@ fn Rhythm.improve(self, edit best: Showing?, leeway: Leeway, place: Place, lengt
   }
 }
 
-// Numbers the first chime with any gap at this place, by its mix of slack and then by its time.
-// It's one in the middle of a minute if any mix has that. A mix leaves the cams in their places and
-// never deepens the hour rack, and a place that needs either comes last.
-pub fn Rhythm.first_chime(self, place: Place) -> Int {
-  var leeway = @whole, off_middle: Int? = none
+// `mix` is an index of `mixes`, or `beyond_the_mixes`.
+pub data FirstChime { mix: Int, time: Time }
+
+const beyond_the_mixes = mixes.size
+
+// The first chime with any gap at this place, by its mix of slack and then by its time. It's one in
+// the middle of a minute if any mix has that. A mix leaves the cams in their places and never
+// deepens the hour rack, and a place that needs either comes last.
+pub fn Rhythm.first_chime(self, place: Place) -> FirstChime {
+  var leeway = @whole, off_middle: FirstChime? = none
   for unit in Unit.all { leeway.hold(unit.cam_part(), 0) }
   leeway.most.set(:hour_rack, 0)
 
@@ -331,9 +336,9 @@ pub fn Rhythm.first_chime(self, place: Place) -> Int {
     var mixed = copy leeway
     for at, part in timing_parts { mixed.hold(part, sides[at] * @watch.play(part)) }
     if @first_heard(mixed, place) is some(moment) {
-      number = index * twelve_hours + moment.time
-      if not moment.is_off_middle { return number }
-      off_middle = off_middle else number
+      first = FirstChime { mix: index, time: moment.time }
+      if not moment.is_off_middle { return first }
+      off_middle = off_middle else first
     }
 
     // No mix can do better than all of them together.
@@ -341,9 +346,9 @@ pub fn Rhythm.first_chime(self, place: Place) -> Int {
     if best.is_off_middle and off_middle is not none { break }
   }
 
-  if off_middle is some(number) { return number }
+  if off_middle is some(first) { return first }
   moment = @first_heard(@whole, place) else panic("some pull has a gap there")
-  mixes.size * twelve_hours + moment.time
+  FirstChime { mix: beyond_the_mixes, time: moment.time }
 }
 
 fn Rhythm.first_heard(self, leeway: Leeway, place: Place) -> Moment? {
