@@ -112,9 +112,9 @@ pub fn slack_to_strike(watch: Movement, unit: Unit, step: Int, struck: Int) -> S
     }
 
     slack = ends.slack(watch, unit)
+    landing = chime.land_on(watch, slack, unit, step)
     is_locked = unit == :hour and chime.falls_short(watch, slack, step)
-    count = if is_locked { locked } else { chime.land_on(watch, slack, unit, step).teeth }
-    if count == struck { return slack }
+    if struck == if is_locked { locked } else { landing.teeth } { return slack }
   }
 
   // The count isn't `locked` or the fewest, so it has a last tooth that play can stop.

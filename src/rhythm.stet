@@ -185,6 +185,10 @@ fn Rhythm.angles_of_way(self, leeway: Leeway, place: Place, way: Way) -> Range? 
 
     steps: Steps = [hour, quarter, minute]
     room = room_on(@watch, leeway, steps) else continue
+    found = room.angles(@watch, place)
+    is_enough = room.has_enough_hours(@watch, place.kind)
+    if found is none and is_enough { break }  // That saves searching the dial for these steps.
+
     time = first_moment(@timetable.chances(leeway, steps)) else continue
     prove every gap: Gap {
       if place.exists() and way.is_for(@watch, place) and room.has_end(@watch, place, gap) {
@@ -192,8 +196,8 @@ fn Rhythm.angles_of_way(self, leeway: Leeway, place: Place, way: Way) -> Range? 
       }
     }
 
-    if room.angles(@watch, place) is some(more) { angles = more.joined(angles) }
-    if room.has_enough_hours(@watch, place.kind) { break }
+    if found is some(more) { angles = more.joined(angles) }
+    if is_enough { break }
   }
 
   angles

@@ -12,7 +12,7 @@ pub inline fn is_worse(found: Finding, other: Finding, watch: Movement) -> Bool 
 
 // After that, it's the order in which a walk through the twelve hours would meet them, and then
 // the one with fewer blows, struck or due.
-fn tie_breaker(found: Finding, watch: Movement) -> (Int, i32, Int, Bool, Int, (Int, u8)) {
+inline fn tie_breaker(found: Finding, watch: Movement) -> (Int, i32, Int, Bool, Int, (Int, u8)) {
   Finding { unit, step, due, struck, first, .. } = found
   shift = cam_play.shift_onto_step(watch, unit, step, first)
   (-(Int(struck) - due).abs(), first, Int(unit), shift != 0, -shift, (found.fault().count(), due))
