@@ -196,6 +196,8 @@ fn Rhythm.angles_of_way(self, leeway: Leeway, place: Place, way: Way) -> Range? 
       }
     }
 
+    // So both of this hour's ends have a lead. Saying so makes the proof much quicker.
+    prove if way.is_for(@watch, place) { @leads_to_ends(leeway, place, found) }
     if found is some(more) { angles = more.joined(angles) }
     if is_enough { break }
   }
