@@ -197,6 +197,7 @@ fn Scene.add_faults(self, edit faults: Set<Fault>, watch: Movement, unit: Unit, 
   prove every witness: Witness {
     if @has(watch, witness) { @is_tried(watch, witness) }
   } by {
+    // Its slack gives its count, so the loops below come to it.
     a_witness_has_its_count(self, watch, witness)
   }
 

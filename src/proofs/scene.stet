@@ -142,6 +142,7 @@ proof fn a_witness_has_its_count(now: Scene, watch: Movement, witness: Witness) 
   claim counts.gives(watch, witness.slack, found.unit, found.step, found.count())
   claim now.is_tried(watch, witness)
 
+  // A count that some slack gives is one of the step's Counts.
   counts.no_count_is_left_out(watch, witness.slack, found.unit, found.step, found.count())
 }
 
@@ -235,8 +236,10 @@ pub proof fn a_witness_has_a_pull(
 
   claim shows(watch, grace, pull, witness.found, time)
 
-  // The scene's steps can meet, so their windows are open, and the cams can be aimed at them.
+  // The scene's steps can meet.
   a_scene_has_the_steps_that_meet(now, watch, timetable, leeway, grace, witness.steps, time)
+
+  // So their windows are open, and the cams can be aimed at them.
   steps_that_can_meet_are_found(
     watch,
     timetable,
